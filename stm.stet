@@ -1,0 +1,3 @@
+// A software transactional memory over integer cells.
+
+pub module
