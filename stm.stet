@@ -4,8 +4,11 @@ pub module
 
 import tasks
 import ./engine/cells
+import ./engine/commit
 import ./engine/layout { Address }
-import ./engine/stripe
+import ./engine/reads { ReadLog }
+import ./engine/stripe { Answer }
+import ./engine/writes { WriteLog }
 
 // Holds the cells. Provide it around all the code that shares them, and around any call that starts
 // cores, as in `with stm.Memory = stm.new_memory() { … }`.
@@ -38,4 +41,106 @@ pub fn Cells.at(self, position: Int) -> Cell {
   require 0 <= position < @size
 
   Cell { memory: @memory, address: @first + position }
+}
+
+// Ends an attempt early, so that its block can be run again. Let it pass: an attempt is discarded
+// even if the block catches this.
+pub type Abort {}
+
+// One attempt at a transaction. An operation that takes `edit tx: Tx` can be combined with any
+// other into a larger transaction.
+pub unique type Tx {
+  memory: tasks.Notify? = none,  // It's the memory of the first cell that was used.
+  status: Status = :running,
+  reads: ReadLog = ReadLog.new(),
+  writes: WriteLog = WriteLog.new(),
+}
+
+type Status = running | conflicted
+
+// Returns what this transaction last wrote to the cell, or else the cell's value. All the values
+// that an attempt reads were there together at one moment.
+pub fn Tx.read(edit self, cell: Cell) -> Int fails Abort uses Memory {
+  if @status != :running { fail Abort {} }
+  @check_memory(cell)
+  if @writes.get(cell.address) is some(value) { return value }
+  @reads.read(cell.memory, cell.address) else {
+    @status = :conflicted
+    fail Abort {}
+  }
+}
+
+// Sets the cell's value. Others see it only once the transaction has committed.
+pub fn Tx.write(edit self, cell: Cell, value: Int) {
+  @check_memory(cell)
+  @writes.put(cell.address, value)
+}
+
+inline fn Tx.check_memory(edit self, cell: Cell) {
+  if @memory == cell.memory { return }
+  if @memory is not none { panic("the cell is from another memory") }
+  @memory = cell.memory
+}
+
+// Runs the block once from the start. Returns none if that attempt can't be committed.
+inline fn Tx.attempt<R: Owned, E>(edit self, block: fn(edit Tx) -> R fails E | Abort) -> R?
+    fails E {
+  @status = :running
+  @reads.clear()
+  @writes.clear()
+
+  value = block(edit self) catch problem {
+    // A failure that follows a caught Abort is no more real than a result would be.
+    if @status != :running { return none }
+    match problem {
+      Abort {} => panic("only the running Tx may fail with Abort")
+      else => fail problem
+    }
+  }
+
+  if @status == :running { some(value) } else { none }
+}
+
+// Runs `block` as one transaction, and returns its result. Its writes take effect together, as if
+// no other transaction ran meanwhile. If it fails, they're discarded and the failure is passed on.
+//
+// The block runs again after each conflict, so it should have no effects but its writes. It can't
+// wait, change a variable that it captures, or start another transaction.
+pub fn atomically<R: Owned, E>(block: concurrent nonblocking fn(edit Tx) -> R fails E | Abort) -> R
+    fails E uses Memory, tasks {
+  var session = Session.new()
+  session.atomically(block)
+}
+
+// Runs one task's transactions, all on one memory. That's faster than `stm.atomically`, because it
+// keeps its buffers and the versions that it has seen from one transaction to the next.
+pub unique type Session {
+  tx: Tx = Tx {},
+  plan: commit.Plan = commit.Plan.new(),
+  pub readonly counts: Counts = Counts {},
+}
+
+// What a session's transactions have met so far.
+pub data Counts { conflicts: Int = 0 }
+
+pub fn Session.new() -> Session { Session {} }
+
+// Works as `stm.atomically` does.
+pub fn Session.atomically<R: Owned, E>(
+  edit self,
+  block: concurrent nonblocking fn(edit Tx) -> R fails E | Abort,
+) -> R fails E uses Memory, tasks {
+  loop {
+    if @tx.attempt(block) is some(value) and @commit() == :accepted { return value }
+    @counts.conflicts += 1
+  }
+}
+
+fn Session.commit(edit self) -> Answer {
+  // What was read was all true at one moment, so with no writes there's nothing left to check.
+  if @tx.writes.entries.is_empty() { return :accepted }
+  memory = @tx.memory else panic("a write sets the memory")
+  answer = commit.commit(memory, @tx.reads.entries, @tx.writes, edit @plan)
+  if answer == :wrong_memory { panic("the cell is from another memory") }
+  answer
 }

@@ -7,16 +7,36 @@ pub module
 import tasks
 import ./layout { Address, run_size, slot_of }
 
-// `stamp` is the stripe's version as of the cell's last change, or 0 if it has never changed.
-type Slot { value: Int, stamp: Size }
+// A cell's versioned lock. It's the stripe's version as of the cell's last change, or 0 if there
+// hasn't been one. While a commit has the cell locked, `lock_bit` is set too. That's higher than
+// any version, so a single comparison tests that a cell is both old enough and unlocked.
+internal type Stamp = Int where it >= 0
+
+const lock_bit = 1 << 62
+
+internal fn is_locked(stamp: Stamp) -> Bool { stamp >= lock_bit }
+
+type Slot { value: Int, stamp: Stamp }
+
+// The value that a locked cell will get if its owner's commit goes ahead.
+type Staged { owner: tasks.Notify, slot: Size, value: Int }
+
+internal data Read { address: Address, stamp: Stamp }
+internal data Write { address: Address, value: Int }
+
+// A write, with the stamp that its cell must still have if the transaction read it too.
+internal data Change { address: Address, value: Int, read_stamp: Stamp? }
+
+pub type Answer = accepted | conflict | wrong_memory
 
 // A cell and its stripe's version, as they were at one moment.
-internal data Sample { value: Int, stamp: Size, version: Size }
+internal data Sample { value: Int, stamp: Stamp, version: Size }
 
 pub port type Stripe {
   memory: tasks.Notify,
   version: Size = 0,
   slots: List<Slot> = [],
+  staged: List<Staged> = [],
 
   // The whole memory has one of these, which the first stripe keeps.
   next_address: Address = 0,
@@ -47,4 +67,81 @@ internal fn Stripe.sample(self, _stripe: Int, memory: tasks.Notify, address: Add
   if memory != @memory { return none }
   slot = @slots[slot_of(address)]
   Sample { value: slot.value, stamp: slot.stamp, version: @version }
+}
+
+internal fn Stripe.latest_version(self, _stripe: Int) -> Size { @version }
+
+// Returns whether all of the cells are unlocked, and unchanged since they were read.
+internal fn Stripe.are_current(self, _stripe: Int, reads: [Read]) -> Bool {
+  reads.all(entry => @slots[slot_of(entry.address)].stamp == entry.stamp)
+}
+
+// Commits a transaction whose cells are all in this stripe, which takes no locks on them.
+internal fn Stripe.commit(
+  edit self,
+  stripe: Int,
+  memory: tasks.Notify,
+  reads: [Read],
+  writes: [Write],
+) -> Answer {
+  if memory != @memory { return :wrong_memory }
+  if not @are_current(stripe, reads) { return :conflict }
+  if writes.any(write => is_locked(@slots[slot_of(write.address)].stamp)) { return :conflict }
+
+  for write in writes { @store(slot_of(write.address), write.value) }
+  :accepted
+}
+
+// Locks all of the cells for `owner`, or none of them, until `publish` or `release`.
+internal fn Stripe.lock(
+  edit self,
+  _stripe: Int,
+  memory: tasks.Notify,
+  owner: tasks.Notify,
+  changes: [Change],
+) -> Answer {
+  if memory != @memory { return :wrong_memory }
+  for change in changes {
+    stamp = @slots[slot_of(change.address)].stamp
+    if is_locked(stamp) { return :conflict }
+    if change.read_stamp is some(expected) and stamp != expected { return :conflict }
+  }
+
+  for change in changes {
+    slot = slot_of(change.address)
+    @slots[slot].stamp += lock_bit
+    @staged.push(Staged { owner, slot, value: change.value })
+  }
+
+  :accepted
+}
+
+internal fn Stripe.has_locks_of(self, _stripe: Int, owner: tasks.Notify) -> Bool {
+  @staged.any(staged => staged.owner == owner)
+}
+
+// Gives the owner's cells their new values, and unlocks them.
+internal fn Stripe.publish(edit self, _stripe: Int, owner: tasks.Notify) {
+  @unlock(owner, should_store: true)
+}
+
+// Unlocks the owner's cells, and leaves them as they were.
+internal fn Stripe.release(edit self, _stripe: Int, owner: tasks.Notify) {
+  @unlock(owner, should_store: false)
+}
+
+inline fn Stripe.unlock(edit self, owner: tasks.Notify, should_store: Bool) {
+  for position in reverse 0..@staged.size {
+    if @staged[position].owner != owner { continue }
+    staged = @staged.swap_remove(position)
+    @slots[staged.slot].stamp -= lock_bit
+    if should_store { @store(staged.slot, staged.value) }
+  }
+}
+
+// Storing the value that a cell already has isn't a change, so it causes no conflicts.
+inline fn Stripe.store(edit self, slot: Size, value: Int) {
+  if @slots[slot].value == value { return }
+  @version += 1
+  @slots[slot] = Slot { value, stamp: @version }
 }

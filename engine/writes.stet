@@ -1,11 +1,10 @@
 // Buffers a transaction's writes, with one entry for each cell.
 
 import ./layout { Address }
+import ./stripe { Write }
 
 // Up to this many entries, scanning them is faster than hashing.
 const max_scanned = 16
-
-pub data Write { address: Address, value: Int }
 
 pub type WriteLog {
   pub readonly entries: List<Write> = [],
@@ -13,6 +12,8 @@ pub type WriteLog {
   // Each entry's position, by its address. It's empty unless there are over `max_scanned`.
   positions: Map<Address, Size> = Map(),
 }
+
+pub fn WriteLog.new() -> WriteLog { WriteLog {} }
 
 // Returns the value that was last written to a cell, if any was.
 pub inline fn WriteLog.get(self, address: Address) -> Int? {
@@ -36,7 +37,8 @@ pub fn WriteLog.clear(edit self) {
   if not @positions.is_empty() { @positions = Map() }
 }
 
-inline fn WriteLog.position_of(self, address: Address) -> Int? {
+// Returns the position of a cell's entry, if it has one.
+pub inline fn WriteLog.position_of(self, address: Address) -> Int? {
   if @entries.size > max_scanned { return try @positions.get(address) }
   @entries.find_where(write => write.address == address)
 }

@@ -1,0 +1,102 @@
+// Commits a transaction: locks the cells that it wrote, checks the stamps of those that it read,
+// and then publishes the writes. It never waits for a cell's lock, so commits can't deadlock.
+
+import tasks
+import ../stm { Memory }
+import ./layout { stripe_count, stripe_of }
+import ./reads { are_current }
+import ./stripe { Answer, Change, Read }
+import ./writes { WriteLog }
+
+// A commit's work, in buffers that the next commit can use again.
+pub type Plan {
+  changes: List<Change> = [],  // These are in order of their stripes.
+  unwritten_reads: List<Read> = [],
+}
+
+pub fn Plan.new() -> Plan { Plan {} }
+
+// The cell locks of one commit. `stripes` has a bit for each stripe that it writes to.
+//
+// A limit on time or memory can stop a task between any two steps. The cleanup then finishes the
+// commit or undoes it, so that no cell stays locked and no transaction is left half done.
+unique type Locks { owner: tasks.Notify, stripes: u64 } cleanup settle(owner, stripes)
+
+// Makes all of the writes if the answer is `:accepted`, and otherwise none of them.
+pub fn commit(memory: tasks.Notify, reads: [Read], writes: WriteLog, edit plan: Plan) -> Answer {
+  require not writes.entries.is_empty()
+
+  stripe = stripe_of(writes.entries[0].address)
+  if writes.entries.all(write => stripe_of(write.address) == stripe)
+      and reads.all(entry => stripe_of(entry.address) == stripe) {
+    return Memory.commit(stripe, memory, reads, writes.entries)
+  }
+
+  plan.prepare(reads, writes)
+  plan.carry_out(memory)
+}
+
+fn Plan.prepare(edit self, reads: [Read], writes: WriteLog) {
+  @changes.clear()
+  for write in writes.entries {
+    @changes.push(Change { address: write.address, value: write.value, read_stamp: none })
+  }
+
+  @unwritten_reads.clear()
+  for entry in reads {
+    match writes.position_of(entry.address) {
+      some(position) => @changes[position].read_stamp = entry.stamp
+      none => @unwritten_reads.push(entry)
+    }
+  }
+
+  @changes.sort_by_int(change => stripe_of(change.address))
+}
+
+fn Plan.carry_out(self, memory: tasks.Notify) -> Answer {
+  var stripes: u64 = 0
+  for change in @changes { stripes |= u64(1) << stripe_of(change.address) }
+  owner = tasks.Notify.new()
+  locks = Locks { owner, stripes }
+
+  var answer = Answer.accepted, locked: u64 = 0
+  for group in @changes.chunks_by(change => stripe_of(change.address)) {
+    stripe = stripe_of(group[0].address)
+    answer = Memory.lock(stripe, memory, owner, group)
+    if answer != :accepted { break }
+    locked |= u64(1) << stripe
+  }
+
+  // These are checked after all the locks are held. Otherwise two transactions could each read a
+  // cell that the other writes, and both commit.
+  if answer == :accepted and not are_current(@unwritten_reads) { answer = :conflict }
+
+  if answer == :accepted { publish(owner, locked) } else { release(owner, locked) }
+  locks.cancel_cleanup()
+  answer
+}
+
+// The lowest stripe is locked first, published first and released last. So if it's still locked,
+// nothing has been published. If it isn't, any locks that are left belong to a commit that has
+// begun to publish.
+fn settle(owner: tasks.Notify, stripes: u64) {
+  if Memory.has_locks_of(stripes.trailing_zeros(), owner) {
+    release(owner, stripes)
+  } else {
+    publish(owner, stripes)
+  }
+}
+
+fn publish(owner: tasks.Notify, stripes: u64) {
+  var left = stripes
+  while left != 0 {
+    Memory.publish(left.trailing_zeros(), owner)
+    left &= left - 1
+  }
+}
+
+fn release(owner: tasks.Notify, stripes: u64) {
+  for stripe in reverse 0..stripe_count {
+    if ((stripes >> stripe) & 1) == 1 { Memory.release(stripe, owner) }
+  }
+}

@@ -1,0 +1,165 @@
+import cores
+import sim
+import tasks
+
+// Each test gets a new memory.
+with Memory = new_memory()
+
+data Refused {}
+
+fn values_of(row: Cells) -> List<Int> {
+  atomically(tx => List.filled_by(row.size, i => tx.read(row.at(i))))
+}
+
+fn value_of(cell: Cell) -> Int { atomically(tx => tx.read(cell)) }
+
+fn add(edit tx: Tx, cell: Cell, amount: Int) { tx.write(cell, tx.read(cell) + amount) }
+
+// Commits writes at once, as another core might in the middle of a block.
+fn interfere(updates: [(Cell, Int)]) {
+  var other = Session.new()
+  for (cell, value) in updates { other.tx.write(cell, value) }
+  _ = other.commit()
+}
+
+// Lets a block tell which attempt it's on.
+shared port Attempts = AttemptCount { next }
+
+type AttemptCount { count: Int = 0 }
+
+fn AttemptCount.next(edit self) -> Int {
+  @count += 1
+  @count
+}
+
+// The distances between two cells that put them in one run, in two stripes, and in one stripe.
+const gaps = [1, 4, 256]
+
+test "a transaction reads its own writes, and commits them" (first: Int, second: Int) {
+  row = Cells.filled(257, 7)
+  gap = each(gaps)
+  seen = atomically(tx => {
+    before = tx.read(row.at(0))
+    tx.write(row.at(0), first)
+    tx.write(row.at(gap), second)
+    [before, tx.read(row.at(0)), tx.read(row.at(gap))]
+  })
+
+  expect seen == [7, first, second]
+  for i, value in values_of(row) {
+    expect value == if i == 0 { first } else if i == gap { second } else { 7 }
+  }
+}
+
+test "a block that fails writes nothing, and its session goes on working" {
+  cell = Cell.new(1)
+  var session = Session.new()
+  expect session.atomically(tx => {
+    tx.write(cell, 2)
+    if tx.read(cell) == 2 { fail Refused {} }
+  }) fails Refused {}
+
+  expect session.atomically(tx => tx.read(cell)) == 1
+}
+
+test "a change between two reads is never seen by halves" with Attempts = AttemptCount {} {
+  row = Cells.filled(1000, 0)
+  (a, b) = (row.at(0), row.at(each(gaps)))
+  other_reads = each(0, 100)
+  var session = Session.new()
+  seen = session.atomically(tx => {
+    first = tx.read(a)
+    for i in 0..other_reads { _ = tx.read(row.at(500 + i)) }
+    if Attempts.next() == 1 { interfere([(a, 1), (b, 1)]) }
+    second = tx.read(b)
+    expect first == second
+    second
+  })
+
+  expect seen == 1 and session.counts.conflicts == 1
+}
+
+test "a change to a cell that wasn't read yet is no conflict" {
+  (a, b) = (Cell.new(0), Cell.new(0))
+  var session = Session.new()
+  session.atomically(tx => {
+    add(edit tx, a, 1)
+    interfere([(a, 0), (b, 5)])  // This leaves `a` as it is.
+    add(edit tx, b, 1)
+  })
+
+  expect value_of(a) == 1 and value_of(b) == 6 and session.counts.conflicts == 0
+}
+
+test "a write that depends on a stale read is redone" with Attempts = AttemptCount {} {
+  row = Cells.filled(257, 0)
+  (source, target) = (row.at(0), row.at(each(0, 1, 4, 256)))
+  atomically(tx => {
+    tx.write(target, tx.read(source) + 1)
+    if Attempts.next() == 1 { interfere([(source, 10)]) }
+  })
+
+  expect value_of(target) == 11
+}
+
+test "catching an Abort doesn't save the attempt" with Attempts = AttemptCount {} {
+  (a, b, out) = (Cell.new(0), Cell.new(0), Cell.new(0))
+  should_fail = each(false, true)
+  atomically(tx => {
+    _ = tx.read(a)
+    if Attempts.next() == 1 { interfere([(a, 1), (b, 1)]) }
+    value = tx.read(b) catch _ { -1 }
+    if value == -1 and should_fail { fail Refused {} }
+    tx.write(out, value)
+  })
+
+  expect value_of(out) == 1
+}
+
+test "a cell from another memory is refused" {
+  stranger = with Memory = new_memory() { Cell.new(1) }
+  own = Cell.new(2)
+  misuse = each(0..3)
+  sim.allow_panics(1)
+  expect tasks.isolated(() => atomically(tx => match misuse {
+    0 => _ = tx.read(stranger)
+    1 => tx.write(stranger, 3)
+    else => {
+      tx.write(own, 3)
+      tx.write(stranger, 3)
+    }
+  })) fails tasks.StopReport { .. }
+
+  expect value_of(own) == 2
+}
+
+test "cores lose no transfer, and every attempt sees the right total" {
+  row = Cells.filled(9, 10)
+  accounts = [row.at(0), row.at(1), row.at(4), row.at(8)]
+  simulate(only: [], () => cores.each(3, core => {
+    var session = Session.new()
+    for step in 0..2 {
+      session.atomically(tx => {
+        add(edit tx, accounts[core + step], -(core + 1))
+        add(edit tx, accounts[(core + step + 1) % 4], core + 1)
+      })
+
+      session.atomically(tx => {
+        balances = accounts.map(cell => tx.read(cell))
+        expect balances.sum() == 40
+      })
+    }
+  }))
+
+  expect accounts.map(value_of) == [12, 8, 8, 12]
+}
+
+test "two cores can't each act on a cell that the other changes" {
+  row = Cells.filled(257, 1)
+  on_duty = [row.at(0), row.at(each(gaps))]
+  simulate(only: [], () => cores.each(2, core => atomically(tx => {
+    if tx.read(on_duty[1 - core]) == 1 { tx.write(on_duty[core], 0) }
+  })))
+
+  expect on_duty.map(value_of).sum() == 1
+}
