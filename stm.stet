@@ -7,7 +7,8 @@ import ./engine/cells
 import ./engine/commit
 import ./engine/layout { Address }
 import ./engine/reads { ReadLog }
-import ./engine/stripe { Answer }
+import ./engine/stripe { Answer, Caller }
+import ./engine/turns
 import ./engine/writes { WriteLog }
 
 // Holds the cells. Provide it around all the code that shares them, and around any call that starts
@@ -105,42 +106,69 @@ inline fn Tx.attempt<R: Owned, E>(edit self, block: fn(edit Tx) -> R fails E | A
 // no other transaction ran meanwhile. If it fails, they're discarded and the failure is passed on.
 //
 // The block runs again after each conflict, so it should have no effects but its writes. It can't
-// wait, change a variable that it captures, or start another transaction.
+// wait, change a variable that it captures, or start another transaction. After
+// `default_max_conflicts` conflicts it gets an exclusive turn, in which it can't have another.
+//
+// This fails with a CancelReason, and writes nothing, if it has to wait and its task is canceled or
+// reaches its deadline.
 pub fn atomically<R: Owned, E>(block: concurrent nonblocking fn(edit Tx) -> R fails E | Abort) -> R
-    fails E uses Memory, tasks {
+    fails E | tasks.CancelReason uses Memory, tasks {
   var session = Session.new()
   session.atomically(block)
 }
 
+pub const default_max_conflicts = 16
+
 // Runs one task's transactions, all on one memory. That's faster than `stm.atomically`, because it
 // keeps its buffers and the versions that it has seen from one transaction to the next.
 pub unique type Session {
+  max_conflicts: Size,
   tx: Tx = Tx {},
   plan: commit.Plan = commit.Plan.new(),
   pub readonly counts: Counts = Counts {},
 }
 
 // What a session's transactions have met so far.
-pub data Counts { conflicts: Int = 0 }
+pub data Counts { conflicts: Int = 0, exclusive_turns: Int = 0 }
 
-pub fn Session.new() -> Session { Session {} }
+// Returns a session whose transactions get an exclusive turn after `max_conflicts` conflicts. With
+// 0, they always run in one.
+pub fn Session.new(max_conflicts: Size = default_max_conflicts) -> Session {
+  Session { max_conflicts }
+}
 
 // Works as `stm.atomically` does.
 pub fn Session.atomically<R: Owned, E>(
   edit self,
   block: concurrent nonblocking fn(edit Tx) -> R fails E | Abort,
-) -> R fails E uses Memory, tasks {
-  loop {
-    if @tx.attempt(block) is some(value) and @commit() == :accepted { return value }
+) -> R fails E | tasks.CancelReason uses Memory, tasks {
+  for _ in 0..@max_conflicts {
+    if @tx.attempt(block) is some(value) and @commit_without_turn() { return value }
     @counts.conflicts += 1
   }
+
+  turns.with_turn(() => @attempt_in_turn(block))
 }
 
-fn Session.commit(edit self) -> Answer {
+fn Session.attempt_in_turn<R: Owned, E>(edit self, block: fn(edit Tx) -> R fails E | Abort) -> R
+    fails E {
+  @counts.exclusive_turns += 1
+  if @tx.attempt(block) is some(value) and @commit(has_turn: true) == :accepted { return value }
+  panic("nothing can conflict with an exclusive turn")
+}
+
+// Returns whether the attempt was committed.
+fn Session.commit_without_turn(edit self) -> Bool fails tasks.CancelReason {
+  var answer = @commit(has_turn: false)
+  if answer == :closed { answer = turns.between_turns(() => @commit(has_turn: false)) }
+  answer == :accepted
+}
+
+fn Session.commit(edit self, has_turn: Bool) -> Answer {
   // What was read was all true at one moment, so with no writes there's nothing left to check.
   if @tx.writes.entries.is_empty() { return :accepted }
-  memory = @tx.memory else panic("a write sets the memory")
-  answer = commit.commit(memory, @tx.reads.entries, @tx.writes, edit @plan)
+  caller = Caller { memory: @tx.memory else panic("a write sets the memory"), has_turn }
+  answer = commit.commit(caller, @tx.reads.entries, @tx.writes, edit @plan)
   if answer == :wrong_memory { panic("the cell is from another memory") }
   answer
 }

@@ -15,11 +15,12 @@ fn value_of(cell: Cell) -> Int { atomically(tx => tx.read(cell)) }
 
 fn add(edit tx: Tx, cell: Cell, amount: Int) { tx.write(cell, tx.read(cell) + amount) }
 
-// Commits writes at once, as another core might in the middle of a block.
+// Commits writes at once, as another core might in the middle of a block. Like that core's, they
+// don't take effect during an exclusive turn.
 fn interfere(updates: [(Cell, Int)]) {
   var other = Session.new()
   for (cell, value) in updates { other.tx.write(cell, value) }
-  _ = other.commit()
+  _ = other.commit(has_turn: false)
 }
 
 // Lets a block tell which attempt it's on.
@@ -136,8 +137,9 @@ test "a cell from another memory is refused" {
 test "cores lose no transfer, and every attempt sees the right total" {
   row = Cells.filled(9, 10)
   accounts = [row.at(0), row.at(1), row.at(4), row.at(8)]
+  max_conflicts = each(1, default_max_conflicts)
   simulate(only: [], () => cores.each(3, core => {
-    var session = Session.new()
+    var session = Session.new(max_conflicts)
     for step in 0..2 {
       session.atomically(tx => {
         add(edit tx, accounts[core + step], -(core + 1))
@@ -162,4 +164,82 @@ test "two cores can't each act on a cell that the other changes" {
   })))
 
   expect on_duty.map(value_of).sum() == 1
+}
+
+test "a transaction that always conflicts gets its turn after the set number" {
+  (cell, out) = (Cell.new(0), Cell.new(0))
+  max_conflicts = each(0, 1, 5)
+  var session = Session.new(max_conflicts)
+  session.atomically(tx => {
+    value = tx.read(cell)
+    interfere([(cell, value + 1)])
+    tx.write(out, value)
+  })
+
+  expect session.counts.conflicts == max_conflicts and session.counts.exclusive_turns == 1
+  expect value_of(out) == max_conflicts and value_of(cell) == max_conflicts
+}
+
+test "without a session, the turn comes after 16 conflicts" with Attempts = AttemptCount {} {
+  cell = Cell.new(0)
+  expect 17 == atomically(tx => {
+    add(edit tx, cell, 1000)
+    attempt = Attempts.next()
+    interfere([(cell, attempt)])
+    attempt
+  })
+}
+
+test "a turn ends however its block does" {
+  cell = Cell.new(0)
+  should_panic = each(false, true)
+  if should_panic { sim.allow_panics(1) }
+  tasks.isolated(() => {
+    var session = Session.new(0)
+    session.atomically(tx => {
+      tx.write(cell, 100)
+      if should_panic { panic("the block has a bug") }
+      fail Refused {}
+    })
+  }) catch _ {}
+
+  interfere([(cell, value_of(cell) + 1)])
+  var session = Session.new(0)
+  session.atomically(tx => add(edit tx, cell, 1))
+  expect value_of(cell) == 2
+}
+
+test "a commit that meets a turn waits for it, or gives up at its deadline" {
+  cell = Cell.new(0)
+  _ = tasks.all(
+    () => turns.with_turn(() => {
+      _ = tasks.sleep(10s)
+      expect value_of(cell) == 0
+    }),
+    () => {
+      _ = tasks.sleep(1s)
+      expect tasks.limit_waits(1s, () => atomically(tx => add(edit tx, cell, 100))) fails :timed_out
+      atomically(tx => add(edit tx, cell, 1))
+    },
+  )
+
+  expect value_of(cell) == 1
+}
+
+test "turns and ordinary commits on several cores lose no update" {
+  (a, b) = (Cell.new(0), Cell.new(0))
+  simulate(only: [], () => cores.each(3, max_conflicts => {
+    var session = Session.new(max_conflicts)
+    for _ in 0..2 {
+      conflicts_before = session.counts.conflicts
+      session.atomically(tx => {
+        add(edit tx, a, 1)
+        add(edit tx, b, 1)
+      })
+
+      expect session.counts.conflicts - conflicts_before <= max_conflicts
+    }
+  }))
+
+  expect value_of(a) == 6 and value_of(b) == 6
 }

@@ -5,7 +5,7 @@ import tasks
 import ../stm { Memory }
 import ./layout { stripe_count, stripe_of }
 import ./reads { are_current }
-import ./stripe { Answer, Change, Read }
+import ./stripe { Answer, Caller, Change, Read }
 import ./writes { WriteLog }
 
 // A commit's work, in buffers that the next commit can use again.
@@ -23,17 +23,17 @@ pub fn Plan.new() -> Plan { Plan {} }
 unique type Locks { owner: tasks.Notify, stripes: u64 } cleanup settle(owner, stripes)
 
 // Makes all of the writes if the answer is `:accepted`, and otherwise none of them.
-pub fn commit(memory: tasks.Notify, reads: [Read], writes: WriteLog, edit plan: Plan) -> Answer {
+pub fn commit(caller: Caller, reads: [Read], writes: WriteLog, edit plan: Plan) -> Answer {
   require not writes.entries.is_empty()
 
   stripe = stripe_of(writes.entries[0].address)
   if writes.entries.all(write => stripe_of(write.address) == stripe)
       and reads.all(entry => stripe_of(entry.address) == stripe) {
-    return Memory.commit(stripe, memory, reads, writes.entries)
+    return Memory.commit(stripe, caller, reads, writes.entries)
   }
 
   plan.prepare(reads, writes)
-  plan.carry_out(memory)
+  plan.carry_out(caller)
 }
 
 fn Plan.prepare(edit self, reads: [Read], writes: WriteLog) {
@@ -53,7 +53,7 @@ fn Plan.prepare(edit self, reads: [Read], writes: WriteLog) {
   @changes.sort_by_int(change => stripe_of(change.address))
 }
 
-fn Plan.carry_out(self, memory: tasks.Notify) -> Answer {
+fn Plan.carry_out(self, caller: Caller) -> Answer {
   var stripes: u64 = 0
   for change in @changes { stripes |= u64(1) << stripe_of(change.address) }
   owner = tasks.Notify.new()
@@ -62,7 +62,7 @@ fn Plan.carry_out(self, memory: tasks.Notify) -> Answer {
   var answer = Answer.accepted, locked: u64 = 0
   for group in @changes.chunks_by(change => stripe_of(change.address)) {
     stripe = stripe_of(group[0].address)
-    answer = Memory.lock(stripe, memory, owner, group)
+    answer = Memory.lock(stripe, caller, owner, group)
     if answer != :accepted { break }
     locked |= u64(1) << stripe
   }

@@ -4,6 +4,7 @@
 // The type has to be public for a port to be made from it. Its methods are not.
 pub module
 
+import semaphore
 import tasks
 import ./layout { Address, run_size, slot_of }
 
@@ -27,7 +28,10 @@ internal data Write { address: Address, value: Int }
 // A write, with the stamp that its cell must still have if the transaction read it too.
 internal data Change { address: Address, value: Int, read_stamp: Stamp? }
 
-pub type Answer = accepted | conflict | wrong_memory
+pub type Answer = accepted | conflict | closed | wrong_memory
+
+// Who is asking to commit.
+pub data Caller { memory: tasks.Notify, has_turn: Bool }
 
 // A cell and its stripe's version, as they were at one moment.
 internal data Sample { value: Int, stamp: Stamp, version: Size }
@@ -38,14 +42,20 @@ pub port type Stripe {
   slots: List<Slot> = [],
   staged: List<Staged> = [],
 
-  // The whole memory has one of these, which the first stripe keeps.
+  // This is set while the stripe is closed for an exclusive turn, and is woken at each unlocking.
+  closer: tasks.Notify? = none,
+
+  // The whole memory has one of each of these, which the first stripe keeps.
   next_address: Address = 0,
+  line: semaphore.Semaphore,
 
   // Without this, a write to one stripe would evict its neighbor from the other cores' caches.
   _padding: [u8; 128] = [0; 128],
 }
 
-internal fn new(memory: tasks.Notify) -> Stripe { Stripe { memory } }
+internal fn new(memory: tasks.Notify) -> Stripe {
+  Stripe { memory, line: semaphore.Semaphore.new(1) }
+}
 
 // Sets addresses aside for `count` new cells, and returns the first along with the memory's id.
 // They start a new run, so that cells which are made separately seldom share a stripe.
@@ -80,11 +90,11 @@ internal fn Stripe.are_current(self, _stripe: Int, reads: [Read]) -> Bool {
 internal fn Stripe.commit(
   edit self,
   stripe: Int,
-  memory: tasks.Notify,
+  caller: Caller,
   reads: [Read],
   writes: [Write],
 ) -> Answer {
-  if memory != @memory { return :wrong_memory }
+  if @refusal(caller) is some(answer) { return answer }
   if not @are_current(stripe, reads) { return :conflict }
   if writes.any(write => is_locked(@slots[slot_of(write.address)].stamp)) { return :conflict }
 
@@ -96,11 +106,11 @@ internal fn Stripe.commit(
 internal fn Stripe.lock(
   edit self,
   _stripe: Int,
-  memory: tasks.Notify,
+  caller: Caller,
   owner: tasks.Notify,
   changes: [Change],
 ) -> Answer {
-  if memory != @memory { return :wrong_memory }
+  if @refusal(caller) is some(answer) { return answer }
   for change in changes {
     stamp = @slots[slot_of(change.address)].stamp
     if is_locked(stamp) { return :conflict }
@@ -116,18 +126,42 @@ internal fn Stripe.lock(
   :accepted
 }
 
+internal fn Stripe.has_locks(self, _stripe: Int) -> Bool { not @staged.is_empty() }
+
 internal fn Stripe.has_locks_of(self, _stripe: Int, owner: tasks.Notify) -> Bool {
   @staged.any(staged => staged.owner == owner)
 }
 
 // Gives the owner's cells their new values, and unlocks them.
-internal fn Stripe.publish(edit self, _stripe: Int, owner: tasks.Notify) {
+internal fn Stripe.publish(edit self, _stripe: Int, owner: tasks.Notify) uses tasks {
   @unlock(owner, should_store: true)
 }
 
 // Unlocks the owner's cells, and leaves them as they were.
-internal fn Stripe.release(edit self, _stripe: Int, owner: tasks.Notify) {
+internal fn Stripe.release(edit self, _stripe: Int, owner: tasks.Notify) uses tasks {
   @unlock(owner, should_store: false)
+}
+
+// Closes the stripe to all commits but the turn's. Returns whether it still has locked cells.
+internal fn Stripe.close(edit self, stripe: Int, closer: tasks.Notify) -> Bool {
+  @closer = closer
+  @has_locks(stripe)
+}
+
+internal fn Stripe.open(edit self, _stripe: Int) { @closer = none }
+
+internal fn Stripe.handle_line(
+  edit self,
+  _stripe: Int,
+  request: semaphore.Request,
+) -> semaphore.Response uses tasks {
+  @line.handle(request)
+}
+
+inline fn Stripe.refusal(self, caller: Caller) -> Answer? {
+  if caller.memory != @memory { return :wrong_memory }
+  if @closer is not none and not caller.has_turn { return :closed }
+  none
 }
 
 inline fn Stripe.unlock(edit self, owner: tasks.Notify, should_store: Bool) {
@@ -137,6 +171,8 @@ inline fn Stripe.unlock(edit self, owner: tasks.Notify, should_store: Bool) {
     @slots[staged.slot].stamp -= lock_bit
     if should_store { @store(staged.slot, staged.value) }
   }
+
+  if @closer is some(closer) { closer.wake_all() }
 }
 
 // Storing the value that a cell already has isn't a change, so it causes no conflicts.

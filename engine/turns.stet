@@ -1,0 +1,46 @@
+// Gives exclusive turns, one at a time and in the order that they were asked for. During a turn
+// every stripe is closed to other commits. Reading goes on as usual.
+
+import semaphore
+import tasks
+import ../stm { Memory }
+import ./layout { stripe_count }
+
+// The stripes stay closed for as long as this lasts, even if its task panics or is stopped.
+unique type Closure {} cleanup open_stripes()
+
+// Calls `work` once the earlier turns and the commits under way have ended. No cell changes
+// meanwhile, except by `work`.
+pub fn with_turn<R: Owned, E>(work: fn() -> R fails E | tasks.CancelReason) -> R
+    fails E | tasks.CancelReason {
+  between_turns(() => {
+    closure = Closure {}
+    close_stripes()
+    value = work()
+    _ = take closure
+    value
+  })
+}
+
+// Waits in the same line as those who want a turn, and calls `work` with the stripes open. A commit
+// that merely waited for them to open could be shut out again by each following turn.
+pub fn between_turns<R: Owned, E>(work: fn() -> R fails E | tasks.CancelReason) -> R
+    fails E | tasks.CancelReason {
+  semaphore.with_permit_from(request => Memory.handle_line(0, request), work)
+}
+
+fn close_stripes() fails tasks.CancelReason {
+  unlocked = tasks.Notify.new()
+  var busy_stripes = List<Int>()
+  for stripe in 0..stripe_count {
+    if Memory.close(stripe, unlocked) { busy_stripes.push(stripe) }
+  }
+
+  if not unlocked.wait_until(() => not busy_stripes.any(stripe => Memory.has_locks(stripe))) {
+    fail tasks.cancel_reason() else panic("only a cancel ends a wait that has no timeout")
+  }
+}
+
+fn open_stripes() {
+  for stripe in 0..stripe_count { Memory.open(stripe) }
+}
