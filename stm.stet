@@ -7,6 +7,7 @@ import ./engine/cells
 import ./engine/commit
 import ./engine/layout { Address }
 import ./engine/reads { ReadLog }
+import ./engine/sleep
 import ./engine/stripe { Answer, Caller }
 import ./engine/turns
 import ./engine/writes { WriteLog }
@@ -57,7 +58,7 @@ pub unique type Tx {
   writes: WriteLog = WriteLog.new(),
 }
 
-type Status = running | conflicted
+type Status = running | conflicted | retrying
 
 // Returns what this transaction last wrote to the cell, or else the cell's value. All the values
 // that an attempt reads were there together at one moment.
@@ -75,6 +76,17 @@ pub fn Tx.read(edit self, cell: Cell) -> Int fails Abort uses Memory {
 pub fn Tx.write(edit self, cell: Cell, value: Int) {
   @check_memory(cell)
   @writes.put(cell.address, value)
+}
+
+// Gives up this attempt and discards its writes. The transaction sleeps until a cell that it has
+// read changes, and then runs again from the start.
+pub fn Tx.retry(edit self) -> never fails Abort {
+  if @status == :running { @status = :retrying }
+  fail Abort {}
+}
+
+pub fn Tx.retry_unless(edit self, condition: Bool) fails Abort {
+  if not condition { @retry() }
 }
 
 inline fn Tx.check_memory(edit self, cell: Cell) {
@@ -129,7 +141,7 @@ pub unique type Session {
 }
 
 // What a session's transactions have met so far.
-pub data Counts { conflicts: Int = 0, exclusive_turns: Int = 0 }
+pub data Counts { conflicts: Int = 0, retries: Int = 0, exclusive_turns: Int = 0 }
 
 // Returns a session whose transactions get an exclusive turn after `max_conflicts` conflicts. With
 // 0, they always run in one.
@@ -142,19 +154,36 @@ pub fn Session.atomically<R: Owned, E>(
   edit self,
   block: concurrent nonblocking fn(edit Tx) -> R fails E | Abort,
 ) -> R fails E | tasks.CancelReason uses Memory, tasks {
-  for _ in 0..@max_conflicts {
-    if @tx.attempt(block) is some(value) and @commit_without_turn() { return value }
-    @counts.conflicts += 1
-  }
+  // A sleep doesn't reset this, or a block that sleeps between its conflicts could starve.
+  var conflicts = 0
+  loop {
+    if conflicts < @max_conflicts {
+      if @tx.attempt(block) is some(value) and @commit_without_turn() { return value }
+    } else {
+      if turns.with_turn(() => @attempt_in_turn(block)) is some(value) { return value }
+      conflicts = 0
+    }
 
-  turns.with_turn(() => @attempt_in_turn(block))
+    if @tx.status == :retrying {
+      @counts.retries += 1
+      sleep.until_changed(@tx.reads.entries)
+    } else {
+      conflicts += 1
+      @counts.conflicts += 1
+    }
+  }
 }
 
-fn Session.attempt_in_turn<R: Owned, E>(edit self, block: fn(edit Tx) -> R fails E | Abort) -> R
+// Commits the block and returns its result, or returns none if it retries.
+fn Session.attempt_in_turn<R: Owned, E>(edit self, block: fn(edit Tx) -> R fails E | Abort) -> R?
     fails E {
   @counts.exclusive_turns += 1
-  if @tx.attempt(block) is some(value) and @commit(has_turn: true) == :accepted { return value }
-  panic("nothing can conflict with an exclusive turn")
+  if @tx.attempt(block) is some(value) and @commit(has_turn: true) == :accepted {
+    return some(value)
+  }
+
+  if @tx.status != :retrying { panic("nothing can conflict with an exclusive turn") }
+  none
 }
 
 // Returns whether the attempt was committed.

@@ -42,6 +42,9 @@ pub port type Stripe {
   slots: List<Slot> = [],
   staged: List<Staged> = [],
 
+  // For each slot that sleeping transactions have read, the keys that wake them.
+  alarms: Map<Size, Set<tasks.Notify>> = Map(),
+
   // This is set while the stripe is closed for an exclusive turn, and is woken at each unlocking.
   closer: tasks.Notify? = none,
 
@@ -93,7 +96,7 @@ internal fn Stripe.commit(
   caller: Caller,
   reads: [Read],
   writes: [Write],
-) -> Answer {
+) -> Answer uses tasks {
   if @refusal(caller) is some(answer) { return answer }
   if not @are_current(stripe, reads) { return :conflict }
   if writes.any(write => is_locked(@slots[slot_of(write.address)].stamp)) { return :conflict }
@@ -142,6 +145,27 @@ internal fn Stripe.release(edit self, _stripe: Int, owner: tasks.Notify) uses ta
   @unlock(owner, should_store: false)
 }
 
+// Has `alarm` woken at the next change to any of the cells.
+internal fn Stripe.watch(edit self, _stripe: Int, alarm: tasks.Notify, reads: [Read]) {
+  for entry in reads {
+    @alarms.get_or_insert(slot_of(entry.address), Set()).add(alarm)
+  }
+}
+
+internal fn Stripe.unwatch(edit self, _stripe: Int, alarm: tasks.Notify, reads: [Read]) {
+  for entry in reads {
+    slot = slot_of(entry.address)
+    edit alarms = @alarms.get(slot) else continue
+    alarms.swap_remove(alarm)
+    if alarms.is_empty() { @alarms.swap_remove(slot) }
+  }
+}
+
+// A cell that's only locked hasn't changed yet, and may not.
+internal fn Stripe.has_any_changed(self, _stripe: Int, reads: [Read]) -> Bool {
+  reads.any(entry => @slots[slot_of(entry.address)].stamp % lock_bit != entry.stamp)
+}
+
 // Closes the stripe to all commits but the turn's. Returns whether it still has locked cells.
 internal fn Stripe.close(edit self, stripe: Int, closer: tasks.Notify) -> Bool {
   @closer = closer
@@ -180,4 +204,10 @@ inline fn Stripe.store(edit self, slot: Size, value: Int) {
   if @slots[slot].value == value { return }
   @version += 1
   @slots[slot] = Slot { value, stamp: @version }
+  if not @alarms.is_empty() { @wake_sleepers(slot) }
+}
+
+fn Stripe.wake_sleepers(edit self, slot: Size) {
+  alarms = @alarms.swap_remove(slot) else return
+  for alarm in alarms { alarm.wake_all() }
 }

@@ -5,6 +5,7 @@ import semaphore
 import tasks
 import ../stm { Memory }
 import ./layout { stripe_count }
+import ./sleep
 
 // The stripes stay closed for as long as this lasts, even if its task panics or is stopped.
 unique type Closure {} cleanup open_stripes()
@@ -37,7 +38,7 @@ fn close_stripes() fails tasks.CancelReason {
   }
 
   if not unlocked.wait_until(() => not busy_stripes.any(stripe => Memory.has_locks(stripe))) {
-    fail tasks.cancel_reason() else panic("only a cancel ends a wait that has no timeout")
+    fail sleep.cancel_reason()
   }
 }
 

@@ -1,0 +1,40 @@
+// Puts a task to sleep until a cell that it read has changed. Its core runs other tasks meanwhile.
+
+import tasks
+import ../stm { Memory }
+import ./layout { stripe_of }
+import ./stripe { Read }
+
+// The cells know of the sleeper for as long as this lasts, even if its task is stopped.
+unique type Watch { alarm: tasks.Notify, reads: List<Read> } cleanup unwatch(alarm, reads)
+
+pub fn until_changed(reads: [Read]) fails tasks.CancelReason {
+  // If the cells keep changing, the wait below never begins, and so can't notice a cancel.
+  if not tasks.may_wait() { fail cancel_reason() }
+
+  watch = Watch { alarm: tasks.Notify.new(), reads }
+  for group in reads.chunks_by(entry => stripe_of(entry.address)) {
+    Memory.watch(stripe_of(group[0].address), watch.alarm, group)
+  }
+
+  // This tests first, which catches a change that came before its cell was watched.
+  if not watch.alarm.wait_until(() => has_any_changed(reads)) { fail cancel_reason() }
+  _ = take watch
+}
+
+// Says why a wait that had no timeout ended early.
+pub fn cancel_reason() -> tasks.CancelReason {
+  tasks.cancel_reason() else panic("only a cancel ends a wait that has no timeout")
+}
+
+fn has_any_changed(reads: [Read]) -> Bool {
+  reads
+    .chunks_by(entry => stripe_of(entry.address))
+    .any(group => Memory.has_any_changed(stripe_of(group[0].address), group))
+}
+
+fn unwatch(alarm: tasks.Notify, reads: [Read]) {
+  for group in reads.chunks_by(entry => stripe_of(entry.address)) {
+    Memory.unwatch(stripe_of(group[0].address), alarm, group)
+  }
+}
