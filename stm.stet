@@ -89,6 +89,46 @@ pub fn Tx.retry_unless(edit self, condition: Bool) fails Abort {
   if not condition { @retry() }
 }
 
+// Returns the result of `first`, or if that retries, of `second`. If both retry, so does this, and
+// a change to a cell that either read wakes it. An alternative that retries or fails leaves no
+// writes behind.
+pub fn Tx.or_else<R: Owned, E>(
+  edit self,
+  first: concurrent nonblocking fn(edit Tx) -> R fails E | Abort,
+  second: concurrent nonblocking fn(edit Tx) -> R fails E | Abort,
+) -> R fails E | Abort {
+  if @maybe(first) is some(value) { return value }
+  @maybe(second) else @retry()
+}
+
+// Returns the result of `alternative`, or none if it retries. That makes any operation that waits
+// into one that doesn't, and a loop over it chooses among many. If the alternative retries or
+// fails, it leaves no writes behind.
+pub fn Tx.maybe<R: Owned, E>(
+  edit self,
+  alternative: concurrent nonblocking fn(edit Tx) -> R fails E | Abort,
+) -> R? fails E | Abort {
+  if @status != :running { fail Abort {} }
+  mark = @writes.begin()
+  outcome = @run(alternative) catch problem {
+    @writes.undo(mark)
+    fail problem
+  }
+
+  match @status {
+    :running => @writes.keep(mark)
+    :conflicted => fail Abort {}
+
+    // Its reads stay in the log, since the choice to abandon it depends on them.
+    :retrying => {
+      @writes.undo(mark)
+      @status = :running
+    }
+  }
+
+  outcome
+}
+
 inline fn Tx.check_memory(edit self, cell: Cell) {
   if @memory == cell.memory { return }
   if @memory is not none { panic("the cell is from another memory") }
@@ -101,7 +141,11 @@ inline fn Tx.attempt<R: Owned, E>(edit self, block: fn(edit Tx) -> R fails E | A
   @status = :running
   @reads.clear()
   @writes.clear()
+  @run(block)
+}
 
+// Returns the block's result, or none if it met a conflict or retried. `status` says which.
+inline fn Tx.run<R: Owned, E>(edit self, block: fn(edit Tx) -> R fails E | Abort) -> R? fails E {
   value = block(edit self) catch problem {
     // A failure that follows a caught Abort is no more real than a result would be.
     if @status != :running { return none }

@@ -329,3 +329,77 @@ test "each token goes to one sleeper, and no wake-up is lost" {
 
   expect value_of(tokens) == 0 and value_of(made) == 1
 }
+
+fn write_then_take(edit tx: Tx, marker: Cell, tokens: Cell, name: Int) -> Int {
+  add(edit tx, marker, name)
+  take_one(edit tx, tokens)
+  name
+}
+
+test "the first alternative that doesn't retry is the only one that writes" {
+  (marker, left, right) = (Cell.new(0), Cell.new(each(0, 1)), Cell.new(1))
+  expected = if value_of(left) == 1 { 10 } else { 20 }
+  chosen = atomically(tx => {
+    tx.write(marker, 1)
+    tx.or_else(
+      first => write_then_take(edit first, marker, left, 10),
+      second => write_then_take(edit second, marker, right, 20),
+    )
+  })
+
+  expect chosen == expected and value_of(marker) == expected + 1
+  expect value_of(left) == 0 and value_of(right) == Int(expected == 10)
+}
+
+test "if both alternatives retry, a change for either wakes them" {
+  marker = Cell.new(0)
+  tokens = [Cell.new(0), Cell.new(0)]
+  side = each(0, 1)
+  simulate(only: [], () => cores.each(2, core => atomically(tx => {
+    if core == 1 { return tx.write(tokens[side], 1) }
+    _ = tx.or_else(
+      first => write_then_take(edit first, marker, tokens[0], 10),
+      second => write_then_take(edit second, marker, tokens[1], 11),
+    )
+  })))
+
+  expect value_of(marker) == 10 + side and value_of(tokens[side]) == 0
+}
+
+test "an alternative that fails leaves no writes, even if its failure is caught" {
+  row = Cells.filled(2, 0)
+  atomically(tx => {
+    tx.write(row.at(0), 1)
+    _ = tx.maybe(inner => {
+      inner.write(row.at(0), 2)
+      inner.write(row.at(1), 2)
+      if inner.read(row.at(1)) == 2 { fail Refused {} }
+    }) catch Refused {} {}
+  })
+
+  expect values_of(row) == [1, 0]
+}
+
+test "a fallback isn't committed once the first choice is ready" with Attempts = AttemptCount {} {
+  (marker, tokens) = (Cell.new(0), Cell.new(0))
+  atomically(tx => {
+    if tx.maybe(first => take_one(edit first, tokens)) is none { tx.write(marker, 1) }
+    if Attempts.next() == 1 { interfere([(tokens, 1)]) }
+  })
+
+  expect value_of(marker) == 0 and value_of(tokens) == 0
+}
+
+test "a conflict in an alternative isn't taken for a retry" with Attempts = AttemptCount {} {
+  (a, b) = (Cell.new(0), Cell.new(0))
+  expect 2 == atomically(
+    tx => tx.or_else(
+      first => {
+        value = first.read(a)
+        if Attempts.next() == 1 { interfere([(a, 1), (b, 1)]) }
+        value + first.read(b)
+      },
+      _ => panic("the first alternative never retries"),
+    )
+  )
+}
