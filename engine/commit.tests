@@ -1,0 +1,60 @@
+import ../stm
+import ./cells
+import ./stripe { is_locked }
+
+with Memory = stm.new_memory()
+
+// A memory's first 12 cells fill one run in each of its first three stripes.
+const addresses: List<Size> = [0, 4, 8]
+
+// Does what a commit of 1 to each of the addresses would, as far as the first `count` locks.
+fn lock_first(count: Size, memory: tasks.Notify, owner: tasks.Notify) {
+  caller = Caller { memory, has_turn: false }
+  for address in addresses[..count] {
+    change = Change { address, value: 1, read_stamp: none }
+    expect Memory.lock(stripe_of(address), caller, owner, [change]) == :accepted
+  }
+}
+
+fn all_unlocked_at(value: Int, memory: tasks.Notify) -> Bool {
+  addresses.all(address => {
+    sample = Memory.sample(stripe_of(address), memory, address) else return false
+    sample.value == value and not is_locked(sample.stamp)
+  })
+}
+
+test "a commit that's stopped while it locks or releases is undone" {
+  (memory, _) = cells.allocate([0; 12])
+  owner = tasks.Notify.new()
+  locks = Locks { owner, stripes: 0b111 }
+  lock_first(each(0, 1, 2, 3), memory, owner)
+  release(owner, each(0b000, 0b100, 0b110, 0b111))
+  _ = take locks
+  expect all_unlocked_at(0, memory)
+}
+
+test "a commit that's stopped while it publishes is finished" {
+  (memory, _) = cells.allocate([0; 12])
+  owner = tasks.Notify.new()
+  locks = Locks { owner, stripes: 0b111 }
+  lock_first(3, memory, owner)
+  publish(owner, each(0b001, 0b011, 0b111))
+  _ = take locks
+  expect all_unlocked_at(1, memory)
+}
+
+test "another commit can't write a locked cell, or rely on one, and keeps no locks" {
+  (memory, _) = cells.allocate([0; 12])
+  owner = tasks.Notify.new()
+  caller = Caller { memory, has_turn: false }
+  expect Memory.lock(1, caller, owner, [Change { address: 4, value: 1, read_stamp: none }])
+    == :accepted
+
+  var writes = WriteLog.new(), reads = List<Read>(), plan = Plan.new()
+  writes.put(each(0, 5), 2)
+  if each(true, false) { writes.put(4, 2) } else { reads.push(Read { address: 4, stamp: 0 }) }
+  expect commit(caller, reads, writes, edit plan) == :conflict
+
+  release(owner, 0b010)
+  expect all_unlocked_at(0, memory) and not Memory.has_locks(1)
+}

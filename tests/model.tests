@@ -1,0 +1,159 @@
+// Runs generated transactions on the package and on a plain version, which keeps the cells in a
+// list, runs one transaction at a time, and copies the list for each alternative.
+
+import cores
+import stm { Cell, Cells, Session, Tx }
+
+with stm.Memory = stm.new_memory()
+
+// Two of these cells share a run, a third shares their stripe, and the others have their own.
+const positions = [0, 1, 256, 4, 8]
+
+type Name = Int where 0 <= it < 5
+type Small = Int where 0 <= it < 4
+
+type Step =
+  | look(Name)
+  | set(Name, Small)
+  | add(Name, Name)
+  | retry_if_odd(Name)
+  | refuse_if_odd(Name)
+  | either(List<Step>, List<Step>)
+
+// What a transaction's `look` steps saw, or why it had no effect.
+type Outcome = saw(List<Int>) | retried | refused
+
+data Refused {}
+
+fn run_plain(edit values: List<Int>, steps: [Step]) -> Outcome {
+  var draft = copy values, seen = List<Int>()
+  for step in steps {
+    match step {
+      :look(name) => seen.push(draft[name])
+      :set(name, value) => draft[name] = value
+      :add(to, from) => draft[to] = (draft[to] + draft[from] + 1) % 1000
+      :retry_if_odd(name) => if draft[name] % 2 == 1 { return :retried }
+      :refuse_if_odd(name) => if draft[name] % 2 == 1 { return :refused }
+      :either(first, second) => {
+        var outcome = run_plain(edit draft, first)
+        if outcome == :retried { outcome = run_plain(edit draft, second) }
+        :saw(more) = outcome else return outcome
+        seen.extend(more)
+      }
+    }
+  }
+
+  values = draft
+  :saw(seen)
+}
+
+fn run_steps(edit tx: Tx, cells: [Cell], steps: [Step]) -> List<Int> fails Refused | stm.Abort {
+  var seen = List<Int>()
+  for step in steps {
+    match step {
+      :look(name) => seen.push(tx.read(cells[name]))
+      :set(name, value) => tx.write(cells[name], value)
+      :add(to, from) => tx.write(cells[to], (tx.read(cells[to]) + tx.read(cells[from]) + 1) % 1000)
+      :retry_if_odd(name) => if tx.read(cells[name]) % 2 == 1 { tx.retry() }
+      :refuse_if_odd(name) => if tx.read(cells[name]) % 2 == 1 { fail Refused {} }
+      :either(first, second) => seen.extend(
+        tx.or_else(
+          inner => run_steps(edit inner, cells, first),
+          inner => run_steps(edit inner, cells, second),
+        )
+      )
+    }
+  }
+
+  seen
+}
+
+fn run_real(edit session: Session, cells: [Cell], steps: [Step]) -> Outcome {
+  seen = session.atomically(
+    tx => tx.maybe(inner => run_steps(edit inner, cells, steps))
+  ) catch Refused {} {
+    return :refused
+  }
+
+  if seen is some(values) { :saw(values) } else { :retried }
+}
+
+fn new_cells() -> List<Cell> {
+  row = Cells.filled(257, 0)
+  positions.map(position => row.at(position))
+}
+
+fn values_of(cells: [Cell]) -> List<Int> { stm.atomically(tx => cells.map(cell => tx.read(cell))) }
+
+test "transactions in turn agree with the plain version" (transactions: List<List<Step>>) {
+  cells = new_cells()
+  var sessions = [Session.new(), Session.new(), Session.new(0)], model = List.filled(5, 0)
+  for i, steps in transactions {
+    expect run_real(edit sessions[i % 3], cells, steps) == run_plain(edit model, steps)
+    expect values_of(cells) == model
+  }
+}
+
+// Keeps what an observer has read so far, after each read of each attempt.
+locked port Views = ViewList { add, all }
+
+type View = List<(Name, Int)>
+type ViewList { views: List<View> = [] }
+
+fn ViewList.add(edit self, take view: View) { @views.push(view) }
+
+fn ViewList.all(self) -> List<View> { @views }
+
+fn observe(edit session: Session, cells: [Cell], names: [Name]) {
+  session.atomically(tx => {
+    var view = List<(Name, Int)>()
+    for name in names {
+      view.push((name, tx.read(cells[name])))
+      Views.add(view)
+    }
+  })
+}
+
+data Finished { steps: List<Step>, outcome: Outcome }
+
+// Returns whether the cores' transactions can be put in one order, which keeps each core's own,
+// gives their outcomes and the last values, and passes through a state that fits each view.
+fn has_order(values: [Int], by_core: [List<Finished>], views: [View], last: [Int]) -> Bool {
+  unexplained = views.filter(view => view.any(((name, value)) => values[name] != value))
+  if by_core.all(left => left.is_empty()) { return values == last and unexplained.is_empty() }
+
+  for core, left in by_core {
+    next = left.first() else continue
+    var after = copy values, rest = copy by_core
+    rest[core].remove(0)
+    if run_plain(edit after, next.steps) != next.outcome { continue }
+    if has_order(after, rest, unexplained, last) { return true }
+  }
+
+  false
+}
+
+type Block = List<Step> where it.size <= 5
+type Script = [Block; 2]
+
+test "transactions on several cores agree with some order of the plain version" (
+  scripts: [Script; 3],
+  max_conflicts: Small,
+  first_name: Name,
+) with Views = ViewList {} {
+  cells = new_cells()
+
+  // There are enough reads here to be treated as a long transaction's.
+  names: List<Name> = List.filled_by(17, i => (first_name + i / 4) % 5)
+  by_core = simulate(only: [], () => cores.map([0, 1, 2, 3], core => {
+    var session = Session.new(max_conflicts)
+    script = scripts.get(core) else {
+      for _ in 0..2 { observe(edit session, cells, names) }
+      return List<Finished>()
+    }
+
+    script.map(steps => Finished { steps, outcome: run_real(edit session, cells, steps) })
+  }))
+
+  expect has_order([0; 5], by_core, Views.all(), values_of(cells))
+}
