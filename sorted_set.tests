@@ -1,0 +1,89 @@
+import cores
+import random
+import ./stm
+
+with Memory = stm.new_memory()
+
+type Step = insert(Int) | remove(Int) | look(Int) | take_first
+
+fn expect_agreement(set: SortedSet, steps: [Step]) {
+  var model = List<Int>()
+  for step in steps {
+    match step {
+      :insert(key) => if model.size == set.capacity and not model.has(key) {
+        expect stm.atomically(tx => set.insert(edit tx, key)) fails Full { .. }
+      } else {
+        expect stm.atomically(tx => set.insert(edit tx, key)) == not model.has(key)
+        model.push_unique(key)
+        model.sort()
+      }
+      :remove(key) => {
+        expect stm.atomically(tx => set.remove(edit tx, key)) == model.has(key)
+        model.retain(other => other != key)
+      }
+      :look(key) => {
+        expect stm.atomically(tx => set.has(edit tx, key)) == model.has(key)
+        expect stm.atomically(tx => set.first_from(edit tx, key))
+          == model.filter(k => k >= key).min()
+      }
+      :take_first => {
+        expect stm.atomically(tx => tx.maybe(inner => set.take_first(edit inner))) == model.first()
+        if not model.is_empty() { model.remove(0) }
+      }
+    }
+
+    expect stm.atomically(tx => set.keys(edit tx)) == model
+  }
+}
+
+test "a set agrees with a plain list" (steps: List<Step>, seed: u64) {
+  expect_agreement(SortedSet.new(each(0, 3, 100), seed), steps)
+}
+
+test "a busy set agrees with a plain list, and reuses its nodes" {
+  var rng = random.new(1)
+  expect_agreement(
+    SortedSet.new(40),
+    List.filled_by(1500, _ => {
+      key = rng.below(80) - 40
+      match rng.below(9) {
+        0 | 1 => Step.look(key)
+        2 | 3 => :remove(key)
+        4 => :take_first
+        else => :insert(key)
+      }
+    }),
+  )
+}
+
+fn depth_below(set: SortedSet, edit tx: Tx, link: Int) -> Int fails Abort {
+  node = tx.read(set.at(link))
+  if node == no_node { return 0 }
+  1 + max(
+    depth_below(set, edit tx, node + left_field),
+    depth_below(set, edit tx, node + right_field),
+  )
+}
+
+test "keys that are added and removed in order leave a shallow tree" {
+  set = SortedSet.new(1000)
+  for key in 0..1000 { _ = stm.atomically(tx => set.insert(edit tx, key)) }
+  for key in 0..1000 by 3 { _ = stm.atomically(tx => set.remove(edit tx, key)) }
+  depth = stm.atomically(tx => depth_below(set, edit tx, root_link))
+  expect depth < 30
+}
+
+test "a key that moves between two sets is always in exactly one" (seed: u64) {
+  (waiting, done) = (SortedSet.new(4, seed), SortedSet.new(4, seed))
+  stm.atomically(tx => for key in 0..4 { _ = waiting.insert(edit tx, key) })
+  simulate(only: [], () => cores.each(3, core => {
+    var session = stm.Session.new(2)
+    session.atomically(tx => {
+      if core < 2 { _ = done.insert(edit tx, waiting.take_first(edit tx)) }
+      keys = done.keys(edit tx) + waiting.keys(edit tx)
+      expect keys == [0, 1, 2, 3]
+    })
+  }))
+
+  expect stm.atomically(tx => done.keys(edit tx)) == [0, 1]
+}
