@@ -241,7 +241,7 @@ fn Session.commit(edit self, has_turn: Bool) -> Answer {
   // What was read was all true at one moment, so with no writes there's nothing left to check.
   if @tx.writes.entries.is_empty() { return :accepted }
   caller = Caller { memory: @tx.memory else panic("a write sets the memory"), has_turn }
-  answer = commit.commit(caller, @tx.reads.entries, @tx.writes, edit @plan)
+  answer = commit.commit(caller, edit @tx.reads, @tx.writes, edit @plan)
   if answer == :wrong_memory { panic("the cell is from another memory") }
   answer
 }

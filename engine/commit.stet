@@ -3,8 +3,8 @@
 
 import tasks
 import ../stm { Memory }
-import ./layout { stripe_count, stripe_of }
-import ./reads { are_current }
+import ./layout { StripeNumber, all_groups, stripe_of }
+import ./reads { ReadLog, are_current }
 import ./stripe { Answer, Caller, Change, Read }
 import ./writes { WriteLog }
 
@@ -23,17 +23,17 @@ pub fn Plan.new() -> Plan { Plan {} }
 unique type Locks { owner: tasks.Notify, stripes: u64 } cleanup settle(owner, stripes)
 
 // Makes all of the writes if the answer is `:accepted`, and otherwise none of them.
-pub fn commit(caller: Caller, reads: [Read], writes: WriteLog, edit plan: Plan) -> Answer {
+pub fn commit(caller: Caller, edit reads: ReadLog, writes: WriteLog, edit plan: Plan) -> Answer {
   require not writes.entries.is_empty()
 
   stripe = stripe_of(writes.entries[0].address)
   if writes.entries.all(write => stripe_of(write.address) == stripe)
-      and reads.all(entry => stripe_of(entry.address) == stripe) {
-    return Memory.commit(stripe, caller, reads, writes.entries)
+      and reads.entries.all(entry => stripe_of(entry.address) == stripe) {
+    return Memory.commit(stripe, caller, reads.entries, writes.entries)
   }
 
-  plan.prepare(reads, writes)
-  plan.carry_out(caller)
+  plan.prepare(reads.entries, writes)
+  plan.carry_out(caller, edit reads)
 }
 
 fn Plan.prepare(edit self, reads: [Read], writes: WriteLog) {
@@ -50,28 +50,53 @@ fn Plan.prepare(edit self, reads: [Read], writes: WriteLog) {
     }
   }
 
-  @changes.sort_by_int(change => stripe_of(change.address))
+  sort_by_stripe(edit @changes)
 }
 
-fn Plan.carry_out(self, caller: Caller) -> Answer {
+// Up to this many changes, the library's sort takes longer to set up than an insertion sort to run.
+const few_changes = 16
+
+fn sort_by_stripe(edit changes: [Change]) {
+  if changes.size > few_changes {
+    return changes.sort_by_int(change => stripe_of(change.address))
+  }
+
+  for next in 1..changes.size {
+    var at = next
+    while at > 0 and stripe_of(changes[at - 1].address) > stripe_of(changes[at].address) {
+      changes.swap(at - 1, at)
+      at -= 1
+    }
+  }
+}
+
+fn Plan.carry_out(self, caller: Caller, edit reads: ReadLog) -> Answer {
   var stripes: u64 = 0
   for change in @changes { stripes |= u64(1) << stripe_of(change.address) }
   owner = tasks.Notify.new()
   locks = Locks { owner, stripes }
 
   var answer = Answer.accepted, locked: u64 = 0
-  for group in @changes.chunks_by(change => stripe_of(change.address)) {
-    stripe = stripe_of(group[0].address)
-    answer = Memory.lock(stripe, caller, owner, group)
-    if answer != :accepted { break }
-    locked |= u64(1) << stripe
-  }
+  has_all_locks = all_groups(
+    @changes,
+    change => change.address,
+    (stripe, group) => {
+      answer = Memory.lock(stripe, caller, owner, group)
+      if answer == :accepted { locked |= u64(1) << stripe }
+      answer == :accepted
+    },
+  )
 
   // These are checked after all the locks are held. Otherwise two transactions could each read a
   // cell that the other writes, and both commit.
-  if answer == :accepted and not are_current(@unwritten_reads) { answer = :conflict }
+  if has_all_locks and not are_current(@unwritten_reads) { answer = :conflict }
 
-  if answer == :accepted { publish(owner, locked) } else { release(owner, locked) }
+  if answer == :accepted {
+    each_stripe(locked, stripe => reads.learn(stripe, Memory.publish(stripe, owner)))
+  } else {
+    release(owner, locked)
+  }
+
   locks.cancel_cleanup()
   answer
 }
@@ -88,15 +113,23 @@ fn settle(owner: tasks.Notify, stripes: u64) {
 }
 
 fn publish(owner: tasks.Notify, stripes: u64) {
-  var left = stripes
-  while left != 0 {
-    Memory.publish(left.trailing_zeros(), owner)
-    left &= left - 1
-  }
+  each_stripe(stripes, stripe => _ = Memory.publish(stripe, owner))
 }
 
 fn release(owner: tasks.Notify, stripes: u64) {
-  for stripe in reverse 0..stripe_count {
-    if ((stripes >> stripe) & 1) == 1 { Memory.release(stripe, owner) }
+  var left = stripes
+  while left != 0 {
+    highest = left.bit_width() - 1
+    Memory.release(highest, owner)
+    left ^= u64(1) << highest
+  }
+}
+
+// Visits the stripes from the lowest up.
+inline fn each_stripe(stripes: u64, visit: fn(StripeNumber)) {
+  var left = stripes
+  while left != 0 {
+    visit(left.trailing_zeros())
+    left &= left - 1
   }
 }

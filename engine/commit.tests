@@ -45,16 +45,23 @@ test "a commit that's stopped while it publishes is finished" {
 
 test "another commit can't write a locked cell, or rely on one, and keeps no locks" {
   (memory, _) = cells.allocate([0; 12])
+  var writes = WriteLog.new(), reads = ReadLog.new(), plan = Plan.new()
+  writes.put(each(0, 5), 2)
+  if each(true, false) { writes.put(4, 2) } else { expect reads.read(memory, 4) == 0 }
+
   owner = tasks.Notify.new()
   caller = Caller { memory, has_turn: false }
   expect Memory.lock(1, caller, owner, [Change { address: 4, value: 1, read_stamp: none }])
     == :accepted
-
-  var writes = WriteLog.new(), reads = List<Read>(), plan = Plan.new()
-  writes.put(each(0, 5), 2)
-  if each(true, false) { writes.put(4, 2) } else { reads.push(Read { address: 4, stamp: 0 }) }
-  expect commit(caller, reads, writes, edit plan) == :conflict
+  expect commit(caller, edit reads, writes, edit plan) == :conflict
 
   release(owner, 0b010)
   expect all_unlocked_at(0, memory) and not Memory.has_locks(1)
+}
+
+test "changes are put in order of their stripes" (places: List<u16>) {
+  before = places.map(address => Change { address, value: 0, read_stamp: none })
+  var changes = copy before
+  sort_by_stripe(edit changes)
+  expect changes == before.sorted_by(change => stripe_of(change.address))
 }

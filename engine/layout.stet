@@ -17,3 +17,22 @@ pub fn slot_of(address: Address) -> Size {
 pub proof fn cells_never_share_a_place(a: Address, b: Address) {
   claim if a != b { stripe_of(a) != stripe_of(b) or slot_of(a) != slot_of(b) }
 }
+
+// Calls `visit` with each stretch of neighboring items that are in one stripe, until it returns
+// false. Returns whether it never did. Unlike `chunks_by`, this doesn't allocate.
+pub inline fn all_groups<T: Any>(
+  items: [T],
+  address_of: fn(T) -> Address,
+  visit: fn(StripeNumber, [T]) -> Bool,
+) -> Bool {
+  var start = 0
+  while start < items.size {
+    stripe = stripe_of(address_of(items[start]))
+    var end = start + 1
+    while end < items.size and stripe_of(address_of(items[end])) == stripe { end += 1 }
+    if not visit(stripe, items[start..end]) { return false }
+    start = end
+  }
+
+  true
+}

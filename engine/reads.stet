@@ -7,7 +7,7 @@
 
 import tasks
 import ../stm { Memory }
-import ./layout { Address, stripe_count, stripe_of }
+import ./layout { Address, StripeNumber, all_groups, stripe_count, stripe_of }
 import ./stripe { Read, Sample, is_locked }
 
 // Moving the snapshot checks every read. Past this many reads, it's cheaper to learn all the
@@ -38,6 +38,12 @@ pub inline fn ReadLog.read(edit self, memory: tasks.Notify, address: Address) ->
 
 // Forgets the reads. The versions stay, since they were seen before any later snapshot.
 pub fn ReadLog.clear(edit self) { @entries.clear() }
+
+// Notes a version that a commit has just made, so that reading its cells again needs no checks.
+// Call it only once the attempt has made its last read.
+pub fn ReadLog.learn(edit self, stripe: StripeNumber, version: Size) {
+  @known_versions[stripe] = version
+}
 
 fn ReadLog.read_newer(edit self, memory: tasks.Notify, address: Address, first: Sample) -> Int? {
   sample = try once_unlocked(memory, address, first)
@@ -73,9 +79,5 @@ inline fn sample_of(memory: tasks.Notify, address: Address) -> Sample {
 
 // Returns whether all of the cells are unlocked, and unchanged since they were read.
 pub fn are_current(reads: [Read]) -> Bool {
-  for group in reads.chunks_by(entry => stripe_of(entry.address)) {
-    if not Memory.are_current(stripe_of(group[0].address), group) { return false }
-  }
-
-  true
+  all_groups(reads, entry => entry.address, (stripe, group) => Memory.are_current(stripe, group))
 }

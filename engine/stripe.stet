@@ -135,9 +135,10 @@ internal fn Stripe.has_locks_of(self, _stripe: Int, owner: tasks.Notify) -> Bool
   @staged.any(staged => staged.owner == owner)
 }
 
-// Gives the owner's cells their new values, and unlocks them.
-internal fn Stripe.publish(edit self, _stripe: Int, owner: tasks.Notify) uses tasks {
+// Gives the owner's cells their new values, and unlocks them. Returns the stripe's version.
+internal fn Stripe.publish(edit self, _stripe: Int, owner: tasks.Notify) -> Size uses tasks {
   @unlock(owner, should_store: true)
+  @version
 }
 
 // Unlocks the owner's cells, and leaves them as they were.
