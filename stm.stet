@@ -3,6 +3,7 @@
 pub module
 
 import tasks
+import ./engine/backoff { Backoff }
 import ./engine/cells
 import ./engine/commit
 import ./engine/layout { Address }
@@ -181,6 +182,7 @@ pub unique type Session {
   max_conflicts: Size,
   tx: Tx = Tx {},
   plan: commit.Plan = commit.Plan.new(),
+  backoff: Backoff = Backoff.new(),
   pub readonly counts: Counts = Counts {},
 }
 
@@ -212,6 +214,7 @@ pub fn Session.atomically<R: Owned, E>(
       @counts.retries += 1
       sleep.until_changed(@tx.reads.entries)
     } else {
+      @backoff.pause(conflicts)
       conflicts += 1
       @counts.conflicts += 1
     }
