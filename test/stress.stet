@@ -1,0 +1,141 @@
+// Runs the package on real threads, with more of them than most machines have processors.
+
+import cores
+import random
+import stm { Cell, Cells, Session, Tx }
+import tasks
+import stm/bounded_queue { Queue }
+import stm/sorted_set { SortedSet }
+
+const threads = 8
+
+fn check(condition: Bool, rule: Str) {
+  if not condition { panic("broken: {rule}") }
+}
+
+fn add(edit tx: Tx, cell: Cell, amount: Int) { tx.write(cell, tx.read(cell) + amount) }
+
+fn total(edit tx: Tx, row: Cells) -> Int {
+  var sum = 0
+  for i in 0..row.size { sum += tx.read(row.at(i)) }
+  sum
+}
+
+// Moves 1 from one random cell to another.
+fn transfer(edit session: Session, edit rng: random.Rng, accounts: Cells) {
+  (from, to) = (accounts.at(rng.below(accounts.size)), accounts.at(rng.below(accounts.size)))
+  session.atomically(tx => {
+    add(edit tx, from, -1)
+    add(edit tx, to, 1)
+  })
+}
+
+// The checks are inside the blocks, so that they cover the attempts that are discarded.
+fn audits_see_whole_transfers() {
+  accounts = Cells.filled(40, 0)
+  audits = Cell.new(0)
+  cores.each(threads, core => {
+    var session = Session.new(2 + 2 * core), rng = random.new(core)
+    for _ in 0..2000 {
+      for _ in 0..10 { transfer(edit session, edit rng, accounts) }
+      session.atomically(tx => {
+        check(total(edit tx, accounts) == 0, "no attempt sees half of a transfer")
+        add(edit tx, audits, 1)
+      })
+    }
+  })
+
+  check(stm.atomically(tx => tx.read(audits)) == threads * 2000, "no update is lost")
+}
+
+// The small transactions go on until the large one has committed, so it has to get past them.
+fn large_transaction_gets_through() {
+  accounts = Cells.filled(1_000_000, 0)
+  is_done = Cell.new(0)
+  cores.each(4, core => {
+    var session = Session.new(), rng = random.new(core)
+    if core == 0 {
+      session.atomically(tx => {
+        check(total(edit tx, accounts) == 0, "no attempt sees half of a transfer")
+        for i in 0..accounts.size { add(edit tx, accounts.at(i), 1) }
+        tx.write(is_done, 1)
+      })
+
+      check(session.counts.conflicts <= stm.default_max_conflicts, "conflicts are limited")
+    }
+
+    while session.atomically(tx => tx.read(is_done)) == 0 {
+      transfer(edit session, edit rng, accounts)
+    }
+  })
+
+  check(stm.atomically(tx => total(edit tx, accounts)) == accounts.size, "no update is lost")
+}
+
+// The queues are so small that nearly every step sleeps. A lost wake-up would hang.
+fn items_pass_through_queues() {
+  (left, right, received) = (Queue.new(1), Queue.new(2), SortedSet.new(threads * 2000))
+  cores.each(threads, core => tasks.each_index(2, role => {
+    var session = Session.new()
+    for item in core * 2000..(core + 1) * 2000 {
+      session.atomically(tx => {
+        if role == 0 {
+          return tx.or_else(t => left.push(edit t, item), t => right.push(edit t, item))
+        }
+
+        taken = tx.or_else(t => right.pop(edit t), t => left.pop(edit t))
+        check(received.insert(edit tx, taken), "no item arrives twice")
+      })
+    }
+  }))
+
+  keys = stm.atomically(tx => received.keys(edit tx))
+  check(keys == List.filled_by(threads * 2000, i => i), "every item arrives")
+}
+
+fn one_write_wakes_many_sleepers() {
+  (gate, passed) = (Cell.new(0), Cell.new(0))
+  cores.each(4, core => tasks.each_index(2500, task => {
+    if core == 0 and task == 0 {
+      _ = tasks.sleep(200ms)
+      stm.atomically(tx => tx.write(gate, 1))
+    }
+
+    stm.atomically(tx => {
+      tx.retry_unless(tx.read(gate) == 1)
+      add(edit tx, passed, 1)
+    })
+  }))
+
+  check(stm.atomically(tx => tx.read(passed)) == 10_000, "every sleeper wakes")
+}
+
+// Each transaction adds 1 to a cell in every stripe, so many of the stops come during a commit.
+fn stopped_tasks_leave_nothing_half_done() {
+  row = Cells.filled(256, 0)
+  cores.each(
+    4,
+    core => for _ in 0..15 {
+      tasks.isolated(limits: tasks.Limits { cpu: :total(10ms) }, () => {
+        var session = Session.new(core)
+        loop {
+          session.atomically(tx => for i in 0..row.size by 4 { add(edit tx, row.at(i), 1) })
+        }
+      }) catch tasks.StopReport { reason: :cpu, .. } {}
+
+      stm.atomically(tx => {
+        check(total(edit tx, row) == 64 * tx.read(row.at(0)), "a stopped commit is whole or undone")
+      })
+    },
+  )
+}
+
+fn main() {
+  :whole(_) = tasks.within(10m, () => with stm.Memory = stm.new_memory() {
+    audits_see_whole_transfers()
+    large_transaction_gets_through()
+    items_pass_through_queues()
+    one_write_wakes_many_sleepers()
+    stopped_tasks_leave_nothing_half_done()
+  }) else panic("a transaction never woke")
+}
