@@ -166,8 +166,8 @@ inline fn Tx.run<R: Owned, E>(edit self, block: fn(edit Tx) -> R fails E | Abort
 // wait, change a variable that it captures, or start another transaction. After
 // `default_max_conflicts` conflicts it gets an exclusive turn, in which it can't have another.
 //
-// This fails with a CancelReason, and writes nothing, if it has to wait and its task is canceled or
-// reaches its deadline.
+// This fails with a CancelReason, and writes nothing, if its task is canceled or reaches its
+// deadline first. To run a transaction after that, call this inside `as_cleanup`.
 pub fn atomically<R: Owned, E>(block: concurrent nonblocking fn(edit Tx) -> R fails E | Abort) -> R
     fails E | tasks.CancelReason uses Memory, tasks {
   var session = Session.new()
@@ -203,6 +203,10 @@ pub fn Session.atomically<R: Owned, E>(
   // A sleep doesn't reset this, or a block that sleeps between its conflicts could starve.
   var conflicts = 0
   loop {
+    // Otherwise a loop of transactions would never notice a cancel or let its core's other tasks
+    // run, and one of those may be next in line for a turn.
+    if not tasks.may_wait() { fail sleep.cancel_reason() }
+
     if conflicts < @max_conflicts {
       if @tx.attempt(block) is some(value) and @commit_without_turn() { return value }
     } else {

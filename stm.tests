@@ -403,3 +403,14 @@ test "a conflict in an alternative isn't taken for a retry" with Attempts = Atte
     )
   )
 }
+
+test "a canceled task starts no transaction, unless it's cleaning up" {
+  cell = Cell.new(0)
+  tasks.limit_waits(1s, () => {
+    _ = tasks.sleep(2s)
+    expect atomically(tx => add(edit tx, cell, 100)) fails :timed_out
+    as_cleanup(() => atomically(tx => add(edit tx, cell, 1)))
+  })
+
+  expect value_of(cell) == 1
+}

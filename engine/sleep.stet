@@ -9,9 +9,6 @@ import ./stripe { Read }
 unique type Watch { alarm: tasks.Notify, reads: List<Read> } cleanup unwatch(alarm, reads)
 
 pub fn until_changed(reads: [Read]) fails tasks.CancelReason {
-  // If the cells keep changing, the wait below never begins, and so can't notice a cancel.
-  if not tasks.may_wait() { fail cancel_reason() }
-
   watch = Watch { alarm: tasks.Notify.new(), reads }
   for group in reads.chunks_by(entry => stripe_of(entry.address)) {
     Memory.watch(stripe_of(group[0].address), watch.alarm, group)
@@ -22,7 +19,7 @@ pub fn until_changed(reads: [Read]) fails tasks.CancelReason {
   _ = take watch
 }
 
-// Says why a wait that had no timeout ended early.
+// Says why a task may no longer wait.
 pub fn cancel_reason() -> tasks.CancelReason {
   tasks.cancel_reason() else panic("only a cancel ends a wait that has no timeout")
 }

@@ -110,6 +110,24 @@ fn one_write_wakes_many_sleepers() {
   check(stm.atomically(tx => tx.read(passed)) == 10_000, "every sleeper wakes")
 }
 
+// The busy task never has to sleep, and shares its core with the one that would end its loop.
+fn a_busy_task_lets_its_neighbor_run() {
+  (is_done, count) = (Cell.new(0), Cell.new(0))
+  _ = tasks.all(
+    () => {
+      _ = tasks.sleep(10ms)
+      stm.atomically(tx => tx.write(is_done, 1))
+    },
+    () => {
+      start = Clock.monotonic()
+      while stm.atomically(tx => tx.read(is_done)) == 0 {
+        stm.atomically(tx => add(edit tx, count, 1))
+        check(Clock.monotonic() - start < 30s, "a loop of transactions starves no other task")
+      }
+    },
+  )
+}
+
 // Each transaction adds 1 to a cell in every stripe, so many of the stops come during a commit.
 fn stopped_tasks_leave_nothing_half_done() {
   row = Cells.filled(256, 0)
@@ -136,6 +154,7 @@ fn main() {
     large_transaction_gets_through()
     items_pass_through_queues()
     one_write_wakes_many_sleepers()
+    a_busy_task_lets_its_neighbor_run()
     stopped_tasks_leave_nothing_half_done()
   }) else panic("a transaction never woke")
 }
