@@ -97,6 +97,17 @@ internal fn Stripe.commit(
   reads: [Read],
   writes: [Write],
 ) -> Answer uses tasks {
+  claim (result == :accepted)
+    == ((old self).admits(caller)
+      and (every entry in reads { (old self).stamp_at(entry.address) == entry.stamp })
+      and (every write in writes { (old self).is_free(write.address, none) }))
+  claim result == :accepted or identical(self, old self)
+
+  // No value changes without a stamp that's newer than any version that a reader has seen.
+  claim every slot in 0..@slots.size {
+    @slots[slot] == (old @slots)[slot] or @slots[slot].stamp > old @version
+  }
+
   if @refusal(caller) is some(answer) { return answer }
   if not @are_current(stripe, reads) { return :conflict }
   if writes.any(write => is_locked(@slots[slot_of(write.address)].stamp)) { return :conflict }
@@ -113,6 +124,12 @@ internal fn Stripe.lock(
   owner: tasks.Notify,
   changes: [Change],
 ) -> Answer {
+  claim (result == :accepted)
+    == ((old self).admits(caller)
+      and (every change in changes { (old self).is_free(change.address, change.read_stamp) }))
+  claim result == :accepted or identical(self, old self)
+  claim every slot in 0..@slots.size { @slots[slot].value == (old @slots)[slot].value }
+
   if @refusal(caller) is some(answer) { return answer }
   for change in changes {
     stamp = @slots[slot_of(change.address)].stamp
@@ -181,6 +198,19 @@ internal fn Stripe.handle_line(
   request: semaphore.Request,
 ) -> semaphore.Response uses tasks {
   @line.handle(request)
+}
+
+spec fn Stripe.admits(self, caller: Caller) -> Bool {
+  caller.memory == @memory and (@closer is none or caller.has_turn)
+}
+
+spec fn Stripe.stamp_at(self, address: Address) -> Stamp? { @slots.get(slot_of(address))?.stamp }
+
+// The cell is unlocked, and hasn't changed if it was read.
+spec fn Stripe.is_free(self, address: Address, read_stamp: Stamp?) -> Bool {
+  @stamp_at(address) is some(stamp)
+    and stamp < lock_bit
+    and (read_stamp is none or read_stamp == stamp)
 }
 
 inline fn Stripe.refusal(self, caller: Caller) -> Answer? {
