@@ -219,7 +219,9 @@ test "a commit that meets a turn waits for it, or gives up at its deadline" {
     () => {
       _ = tasks.sleep(1s)
       expect tasks.limit_waits(1s, () => atomically(tx => add(edit tx, cell, 100))) fails :timed_out
-      atomically(tx => add(edit tx, cell, 1))
+      var session = Session.new()
+      session.atomically(tx => add(edit tx, cell, 1))
+      expect session.counts == Counts {}
     },
   )
 
@@ -290,6 +292,7 @@ test "a sleeper gives up at its deadline, and writes nothing" {
   })) fails :timed_out
 
   expect value_of(marker) == 0
+  expect Memory.unwatch.calls.sum(call => call.args.reads.size) == Int(has_read)
 }
 
 test "catching a retry doesn't commit the attempt" {
@@ -413,4 +416,38 @@ test "a canceled task starts no transaction, unless it's cleaning up" {
   })
 
   expect value_of(cell) == 1
+}
+
+test "a turn that ends in a retry starts the count again" with Attempts = AttemptCount {} {
+  cell = Cell.new(0)
+  var session = Session.new(1)
+  _ = tasks.all(
+    () => session.atomically(tx => {
+      value = tx.read(cell)
+      tx.write(cell, 100)
+      if Attempts.next() == 1 { interfere([(cell, 1)]) } else { tx.retry_unless(value == 2) }
+    }),
+    () => {
+      _ = tasks.sleep(1s)
+      atomically(tx => tx.write(cell, 2))
+    },
+  )
+
+  expect session.counts == Counts { conflicts: 1, retries: 1, exclusive_turns: 1 }
+}
+
+test "nothing revives an attempt whose conflict was caught" with Attempts = AttemptCount {} {
+  (a, b) = (Cell.new(0), Cell.new(0))
+  var session = Session.new()
+  session.atomically(tx => {
+    _ = tx.read(a)
+    if Attempts.next() > 1 { return }
+    interfere([(a, 1), (b, 1)])
+    expect tx.read(b) fails Abort {}
+    expect tx.read(b) fails Abort {}
+    expect tx.maybe(_ => panic("an alternative ran in a dead attempt")) fails Abort {}
+    tx.retry()
+  })
+
+  expect session.counts == Counts { conflicts: 1 }
 }

@@ -65,3 +65,11 @@ test "changes are put in order of their stripes" (places: List<u16>) {
   sort_by_stripe(edit changes)
   expect changes == before.sorted_by(change => stripe_of(change.address))
 }
+
+test "the lowest stripe is published first and released last, as `settle` assumes" {
+  owner = tasks.Notify.new()
+  publish(owner, 0b1101)
+  release(owner, 0b1101)
+  expect Memory.publish.calls.map(call => call.args._stripe) == [0, 2, 3]
+  expect Memory.release.calls.map(call => call.args._stripe) == [3, 2, 0]
+}

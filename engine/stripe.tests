@@ -16,3 +16,16 @@ test "a stripe forgets its sleepers once they're woken or have left" {
   stripe.unwatch(0, bo, [second])
   expect stripe.alarms.is_empty()
 }
+
+test "to a sleeper, a locked cell changes only when it's published" {
+  memory = tasks.Notify.new()
+  var stripe = new(memory)
+  stripe.fill(0, 0, [0])
+  (owner, reads) = (tasks.Notify.new(), [Read { address: 0, stamp: 0 }])
+  change = Change { address: 0, value: 1, read_stamp: none }
+  expect stripe.lock(0, Caller { memory, has_turn: false }, owner, [change]) == :accepted
+  expect not stripe.has_any_changed(0, reads)
+
+  _ = stripe.publish(0, owner)
+  expect stripe.has_any_changed(0, reads)
+}
