@@ -11,3 +11,16 @@
 4. A block that sleeps wakes when any cell that it read changes, even one that only an abandoned alternative read. No wake-up is lost.
 5. My transaction can't starve: after the set number of conflicts it gets an exclusive turn, in which it can't conflict.
 6. Transactions never deadlock over locks, whatever order they use cells in, and an exclusive turn always ends with its block.
+
+## Other rules
+- Writing the value that a cell already has isn't a change. It wakes nobody, and doesn't make another transaction's read stale.
+- A block that retries without having read a cell sleeps until its task is canceled.
+- All the sleepers on a cell wake when it changes, in no set order. Rule 5 is about conflicts, so a sleeper can keep finding that another took the item first.
+- A transaction's count of conflicts carries over its sleeps. A retry during an exclusive turn ends the turn, and starts the count again.
+- Turns are given in the order that they were asked for. Under overload, a task that's close to its deadline may be passed over.
+- A task that computes for long without waiting holds up its core's other tasks. If one of those is next in line or has the turn, other cores' commits can be held up too.
+- An attempt whose block catches `Abort` is still discarded.
+- A block that catches its own failure keeps the writes that came before it, unless they were made inside `or_else` or `maybe`.
+- If a limit on time or memory stops a task as it commits, the commit is either finished or undone.
+- A transaction records every read, even of the same cell, at 16 bytes each. A session keeps the buffers of its largest transaction until it's dropped.
+- Inserting a new key into a full sorted set fails with `Full`, and doesn't sleep.

@@ -1,2 +1,97 @@
 # stm
-A software transactional memory over integer cells. SPEC.md says what it's for.
+A software transactional memory over integer cells. You pass it a block of code, and the block's reads and writes take effect as one step, on any number of cores. A block can sleep until something that it read changes, or fall back to an alternative. Operations that were written separately can be combined in one block, with no lock order to design.
+
+Add it with `stet add DIR scope/stm`, where DIR is this folder, and write `may use tasks`, indented, below its line in package.stet. It needs no other grant.
+
+```stet
+import cores
+import scope/stm
+
+// An operation takes `edit tx`, so that it can be part of any transaction.
+fn withdraw(edit tx: stm.Tx, account: stm.Cell, amount: Int) {
+  balance = tx.read(account)
+  tx.retry_unless(balance >= amount)  // This sleeps until the balance changes.
+  tx.write(account, balance - amount)
+}
+
+fn deposit(edit tx: stm.Tx, account: stm.Cell, amount: Int) {
+  tx.write(account, tx.read(account) + amount)
+}
+
+fn main() {
+  with stm.Memory = stm.new_memory() {
+    (checking, savings, shop) = (stm.Cell.new(30), stm.Cell.new(50), stm.Cell.new(0))
+
+    // Three cores each pay 25, from checking if it has enough, and otherwise from savings.
+    cores.each(3, _ => stm.atomically(tx => {
+      tx.or_else(
+        first => withdraw(edit first, checking, 25),
+        second => withdraw(edit second, savings, 25),
+      )
+      deposit(edit tx, shop, 25)
+    }))
+
+    balances = stm.atomically(tx => [tx.read(checking), tx.read(savings), tx.read(shop)])
+    Console.print("{balances}")  // [5, 0, 75]
+  }
+}
+```
+
+demo/main.stet moves jobs from two queues into a sorted set. Build it with `stet build demo/main.stet -o tmp/demo`, and run tmp/demo.
+
+## Calls
+| Call | What it does |
+|-|-|
+| `Cell.new(value)`, `Cells.of(values)`, `Cells.filled(size, value)` | Make a cell, or a row of them. `row.at(i)` is one cell of a row. |
+| `stm.atomically(block)` | Runs the block as a transaction, and returns its result. If the block fails, nothing is written. |
+| `Session.new(max_conflicts)`, `session.atomically(block)` | The same, but faster for a task that runs many. `session.counts` has its conflicts, retries and exclusive turns. |
+| `tx.read(cell)`, `tx.write(cell, value)` | Read and write. A transaction reads its own writes. |
+| `tx.retry()`, `tx.retry_unless(condition)` | Discard the attempt, sleep until a cell that it read changes, and run again. |
+| `tx.or_else(first, second)` | Runs `first`, or if that retries, `second`. If both retry, so does this. |
+| `tx.maybe(alternative)` | Returns the alternative's result, or none if it retries. |
+
+Two example structures come with it, and each of their operations takes `edit tx`:
+- `import scope/stm/bounded_queue` has a `Queue`, with `push`, `pop` and `size`. The first two retry while it's full or empty.
+- `import scope/stm/sorted_set` has a `SortedSet`, with `has`, `insert`, `remove`, `first_from`, `keys` and `take_first`, which retries while it's empty.
+
+## Things to know
+- **A block may run more than once.** The compiler stops it from waiting, changing a variable that it captures, or calling `atomically`. It doesn't stop it from printing or calling a shared port, and those aren't undone.
+- **After 16 conflicts,** or the number that its session was given, a transaction gets an exclusive turn. Other commits wait until its block ends, and reads go on.
+- **To limit a wait,** use `tasks.limit_waits(2s, () => stm.atomically(…))`. If its task is canceled or runs out of time, `atomically` fails with a `tasks.CancelReason` and writes nothing.
+- **Cells last as long as their memory.** Make them outside blocks, or each attempt makes more. Using a cell or a session with another memory panics.
+
+## How it works
+Cells are dealt out to 64 stripes, and each cell has a word with its version stamp and a lock bit. A commit locks the cells that it wrote, checks the stamps of those that it read, and publishes. It never waits for a cell's lock. If all its cells are in one stripe, that's a single step.
+
+There's no global clock. A session remembers a version of each stripe, and a read checks the earlier reads only if its cell is newer than that. engine/reads.stet says why that's enough.
+
+These times are from bench/main.stet, on a noisy virtual machine with four cores. Each is the elapsed time divided by the transactions on all cores.
+
+| Transaction | 1 core | 4 cores |
+|-|-:|-:|
+| Read a shared cell | 35 ns | 15 ns |
+| Add to a core's own cell | 60 ns | 30 ns |
+| The same, without a session | 100 ns | 50 ns |
+| Add to a shared cell | 60 ns | 200 ns |
+| Transfer between two of 1,024 cells | 200 ns | 300 ns |
+| Push to a shared queue, then pop (two transactions) | 450 ns | 2.3 µs |
+| Look up one of 100,000 keys | 1.4 µs | 0.6 µs |
+| Insert or remove one of them | 4 µs | 5 µs |
+| Add to 1,000,000 cells | 0.3 s | 0.4 s |
+
+So more cores speed up reading, and work on separate cells, but not tiny transactions that write shared data. Stet skips its locks while there's only one core, which flatters the first column.
+
+## What's proved, and what's tested
+These are proved, each about one step in one stripe:
+- A stripe accepts a one-stripe commit, or locks cells for a larger one, exactly when the cells to write are unlocked, the reads that it's given are unchanged, the memory is the right one, and it isn't closed for someone else's turn. A refusal changes nothing.
+- Locking changes no value. A one-stripe commit gives each cell that it changes a stamp above the stripe's earlier version.
+
+It's also proved that no two addresses have the same place in the stripes.
+
+The rules in NOTES.md span many such steps, and are only tested:
+- Generated transactions, with nested alternatives and failures, are compared with a plain version. They run in turn, and on simulated cores in many orders, where what an observer sees on every attempt has to fit one serial order too.
+- Conflicts, wake-ups, turns, cancels and commits that are stopped partway are each staged by hand, and the first three are simulated as well.
+- The queue and the set are compared with plain lists, and combined on simulated cores.
+- test/stress.stet uses real threads, with a transaction over 1,000,000 cells among small ones, 10,000 sleepers, and tasks that a CPU limit stops as they commit.
+
+Positions in a row, a cell's memory, and that an exclusive turn meets no conflict are checked at run time.
