@@ -6,7 +6,7 @@ import tasks
 import ./engine/backoff { Backoff }
 import ./engine/cells
 import ./engine/commit
-import ./engine/layout { Address }
+import ./engine/layout { Address, GroupBits, address_in, max_group_bits, usual_group_bits }
 import ./engine/reads { ReadLog }
 import ./engine/sleep
 import ./engine/stripe { Answer, Caller }
@@ -27,23 +27,49 @@ pub type Cell { memory: tasks.Notify, address: Address }
 pub fn Cell.new(value: Int) -> Cell uses Memory { Cells.of([value]).at(0) }
 
 // Refers to a row of cells. To link cells together, store their positions in the row.
-pub type Cells { memory: tasks.Notify, first: Address, pub readonly size: Size }
+pub type Cells {
+  memory: tasks.Notify,
+  first: Address,
+  group_bits: GroupBits,
+  pub readonly size: Size,
+}
+
+const usual_group_size = 1 << usual_group_bits
 
 // Makes a cell for each of the values.
 pub fn Cells.of(values: [Int]) -> Cells uses Memory {
-  (memory, first) = cells.allocate(values)
-  Cells { memory, first, size: values.size }
+  row = Cells.grouped(values.size, usual_group_size)
+  for start in 0..row.size by usual_group_size {
+    cells.fill(row.at(start).address, values[start..].first_items(usual_group_size))
+  }
+
+  row
 }
 
 // Makes `size` cells that each hold `value`.
 pub fn Cells.filled(size: Size, value: Int) -> Cells uses Memory {
-  Cells.of(List.filled(size, value))
+  row = Cells.grouped(size, usual_group_size)
+  values = [value; usual_group_size]
+  for start in 0..size by usual_group_size {
+    cells.fill(row.at(start).address, values.first_items(size - start))
+  }
+
+  row
+}
+
+// Makes `size` cells that each hold 0, and keeps them in groups of about `group_size` neighbors.
+// That only affects speed. A transaction within one group commits in a single step, but cores that
+// use the same group have to take turns at each step.
+pub fn Cells.grouped(size: Size, group_size: Size) -> Cells uses Memory {
+  group_bits = min(u64(max(group_size - 1, 0)).bit_width(), max_group_bits)
+  (memory, first) = cells.reserve(size, group_bits)
+  Cells { memory, first, group_bits, size }
 }
 
 pub fn Cells.at(self, position: Int) -> Cell {
   require 0 <= position < @size
 
-  Cell { memory: @memory, address: @first + position }
+  Cell { memory: @memory, address: address_in(@first, @group_bits, position) }
 }
 
 // Ends an attempt early, so that its block can be run again. Let it pass: an attempt is discarded

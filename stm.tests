@@ -33,11 +33,12 @@ fn AttemptCount.next(edit self) -> Int {
   @count
 }
 
-// The distances between two cells that put them in one run, in two stripes, and in one stripe.
-const gaps = [1, 4, 256]
+// The distances between two cells that put them in one group, in two stripes, and in one stripe.
+const lap = usual_group_size * layout.stripe_count
+const gaps = [1, usual_group_size, lap]
 
 test "a transaction reads its own writes, and commits them" (first: Int, second: Int) {
-  row = Cells.filled(257, 7)
+  row = Cells.filled(lap + 1, 7)
   gap = each(gaps)
   seen = atomically(tx => {
     before = tx.read(row.at(0))
@@ -64,7 +65,7 @@ test "a block that fails writes nothing, and its session goes on working" {
 }
 
 test "a change between two reads is never seen by halves" with Attempts = AttemptCount {} {
-  row = Cells.filled(1000, 0)
+  row = Cells.filled(lap + 1, 0)
   (a, b) = (row.at(0), row.at(each(gaps)))
   other_reads = each(0, 100)
   var session = Session.new()
@@ -93,8 +94,8 @@ test "a change to a cell that wasn't read yet is no conflict" {
 }
 
 test "a write that depends on a stale read is redone" with Attempts = AttemptCount {} {
-  row = Cells.filled(257, 0)
-  (source, target) = (row.at(0), row.at(each(0, 1, 4, 256)))
+  row = Cells.filled(lap + 1, 0)
+  (source, target) = (row.at(0), row.at(each(0, 1, usual_group_size, lap)))
   atomically(tx => {
     tx.write(target, tx.read(source) + 1)
     if Attempts.next() == 1 { interfere([(source, 10)]) }
@@ -135,8 +136,8 @@ test "a cell from another memory is refused" {
 }
 
 test "cores lose no transfer, and every attempt sees the right total" {
-  row = Cells.filled(9, 10)
-  accounts = [row.at(0), row.at(1), row.at(4), row.at(8)]
+  row = Cells.filled(3 * usual_group_size, 10)
+  accounts = [0, 1, usual_group_size, 2 * usual_group_size].map(i => row.at(i))
   max_conflicts = each(1, default_max_conflicts)
   simulate(only: [], () => cores.each(3, core => {
     var session = Session.new(max_conflicts)
@@ -157,7 +158,7 @@ test "cores lose no transfer, and every attempt sees the right total" {
 }
 
 test "two cores can't each act on a cell that the other changes" {
-  row = Cells.filled(257, 1)
+  row = Cells.filled(lap + 1, 1)
   on_duty = [row.at(0), row.at(each(gaps))]
   simulate(only: [], () => cores.each(2, core => atomically(tx => {
     if tx.read(on_duty[1 - core]) == 1 { tx.write(on_duty[core], 0) }

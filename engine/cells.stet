@@ -2,7 +2,7 @@
 
 import tasks
 import ../stm { Memory }
-import ./layout { Address, run_size, stripe_count, stripe_of }
+import ./layout { Address, GroupBits, stripe_count, stripe_of }
 import ./stripe { Stripe }
 
 pub fn new_stripes() -> List<Stripe> {
@@ -10,13 +10,13 @@ pub fn new_stripes() -> List<Stripe> {
   List.filled_by(stripe_count, _ => stripe.new(memory))
 }
 
-// Makes a cell for each value, and returns the memory's id and the first cell's address.
-pub fn allocate(values: [Int]) -> (tasks.Notify, Address) {
-  (memory, first) = Memory.reserve(0, values.size)
-  for start in 0..values.size by run_size {
-    run = values[start..min(start + run_size, values.size)]
-    Memory.fill(stripe_of(first + start), first + start, run)
-  }
+// Makes a row of cells that hold 0, and returns the memory's id and the first cell's address. They
+// take no room until they're changed.
+pub fn reserve(size: Size, bits: GroupBits) -> (tasks.Notify, Address) {
+  Memory.reserve(0, size.ceil_div(1 << bits))
+}
 
-  (memory, first)
+// Gives a new group of cells their first values.
+pub fn fill(first: Address, values: [Int]) {
+  if values.any(value => value != 0) { Memory.fill(stripe_of(first), first, values) }
 }

@@ -3,7 +3,7 @@
 
 import tasks
 import ../stm { Memory }
-import ./layout { StripeNumber, all_groups, stripe_of }
+import ./layout { StripeNumber, all_stretches, stripe_of }
 import ./reads { ReadLog, are_current }
 import ./stripe { Answer, Caller, Change, Read }
 import ./writes { WriteLog }
@@ -77,11 +77,11 @@ fn Plan.carry_out(self, caller: Caller, edit reads: ReadLog) -> Answer {
   locks = Locks { owner, stripes }
 
   var answer = Answer.accepted, locked: u64 = 0
-  has_all_locks = all_groups(
+  has_all_locks = all_stretches(
     @changes,
     change => change.address,
-    (stripe, group) => {
-      answer = Memory.lock(stripe, caller, owner, group)
+    (stripe, stretch) => {
+      answer = Memory.lock(stripe, caller, owner, stretch)
       if answer == :accepted { locked |= u64(1) << stripe }
       answer == :accepted
     },

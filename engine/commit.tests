@@ -1,11 +1,12 @@
 import ../stm
 import ./cells
+import ./layout { max_group_size }
 import ./stripe { is_locked }
 
 with Memory = stm.new_memory()
 
-// A memory's first 12 cells fill one run in each of its first three stripes.
-const addresses: List<Size> = [0, 4, 8]
+// These are the first cells in a memory's first three stripes.
+const addresses: List<Size> = [0, max_group_size, 2 * max_group_size]
 
 // Does what a commit of 1 to each of the addresses would, as far as the first `count` locks.
 fn lock_first(count: Size, memory: tasks.Notify, owner: tasks.Notify) {
@@ -24,7 +25,7 @@ fn all_unlocked_at(value: Int, memory: tasks.Notify) -> Bool {
 }
 
 test "a commit that's stopped while it locks or releases is undone" {
-  (memory, _) = cells.allocate([0; 12])
+  (memory, _) = cells.reserve(12, 2)
   owner = tasks.Notify.new()
   locks = Locks { owner, stripes: 0b111 }
   lock_first(each(0, 1, 2, 3), memory, owner)
@@ -34,7 +35,7 @@ test "a commit that's stopped while it locks or releases is undone" {
 }
 
 test "a commit that's stopped while it publishes is finished" {
-  (memory, _) = cells.allocate([0; 12])
+  (memory, _) = cells.reserve(12, 2)
   owner = tasks.Notify.new()
   locks = Locks { owner, stripes: 0b111 }
   lock_first(3, memory, owner)
@@ -44,22 +45,27 @@ test "a commit that's stopped while it publishes is finished" {
 }
 
 test "another commit can't write a locked cell, or rely on one, and keeps no locks" {
-  (memory, _) = cells.allocate([0; 12])
+  (memory, _) = cells.reserve(12, 2)
   var writes = WriteLog.new(), reads = ReadLog.new(), plan = Plan.new()
-  writes.put(each(0, 5), 2)
-  if each(true, false) { writes.put(4, 2) } else { expect reads.read(memory, 4) == 0 }
+  writes.put(each(0, addresses[1] + 1), 2)
+  if each(true, false) {
+    writes.put(addresses[1], 2)
+  } else {
+    expect reads.read(memory, addresses[1]) == 0
+  }
 
   owner = tasks.Notify.new()
   caller = Caller { memory, has_turn: false }
-  expect Memory.lock(1, caller, owner, [Change { address: 4, value: 1, read_stamp: none }])
-    == :accepted
+  expect Memory.lock(1, caller, owner, [
+    Change { address: addresses[1], value: 1, read_stamp: none },
+  ]) == :accepted
   expect commit(caller, edit reads, writes, edit plan) == :conflict
 
   release(owner, 0b010)
   expect all_unlocked_at(0, memory) and not Memory.has_locks(1)
 }
 
-test "changes are put in order of their stripes" (places: List<u16>) {
+test "changes are put in order of their stripes" (places: List<u32>) {
   before = places.map(address => Change { address, value: 0, read_stamp: none })
   var changes = copy before
   sort_by_stripe(edit changes)

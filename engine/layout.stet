@@ -1,26 +1,40 @@
-// Says where each cell is kept. Cells are numbered in the order that they're made, and are dealt
-// out to the stripes in runs, so that a small record sits in one stripe and about one cache line.
+// Says where each cell is kept. A row of cells is cut into groups, which are numbered in the order
+// that they're made and dealt out to the stripes. An address is a group's number and an offset.
 
 pub const stripe_count = 64
-pub const run_size = 4
+
+// A group has at most 2^20 cells. In an ordinary row it has 16, which is few enough that cores
+// seldom meet in one, and enough that a small record sits in one stripe.
+pub const max_group_bits = 20
+pub const usual_group_bits = 4
+pub const max_group_size = 1 << max_group_bits
 
 pub type Address = Size
+pub type GroupBits = Int where 0 <= it <= max_group_bits
 pub type StripeNumber = Int where 0 <= it < stripe_count
 
-pub fn stripe_of(address: Address) -> StripeNumber { address / run_size % stripe_count }
-
-// Returns the cell's position in its stripe.
-pub fn slot_of(address: Address) -> Size {
-  address / (run_size * stripe_count) * run_size + address % run_size
+// Returns the address of a cell in a row that starts at `first`, and has 2^`bits` in each group.
+pub fn address_in(first: Address, bits: GroupBits, position: Size) -> Address {
+  first + (position >> bits) * max_group_size + (position & ((1 << bits) - 1))
 }
 
+pub fn stripe_of(address: Address) -> StripeNumber { address / max_group_size % stripe_count }
+
+// Returns the position of the cell's group in its stripe.
+pub fn group_of(address: Address) -> Size { address / (max_group_size * stripe_count) }
+
+// Returns the cell's position in its group.
+pub fn offset_of(address: Address) -> Size { address % max_group_size }
+
 pub proof fn cells_never_share_a_place(a: Address, b: Address) {
-  claim if a != b { stripe_of(a) != stripe_of(b) or slot_of(a) != slot_of(b) }
+  claim if a != b {
+    stripe_of(a) != stripe_of(b) or group_of(a) != group_of(b) or offset_of(a) != offset_of(b)
+  }
 }
 
 // Calls `visit` with each stretch of neighboring items that are in one stripe, until it returns
 // false. Returns whether it never did. Unlike `chunks_by`, this doesn't allocate.
-pub inline fn all_groups<T: Any>(
+pub inline fn all_stretches<T: Any>(
   items: [T],
   address_of: fn(T) -> Address,
   visit: fn(StripeNumber, [T]) -> Bool,

@@ -7,7 +7,7 @@
 
 import tasks
 import ../stm { Memory }
-import ./layout { Address, StripeNumber, all_groups, stripe_count, stripe_of }
+import ./layout { Address, StripeNumber, all_stretches, stripe_count, stripe_of }
 import ./stripe { Read, Sample, is_locked }
 
 // Moving the snapshot checks every read. Past this many reads, it's cheaper to learn all the
@@ -79,5 +79,9 @@ inline fn sample_of(memory: tasks.Notify, address: Address) -> Sample {
 
 // Returns whether all of the cells are unlocked, and unchanged since they were read.
 pub fn are_current(reads: [Read]) -> Bool {
-  all_groups(reads, entry => entry.address, (stripe, group) => Memory.are_current(stripe, group))
+  all_stretches(
+    reads,
+    entry => entry.address,
+    (stripe, stretch) => Memory.are_current(stripe, stretch),
+  )
 }

@@ -10,8 +10,8 @@ unique type Watch { alarm: tasks.Notify, reads: List<Read> } cleanup unwatch(ala
 
 pub fn until_changed(reads: [Read]) fails tasks.CancelReason {
   watch = Watch { alarm: tasks.Notify.new(), reads }
-  for group in reads.chunks_by(entry => stripe_of(entry.address)) {
-    Memory.watch(stripe_of(group[0].address), watch.alarm, group)
+  for stretch in reads.chunks_by(entry => stripe_of(entry.address)) {
+    Memory.watch(stripe_of(stretch[0].address), watch.alarm, stretch)
   }
 
   // This tests first, which catches a change that came before its cell was watched.
@@ -27,11 +27,11 @@ pub fn cancel_reason() -> tasks.CancelReason {
 fn has_any_changed(reads: [Read]) -> Bool {
   reads
     .chunks_by(entry => stripe_of(entry.address))
-    .any(group => Memory.has_any_changed(stripe_of(group[0].address), group))
+    .any(stretch => Memory.has_any_changed(stripe_of(stretch[0].address), stretch))
 }
 
 fn unwatch(alarm: tasks.Notify, reads: [Read]) {
-  for group in reads.chunks_by(entry => stripe_of(entry.address)) {
-    Memory.unwatch(stripe_of(group[0].address), alarm, group)
+  for stretch in reads.chunks_by(entry => stripe_of(entry.address)) {
+    Memory.unwatch(stripe_of(stretch[0].address), alarm, stretch)
   }
 }

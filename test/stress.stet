@@ -32,7 +32,7 @@ fn transfer(edit session: Session, edit rng: random.Rng, accounts: Cells) {
 
 // The checks are inside the blocks, so that they cover the attempts that are discarded.
 fn audits_see_whole_transfers() {
-  accounts = Cells.filled(40, 0)
+  accounts = Cells.grouped(40, 4)
   audits = Cell.new(0)
   cores.each(threads, core => {
     var session = Session.new(2 + 2 * core), rng = random.new(core)
@@ -130,7 +130,7 @@ fn a_busy_task_lets_its_neighbor_run() {
 
 // Each transaction adds 1 to a cell in every stripe, so many of the stops come during a commit.
 fn stopped_tasks_leave_nothing_half_done() {
-  row = Cells.filled(256, 0)
+  row = Cells.grouped(256, 4)
   cores.each(
     4,
     core => for _ in 0..15 {

@@ -6,8 +6,8 @@ import stm { Cell, Cells, Session, Tx }
 
 with stm.Memory = stm.new_memory()
 
-// Two of these cells share a run, a third shares their stripe, and the others have their own.
-const positions = [0, 1, 256, 4, 8]
+// Two of these cells share a group, a third shares their stripe, and the others have their own.
+const positions = [0, 1, 1024, 4, 8]
 
 type Name = Int where 0 <= it < 5
 type Small = Int where 0 <= it < 4
@@ -79,7 +79,7 @@ fn run_real(edit session: Session, cells: [Cell], steps: [Step]) -> Outcome {
 }
 
 fn new_cells() -> List<Cell> {
-  row = Cells.filled(257, 0)
+  row = Cells.grouped(1025, 4)
   positions.map(position => row.at(position))
 }
 
