@@ -2,6 +2,7 @@
 
 pub module
 
+import hint
 import tasks
 import ./engine/backoff { Backoff }
 import ./engine/cells
@@ -206,6 +207,8 @@ pub const default_max_conflicts = 16
 // keeps its buffers and the versions that it has seen from one transaction to the next.
 pub unique type Session {
   max_conflicts: Size,
+  until_yield: Int = 0,
+  is_shut_out: Bool = false,  // The last attempt's commit met another transaction's turn.
   tx: Tx = Tx {},
   plan: commit.Plan = commit.Plan.new(),
   backoff: Backoff = Backoff.new(),
@@ -222,57 +225,89 @@ pub fn Session.new(max_conflicts: Size = default_max_conflicts) -> Session {
 }
 
 // Works as `stm.atomically` does.
-pub fn Session.atomically<R: Owned, E>(
+pub inline fn Session.atomically<R: Owned, E>(
   edit self,
   block: concurrent nonblocking fn(edit Tx) -> R fails E | Abort,
 ) -> R fails E | tasks.CancelReason uses Memory, tasks {
+  if @until_yield <= 0 or tasks.is_canceled() { @yield() }
+
   // A sleep doesn't reset this, or a block that sleeps between its conflicts could starve.
   var conflicts = 0
   loop {
-    // Otherwise a loop of transactions would never notice a cancel or let its core's other tasks
-    // run, and one of those may be next in line for a turn.
-    if not tasks.may_wait() { fail sleep.cancel_reason() }
-
     if conflicts < @max_conflicts {
-      if @tx.attempt(block) is some(value) and @commit_without_turn() { return value }
+      if @attempt(block, has_turn: false) is some(value) {
+        if not @is_shut_out or @commit_between_turns() { return value }
+      }
     } else {
-      if turns.with_turn(() => @attempt_in_turn(block)) is some(value) { return value }
+      if @attempt_in_turn(block) is some(value) { return value }
       conflicts = 0
     }
 
-    if @tx.status == :retrying {
-      @counts.retries += 1
-      sleep.until_changed(@tx.reads.entries)
-    } else {
-      @backoff.pause(conflicts)
-      conflicts += 1
-      @counts.conflicts += 1
-    }
+    conflicts = @wait_to_try_again(conflicts)
   }
 }
 
-// Commits the block and returns its result, or returns none if it retries.
-fn Session.attempt_in_turn<R: Owned, E>(edit self, block: fn(edit Tx) -> R fails E | Abort) -> R?
-    fails E {
-  @counts.exclusive_turns += 1
-  if @tx.attempt(block) is some(value) and @commit(has_turn: true) == :accepted {
-    return some(value)
+// Offering the core reads the clock, which costs a third as much as a small transaction. So it's
+// done only after this much work, where an attempt counts 16 and each of its reads 1.
+const work_between_yields = 128
+const work_of_attempt = 16
+
+// Lets the core's other tasks run if this one has had its share. Otherwise a loop of transactions
+// would never get a cancel, and would hold up a task that may be next in line for a turn.
+fn Session.yield(edit self) fails tasks.CancelReason {
+  if not tasks.may_wait() { fail sleep.cancel_reason() }
+  @until_yield = work_between_yields
+}
+
+// Runs the block once and tries to commit it. Returns its result if that worked, or if the commit
+// has only been shut out by another's turn.
+fn Session.attempt<R: Owned, E>(
+  edit self,
+  block: fn(edit Tx) -> R fails E | Abort,
+  has_turn: Bool,
+) -> R? fails E {
+  hint.no_inline()
+  @until_yield -= work_of_attempt + @tx.reads.entries().size
+  value = try @tx.attempt(block)
+
+  // What was read was all true at one moment, so with no writes there's nothing left to check.
+  answer = if @tx.writes.is_empty() { Answer.accepted } else { @commit(has_turn) }
+  @is_shut_out = answer == :closed
+  if answer == :conflict { none } else { some(value) }
+}
+
+// Sleeps after a retry, or pauses after a conflict. Returns the new number of conflicts.
+fn Session.wait_to_try_again(edit self, conflicts: Size) -> Size fails tasks.CancelReason {
+  is_conflict = @tx.status != :retrying
+  if is_conflict {
+    @backoff.pause(conflicts)
+    @counts.conflicts += 1
+  } else {
+    @counts.retries += 1
+    sleep.until_changed(@tx.reads.entries())
   }
 
-  if @tx.status != :retrying { panic("nothing can conflict with an exclusive turn") }
-  none
+  @yield()
+  conflicts + Int(is_conflict)
+}
+
+// Commits the block in an exclusive turn and returns its result, or returns none if it retries.
+fn Session.attempt_in_turn<R: Owned, E>(edit self, block: fn(edit Tx) -> R fails E | Abort) -> R?
+    fails E | tasks.CancelReason {
+  turns.with_turn(() => {
+    @counts.exclusive_turns += 1
+    if @attempt(block, has_turn: true) is some(value) and not @is_shut_out { return some(value) }
+    if @tx.status != :retrying { panic("nothing can conflict with an exclusive turn") }
+    none
+  })
 }
 
 // Returns whether the attempt was committed.
-fn Session.commit_without_turn(edit self) -> Bool fails tasks.CancelReason {
-  var answer = @commit(has_turn: false)
-  if answer == :closed { answer = turns.between_turns(() => @commit(has_turn: false)) }
-  answer == :accepted
+fn Session.commit_between_turns(edit self) -> Bool fails tasks.CancelReason {
+  turns.between_turns(() => @commit(has_turn: false)) == :accepted
 }
 
 fn Session.commit(edit self, has_turn: Bool) -> Answer {
-  // What was read was all true at one moment, so with no writes there's nothing left to check.
-  if @tx.writes.entries.is_empty() { return :accepted }
   caller = Caller { memory: @tx.memory else panic("a write sets the memory"), has_turn }
   answer = commit.commit(caller, edit @tx.reads, @tx.writes, edit @plan)
   if answer == :wrong_memory { panic("the cell is from another memory") }

@@ -24,21 +24,21 @@ unique type Locks { owner: tasks.Notify, stripes: u64 } cleanup settle(owner, st
 
 // Makes all of the writes if the answer is `:accepted`, and otherwise none of them.
 pub fn commit(caller: Caller, edit reads: ReadLog, writes: WriteLog, edit plan: Plan) -> Answer {
-  require not writes.entries.is_empty()
+  require not writes.is_empty()
 
-  stripe = stripe_of(writes.entries[0].address)
-  if writes.entries.all(write => stripe_of(write.address) == stripe)
-      and reads.entries.all(entry => stripe_of(entry.address) == stripe) {
-    return Memory.commit(stripe, caller, reads.entries, writes.entries)
+  stripe = stripe_of(writes.entries()[0].address)
+  if writes.entries().all(write => stripe_of(write.address) == stripe)
+      and reads.entries().all(entry => stripe_of(entry.address) == stripe) {
+    return Memory.commit(stripe, caller, reads.entries(), writes.entries())
   }
 
-  plan.prepare(reads.entries, writes)
+  plan.prepare(reads.entries(), writes)
   plan.carry_out(caller, edit reads)
 }
 
 fn Plan.prepare(edit self, reads: [Read], writes: WriteLog) {
   @changes.clear()
-  for write in writes.entries {
+  for write in writes.entries() {
     @changes.push(Change { address: write.address, value: write.value, read_stamp: none })
   }
 

@@ -8,6 +8,7 @@
 import tasks
 import ../stm { Memory }
 import ./layout { Address, StripeNumber, all_stretches, stripe_count, stripe_of }
+import ./small_list { SmallList }
 import ./stripe { Read, Sample, is_locked }
 
 // Moving the snapshot checks every read. Past this many reads, it's cheaper to learn all the
@@ -18,12 +19,13 @@ const many_reads = 12
 // has lost the processor.
 const max_looks = 32
 
-pub type ReadLog {
-  pub readonly entries: List<Read> = [],
-  known_versions: [Size; stripe_count] = [0; stripe_count],
+pub type ReadLog { log: SmallList<Read>, known_versions: [Size; stripe_count] = [0; stripe_count] }
+
+pub inline fn ReadLog.new() -> ReadLog {
+  ReadLog { log: SmallList.new(Read { address: 0, stamp: 0 }) }
 }
 
-pub fn ReadLog.new() -> ReadLog { ReadLog {} }
+pub inline fn ReadLog.entries(self) -> [Read] { @log.items() }
 
 // Returns the cell's value in the snapshot, or none if that's lost to a conflict.
 pub inline fn ReadLog.read(edit self, memory: tasks.Notify, address: Address) -> Int? {
@@ -32,12 +34,12 @@ pub inline fn ReadLog.read(edit self, memory: tasks.Notify, address: Address) ->
     return @read_newer(memory, address, sample)
   }
 
-  @entries.push(Read { address, stamp: sample.stamp })
+  @log.push(Read { address, stamp: sample.stamp })
   sample.value
 }
 
 // Forgets the reads. The versions stay, since they were seen before any later snapshot.
-pub fn ReadLog.clear(edit self) { @entries.clear() }
+pub fn ReadLog.clear(edit self) { @log.clear() }
 
 // Notes a version that a commit has just made, so that reading its cells again needs no checks.
 // Call it only once the attempt has made its last read.
@@ -48,16 +50,16 @@ pub fn ReadLog.learn(edit self, stripe: StripeNumber, version: Size) {
 fn ReadLog.read_newer(edit self, memory: tasks.Notify, address: Address, first: Sample) -> Int? {
   sample = try once_unlocked(memory, address, first)
   @known_versions[stripe_of(address)] = sample.version
-  earlier_count = @entries.size
-  @entries.push(Read { address, stamp: sample.stamp })
+  earlier_count = @log.size
+  @log.push(Read { address, stamp: sample.stamp })
 
   // The new snapshot is the moment at which the last version is learned. The checks have to come
   // after that, and to cover each read that came before it.
   if earlier_count < many_reads {
-    if not are_current(@entries[..earlier_count]) { return none }
+    if not are_current(@entries()[..earlier_count]) { return none }
   } else {
     for stripe in 0..stripe_count { @known_versions[stripe] = Memory.latest_version(stripe) }
-    if not are_current(@entries) { return none }
+    if not are_current(@entries()) { return none }
   }
 
   sample.value

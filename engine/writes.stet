@@ -1,14 +1,16 @@
 // Buffers a transaction's writes, with one entry for each cell, and undoes those of an alternative
 // that's abandoned.
 
+import hint
 import ./layout { Address }
+import ./small_list { SmallList }
 import ./stripe { Write }
 
 // Up to this many entries, scanning them is faster than hashing.
 const max_scanned = 16
 
 pub type WriteLog {
-  pub readonly entries: List<Write> = [],
+  log: SmallList<Write>,
 
   // Each entry's position, by its address. It's empty unless there are over `max_scanned`.
   positions: Map<Address, Size> = Map(),
@@ -19,39 +21,39 @@ pub type WriteLog {
   overwritten: List<Overwritten> = [],
 }
 
-type Overwritten { position: Size, value: Int }
+type Overwritten { position: Size, write: Write }
 
 // The state of a log as an alternative began.
 pub type Mark { entry_count: Size, overwritten_count: Size, outer_start: Size }
 
-pub fn WriteLog.new() -> WriteLog { WriteLog {} }
+pub inline fn WriteLog.new() -> WriteLog {
+  WriteLog { log: SmallList.new(Write { address: 0, value: 0 }) }
+}
+
+pub inline fn WriteLog.entries(self) -> [Write] { @log.items() }
+
+pub inline fn WriteLog.is_empty(self) -> Bool { @log.size == 0 }
 
 // Returns the value that was last written to a cell, if any was.
 pub inline fn WriteLog.get(self, address: Address) -> Int? {
-  @entries[try @position_of(address)].value
+  if @is_empty() { return none }
+  @entries()[try @position_of(address)].value
 }
 
-pub fn WriteLog.put(edit self, address: Address, value: Int) {
-  if @position_of(address) is some(position) {
-    if position < @alternative_start {
-      @overwritten.push(Overwritten { position, value: @entries[position].value })
-    }
-
-    @entries[position].value = value
-    return
-  }
-
-  @entries.push(Write { address, value })
-  if @entries.size > max_scanned { @index_new_entries() }
+pub inline fn WriteLog.put(edit self, address: Address, value: Int) {
+  write = Write { address, value }
+  if @position_of(address) is some(position) { return @overwrite(position, write) }
+  @log.push(write)
+  if @log.size > max_scanned { @index_new_entries() }
 }
 
 // Begins an alternative. Pass the mark to `keep` or `undo`, after those of any that begin inside
 // it.
 pub fn WriteLog.begin(edit self) -> Mark {
   Mark {
-    entry_count: @entries.size,
+    entry_count: @log.size,
     overwritten_count: @overwritten.size,
-    outer_start: replace(edit @alternative_start, @entries.size),
+    outer_start: replace(edit @alternative_start, @log.size),
   }
 }
 
@@ -61,39 +63,55 @@ pub fn WriteLog.keep(edit self, mark: Mark) { @alternative_start = mark.outer_st
 // Ends an alternative, and puts back what the log held when it began.
 pub fn WriteLog.undo(edit self, mark: Mark) {
   for saved in reverse @overwritten[mark.overwritten_count..] {
-    @entries[saved.position].value = saved.value
+    @log.set(saved.position, saved.write)
   }
 
   @overwritten.truncate(mark.overwritten_count)
-  @truncate(mark.entry_count)
+  if @log.size > max_scanned { @unindex_from(mark.entry_count) }
+  @log.truncate(mark.entry_count)
   @alternative_start = mark.outer_start
 }
 
-pub fn WriteLog.clear(edit self) {
-  @truncate(0)
+pub inline fn WriteLog.clear(edit self) {
+  if @log.size > max_scanned { @unindex_from(0) }
+  @log.clear()
   @overwritten.clear()
   @alternative_start = 0
 }
 
-inline fn WriteLog.truncate(edit self, size: Size) {
-  if size > max_scanned {
-    for write in @entries[size..] { @positions.swap_remove(write.address) }
-  } else if not @positions.is_empty() {
-    // Clearing the map in place would make each later transaction pay for the largest one.
-    @positions = Map()
-  }
-
-  @entries.truncate(size)
-}
-
 // Returns the position of a cell's entry, if it has one.
 pub inline fn WriteLog.position_of(self, address: Address) -> Int? {
-  if @entries.size > max_scanned { return try @positions.get(address) }
-  @entries.find_where(write => write.address == address)
+  if @log.size > max_scanned { return @look_up(address) }
+  @entries().find_where(write => write.address == address)
+}
+
+fn WriteLog.look_up(self, address: Address) -> Int? {
+  hint.no_inline()
+  try @positions.get(address)
+}
+
+fn WriteLog.overwrite(edit self, position: Size, write: Write) {
+  hint.no_inline()
+  if position < @alternative_start {
+    @overwritten.push(Overwritten { position, write: @entries()[position] })
+  }
+
+  @log.set(position, write)
 }
 
 fn WriteLog.index_new_entries(edit self) {
-  for position in @positions.size..@entries.size {
-    @positions[@entries[position].address] = position
+  hint.no_inline()
+  for position in @positions.size..@log.size {
+    @positions[@log.items()[position].address] = position
+  }
+}
+
+fn WriteLog.unindex_from(edit self, size: Size) {
+  hint.no_inline()
+  if size > max_scanned {
+    for write in @log.items()[size..] { @positions.swap_remove(write.address) }
+  } else {
+    // Clearing the map in place would make each later transaction pay for the largest one.
+    @positions = Map()
   }
 }

@@ -12,7 +12,7 @@ type Step =
   | clear
 
 test "a log agrees with a plain map" (steps: List<Step>) {
-  var log = WriteLog {}, model = Map<Int, Int>()
+  var log = WriteLog.new(), model = Map<Int, Int>()
   var alternatives = List<(Mark, Map<Int, Int>)>()
   for step in steps {
     match step {
@@ -37,14 +37,14 @@ test "a log agrees with a plain map" (steps: List<Step>) {
       }
     }
 
-    expect log.entries.size == model.size
+    expect log.entries().size == model.size
     for address in 0..address_count { expect log.get(address) == model.get(address) }
   }
 }
 
 test "undoing nested alternatives restores logs of every size" {
   (outer_size, inner_size) = (each(0..address_count), each(1, max_scanned, address_count))
-  var log = WriteLog {}
+  var log = WriteLog.new()
   for address in 0..outer_size { log.put(address, 1) }
 
   outer = log.begin()

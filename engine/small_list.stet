@@ -1,0 +1,56 @@
+// A list that allocates nothing while it's short, as most transactions' logs are.
+
+import hint
+
+pub const inline_size = 8
+
+// The items are in `few` while they fit there, and otherwise all in `many`.
+pub type SmallList<T: Plain> {
+  pub readonly size: Size = 0,
+  few: [T; inline_size],
+  many: List<T> = [],
+}
+
+// `filler` is any value, and is never seen.
+pub inline fn SmallList.new(filler: T) -> SmallList<T> { SmallList { few: [filler; inline_size] } }
+
+pub inline fn SmallList.items(self) -> [T] {
+  if @size <= inline_size { @few[..@size] } else { @many[..] }
+}
+
+pub inline fn SmallList.set(edit self, position: Size, item: T) {
+  require position < @size
+
+  if @size <= inline_size { @few[position] = item } else { @many[position] = item }
+}
+
+pub inline fn SmallList.push(edit self, item: T) {
+  if @size < inline_size { @few[@size] = item } else { @push_to_many(item) }
+  @size += 1
+}
+
+// Keeps the first `size` items.
+pub inline fn SmallList.truncate(edit self, size: Size) {
+  require size <= @size
+
+  if @size > inline_size { @truncate_many(size) }
+  @size = size
+}
+
+pub inline fn SmallList.clear(edit self) { @size = 0 }
+
+fn SmallList.push_to_many(edit self, item: T) {
+  hint.no_inline()
+  if @size == inline_size {
+    @many.clear()
+    @many.extend(@few)
+  }
+
+  @many.push(item)
+}
+
+fn SmallList.truncate_many(edit self, size: Size) {
+  hint.no_inline()
+  @few.copy_from(@many[..inline_size])
+  @many.truncate(size)
+}
