@@ -210,7 +210,6 @@ pub unique type Session {
   until_yield: Int = 0,
   is_shut_out: Bool = false,  // The last attempt's commit met another transaction's turn.
   tx: Tx = Tx {},
-  plan: commit.Plan = commit.Plan.new(),
   backoff: Backoff = Backoff.new(),
   pub readonly counts: Counts = Counts {},
 }
@@ -309,7 +308,7 @@ fn Session.commit_between_turns(edit self) -> Bool fails tasks.CancelReason {
 
 fn Session.commit(edit self, has_turn: Bool) -> Answer {
   caller = Caller { memory: @tx.memory else panic("a write sets the memory"), has_turn }
-  answer = commit.commit(caller, edit @tx.reads, @tx.writes, edit @plan)
+  answer = commit.commit(caller, edit @tx.reads, @tx.writes)
   if answer == :wrong_memory { panic("the cell is from another memory") }
   answer
 }

@@ -1,135 +1,159 @@
 // Commits a transaction: locks the cells that it wrote, checks the stamps of those that it read,
 // and then publishes the writes. It never waits for a cell's lock, so commits can't deadlock.
+//
+// Each step in a stripe costs more than all the work around it, so a commit takes as few as it can.
 
+import hint
 import tasks
 import ../stm { Memory }
-import ./layout { StripeNumber, all_stretches, stripe_of }
+import ./layout { StripeNumber, all_stretches, stripe_count, stripe_of }
 import ./reads { ReadLog, are_current }
-import ./stripe { Answer, Caller, Change, Read }
+import ./stripe { Answer, Caller, Read, Write, as_locked }
 import ./writes { WriteLog }
 
-// A commit's work, in buffers that the next commit can use again.
-pub type Plan {
-  changes: List<Change> = [],  // These are in order of their stripes.
-  unwritten_reads: List<Read> = [],
-}
+// Logs up to this size are passed whole to each stripe, which picks out its own entries.
+const max_small_log = 16
 
-pub fn Plan.new() -> Plan { Plan {} }
-
-// The cell locks of one commit. `stripes` has a bit for each stripe that it writes to.
-//
-// A limit on time or memory can stop a task between any two steps. The cleanup then finishes the
-// commit or undoes it, so that no cell stays locked and no transaction is left half done.
-unique type Locks { owner: tasks.Notify, stripes: u64 } cleanup settle(owner, stripes)
+// A limit on time or memory can stop a task between any two steps. A commit holds the first of
+// these until it's sure to succeed, and then the second. So no cell stays locked, and no
+// transaction is left half done.
+unique type Undecided { owner: tasks.Notify } cleanup release_everywhere(owner)
+unique type Decided { owner: tasks.Notify } cleanup publish_everywhere(owner)
 
 // Makes all of the writes if the answer is `:accepted`, and otherwise none of them.
-pub fn commit(caller: Caller, edit reads: ReadLog, writes: WriteLog, edit plan: Plan) -> Answer {
+pub inline fn commit(caller: Caller, edit reads: ReadLog, writes: WriteLog) -> Answer {
   require not writes.is_empty()
 
-  stripe = stripe_of(writes.entries()[0].address)
-  if writes.entries().all(write => stripe_of(write.address) == stripe)
-      and reads.entries().all(entry => stripe_of(entry.address) == stripe) {
-    return Memory.commit(stripe, caller, reads.entries(), writes.entries())
+  entries = writes.entries()
+  last = stripe_of(entries[entries.size - 1].address)
+  if entries.all(write => stripe_of(write.address) == last)
+      and reads.entries().all(entry => stripe_of(entry.address) == last) {
+    return commit_in(last, caller, edit reads, entries)
   }
 
-  plan.prepare(reads.entries(), writes)
-  plan.carry_out(caller, edit reads)
+  if entries.size > max_small_log or reads.entries().size > max_small_log {
+    return commit_large(caller, edit reads, writes)
+  }
+
+  commit_small(last, caller, edit reads, entries)
 }
 
-fn Plan.prepare(edit self, reads: [Read], writes: WriteLog) {
-  @changes.clear()
-  for write in writes.entries() {
-    @changes.push(Change { address: write.address, value: write.value, read_stamp: none })
-  }
+// Checks and writes one stripe's cells in a single step.
+inline fn commit_in(
+  stripe: StripeNumber,
+  caller: Caller,
+  edit reads: ReadLog,
+  writes: [Write],
+) -> Answer {
+  (answer, version) = Memory.commit(stripe, caller, reads.entries(), writes)
+  reads.learn(stripe, version)
+  answer
+}
 
-  @unwritten_reads.clear()
-  for entry in reads {
-    match writes.position_of(entry.address) {
-      some(position) => @changes[position].read_stamp = entry.stamp
-      none => @unwritten_reads.push(entry)
+// Once the other stripes' cells are locked, one step in the `last` stripe can usually decide the
+// commit, and its cells need no locks.
+fn commit_small(
+  last: StripeNumber,
+  caller: Caller,
+  edit reads: ReadLog,
+  writes: [Write],
+) -> Answer {
+  hint.no_inline()
+  undecided = Undecided { owner: tasks.Notify.new() }
+  var locked = [0; max_small_log], locked_count = 0
+  for write in writes {
+    stripe = stripe_of(write.address)
+    if stripe == last or locked[..locked_count].has(stripe) { continue }
+    answer = Memory.lock(stripe, caller, undecided.owner, reads.entries(), writes)
+    if answer != :accepted {
+      return undecided.settle(answer, locked[..locked_count], edit reads)
     }
+
+    locked[locked_count] = stripe
+    locked_count += 1
   }
 
-  sort_by_stripe(edit @changes)
-}
-
-// Up to this many changes, the library's sort takes longer to set up than an insertion sort to run.
-const few_changes = 16
-
-fn sort_by_stripe(edit changes: [Change]) {
-  if changes.size > few_changes {
-    return changes.sort_by_int(change => stripe_of(change.address))
+  if reads.entries().all(entry => is_covered(entry, last, writes)) {
+    answer = commit_in(last, caller, edit reads, writes)
+    return undecided.settle(answer, locked[..locked_count], edit reads)
   }
 
-  for next in 1..changes.size {
-    var at = next
-    while at > 0 and stripe_of(changes[at - 1].address) > stripe_of(changes[at].address) {
-      changes.swap(at - 1, at)
-      at -= 1
+  // The other reads are checked after all the locks are held. Otherwise two transactions could each
+  // read a cell that the other writes, and both commit.
+  var answer = Memory.lock(last, caller, undecided.owner, reads.entries(), writes)
+  if answer == :accepted {
+    locked[locked_count] = last
+    locked_count += 1
+    var others = [Read { address: 0, stamp: 0 }; max_small_log], other_count = 0
+    for entry in reads.entries() {
+      others[other_count] = entry
+      other_count += Int(not is_covered(entry, last, writes))
     }
+
+    if not are_current(others[..other_count]) { answer = :conflict }
   }
+
+  undecided.settle(answer, locked[..locked_count], edit reads)
 }
 
-fn Plan.carry_out(self, caller: Caller, edit reads: ReadLog) -> Answer {
-  var stripes: u64 = 0
-  for change in @changes { stripes |= u64(1) << stripe_of(change.address) }
-  owner = tasks.Notify.new()
-  locks = Locks { owner, stripes }
+// Returns whether the read is known to hold as the last stripe's step is made, since that step
+// checks it or its cell is locked.
+inline fn is_covered(entry: Read, last: StripeNumber, writes: [Write]) -> Bool {
+  stripe_of(entry.address) == last or writes.any(write => write.address == entry.address)
+}
 
-  var answer = Answer.accepted, locked: u64 = 0
+fn commit_large(caller: Caller, edit reads: ReadLog, writes: WriteLog) -> Answer {
+  hint.no_inline()
+  var sorted = copy writes.entries()
+  sorted.sort_by_int(write => stripe_of(write.address))
+  expected = reads.entries().map(entry => {
+    if writes.position_of(entry.address) is none { entry } else { as_locked(entry) }
+  })
+
+  undecided = Undecided { owner: tasks.Notify.new() }
+  var answer = Answer.accepted, locked = List<Int>()
   has_all_locks = all_stretches(
-    @changes,
-    change => change.address,
+    sorted,
+    write => write.address,
     (stripe, stretch) => {
-      answer = Memory.lock(stripe, caller, owner, stretch)
-      if answer == :accepted { locked |= u64(1) << stripe }
+      answer = Memory.lock(stripe, caller, undecided.owner, [], stretch)
+      if answer == :accepted { locked.push(stripe) }
       answer == :accepted
     },
   )
 
-  // These are checked after all the locks are held. Otherwise two transactions could each read a
-  // cell that the other writes, and both commit.
-  if has_all_locks and not are_current(@unwritten_reads) { answer = :conflict }
+  if has_all_locks and not are_current(expected) { answer = :conflict }
+  undecided.settle(answer, locked, edit reads)
+}
 
-  if answer == :accepted {
-    each_stripe(locked, stripe => reads.learn(stripe, Memory.publish(stripe, owner)))
-  } else {
-    release(owner, locked)
+// Publishes the cells that are locked in `stripes` if the answer is `:accepted`, and otherwise
+// releases them. Returns the answer.
+//
+// If a step has just made some of the writes, call this next. A task that passes a limit runs on
+// until its next step, so it can't be stopped before it holds `decided`.
+inline fn Undecided.settle(
+  take self,
+  answer: Answer,
+  stripes: [Int],
+  edit reads: ReadLog,
+) -> Answer {
+  if answer != :accepted {
+    for stripe in stripes { Memory.release(stripe, @owner) }
+    @cancel_cleanup()
+    return answer
   }
 
-  locks.cancel_cleanup()
+  decided = Decided { owner: @owner }
+  @cancel_cleanup()
+  for stripe in stripes { reads.learn(stripe, Memory.publish(stripe, decided.owner)) }
+  decided.cancel_cleanup()
   answer
 }
 
-// The lowest stripe is locked first, published first and released last. So if it's still locked,
-// nothing has been published. If it isn't, any locks that are left belong to a commit that has
-// begun to publish.
-fn settle(owner: tasks.Notify, stripes: u64) {
-  if Memory.has_locks_of(stripes.trailing_zeros(), owner) {
-    release(owner, stripes)
-  } else {
-    publish(owner, stripes)
-  }
+fn release_everywhere(owner: tasks.Notify) {
+  for stripe in 0..stripe_count { Memory.release(stripe, owner) }
 }
 
-fn publish(owner: tasks.Notify, stripes: u64) {
-  each_stripe(stripes, stripe => _ = Memory.publish(stripe, owner))
-}
-
-fn release(owner: tasks.Notify, stripes: u64) {
-  var left = stripes
-  while left != 0 {
-    highest = left.bit_width() - 1
-    Memory.release(highest, owner)
-    left ^= u64(1) << highest
-  }
-}
-
-// Visits the stripes from the lowest up.
-inline fn each_stripe(stripes: u64, visit: fn(StripeNumber)) {
-  var left = stripes
-  while left != 0 {
-    visit(left.trailing_zeros())
-    left &= left - 1
-  }
+fn publish_everywhere(owner: tasks.Notify) {
+  for stripe in 0..stripe_count { _ = Memory.publish(stripe, owner) }
 }

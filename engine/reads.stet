@@ -19,7 +19,10 @@ const many_reads = 12
 // has lost the processor.
 const max_looks = 32
 
-pub type ReadLog { log: SmallList<Read>, known_versions: [Size; stripe_count] = [0; stripe_count] }
+pub type ReadLog {
+  log: SmallList<Read, 8>,
+  known_versions: [Size; stripe_count] = [0; stripe_count],
+}
 
 pub inline fn ReadLog.new() -> ReadLog {
   ReadLog { log: SmallList.new(Read { address: 0, stamp: 0 }) }

@@ -2,17 +2,17 @@
 
 import hint
 
-pub const inline_size = 8
-
 // The items are in `few` while they fit there, and otherwise all in `many`.
-pub type SmallList<T: Plain> {
+pub type SmallList<T: Plain, inline_size> {
   pub readonly size: Size = 0,
   few: [T; inline_size],
   many: List<T> = [],
 }
 
 // `filler` is any value, and is never seen.
-pub inline fn SmallList.new(filler: T) -> SmallList<T> { SmallList { few: [filler; inline_size] } }
+pub inline fn SmallList.new(filler: T) -> SmallList<T, inline_size> {
+  SmallList { few: [filler; inline_size] }
+}
 
 pub inline fn SmallList.items(self) -> [T] {
   if @size <= inline_size { @few[..@size] } else { @many[..] }
@@ -27,6 +27,12 @@ pub inline fn SmallList.set(edit self, position: Size, item: T) {
 pub inline fn SmallList.push(edit self, item: T) {
   if @size < inline_size { @few[@size] = item } else { @push_to_many(item) }
   @size += 1
+}
+
+// Removes an item, and moves the last one into its place.
+pub inline fn SmallList.swap_remove(edit self, position: Size) {
+  @set(position, @items()[@size - 1])
+  @truncate(@size - 1)
 }
 
 // Keeps the first `size` items.

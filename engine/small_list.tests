@@ -1,7 +1,9 @@
-type Step = push(Int) | push_several(u8) | set(u8, Int) | truncate(u8) | clear
+const inline_size = 4
+
+type Step = push(Int) | push_several(u8) | set(u8, Int) | swap_remove(u8) | truncate(u8) | clear
 
 test "a small list agrees with a plain one" (steps: List<Step>) {
-  var list = SmallList.new(0), model = List<Int>()
+  var list = SmallList<Int, inline_size>.new(0), model = List<Int>()
   for step in steps {
     match step {
       :push(item) => {
@@ -15,6 +17,10 @@ test "a small list agrees with a plain one" (steps: List<Step>) {
       :set(number, item) => if not model.is_empty() {
         list.set(number % model.size, item)
         model[number % model.size] = item
+      }
+      :swap_remove(number) => if not model.is_empty() {
+        list.swap_remove(number % model.size)
+        _ = model.swap_remove(number % model.size)
       }
       :truncate(number) => {
         list.truncate(number % (model.size + 1))

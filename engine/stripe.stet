@@ -7,7 +7,8 @@ pub module
 import hint
 import semaphore
 import tasks
-import ./layout { Address, group_of, max_group_size, offset_of }
+import ./layout { Address, group_of, max_group_size, offset_of, stripe_of }
+import ./small_list { SmallList }
 
 // A cell's versioned lock. It's the stripe's version as of the cell's last change, or 0 if there
 // hasn't been one. While a commit has the cell locked, `lock_bit` is set too. That's higher than
@@ -32,8 +33,8 @@ type Staged { owner: tasks.Notify, address: Address, value: Int }
 internal data Read { address: Address, stamp: Stamp }
 internal data Write { address: Address, value: Int }
 
-// A write, with the stamp that its cell must still have if the transaction read it too.
-internal data Change { address: Address, value: Int, read_stamp: Stamp? }
+// Returns what the read should find once its own transaction has locked the cell.
+internal fn as_locked(entry: Read) -> Read { Read { ..entry, stamp: entry.stamp + lock_bit } }
 
 pub type Answer = accepted | conflict | closed | wrong_memory
 
@@ -47,7 +48,7 @@ pub port type Stripe {
   memory: tasks.Notify,
   version: Size = 0,
   groups: List<List<Slot>> = [],
-  staged: List<Staged> = [],
+  staged: SmallList<Staged, 4>,
 
   // For each cell that sleeping transactions have read, the keys that wake them.
   alarms: Map<Address, Set<tasks.Notify>> = Map(),
@@ -64,7 +65,11 @@ pub port type Stripe {
 }
 
 internal fn new(memory: tasks.Notify) -> Stripe {
-  Stripe { memory, line: semaphore.Semaphore.new(1) }
+  Stripe {
+    memory,
+    staged: SmallList.new(Staged { owner: memory, address: 0, value: 0 }),
+    line: semaphore.Semaphore.new(1),
+  }
 }
 
 // Sets addresses aside for `count` new groups, and returns the first along with the memory's id.
@@ -93,67 +98,58 @@ internal fn Stripe.are_current(self, _stripe: Int, reads: [Read]) -> Bool {
   reads.all(entry => @slot(entry.address).stamp == entry.stamp)
 }
 
-// Commits a transaction whose cells are all in this stripe, which takes no locks on them.
+// Checks the reads and makes the writes that are in this stripe, all at once, which takes no locks
+// on them. Returns the stripe's version too.
 internal fn Stripe.commit(
   edit self,
   stripe: Int,
   caller: Caller,
   reads: [Read],
   writes: [Write],
-) -> Answer uses tasks {
-  tested claim (result == :accepted)
-    == ((old self).admits(caller)
-      and (every entry in reads { (old self).slot(entry.address).stamp == entry.stamp })
-      and (every write in writes { (old self).is_free(write.address, none) }))
-  tested claim result == :accepted or identical(self, old self)
+) -> (Answer, Size) uses tasks {
+  tested claim (result.0 == :accepted) == (old self).should_accept(stripe, caller, reads, writes)
+  tested claim result.0 == :accepted or identical(self, old self)
 
   // No value changes without a stamp that's newer than any version that a reader has seen.
   tested claim every address: Address {
     @slot(address) == (old self).slot(address) or @slot(address).stamp > old @version
   }
 
-  if @refusal(caller) is some(answer) { return answer }
-  if not @are_current(stripe, reads) { return :conflict }
-  if writes.any(write => is_locked(@slot(write.address).stamp)) { return :conflict }
+  answer = @answer_to(stripe, caller, reads, writes)
+  if answer != :accepted { return (answer, @version) }
+  for write in writes {
+    if stripe_of(write.address) == stripe { @store(write.address, write.value) }
+  }
 
-  for write in writes { @store(write.address, write.value) }
-  :accepted
+  (:accepted, @version)
 }
 
-// Locks all of the cells for `owner`, or none of them, until `publish` or `release`.
+// Checks the reads that are in this stripe, and locks the cells to be written here for `owner`,
+// until `publish` or `release`. It locks all of them or none.
 internal fn Stripe.lock(
   edit self,
-  _stripe: Int,
+  stripe: Int,
   caller: Caller,
   owner: tasks.Notify,
-  changes: [Change],
+  reads: [Read],
+  writes: [Write],
 ) -> Answer {
-  tested claim (result == :accepted)
-    == ((old self).admits(caller)
-      and (every change in changes { (old self).is_free(change.address, change.read_stamp) }))
+  tested claim (result == :accepted) == (old self).should_accept(stripe, caller, reads, writes)
   tested claim result == :accepted or identical(self, old self)
   tested claim every address: Address { @slot(address).value == (old self).slot(address).value }
 
-  if @refusal(caller) is some(answer) { return answer }
-  for change in changes {
-    stamp = @slot(change.address).stamp
-    if is_locked(stamp) { return :conflict }
-    if change.read_stamp is some(expected) and stamp != expected { return :conflict }
-  }
-
-  for change in changes {
-    @stored(change.address).stamp += lock_bit
-    @staged.push(Staged { owner, address: change.address, value: change.value })
+  answer = @answer_to(stripe, caller, reads, writes)
+  if answer != :accepted { return answer }
+  for write in writes {
+    if stripe_of(write.address) != stripe { continue }
+    @stored(write.address).stamp += lock_bit
+    @staged.push(Staged { owner, address: write.address, value: write.value })
   }
 
   :accepted
 }
 
-internal fn Stripe.has_locks(self, _stripe: Int) -> Bool { not @staged.is_empty() }
-
-internal fn Stripe.has_locks_of(self, _stripe: Int, owner: tasks.Notify) -> Bool {
-  @staged.any(staged => staged.owner == owner)
-}
+internal fn Stripe.has_locks(self, _stripe: Int) -> Bool { @staged.size > 0 }
 
 // Gives the owner's cells their new values, and unlocks them. Returns the stripe's version.
 internal fn Stripe.publish(edit self, _stripe: Int, owner: tasks.Notify) -> Size uses tasks {
@@ -200,14 +196,21 @@ internal fn Stripe.handle_line(
   @line.handle(request)
 }
 
-spec fn Stripe.admits(self, caller: Caller) -> Bool {
-  caller.memory == @memory and (@closer is none or caller.has_turn)
-}
-
-// The cell is unlocked, and hasn't changed if it was read.
-spec fn Stripe.is_free(self, address: Address, read_stamp: Stamp?) -> Bool {
-  stamp = @slot(address).stamp
-  stamp < lock_bit and (read_stamp is none or read_stamp == stamp)
+spec fn Stripe.should_accept(
+  self,
+  stripe: Int,
+  caller: Caller,
+  reads: [Read],
+  writes: [Write],
+) -> Bool {
+  caller.memory == @memory
+    and (@closer is none or caller.has_turn)
+    and (every entry in reads {
+      if stripe_of(entry.address) == stripe { @slot(entry.address).stamp == entry.stamp }
+    })
+    and (every write in writes {
+      if stripe_of(write.address) == stripe { @slot(write.address).stamp < lock_bit }
+    })
 }
 
 inline fn Stripe.slot(self, address: Address) -> Slot {
@@ -228,16 +231,35 @@ fn Stripe.make_room(edit self, group: Size, offset: Size) {
   @groups[group].grow_to((offset + 1).round_up(slots_per_line), blank)
 }
 
-inline fn Stripe.refusal(self, caller: Caller) -> Answer? {
+inline fn Stripe.answer_to(
+  self,
+  stripe: Int,
+  caller: Caller,
+  reads: [Read],
+  writes: [Write],
+) -> Answer {
   if caller.memory != @memory { return :wrong_memory }
   if @closer is not none and not caller.has_turn { return :closed }
-  none
+  for entry in reads {
+    if stripe_of(entry.address) == stripe and @slot(entry.address).stamp != entry.stamp {
+      return :conflict
+    }
+  }
+
+  for write in writes {
+    if stripe_of(write.address) == stripe and is_locked(@slot(write.address).stamp) {
+      return :conflict
+    }
+  }
+
+  :accepted
 }
 
 inline fn Stripe.unlock(edit self, owner: tasks.Notify, should_store: Bool) {
   for position in reverse 0..@staged.size {
-    if @staged[position].owner != owner { continue }
-    staged = @staged.swap_remove(position)
+    staged = @staged.items()[position]
+    if staged.owner != owner { continue }
+    @staged.swap_remove(position)
     @stored(staged.address).stamp -= lock_bit
     if should_store { @store(staged.address, staged.value) }
   }

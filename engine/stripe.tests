@@ -8,7 +8,7 @@ test "a stripe forgets its sleepers once they're woken or have left" {
   stripe.watch(0, bo, [second])
 
   caller = Caller { memory, has_turn: false }
-  expect stripe.commit(0, caller, [], [Write { address: 0, value: 1 }]) == :accepted
+  expect stripe.commit(0, caller, [], [Write { address: 0, value: 1 }]).0 == :accepted
   expect stripe.alarms.keys() == [1]
 
   stripe.unwatch(0, ann, [first, second, first])
@@ -22,8 +22,8 @@ test "to a sleeper, a locked cell changes only when it's published" {
   var stripe = new(memory)
   stripe.fill(0, 0, [0])
   (owner, reads) = (tasks.Notify.new(), [Read { address: 0, stamp: 0 }])
-  change = Change { address: 0, value: 1, read_stamp: none }
-  expect stripe.lock(0, Caller { memory, has_turn: false }, owner, [change]) == :accepted
+  write = Write { address: 0, value: 1 }
+  expect stripe.lock(0, Caller { memory, has_turn: false }, owner, [], [write]) == :accepted
   expect not stripe.has_any_changed(0, reads)
 
   _ = stripe.publish(0, owner)

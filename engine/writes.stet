@@ -10,7 +10,7 @@ import ./stripe { Write }
 const max_scanned = 16
 
 pub type WriteLog {
-  log: SmallList<Write>,
+  log: SmallList<Write, 8>,
 
   // Each entry's position, by its address. It's empty unless there are over `max_scanned`.
   positions: Map<Address, Size> = Map(),
