@@ -197,7 +197,7 @@ inline fn Tx.run<R: Owned, E>(edit self, block: fn(edit Tx) -> R fails E | Abort
 // deadline first. To run a transaction after that, call this inside `as_cleanup`.
 pub fn atomically<R: Owned, E>(block: concurrent nonblocking fn(edit Tx) -> R fails E | Abort) -> R
     fails E | tasks.CancelReason uses Memory, tasks {
-  var session = Session.new()
+  var session = Session { max_conflicts: default_max_conflicts }
   session.atomically(block)
 }
 
@@ -220,7 +220,9 @@ pub data Counts { conflicts: Int = 0, retries: Int = 0, exclusive_turns: Int = 0
 // Returns a session whose transactions get an exclusive turn after `max_conflicts` conflicts. With
 // 0, they always run in one.
 pub fn Session.new(max_conflicts: Size = default_max_conflicts) -> Session {
-  Session { max_conflicts }
+  var session = Session { max_conflicts }
+  session.tx.reads.remember_versions()
+  session
 }
 
 // Works as `stm.atomically` does.

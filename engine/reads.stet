@@ -1,19 +1,21 @@
 // Records a transaction's reads, and keeps them all true of one moment: its snapshot.
 //
-// There's no global clock for commits to compete over. Each stripe counts its own versions, and the
-// log remembers a version that it has seen of each one before the snapshot. A cell that's stamped
-// with that version or an older one hasn't changed since, so it belongs to the snapshot. Any other
-// cell moves the snapshot up to the present, which is allowed if nothing read so far has changed.
+// There's no global clock for commits to compete over. Each stripe has its own version, and gives
+// every change a stamp above it. The log remembers a version that it has seen of each stripe before
+// the snapshot. A cell that's stamped with that version or an older one hasn't changed since, so it
+// belongs to the snapshot. Any other cell moves the snapshot up to the present, which is allowed if
+// nothing read so far has changed.
 
+import hint
 import tasks
 import ../stm { Memory }
 import ./layout { Address, StripeNumber, all_stretches, stripe_count, stripe_of }
 import ./small_list { SmallList }
 import ./stripe { Read, Sample, is_locked }
 
-// Moving the snapshot checks every read. Past this many reads, it's cheaper to learn all the
-// stripes' versions in one move than to move once for each stripe.
-const many_reads = 12
+// A stamp can stay above its stripe's version for as long as nobody writes there. If that makes an
+// attempt check this many reads, it advances the version, so that later ones needn't.
+const few_reads = 2
 
 // How many times to look again at a locked cell. A commit is over in a few looks, unless its thread
 // has lost the processor.
@@ -21,54 +23,85 @@ const max_looks = 32
 
 pub type ReadLog {
   log: SmallList<Read, 8>,
-  known_versions: [Size; stripe_count] = [0; stripe_count],
+
+  // This has a version for each stripe, or is empty if they aren't worth remembering yet.
+  known_versions: List<Size> = [],
+
+  // The reads that this attempt has checked again since it last learned all the versions.
+  check_count: Size = 0,
 }
 
 pub inline fn ReadLog.new() -> ReadLog {
   ReadLog { log: SmallList.new(Read { address: 0, stamp: 0 }) }
 }
 
+pub fn ReadLog.remember_versions(edit self) { @known_versions.grow_to(stripe_count, 0) }
+
 pub inline fn ReadLog.entries(self) -> [Read] { @log.items() }
 
 // Returns the cell's value in the snapshot, or none if that's lost to a conflict.
 pub inline fn ReadLog.read(edit self, memory: tasks.Notify, address: Address) -> Int? {
   sample = sample_of(memory, address)
-  if sample.stamp > @known_versions[stripe_of(address)] {  // A locked stamp is, too.
-    return @read_newer(memory, address, sample)
-  }
-
+  if not @is_in_snapshot(address, sample.stamp) { return @read_newer(memory, address, sample) }
   @log.push(Read { address, stamp: sample.stamp })
   sample.value
 }
 
 // Forgets the reads. The versions stay, since they were seen before any later snapshot.
-pub fn ReadLog.clear(edit self) { @log.clear() }
-
-// Notes a version that a commit has just made, so that reading its cells again needs no checks.
-// Call it only once the attempt has made its last read.
-pub fn ReadLog.learn(edit self, stripe: StripeNumber, version: Size) {
-  @known_versions[stripe] = version
+pub inline fn ReadLog.clear(edit self) {
+  @log.clear()
+  @check_count = 0
 }
 
-fn ReadLog.read_newer(edit self, memory: tasks.Notify, address: Address, first: Sample) -> Int? {
-  sample = try once_unlocked(memory, address, first)
-  @known_versions[stripe_of(address)] = sample.version
-  earlier_count = @log.size
-  @log.push(Read { address, stamp: sample.stamp })
+// Notes a version that the stripe has had. Call it only as the snapshot is moved, or once the
+// attempt has made its last read.
+pub inline fn ReadLog.learn(edit self, stripe: StripeNumber, version: Size) {
+  if stripe < @known_versions.size { @known_versions[stripe] = version }
+}
 
-  // The new snapshot is the moment at which the last version is learned. The checks have to come
-  // after that, and to cover each read that came before it.
-  if earlier_count < many_reads {
-    if not are_current(@entries()[..earlier_count]) { return none }
-  } else {
-    for stripe in 0..stripe_count { @known_versions[stripe] = Memory.latest_version(stripe) }
-    if not are_current(@entries()) { return none }
+// The first read sets the snapshot. A locked stamp is above every version.
+inline fn ReadLog.is_in_snapshot(self, address: Address, stamp: Int) -> Bool {
+  if @log.size == 0 { return not is_locked(stamp) }
+  stamp <= (@known_versions.get(stripe_of(address)) else 0)
+}
+
+// The new snapshot is the moment of the last sample. Versions have to be learned before that, and
+// the earlier reads checked after it.
+fn ReadLog.read_newer(edit self, memory: tasks.Notify, address: Address, first: Sample) -> Int? {
+  hint.no_inline()
+  var sample = first
+  if @has_checked_too_much() {
+    @learn_all_versions()
+    sample = sample_of(memory, address)
+  } else if @log.size >= few_reads and sample.stamp > sample.version {
+    _ = Memory.advance(stripe_of(address))
+    sample = sample_of(memory, address)
   }
 
+  sample = try once_unlocked(memory, address, sample)
+  if not @move_snapshot(address, sample.version) { return none }
+  @log.push(Read { address, stamp: sample.stamp })
   sample.value
 }
 
-fn once_unlocked(memory: tasks.Notify, address: Address, first: Sample) -> Sample? {
+// Returns whether the reads so far still hold, after a sample that found the stripe at `version`.
+inline fn ReadLog.move_snapshot(edit self, address: Address, version: Size) -> Bool {
+  @learn(stripe_of(address), version)
+  @check_count += @log.size
+  are_current(@entries())
+}
+
+// Each move of the snapshot checks every read. Once that has cost as much as a step in every
+// stripe, it's cheaper to learn all their versions than to go on moving once for each.
+fn ReadLog.has_checked_too_much(self) -> Bool { @check_count + @log.size >= stripe_count }
+
+fn ReadLog.learn_all_versions(edit self) {
+  @remember_versions()
+  for stripe in 0..stripe_count { @known_versions[stripe] = Memory.advance(stripe) }
+  @check_count = 0
+}
+
+inline fn once_unlocked(memory: tasks.Notify, address: Address, first: Sample) -> Sample? {
   if not is_locked(first.stamp) { return first }
   for _ in 0..max_looks {
     sample = sample_of(memory, address)

@@ -10,9 +10,9 @@ import tasks
 import ./layout { Address, group_of, max_group_size, offset_of, stripe_of }
 import ./small_list { SmallList }
 
-// A cell's versioned lock. It's the stripe's version as of the cell's last change, or 0 if there
-// hasn't been one. While a commit has the cell locked, `lock_bit` is set too. That's higher than
-// any version, so a single comparison tests that a cell is both old enough and unlocked.
+// A cell's versioned lock. It rises with each change to the cell, and is 0 if there hasn't been
+// one. While a commit has the cell locked, `lock_bit` is set too. That's higher than any version,
+// so a single comparison tests that a cell is both old enough and unlocked.
 internal type Stamp = Int where it >= 0
 
 const lock_bit = 1 << 62
@@ -44,24 +44,27 @@ pub data Caller { memory: tasks.Notify, has_turn: Bool }
 // A cell and its stripe's version, as they were at one moment.
 internal data Sample { value: Int, stamp: Stamp, version: Size }
 
+// Every step reads the first few fields, so they're seldom written, and stay in each core's cache.
+// The padding keeps those that are written often out of their cache lines.
 pub port type Stripe {
   memory: tasks.Notify,
-  version: Size = 0,
-  groups: List<List<Slot>> = [],
-  staged: SmallList<Staged, 4>,
 
-  // For each cell that sleeping transactions have read, the keys that wake them.
-  alarms: Map<Address, Set<tasks.Notify>> = Map(),
+  // Each change gets a stamp above this. Most get the next number, and leave the version as it is.
+  // It moves up only when a cell changes for a second time, or a reader asks.
+  version: Size = 1,
+  groups: List<List<Slot>> = [],
 
   // This is set while the stripe is closed for an exclusive turn, and is woken at each unlocking.
   closer: tasks.Notify? = none,
 
+  // For each cell that sleeping transactions have read, the keys that wake them.
+  alarms: Map<Address, Set<tasks.Notify>> = Map(),
+  _padding: [Int; 8] = [0; 8],
+  staged: SmallList<Staged, 4>,
+
   // The whole memory has one of each of these, which the first stripe keeps.
   next_address: Address = 0,
   line: semaphore.Semaphore,
-
-  // Without this, a write to one stripe would evict its neighbor from the other cores' caches.
-  _padding: [u8; 128] = [0; 128],
 }
 
 internal fn new(memory: tasks.Notify) -> Stripe {
@@ -91,7 +94,11 @@ internal fn Stripe.sample(self, _stripe: Int, memory: tasks.Notify, address: Add
   Sample { value: slot.value, stamp: slot.stamp, version: @version }
 }
 
-internal fn Stripe.latest_version(self, _stripe: Int) -> Size { @version }
+// Moves the version up to cover every change so far, and returns it.
+internal fn Stripe.advance(edit self, _stripe: Int) -> Size {
+  @version += 1
+  @version
+}
 
 // Returns whether all of the cells are unlocked, and unchanged since they were read.
 internal fn Stripe.are_current(self, _stripe: Int, reads: [Read]) -> Bool {
@@ -117,10 +124,12 @@ internal fn Stripe.commit(
 
   answer = @answer_to(stripe, caller, reads, writes)
   if answer != :accepted { return (answer, @version) }
+  var is_busy = false
   for write in writes {
-    if stripe_of(write.address) == stripe { @store(write.address, write.value) }
+    if stripe_of(write.address) == stripe { @store(write.address, write.value, edit is_busy) }
   }
 
+  @end_stores(is_busy)
   (:accepted, @version)
 }
 
@@ -256,26 +265,37 @@ inline fn Stripe.answer_to(
 }
 
 inline fn Stripe.unlock(edit self, owner: tasks.Notify, should_store: Bool) {
+  var is_busy = false
   for position in reverse 0..@staged.size {
     staged = @staged.items()[position]
     if staged.owner != owner { continue }
     @staged.swap_remove(position)
     @stored(staged.address).stamp -= lock_bit
-    if should_store { @store(staged.address, staged.value) }
+    if should_store { @store(staged.address, staged.value, edit is_busy) }
   }
 
+  @end_stores(is_busy)
   if @closer is some(closer) { closer.wake_all() }
 }
 
 // Storing the value that a cell already has isn't a change, so it causes no conflicts.
-inline fn Stripe.store(edit self, address: Address, value: Int) {
-  if @slot(address).value == value { return }
-  @version += 1
-  @stored(address) = Slot { value, stamp: @version }
+// `is_busy` is set if the cell has changed since the version last moved, or as it did.
+inline fn Stripe.store(edit self, address: Address, value: Int, edit is_busy: Bool) {
+  slot = @slot(address)
+  if slot.value == value { return }
+  is_recent = slot.stamp >= @version
+  is_busy |= is_recent
+  @stored(address) = Slot { value, stamp: @version + 1 + Int(is_recent) }
   if not @alarms.is_empty() { @wake_sleepers(address) }
 }
 
+// A busy cell is likely to be read again soon, which is cheaper if the version covers its stamp.
+inline fn Stripe.end_stores(edit self, is_busy: Bool) {
+  if is_busy { @version += 2 }
+}
+
 fn Stripe.wake_sleepers(edit self, address: Address) {
+  hint.no_inline()
   alarms = @alarms.swap_remove(address) else return
   for alarm in alarms { alarm.wake_all() }
 }

@@ -29,3 +29,39 @@ test "to a sleeper, a locked cell changes only when it's published" {
   _ = stripe.publish(0, owner)
   expect stripe.has_any_changed(0, reads)
 }
+
+type Offset = Int where 0 <= it < 4
+type Step = commit(Set<Offset>) | lock_and_publish(Set<Offset>) | advance
+
+test "each change gets a stamp above its cell's last one and every earlier version" (
+  steps: List<Step>,
+) {
+  memory = tasks.Notify.new()
+  caller = Caller { memory, has_turn: false }
+  var stripe = new(memory)
+  for number, step in steps {
+    (version, before) = (stripe.version, List.filled_by(4, address => stripe.slot(address)))
+    offsets = match step {
+      :commit(offsets) | :lock_and_publish(offsets) => offsets.keys()
+      :advance => List<Offset>()
+    }
+
+    writes = offsets.map(address => Write { address, value: number + 1 })
+    match step {
+      :commit(_) => expect stripe.commit(0, caller, [], writes).0 == :accepted
+      :lock_and_publish(_) => {
+        expect stripe.lock(0, caller, memory, [], writes) == :accepted
+        _ = stripe.publish(0, memory)
+      }
+      :advance => {
+        covered = stripe.advance(0)
+        expect before.all(slot => slot.stamp <= covered)
+      }
+    }
+
+    expect stripe.version >= version
+    for offset in offsets {
+      expect stripe.slot(offset).stamp > max(version, before[offset].stamp)
+    }
+  }
+}
