@@ -7,7 +7,7 @@ import tasks
 import ./engine/backoff { Backoff }
 import ./engine/cells
 import ./engine/commit
-import ./engine/layout { Address, GroupBits, address_in, max_group_bits, usual_group_bits }
+import ./engine/layout { Address, Row, max_group_bits, usual_group_bits }
 import ./engine/reads { ReadLog }
 import ./engine/sleep
 import ./engine/stripe { Answer, Caller }
@@ -28,12 +28,7 @@ pub type Cell { memory: tasks.Notify, address: Address }
 pub fn Cell.new(value: Int) -> Cell uses Memory { Cells.of([value]).at(0) }
 
 // Refers to a row of cells. To link cells together, store their positions in the row.
-pub type Cells {
-  memory: tasks.Notify,
-  first: Address,
-  group_bits: GroupBits,
-  pub readonly size: Size,
-}
+pub type Cells { memory: tasks.Notify, row: Row, pub readonly size: Size }
 
 const usual_group_size = 1 << usual_group_bits
 
@@ -63,14 +58,14 @@ pub fn Cells.filled(size: Size, value: Int) -> Cells uses Memory {
 // use the same group have to take turns at each step.
 pub fn Cells.grouped(size: Size, group_size: Size) -> Cells uses Memory {
   group_bits = min(u64(max(group_size - 1, 0)).bit_width(), max_group_bits)
-  (memory, first) = cells.reserve(size, group_bits)
-  Cells { memory, first, group_bits, size }
+  (memory, row) = cells.reserve(size, group_bits)
+  Cells { memory, row, size }
 }
 
 pub fn Cells.at(self, position: Int) -> Cell {
   require 0 <= position < @size
 
-  Cell { memory: @memory, address: address_in(@first, @group_bits, position) }
+  Cell { memory: @memory, address: @row.address_at(position) }
 }
 
 // Ends an attempt early, so that its block can be run again. Let it pass: an attempt is discarded
@@ -91,13 +86,33 @@ type Status = running | conflicted | retrying
 // Returns what this transaction last wrote to the cell, or else the cell's value. All the values
 // that an attempt reads were there together at one moment.
 pub fn Tx.read(edit self, cell: Cell) -> Int fails Abort uses Memory {
+  @own_write(cell) else @reads.read(cell.memory, cell.address) else @conflict()
+}
+
+// Returns what `read` would, and makes it cheaper to read the next `count` cells of the same group.
+pub fn Tx.read_ahead(edit self, cell: Cell, count: Size) -> Int fails Abort uses Memory {
+  @own_write(cell) else @reads.read_ahead(cell.memory, cell.address, none, count) else @conflict()
+}
+
+// Returns what `read` would, for a `link` that holds a position in `targets`. If that's in the same
+// group, it makes it cheaper to read `count` cells from there on.
+pub fn Tx.follow(edit self, link: Cell, targets: Cells, count: Size) -> Int fails Abort
+    uses Memory {
+  @own_write(link)
+    else @reads.read_ahead(link.memory, link.address, targets.row, count)
+    else @conflict()
+}
+
+// Begins a read, and returns what this transaction last wrote to the cell, if anything.
+inline fn Tx.own_write(edit self, cell: Cell) -> Int? fails Abort {
   if @status != :running { fail Abort {} }
   @check_memory(cell)
-  if @writes.get(cell.address) is some(value) { return value }
-  @reads.read(cell.memory, cell.address) else {
-    @status = :conflicted
-    fail Abort {}
-  }
+  @writes.get(cell.address)
+}
+
+inline fn Tx.conflict(edit self) -> never fails Abort {
+  @status = :conflicted
+  fail Abort {}
 }
 
 // Sets the cell's value. Others see it only once the transaction has committed.

@@ -452,3 +452,50 @@ test "nothing revives an attempt whose conflict was caught" with Attempts = Atte
 
   expect session.counts == Counts { conflicts: 1 }
 }
+
+test "cells that were fetched ahead are never mixed with newer ones"
+    with Attempts = AttemptCount {} {
+  (row, other) = (Cells.filled(2, 0), Cell.new(0))
+  should_follow = each(false, true)
+  var session = Session.new()
+  session.atomically(tx => {
+    _ = if should_follow { tx.follow(row.at(0), row, 2) } else { tx.read_ahead(row.at(0), 1) }
+    if Attempts.next() == 1 { interfere([(row.at(1), 1), (other, 1)]) }
+    expect tx.read(other) == 1 and tx.read(row.at(1)) == 1
+  })
+
+  expect session.counts.conflicts == 0
+}
+
+test "cells that are fetched ahead are never newer than the snapshot"
+    with Attempts = AttemptCount {} {
+  (row, other) = (Cells.filled(2, 0), Cell.new(0))
+  atomically(tx => {
+    before = tx.read(other)
+    if Attempts.next() == 1 { interfere([(row.at(1), 1), (other, 1)]) }
+    _ = tx.read_ahead(row.at(0), 1)
+    expect tx.read(row.at(1)) == before
+  })
+}
+
+test "a cell that was only fetched ahead causes no conflict" {
+  row = Cells.filled(2, 0)
+  var session = Session.new()
+  session.atomically(tx => {
+    tx.write(row.at(0), tx.read_ahead(row.at(0), 1) + 1)
+    interfere([(row.at(1), 5)])
+  })
+
+  expect session.counts.conflicts == 0 and values_of(row) == [1, 5]
+}
+
+test "a link may hold any number" (value: Int, count: Size) {
+  (link, row) = (Cell.new(value), Cells.of([7, 8, 9]))
+  expect atomically(tx => (tx.follow(link, row, count), tx.read(row.at(1)))) == (value, 8)
+}
+
+test "a scan takes about one step for each group" {
+  row = Cells.filled(100 * usual_group_size, 3)
+  expect values_of(row).sum() == 3 * row.size
+  expect Memory.sample.calls.size + Memory.sample_ahead.calls.size <= 110
+}

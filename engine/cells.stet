@@ -2,7 +2,7 @@
 
 import tasks
 import ../stm { Memory }
-import ./layout { Address, GroupBits, stripe_count, stripe_of }
+import ./layout { Address, GroupBits, Row, stripe_count, stripe_of }
 import ./stripe { Stripe }
 
 pub fn new_stripes() -> List<Stripe> {
@@ -10,10 +10,11 @@ pub fn new_stripes() -> List<Stripe> {
   List.filled_by(stripe_count, _ => stripe.new(memory))
 }
 
-// Makes a row of cells that hold 0, and returns the memory's id and the first cell's address. They
-// take no room until they're changed.
-pub fn reserve(size: Size, bits: GroupBits) -> (tasks.Notify, Address) {
-  Memory.reserve(0, size.ceil_div(1 << bits))
+// Makes a row of cells that hold 0, and returns it with the memory's id. They take no room until
+// they're changed.
+pub fn reserve(size: Size, group_bits: GroupBits) -> (tasks.Notify, Row) {
+  (memory, first) = Memory.reserve(0, size.ceil_div(1 << group_bits))
+  (memory, Row { first, group_bits, size })
 }
 
 // Gives a new group of cells their first values.

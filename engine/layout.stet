@@ -13,9 +13,11 @@ pub type Address = Size
 pub type GroupBits = Int where 0 <= it <= max_group_bits
 pub type StripeNumber = Int where 0 <= it < stripe_count
 
-// Returns the address of a cell in a row that starts at `first`, and has 2^`bits` in each group.
-pub fn address_in(first: Address, bits: GroupBits, position: Size) -> Address {
-  first + (position >> bits) * max_group_size + (position & ((1 << bits) - 1))
+// A row of cells, which has 2^`group_bits` in each group.
+pub data Row { first: Address, group_bits: GroupBits, size: Size }
+
+pub inline fn Row.address_at(self, position: Size) -> Address {
+  @first + (position >> @group_bits) * max_group_size + (position & ((1 << @group_bits) - 1))
 }
 
 pub fn stripe_of(address: Address) -> StripeNumber { address / max_group_size % stripe_count }

@@ -9,9 +9,9 @@
 import hint
 import tasks
 import ../stm { Memory }
-import ./layout { Address, StripeNumber, all_stretches, stripe_count, stripe_of }
+import ./layout { Address, Row, StripeNumber, all_stretches, stripe_count, stripe_of }
 import ./small_list { SmallList }
-import ./stripe { Read, Sample, is_locked }
+import ./stripe { Read, Sample, Slot, blank, is_locked }
 
 // A stamp can stay above its stripe's version for as long as nobody writes there. If that makes an
 // attempt check this many reads, it advances the version, so that later ones needn't.
@@ -21,8 +21,19 @@ const few_reads = 2
 // has lost the processor.
 const max_looks = 32
 
+// An attempt that has made this many reads and is going through neighboring cells is taken for a
+// scan, and fetches up to `max_ahead` more with each step.
+const many_reads = 8
+const max_ahead = 15
+
 pub type ReadLog {
-  log: SmallList<Read, 8>,
+  log: SmallList<Read, many_reads>,
+
+  // These cells were fetched along with another, and belong to the snapshot until it moves. They
+  // don't count as read until the block asks for them.
+  ahead: List<Slot> = [],
+  ahead_first: Address = 0,
+  ahead_size: Size = 0,
 
   // This has a version for each stripe, or is empty if they aren't worth remembering yet.
   known_versions: List<Size> = [],
@@ -41,15 +52,48 @@ pub inline fn ReadLog.entries(self) -> [Read] { @log.items() }
 
 // Returns the cell's value in the snapshot, or none if that's lost to a conflict.
 pub inline fn ReadLog.read(edit self, memory: tasks.Notify, address: Address) -> Int? {
-  sample = sample_of(memory, address)
-  if not @is_in_snapshot(address, sample.stamp) { return @read_newer(memory, address, sample) }
-  @log.push(Read { address, stamp: sample.stamp })
-  sample.value
+  if @is_ahead(address) { return @take_ahead(address) }
+  if @log.size >= many_reads and @is_scanning() {
+    return @read_ahead(memory, address, none, max_ahead)
+  }
+
+  @read_alone(memory, address)
+}
+
+// Works as `read` does, and fetches up to `count` cells in the same step. They're those after the
+// cell, or if there's a `linked` row, from the position in it that the cell holds.
+pub fn ReadLog.read_ahead(
+  edit self,
+  memory: tasks.Notify,
+  address: Address,
+  linked: Row?,
+  count: Size,
+) -> Int? {
+  hint.no_inline()
+  if @is_ahead(address) { return @take_ahead(address) }
+  if @ahead.is_empty() { @ahead.grow_to(max_ahead, blank) }
+  @ahead_size = 0
+  batch = Memory.sample_ahead(
+    stripe_of(address),
+    memory,
+    address,
+    linked,
+    edit @ahead[..min(count, max_ahead)],
+  ) else panic("the cell is from another memory")
+
+  if not @is_in_snapshot(address, batch.newest) {
+    if is_locked(batch.newest) or @has_checked_too_much() { return @read_alone(memory, address) }
+    if not @move_snapshot(address, batch.sample.version) { return none }
+  }
+
+  (@ahead_first, @ahead_size) = (batch.first, batch.size)
+  @record(address, batch.sample.stamp, batch.sample.value)
 }
 
 // Forgets the reads. The versions stay, since they were seen before any later snapshot.
 pub inline fn ReadLog.clear(edit self) {
   @log.clear()
+  @ahead_size = 0
   @check_count = 0
 }
 
@@ -57,6 +101,31 @@ pub inline fn ReadLog.clear(edit self) {
 // attempt has made its last read.
 pub inline fn ReadLog.learn(edit self, stripe: StripeNumber, version: Size) {
   if stripe < @known_versions.size { @known_versions[stripe] = version }
+}
+
+inline fn ReadLog.read_alone(edit self, memory: tasks.Notify, address: Address) -> Int? {
+  sample = sample_of(memory, address)
+  if not @is_in_snapshot(address, sample.stamp) { return @read_newer(memory, address, sample) }
+  @record(address, sample.stamp, sample.value)
+}
+
+inline fn ReadLog.record(edit self, address: Address, stamp: Int, value: Int) -> Int {
+  @log.push(Read { address, stamp })
+  value
+}
+
+inline fn ReadLog.is_ahead(self, address: Address) -> Bool {
+  (@ahead_first <= address) & (address < @ahead_first + @ahead_size)
+}
+
+inline fn ReadLog.take_ahead(edit self, address: Address) -> Int {
+  slot = @ahead[address - @ahead_first]
+  @record(address, slot.stamp, slot.value)
+}
+
+fn ReadLog.is_scanning(self) -> Bool {
+  hint.no_inline()
+  @entries()[@log.size - 1].address == @entries()[@log.size - 4].address + 3
 }
 
 // The first read sets the snapshot. A locked stamp is above every version.
@@ -80,14 +149,14 @@ fn ReadLog.read_newer(edit self, memory: tasks.Notify, address: Address, first: 
 
   sample = try once_unlocked(memory, address, sample)
   if not @move_snapshot(address, sample.version) { return none }
-  @log.push(Read { address, stamp: sample.stamp })
-  sample.value
+  @record(address, sample.stamp, sample.value)
 }
 
 // Returns whether the reads so far still hold, after a sample that found the stripe at `version`.
 inline fn ReadLog.move_snapshot(edit self, address: Address, version: Size) -> Bool {
   @learn(stripe_of(address), version)
   @check_count += @log.size
+  @ahead_size = 0
   are_current(@entries())
 }
 

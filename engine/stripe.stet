@@ -19,10 +19,10 @@ const lock_bit = 1 << 62
 
 internal fn is_locked(stamp: Stamp) -> Bool { stamp >= lock_bit }
 
-type Slot { value: Int, stamp: Stamp }
+internal data Slot { value: Int, stamp: Stamp }
 
 // A cell that isn't stored yet is in this state.
-const blank = Slot { value: 0, stamp: 0 }
+internal const blank = Slot { value: 0, stamp: 0 }
 
 // A group grows by whole cache lines, so that it doesn't share one with another stripe's cells.
 const slots_per_line = 4
@@ -36,6 +36,10 @@ internal data Write { address: Address, value: Int }
 // Returns what the read should find once its own transaction has locked the cell.
 internal fn as_locked(entry: Read) -> Read { Read { ..entry, stamp: entry.stamp + lock_bit } }
 
+// A step's parameters need public types too.
+pub type Row = layout.Row
+pub type GroupBits = layout.GroupBits
+
 pub type Answer = accepted | conflict | closed | wrong_memory
 
 // Who is asking to commit.
@@ -43,6 +47,10 @@ pub data Caller { memory: tasks.Notify, has_turn: Bool }
 
 // A cell and its stripe's version, as they were at one moment.
 internal data Sample { value: Int, stamp: Stamp, version: Size }
+
+// The neighboring cells that were copied along with a sample. `newest` is the highest stamp among
+// them and the sample's.
+internal data Batch { sample: Sample, first: Address, size: Size, newest: Stamp }
 
 // Every step reads the first few fields, so they're seldom written, and stay in each core's cache.
 // The padding keeps those that are written often out of their cache lines.
@@ -88,10 +96,44 @@ internal fn Stripe.fill(edit self, _stripe: Int, first: Address, values: [Int]) 
 }
 
 // Returns none if the cell belongs to another memory.
-internal fn Stripe.sample(self, _stripe: Int, memory: tasks.Notify, address: Address) -> Sample? {
+internal inline fn Stripe.sample(
+  self,
+  _stripe: Int,
+  memory: tasks.Notify,
+  address: Address,
+) -> Sample? {
   if memory != @memory { return none }
   slot = @slot(address)
   Sample { value: slot.value, stamp: slot.stamp, version: @version }
+}
+
+// Samples a cell, and copies neighboring cells to `ahead`. They start after that cell, or if
+// there's a `linked` row, at the position in it that the cell holds. It leaves out any in other
+// stripes.
+internal fn Stripe.sample_ahead(
+  self,
+  stripe: Int,
+  memory: tasks.Notify,
+  address: Address,
+  linked: Row?,
+  edit ahead: [Slot],
+) -> Batch? {
+  sample = try @sample(stripe, memory, address)
+  var first = address + 1
+  if linked is some(row) and 0 <= sample.value < row.size { first = row.address_at(sample.value) }
+  size = if stripe_of(first) == stripe {
+    min(ahead.size, max_group_size - offset_of(first))
+  } else {
+    0
+  }
+
+  var newest = sample.stamp
+  for i in 0..size {
+    ahead[i] = @slot(first + i)
+    newest = max(newest, ahead[i].stamp)
+  }
+
+  Batch { sample, first, size, newest }
 }
 
 // Moves the version up to cover every change so far, and returns it.

@@ -14,6 +14,8 @@ type Small = Int where 0 <= it < 4
 
 type Step =
   | look(Name)
+  | look_ahead(Name, Small)
+  | follow(Name, Small)
   | set(Name, Small)
   | add(Name, Name)
   | retry_if_odd(Name)
@@ -29,7 +31,7 @@ fn run_plain(edit values: List<Int>, steps: [Step]) -> Outcome {
   var draft = copy values, seen = List<Int>()
   for step in steps {
     match step {
-      :look(name) => seen.push(draft[name])
+      :look(name) | :look_ahead(name, _) | :follow(name, _) => seen.push(draft[name])
       :set(name, value) => draft[name] = value
       :add(to, from) => draft[to] = (draft[to] + draft[from] + 1) % 1000
       :retry_if_odd(name) => if draft[name] % 2 == 1 { return :retried }
@@ -47,19 +49,22 @@ fn run_plain(edit values: List<Int>, steps: [Step]) -> Outcome {
   :saw(seen)
 }
 
-fn run_steps(edit tx: Tx, cells: [Cell], steps: [Step]) -> List<Int> fails Refused | stm.Abort {
+fn run_steps(edit tx: Tx, row: Cells, steps: [Step]) -> List<Int> fails Refused | stm.Abort {
   var seen = List<Int>()
   for step in steps {
     match step {
-      :look(name) => seen.push(tx.read(cells[name]))
-      :set(name, value) => tx.write(cells[name], value)
-      :add(to, from) => tx.write(cells[to], (tx.read(cells[to]) + tx.read(cells[from]) + 1) % 1000)
-      :retry_if_odd(name) => if tx.read(cells[name]) % 2 == 1 { tx.retry() }
-      :refuse_if_odd(name) => if tx.read(cells[name]) % 2 == 1 { fail Refused {} }
+      :look(name) => seen.push(tx.read(cell(row, name)))
+      :look_ahead(name, count) => seen.push(tx.read_ahead(cell(row, name), count))
+      :follow(name, count) => seen.push(tx.follow(cell(row, name), row, count))
+      :set(name, value) => tx.write(cell(row, name), value)
+      :add(to, from) =>
+        tx.write(cell(row, to), (tx.read(cell(row, to)) + tx.read(cell(row, from)) + 1) % 1000)
+      :retry_if_odd(name) => if tx.read(cell(row, name)) % 2 == 1 { tx.retry() }
+      :refuse_if_odd(name) => if tx.read(cell(row, name)) % 2 == 1 { fail Refused {} }
       :either(first, second) => seen.extend(
         tx.or_else(
-          inner => run_steps(edit inner, cells, first),
-          inner => run_steps(edit inner, cells, second),
+          inner => run_steps(edit inner, row, first),
+          inner => run_steps(edit inner, row, second),
         )
       )
     }
@@ -68,9 +73,9 @@ fn run_steps(edit tx: Tx, cells: [Cell], steps: [Step]) -> List<Int> fails Refus
   seen
 }
 
-fn run_real(edit session: Session, cells: [Cell], steps: [Step]) -> Outcome {
+fn run_real(edit session: Session, row: Cells, steps: [Step]) -> Outcome {
   seen = session.atomically(
-    tx => tx.maybe(inner => run_steps(edit inner, cells, steps))
+    tx => tx.maybe(inner => run_steps(edit inner, row, steps))
   ) catch Refused {} {
     return :refused
   }
@@ -78,19 +83,20 @@ fn run_real(edit session: Session, cells: [Cell], steps: [Step]) -> Outcome {
   if seen is some(values) { :saw(values) } else { :retried }
 }
 
-fn new_cells() -> List<Cell> {
-  row = Cells.grouped(1025, 4)
-  positions.map(position => row.at(position))
+fn new_row() -> Cells { Cells.grouped(1025, 4) }
+
+fn cell(row: Cells, name: Name) -> Cell { row.at(positions[name]) }
+
+fn values_of(row: Cells) -> List<Int> {
+  stm.atomically(tx => positions.map(position => tx.read(row.at(position))))
 }
 
-fn values_of(cells: [Cell]) -> List<Int> { stm.atomically(tx => cells.map(cell => tx.read(cell))) }
-
 test "transactions in turn agree with the plain version" (transactions: List<List<Step>>) {
-  cells = new_cells()
+  row = new_row()
   var sessions = [Session.new(), Session.new(), Session.new(0)], model = List.filled(5, 0)
   for i, steps in transactions {
-    expect run_real(edit sessions[i % 3], cells, steps) == run_plain(edit model, steps)
-    expect values_of(cells) == model
+    expect run_real(edit sessions[i % 3], row, steps) == run_plain(edit model, steps)
+    expect values_of(row) == model
   }
 }
 
@@ -104,11 +110,12 @@ fn ViewList.add(edit self, take view: View) { @views.push(view) }
 
 fn ViewList.all(self) -> List<View> { @views }
 
-fn observe(edit session: Session, cells: [Cell], names: [Name]) {
+fn observe(edit session: Session, row: Cells, names: [Name], ahead: Size) {
   session.atomically(tx => {
     var view = List<(Name, Int)>()
     for name in names {
-      view.push((name, tx.read(cells[name])))
+      next = cell(row, name)
+      view.push((name, if ahead == 0 { tx.read(next) } else { tx.read_ahead(next, ahead) }))
       Views.add(view)
     }
   })
@@ -141,19 +148,19 @@ test "transactions on several cores agree with some order of the plain version" 
   max_conflicts: Small,
   first_name: Name,
 ) with Views = ViewList {} {
-  cells = new_cells()
+  row = new_row()
 
   // There are enough reads here to be treated as a long transaction's.
   names: List<Name> = List.filled_by(17, i => (first_name + i / 4) % 5)
   by_core = simulate(only: [], () => cores.map([0, 1, 2, 3], core => {
     var session = Session.new(max_conflicts)
     script = scripts.get(core) else {
-      for _ in 0..2 { observe(edit session, cells, names) }
+      for ahead in 0..2 { observe(edit session, row, names, ahead) }
       return List<Finished>()
     }
 
-    script.map(steps => Finished { steps, outcome: run_real(edit session, cells, steps) })
+    script.map(steps => Finished { steps, outcome: run_real(edit session, row, steps) })
   }))
 
-  expect has_order([0; 5], by_core, Views.all(), values_of(cells))
+  expect has_order([0; 5], by_core, Views.all(), values_of(row))
 }
