@@ -43,3 +43,27 @@ test "items pass through two small queues once each, and in order" {
 
   expect received[3] == [0, 1, 2, 3]
 }
+
+test "a queue holds the items that look like its codes" {
+  items: List<Int> = [
+    Int.min_value(),
+    Int.min_value() + 1,
+    Int.min_value() + 2,
+    0,
+    1,
+    Int.max_value(),
+  ]
+  queue = Queue.new(each(1, 4))
+  for item in items + items {
+    stm.atomically(tx => queue.push(edit tx, item))
+    expect stm.atomically(tx => (queue.size(edit tx), queue.pop(edit tx))) == (1, item)
+  }
+}
+
+test "a push or a pop takes two steps" {
+  queue = Queue.new(100)
+  stm.atomically(tx => queue.push(edit tx, 5))
+  expect stm.atomically(tx => queue.pop(edit tx)) == 5
+  expect Memory.sample_ahead.calls.size == 2 and Memory.commit.calls.size == 2
+  expect Memory.sample never called and Memory.are_current never called
+}
