@@ -283,6 +283,7 @@ fn Session.attempt<R: Owned, E>(
   has_turn: Bool,
 ) -> R? fails E {
   hint.no_inline()
+  @backoff.count_attempt()
   @until_yield -= work_of_attempt + @tx.reads.entries().size
   value = try @tx.attempt(block)
 
@@ -296,11 +297,12 @@ fn Session.attempt<R: Owned, E>(
 fn Session.wait_to_try_again(edit self, conflicts: Size) -> Size fails tasks.CancelReason {
   is_conflict = @tx.status != :retrying
   if is_conflict {
-    @backoff.pause(conflicts)
+    @backoff.pause_after_conflict()
     @counts.conflicts += 1
   } else {
     @counts.retries += 1
-    sleep.until_changed(@tx.reads.entries())
+    reads = @tx.reads.entries()
+    if not @backoff.linger(() => sleep.has_any_changed(reads)) { sleep.until_changed(reads) }
   }
 
   @yield()

@@ -499,3 +499,17 @@ test "a scan takes about one step for each group" {
   expect values_of(row).sum() == 3 * row.size
   expect Memory.sample.calls.size + Memory.sample_ahead.calls.size <= 110
 }
+
+test "a session that has slept often, and so lingers, still wakes for each change" {
+  tokens = Cell.new(0)
+  var session = Session.new()
+  _ = tasks.all(
+    () => for _ in 0..30 { session.atomically(tx => take_one(edit tx, tokens)) },
+    () => for _ in 0..30 {
+      _ = tasks.sleep(1s)
+      atomically(tx => add(edit tx, tokens, 1))
+    },
+  )
+
+  expect session.counts == Counts { retries: 30 }
+}

@@ -1,19 +1,85 @@
-// Spins for a moment after a conflict. Cores that try again at once keep taking the same stripes
-// from each other, and together do far less than one of them would alone.
+// Spins for a moment after a conflict or a retry. Cores that come back at once keep taking the same
+// stripes from each other, and together do far less than one of them would alone. A sleep would
+// take about as long to end as the longest of these pauses.
 
-// A pause starts at about 2 us, and doubles with each conflict up to about 30 us. A sleep would
-// take longer than that to end.
-const first_spins = 1024
-const max_doublings = 4
+import hint
 
-// Each spin stirs `noise`, which keeps the compiler from dropping the loop.
-pub type Backoff { noise: u64 = 0 }
+// Pauses are measured in beats, of about 2 us.
+const spins_per_beat = 1024
 
-pub fn Backoff.new() -> Backoff { Backoff {} }
+// The pause after a conflict doubles while they keep coming within `calm_attempts` of each other.
+const max_conflict_beats = 64
+const calm_attempts = 32
 
-// `conflicts` is how many the transaction has had before this one.
-pub fn Backoff.pause(edit self, conflicts: Size) {
-  for _ in 0..(first_spins << min(conflicts, max_doublings)) {
-    @noise = ((@noise ^ (@noise >> 29)) *% 0x9E3779B97F4A7C15) +% 1
+// A task at one end of a busy queue would be woken for every item, and the task at the other end
+// would spend its time waking it. So it lingers before it sleeps, and comes back to a batch of
+// work. It lingers a beat for each item of its last batch, which bounds what that can cost an item.
+const min_batch = 16
+const max_linger_beats = 64
+
+// Batches only form once a task lingers, so it tries that now and then, and less often the longer
+// it doesn't pay. These are numbers of retries.
+const min_trial_gap = 8
+const max_trial_gap = 1024
+
+pub type Backoff {
+  attempts: Int = 0,
+
+  // These are what `attempts` was at the time.
+  last_conflict: Int = 0,
+  last_retry: Int = 0,
+
+  conflict_beats: Int = 1,
+  did_linger_help: Bool = false,
+  trial_gap: Int = min_trial_gap,
+  retries_since_trial: Int = 0,
+
+  // Each spin stirs this, which keeps the compiler from dropping the loop.
+  noise: u64 = 0,
+}
+
+pub inline fn Backoff.new() -> Backoff { Backoff {} }
+
+pub inline fn Backoff.count_attempt(edit self) { @attempts += 1 }
+
+pub fn Backoff.pause_after_conflict(edit self) { @spin(@next_conflict_beats()) }
+
+// Lingers if that's likely to pay. Returns true if it did and a cell changed meanwhile, so that the
+// retry needs no sleep. That never happens if the writer is on the same core.
+pub fn Backoff.linger(edit self, has_changed: fn() -> Bool) -> Bool {
+  beats = @next_linger_beats()
+  @spin(beats)
+  @did_linger_help = beats > 0 and has_changed()
+  @did_linger_help
+}
+
+fn Backoff.next_conflict_beats(edit self) -> Int {
+  is_calm = @attempts - replace(edit @last_conflict, @attempts) >= calm_attempts
+  beats = if is_calm { 1 } else { @conflict_beats }
+  @conflict_beats = min(2 * beats, max_conflict_beats)
+  beats
+}
+
+fn Backoff.next_linger_beats(edit self) -> Int {
+  batch = @attempts - replace(edit @last_retry, @attempts)
+  if @did_linger_help and batch >= min_batch {
+    @trial_gap = min_trial_gap
+    return min(batch, max_linger_beats)
   }
+
+  @retries_since_trial += 1
+  if @retries_since_trial < @trial_gap { return 0 }
+  @retries_since_trial = 0
+  @trial_gap = min(2 * @trial_gap, max_trial_gap)
+  max_linger_beats
+}
+
+fn Backoff.spin(edit self, beats: Int) {
+  hint.no_inline()
+  var noise = @noise
+  for _ in 0..beats * spins_per_beat {
+    noise = ((noise ^ (noise >> 29)) *% 0x9E3779B97F4A7C15) +% 1
+  }
+
+  @noise = noise
 }

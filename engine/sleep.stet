@@ -2,7 +2,7 @@
 
 import tasks
 import ../stm { Memory }
-import ./layout { stripe_of }
+import ./layout { StripeNumber, all_stretches }
 import ./stripe { Read }
 
 // The cells know of the sleeper for as long as this lasts, even if its task is stopped.
@@ -10,9 +10,7 @@ unique type Watch { alarm: tasks.Notify, reads: List<Read> } cleanup unwatch(ala
 
 pub fn until_changed(reads: [Read]) fails tasks.CancelReason {
   watch = Watch { alarm: tasks.Notify.new(), reads }
-  for stretch in reads.chunks_by(entry => stripe_of(entry.address)) {
-    Memory.watch(stripe_of(stretch[0].address), watch.alarm, stretch)
-  }
+  each_stretch(reads, (stripe, stretch) => Memory.watch(stripe, watch.alarm, stretch))
 
   // This tests first, which catches a change that came before its cell was watched.
   if not watch.alarm.wait_until(() => has_any_changed(reads)) { fail cancel_reason() }
@@ -24,14 +22,25 @@ pub fn cancel_reason() -> tasks.CancelReason {
   tasks.cancel_reason() else panic("only a cancel ends a wait that has no timeout")
 }
 
-fn has_any_changed(reads: [Read]) -> Bool {
-  reads
-    .chunks_by(entry => stripe_of(entry.address))
-    .any(stretch => Memory.has_any_changed(stripe_of(stretch[0].address), stretch))
+pub fn has_any_changed(reads: [Read]) -> Bool {
+  not all_stretches(
+    reads,
+    entry => entry.address,
+    (stripe, stretch) => not Memory.has_any_changed(stripe, stretch),
+  )
 }
 
 fn unwatch(alarm: tasks.Notify, reads: [Read]) {
-  for stretch in reads.chunks_by(entry => stripe_of(entry.address)) {
-    Memory.unwatch(stripe_of(stretch[0].address), alarm, stretch)
-  }
+  each_stretch(reads, (stripe, stretch) => Memory.unwatch(stripe, alarm, stretch))
+}
+
+inline fn each_stretch(reads: [Read], visit: fn(StripeNumber, [Read])) {
+  _ = all_stretches(
+    reads,
+    entry => entry.address,
+    (stripe, stretch) => {
+      visit(stripe, stretch)
+      true
+    },
+  )
 }
