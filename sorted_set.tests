@@ -40,12 +40,17 @@ test "a set agrees with a plain list" (steps: List<Step>, seed: u64) {
   expect_agreement(SortedSet.new(each(0, 3, 100), seed), steps)
 }
 
-test "a busy set agrees with a plain list, and reuses its nodes" {
+// Close keys share a node, those further apart share a row of the table, and the rest share
+// nothing.
+const spacings = [1, 24, 64, 1 << 40]
+
+test "a busy set agrees with a plain list, and reuses its room" {
+  spacing = each(spacings)
   var rng = random.new(1)
   expect_agreement(
     SortedSet.new(40),
     List.filled_by(1500, _ => {
-      key = rng.below(80) - 40
+      key = (rng.below(80) - 40) * spacing
       match rng.below(9) {
         0 | 1 => Step.look(key)
         2 | 3 => :remove(key)
@@ -56,34 +61,48 @@ test "a busy set agrees with a plain list, and reuses its nodes" {
   )
 }
 
-fn depth_below(set: SortedSet, edit tx: Tx, link: Int) -> Int fails Abort {
-  node = tx.read(set.at(link))
-  if node == no_node { return 0 }
-  1 + max(
-    depth_below(set, edit tx, node + left_field),
-    depth_below(set, edit tx, node + right_field),
+test "a set holds the keys at the ends of a node and of the Ints" {
+  keys = [0, 63, 64, -1, -64, -65, Int.max_value(), Int.min_value(), Int.min_value() + 63]
+  looks = keys.map(key => Step.look(key))
+  changes = keys.map(key => Step.insert(key)) + keys.map(key => Step.remove(key))
+  expect_agreement(SortedSet.new(keys.size), changes.flat_map(change => [change] + looks))
+}
+
+test "a set takes as many keys as its capacity, and no more" {
+  (capacity, spacing) = (each(0, 1, 25, 31, 32, 33, 70), each(spacings))
+  expect_agreement(
+    SortedSet.new(capacity),
+    List.filled_by(capacity + 1, i => Step.insert(i * spacing)),
   )
+}
+
+fn depth_below(set: SortedSet, edit tx: Tx, link: Cell) -> Int fails Abort {
+  name = tx.read(link)
+  if name == no_node { return 0 }
+  (left, right) = (set.child(edit tx, name, left_field), set.child(edit tx, name, right_field))
+  1 + max(depth_below(set, edit tx, left), depth_below(set, edit tx, right))
 }
 
 test "keys that are added and removed in order leave a shallow tree" {
   set = SortedSet.new(1000)
-  for key in 0..1000 { _ = stm.atomically(tx => set.insert(edit tx, key)) }
-  for key in 0..1000 by 3 { _ = stm.atomically(tx => set.remove(edit tx, key)) }
-  depth = stm.atomically(tx => depth_below(set, edit tx, root_link))
+  for i in 0..1000 { _ = stm.atomically(tx => set.insert(edit tx, i * 64)) }
+  for i in 0..1000 by 3 { _ = stm.atomically(tx => set.remove(edit tx, i * 64)) }
+  depth = stm.atomically(tx => depth_below(set, edit tx, set.root))
   expect depth < 30
 }
 
 test "a key that moves between two sets is always in exactly one" (seed: u64) {
+  spacing = if seed % 2 == 0 { 1 } else { 1000 }
   (waiting, done) = (SortedSet.new(4, seed), SortedSet.new(4, seed))
-  stm.atomically(tx => for key in 0..4 { _ = waiting.insert(edit tx, key) })
+  stm.atomically(tx => for i in 0..4 { _ = waiting.insert(edit tx, i * spacing) })
   simulate(only: [], () => cores.each(3, core => {
     var session = stm.Session.new(2)
     session.atomically(tx => {
       if core < 2 { _ = done.insert(edit tx, waiting.take_first(edit tx)) }
       keys = done.keys(edit tx) + waiting.keys(edit tx)
-      expect keys == [0, 1, 2, 3]
+      expect keys == [0, spacing, 2 * spacing, 3 * spacing]
     })
   }))
 
-  expect stm.atomically(tx => done.keys(edit tx)) == [0, 1]
+  expect stm.atomically(tx => done.keys(edit tx)) == [0, spacing]
 }

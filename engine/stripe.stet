@@ -24,7 +24,8 @@ internal data Slot { value: Int, stamp: Stamp }
 // A cell that isn't stored yet is in this state.
 internal const blank = Slot { value: 0, stamp: 0 }
 
-// A group grows by whole cache lines, so that it doesn't share one with another stripe's cells.
+// A group doubles as it grows, and starts with a whole cache line, so that it doesn't share one
+// with another stripe's cells.
 const slots_per_line = 4
 
 // The value that a locked cell will get if its owner's commit goes ahead.
@@ -279,7 +280,7 @@ inline fn Stripe.stored(edit self, address: Address) -> edit Slot {
 fn Stripe.make_room(edit self, group: Size, offset: Size) {
   hint.no_inline()
   @groups.grow_to(group + 1, [])
-  @groups[group].grow_to((offset + 1).round_up(slots_per_line), blank)
+  @groups[group].grow_to(max(1 << u64(offset).bit_width(), slots_per_line), blank)
 }
 
 inline fn Stripe.answer_to(
