@@ -86,7 +86,12 @@ type Status = running | conflicted | retrying
 // Returns what this transaction last wrote to the cell, or else the cell's value. All the values
 // that an attempt reads were there together at one moment.
 pub fn Tx.read(edit self, cell: Cell) -> Int fails Abort uses Memory {
-  @own_write(cell) else @reads.read(cell.memory, cell.address) else @conflict()
+  is_simple = @status == :running
+    and @memory == cell.memory
+    and not @writes.may_have(cell.address)
+    and @reads.is_simple()
+  if not is_simple { return @read_slowly(cell) }
+  @reads.read_alone(cell.memory, cell.address) else @conflict()
 }
 
 // Returns what `read` would, and makes it cheaper to read the next `count` cells of the same group.
@@ -103,6 +108,11 @@ pub fn Tx.follow(edit self, link: Cell, targets: Cells, count: Size) -> Int fail
     else @conflict()
 }
 
+fn Tx.read_slowly(edit self, cell: Cell) -> Int fails Abort {
+  hint.no_inline()
+  @own_write(cell) else @reads.read(cell.memory, cell.address) else @conflict()
+}
+
 // Begins a read, and returns what this transaction last wrote to the cell, if anything.
 inline fn Tx.own_write(edit self, cell: Cell) -> Int? fails Abort {
   if @status != :running { fail Abort {} }
@@ -116,7 +126,7 @@ inline fn Tx.conflict(edit self) -> never fails Abort {
 }
 
 // Sets the cell's value. Others see it only once the transaction has committed.
-pub fn Tx.write(edit self, cell: Cell, value: Int) {
+pub inline fn Tx.write(edit self, cell: Cell, value: Int) {
   @check_memory(cell)
   @writes.put(cell.address, value)
 }
@@ -265,7 +275,7 @@ pub inline fn Session.atomically<R: Owned, E>(
 
 // Offering the core reads the clock, which costs a third as much as a small transaction. So it's
 // done only after this much work, where an attempt counts 16 and each of its reads 1.
-const work_between_yields = 128
+const work_between_yields = 256
 const work_of_attempt = 16
 
 // Lets the core's other tasks run if this one has had its share. Otherwise a loop of transactions
@@ -284,7 +294,7 @@ fn Session.attempt<R: Owned, E>(
 ) -> R? fails E {
   hint.no_inline()
   @backoff.count_attempt()
-  @until_yield -= work_of_attempt + @tx.reads.entries().size
+  @until_yield -= work_of_attempt + @tx.reads.size()
   value = try @tx.attempt(block)
 
   // What was read was all true at one moment, so with no writes there's nothing left to check.
@@ -326,6 +336,7 @@ fn Session.commit_between_turns(edit self) -> Bool fails tasks.CancelReason {
 }
 
 fn Session.commit(edit self, has_turn: Bool) -> Answer {
+  hint.no_inline()
   caller = Caller { memory: @tx.memory else panic("a write sets the memory"), has_turn }
   answer = commit.commit(caller, edit @tx.reads, @tx.writes)
   if answer == :wrong_memory { panic("the cell is from another memory") }

@@ -8,7 +8,7 @@ import tasks
 import ../stm { Memory }
 import ./layout { StripeNumber, all_stretches, stripe_count, stripe_of }
 import ./reads { ReadLog, are_current }
-import ./stripe { Answer, Caller, Read, Write, as_locked }
+import ./stripe { Answer, Caller, Read, Update, Write, as_locked }
 import ./writes { WriteLog }
 
 // Logs up to this size are passed whole to each stripe, which picks out its own entries.
@@ -24,6 +24,49 @@ unique type Decided { owner: tasks.Notify } cleanup publish_everywhere(owner)
 pub inline fn commit(caller: Caller, edit reads: ReadLog, writes: WriteLog) -> Answer {
   require not writes.is_empty()
 
+  // Most small transactions read one or two cells, and write those same ones.
+  (read, written) = (reads.entries(), writes.entries())
+  if read.size == written.size and read[0].address == written[0].address {
+    first = update_of(read[0], written[0])
+    if read.size == 1 { return commit_update(caller, edit reads, first) }
+    if read.size == 2
+        and read[1].address == written[1].address
+        and stripe_of(read[1].address) != stripe_of(first.address) {
+      second = update_of(read[1], written[1])
+      return commit_two_updates(caller, edit reads, first, second)
+    }
+  }
+
+  commit_any(caller, edit reads, writes)
+}
+
+inline fn update_of(entry: Read, write: Write) -> Update {
+  Update { address: entry.address, stamp: entry.stamp, value: write.value }
+}
+
+inline fn commit_update(caller: Caller, edit reads: ReadLog, update: Update) -> Answer {
+  stripe = stripe_of(update.address)
+  (answer, version) = Memory.commit_update(stripe, caller, update)
+  reads.learn(stripe, version)
+  answer
+}
+
+// This is `commit_small` for two updates in different stripes.
+inline fn commit_two_updates(
+  caller: Caller,
+  edit reads: ReadLog,
+  first: Update,
+  second: Update,
+) -> Answer {
+  undecided = Undecided { owner: tasks.Notify.new() }
+  stripe = stripe_of(first.address)
+  var answer = Memory.lock_update(stripe, caller, undecided.owner, first)
+  if answer == :accepted { answer = commit_update(caller, edit reads, second) }
+  undecided.settle(answer, [stripe], edit reads)
+}
+
+fn commit_any(caller: Caller, edit reads: ReadLog, writes: WriteLog) -> Answer {
+  hint.no_inline()
   entries = writes.entries()
   last = stripe_of(entries[entries.size - 1].address)
   if entries.all(write => stripe_of(write.address) == last)

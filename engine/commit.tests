@@ -70,6 +70,7 @@ test "a transfer between two stripes commits in three steps" {
   }
 
   expect commit(Caller { memory, has_turn: false }, edit reads, writes) == :accepted
-  expect [Memory.lock.calls.size, Memory.commit.calls.size, Memory.publish.calls.size] == [1, 1, 1]
+  expect Memory.lock_update.calls.size == 1 and Memory.commit_update.calls.size == 1
+  expect Memory.publish.calls.size == 1
   expect Memory.are_current never called
 }

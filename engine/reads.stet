@@ -48,6 +48,8 @@ pub inline fn ReadLog.new() -> ReadLog {
 
 pub fn ReadLog.remember_versions(edit self) { @known_versions.grow_to(stripe_count, 0) }
 
+pub inline fn ReadLog.size(self) -> Size { @log.size }
+
 pub inline fn ReadLog.entries(self) -> [Read] { @log.items() }
 
 // Returns the cell's value in the snapshot, or none if that's lost to a conflict.
@@ -103,7 +105,10 @@ pub inline fn ReadLog.learn(edit self, stripe: StripeNumber, version: Size) {
   if stripe < @known_versions.size { @known_versions[stripe] = version }
 }
 
-inline fn ReadLog.read_alone(edit self, memory: tasks.Notify, address: Address) -> Int? {
+// Returns whether `read` would come down to `read_alone`, as it does in most small transactions.
+pub inline fn ReadLog.is_simple(self) -> Bool { @ahead_size == 0 and @log.has_inline_room() }
+
+pub inline fn ReadLog.read_alone(edit self, memory: tasks.Notify, address: Address) -> Int? {
   sample = sample_of(memory, address)
   if not @is_in_snapshot(address, sample.stamp) { return @read_newer(memory, address, sample) }
   @record(address, sample.stamp, sample.value)
@@ -123,8 +128,7 @@ inline fn ReadLog.take_ahead(edit self, address: Address) -> Int {
   @record(address, slot.stamp, slot.value)
 }
 
-fn ReadLog.is_scanning(self) -> Bool {
-  hint.no_inline()
+inline fn ReadLog.is_scanning(self) -> Bool {
   @entries()[@log.size - 1].address == @entries()[@log.size - 4].address + 3
 }
 

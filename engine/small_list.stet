@@ -24,9 +24,13 @@ pub inline fn SmallList.set(edit self, position: Size, item: T) {
   if @size <= inline_size { @few[position] = item } else { @many[position] = item }
 }
 
+pub inline fn SmallList.has_inline_room(self) -> Bool { @size < inline_size }
+
 pub inline fn SmallList.push(edit self, item: T) {
-  if @size < inline_size { @few[@size] = item } else { @push_to_many(item) }
-  @size += 1
+  position = @size
+  if position >= inline_size { return @push_to_many(item) }
+  @few[position] = item
+  @size = position + 1
 }
 
 // Removes an item, and moves the last one into its place.
@@ -53,6 +57,7 @@ fn SmallList.push_to_many(edit self, item: T) {
   }
 
   @many.push(item)
+  @size += 1
 }
 
 fn SmallList.truncate_many(edit self, size: Size) {

@@ -34,6 +34,9 @@ type Staged { owner: tasks.Notify, address: Address, value: Int }
 internal data Read { address: Address, stamp: Stamp }
 internal data Write { address: Address, value: Int }
 
+// A write to a cell that was read, with the stamp that it must still have.
+internal data Update { address: Address, stamp: Stamp, value: Int }
+
 // Returns what the read should find once its own transaction has locked the cell.
 internal fn as_locked(entry: Read) -> Read { Read { ..entry, stamp: entry.stamp + lock_bit } }
 
@@ -193,19 +196,52 @@ internal fn Stripe.lock(
   answer = @answer_to(stripe, caller, reads, writes)
   if answer != :accepted { return answer }
   for write in writes {
-    if stripe_of(write.address) != stripe { continue }
-    @stored(write.address).stamp += lock_bit
-    @staged.push(Staged { owner, address: write.address, value: write.value })
+    if stripe_of(write.address) == stripe { @stage(owner, write.address, write.value) }
   }
 
+  :accepted
+}
+
+// Works as `commit` does for one read and a write to the same cell, but with half the instructions.
+internal inline fn Stripe.commit_update(
+  edit self,
+  _stripe: Int,
+  caller: Caller,
+  update: Update,
+) -> (Answer, Size) uses tasks {
+  if @refusal(caller) is some(answer) { return (answer, @version) }
+  if @slot(update.address).stamp != update.stamp { return (:conflict, @version) }
+  @store_one(update.address, update.value)
+  (:accepted, @version)
+}
+
+// Works as `lock` does for one read and a write to the same cell.
+internal inline fn Stripe.lock_update(
+  edit self,
+  _stripe: Int,
+  caller: Caller,
+  owner: tasks.Notify,
+  update: Update,
+) -> Answer {
+  if @refusal(caller) is some(answer) { return answer }
+  if @slot(update.address).stamp != update.stamp { return :conflict }
+  @stage(owner, update.address, update.value)
   :accepted
 }
 
 internal fn Stripe.has_locks(self, _stripe: Int) -> Bool { @staged.size > 0 }
 
 // Gives the owner's cells their new values, and unlocks them. Returns the stripe's version.
-internal fn Stripe.publish(edit self, _stripe: Int, owner: tasks.Notify) -> Size uses tasks {
-  @unlock(owner, should_store: true)
+internal inline fn Stripe.publish(edit self, _stripe: Int, owner: tasks.Notify) -> Size uses tasks {
+  if @staged.size == 1 and @staged.items()[0].owner == owner and @closer is none {
+    staged = @staged.items()[0]
+    @staged.clear()
+    @stored(staged.address).stamp -= lock_bit
+    @store_one(staged.address, staged.value)
+  } else {
+    @unlock(owner, should_store: true)
+  }
+
   @version
 }
 
@@ -290,8 +326,7 @@ inline fn Stripe.answer_to(
   reads: [Read],
   writes: [Write],
 ) -> Answer {
-  if caller.memory != @memory { return :wrong_memory }
-  if @closer is not none and not caller.has_turn { return :closed }
+  if @refusal(caller) is some(answer) { return answer }
   for entry in reads {
     if stripe_of(entry.address) == stripe and @slot(entry.address).stamp != entry.stamp {
       return :conflict
@@ -307,7 +342,19 @@ inline fn Stripe.answer_to(
   :accepted
 }
 
-inline fn Stripe.unlock(edit self, owner: tasks.Notify, should_store: Bool) {
+inline fn Stripe.refusal(self, caller: Caller) -> Answer? {
+  if caller.memory != @memory { return :wrong_memory }
+  if @closer is not none and not caller.has_turn { return :closed }
+  none
+}
+
+inline fn Stripe.stage(edit self, owner: tasks.Notify, address: Address, value: Int) {
+  @stored(address).stamp += lock_bit
+  @staged.push(Staged { owner, address, value })
+}
+
+fn Stripe.unlock(edit self, owner: tasks.Notify, should_store: Bool) {
+  hint.no_inline()
   var is_busy = false
   for position in reverse 0..@staged.size {
     staged = @staged.items()[position]
@@ -330,6 +377,12 @@ inline fn Stripe.store(edit self, address: Address, value: Int, edit is_busy: Bo
   is_busy |= is_recent
   @stored(address) = Slot { value, stamp: @version + 1 + Int(is_recent) }
   if not @alarms.is_empty() { @wake_sleepers(address) }
+}
+
+inline fn Stripe.store_one(edit self, address: Address, value: Int) {
+  var is_busy = false
+  @store(address, value, edit is_busy)
+  @end_stores(is_busy)
 }
 
 // A busy cell is likely to be read again soon, which is cheaper if the version covers its stamp.

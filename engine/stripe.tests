@@ -65,3 +65,35 @@ test "each change gets a stamp above its cell's last one and every earlier versi
     }
   }
 }
+
+test "the short steps for one update do what the general ones do" (value: Int) {
+  memory = tasks.Notify.new()
+  caller = Caller { memory: each(memory, tasks.Notify.new()), has_turn: each(false, true) }
+  var general = new(memory)
+  general.fill(0, 0, [0, 7])
+  address = each(0, 1, 100)
+  rival = [Write { address, value: 5 }]
+  match each(0..4) {
+    0 => _ = general.commit(0, Caller { memory, has_turn: false }, [], rival)
+    1 => _ = general.lock(0, Caller { memory, has_turn: false }, tasks.Notify.new(), [], rival)
+    2 => _ = general.close(0, memory)
+    else => {}
+  }
+
+  var short = copy general
+  stamp = each(0, 2)
+  (reads, writes) = ([Read { address, stamp }], [Write { address, value }])
+  update = Update { address, stamp, value }
+  if each(false, true) {
+    expect short.commit_update(0, caller, update) == general.commit(0, caller, reads, writes)
+  } else {
+    expect short.lock_update(0, caller, memory, update)
+      == general.lock(0, caller, memory, reads, writes)
+    expect short.groups == general.groups
+    _ = short.publish(0, memory)
+    general.unlock(memory, should_store: true)
+  }
+
+  expect short.groups == general.groups and short.version == general.version
+  expect short.staged.items() == general.staged.items()
+}

@@ -12,6 +12,9 @@ const max_scanned = 16
 pub type WriteLog {
   log: SmallList<Write, 8>,
 
+  // This has the `filter_bit` of every entry, and perhaps of some that were undone.
+  filter: u64 = 0,
+
   // Each entry's position, by its address. It's empty unless there are over `max_scanned`.
   positions: Map<Address, Size> = Map(),
 
@@ -34,17 +37,26 @@ pub inline fn WriteLog.entries(self) -> [Write] { @log.items() }
 
 pub inline fn WriteLog.is_empty(self) -> Bool { @log.size == 0 }
 
+// Returns false only if the cell has no entry. It seldom returns true wrongly while the log is
+// short.
+pub inline fn WriteLog.may_have(self, address: Address) -> Bool {
+  @filter & filter_bit(address) != 0
+}
+
+inline fn filter_bit(address: Address) -> u64 {
+  u64(1) << ((u64(address) *% 0x9E3779B97F4A7C15) >> 58)
+}
+
 // Returns the value that was last written to a cell, if any was.
 pub inline fn WriteLog.get(self, address: Address) -> Int? {
-  if @is_empty() { return none }
+  if not @may_have(address) { return none }
   @entries()[try @position_of(address)].value
 }
 
 pub inline fn WriteLog.put(edit self, address: Address, value: Int) {
-  write = Write { address, value }
-  if @position_of(address) is some(position) { return @overwrite(position, write) }
-  @log.push(write)
-  if @log.size > max_scanned { @index_new_entries() }
+  if @may_have(address) or not @log.has_inline_room() { return @put_slowly(address, value) }
+  @filter |= filter_bit(address)
+  @log.push(Write { address, value })
 }
 
 // Begins an alternative. Pass the mark to `keep` or `undo`, after those of any that begin inside
@@ -75,32 +87,34 @@ pub fn WriteLog.undo(edit self, mark: Mark) {
 pub inline fn WriteLog.clear(edit self) {
   if @log.size > max_scanned { @unindex_from(0) }
   @log.clear()
+  @filter = 0
   @overwritten.clear()
   @alternative_start = 0
 }
 
 // Returns the position of a cell's entry, if it has one.
 pub inline fn WriteLog.position_of(self, address: Address) -> Int? {
-  if @log.size > max_scanned { return @look_up(address) }
+  if @log.size > max_scanned { return try @positions.get(address) }
   @entries().find_where(write => write.address == address)
 }
 
-fn WriteLog.look_up(self, address: Address) -> Int? {
+fn WriteLog.put_slowly(edit self, address: Address, value: Int) {
   hint.no_inline()
-  try @positions.get(address)
-}
+  write = Write { address, value }
+  if @position_of(address) is some(position) {
+    if position < @alternative_start {
+      @overwritten.push(Overwritten { position, write: @entries()[position] })
+    }
 
-fn WriteLog.overwrite(edit self, position: Size, write: Write) {
-  hint.no_inline()
-  if position < @alternative_start {
-    @overwritten.push(Overwritten { position, write: @entries()[position] })
+    return @log.set(position, write)
   }
 
-  @log.set(position, write)
+  @filter |= filter_bit(address)
+  @log.push(write)
+  if @log.size > max_scanned { @index_new_entries() }
 }
 
 fn WriteLog.index_new_entries(edit self) {
-  hint.no_inline()
   for position in @positions.size..@log.size {
     @positions[@log.items()[position].address] = position
   }
