@@ -86,11 +86,9 @@ type Status = running | conflicted | retrying
 // Returns what this transaction last wrote to the cell, or else the cell's value. All the values
 // that an attempt reads were there together at one moment.
 pub fn Tx.read(edit self, cell: Cell) -> Int fails Abort uses Memory {
-  is_simple = @status == :running
-    and @memory == cell.memory
-    and not @writes.may_have(cell.address)
-    and @reads.is_simple()
-  if not is_simple { return @read_slowly(cell) }
+  if @status != :running { fail Abort {} }
+  @check_memory(cell)
+  if @writes.may_have(cell.address) or not @reads.is_simple() { return @read_slowly(cell) }
   @reads.read_alone(cell.memory, cell.address) else @conflict()
 }
 
@@ -307,7 +305,7 @@ fn Session.attempt<R: Owned, E>(
 fn Session.wait_to_try_again(edit self, conflicts: Size) -> Size fails tasks.CancelReason {
   is_conflict = @tx.status != :retrying
   if is_conflict {
-    @backoff.pause_after_conflict()
+    @backoff.pause_after_conflict(@tx.reads.size())
     @counts.conflicts += 1
   } else {
     @counts.retries += 1

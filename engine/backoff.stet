@@ -11,6 +11,9 @@ const spins_per_beat = 1024
 const max_conflict_beats = 64
 const calm_attempts = 32
 
+// A longer attempt doesn't pause. It's likely to conflict whenever it runs, until it gets its turn.
+const max_paused_reads = 128
+
 // A task at one end of a busy queue would be woken for every item, and the task at the other end
 // would spend its time waking it. So it lingers before it sleeps, and comes back to a batch of
 // work. It lingers a beat for each item of its last batch, which bounds what that can cost an item.
@@ -42,7 +45,10 @@ pub inline fn Backoff.new() -> Backoff { Backoff {} }
 
 pub inline fn Backoff.count_attempt(edit self) { @attempts += 1 }
 
-pub fn Backoff.pause_after_conflict(edit self) { @spin(@next_conflict_beats()) }
+pub fn Backoff.pause_after_conflict(edit self, read_count: Size) {
+  beats = @next_conflict_beats()
+  if read_count <= max_paused_reads { @spin(beats) }
+}
 
 // Lingers if that's likely to pay. Returns true if it did and a cell changed meanwhile, so that the
 // retry needs no sleep. That never happens if the writer is on the same core.

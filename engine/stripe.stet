@@ -114,7 +114,7 @@ internal inline fn Stripe.sample(
 // Samples a cell, and copies neighboring cells to `ahead`. They start after that cell, or if
 // there's a `linked` row, at the position in it that the cell holds. It leaves out any in other
 // stripes.
-internal fn Stripe.sample_ahead(
+internal inline fn Stripe.sample_ahead(
   self,
   stripe: Int,
   memory: tasks.Notify,
@@ -131,10 +131,11 @@ internal fn Stripe.sample_ahead(
     0
   }
 
+  stored = @stored_from(first)
   var newest = sample.stamp
-  for i in 0..size {
-    ahead[i] = @slot(first + i)
-    newest = max(newest, ahead[i].stamp)
+  for i, edit slot in ahead[..size] {
+    slot = stored.get(i) else blank
+    newest = max(newest, slot.stamp)
   }
 
   Batch { sample, first, size, newest }
@@ -304,6 +305,12 @@ spec fn Stripe.should_accept(
 inline fn Stripe.slot(self, address: Address) -> Slot {
   group = @groups.get(group_of(address)) else return blank
   group.get(offset_of(address)) else blank
+}
+
+// Returns the slots of a cell and the rest of its group, as far as they're stored.
+inline fn Stripe.stored_from(self, address: Address) -> [Slot] {
+  group = @groups.get(group_of(address)) else return []
+  group[min(offset_of(address), group.size)..]
 }
 
 // Returns the cell's slot, and first makes room for it if it has none.
