@@ -253,7 +253,7 @@ pub inline fn Session.atomically<R: Owned, E>(
   edit self,
   block: concurrent nonblocking fn(edit Tx) -> R fails E | Abort,
 ) -> R fails E | tasks.CancelReason uses Memory, tasks {
-  if @until_yield <= 0 or tasks.is_canceled() { @yield() }
+  if @is_yield_due() or tasks.is_canceled() { @yield() }
 
   // A sleep doesn't reset this, or a block that sleeps between its conflicts could starve.
   var conflicts = 0
@@ -272,15 +272,18 @@ pub inline fn Session.atomically<R: Owned, E>(
 }
 
 // Offering the core reads the clock, which costs a third as much as a small transaction. So it's
-// done only after this much work, where an attempt counts 16 and each of its reads 1.
-const work_between_yields = 256
-const work_of_attempt = 16
+// done after at most this many, and sooner if the last one was larger.
+const max_between_yields = 16
+
+inline fn Session.is_yield_due(self) -> Bool {
+  @until_yield <= @tx.reads.size() + @tx.writes.size()
+}
 
 // Lets the core's other tasks run if this one has had its share. Otherwise a loop of transactions
 // would never get a cancel, and would hold up a task that may be next in line for a turn.
 fn Session.yield(edit self) fails tasks.CancelReason {
   if not tasks.may_wait() { fail sleep.cancel_reason() }
-  @until_yield = work_between_yields
+  @until_yield = max_between_yields
 }
 
 // Runs the block once and tries to commit it. Returns its result if that worked, or if the commit
@@ -292,7 +295,7 @@ fn Session.attempt<R: Owned, E>(
 ) -> R? fails E {
   hint.no_inline()
   @backoff.count_attempt()
-  @until_yield -= work_of_attempt + @tx.reads.size()
+  @until_yield -= 1
   value = try @tx.attempt(block)
 
   // What was read was all true at one moment, so with no writes there's nothing left to check.
@@ -309,12 +312,16 @@ fn Session.wait_to_try_again(edit self, conflicts: Size) -> Size fails tasks.Can
     @counts.conflicts += 1
   } else {
     @counts.retries += 1
-    reads = @tx.reads.entries()
-    if not @backoff.linger(() => sleep.has_any_changed(reads)) { sleep.until_changed(reads) }
+    if @tx.reads.list_all() { @wait_for_change() }
   }
 
   @yield()
   conflicts + Int(is_conflict)
+}
+
+fn Session.wait_for_change(edit self) fails tasks.CancelReason {
+  reads = @tx.reads.entries()
+  if not @backoff.linger(() => sleep.has_any_changed(reads)) { sleep.until_changed(reads) }
 }
 
 // Commits the block in an exclusive turn and returns its result, or returns none if it retries.

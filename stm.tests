@@ -513,3 +513,77 @@ test "a session that has slept often, and so lingers, still wakes for each chang
 
   expect session.counts == Counts { retries: 30 }
 }
+
+fn sum_of(edit tx: Tx, row: Cells) -> Int {
+  List.filled_by(row.size, i => tx.read(row.at(i))).sum()
+}
+
+// These are in the part of a scan that's logged in full, and in those that are kept in short.
+const scanned_positions = [0, 8, 9, 16, 31, 39]
+
+test "a change to any scanned cell is a conflict" with Attempts = AttemptCount {} {
+  (row, other, out) = (Cells.filled(40, 0), Cell.new(0), Cell.new(0))
+  position = each(scanned_positions)
+  should_read_on = each(false, true)
+  atomically(tx => {
+    sum = sum_of(edit tx, row)
+    if Attempts.next() == 1 { interfere([(row.at(position), 1), (other, 1)]) }
+    seen = if should_read_on { tx.read(other) } else { sum }
+    expect seen == sum
+    tx.write(out, sum)
+  })
+
+  expect value_of(out) == 1
+}
+
+test "a change to any scanned cell wakes a sleeper" with Attempts = AttemptCount {} {
+  row = Cells.filled(40, 0)
+  cell = row.at(each(scanned_positions))
+  is_before_sleep = each(false, true)
+  var session = Session.new()
+  _ = tasks.all(
+    () => session.atomically(tx => {
+      sum = sum_of(edit tx, row)
+      if Attempts.next() == 1 and is_before_sleep { interfere([(cell, 1)]) }
+      tx.retry_unless(sum == 1)
+    }),
+    () => if not is_before_sleep {
+      _ = tasks.sleep(1s)
+      atomically(tx => tx.write(cell, 1))
+    },
+  )
+
+  expect session.counts == Counts { retries: 1 }
+}
+
+test "a scan that only reads logs a few bytes for each cell" {
+  row = Cells.filled(1600, 3)
+  var session = Session.new()
+  expect session.atomically(tx => sum_of(edit tx, row)) == 4800
+  expect session.tx.reads.size() <= 110
+}
+
+test "a session offers its core after a few small transactions, or one large one" {
+  row = Cells.filled(400, 0)
+  var session = Session.new()
+  size = each(0, 1, row.size)
+  var count = 0
+  while count == 0 or not session.is_yield_due() {
+    session.atomically(tx => for i in 0..size { _ = tx.read(row.at(i)) })
+    count += 1
+  }
+
+  expect count == max(max_between_yields - size, 1)
+}
+
+test "a session notices its deadline before every transaction" {
+  cell = Cell.new(0)
+  var session = Session.new()
+  tasks.limit_waits(1s, () => {
+    session.atomically(tx => add(edit tx, cell, 1))
+    _ = tasks.sleep(2s)
+    expect session.atomically(tx => add(edit tx, cell, 100)) fails :timed_out
+  })
+
+  expect value_of(cell) == 1
+}

@@ -24,7 +24,8 @@ unique type Decided { owner: tasks.Notify } cleanup publish_everywhere(owner)
 pub inline fn commit(caller: Caller, edit reads: ReadLog, writes: WriteLog) -> Answer {
   require not writes.is_empty()
 
-  // Most small transactions read one or two cells, and write those same ones.
+  // Most small transactions read one or two cells, and write those same ones. A scan has more
+  // entries than that.
   (read, written) = (reads.entries(), writes.entries())
   if read.size == written.size and read[0].address == written[0].address {
     first = update_of(read[0], written[0])
@@ -67,6 +68,7 @@ inline fn commit_two_updates(
 
 fn commit_any(caller: Caller, edit reads: ReadLog, writes: WriteLog) -> Answer {
   hint.no_inline()
+  if not reads.list_all() { return :conflict }
   entries = writes.entries()
   last = stripe_of(entries[entries.size - 1].address)
   if entries.all(write => stripe_of(write.address) == last)

@@ -11,7 +11,7 @@ import tasks
 import ../stm { Memory }
 import ./layout { Address, Row, StripeNumber, all_stretches, stripe_count, stripe_of }
 import ./small_list { SmallList }
-import ./stripe { Read, Sample, Slot, blank, is_locked }
+import ./stripe { Read, Sample, Slot, blank, is_locked, without_lock }
 
 // A stamp can stay above its stripe's version for as long as nobody writes there. If that makes an
 // attempt check this many reads, it advances the version, so that later ones needn't.
@@ -26,8 +26,15 @@ const max_looks = 32
 const many_reads = 8
 const max_ahead = 15
 
+// The neighboring cells that a scan read from one fetch. Stamps only rise, so the cells are all
+// unchanged as long as their stamps have the same sum.
+type Span { first: Address, size: Size = 0, stamp_sum: Int = 0 }
+
 pub type ReadLog {
   log: SmallList<Read, many_reads>,
+
+  // Most of a scan's reads are kept here in short, unless it has to commit writes or sleep.
+  spans: List<Span> = [],
 
   // These cells were fetched along with another, and belong to the snapshot until it moves. They
   // don't count as read until the block asks for them.
@@ -50,16 +57,16 @@ pub fn ReadLog.remember_versions(edit self) { @known_versions.grow_to(stripe_cou
 
 pub inline fn ReadLog.size(self) -> Size { @log.size }
 
+// These leave out some of a scan's reads, until `list_all` is called.
 pub inline fn ReadLog.entries(self) -> [Read] { @log.items() }
 
 // Returns the cell's value in the snapshot, or none if that's lost to a conflict.
 pub inline fn ReadLog.read(edit self, memory: tasks.Notify, address: Address) -> Int? {
   if @is_ahead(address) { return @take_ahead(address) }
-  if @log.size >= many_reads and @is_scanning() {
-    return @read_ahead(memory, address, none, max_ahead)
-  }
-
-  @read_alone(memory, address)
+  if @log.size < many_reads or not @is_scanning() { return @read_alone(memory, address) }
+  value = try @read_ahead(memory, address, none, max_ahead)
+  if @ahead_size > 0 { @spans.push(Span { first: @ahead_first }) }
+  value
 }
 
 // Works as `read` does, and fetches up to `count` cells in the same step. They're those after the
@@ -92,9 +99,14 @@ pub fn ReadLog.read_ahead(
   @record(address, batch.sample.stamp, batch.sample.value)
 }
 
+// Gives every read its own entry. It returns false if it finds that a cell has changed, and the
+// entries are then of no use.
+pub inline fn ReadLog.list_all(edit self) -> Bool { @spans.is_empty() or @list_spans() }
+
 // Forgets the reads. The versions stay, since they were seen before any later snapshot.
 pub inline fn ReadLog.clear(edit self) {
   @log.clear()
+  @spans.clear()
   @ahead_size = 0
   @check_count = 0
 }
@@ -125,11 +137,37 @@ inline fn ReadLog.is_ahead(self, address: Address) -> Bool {
 
 inline fn ReadLog.take_ahead(edit self, address: Address) -> Int {
   slot = @ahead[address - @ahead_first]
+  if edit @spans.last() is some(span)
+      and span.first + span.size == address
+      and span.size < max_ahead {
+    span.size += 1
+    span.stamp_sum += slot.stamp
+    return slot.value
+  }
+
   @record(address, slot.stamp, slot.value)
 }
 
+// Returns whether the last four reads were of neighboring cells.
 inline fn ReadLog.is_scanning(self) -> Bool {
-  @entries()[@log.size - 1].address == @entries()[@log.size - 4].address + 3
+  last = @entries()[@log.size - 1].address
+  if @spans.last() is some(span) and span.first == last + 1 and span.size >= 3 { return true }
+  last == @entries()[@log.size - 4].address + 3
+}
+
+// A cell that's only locked hasn't changed yet, and may not.
+fn ReadLog.list_spans(edit self) -> Bool {
+  hint.no_inline()
+  var buffer = [0; max_ahead]
+  for span in replace(edit @spans, []) {
+    edit stamps = buffer[..span.size]
+    Memory.copy_stamps(stripe_of(span.first), span.first, edit stamps)
+    for edit stamp in stamps { stamp = without_lock(stamp) }
+    if stamps.sum() != span.stamp_sum { return false }
+    for i, stamp in stamps { @log.push(Read { address: span.first + i, stamp }) }
+  }
+
+  true
 }
 
 // The first read sets the snapshot. A locked stamp is above every version.
@@ -159,9 +197,17 @@ fn ReadLog.read_newer(edit self, memory: tasks.Notify, address: Address, first: 
 // Returns whether the reads so far still hold, after a sample that found the stripe at `version`.
 inline fn ReadLog.move_snapshot(edit self, address: Address, version: Size) -> Bool {
   @learn(stripe_of(address), version)
-  @check_count += @log.size
   @ahead_size = 0
-  are_current(@entries())
+  @check_count += @log.size
+  are_current(@entries()) and @spans.all(span => span.is_current())
+}
+
+fn Span.is_current(self) -> Bool {
+  hint.no_inline()
+  var buffer = [0; max_ahead]
+  edit stamps = buffer[..@size]
+  Memory.copy_stamps(stripe_of(@first), @first, edit stamps)
+  not stamps.any(stamp => is_locked(stamp)) and stamps.sum() == @stamp_sum
 }
 
 // Each move of the snapshot checks every read. Once that has cost as much as a step in every

@@ -19,6 +19,8 @@ const lock_bit = 1 << 62
 
 internal fn is_locked(stamp: Stamp) -> Bool { stamp >= lock_bit }
 
+internal fn without_lock(stamp: Stamp) -> Stamp { stamp % lock_bit }
+
 internal data Slot { value: Int, stamp: Stamp }
 
 // A cell that isn't stored yet is in this state.
@@ -139,6 +141,11 @@ internal inline fn Stripe.sample_ahead(
   }
 
   Batch { sample, first, size, newest }
+}
+
+// Copies the stamps of neighboring cells.
+internal fn Stripe.copy_stamps(self, _stripe: Int, first: Address, edit stamps: [Int]) {
+  for i, edit stamp in stamps { stamp = @slot(first + i).stamp }
 }
 
 // Moves the version up to cover every change so far, and returns it.
@@ -266,7 +273,7 @@ internal fn Stripe.unwatch(edit self, _stripe: Int, alarm: tasks.Notify, reads: 
 
 // A cell that's only locked hasn't changed yet, and may not.
 internal fn Stripe.has_any_changed(self, _stripe: Int, reads: [Read]) -> Bool {
-  reads.any(entry => @slot(entry.address).stamp % lock_bit != entry.stamp)
+  reads.any(entry => without_lock(@slot(entry.address).stamp) != entry.stamp)
 }
 
 // Closes the stripe to all commits but the turn's. Returns whether it still has locked cells.

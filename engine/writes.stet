@@ -35,6 +35,8 @@ pub inline fn WriteLog.new() -> WriteLog {
 
 pub inline fn WriteLog.entries(self) -> [Write] { @log.items() }
 
+pub inline fn WriteLog.size(self) -> Size { @log.size }
+
 pub inline fn WriteLog.is_empty(self) -> Bool { @log.size == 0 }
 
 // Returns false only if the cell has no entry. It seldom returns true wrongly while the log is

@@ -16,6 +16,7 @@ type Step =
   | look(Name)
   | look_ahead(Name, Small)
   | follow(Name, Small)
+  | scan
   | set(Name, Small)
   | add(Name, Name)
   | retry_if_odd(Name)
@@ -32,6 +33,7 @@ fn run_plain(edit values: List<Int>, steps: [Step]) -> Outcome {
   for step in steps {
     match step {
       :look(name) | :look_ahead(name, _) | :follow(name, _) => seen.push(draft[name])
+      :scan => seen.push(draft[0] + draft[1] + draft[3] + draft[4])
       :set(name, value) => draft[name] = value
       :add(to, from) => draft[to] = (draft[to] + draft[from] + 1) % 1000
       :retry_if_odd(name) => if draft[name] % 2 == 1 { return :retried }
@@ -49,6 +51,12 @@ fn run_plain(edit values: List<Int>, steps: [Step]) -> Outcome {
   :saw(seen)
 }
 
+// Adds up the first three groups. It first reads enough other cells to be taken for a scan.
+fn scan(edit tx: Tx, row: Cells) -> Int fails stm.Abort {
+  for position in 12..20 { _ = tx.read(row.at(position)) }
+  List.filled_by(12, position => tx.read(row.at(position))).sum()
+}
+
 fn run_steps(edit tx: Tx, row: Cells, steps: [Step]) -> List<Int> fails Refused | stm.Abort {
   var seen = List<Int>()
   for step in steps {
@@ -56,6 +64,7 @@ fn run_steps(edit tx: Tx, row: Cells, steps: [Step]) -> List<Int> fails Refused 
       :look(name) => seen.push(tx.read(cell(row, name)))
       :look_ahead(name, count) => seen.push(tx.read_ahead(cell(row, name), count))
       :follow(name, count) => seen.push(tx.follow(cell(row, name), row, count))
+      :scan => seen.push(scan(edit tx, row))
       :set(name, value) => tx.write(cell(row, name), value)
       :add(to, from) =>
         tx.write(cell(row, to), (tx.read(cell(row, to)) + tx.read(cell(row, from)) + 1) % 1000)
