@@ -18,9 +18,9 @@ const columns = 32
 
 pub type NodeTable { rows: Size, seed: u64, cells: Cells }
 
-// At least a fifth of the places stay free, which keeps probes short and makes each one end.
+// At least a third of the places stay free, which keeps probes short and makes each one end.
 pub fn NodeTable.new(max_nodes: Size, seed: u64) -> NodeTable uses Memory {
-  rows = (max_nodes + max_nodes / 4) / columns + 1
+  rows = (max_nodes + max_nodes / 2) / columns + 1
   NodeTable {
     rows,
     seed,

@@ -76,20 +76,12 @@ pub fn SortedSet.first_from(self, edit tx: Tx, low: Int) -> Int? fails Abort use
   low_name = name_of(low)
   near_bits = @bits_of(edit tx, @nodes.place_of(edit tx, low_name)) & ~(bit_of(low) - 1)
   if near_bits != 0 { return lowest_key(low_name, near_bits) }
-
-  var name = tx.read(@root), found = no_node
-  while name != no_node {
-    if name > low_name { found = name }
-    name = tx.read(@child(edit tx, name, if name > low_name { left_field } else { right_field }))
-  }
-
-  if found == no_node { return none }
-  lowest_key(found, @bits_of(edit tx, @nodes.place_of(edit tx, found)))
+  @first_after(edit tx, low_name)
 }
 
 // Removes and returns the smallest key. It retries while the set is empty.
 pub fn SortedSet.take_first(self, edit tx: Tx) -> Int fails Abort uses Memory {
-  key = @first_from(edit tx, Int.min_value()) else tx.retry()
+  key = @first_after(edit tx, no_node) else tx.retry()
   _ = @remove(edit tx, key)
   key
 }
@@ -133,6 +125,18 @@ fn SortedSet.bits_of(self, edit tx: Tx, node: Int) -> u64 {
 // Returns the cell that holds the name of a node's left or right child.
 fn SortedSet.child(self, edit tx: Tx, name: Int, side: Int) -> Cell {
   @nodes.field(@nodes.place_of(edit tx, name), side)
+}
+
+// Returns the smallest key of the nodes whose names are above `low_name`.
+fn SortedSet.first_after(self, edit tx: Tx, low_name: Int) -> Int? {
+  var name = tx.read(@root), found = no_node
+  while name != no_node {
+    if name > low_name { found = name }
+    name = tx.read(@child(edit tx, name, if name > low_name { left_field } else { right_field }))
+  }
+
+  if found == no_node { return none }
+  lowest_key(found, @bits_of(edit tx, @nodes.place_of(edit tx, found)))
 }
 
 // Returns the link that holds the name or should, and the name that it holds now.

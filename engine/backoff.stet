@@ -16,14 +16,16 @@ const max_paused_reads = 128
 
 // A task at one end of a busy queue would be woken for every item, and the task at the other end
 // would spend its time waking it. So it lingers before it sleeps, and comes back to a batch of
-// work. It lingers a beat for each item of its last batch, which bounds what that can cost an item.
-const min_batch = 16
+// work. It lingers in proportion to its last batch, so that a small queue, which would soon stop
+// the other end too, loses less than a wake would cost.
+const min_batch = 32
+const items_per_beat = 3
 const max_linger_beats = 64
 
 // Batches only form once a task lingers, so it tries that now and then, and less often the longer
 // it doesn't pay. These are numbers of retries.
 const min_trial_gap = 8
-const max_trial_gap = 1024
+const max_trial_gap = 8192
 
 pub type Backoff {
   attempts: Int = 0,
@@ -70,7 +72,7 @@ fn Backoff.next_linger_beats(edit self) -> Int {
   batch = @attempts - replace(edit @last_retry, @attempts)
   if @did_linger_help and batch >= min_batch {
     @trial_gap = min_trial_gap
-    return min(batch, max_linger_beats)
+    return min(batch / items_per_beat, max_linger_beats)
   }
 
   @retries_since_trial += 1

@@ -25,11 +25,11 @@ fn lingerings(count: Size, batch: Int, does_help: Bool) -> List<Int> {
   })
 }
 
-test "a task that comes back to batches keeps lingering, for at most a beat an item" {
+test "a task that comes back to batches keeps lingering, in proportion to them" {
   batch = each(min_batch, 1000)
   beats = lingerings(20, batch, true)
   expect beats[..min_trial_gap - 1].all(count => count == 0)
-  expect beats[min_trial_gap..].all(count => count == min(batch, max_linger_beats))
+  expect beats[min_trial_gap..].all(count => count == min(batch / items_per_beat, max_linger_beats))
 }
 
 test "a task seldom lingers if its batches are small, or nothing changes meanwhile" {

@@ -152,7 +152,7 @@ fn commit_large(caller: Caller, edit reads: ReadLog, writes: WriteLog) -> Answer
   var sorted = copy writes.entries()
   sorted.sort_by_int(write => stripe_of(write.address))
   expected = reads.entries().map(entry => {
-    if writes.position_of(entry.address) is none { entry } else { as_locked(entry) }
+    if writes.get(entry.address) is none { entry } else { as_locked(entry) }
   })
 
   undecided = Undecided { owner: tasks.Notify.new() }
@@ -168,7 +168,14 @@ fn commit_large(caller: Caller, edit reads: ReadLog, writes: WriteLog) -> Answer
   )
 
   if has_all_locks and not are_current(expected) { answer = :conflict }
-  undecided.settle(answer, locked, edit reads)
+  answer = undecided.settle(answer, locked, edit reads)
+
+  // The next long transaction would otherwise check all of its reads at each of these cells.
+  if answer == :accepted {
+    for stripe in locked { reads.learn(stripe, Memory.advance(stripe)) }
+  }
+
+  answer
 }
 
 // Publishes the cells that are locked in `stripes` if the answer is `:accepted`, and otherwise

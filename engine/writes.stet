@@ -95,7 +95,7 @@ pub inline fn WriteLog.clear(edit self) {
 }
 
 // Returns the position of a cell's entry, if it has one.
-pub inline fn WriteLog.position_of(self, address: Address) -> Int? {
+inline fn WriteLog.position_of(self, address: Address) -> Int? {
   if @log.size > max_scanned { return try @positions.get(address) }
   @entries().find_where(write => write.address == address)
 }
