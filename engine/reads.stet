@@ -138,8 +138,8 @@ inline fn ReadLog.is_ahead(self, address: Address) -> Bool {
 inline fn ReadLog.take_ahead(edit self, address: Address) -> Int {
   slot = @ahead[address - @ahead_first]
   if edit @spans.last() is some(span)
-      and span.first + span.size == address
-      and span.size < max_ahead {
+      and span.first == @ahead_first
+      and span.first + span.size == address {
     span.size += 1
     span.stamp_sum += slot.stamp
     return slot.value

@@ -31,8 +31,7 @@ fn transfer(edit session: Session, edit rng: random.Rng, accounts: Cells) {
 }
 
 // The checks are inside the blocks, so that they cover the attempts that are discarded.
-fn audits_see_whole_transfers() {
-  accounts = Cells.grouped(40, 4)
+fn audits_see_whole_transfers(accounts: Cells) {
   audits = Cell.new(0)
   cores.each(threads, core => {
     var session = Session.new(2 + 2 * core), rng = random.new(core)
@@ -72,8 +71,22 @@ fn large_transaction_gets_through() {
   check(stm.atomically(tx => total(edit tx, accounts)) == accounts.size, "no update is lost")
 }
 
+// The queue is long enough for its ends to linger, and work in batches.
+fn items_stream_through_in_order() {
+  queue = Queue.new(500)
+  cores.each(2, core => {
+    var session = Session.new()
+    for item in 0..300_000 {
+      session.atomically(tx => {
+        if core == 0 { return queue.push(edit tx, item) }
+        check(queue.pop(edit tx) == item, "items arrive in order")
+      })
+    }
+  })
+}
+
 // The queues are so small that nearly every step sleeps. A lost wake-up would hang.
-fn items_pass_through_queues() {
+fn items_pass_through_queues(spacing: Int) {
   (left, right, received) = (Queue.new(1), Queue.new(2), SortedSet.new(threads * 2000))
   cores.each(threads, core => tasks.each_index(2, role => {
     var session = Session.new()
@@ -84,13 +97,13 @@ fn items_pass_through_queues() {
         }
 
         taken = tx.or_else(t => right.pop(edit t), t => left.pop(edit t))
-        check(received.insert(edit tx, taken), "no item arrives twice")
+        check(received.insert(edit tx, taken * spacing), "no item arrives twice")
       })
     }
   }))
 
   keys = stm.atomically(tx => received.keys(edit tx))
-  check(keys == List.filled_by(threads * 2000, i => i), "every item arrives")
+  check(keys == List.filled_by(threads * 2000, i => i * spacing), "every item arrives")
 }
 
 fn one_write_wakes_many_sleepers() {
@@ -128,21 +141,23 @@ fn a_busy_task_lets_its_neighbor_run() {
   )
 }
 
-// Each transaction adds 1 to a cell in every stripe, so many of the stops come during a commit.
-fn stopped_tasks_leave_nothing_half_done() {
-  row = Cells.grouped(256, 4)
+// Each transaction adds 1 to a cell in each of several stripes, so many of the stops come during a
+// commit. Commits to two stripes, to a few and to all of them each have their own steps.
+fn stopped_tasks_leave_nothing_half_done(stripes: Int) {
+  row = Cells.grouped(stripes, 1)
   cores.each(
     4,
     core => for _ in 0..15 {
       tasks.isolated(limits: tasks.Limits { cpu: :total(10ms) }, () => {
         var session = Session.new(core)
         loop {
-          session.atomically(tx => for i in 0..row.size by 4 { add(edit tx, row.at(i), 1) })
+          session.atomically(tx => for i in 0..row.size { add(edit tx, row.at(i), 1) })
         }
       }) catch tasks.StopReport { reason: :cpu, .. } {}
 
       stm.atomically(tx => {
-        check(total(edit tx, row) == 64 * tx.read(row.at(0)), "a stopped commit is whole or undone")
+        is_whole = total(edit tx, row) == stripes * tx.read(row.at(0))
+        check(is_whole, "a stopped commit is whole or undone")
       })
     },
   )
@@ -150,11 +165,13 @@ fn stopped_tasks_leave_nothing_half_done() {
 
 fn main() {
   :whole(_) = tasks.within(10m, () => with stm.Memory = stm.new_memory() {
-    audits_see_whole_transfers()
+    audits_see_whole_transfers(Cells.grouped(40, 4))
+    audits_see_whole_transfers(Cells.filled(200, 0))
     large_transaction_gets_through()
-    items_pass_through_queues()
+    items_stream_through_in_order()
+    for spacing in [1, 1000] { items_pass_through_queues(spacing) }
     one_write_wakes_many_sleepers()
     a_busy_task_lets_its_neighbor_run()
-    stopped_tasks_leave_nothing_half_done()
+    for stripes in [2, 5, 64] { stopped_tasks_leave_nothing_half_done(stripes) }
   }) else panic("a transaction never woke")
 }
