@@ -17,6 +17,8 @@ internal type Stamp = Int where it >= 0
 
 const lock_bit = 1 << 62
 
+internal type UnlockedStamp = Int where 0 <= it < lock_bit
+
 internal fn is_locked(stamp: Stamp) -> Bool { stamp >= lock_bit }
 
 internal fn without_lock(stamp: Stamp) -> Stamp { stamp % lock_bit }
@@ -36,8 +38,9 @@ type Staged { owner: tasks.Notify, address: Address, value: Int }
 internal data Read { address: Address, stamp: Stamp }
 internal data Write { address: Address, value: Int }
 
-// A write to a cell that was read, with the stamp that it must still have.
-internal data Update { address: Address, stamp: Stamp, value: Int }
+// A write to a cell that was read, with the stamp that it must still have. A locked cell is never
+// read.
+internal data Update { address: Address, stamp: UnlockedStamp, value: Int }
 
 // Returns what the read should find once its own transaction has locked the cell.
 internal fn as_locked(entry: Read) -> Read { Read { ..entry, stamp: entry.stamp + lock_bit } }
@@ -168,11 +171,11 @@ internal fn Stripe.commit(
   reads: [Read],
   writes: [Write],
 ) -> (Answer, Size) uses tasks {
-  tested claim (result.0 == :accepted) == (old self).should_accept(stripe, caller, reads, writes)
-  tested claim result.0 == :accepted or identical(self, old self)
+  claim (result.0 == :accepted) == (old self).should_accept(stripe, caller, reads, writes)
+  claim result.0 == :accepted or identical(self, old self)
 
   // No value changes without a stamp that's newer than any version that a reader has seen.
-  tested claim every address: Address {
+  claim every address: Address {
     @slot(address) == (old self).slot(address) or @slot(address).stamp > old @version
   }
 
@@ -197,9 +200,9 @@ internal fn Stripe.lock(
   reads: [Read],
   writes: [Write],
 ) -> Answer {
-  tested claim (result == :accepted) == (old self).should_accept(stripe, caller, reads, writes)
-  tested claim result == :accepted or identical(self, old self)
-  tested claim every address: Address { @slot(address).value == (old self).slot(address).value }
+  claim (result == :accepted) == (old self).should_accept(stripe, caller, reads, writes)
+  claim result == :accepted or identical(self, old self)
+  claim every address: Address { @slot(address).value == (old self).slot(address).value }
 
   answer = @answer_to(stripe, caller, reads, writes)
   if answer != :accepted { return answer }
@@ -217,6 +220,12 @@ internal inline fn Stripe.commit_update(
   caller: Caller,
   update: Update,
 ) -> (Answer, Size) uses tasks {
+  claim (result.0 == :accepted) == (old self).should_accept_update(caller, update)
+  claim result.0 == :accepted or identical(self, old self)
+  claim every address: Address {
+    @slot(address) == (old self).slot(address) or @slot(address).stamp > old @version
+  }
+
   if @refusal(caller) is some(answer) { return (answer, @version) }
   if @slot(update.address).stamp != update.stamp { return (:conflict, @version) }
   @store_one(update.address, update.value)
@@ -231,6 +240,10 @@ internal inline fn Stripe.lock_update(
   owner: tasks.Notify,
   update: Update,
 ) -> Answer {
+  claim (result == :accepted) == (old self).should_accept_update(caller, update)
+  claim result == :accepted or identical(self, old self)
+  claim every address: Address { @slot(address).value == (old self).slot(address).value }
+
   if @refusal(caller) is some(answer) { return answer }
   if @slot(update.address).stamp != update.stamp { return :conflict }
   @stage(owner, update.address, update.value)
@@ -307,6 +320,15 @@ spec fn Stripe.should_accept(
     and (every write in writes {
       if stripe_of(write.address) == stripe { @slot(write.address).stamp < lock_bit }
     })
+}
+
+spec fn Stripe.should_accept_update(self, caller: Caller, update: Update) -> Bool {
+  @should_accept(
+    stripe_of(update.address),
+    caller,
+    [Read { address: update.address, stamp: update.stamp }],
+    [Write { address: update.address, value: update.value }],
+  )
 }
 
 inline fn Stripe.slot(self, address: Address) -> Slot {
