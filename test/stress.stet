@@ -143,13 +143,13 @@ fn a_busy_task_lets_its_neighbor_run() {
 
 // Each transaction adds 1 to a cell in each of several stripes, so many of the stops come during a
 // commit. Commits to two stripes, to a few and to all of them each have their own steps.
-fn stopped_tasks_leave_nothing_half_done(stripes: Int) {
+fn stopped_tasks_leave_nothing_half_done(stripes: Int, least_conflicts: Size) {
   row = Cells.grouped(stripes, 1)
   cores.each(
     4,
     core => for _ in 0..15 {
       tasks.isolated(limits: tasks.Limits { cpu: :total(10ms) }, () => {
-        var session = Session.new(core)
+        var session = Session.new(least_conflicts + core)
         loop {
           session.atomically(tx => for i in 0..row.size { add(edit tx, row.at(i), 1) })
         }
@@ -172,6 +172,11 @@ fn main() {
     for spacing in [1, 1000] { items_pass_through_queues(spacing) }
     one_write_wakes_many_sleepers()
     a_busy_task_lets_its_neighbor_run()
-    for stripes in [2, 5, 64] { stopped_tasks_leave_nothing_half_done(stripes) }
+    for stripes in [2, 5, 64] {
+      // In the first run most stops come in the line for turns, and in the second in commits.
+      for least_conflicts in [0, 100] {
+        stopped_tasks_leave_nothing_half_done(stripes, least_conflicts)
+      }
+    }
   }) else panic("a transaction never woke")
 }
