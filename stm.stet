@@ -2,7 +2,6 @@
 
 pub module
 
-import hint
 import tasks
 import ./engine/backoff { Backoff }
 import ./engine/cells
@@ -107,7 +106,6 @@ pub fn Tx.follow(edit self, link: Cell, targets: Cells, count: Size) -> Int fail
 }
 
 fn Tx.read_slowly(edit self, cell: Cell) -> Int fails Abort {
-  hint.no_inline()
   @own_write(cell) else @reads.read(cell.memory, cell.address) else @conflict()
 }
 
@@ -293,7 +291,6 @@ fn Session.attempt<R: Owned, E>(
   block: fn(edit Tx) -> R fails E | Abort,
   has_turn: Bool,
 ) -> R? fails E {
-  hint.no_inline()
   @backoff.count_attempt()
   @until_yield -= 1
   value = try @tx.attempt(block)
@@ -341,7 +338,6 @@ fn Session.commit_between_turns(edit self) -> Bool fails tasks.CancelReason {
 }
 
 fn Session.commit(edit self, has_turn: Bool) -> Answer {
-  hint.no_inline()
   caller = Caller { memory: @tx.memory else panic("a write sets the memory"), has_turn }
   answer = commit.commit(caller, edit @tx.reads, @tx.writes)
   if answer == :wrong_memory { panic("the cell is from another memory") }

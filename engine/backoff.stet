@@ -2,8 +2,6 @@
 // stripes from each other, and together do far less than one of them would alone. A sleep would
 // take about as long to end as the longest of these pauses.
 
-import hint
-
 // Pauses are measured in beats, of about 2 us.
 const spins_per_beat = 1024
 
@@ -83,7 +81,6 @@ fn Backoff.next_linger_beats(edit self) -> Int {
 }
 
 fn Backoff.spin(edit self, beats: Int) {
-  hint.no_inline()
   var noise = @noise
   for _ in 0..beats * spins_per_beat {
     noise = ((noise ^ (noise >> 29)) *% 0x9E3779B97F4A7C15) +% 1

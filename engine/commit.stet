@@ -3,7 +3,6 @@
 //
 // Each step in a stripe costs more than all the work around it, so a commit takes as few as it can.
 
-import hint
 import tasks
 import ../stm { Memory }
 import ./layout { StripeNumber, all_stretches, stripe_count, stripe_of }
@@ -67,7 +66,6 @@ inline fn commit_two_updates(
 }
 
 fn commit_any(caller: Caller, edit reads: ReadLog, writes: WriteLog) -> Answer {
-  hint.no_inline()
   if not reads.list_all() { return :conflict }
   entries = writes.entries()
   last = stripe_of(entries[entries.size - 1].address)
@@ -103,7 +101,6 @@ fn commit_small(
   edit reads: ReadLog,
   writes: [Write],
 ) -> Answer {
-  hint.no_inline()
   undecided = Undecided { owner: tasks.Notify.new() }
   var locked = [0; max_small_log], locked_count = 0
   for write in writes {
@@ -148,7 +145,6 @@ inline fn is_covered(entry: Read, last: StripeNumber, writes: [Write]) -> Bool {
 }
 
 fn commit_large(caller: Caller, edit reads: ReadLog, writes: WriteLog) -> Answer {
-  hint.no_inline()
   var sorted = copy writes.entries()
   sorted.sort_by_int(write => stripe_of(write.address))
   expected = reads.entries().map(entry => {

@@ -6,7 +6,6 @@
 // belongs to the snapshot. Any other cell moves the snapshot up to the present, which is allowed if
 // nothing read so far has changed.
 
-import hint
 import tasks
 import ../stm { Memory }
 import ./layout { Address, Row, StripeNumber, all_stretches, stripe_count, stripe_of }
@@ -78,7 +77,6 @@ pub fn ReadLog.read_ahead(
   linked: Row?,
   count: Size,
 ) -> Int? {
-  hint.no_inline()
   if @is_ahead(address) { return @take_ahead(address) }
   if @ahead.is_empty() { @ahead.grow_to(max_ahead, blank) }
   @ahead_size = 0
@@ -157,7 +155,6 @@ inline fn ReadLog.is_scanning(self) -> Bool {
 
 // A cell that's only locked hasn't changed yet, and may not.
 fn ReadLog.list_spans(edit self) -> Bool {
-  hint.no_inline()
   var buffer = [0; max_ahead]
   for span in replace(edit @spans, []) {
     edit stamps = buffer[..span.size]
@@ -179,7 +176,6 @@ inline fn ReadLog.is_in_snapshot(self, address: Address, stamp: Int) -> Bool {
 // The new snapshot is the moment of the last sample. Versions have to be learned before that, and
 // the earlier reads checked after it.
 fn ReadLog.read_newer(edit self, memory: tasks.Notify, address: Address, first: Sample) -> Int? {
-  hint.no_inline()
   var sample = first
   if @has_checked_too_much() {
     @learn_all_versions()
@@ -203,7 +199,6 @@ inline fn ReadLog.move_snapshot(edit self, address: Address, version: Size) -> B
 }
 
 fn Span.is_current(self) -> Bool {
-  hint.no_inline()
   var buffer = [0; max_ahead]
   edit stamps = buffer[..@size]
   Memory.copy_stamps(stripe_of(@first), @first, edit stamps)

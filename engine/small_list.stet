@@ -1,7 +1,5 @@
 // A list that allocates nothing while it's short, as most transactions' logs are.
 
-import hint
-
 // The items are in `few` while they fit there, and otherwise all in `many`.
 pub type SmallList<T: Plain, inline_size> {
   pub readonly size: Size = 0,
@@ -50,7 +48,6 @@ pub inline fn SmallList.truncate(edit self, size: Size) {
 pub inline fn SmallList.clear(edit self) { @size = 0 }
 
 fn SmallList.push_to_many(edit self, item: T) {
-  hint.no_inline()
   if @size == inline_size {
     @many.clear()
     @many.extend(@few)
@@ -61,7 +58,6 @@ fn SmallList.push_to_many(edit self, item: T) {
 }
 
 fn SmallList.truncate_many(edit self, size: Size) {
-  hint.no_inline()
   @few.copy_from(@many[..inline_size])
   @many.truncate(size)
 }

@@ -4,7 +4,6 @@
 // The type has to be public for a port to be made from it. Its methods are not.
 pub module
 
-import hint
 import semaphore
 import tasks
 import ./layout { Address, group_of, max_group_size, offset_of, stripe_of }
@@ -350,7 +349,6 @@ inline fn Stripe.stored(edit self, address: Address) -> edit Slot {
 }
 
 fn Stripe.make_room(edit self, group: Size, offset: Size) {
-  hint.no_inline()
   @groups.grow_to(group + 1, [])
   @groups[group].grow_to(max(1 << u64(offset).bit_width(), slots_per_line), blank)
 }
@@ -390,7 +388,6 @@ inline fn Stripe.stage(edit self, owner: tasks.Notify, address: Address, value: 
 }
 
 fn Stripe.unlock(edit self, owner: tasks.Notify, should_store: Bool) {
-  hint.no_inline()
   var is_busy = false
   for position in reverse 0..@staged.size {
     staged = @staged.items()[position]
@@ -427,7 +424,6 @@ inline fn Stripe.end_stores(edit self, is_busy: Bool) {
 }
 
 fn Stripe.wake_sleepers(edit self, address: Address) {
-  hint.no_inline()
   alarms = @alarms.swap_remove(address) else return
   for alarm in alarms { alarm.wake_all() }
 }

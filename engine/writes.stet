@@ -1,7 +1,6 @@
 // Buffers a transaction's writes, with one entry for each cell, and undoes those of an alternative
 // that's abandoned.
 
-import hint
 import ./layout { Address }
 import ./small_list { SmallList }
 import ./stripe { Write }
@@ -101,7 +100,6 @@ inline fn WriteLog.position_of(self, address: Address) -> Int? {
 }
 
 fn WriteLog.put_slowly(edit self, address: Address, value: Int) {
-  hint.no_inline()
   write = Write { address, value }
   if @position_of(address) is some(position) {
     if position < @alternative_start {
@@ -123,7 +121,6 @@ fn WriteLog.index_new_entries(edit self) {
 }
 
 fn WriteLog.unindex_from(edit self, size: Size) {
-  hint.no_inline()
   if size > max_scanned {
     for write in @log.items()[size..] { @positions.swap_remove(write.address) }
   } else {
