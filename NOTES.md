@@ -22,5 +22,10 @@
 - An attempt whose block catches `Abort` is still discarded.
 - A block that catches its own failure keeps the writes that came before it, unless they were made inside `or_else` or `maybe`.
 - If a limit on time or memory stops a task as it commits, the commit is either finished or undone.
-- A transaction records every read, even of the same cell, at 16 bytes each. A session keeps the buffers of its largest transaction until it's dropped.
+- A session tests for a cancel or a deadline before every transaction, but may run up to 16 small ones before it lets its core's other tasks run. `stm.atomically` lets them before each one.
+- A session that retries often may spin for up to about 130 µs before it sleeps, so that it wakes to a batch of work. It may pause as long after a conflict.
+- A scan, `read_ahead` or `follow` may fetch a cell just before the block reads it. A change between the two is treated as one that came after the read.
+- Cells that hold 0 may take no memory until they're first written.
+- A sorted set's keys share a cell with their 63 neighbors. So a change to one can conflict with, or wake, a transaction that only looked at another.
+- A transaction records every read, even of the same cell, at 16 bytes each, or fewer in a scan. A session keeps the buffers of its largest transaction until it's dropped.
 - Inserting a new key into a full sorted set fails with `Full`, and doesn't sleep.

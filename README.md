@@ -43,9 +43,11 @@ demo/main.stet moves jobs from two queues into a sorted set. Build it with `stet
 | Call | What it does |
 |-|-|
 | `Cell.new(value)`, `Cells.of(values)`, `Cells.filled(size, value)` | Make a cell, or a row of them. `row.at(i)` is one cell of a row. |
+| `Cells.grouped(size, group_size)` | Makes a row of zeros whose neighbors are kept together. A transaction within one group is cheaper, but cores that share a group slow each other. |
 | `stm.atomically(block)` | Runs the block as a transaction, and returns its result. If the block fails, nothing is written. |
 | `Session.new(max_conflicts)`, `session.atomically(block)` | The same, but faster for a task that runs many. `session.counts` has its conflicts, retries and exclusive turns. |
 | `tx.read(cell)`, `tx.write(cell, value)` | Read and write. A transaction reads its own writes. |
+| `tx.read_ahead(cell, count)`, `tx.follow(link, row, count)` | Return what `read` would, and make it cheaper to read the next few cells, or those at the position that `link` holds. |
 | `tx.retry()`, `tx.retry_unless(condition)` | Discard the attempt, sleep until a cell that it read changes, and run again. |
 | `tx.or_else(first, second)` | Runs `first`, or if that retries, `second`. If both retry, so does this. |
 | `tx.maybe(alternative)` | Returns the alternative's result, or none if it retries. |
@@ -61,35 +63,47 @@ Two example structures come with it, and each of their operations takes `edit tx
 - **Cells last as long as their memory.** Make them outside blocks, or each attempt makes more. Using a cell or a session with another memory panics.
 
 ## How it works
-Cells are dealt out to 64 stripes, and each cell has a word with its version stamp and a lock bit. A commit locks the cells that it wrote, checks the stamps of those that it read, and publishes. It never waits for a cell's lock. If all its cells are in one stripe, that's a single step.
+Cells are dealt out to 64 stripes, in groups of 16, and each cell has a word with its version stamp and a lock bit. A commit locks the cells that it wrote, checks the stamps of those that it read, and publishes. It never waits for a cell's lock. One stripe's cells can usually be checked and written in a single step, with no locks, so a commit takes one step in one stripe and three in two.
 
 There's no global clock. A session remembers a version of each stripe, and a read checks the earlier reads only if its cell is newer than that. engine/reads.stet says why that's enough.
 
-These times are from bench/main.stet, on a noisy virtual machine with four cores. Each is the elapsed time divided by the transactions on all cores.
+The queue keeps its cells in one group. The set keeps 64 neighboring keys in each node, finds a node by hashing, and links the nodes in order.
+
+These times are from a noisy virtual machine with four cores, where they vary by a third. The first table is from bench/main.stet, and each figure is the elapsed time divided by the transactions on all cores.
 
 | Transaction | 1 core | 4 cores |
 |-|-:|-:|
-| Read a shared cell | 35 ns | 15 ns |
-| Add to a core's own cell | 60 ns | 30 ns |
-| The same, without a session | 100 ns | 50 ns |
-| Add to a shared cell | 60 ns | 200 ns |
-| Transfer between two of 1,024 cells | 200 ns | 300 ns |
-| Push to a shared queue, then pop (two transactions) | 450 ns | 2.3 µs |
-| Look up one of 100,000 keys | 1.4 µs | 0.6 µs |
-| Insert or remove one of them | 4 µs | 5 µs |
-| Add to 1,000,000 cells | 0.3 s | 0.4 s |
+| Read a shared cell | 20 ns | 12 ns |
+| Add to a core's own cell | 40 ns | 30 ns |
+| The same, without a session | 65 ns | 40 ns |
+| Add to a shared cell | 50 ns | 120 ns |
+| Transfer between two of 1,024 cells | 110 ns | 190 ns |
+| Push to a shared queue, then pop (two transactions) | 150 ns | 330 ns |
+| Look up one of 100,000 close keys | 55 ns | 25 ns |
+| Insert or remove one of them | 290 ns | 400 ns |
+| Add to 1,000,000 cells | 0.2 s | 0.3 s |
 
-So more cores speed up reading, and work on separate cells, but not tiny transactions that write shared data. Stet skips its locks while there's only one core, which flatters the first column.
+The second is from bench/load.stet, which peaks at under 5 MB.
+
+| Work | 1 core | 4 cores |
+|-|-:|-:|
+| 20,000,000 small transactions on 10,000 accounts | 2.2 s | 2.7 s |
+| 2,000,000 operations on a set of 100,000 close keys | 0.2 s | 0.2 s |
+| 1,000,000 jobs through three queues | | 1 s |
+
+So more cores speed up reading, and work on separate cells, but not tiny transactions that write shared data. Stet skips its locks while there's only one core, which flatters the first column. A key with no close neighbors needs a node of its own, so inserting or removing it takes about 3 µs.
 
 ## What's proved, and what's tested
 These are proved, each about one step in one stripe:
-- A stripe accepts a one-stripe commit, or locks cells for a larger one, exactly when the cells to write are unlocked, the reads that it's given are unchanged, the memory is the right one, and it isn't closed for someone else's turn. A refusal changes nothing.
-- Locking changes no value. A one-stripe commit gives each cell that it changes a stamp above the stripe's earlier version.
+- A stripe accepts its part of a commit, or locks cells for one, exactly when its cells to write are unlocked, the reads that it's given of its cells are unchanged, the memory is the right one, and it isn't closed for someone else's turn. A refusal changes nothing.
+- Locking changes no value. A step that writes without locking gives each cell that it changes a stamp above the stripe's earlier version.
+
+Those claims look cells up with the same code as the steps do. That lookup, the values that get stored, and the publishing of locked cells are only tested.
 
 It's also proved that no two addresses have the same place in the stripes.
 
 The rules in NOTES.md span many such steps, and are only tested:
-- Generated transactions, with nested alternatives and failures, are compared with a plain version. They run in turn, and on simulated cores in many orders, where what an observer sees on every attempt has to fit one serial order too.
+- Generated transactions, with scans, nested alternatives and failures, are compared with a plain version. They run in turn, and on simulated cores in many orders, where what an observer sees on every attempt has to fit one serial order too.
 - Conflicts, wake-ups, turns, cancels and commits that are stopped partway are each staged by hand, and the first three are simulated as well.
 - The queue and the set are compared with plain lists, and combined on simulated cores.
 - test/stress.stet uses real threads, with a transaction over 1,000,000 cells among small ones, 10,000 sleepers, and tasks that a CPU limit stops as they commit.
