@@ -67,6 +67,7 @@ test "each change gets a stamp above its cell's last one and every earlier versi
 }
 
 test "the short steps for one update do what the general ones do" (value: Int) {
+  set_time_limit(120s)
   memory = tasks.Notify.new()
   caller = Caller { memory: each(memory, tasks.Notify.new()), has_turn: each(false, true) }
   var general = new(memory)
