@@ -21,7 +21,7 @@
 - A task that computes for long without waiting holds up its core's other tasks. If one of those is next in line or has the turn, other cores' commits can be held up too.
 - An attempt whose block catches `Abort` is still discarded.
 - A block that catches its own failure keeps the writes that came before it, unless they were made inside `or_else` or `maybe`.
-- If a limit on time or memory stops a task as it commits, the commit is either finished or undone.
+- If a limit on time or memory stops a task as it commits, the commit is either finished or undone. That takes a memory limit of at least 8 KB. Below about 6 KB the runtime can't run a cleanup, so cells may stay locked, or the memory closed.
 - A session tests for a cancel or a deadline before every transaction, but may run up to 16 small ones before it lets its core's other tasks run. `stm.atomically` lets them before each one.
 - A session that retries often may spin for up to about 130 µs before it sleeps, so that it wakes to a batch of work. It may pause as long after a conflict.
 - A scan, `read_ahead` or `follow` may fetch a cell just before the block reads it. A change between the two is treated as one that came after the read.

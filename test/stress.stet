@@ -163,6 +163,32 @@ fn stopped_tasks_leave_nothing_half_done(stripes: Int, least_conflicts: Size) {
   )
 }
 
+// Each run may use a little more memory than the last, so the stops come at each place where the
+// transaction asks for some. One of those is among its locks.
+fn tasks_short_of_memory_leave_nothing_half_done(max_conflicts: Size) {
+  row = Cells.grouped(64, 1)
+  var finished = 0, stopped = 0
+  for limit in 8192..32_768 by 64 {
+    tasks.isolated(limits: tasks.Limits { memory: limit }, () => {
+      var session = Session.new(max_conflicts)
+      session.atomically(tx => for i in 0..row.size { add(edit tx, row.at(i), 1) })
+    }) catch tasks.StopReport { reason: :memory, .. } {
+      stopped += 1
+    }
+
+    var session = Session.new()
+    finished = session.atomically(tx => {
+      first = tx.read(row.at(0))
+      check(total(edit tx, row) == row.size * first, "a stopped commit is whole or undone")
+      first
+    })
+
+    check(session.counts.conflicts == 0, "a stopped commit leaves no cell locked")
+  }
+
+  check(stopped > 0 and finished > 0, "the limits reach from too little to enough")
+}
+
 fn main() {
   :whole(_) = tasks.within(10m, () => with stm.Memory = stm.new_memory() {
     audits_see_whole_transfers(Cells.grouped(40, 4))
@@ -178,5 +204,7 @@ fn main() {
         stopped_tasks_leave_nothing_half_done(stripes, least_conflicts)
       }
     }
+
+    for max_conflicts in [0, 16] { tasks_short_of_memory_leave_nothing_half_done(max_conflicts) }
   }) else panic("a transaction never woke")
 }
