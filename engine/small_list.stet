@@ -6,18 +6,24 @@ pub type SmallList<T: Plain, inline_size> {
   few: [T; inline_size],
   many: List<T> = [],
 }
+  claim @size <= inline_size or @many.size == @size
 
 // `filler` is any value, and is never seen.
 pub inline fn SmallList.new(filler: T) -> SmallList<T, inline_size> {
+  claim result.size == 0
+
   SmallList { few: [filler; inline_size] }
 }
 
 pub inline fn SmallList.items(self) -> [T] {
+  claim result.size == @size
+
   if @size <= inline_size { @few[..@size] } else { @many[..] }
 }
 
 pub inline fn SmallList.set(edit self, position: Size, item: T) {
   require position < @size
+  claim identical(@items(), (old self).items().with_item_at(position, item))
 
   if @size <= inline_size { @few[position] = item } else { @many[position] = item }
 }
@@ -25,6 +31,8 @@ pub inline fn SmallList.set(edit self, position: Size, item: T) {
 pub inline fn SmallList.has_inline_room(self) -> Bool { @size < inline_size }
 
 pub inline fn SmallList.push(edit self, item: T) {
+  claim identical(@items(), (old self).items() + [item])
+
   position = @size
   if position >= inline_size { return @push_to_many(item) }
   @few[position] = item
@@ -33,6 +41,8 @@ pub inline fn SmallList.push(edit self, item: T) {
 
 // Removes an item, and moves the last one into its place.
 pub inline fn SmallList.swap_remove(edit self, position: Size) {
+  claim identical(@items(), (old self).items().swap_removed(position))
+
   @set(position, @items()[@size - 1])
   @truncate(@size - 1)
 }
@@ -40,14 +50,17 @@ pub inline fn SmallList.swap_remove(edit self, position: Size) {
 // Keeps the first `size` items.
 pub inline fn SmallList.truncate(edit self, size: Size) {
   require size <= @size
+  claim identical(@items(), (old self).items()[..size])
 
-  if @size > inline_size { @truncate_many(size) }
+  if @size > inline_size { return @truncate_many(size) }
   @size = size
 }
 
 pub inline fn SmallList.clear(edit self) { @size = 0 }
 
 fn SmallList.push_to_many(edit self, item: T) {
+  proved require @size >= inline_size
+
   if @size == inline_size {
     @many.clear()
     @many.extend(@few)
@@ -58,6 +71,9 @@ fn SmallList.push_to_many(edit self, item: T) {
 }
 
 fn SmallList.truncate_many(edit self, size: Size) {
+  proved require size <= @size
+
   @few.copy_from(@many[..inline_size])
   @many.truncate(size)
+  @size = size
 }
