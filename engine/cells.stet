@@ -13,6 +13,11 @@ pub fn new_stripes() -> List<Stripe> {
 // Makes a row of cells that hold 0, and returns it with the memory's id. They take no room until
 // they're changed.
 pub fn reserve(size: Size, group_bits: GroupBits) -> (tasks.Notify, Row) {
+  claim result.1.size == size
+    and any Memory.reserve(stripe, count) returned reserved {
+      stripe == 0 and count == result.1.group_count() and reserved == (result.0, result.1.first)
+    }
+
   (memory, first) = Memory.reserve(0, size.ceil_div(1 << group_bits))
   (memory, Row { first, group_bits, size })
 }

@@ -20,6 +20,24 @@ pub inline fn Row.address_at(self, position: Size) -> Address {
   @first + (position >> @group_bits) * max_group_size + (position & ((1 << @group_bits) - 1))
 }
 
+pub spec fn Row.group_count(self) -> Int { @size.ceil_div(1 << @group_bits) }
+
+pub proof fn positions_never_share_an_address(row: Row, a: Size, b: Size) {
+  claim if a < b and row.address_at(a) returns first and row.address_at(b) returns second {
+    first < second
+  } by {
+    cases row.group_bits
+  }
+}
+
+pub proof fn a_row_stays_in_its_groups(row: Row, position: Size) {
+  claim if position < row.size and row.address_at(position) returns address {
+    row.first <= address < row.first + row.group_count() * max_group_size
+  } by {
+    cases row.group_bits
+  }
+}
+
 pub fn stripe_of(address: Address) -> StripeNumber { address / max_group_size % stripe_count }
 
 // Returns the position of the cell's group in its stripe.

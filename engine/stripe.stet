@@ -4,6 +4,8 @@
 // The type has to be public for a port to be made from it. Its methods are not.
 pub module
 
+part specs/stripe
+
 import semaphore
 import tasks
 import ./layout { Address, group_of, max_group_size, offset_of, stripe_of }
@@ -82,8 +84,14 @@ pub port type Stripe {
   next_address: Address = 0,
   line: semaphore.Semaphore,
 }
+  // No address is given out twice.
+  claim every pub method {
+    @memory == old @memory and @next_address >= old @next_address
+  }
 
 internal fn new(memory: tasks.Notify) -> Stripe {
+  claim every address: Address { result.cell(address) == blank }
+
   Stripe {
     memory,
     staged: SmallList.new(Staged { owner: memory, address: 0, value: 0 }),
@@ -93,6 +101,9 @@ internal fn new(memory: tasks.Notify) -> Stripe {
 
 // Sets addresses aside for `count` new groups, and returns the first along with the memory's id.
 internal fn Stripe.reserve(edit self, _stripe: Int, count: Size) -> (tasks.Notify, Address) {
+  claim result == (@memory, old @next_address)
+  claim @next_address == result.1 + count * max_group_size
+
   first = @next_address
   @next_address += count * max_group_size
   (@memory, first)
@@ -100,7 +111,30 @@ internal fn Stripe.reserve(edit self, _stripe: Int, count: Size) -> (tasks.Notif
 
 // Gives a new group of cells their first values.
 internal fn Stripe.fill(edit self, _stripe: Int, first: Address, values: [Int]) {
-  for offset, value in reverse values { @stored(first + offset).value = value }
+  claim every address: Address {
+    if offset_of(first) + values.size <= max_group_size and stripe_of(address) == stripe_of(first) {
+      @cell(address).value == (values.get(address - first) else (old self).cell(address).value)
+    }
+  }
+
+  claim every address: Address { @cell(address).stamp == (old self).cell(address).stamp }
+
+  for offset, value in reverse values {
+    invariant every address: Address { @cell(address).stamp == (old self).cell(address).stamp }
+    invariant every address: Address {
+      if offset_of(first) + values.size <= max_group_size
+          and stripe_of(address) == stripe_of(first) {
+        @cell(address).value
+          == if offset <= address - first < values.size {
+            values[address - first]
+          } else {
+            (old self).cell(address).value
+          }
+      }
+    }
+
+    @stored(first + offset).value = value
+  }
 }
 
 // Returns none if the cell belongs to another memory.
@@ -110,6 +144,9 @@ internal inline fn Stripe.sample(
   memory: tasks.Notify,
   address: Address,
 ) -> Sample? {
+  claim (result is none) == (memory != @memory)
+  claim if result is some(sample) { @has_sample(address, sample) }
+
   if memory != @memory { return none }
   slot = @slot(address)
   Sample { value: slot.value, stamp: slot.stamp, version: @version }
@@ -126,6 +163,22 @@ internal inline fn Stripe.sample_ahead(
   linked: Row?,
   edit ahead: [Slot],
 ) -> Batch? {
+  claim (result is none) == (memory != @memory)
+  claim if result is some(batch) {
+    @has_sample(address, batch.sample)
+      and batch.sample.stamp <= batch.newest
+      and batch.size <= ahead.size
+  }
+
+  claim if result is some(batch) {
+    every other: Address {
+      i = other - batch.first
+      if 0 <= i < batch.size {
+        stripe_of(other) == stripe and ahead[i] == @cell(other) and ahead[i].stamp <= batch.newest
+      }
+    }
+  }
+
   sample = try @sample(stripe, memory, address)
   var first = address + 1
   if linked is some(row) and 0 <= sample.value < row.size { first = row.address_at(sample.value) }
@@ -147,6 +200,8 @@ internal inline fn Stripe.sample_ahead(
 
 // Copies the stamps of neighboring cells.
 internal fn Stripe.copy_stamps(self, _stripe: Int, first: Address, edit stamps: [Int]) {
+  claim every i, stamp in stamps { stamp == @cell(first + i).stamp }
+
   for i, edit stamp in stamps { stamp = @slot(first + i).stamp }
 }
 
@@ -158,6 +213,8 @@ internal fn Stripe.advance(edit self, _stripe: Int) -> Size {
 
 // Returns whether all of the cells are unlocked, and unchanged since they were read.
 internal fn Stripe.are_current(self, _stripe: Int, reads: [Read]) -> Bool {
+  claim result == every entry in reads { @cell(entry.address).stamp == entry.stamp }
+
   reads.all(entry => @slot(entry.address).stamp == entry.stamp)
 }
 
@@ -172,16 +229,19 @@ internal fn Stripe.commit(
 ) -> (Answer, Size) uses tasks {
   claim (result.0 == :accepted) == (old self).should_accept(stripe, caller, reads, writes)
   claim result.0 == :accepted or identical(self, old self)
+  claim if result.0 == :accepted { @has_made(old self, stripe, writes) }
 
   // No value changes without a stamp that's newer than any version that a reader has seen.
   claim every address: Address {
-    @slot(address) == (old self).slot(address) or @slot(address).stamp > old @version
+    @cell(address) == (old self).cell(address) or @cell(address).stamp > old @version
   }
 
   answer = @answer_to(stripe, caller, reads, writes)
   if answer != :accepted { return (answer, @version) }
   var is_busy = false
-  for write in writes {
+  for done, write in writes {
+    invariant @has_made(old self, stripe, writes[..done])
+
     if stripe_of(write.address) == stripe { @store(write.address, write.value, edit is_busy) }
   }
 
@@ -201,7 +261,7 @@ internal fn Stripe.lock(
 ) -> Answer {
   claim (result == :accepted) == (old self).should_accept(stripe, caller, reads, writes)
   claim result == :accepted or identical(self, old self)
-  claim every address: Address { @slot(address).value == (old self).slot(address).value }
+  claim every address: Address { @cell(address).value == (old self).cell(address).value }
 
   answer = @answer_to(stripe, caller, reads, writes)
   if answer != :accepted { return answer }
@@ -221,8 +281,12 @@ internal inline fn Stripe.commit_update(
 ) -> (Answer, Size) uses tasks {
   claim (result.0 == :accepted) == (old self).should_accept_update(caller, update)
   claim result.0 == :accepted or identical(self, old self)
+  claim if result.0 == :accepted {
+    @has_made(old self, stripe_of(update.address), [update.write()])
+  }
+
   claim every address: Address {
-    @slot(address) == (old self).slot(address) or @slot(address).stamp > old @version
+    @cell(address) == (old self).cell(address) or @cell(address).stamp > old @version
   }
 
   if @refusal(caller) is some(answer) { return (answer, @version) }
@@ -241,7 +305,7 @@ internal inline fn Stripe.lock_update(
 ) -> Answer {
   claim (result == :accepted) == (old self).should_accept_update(caller, update)
   claim result == :accepted or identical(self, old self)
-  claim every address: Address { @slot(address).value == (old self).slot(address).value }
+  claim every address: Address { @cell(address).value == (old self).cell(address).value }
 
   if @refusal(caller) is some(answer) { return answer }
   if @slot(update.address).stamp != update.stamp { return :conflict }
@@ -285,6 +349,8 @@ internal fn Stripe.unwatch(edit self, _stripe: Int, alarm: tasks.Notify, reads: 
 
 // A cell that's only locked hasn't changed yet, and may not.
 internal fn Stripe.has_any_changed(self, _stripe: Int, reads: [Read]) -> Bool {
+  claim result == any entry in reads { @cell(entry.address).stamp % lock_bit != entry.stamp }
+
   reads.any(entry => without_lock(@slot(entry.address).stamp) != entry.stamp)
 }
 
@@ -304,33 +370,9 @@ internal fn Stripe.handle_line(
   @line.handle(request)
 }
 
-spec fn Stripe.should_accept(
-  self,
-  stripe: Int,
-  caller: Caller,
-  reads: [Read],
-  writes: [Write],
-) -> Bool {
-  caller.memory == @memory
-    and (@closer is none or caller.has_turn)
-    and (every entry in reads {
-      if stripe_of(entry.address) == stripe { @slot(entry.address).stamp == entry.stamp }
-    })
-    and (every write in writes {
-      if stripe_of(write.address) == stripe { @slot(write.address).stamp < lock_bit }
-    })
-}
-
-spec fn Stripe.should_accept_update(self, caller: Caller, update: Update) -> Bool {
-  @should_accept(
-    stripe_of(update.address),
-    caller,
-    [Read { address: update.address, stamp: update.stamp }],
-    [Write { address: update.address, value: update.value }],
-  )
-}
-
 inline fn Stripe.slot(self, address: Address) -> Slot {
+  claim result == @cell(address)
+
   group = @groups.get(group_of(address)) else return blank
   group.get(offset_of(address)) else blank
 }
@@ -349,6 +391,8 @@ inline fn Stripe.stored(edit self, address: Address) -> edit Slot {
 }
 
 fn Stripe.make_room(edit self, group: Size, offset: Size) {
+  claim every address: Address { @cell(address) == (old self).cell(address) }
+
   @groups.grow_to(group + 1, [])
   @groups[group].grow_to(max(1 << u64(offset).bit_width(), slots_per_line), blank)
 }

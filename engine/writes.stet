@@ -5,7 +5,7 @@ part specs/writes
 
 import ./layout { Address }
 import ./small_list { SmallList }
-import ./stripe { Write }
+import ./stripe { Write, has_distinct_cells }
 
 // Up to this many entries, scanning them is faster than hashing.
 const max_scanned = 16

@@ -26,12 +26,6 @@ pub spec fn WriteLog.is_valid(self) -> Bool {
     })
 }
 
-pub spec fn has_distinct_cells(writes: [Write]) -> Bool {
-  every j in 0..writes.size {
-    every i in 0..j { writes[i].address != writes[j].address }
-  }
-}
-
 // The map has the positions of the first `count` entries, and no others.
 spec fn indexes(positions: Map<Address, Size>, entries: [Write], count: Int) -> Bool {
   positions.size == count
