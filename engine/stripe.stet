@@ -88,9 +88,18 @@ pub port type Stripe {
   claim every pub method {
     @memory == old @memory and @next_address >= old @next_address
   }
+  claim every pub method {
+    if (old self).has_no_stamp_ahead() { @has_no_stamp_ahead() }
+  }
+  // No value changes without a stamp that's above its last one, and above any version that a reader
+  // has seen. `fill` is only for cells that nobody has yet.
+  claim every pub method except [fill] {
+    if (old self).has_no_stamp_ahead() { @follows(old self) }
+  }
 
 internal fn new(memory: tasks.Notify) -> Stripe {
   claim every address: Address { result.cell(address) == blank }
+  claim result.has_no_stamp_ahead()
 
   Stripe {
     memory,
@@ -207,6 +216,12 @@ internal fn Stripe.copy_stamps(self, _stripe: Int, first: Address, edit stamps: 
 
 // Moves the version up to cover every change so far, and returns it.
 internal fn Stripe.advance(edit self, _stripe: Int) -> Size {
+  claim result == @version
+  claim every address: Address { @cell(address) == (old self).cell(address) }
+  claim if (old self).has_no_stamp_ahead() {
+    every address: Address { @published(address).stamp <= result }
+  }
+
   @version += 1
   @version
 }
@@ -230,6 +245,7 @@ internal fn Stripe.commit(
   claim (result.0 == :accepted) == (old self).should_accept(stripe, caller, reads, writes)
   claim result.0 == :accepted or identical(self, old self)
   claim if result.0 == :accepted { @has_made(old self, stripe, writes) }
+  claim result.1 == @version
 
   // No value changes without a stamp that's newer than any version that a reader has seen.
   claim every address: Address {
@@ -241,6 +257,7 @@ internal fn Stripe.commit(
   var is_busy = false
   for done, write in writes {
     invariant @has_made(old self, stripe, writes[..done])
+    invariant @is_storing(old self, is_busy)
 
     if stripe_of(write.address) == stripe { @store(write.address, write.value, edit is_busy) }
   }
@@ -285,6 +302,7 @@ internal inline fn Stripe.commit_update(
     @has_made(old self, stripe_of(update.address), [update.write()])
   }
 
+  claim result.1 == @version
   claim every address: Address {
     @cell(address) == (old self).cell(address) or @cell(address).stamp > old @version
   }
@@ -317,6 +335,8 @@ internal fn Stripe.has_locks(self, _stripe: Int) -> Bool { @staged.size > 0 }
 
 // Gives the owner's cells their new values, and unlocks them. Returns the stripe's version.
 internal inline fn Stripe.publish(edit self, _stripe: Int, owner: tasks.Notify) -> Size uses tasks {
+  claim result == @version
+
   if @staged.size == 1 and @staged.items()[0].owner == owner and @closer is none {
     staged = @staged.items()[0]
     @staged.clear()
@@ -432,8 +452,12 @@ inline fn Stripe.stage(edit self, owner: tasks.Notify, address: Address, value: 
 }
 
 fn Stripe.unlock(edit self, owner: tasks.Notify, should_store: Bool) {
+  claim if (old self).has_no_stamp_ahead() { @has_no_stamp_ahead() and @follows(old self) }
+
   var is_busy = false
   for position in reverse 0..@staged.size {
+    invariant @is_storing(old self, is_busy)
+
     staged = @staged.items()[position]
     if staged.owner != owner { continue }
     @staged.swap_remove(position)

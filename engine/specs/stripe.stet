@@ -64,3 +64,34 @@ spec fn Stripe.has_made(self, earlier: Stripe, stripe: Int, writes: [Write]) -> 
       }
     })
 }
+
+// Returns the cell as it was last published, whether or not it's locked.
+spec fn Stripe.published(self, address: Address) -> Slot {
+  Slot { value: @cell(address).value, stamp: @cell(address).stamp % lock_bit }
+}
+
+// This is all that readers and sleepers rely on about a cell, from a time when its stripe was at
+// `version`.
+internal spec fn Slot.follows(self, earlier: Slot, version: Int) -> Bool {
+  self == earlier or @stamp > max(earlier.stamp, version)
+}
+
+spec fn Stripe.follows(self, earlier: Stripe) -> Bool {
+  @version >= earlier.version and every address: Address {
+    @published(address).follows(earlier.published(address), earlier.version)
+  }
+}
+
+// A change can get the number after the version, but no higher one.
+spec fn Stripe.has_no_stamp_ahead(self) -> Bool {
+  every address: Address { @published(address).stamp <= @version + 1 }
+}
+
+// This holds between a step's stores, until `end_stores` moves the version.
+spec fn Stripe.is_storing(self, earlier: Stripe, is_busy: Bool) -> Bool {
+  @version == earlier.version
+    and if earlier.has_no_stamp_ahead() {
+      @follows(earlier)
+        and every address: Address { @published(address).stamp <= @version + 1 + Int(is_busy) }
+    }
+}
