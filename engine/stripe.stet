@@ -96,10 +96,13 @@ pub port type Stripe {
   claim every pub method except [fill] {
     if (old self).has_no_stamp_ahead() { @follows(old self) }
   }
+  // No other step locks or unlocks a cell, or closes or opens the stripe.
+  claim every pub method except [lock, lock_update, publish, release] { @has_same_locks(old self) }
+  claim every pub method except [close, open] { @closer == old @closer }
 
 internal fn new(memory: tasks.Notify) -> Stripe {
   claim every address: Address { result.cell(address) == blank }
-  claim result.has_no_stamp_ahead()
+  claim result.has_no_stamp_ahead() and result.staged.size == 0 and result.closer is none
 
   Stripe {
     memory,
@@ -257,7 +260,7 @@ internal fn Stripe.commit(
   var is_busy = false
   for done, write in writes {
     invariant @has_made(old self, stripe, writes[..done])
-    invariant @is_storing(old self, is_busy)
+    invariant @is_storing(old self, is_busy) and @has_same_locks(old self)
 
     if stripe_of(write.address) == stripe { @store(write.address, write.value, edit is_busy) }
   }
@@ -278,11 +281,15 @@ internal fn Stripe.lock(
 ) -> Answer {
   claim (result == :accepted) == (old self).should_accept(stripe, caller, reads, writes)
   claim result == :accepted or identical(self, old self)
-  claim every address: Address { @cell(address).value == (old self).cell(address).value }
+  claim every address: Address { @published(address) == (old self).published(address) }
+  claim if result == :accepted { @has_locked(old self, stripe, owner, writes) }
 
   answer = @answer_to(stripe, caller, reads, writes)
   if answer != :accepted { return answer }
-  for write in writes {
+  for done, write in writes {
+    invariant every address: Address { @published(address) == (old self).published(address) }
+    invariant @has_locked(old self, stripe, owner, writes[..done])
+
     if stripe_of(write.address) == stripe { @stage(owner, write.address, write.value) }
   }
 
@@ -323,7 +330,10 @@ internal inline fn Stripe.lock_update(
 ) -> Answer {
   claim (result == :accepted) == (old self).should_accept_update(caller, update)
   claim result == :accepted or identical(self, old self)
-  claim every address: Address { @cell(address).value == (old self).cell(address).value }
+  claim every address: Address { @published(address) == (old self).published(address) }
+  claim if result == :accepted {
+    @has_locked(old self, stripe_of(update.address), owner, [update.write()])
+  }
 
   if @refusal(caller) is some(answer) { return answer }
   if @slot(update.address).stamp != update.stamp { return :conflict }
@@ -331,10 +341,19 @@ internal inline fn Stripe.lock_update(
   :accepted
 }
 
-internal fn Stripe.has_locks(self, _stripe: Int) -> Bool { @staged.size > 0 }
+internal fn Stripe.has_locks(self, _stripe: Int) -> Bool {
+  claim if @knows_its_locks(_stripe) {
+    result == any address: Address {
+      stripe_of(address) == _stripe and @cell(address).stamp >= lock_bit
+    }
+  }
+
+  @staged.size > 0
+}
 
 // Gives the owner's cells their new values, and unlocks them. Returns the stripe's version.
 internal inline fn Stripe.publish(edit self, _stripe: Int, owner: tasks.Notify) -> Size uses tasks {
+  claim @has_unlocked(old self, _stripe, owner, should_store: true)
   claim result == @version
 
   if @staged.size == 1 and @staged.items()[0].owner == owner and @closer is none {
@@ -351,6 +370,8 @@ internal inline fn Stripe.publish(edit self, _stripe: Int, owner: tasks.Notify) 
 
 // Unlocks the owner's cells, and leaves them as they were.
 internal fn Stripe.release(edit self, _stripe: Int, owner: tasks.Notify) uses tasks {
+  claim @has_unlocked(old self, _stripe, owner, should_store: false)
+
   @unlock(owner, should_store: false)
 }
 
@@ -376,11 +397,17 @@ internal fn Stripe.has_any_changed(self, _stripe: Int, reads: [Read]) -> Bool {
 
 // Closes the stripe to all commits but the turn's. Returns whether it still has locked cells.
 internal fn Stripe.close(edit self, stripe: Int, closer: tasks.Notify) -> Bool {
+  claim @closer == closer and result == @has_locks(stripe)
+
   @closer = closer
   @has_locks(stripe)
 }
 
-internal fn Stripe.open(edit self, _stripe: Int) { @closer = none }
+internal fn Stripe.open(edit self, _stripe: Int) {
+  claim @closer is none
+
+  @closer = none
+}
 
 internal fn Stripe.handle_line(
   edit self,
@@ -452,11 +479,36 @@ inline fn Stripe.stage(edit self, owner: tasks.Notify, address: Address, value: 
 }
 
 fn Stripe.unlock(edit self, owner: tasks.Notify, should_store: Bool) {
+  claim every stripe: Int { @has_unlocked(old self, stripe, owner, should_store) }
   claim if (old self).has_no_stamp_ahead() { @has_no_stamp_ahead() and @follows(old self) }
 
   var is_busy = false
   for position in reverse 0..@staged.size {
     invariant @is_storing(old self, is_busy)
+    invariant position <= @staged.size
+      and @staged.items()[..position] == (old @staged).items()[..position]
+    invariant every i in position..@staged.size { @staged.items()[i].owner != owner }
+    invariant every staged in @staged.items() { (old @staged).items().has(staged) }
+    invariant every stripe: Int {
+      if (old self).knows_its_locks(stripe) {
+        @knows_its_locks(stripe)
+          and (every i, staged in (old @staged).items() {
+            if i >= position and staged.owner == owner {
+              @has_settled(old self, staged, should_store)
+            } else {
+              @staged.items().has(staged)
+            }
+          })
+          and (every address: Address {
+            if stripe_of(address) == stripe
+                and not (any i, staged in (old @staged).items() {
+                  i >= position and staged.owner == owner and staged.address == address
+                }) {
+              @cell(address) == (old self).cell(address)
+            }
+          })
+      }
+    }
 
     staged = @staged.items()[position]
     if staged.owner != owner { continue }

@@ -95,3 +95,83 @@ spec fn Stripe.is_storing(self, earlier: Stripe, is_busy: Bool) -> Bool {
         and every address: Address { @published(address).stamp <= @version + 1 + Int(is_busy) }
     }
 }
+
+// The locked cells are the staged ones, and each has one owner.
+spec fn Stripe.knows_its_locks(self, stripe: Int) -> Bool {
+  all = @staged.items()
+  (every staged in all {
+    stripe_of(staged.address) == stripe and @cell(staged.address).stamp >= lock_bit
+  })
+    and (every address: Address {
+      if stripe_of(address) == stripe and @cell(address).stamp >= lock_bit {
+        any staged in all { staged.address == address }
+      }
+    })
+    and (every j in 0..all.size {
+      every i in 0..j { all[i].address != all[j].address }
+    })
+}
+
+// The same cells are locked, by the same owners and for the same values.
+spec fn Stripe.has_same_locks(self, earlier: Stripe) -> Bool {
+  @staged.items() == earlier.staged.items() and every address: Address {
+    (@cell(address).stamp >= lock_bit) == (earlier.cell(address).stamp >= lock_bit)
+  }
+}
+
+// The cells to be written are locked for `owner`, with their new values ready. No other is.
+spec fn Stripe.has_locked(
+  self,
+  earlier: Stripe,
+  stripe: Int,
+  owner: tasks.Notify,
+  writes: [Write],
+) -> Bool {
+  @staged.items()
+      == earlier.staged.items()
+        + writes
+          .filter(write => stripe_of(write.address) == stripe)
+          .map(write => Staged { owner, address: write.address, value: write.value })
+    and (every write in writes {
+      if stripe_of(write.address) == stripe { @cell(write.address).stamp >= lock_bit }
+    })
+    and if earlier.knows_its_locks(stripe) { @knows_its_locks(stripe) }
+}
+
+// The owner's cells are unlocked. The other owners keep their locks, and no other cell is touched.
+spec fn Stripe.has_unlocked(
+  self,
+  earlier: Stripe,
+  stripe: Int,
+  owner: tasks.Notify,
+  should_store: Bool,
+) -> Bool {
+  before = earlier.staged.items()
+  if earlier.knows_its_locks(stripe) {
+    @knows_its_locks(stripe)
+      and (every staged in @staged.items() { staged.owner != owner and before.has(staged) })
+      and (every staged in before {
+        if staged.owner == owner {
+          @has_settled(earlier, staged, should_store)
+        } else {
+          @staged.items().has(staged)
+        }
+      })
+      and (every address: Address {
+        if stripe_of(address) == stripe
+            and not (any staged in before { staged.owner == owner and staged.address == address }) {
+          @cell(address) == earlier.cell(address)
+        }
+      })
+  }
+}
+
+// The cell is unlocked, and has its staged value or is as it was before it was locked.
+spec fn Stripe.has_settled(self, earlier: Stripe, staged: Staged, should_store: Bool) -> Bool {
+  (was, now) = (earlier.published(staged.address), @cell(staged.address))
+  if should_store and staged.value != was.value {
+    now.value == staged.value and now.stamp < lock_bit
+  } else {
+    now == was
+  }
+}
