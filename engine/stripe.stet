@@ -99,6 +99,8 @@ pub port type Stripe {
   // No other step locks or unlocks a cell, or closes or opens the stripe.
   claim every pub method except [lock, lock_update, publish, release] { @has_same_locks(old self) }
   claim every pub method except [close, open] { @closer == old @closer }
+  // A sleeper isn't forgotten until it's woken or leaves.
+  claim every pub method except [unwatch] { @keeps_or_wakes(old self) }
 
 internal fn new(memory: tasks.Notify) -> Stripe {
   claim every address: Address { result.cell(address) == blank }
@@ -248,6 +250,7 @@ internal fn Stripe.commit(
   claim (result.0 == :accepted) == (old self).should_accept(stripe, caller, reads, writes)
   claim result.0 == :accepted or identical(self, old self)
   claim if result.0 == :accepted { @has_made(old self, stripe, writes) }
+  claim @has_woken(old self, stripe)
   claim result.1 == @version
 
   // No value changes without a stamp that's newer than any version that a reader has seen.
@@ -261,6 +264,7 @@ internal fn Stripe.commit(
   for done, write in writes {
     invariant @has_made(old self, stripe, writes[..done])
     invariant @is_storing(old self, is_busy) and @has_same_locks(old self)
+    invariant @keeps_or_wakes(old self) and @has_woken(old self, stripe)
 
     if stripe_of(write.address) == stripe { @store(write.address, write.value, edit is_busy) }
   }
@@ -309,6 +313,7 @@ internal inline fn Stripe.commit_update(
     @has_made(old self, stripe_of(update.address), [update.write()])
   }
 
+  claim @has_woken(old self, stripe_of(update.address))
   claim result.1 == @version
   claim every address: Address {
     @cell(address) == (old self).cell(address) or @cell(address).stamp > old @version
@@ -353,6 +358,8 @@ internal fn Stripe.has_locks(self, _stripe: Int) -> Bool {
 
 // Gives the owner's cells their new values, and unlocks them. Returns the stripe's version.
 internal inline fn Stripe.publish(edit self, _stripe: Int, owner: tasks.Notify) -> Size uses tasks {
+  claim if (old self).knows_its_locks(_stripe) { @has_woken(old self, _stripe) }
+  claim if @closer is some(closer) { is_woken(closer) }
   claim @has_unlocked(old self, _stripe, owner, should_store: true)
   claim result == @version
 
@@ -370,6 +377,7 @@ internal inline fn Stripe.publish(edit self, _stripe: Int, owner: tasks.Notify) 
 
 // Unlocks the owner's cells, and leaves them as they were.
 internal fn Stripe.release(edit self, _stripe: Int, owner: tasks.Notify) uses tasks {
+  claim if @closer is some(closer) { is_woken(closer) }
   claim @has_unlocked(old self, _stripe, owner, should_store: false)
 
   @unlock(owner, should_store: false)
@@ -377,10 +385,19 @@ internal fn Stripe.release(edit self, _stripe: Int, owner: tasks.Notify) uses ta
 
 // Has `alarm` woken at the next change to any of the cells.
 internal fn Stripe.watch(edit self, _stripe: Int, alarm: tasks.Notify, reads: [Read]) {
+  claim every entry in reads { @is_watched(entry.address, alarm) }
+
   for entry in reads { @alarms.get_or_insert(entry.address, Set()).add(alarm) }
 }
 
 internal fn Stripe.unwatch(edit self, _stripe: Int, alarm: tasks.Notify, reads: [Read]) {
+  claim every entry in reads { not @is_watched(entry.address, alarm) }
+  claim every address: Address {
+    every other: tasks.Notify {
+      other == alarm or @is_watched(address, other) == (old self).is_watched(address, other)
+    }
+  }
+
   for entry in reads {
     edit alarms = @alarms.get(entry.address) else continue
     alarms.swap_remove(alarm)
@@ -479,12 +496,22 @@ inline fn Stripe.stage(edit self, owner: tasks.Notify, address: Address, value: 
 }
 
 fn Stripe.unlock(edit self, owner: tasks.Notify, should_store: Bool) {
+  claim @keeps_or_wakes(old self)
+  claim every stripe: Int {
+    if (old self).knows_its_locks(stripe) { @has_woken(old self, stripe) }
+  }
+
+  claim if @closer is some(closer) { is_woken(closer) }
   claim every stripe: Int { @has_unlocked(old self, stripe, owner, should_store) }
   claim if (old self).has_no_stamp_ahead() { @has_no_stamp_ahead() and @follows(old self) }
 
   var is_busy = false
   for position in reverse 0..@staged.size {
-    invariant @is_storing(old self, is_busy)
+    invariant @is_storing(old self, is_busy) and @keeps_or_wakes(old self)
+    invariant every stripe: Int {
+      if (old self).knows_its_locks(stripe) { @has_woken(old self, stripe) }
+    }
+
     invariant position <= @staged.size
       and @staged.items()[..position] == (old @staged).items()[..position]
     invariant every i in position..@staged.size { @staged.items()[i].owner != owner }
@@ -518,7 +545,7 @@ fn Stripe.unlock(edit self, owner: tasks.Notify, should_store: Bool) {
   }
 
   @end_stores(is_busy)
-  if @closer is some(closer) { closer.wake_all() }
+  if @closer is some(closer) { wake(closer) }
 }
 
 // Storing the value that a cell already has isn't a change, so it causes no conflicts.
@@ -544,6 +571,19 @@ inline fn Stripe.end_stores(edit self, is_busy: Bool) {
 }
 
 fn Stripe.wake_sleepers(edit self, address: Address) {
+  claim every alarm: tasks.Notify {
+    if (old self).is_watched(address, alarm) { is_woken(alarm) }
+  }
+
+  claim every other: Address {
+    every alarm: tasks.Notify {
+      other == address or @is_watched(other, alarm) == (old self).is_watched(other, alarm)
+    }
+  }
+
   alarms = @alarms.swap_remove(address) else return
-  for alarm in alarms { alarm.wake_all() }
+  for alarm in alarms { wake(alarm) }
 }
+
+// A claim can't name `wake_all` itself.
+inline fn wake(key: tasks.Notify) { key.wake_all() }

@@ -175,3 +175,30 @@ spec fn Stripe.has_settled(self, earlier: Stripe, staged: Staged, should_store: 
     now == was
   }
 }
+
+spec fn Stripe.is_watched(self, address: Address, alarm: tasks.Notify) -> Bool {
+  @alarms.get(address) is some(alarms) and alarms.has(alarm)
+}
+
+spec fn is_woken(alarm: tasks.Notify) -> Bool { wake(alarm) called }
+
+spec fn Stripe.keeps_or_wakes(self, earlier: Stripe) -> Bool {
+  every address: Address {
+    every alarm: tasks.Notify {
+      if earlier.is_watched(address, alarm) { @is_watched(address, alarm) or is_woken(alarm) }
+    }
+  }
+}
+
+// Every sleeper on a cell that has changed was woken.
+spec fn Stripe.has_woken(self, earlier: Stripe, stripe: Int) -> Bool {
+  every address: Address {
+    every alarm: tasks.Notify {
+      if stripe_of(address) == stripe
+          and earlier.is_watched(address, alarm)
+          and @published(address) != earlier.published(address) {
+        is_woken(alarm)
+      }
+    }
+  }
+}
