@@ -6,7 +6,7 @@
 import tasks
 import ../stm { Memory }
 import ./layout { StripeNumber, all_stretches, stripe_count, stripe_of }
-import ./reads { ReadLog, are_current }
+import ./reads { ReadLog }
 import ./stripe { Answer, Caller, Read, Update, Write, as_locked }
 import ./writes { WriteLog }
 
@@ -196,6 +196,15 @@ inline fn Undecided.settle(
   for stripe in stripes { reads.learn(stripe, Memory.publish(stripe, decided.owner)) }
   decided.cancel_cleanup()
   answer
+}
+
+// Returns whether all of the cells are unlocked, and unchanged since they were read.
+fn are_current(reads: [Read]) -> Bool {
+  all_stretches(
+    reads,
+    entry => entry.address,
+    (stripe, stretch) => Memory.are_current(stripe, stretch),
+  )
 }
 
 fn release_everywhere(owner: tasks.Notify) {

@@ -6,11 +6,13 @@
 // belongs to the snapshot. Any other cell moves the snapshot up to the present, which is allowed if
 // nothing read so far has changed.
 
+part specs/reads
+
 import tasks
-import ../stm { Memory }
 import ./layout { Address, Row, StripeNumber, all_stretches, stripe_count, stripe_of }
 import ./small_list { SmallList }
-import ./stripe { Read, Sample, Slot, blank, is_locked, without_lock }
+import ./stripe { Read, Sample, Slot, blank, is_locked, lock_bit, without_lock }
+import ./witness { State, Witness }
 
 // A stamp can stay above its stripe's version for as long as nobody writes there. If that makes an
 // attempt check this many reads, it advances the version, so that later ones needn't.
@@ -46,13 +48,22 @@ pub type ReadLog {
 
   // The reads that this attempt has checked again since it last learned all the versions.
   check_count: Size = 0,
+  witness: Witness = Witness.new(),
 }
 
 pub inline fn ReadLog.new() -> ReadLog {
+  // That's so on any timeline.
+  claim every witness: Witness { ReadLog { ..result, witness }.has_snapshot() }
+
   ReadLog { log: SmallList.new(Read { address: 0, stamp: 0 }) }
 }
 
-pub fn ReadLog.remember_versions(edit self) { @known_versions.grow_to(stripe_count, 0) }
+pub fn ReadLog.remember_versions(edit self) {
+  claim @is_after(old self)
+  claim if (old self).has_snapshot() { @has_snapshot() }
+
+  @known_versions.grow_to(stripe_count, 0)
+}
 
 pub inline fn ReadLog.size(self) -> Size { @log.size }
 
@@ -61,6 +72,8 @@ pub inline fn ReadLog.entries(self) -> [Read] { @log.items() }
 
 // Returns the cell's value in the snapshot, or none if that's lost to a conflict.
 pub inline fn ReadLog.read(edit self, memory: tasks.Notify, address: Address) -> Int? {
+  claim @has_answered(old self, address, result)
+
   if @is_ahead(address) { return @take_ahead(address) }
   if @log.size < many_reads or not @is_scanning() { return @read_alone(memory, address) }
   value = try @read_ahead(memory, address, none, max_ahead)
@@ -77,32 +90,36 @@ pub fn ReadLog.read_ahead(
   linked: Row?,
   count: Size,
 ) -> Int? {
+  claim @has_answered(old self, address, result)
+
   if @is_ahead(address) { return @take_ahead(address) }
   if @ahead.is_empty() { @ahead.grow_to(max_ahead, blank) }
   @ahead_size = 0
-  batch = Memory.sample_ahead(
-    stripe_of(address),
-    memory,
-    address,
-    linked,
-    edit @ahead[..min(count, max_ahead)],
-  ) else panic("the cell is from another memory")
-
+  batch = @witness.sample_ahead(memory, address, linked, edit @ahead[..min(count, max_ahead)])
   if not @is_in_snapshot(address, batch.newest) {
     if is_locked(batch.newest) or @has_checked_too_much() { return @read_alone(memory, address) }
     if not @move_snapshot(address, batch.sample.version) { return none }
   }
 
+  if @log.size == 0 { @witness.move_snapshot() }
   (@ahead_first, @ahead_size) = (batch.first, batch.size)
   @record(address, batch.sample.stamp, batch.sample.value)
 }
 
 // Gives every read its own entry. It returns false if it finds that a cell has changed, and the
 // entries are then of no use.
-pub inline fn ReadLog.list_all(edit self) -> Bool { @spans.is_empty() or @list_spans() }
+pub inline fn ReadLog.list_all(edit self) -> Bool {
+  claim @is_after(old self)
+  claim if result and @is_true() and (old self).has_snapshot() { @has_listed(old self) }
+
+  @spans.is_empty() or @list_spans()
+}
 
 // Forgets the reads. The versions stay, since they were seen before any later snapshot.
 pub inline fn ReadLog.clear(edit self) {
+  claim @is_after(old self) and @size() == 0
+  claim if (old self).has_real_versions() { @has_snapshot() }
+
   @log.clear()
   @spans.clear()
   @ahead_size = 0
@@ -112,6 +129,9 @@ pub inline fn ReadLog.clear(edit self) {
 // Notes a version that the stripe has had. Call it only as the snapshot is moved, or once the
 // attempt has made its last read.
 pub inline fn ReadLog.learn(edit self, stripe: StripeNumber, version: Size) {
+  claim @is_after(old self)
+
+  @witness.note_version(stripe, version)
   if stripe < @known_versions.size { @known_versions[stripe] = version }
 }
 
@@ -119,8 +139,11 @@ pub inline fn ReadLog.learn(edit self, stripe: StripeNumber, version: Size) {
 pub inline fn ReadLog.is_simple(self) -> Bool { @ahead_size == 0 and @log.has_inline_room() }
 
 pub inline fn ReadLog.read_alone(edit self, memory: tasks.Notify, address: Address) -> Int? {
-  sample = sample_of(memory, address)
+  claim @has_answered(old self, address, result)
+
+  sample = @witness.sample(memory, address)
   if not @is_in_snapshot(address, sample.stamp) { return @read_newer(memory, address, sample) }
+  if @log.size == 0 { @witness.move_snapshot() }
   @record(address, sample.stamp, sample.value)
 }
 
@@ -134,6 +157,9 @@ inline fn ReadLog.is_ahead(self, address: Address) -> Bool {
 }
 
 inline fn ReadLog.take_ahead(edit self, address: Address) -> Int {
+  proved require @is_ahead(address)
+  claim @has_answered(old self, address, result)
+
   slot = @ahead[address - @ahead_first]
   if edit @spans.last() is some(span)
       and span.first == @ahead_first
@@ -155,13 +181,40 @@ inline fn ReadLog.is_scanning(self) -> Bool {
 
 // A cell that's only locked hasn't changed yet, and may not.
 fn ReadLog.list_spans(edit self) -> Bool {
+  claim @is_after(old self)
+  claim if result and @is_true() and (old self).has_snapshot() { @has_listed(old self) }
+
   var buffer = [0; max_ahead]
-  for span in replace(edit @spans, []) {
+  spec spans = @spans
+  for done, span in replace(edit @spans, []) {
+    invariant @witness.is_after(old @witness) and @spans.size == 0
+    invariant if @is_true() and (old self).has_snapshot() {
+      (every entry in @entries() { is_from(entry, @snapshot()) }) and every address: Address {
+        @has_read(address)
+          == ((any entry in (old self).entries() { entry.address == address })
+            or any earlier in spans[..done] { earlier.has(address) })
+      }
+    }
+
     edit stamps = buffer[..span.size]
-    Memory.copy_stamps(stripe_of(span.first), span.first, edit stamps)
+    @witness.copy_stamps(span.first, edit stamps)
     for edit stamp in stamps { stamp = without_lock(stamp) }
     if stamps.sum() != span.stamp_sum { return false }
-    for i, stamp in stamps { @log.push(Read { address: span.first + i, stamp }) }
+    proof if @is_true() and (old self).has_snapshot() {
+      sum_of_stamps(@present(), span.first, stamps)
+      sums_tell_changes(@snapshot(), @present(), span.first, span.size)
+    }
+
+    spec listed = @entries()
+    for i, stamp in stamps {
+      invariant @log.size == listed.size + i and @entries()[..listed.size] == listed
+      invariant every j in 0..i {
+        @entries()[listed.size + j].address == span.first + j
+          and @entries()[listed.size + j].stamp == stamps[j]
+      }
+
+      @log.push(Read { address: span.first + i, stamp })
+    }
   }
 
   true
@@ -176,32 +229,104 @@ inline fn ReadLog.is_in_snapshot(self, address: Address, stamp: Int) -> Bool {
 // The new snapshot is the moment of the last sample. Versions have to be learned before that, and
 // the earlier reads checked after it.
 fn ReadLog.read_newer(edit self, memory: tasks.Notify, address: Address, first: Sample) -> Int? {
+  claim @is_after(old self)
+  claim if (old self).present().shows_sample(address, first) {
+    @has_answered(old self, address, result)
+  }
+
   var sample = first
   if @has_checked_too_much() {
     @learn_all_versions()
-    sample = sample_of(memory, address)
+    sample = @witness.sample(memory, address)
   } else if @log.size >= few_reads and sample.stamp > sample.version {
-    _ = Memory.advance(stripe_of(address))
-    sample = sample_of(memory, address)
+    _ = @witness.advance(stripe_of(address))
+    sample = @witness.sample(memory, address)
   }
 
-  sample = try once_unlocked(memory, address, sample)
+  sample = try @once_unlocked(memory, address, sample)
   if not @move_snapshot(address, sample.version) { return none }
   @record(address, sample.stamp, sample.value)
 }
 
 // Returns whether the reads so far still hold, after a sample that found the stripe at `version`.
 inline fn ReadLog.move_snapshot(edit self, address: Address, version: Size) -> Bool {
+  claim @is_after(old self)
+    and identical(@snapshot(), (old self).present())
+    and @ahead_size == 0
+    and @log.size == old @log.size
+  claim if result
+      and @is_true()
+      and (old self).can_move()
+      and version <= @snapshot().version(stripe_of(address)) {
+    @keeps_reads_of(old self)
+      and @has_versions_from(@snapshot())
+      and @present().follows(@snapshot())
+  }
+
+  @witness.move_snapshot()
   @learn(stripe_of(address), version)
   @ahead_size = 0
   @check_count += @log.size
-  are_current(@entries()) and @spans.all(span => span.is_current())
+  are_current(@log.items(), edit @witness) and are_spans_current(@spans, edit @witness)
 }
 
-fn Span.is_current(self) -> Bool {
+fn are_current(reads: [Read], edit witness: Witness) -> Bool {
+  claim witness.is_after(old witness)
+  claim if result { has_confirmed(witness, old witness, reads) }
+
+  spec var checked = 0
+  all_stretches(
+    reads,
+    entry => entry.address,
+    (stripe, stretch) => {
+      invariant witness.is_after(old witness)
+      invariant has_confirmed(witness, old witness, reads[..checked])
+
+      spec checked += stretch.size
+      witness.are_current(stripe, stretch)
+    },
+  )
+}
+
+inline fn are_spans_current(spans: [Span], edit witness: Witness) -> Bool {
+  claim witness.is_after(old witness)
+  claim if result {
+    every span in spans { span.is_confirmed(witness, old witness) }
+  }
+
+  for done, span in spans {
+    invariant witness.is_after(old witness)
+    invariant every checked in spans[..done] { checked.is_confirmed(witness, old witness) }
+
+    if not span.is_current(edit witness) { return false }
+  }
+
+  true
+}
+
+fn Span.is_current(self, edit witness: Witness) -> Bool {
+  claim witness.is_after(old witness)
+  claim if result { @is_confirmed(witness, old witness) }
+
   var buffer = [0; max_ahead]
   edit stamps = buffer[..@size]
-  Memory.copy_stamps(stripe_of(@first), @first, edit stamps)
+  witness.copy_stamps(@first, edit stamps)
+  spec (snapshot, present) = (witness.timeline.snapshot, witness.timeline.present)
+  prove every before: State {
+    if has_moved(witness, old witness, before)
+        and @is_from(before)
+        and (every stamp in stamps { stamp < lock_bit })
+        and stamps.sum() == @stamp_sum {
+      @is_from(snapshot) and every address: Address {
+        if @has(address) { snapshot.cell(address) == before.cell(address) }
+      }
+    }
+  } by {
+    sum_of_stamps(present, @first, stamps)
+    sums_tell_changes(before, snapshot, @first, @size)
+    sums_tell_changes(snapshot, present, @first, @size)
+  }
+
   not stamps.any(stamp => is_locked(stamp)) and stamps.sum() == @stamp_sum
 }
 
@@ -210,30 +335,38 @@ fn Span.is_current(self) -> Bool {
 fn ReadLog.has_checked_too_much(self) -> Bool { @check_count + @log.size >= stripe_count }
 
 fn ReadLog.learn_all_versions(edit self) {
+  claim @is_after(old self) and @witness.is_after(old @witness)
+
   @remember_versions()
-  for stripe in 0..stripe_count { @known_versions[stripe] = Memory.advance(stripe) }
+  for stripe in 0..stripe_count {
+    invariant @is_after(old self) and @witness.is_after(old @witness)
+
+    @known_versions[stripe] = @witness.advance(stripe)
+  }
+
   @check_count = 0
 }
 
-inline fn once_unlocked(memory: tasks.Notify, address: Address, first: Sample) -> Sample? {
+inline fn ReadLog.once_unlocked(
+  edit self,
+  memory: tasks.Notify,
+  address: Address,
+  first: Sample,
+) -> Sample? {
+  claim @witness.is_after(old @witness)
+  claim if result is some(sample)
+      and @is_true()
+      and (old self).present().shows_sample(address, first) {
+    @present().shows_sample(address, sample) and sample.stamp < lock_bit
+  }
+
   if not is_locked(first.stamp) { return first }
   for _ in 0..max_looks {
-    sample = sample_of(memory, address)
+    invariant @witness.is_after(old @witness)
+
+    sample = @witness.sample(memory, address)
     if not is_locked(sample.stamp) { return sample }
   }
 
   none
-}
-
-inline fn sample_of(memory: tasks.Notify, address: Address) -> Sample {
-  Memory.sample(stripe_of(address), memory, address) else panic("the cell is from another memory")
-}
-
-// Returns whether all of the cells are unlocked, and unchanged since they were read.
-pub fn are_current(reads: [Read]) -> Bool {
-  all_stretches(
-    reads,
-    entry => entry.address,
-    (stripe, stretch) => Memory.are_current(stripe, stretch),
-  )
 }

@@ -1,4 +1,4 @@
-import ../stm
+import ../stm { Memory }
 import ./cells
 import ./stripe { Caller, Write }
 
@@ -32,7 +32,7 @@ test "a cell is sampled again after all the versions are learned" {
 
   address = row.address_at(stripe_count)
   change(memory, address, 1)
-  early = sample_of(memory, address)
+  early = log.witness.sample(memory, address)
   change(memory, address, 2)
   expect log.read_newer(memory, address, early) == 2
 }

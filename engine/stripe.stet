@@ -16,7 +16,7 @@ import ./small_list { SmallList }
 // so a single comparison tests that a cell is both old enough and unlocked.
 internal type Stamp = Int where it >= 0
 
-const lock_bit = 1 << 62
+internal const lock_bit = 1 << 62
 
 internal type UnlockedStamp = Int where 0 <= it < lock_bit
 
