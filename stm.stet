@@ -2,6 +2,8 @@
 
 pub module
 
+part specs/stm
+
 import tasks
 import ./engine/backoff { Backoff }
 import ./engine/cells
@@ -11,7 +13,7 @@ import ./engine/reads { ReadLog }
 import ./engine/sleep
 import ./engine/stripe { Answer, Caller }
 import ./engine/turns
-import ./engine/writes { WriteLog }
+import ./engine/writes { WriteLog, value_in }
 
 // Holds the cells. Provide it around all the code that shares them, and around any call that starts
 // cores, as in `with stm.Memory = stm.new_memory() { … }`.
@@ -85,6 +87,9 @@ type Status = running | conflicted | retrying
 // Returns what this transaction last wrote to the cell, or else the cell's value. All the values
 // that an attempt reads were there together at one moment.
 pub fn Tx.read(edit self, cell: Cell) -> Int fails Abort uses Memory {
+  claim @continues(old self) and @writes.entries() == (old self).writes.entries()
+  claim if succeeds { @has_read(old self, cell, result) }
+
   if @status != :running { fail Abort {} }
   @check_memory(cell)
   if @writes.may_have(cell.address) or not @reads.is_simple() { return @read_slowly(cell) }
@@ -93,6 +98,9 @@ pub fn Tx.read(edit self, cell: Cell) -> Int fails Abort uses Memory {
 
 // Returns what `read` would, and makes it cheaper to read the next `count` cells of the same group.
 pub fn Tx.read_ahead(edit self, cell: Cell, count: Size) -> Int fails Abort uses Memory {
+  claim @continues(old self) and @writes.entries() == (old self).writes.entries()
+  claim if succeeds { @has_read(old self, cell, result) }
+
   @own_write(cell) else @reads.read_ahead(cell.memory, cell.address, none, count) else @conflict()
 }
 
@@ -100,6 +108,9 @@ pub fn Tx.read_ahead(edit self, cell: Cell, count: Size) -> Int fails Abort uses
 // group, it makes it cheaper to read `count` cells from there on.
 pub fn Tx.follow(edit self, link: Cell, targets: Cells, count: Size) -> Int fails Abort
     uses Memory {
+  claim @continues(old self) and @writes.entries() == (old self).writes.entries()
+  claim if succeeds { @has_read(old self, link, result) }
+
   @own_write(link)
     else @reads.read_ahead(link.memory, link.address, targets.row, count)
     else @conflict()
@@ -123,6 +134,18 @@ inline fn Tx.conflict(edit self) -> never fails Abort {
 
 // Sets the cell's value. Others see it only once the transaction has committed.
 pub inline fn Tx.write(edit self, cell: Cell, value: Int) {
+  claim @continues(old self)
+  claim every address: Address {
+    if (old self).writes.is_valid() {
+      value_in(@writes.entries(), address)
+        == if address == cell.address {
+          some(value)
+        } else {
+          value_in((old self).writes.entries(), address)
+        }
+    }
+  }
+
   @check_memory(cell)
   @writes.put(cell.address, value)
 }

@@ -1,0 +1,123 @@
+// What the claims of a `Tx` mean, and the proofs that span a whole block.
+//
+// A proof can't read a user's block. But a block can only use its `Tx` through a few methods, so
+// any run of one makes the same calls as some list of actions. The claims here hold for every such
+// list.
+
+part of stm
+
+// The logs are fit to begin an attempt.
+spec fn Tx.is_ready(self) -> Bool { @writes.is_valid() and @reads.has_real_versions() }
+
+spec fn Tx.is_valid(self) -> Bool {
+  @is_ready() and (@status == :conflicted or @reads.has_snapshot())
+}
+
+// The earlier reads still belong to one snapshot, unless the attempt has met a conflict, which is
+// final. The open alternatives can still be undone.
+spec fn Tx.continues(self, earlier: Tx) -> Bool {
+  @reads.is_after(earlier.reads)
+    and (earlier.status != :conflicted or @status == :conflicted)
+    and (if earlier.writes.is_valid() { @writes.is_valid() and @writes.continues(earlier.writes) })
+    and if @reads.is_true() and earlier.is_valid() {
+      @status == :conflicted or @reads.keeps_reads_of(earlier.reads)
+    }
+}
+
+// The value is the one that was last written to the cell, or else the cell's in the snapshot.
+spec fn Tx.has_read(self, earlier: Tx, cell: Cell, value: Int) -> Bool {
+  @status == :running
+    and if @reads.is_true() and earlier.is_valid() {
+      if value_in(earlier.writes.entries(), cell.address) is some(own) {
+        value == own
+      } else {
+        @reads.has_added(earlier.reads, cell.address, value)
+      }
+    }
+}
+
+type Action =
+  | read(Cell)
+  | read_ahead(Cell, Size)
+  | follow(Cell, Cells, Size)
+  | write(Cell, Int)
+  | retry
+  | retry_unless(Bool)
+  | give_up
+  | maybe(List<Action>)
+  | or_else(List<Action>, List<Action>)
+  | catch_all(List<Action>)
+
+type GaveUp {}
+
+// allow(may-not-terminate): each level of the recursion is a level of the actions.
+fn Tx.perform(edit self, actions: [Action]) fails GaveUp | Abort {
+  claim @continues(old self)
+  claim if actions.size == 0 { succeeds and identical(self, old self) }
+
+  for done, action in actions {
+    invariant @continues(old self)
+    invariant done > 0 or identical(self, old self)
+
+    match action {
+      :read(cell) => _ = @read(cell)
+      :read_ahead(cell, count) => _ = @read_ahead(cell, count)
+      :follow(link, targets, count) => _ = @follow(link, targets, count)
+      :write(cell, value) => @write(cell, value)
+      :retry => @retry()
+      :retry_unless(condition) => @retry_unless(condition)
+      :give_up => fail GaveUp {}
+      :maybe(inner) => _ = @perform_maybe(inner)
+      :or_else(first, second) => @perform_or_else(first, second)
+      :catch_all(inner) => @perform(inner) catch _ {}
+    }
+  }
+}
+
+// Returns whether the alternative was kept.
+fn Tx.perform_maybe(edit self, actions: [Action]) -> Bool fails GaveUp | Abort {
+  claim @continues(old self)
+
+  // An alternative that retries or fails leaves no writes behind.
+  claim if (old self).writes.is_valid() and @status != :conflicted and (fails or not result) {
+    @writes.entries() == (old self).writes.entries()
+  }
+
+  @maybe(inner => inner.perform(actions)) is not none
+}
+
+fn Tx.perform_or_else(edit self, first: [Action], second: [Action]) fails GaveUp | Abort {
+  claim @continues(old self)
+  claim if (old self).writes.is_valid() and @status != :conflicted and fails {
+    @writes.entries() == (old self).writes.entries()
+  }
+
+  @or_else(inner => inner.perform(first), inner => inner.perform(second))
+}
+
+// Returns whether it came to the second alternative, which does nothing.
+fn Tx.falls_back(edit self, first: [Action]) -> Bool fails GaveUp | Abort {
+  // The second alternative finds no writes from the first.
+  claim if (old self).writes.is_valid() and succeeds and result {
+    @writes.entries() == (old self).writes.entries()
+  }
+
+  @or_else(
+    inner => {
+      inner.perform(first)
+      false
+    },
+    _ => true,
+  )
+}
+
+// Returns whether the attempt may be committed.
+fn Tx.attempt_actions(edit self, actions: [Action]) -> Bool fails GaveUp {
+  claim if (old self).is_ready() and @reads.is_true() { @is_valid() }
+  claim if succeeds { result == (@status == :running) }
+
+  // Nothing is left of an earlier attempt.
+  claim if actions.size == 0 { @writes.entries().size == 0 and @reads.size() == 0 }
+
+  @attempt(tx => tx.perform(actions)) is not none
+}
