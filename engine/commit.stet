@@ -3,11 +3,13 @@
 //
 // Each step in a stripe costs more than all the work around it, so a commit takes as few as it can.
 
+part specs/commit
+
 import tasks
 import ../stm { Memory }
-import ./layout { StripeNumber, all_stretches, stripe_count, stripe_of }
+import ./layout { StripeNumber, first_stretch, stripe_count, stripe_of }
 import ./reads { ReadLog }
-import ./stripe { Answer, Caller, Read, Update, Write, as_locked }
+import ./stripe { Answer, Caller, Read, Update, Write, as_locked, lock_bit }
 import ./writes { WriteLog }
 
 // Logs up to this size are passed whole to each stripe, which picks out its own entries.
@@ -22,6 +24,38 @@ unique type Decided { owner: tasks.Notify } cleanup publish_everywhere(owner)
 // Makes all of the writes if the answer is `:accepted`, and otherwise none of them.
 pub inline fn commit(caller: Caller, edit reads: ReadLog, writes: WriteLog) -> Answer {
   require not writes.is_empty()
+
+  // No write is seen until all of the others have their locks.
+  claim before Memory.commit(stripe, _, _, _) { has_locks_outside(stripe, writes.entries()) }
+  claim before Memory.commit_update(stripe, _, _) { has_locks_outside(stripe, writes.entries()) }
+  claim before Undecided.settle(_, answer, _, _) {
+    answer != :accepted
+      or every write in writes.entries() { has_lock_for(write) or has_stored(write) }
+  }
+
+  claim before Memory.are_current(_, _) {
+    every write in writes.entries() { has_lock_for(write) }
+  }
+
+  // It makes all of the writes or none, and keeps no lock.
+  claim if succeeds { has_all_or_none(result, writes.entries()) }
+  claim after Memory.lock(stripe, _, owner, _, _) returned :accepted { has_unlocked(stripe, owner) }
+  claim after Memory.lock_update(stripe, _, owner, _) returned :accepted {
+    has_unlocked(stripe, owner)
+  }
+
+  // No read is left unchecked.
+  claim if result == :accepted and writes.is_valid() {
+    every entry in reads.entries() { has_checked(entry, writes.entries()) }
+  }
+
+  claim if result == :accepted and reads.is_true() and (old reads).has_snapshot() {
+    reads.has_listed(old reads)
+  }
+
+  // The snapshot rule relies on the versions that are learned here.
+  claim before ReadLog.learn(_, stripe, version) { has_seen_version(stripe, version) }
+  claim reads.is_after(old reads)
 
   // Most small transactions read one or two cells, and write those same ones. A scan has more
   // entries than that.
@@ -101,9 +135,31 @@ fn commit_small(
   edit reads: ReadLog,
   writes: [Write],
 ) -> Answer {
+  claim if succeeds { has_all_or_none(result, writes) }
+  claim reads.is_after(old reads) and reads.entries() == (old reads).entries()
+  claim if result == :accepted {
+    every entry in reads.entries() { has_checked(entry, writes) }
+  }
+
+  claim after Memory.lock(stripe, _, owner, _, _) returned :accepted { has_unlocked(stripe, owner) }
+
   undecided = Undecided { owner: tasks.Notify.new() }
   var locked = [0; max_small_log], locked_count = 0
-  for write in writes {
+  for done, write in writes {
+    invariant locked_count <= max_small_log
+      and has_locks_only_in(locked[..locked_count], undecided.owner)
+    invariant every earlier in writes[..done] {
+      stripe_of(earlier.address) == last or locked[..locked_count].has(stripe_of(earlier.address))
+    }
+
+    invariant every other in writes {
+      if locked[..locked_count].has(stripe_of(other.address)) { has_lock_for(other) }
+    }
+
+    invariant every entry in reads.entries() {
+      if locked[..locked_count].has(stripe_of(entry.address)) { has_checked_in_lock(entry) }
+    }
+
     stripe = stripe_of(write.address)
     if stripe == last or locked[..locked_count].has(stripe) { continue }
     answer = Memory.lock(stripe, caller, undecided.owner, reads.entries(), writes)
@@ -127,7 +183,12 @@ fn commit_small(
     locked[locked_count] = last
     locked_count += 1
     var others = [Read { address: 0, stamp: 0 }; max_small_log], other_count = 0
-    for entry in reads.entries() {
+    for done, entry in reads.entries() {
+      invariant other_count <= done and other_count <= max_small_log
+      invariant every earlier in reads.entries()[..done] {
+        is_covered(earlier, last, writes) or others[..other_count].has(earlier)
+      }
+
       others[other_count] = entry
       other_count += Int(not is_covered(entry, last, writes))
     }
@@ -145,6 +206,14 @@ inline fn is_covered(entry: Read, last: StripeNumber, writes: [Write]) -> Bool {
 }
 
 fn commit_large(caller: Caller, edit reads: ReadLog, writes: WriteLog) -> Answer {
+  claim if succeeds { has_all_or_none(result, writes.entries()) }
+  claim reads.is_after(old reads) and reads.entries() == (old reads).entries()
+  claim if result == :accepted and writes.is_valid() {
+    every entry in reads.entries() { has_checked(entry, writes.entries()) }
+  }
+
+  claim after Memory.lock(stripe, _, owner, _, _) returned :accepted { has_unlocked(stripe, owner) }
+
   var sorted = copy writes.entries()
   sorted.sort_by_int(write => stripe_of(write.address))
   expected = reads.entries().map(entry => {
@@ -152,26 +221,26 @@ fn commit_large(caller: Caller, edit reads: ReadLog, writes: WriteLog) -> Answer
   })
 
   undecided = Undecided { owner: tasks.Notify.new() }
-  var answer = Answer.accepted, locked = List<Int>()
-  has_all_locks = all_stretches(
-    sorted,
-    write => write.address,
-    (stripe, stretch) => {
-      answer = Memory.lock(stripe, caller, undecided.owner, [], stretch)
-      if answer == :accepted { locked.push(stripe) }
-      answer == :accepted
-    },
-  )
+  var locked = List<Int>(), start = 0
+  while start < sorted.size {
+    invariant 0 <= start <= sorted.size and has_locks_only_in(locked, undecided.owner)
+    invariant every write in sorted[..start] { has_lock_for(write) }
 
-  if has_all_locks and not are_current(expected) { answer = :conflict }
-  answer = undecided.settle(answer, locked, edit reads)
-
-  // The next long transaction would otherwise check all of its reads at each of these cells.
-  if answer == :accepted {
-    for stripe in locked { reads.learn(stripe, Memory.advance(stripe)) }
+    stretch = first_stretch(sorted[start..], write => write.address)
+    stripe = stripe_of(stretch[0].address)
+    answer = Memory.lock(stripe, caller, undecided.owner, [], stretch)
+    if answer != :accepted { return undecided.settle(answer, locked, edit reads) }
+    locked.push(stripe)
+    start += stretch.size
   }
 
-  answer
+  prove every write in writes.entries() { sorted.has(write) and has_lock_for(write) }
+  if not are_current(expected) { return undecided.settle(:conflict, locked, edit reads) }
+  _ = undecided.settle(:accepted, locked, edit reads)
+
+  // The next long transaction would otherwise check all of its reads at each of these cells.
+  for stripe in locked { reads.learn(stripe, Memory.advance(stripe)) }
+  :accepted
 }
 
 // Publishes the cells that are locked in `stripes` if the answer is `:accepted`, and otherwise
@@ -185,26 +254,49 @@ inline fn Undecided.settle(
   stripes: [Int],
   edit reads: ReadLog,
 ) -> Answer {
+  claim result == answer and reads.is_after(old reads) and reads.entries() == (old reads).entries()
+  claim every stripe in stripes { has_unlocked(stripe, @owner) }
+
   if answer != :accepted {
-    for stripe in stripes { Memory.release(stripe, @owner) }
+    for done, stripe in stripes {
+      invariant every earlier in stripes[..done] { Memory.release(earlier, @owner) called }
+
+      Memory.release(stripe, @owner)
+    }
+
     @cancel_cleanup()
     return answer
   }
 
   decided = Decided { owner: @owner }
   @cancel_cleanup()
-  for stripe in stripes { reads.learn(stripe, Memory.publish(stripe, decided.owner)) }
+  for done, stripe in stripes {
+    invariant every earlier in stripes[..done] { Memory.publish(earlier, decided.owner) called }
+
+    reads.learn(stripe, Memory.publish(stripe, decided.owner))
+  }
+
   decided.cancel_cleanup()
   answer
 }
 
 // Returns whether all of the cells are unlocked, and unchanged since they were read.
 fn are_current(reads: [Read]) -> Bool {
-  all_stretches(
-    reads,
-    entry => entry.address,
-    (stripe, stretch) => Memory.are_current(stripe, stretch),
-  )
+  claim if result {
+    every entry in reads { has_checked_alone(entry) }
+  }
+
+  var start = 0
+  while start < reads.size {
+    invariant 0 <= start <= reads.size
+      and every entry in reads[..start] { has_checked_alone(entry) }
+
+    stretch = first_stretch(reads[start..], entry => entry.address)
+    if not Memory.are_current(stripe_of(stretch[0].address), stretch) { return false }
+    start += stretch.size
+  }
+
+  true
 }
 
 fn release_everywhere(owner: tasks.Notify) {

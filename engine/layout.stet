@@ -61,12 +61,18 @@ pub inline fn all_stretches<T: Any>(
 ) -> Bool {
   var start = 0
   while start < items.size {
-    stripe = stripe_of(address_of(items[start]))
-    var end = start + 1
-    while end < items.size and stripe_of(address_of(items[end])) == stripe { end += 1 }
-    if not visit(stripe, items[start..end]) { return false }
-    start = end
+    stretch = first_stretch(items[start..], address_of)
+    if not visit(stripe_of(address_of(stretch[0])), stretch) { return false }
+    start += stretch.size
   }
 
   true
+}
+
+// Returns the first item, and the neighbors after it that are in the same stripe.
+pub inline fn first_stretch<T: Any>(items: [T], address_of: fn(T) -> Address) -> [T] {
+  stripe = stripe_of(address_of(items[0]))
+  var end = 1
+  while end < items.size and stripe_of(address_of(items[end])) == stripe { end += 1 }
+  items[..end]
 }

@@ -24,7 +24,7 @@ pub spec fn ReadLog.has_added(self, earlier: ReadLog, address: Address, value: I
 }
 
 pub spec fn ReadLog.keeps_reads_of(self, earlier: ReadLog) -> Bool {
-  @has_snapshot() and every address: Address {
+  @has_snapshot() and @log.size >= earlier.log.size and every address: Address {
     if earlier.has_read(address) {
       @has_read(address)
         and @snapshot().committed_cell(address) == earlier.snapshot().committed_cell(address)
@@ -85,7 +85,7 @@ pub spec fn ReadLog.has_listed(self, earlier: ReadLog) -> Bool {
 }
 
 spec fn ReadLog.has_reads_from(self, state: State) -> Bool {
-  (@log.size > 0 or @spans.size == 0)
+  (@log.size >= many_reads or @spans.size == 0)
     and (every entry in @entries() { is_from(entry, state) })
     and every span in @spans { span.is_from(state) }
 }

@@ -31,15 +31,12 @@ spec fn Stripe.should_accept(
 }
 
 spec fn Stripe.should_accept_update(self, caller: Caller, update: Update) -> Bool {
-  @should_accept(
-    stripe_of(update.address),
-    caller,
-    [Read { address: update.address, stamp: update.stamp }],
-    [update.write()],
-  )
+  @should_accept(stripe_of(update.address), caller, [update.read()], [update.write()])
 }
 
-spec fn Update.write(self) -> Write { Write { address: @address, value: @value } }
+internal spec fn Update.read(self) -> Read { Read { address: @address, stamp: @stamp } }
+
+internal spec fn Update.write(self) -> Write { Write { address: @address, value: @value } }
 
 internal spec fn has_distinct_cells(writes: [Write]) -> Bool {
   every j in 0..writes.size {
