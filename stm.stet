@@ -111,6 +111,9 @@ pub fn Tx.follow(edit self, link: Cell, targets: Cells, count: Size) -> Int fail
   claim @continues(old self) and @writes.entries() == (old self).writes.entries()
   claim if succeeds { @has_read(old self, link, result) }
 
+  // Another memory's addresses may not be in use here yet, and a new cell's first value has no
+  // stamp.
+  if targets.memory != link.memory { panic("the cell is from another memory") }
   @own_write(link)
     else @reads.read_ahead(link.memory, link.address, targets.row, count)
     else @conflict()

@@ -119,13 +119,19 @@ test "catching an Abort doesn't save the attempt" with Attempts = AttemptCount {
 }
 
 test "a cell from another memory is refused" {
-  stranger = with Memory = new_memory() { Cell.new(1) }
-  own = Cell.new(2)
-  misuse = each(0..3)
+  strangers = with Memory = new_memory() { Cells.of([1]) }
+  (stranger, own) = (strangers.at(0), Cell.new(2))
+  misuse = each(0..6)
   sim.allow_panics(1)
   expect tasks.isolated(() => atomically(tx => match misuse {
     0 => _ = tx.read(stranger)
     1 => tx.write(stranger, 3)
+    2 => _ = tx.read_ahead(stranger, 1)
+    3 => _ = tx.follow(own, strangers, 1)
+    4 => {
+      tx.write(own, 3)  // The two cells have the same address.
+      _ = tx.read_ahead(stranger, 1)
+    }
     else => {
       tx.write(own, 3)
       tx.write(stranger, 3)
