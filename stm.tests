@@ -452,6 +452,8 @@ test "nothing revives an attempt whose conflict was caught" with Attempts = Atte
     interfere([(a, 1), (b, 1)])
     expect tx.read(b) fails Abort {}
     expect tx.read(b) fails Abort {}
+    tx.write(b, 2)
+    expect tx.read_ahead(b, 1) fails Abort {}
     expect tx.maybe(_ => panic("an alternative ran in a dead attempt")) fails Abort {}
     tx.retry()
   })

@@ -165,6 +165,14 @@ test "a commit that runs out of memory is undone until it's decided, and then fi
   expect ending_of(shape, stops) == expected
 }
 
+test "a commit's cleanup reaches every stripe" {
+  sim.allow_panics(1)
+
+  // It locks in every stripe, checks its reads in every stripe, and then publishes.
+  (step, expected) = each((stripe_count, Ending.undone), (2 * stripe_count, Ending.finished))
+  expect ending_of(Shape { written: stripe_count }, [step]) == expected
+}
+
 test "a turn ends if its task runs out of memory" {
   sim.allow_panics(1)
 

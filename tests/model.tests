@@ -22,6 +22,7 @@ type Step =
   | retry_if_odd(Name)
   | refuse_if_odd(Name)
   | either(List<Step>, List<Step>)
+  | ignoring_refusal(List<Step>)
 
 // What a transaction's `look` steps saw, or why it had no effect.
 type Outcome = saw(List<Int>) | retried | refused
@@ -42,6 +43,9 @@ fn run_plain(edit values: List<Int>, steps: [Step]) -> Outcome {
         var outcome = run_plain(edit draft, first)
         if outcome == :retried { outcome = run_plain(edit draft, second) }
         :saw(more) = outcome else return outcome
+        seen.extend(more)
+      }
+      :ignoring_refusal(inner) => if run_plain(edit draft, inner) is :saw(more) {
         seen.extend(more)
       }
     }
@@ -76,6 +80,13 @@ fn run_steps(edit tx: Tx, row: Cells, steps: [Step]) -> List<Int> fails Refused 
           inner => run_steps(edit inner, row, second),
         )
       )
+      :ignoring_refusal(inner) => {
+        more = tx.maybe(alternative => run_steps(edit alternative, row, inner)) catch Refused {} {
+          none
+        }
+
+        seen.extend(more else [])
+      }
     }
   }
 

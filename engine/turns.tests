@@ -1,0 +1,79 @@
+import ../stm { Cells, Session }
+import ./stripe { Caller, Write }
+
+with Memory = stm.new_memory()
+
+// Locks a cell in each of the stripes, as a commit that's under way would have.
+fn lock_in(stripes: [Int], owner: tasks.Notify) {
+  caller = Caller { memory: Memory.reserve(0, 0).0, has_turn: false }
+  for stripe in stripes {
+    write = Write { address: stripe * layout.max_group_size, value: 1 }
+    expect Memory.lock(stripe, caller, owner, [], [write]) == :accepted
+  }
+}
+
+// Each pair is the number of stripes that a transaction writes in, and the number that it only
+// reads in. They all commit in different ways.
+const shapes = [(1, 0), (2, 0), (3, 0), (1, 1), (2, 1), (stripe_count, 0)]
+
+test "during a turn, no other commit locks or writes a cell" {
+  (written, only_read) = each(shapes)
+  is_blind = each(false, true)
+  row = Cells.grouped(written + only_read, 1)
+  with_turn(() => {
+    expect tasks.limit_waits(
+      1s,
+      () => stm.atomically(
+        tx => for i in 0..row.size {
+          if i >= written or not is_blind { _ = tx.read(row.at(i)) }
+          if i < written { tx.write(row.at(i), 1) }
+        }
+      ),
+    ) fails :timed_out
+  })
+
+  expect Memory.lock never returned :accepted
+  expect Memory.lock_update never returned :accepted
+  expect stm.atomically(tx => List.filled_by(row.size, i => tx.read(row.at(i))).sum()) == 0
+}
+
+test "a turn begins once the last of the commits under way has ended" {
+  (stripes, owner) = ([0, 7, stripe_count - 1], tasks.Notify.new())
+  (first, should_publish) = (each(0..3), each(false, true))
+  lock_in(stripes, owner)
+  _ = tasks.all(
+    () => with_turn(() => { expect not stripes.any(stripe => Memory.has_locks(stripe)) }),
+    () => for i in 0..3 {
+      _ = tasks.sleep(1s)
+      stripe = stripes[(first + i) % 3]
+      if should_publish { _ = Memory.publish(stripe, owner) } else { Memory.release(stripe, owner) }
+    },
+  )
+}
+
+test "a task that gives up waiting for a commit has no turn, and opens the stripes again" {
+  owner = tasks.Notify.new()
+  lock_in([7], owner)
+  expect tasks.limit_waits(
+    1s,
+    () => with_turn(() => panic("a cell is still locked")),
+  ) fails :timed_out
+  lock_in(List.filled_by(7, stripe => stripe), owner)
+}
+
+test "turns are given in the order that they were asked for" {
+  next_place = stm.Cell.new(0)
+  places = tasks.map([0, 3, 1, 4, 2], arrival => {
+    _ = tasks.sleep(1s * arrival)
+    if arrival == 0 { with_turn(() => _ = tasks.sleep(1m)) }
+    var session = Session.new(0)
+    session.atomically(tx => {
+      place = tx.read(next_place)
+      tx.write(next_place, place + 1)
+      place
+    })
+  })
+
+  // The first task has gone to the back of the line for its second turn.
+  expect places == [4, 2, 0, 3, 1]
+}
