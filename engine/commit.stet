@@ -184,7 +184,6 @@ fn commit_small(
     locked_count += 1
     var others = [Read { address: 0, stamp: 0 }; max_small_log], other_count = 0
     for done, entry in reads.entries() {
-      invariant other_count <= done and other_count <= max_small_log
       invariant every earlier in reads.entries()[..done] {
         is_covered(earlier, last, writes) or others[..other_count].has(earlier)
       }
@@ -234,7 +233,6 @@ fn commit_large(caller: Caller, edit reads: ReadLog, writes: WriteLog) -> Answer
     start += stretch.size
   }
 
-  prove every write in writes.entries() { sorted.has(write) and has_lock_for(write) }
   if not are_current(expected) { return undecided.settle(:conflict, locked, edit reads) }
   _ = undecided.settle(:accepted, locked, edit reads)
 
@@ -288,9 +286,6 @@ fn are_current(reads: [Read]) -> Bool {
 
   var start = 0
   while start < reads.size {
-    invariant 0 <= start <= reads.size
-      and every entry in reads[..start] { has_checked_alone(entry) }
-
     stretch = first_stretch(reads[start..], entry => entry.address)
     if not Memory.are_current(stripe_of(stretch[0].address), stretch) { return false }
     start += stretch.size

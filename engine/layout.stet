@@ -25,16 +25,12 @@ pub spec fn Row.group_count(self) -> Int { @size.ceil_div(1 << @group_bits) }
 pub proof fn positions_never_share_an_address(row: Row, a: Size, b: Size) {
   claim if a < b and row.address_at(a) returns first and row.address_at(b) returns second {
     first < second
-  } by {
-    cases row.group_bits
   }
 }
 
 pub proof fn a_row_stays_in_its_groups(row: Row, position: Size) {
   claim if position < row.size and row.address_at(position) returns address {
     row.first <= address < row.first + row.group_count() * max_group_size
-  } by {
-    cases row.group_bits
   }
 }
 

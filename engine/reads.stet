@@ -274,17 +274,10 @@ fn are_current(reads: [Read], edit witness: Witness) -> Bool {
   claim witness.is_after(old witness)
   claim if result { has_confirmed(witness, old witness, reads) }
 
-  spec var checked = 0
   all_stretches(
     reads,
     entry => entry.address,
-    (stripe, stretch) => {
-      invariant witness.is_after(old witness)
-      invariant has_confirmed(witness, old witness, reads[..checked])
-
-      spec checked += stretch.size
-      witness.are_current(stripe, stretch)
-    },
+    (stripe, stretch) => witness.are_current(stripe, stretch),
   )
 }
 
@@ -338,11 +331,7 @@ fn ReadLog.learn_all_versions(edit self) {
   claim @is_after(old self) and @witness.is_after(old @witness)
 
   @remember_versions()
-  for stripe in 0..stripe_count {
-    invariant @is_after(old self) and @witness.is_after(old @witness)
-
-    @known_versions[stripe] = @witness.advance(stripe)
-  }
+  for stripe in 0..stripe_count { @known_versions[stripe] = @witness.advance(stripe) }
 
   @check_count = 0
 }
@@ -362,8 +351,6 @@ inline fn ReadLog.once_unlocked(
 
   if not is_locked(first.stamp) { return first }
   for _ in 0..max_looks {
-    invariant @witness.is_after(old @witness)
-
     sample = @witness.sample(memory, address)
     if not is_locked(sample.stamp) { return sample }
   }

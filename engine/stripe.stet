@@ -134,7 +134,6 @@ internal fn Stripe.fill(edit self, _stripe: Int, first: Address, values: [Int]) 
   claim every address: Address { @cell(address).stamp == (old self).cell(address).stamp }
 
   for offset, value in reverse values {
-    invariant every address: Address { @cell(address).stamp == (old self).cell(address).stamp }
     invariant every address: Address {
       if offset_of(first) + values.size <= max_group_size
           and stripe_of(address) == stripe_of(first) {
@@ -518,22 +517,7 @@ fn Stripe.unlock(edit self, owner: tasks.Notify, should_store: Bool) {
     invariant every staged in @staged.items() { (old @staged).items().has(staged) }
     invariant every stripe: Int {
       if (old self).knows_its_locks(stripe) {
-        @knows_its_locks(stripe)
-          and (every i, staged in (old @staged).items() {
-            if i >= position and staged.owner == owner {
-              @has_settled(old self, staged, should_store)
-            } else {
-              @staged.items().has(staged)
-            }
-          })
-          and (every address: Address {
-            if stripe_of(address) == stripe
-                and not (any i, staged in (old @staged).items() {
-                  i >= position and staged.owner == owner and staged.address == address
-                }) {
-              @cell(address) == (old self).cell(address)
-            }
-          })
+        @has_unlocked_from(old self, position, stripe, owner, should_store)
       }
     }
 

@@ -110,27 +110,8 @@ pub fn WriteLog.undo(edit self, mark: Mark) {
 
   claim @ends(old self, mark)
 
-  spec (entries, inner) =
-    (@entries(), @overwritten[min(mark.overwritten_count, @overwritten.size)..])
-  proof restoring_a_prefix(entries, inner, mark.entry_count)
-  prove every outer: Mark {
-    if @is_valid() and @is_open(mark) and @is_open(outer) and mark.is_inside(outer) {
-      @entries_at(outer) == restored(
-        restored(entries, inner)[..outer.entry_count],
-        @overwritten[outer.overwritten_count..mark.overwritten_count],
-      )
-    }
-  } by {
-    restoring_a_prefix(entries, inner, outer.entry_count)
-    restoring_in_two_parts(
-      entries[..outer.entry_count],
-      @overwritten[outer.overwritten_count..mark.overwritten_count],
-      inner,
-    )
-  }
-
+  proof going_back_in_stages(self, mark)
   for at, saved in reverse @overwritten[mark.overwritten_count..] {
-    invariant @log.size == old @log.size
     invariant @entries()
       == restored((old self).entries(), @overwritten[mark.overwritten_count + at..])
     invariant if (old self).is_valid() {
@@ -189,11 +170,6 @@ fn WriteLog.index_new_entries(edit self) {
   }
 
   for position in @positions.size..@log.size {
-    invariant if has_distinct_cells(@entries())
-        and indexes(old @positions, @entries(), old @positions.size) {
-      indexes(@positions, @entries(), position)
-    }
-
     @positions[@log.items()[position].address] = position
   }
 }

@@ -55,9 +55,8 @@ fn Tx.perform(edit self, actions: [Action]) fails GaveUp | Abort {
   claim @continues(old self)
   claim if actions.size == 0 { succeeds and identical(self, old self) }
 
-  for done, action in actions {
+  for action in actions {
     invariant @continues(old self)
-    invariant done > 0 or identical(self, old self)
 
     match action {
       :read(cell) => _ = @read(cell)

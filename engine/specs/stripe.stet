@@ -163,6 +163,34 @@ spec fn Stripe.has_unlocked(
   }
 }
 
+// The same, partway through, for the locks that were staged from `position` on.
+spec fn Stripe.has_unlocked_from(
+  self,
+  earlier: Stripe,
+  position: Int,
+  stripe: Int,
+  owner: tasks.Notify,
+  should_store: Bool,
+) -> Bool {
+  before = earlier.staged.items()
+  @knows_its_locks(stripe)
+    and (every i, staged in before {
+      if i >= position and staged.owner == owner {
+        @has_settled(earlier, staged, should_store)
+      } else {
+        @staged.items().has(staged)
+      }
+    })
+    and (every address: Address {
+      if stripe_of(address) == stripe
+          and not (any i, staged in before {
+            i >= position and staged.owner == owner and staged.address == address
+          }) {
+        @cell(address) == earlier.cell(address)
+      }
+    })
+}
+
 // The cell is unlocked, and has its staged value or is as it was before it was locked.
 spec fn Stripe.has_settled(self, earlier: Stripe, staged: Staged, should_store: Bool) -> Bool {
   (was, now) = (earlier.published(staged.address), @cell(staged.address))

@@ -86,6 +86,33 @@ pub spec fn WriteLog.ends(self, earlier: WriteLog, ended: Mark) -> Bool {
   }
 }
 
+// Going back to an inner mark and then to an outer one is the same as going straight there.
+proof fn going_back_in_stages(log: WriteLog, mark: Mark) {
+  spec inner = log.overwritten[min(mark.overwritten_count, log.overwritten.size)..]
+
+  claim if log.is_valid() and log.is_open(mark) {
+    log.entries_at(mark) == restored(log.entries(), inner)[..mark.entry_count]
+  } by {
+    restoring_a_prefix(log.entries(), inner, mark.entry_count)
+  }
+
+  claim every outer: Mark {
+    if log.is_valid() and log.is_open(mark) and log.is_open(outer) and mark.is_inside(outer) {
+      log.entries_at(outer) == restored(
+        restored(log.entries(), inner)[..outer.entry_count],
+        log.overwritten[outer.overwritten_count..mark.overwritten_count],
+      )
+    }
+  } by {
+    restoring_a_prefix(log.entries(), inner, outer.entry_count)
+    restoring_in_two_parts(
+      log.entries()[..outer.entry_count],
+      log.overwritten[outer.overwritten_count..mark.overwritten_count],
+      inner,
+    )
+  }
+}
+
 proof fn restoring_a_prefix(entries: [Write], saved: [Overwritten], size: Int) {
   claim if 0 <= size <= entries.size {
     restored(entries, saved)[..size] == restored(entries[..size], saved)
