@@ -96,15 +96,25 @@ pub port type Stripe {
   claim every pub method except [fill] {
     if (old self).has_no_stamp_ahead() { @follows(old self) }
   }
-  // No other step locks or unlocks a cell, or closes or opens the stripe.
+  // No other step changes a cell, locks or unlocks one, or closes or opens the stripe.
+  claim every pub method except [fill, commit, commit_update, publish] {
+    every address: Address { @published(address) == (old self).published(address) }
+  }
   claim every pub method except [lock, lock_update, publish, release] { @has_same_locks(old self) }
   claim every pub method except [close, open] { @closer == old @closer }
+  // The two that lock keep this for the stripe that they're told is theirs.
+  claim every pub method except [lock, lock_update] {
+    every stripe: Int {
+      if (old self).knows_its_locks(stripe) { @knows_its_locks(stripe) }
+    }
+  }
   // A sleeper isn't forgotten until it's woken or leaves.
   claim every pub method except [unwatch] { @keeps_or_wakes(old self) }
 
 internal fn new(memory: tasks.Notify) -> Stripe {
   claim every address: Address { result.cell(address) == blank }
-  claim result.has_no_stamp_ahead() and result.staged.size == 0 and result.closer is none
+  claim result.has_no_stamp_ahead() and result.closer is none
+  claim every stripe: Int { result.knows_its_locks(stripe) }
 
   Stripe {
     memory,
@@ -498,6 +508,10 @@ fn Stripe.unlock(edit self, owner: tasks.Notify, should_store: Bool) {
   claim @keeps_or_wakes(old self)
   claim every stripe: Int {
     if (old self).knows_its_locks(stripe) { @has_woken(old self, stripe) }
+  }
+
+  claim every address: Address {
+    should_store or @published(address) == (old self).published(address)
   }
 
   claim if @closer is some(closer) { is_woken(closer) }
