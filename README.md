@@ -94,18 +94,41 @@ The second is from bench/load.stet, which peaks at under 5 MB.
 So more cores speed up reading, and work on separate cells, but not tiny transactions that write shared data. Stet skips its locks while there's only one core, which flatters the first column. A key with no close neighbors needs a node of its own, so inserting or removing it takes about 3 µs.
 
 ## What's proved, and what's tested
-These are proved, each about one step in one stripe:
+The proofs cover the parts below, each on its own, and only calls that return. The claims are beside the code, and their terms are in specs/ and engine/specs/. That the parts add up to transactions that run as if one at a time is only tested.
+
+**One step in one stripe**
 - A stripe accepts its part of a commit, or locks cells for one, exactly when its cells to write are unlocked, the reads that it's given of its cells are unchanged, the memory is the right one, and it isn't closed for someone else's turn. A refusal changes nothing.
-- Locking changes no value. A step that writes without locking gives each cell that it changes a stamp above the stripe's earlier version.
+- A step that reads returns what the cells hold. A step that writes stores the values that it's given, one for each cell, and leaves the stripe's other addresses alone. Writing the value that a cell already has changes nothing.
+- Locking locks just the cells to be written, and changes no value. Publishing gives an owner's cells their new values, and releasing leaves them as they were. Both unlock them, and leave other owners' locks alone.
+- Every change gives its cell a stamp above both its last one and the stripe's earlier version. Only a new cell's first value has none.
+- A change wakes every sleeper that's watching the cell, and none is forgotten until it's woken or leaves. Unlocking wakes a turn that's waiting. These proofs stop at the one-line function that calls the runtime's wake.
+- No two addresses have the same place in the stripes. A row's cells have different addresses, within groups that are given out only once.
 
-Those claims look cells up with the same code as the steps do. That lookup, the values that get stored, and the publishing of locked cells are only tested.
+**A block**
+- A read returns what the transaction last wrote to the cell, or else the cell's value in a snapshot. All of an attempt's reads fit one snapshot, whatever other cores do between its steps. That includes scans, `read_ahead`, `follow`, and attempts that are discarded.
+- An alternative that retries or fails leaves the writes exactly as they were, however deeply it's nested. Its reads stay in the log. A new attempt starts with nothing from the last.
 
-It's also proved that no two addresses have the same place in the stripes.
+Those are proved for any list of calls to a `Tx`, which stands in for your block. The snapshot proof assumes what engine/witness.stet says of the memory. Most of that repeats the stripe's claims, and is copied by hand. The rest is that a commit takes effect at one moment, while it holds its locks. The next part supports that, but no proof joins the two.
 
-The rules in NOTES.md span many such steps, and are only tested:
+**A commit that isn't stopped**
+- It stores or publishes nothing until all of its other writes have their locks.
+- If it's accepted, each write went to its cell's stripe, and each read was checked against its stamp in the snapshot, either as its cell was locked or once the locks were held. If it's refused, it has stored and published nothing.
+- It publishes or releases every lock that it took.
+
+A read or a commit that always reported a conflict would satisfy these claims, so it's only tested that they succeed when they should.
+
+**These are only tested:**
+- The session's loop: that only a block that ran to its end is committed, and just once, and that conflicts lead to a turn.
+- That a turn shuts other commits out, and always ends. That a sleeper watches every cell that it read.
+- That an alternative which succeeds keeps its writes, and that `Cells.of` and `Cells.filled` give each cell its first value.
+- That a stopped commit is finished or undone, and that nothing deadlocks.
+- The queue and the set.
+
+**The tests**
 - Generated transactions, with scans, nested alternatives and failures, are compared with a plain version. They run in turn, and on simulated cores in many orders, where what an observer sees on every attempt has to fit one serial order too.
-- Conflicts, wake-ups, turns, cancels and commits that are stopped partway are each staged by hand, and the first three are simulated as well.
+- Conflicts, wake-ups, turns and cancels are each staged by hand, and the first three are simulated as well.
+- A limit on memory stops five kinds of commit at each of their steps, and again during the cleanup. It also stops a turn and a sleeper.
 - The queue and the set are compared with plain lists, and combined on simulated cores.
-- test/stress.stet uses real threads, with a transaction over 1,000,000 cells among small ones, 10,000 sleepers, and tasks that a CPU limit stops as they commit.
+- test/stress.stet uses real threads, with a transaction over 1,000,000 cells among small ones, 10,000 sleepers, and tasks that a limit on CPU time or memory stops as they commit.
 
-Positions in a row, a cell's memory, and that an exclusive turn meets no conflict are checked at run time.
+Positions in a row, the memory of a cell or a followed row, and that an exclusive turn meets no conflict are checked at run time.
