@@ -104,7 +104,6 @@ proof fn going_back_in_stages(log: WriteLog, mark: Mark) {
       )
     }
   } by {
-    restoring_a_prefix(log.entries(), inner, outer.entry_count)
     restoring_in_two_parts(
       log.entries()[..outer.entry_count],
       log.overwritten[outer.overwritten_count..mark.overwritten_count],
