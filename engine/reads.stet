@@ -101,7 +101,7 @@ pub fn ReadLog.read_ahead(
     if not @move_snapshot(address, batch.sample.version) { return none }
   }
 
-  if @log.size == 0 { @witness.move_snapshot() }
+  @witness.move_snapshot_if(proof_only(@log.size == 0))
   (@ahead_first, @ahead_size) = (batch.first, batch.size)
   @record(address, batch.sample.stamp, batch.sample.value)
 }
@@ -143,7 +143,7 @@ pub inline fn ReadLog.read_alone(edit self, memory: tasks.Notify, address: Addre
 
   sample = @witness.sample(memory, address)
   if not @is_in_snapshot(address, sample.stamp) { return @read_newer(memory, address, sample) }
-  if @log.size == 0 { @witness.move_snapshot() }
+  @witness.move_snapshot_if(proof_only(@log.size == 0))
   @record(address, sample.stamp, sample.value)
 }
 

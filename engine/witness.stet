@@ -94,7 +94,16 @@ pub inline fn Witness.move_snapshot(edit self) {
   @timeline = proof_only(Timeline { ..@timeline, snapshot: @timeline.present })
 }
 
-pub inline fn Witness.sample(edit self, memory: tasks.Notify, address: Address) -> Sample {
+// An `if` in the caller would leave a branch in the built code.
+pub inline fn Witness.move_snapshot_if(edit self, is_due: ProofOnly<Bool>) {
+  @timeline = proof_only(
+    if is_due { Timeline { ..@timeline, snapshot: @timeline.present } } else { @timeline }
+  )
+}
+
+// The compiler inlines this by itself. If that's forced, it inlines `Tx.read`'s slow path too, and
+// every read pays for it.
+pub fn Witness.sample(edit self, memory: tasks.Notify, address: Address) -> Sample {
   sample =
     Memory.sample(stripe_of(address), memory, address) else panic("the cell is from another memory")
   @timeline = proof_only(@timeline.after_step(@timeline.next().shows_sample(address, sample)))
