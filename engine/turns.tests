@@ -77,3 +77,21 @@ test "turns are given in the order that they were asked for" {
   // The first task has gone to the back of the line for its second turn.
   expect places == [4, 2, 0, 3, 1]
 }
+
+// Holds up the line without closing the stripes, as a task does if it's next and its core is busy.
+fn stall(length: Duration) { between_turns(() => _ = tasks.sleep(length)) }
+
+test "a commit goes on when the turn ends, even if the line is held up" {
+  cell = stm.Cell.new(0)
+  _ = tasks.all(
+    () => with_turn(() => _ = tasks.sleep(3s)),
+    () => {
+      _ = tasks.sleep(1s)
+      stall(1h)
+    },
+    () => {
+      _ = tasks.sleep(2s)
+      expect tasks.limit_waits(1m, () => stm.atomically(tx => tx.write(cell, 1))) succeeds
+    },
+  )
+}
