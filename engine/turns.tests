@@ -1,3 +1,4 @@
+import sim
 import ../stm { Cells, Session }
 import ./stripe { Caller, Write }
 
@@ -94,4 +95,53 @@ test "a commit goes on when the turn ends, even if the line is held up" {
       expect tasks.limit_waits(1m, () => stm.atomically(tx => tx.write(cell, 1))) succeeds
     },
   )
+}
+
+type Seconds = Int where 0 <= it < 5
+type Arrival = turn(Seconds) | stall(Seconds) | commit
+type Arrivals = List<Arrival> where it.size <= 12
+
+// One task arrives each second. The extra millisecond keeps anything from ending just as one does.
+fn length_of(seconds: Seconds) -> Duration { 1s * seconds + 1ms }
+
+// Returns when each turn begins and ends, if turns and stalls are served in order.
+fn turn_times(arrivals: [Arrival]) -> List<(Duration, Duration)> {
+  var times = List<(Duration, Duration)>(), end = 0s
+  for i, arrival in arrivals {
+    :turn(seconds) | :stall(seconds) = arrival else continue
+    start = max(1s * i, end)
+    end = start + length_of(seconds)
+    if arrival is :turn(_) { times.push((start, end)) }
+  }
+
+  times
+}
+
+test "a commit waits only during turns that were asked for before it" (arrivals: Arrivals) {
+  sim.set_max_delay(0ms)
+  (row, first_moment) = (Cells.filled(arrivals.size, 0), Clock.monotonic())
+  ends = simulate(only: [], () => tasks.map_index(arrivals.size, i => {
+    _ = tasks.sleep(1s * i)
+    match arrivals[i] {
+      :turn(seconds) => with_turn(() => _ = tasks.sleep(length_of(seconds)))
+      :stall(seconds) => stall(length_of(seconds))
+      :commit => stm.atomically(tx => tx.write(row.at(i), tx.read(row.at(i)) + 1))
+    }
+
+    Clock.monotonic() - first_moment
+  }))
+
+  for i, arrival in arrivals {
+    if arrival != :commit { continue }
+    var due = 1s * i
+    for (start, end) in turn_times(arrivals[..i]) {
+      if start <= due < end { due = end }
+    }
+
+    expect ends[i] <= due
+    expect not turn_times(arrivals).any(((start, end)) => start < ends[i] < end)
+  }
+
+  expect stm.atomically(tx => List.filled_by(row.size, i => tx.read(row.at(i))))
+    == arrivals.map(arrival => Int(arrival == :commit))
 }
