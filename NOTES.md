@@ -18,7 +18,8 @@
 - All the sleepers on a cell wake when it changes, in no set order. Rule 5 is about conflicts, so a sleeper can keep finding that another took the item first.
 - A transaction's count of conflicts carries over its sleeps. A retry during an exclusive turn ends the turn, and starts the count again.
 - Turns are given in the order that they were asked for. Under overload, a task that's close to its deadline may be passed over.
-- A task that computes for long without waiting holds up its core's other tasks. If one of those is next in line or has the turn, other cores' commits can be held up too.
+- The commits that a turn held up all go on when it ends, in no set order. One may meet another turn that was asked for before it, but a later one waits for it.
+- A task that computes for long without waiting holds up its core's other tasks. If one of those has the turn, other cores' commits wait too. If one is waiting for a turn, or for one to end, so do later turns.
 - An attempt whose block catches `Abort` is still discarded.
 - A block that catches its own failure keeps the writes that came before it, unless they were made inside `or_else` or `maybe`.
 - If a limit on time or memory stops a task as it commits, the commit is either finished or undone. That takes a memory limit of at least 8 KB. Below about 6 KB the runtime can't run a cleanup, so cells may stay locked, or the memory closed.

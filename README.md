@@ -126,7 +126,7 @@ A read or a commit that always reported a conflict would satisfy these claims, s
 
 **The tests**
 - Generated transactions, with scans, nested alternatives and failures, are compared with a plain version. They run in turn, and on simulated cores in many orders, where what an observer sees on every attempt has to fit one serial order too.
-- Conflicts, wake-ups, turns and cancels are each staged by hand, and the first three are simulated as well.
+- Conflicts, wake-ups, turns and cancels are each staged by hand, and the first three are simulated as well. In generated lines of turns and commits, a commit waits only during the turns that were asked for before it.
 - A limit on memory stops five kinds of commit at each of their steps, and again during the cleanup. It also stops a turn and a sleeper.
 - The queue and the set are compared with plain lists, and combined on simulated cores.
 - test/stress.stet uses real threads, with a transaction over 1,000,000 cells among small ones, 10,000 sleepers, and tasks that a limit on CPU time or memory stops as they commit.

@@ -360,12 +360,16 @@ fn Session.attempt_in_turn<R: Owned, E>(edit self, block: fn(edit Tx) -> R fails
 
 // Returns whether the attempt was committed.
 fn Session.commit_between_turns(edit self) -> Bool fails tasks.CancelReason {
-  turns.between_turns(() => @commit(has_turn: false)) == :accepted
+  turns.once_open(@written_memory(), () => @commit(has_turn: false)) == :accepted
 }
 
 fn Session.commit(edit self, has_turn: Bool) -> Answer {
-  caller = Caller { memory: @tx.memory else panic("a write sets the memory"), has_turn }
+  caller = Caller { memory: @written_memory(), has_turn }
   answer = commit.commit(caller, edit @tx.reads, @tx.writes)
   if answer == :wrong_memory { panic("the cell is from another memory") }
   answer
+}
+
+inline fn Session.written_memory(self) -> tasks.Notify {
+  @tx.memory else panic("a write sets the memory")
 }

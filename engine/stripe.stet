@@ -8,7 +8,7 @@ part specs/stripe
 
 import semaphore
 import tasks
-import ./layout { Address, group_of, max_group_size, offset_of, stripe_of }
+import ./layout { Address, group_of, max_group_size, offset_of, stripe_count, stripe_of }
 import ./small_list { SmallList }
 
 // A cell's versioned lock. It rises with each change to the cell, and is 0 if there hasn't been
@@ -429,10 +429,14 @@ internal fn Stripe.close(edit self, stripe: Int, closer: tasks.Notify) -> Bool {
   @has_locks(stripe)
 }
 
-internal fn Stripe.open(edit self, _stripe: Int) {
+// Stripes are opened in order, so the last one wakes the commits that were shut out. They wait on
+// the memory's id.
+internal fn Stripe.open(edit self, stripe: Int) uses tasks {
   claim @closer is none
+  claim if stripe == stripe_count - 1 { is_woken(@memory) }
 
   @closer = none
+  if stripe == stripe_count - 1 { wake(@memory) }
 }
 
 internal fn Stripe.handle_line(

@@ -6,6 +6,7 @@ import tasks
 import ../stm { Memory }
 import ./layout { stripe_count }
 import ./sleep
+import ./stripe { Answer }
 
 // The stripes stay closed for as long as this lasts, even if its task panics or is stopped.
 unique type Closure {} cleanup open_stripes()
@@ -23,8 +24,33 @@ pub fn with_turn<R: Owned, E>(work: fn() -> R fails E | tasks.CancelReason) -> R
   })
 }
 
-// Waits in the same line as those who want a turn, and calls `work` with the stripes open. A commit
-// that merely waited for them to open could be shut out again by each following turn.
+// Calls `commit` each time that the stripes open, until it isn't shut out, and returns its answer.
+// All the commits that a turn shut out go on at once, and none waits for another.
+pub fn once_open(memory: tasks.Notify, commit: nonblocking fn() -> Answer) -> Answer
+    fails tasks.CancelReason {
+  var answer = Answer.closed
+  _ = tasks.cancel_when(
+    () => memory.wait_until(() => {
+      answer = commit()
+      answer != :closed
+    }),
+    hold_back_later_turns,
+  )
+
+  if answer == :closed { fail sleep.cancel_reason() }
+  answer
+}
+
+// Keeps a place in the line until it's canceled. A commit that merely waited for the stripes to
+// open could be shut out again by each following turn.
+fn hold_back_later_turns() {
+  between_turns(() => {
+    open_stripes()  // They're open already, unless a stopped turn's cleanup hasn't run.
+    _ = tasks.sleep(forever)
+  }) catch tasks.CancelReason(_) {}
+}
+
+// Waits in line, and calls `work` while nobody else has a turn.
 pub fn between_turns<R: Owned, E>(work: fn() -> R fails E | tasks.CancelReason) -> R
     fails E | tasks.CancelReason {
   semaphore.with_permit_from(request => Memory.handle_line(0, request), work)

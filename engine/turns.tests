@@ -145,3 +145,55 @@ test "a commit waits only during turns that were asked for before it" (arrivals:
   expect stm.atomically(tx => List.filled_by(row.size, i => tx.read(row.at(i))))
     == arrivals.map(arrival => Int(arrival == :commit))
 }
+
+fn mark(cell: stm.Cell) { expect stm.atomically(tx => tx.write(cell, 1)) succeeds }
+
+unique type Marker { cell: stm.Cell } cleanup mark(cell)
+
+test "a cleanup's commit goes on when the turn ends" {
+  sim.set_max_delay(0ms)
+  (cell, first_moment) = (stm.Cell.new(0), Clock.monotonic())
+  should_panic = each(false, true)
+  if should_panic { sim.allow_panics(1) }
+  _ = tasks.all(
+    () => with_turn(() => _ = tasks.sleep(3s)),
+    () => {
+      _ = tasks.sleep(1s)
+      stall(1h)
+    },
+    () => {
+      tasks.isolated(() => tasks.limit_waits(2s, () => {
+        _marker = Marker { cell }
+        _ = tasks.sleep(forever)
+        if should_panic { panic("the work has a bug") }
+      })) catch tasks.StopReport { .. } {}
+
+      expect Clock.monotonic() - first_moment == 3s
+    },
+  )
+
+  expect stm.atomically(tx => tx.read(cell)) == 1
+}
+
+test "a cleanup can commit before that of a turn which was stopped along with it" {
+  sim.allow_panics(1)
+  cell = stm.Cell.new(0)
+  expect tasks.isolated(
+    () => _ = tasks.all(
+      () => with_turn(() => _ = tasks.sleep(1h)),
+      () => {
+        _ = tasks.sleep(1s)
+        _marker = Marker { cell }
+        panic("the work has a bug")
+      },
+    )
+  ) fails tasks.StopReport { .. }
+
+  expect stm.atomically(tx => tx.read(cell)) == 1
+}
+
+test "a commit gets past a turn that never opened the stripes" {
+  cell = stm.Cell.new(0)
+  close_stripes()
+  expect tasks.limit_waits(1s, () => mark(cell)) succeeds
+}
