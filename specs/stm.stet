@@ -13,12 +13,17 @@ spec fn Tx.is_valid(self) -> Bool {
   @is_ready() and (@status == :conflicted or @reads.has_snapshot())
 }
 
-// The earlier reads still belong to one snapshot, unless the attempt has met a conflict, which is
-// final. The open alternatives can still be undone.
+// The earlier reads are kept, and the open alternatives can still be undone.
 spec fn Tx.continues(self, earlier: Tx) -> Bool {
+  @keeps_reads_of(earlier)
+    and if earlier.writes.is_valid() { @writes.is_valid() and @writes.continues(earlier.writes) }
+}
+
+// The earlier reads still belong to one snapshot, unless the attempt has met a conflict, which is
+// final.
+spec fn Tx.keeps_reads_of(self, earlier: Tx) -> Bool {
   @reads.is_after(earlier.reads)
     and (earlier.status != :conflicted or @status == :conflicted)
-    and (if earlier.writes.is_valid() { @writes.is_valid() and @writes.continues(earlier.writes) })
     and if @reads.is_true() and earlier.is_valid() {
       @status == :conflicted or @reads.keeps_reads_of(earlier.reads)
     }
@@ -108,6 +113,32 @@ fn Tx.falls_back(edit self, first: [Action]) -> Bool fails GaveUp | Abort {
     },
     _ => true,
   )
+}
+
+// `continues` is only about the reads from before a call. These claims are about those that an
+// alternative makes, which stay in the log and in the snapshot however it ends.
+fn Tx.read_in_maybe(edit self, actions: [Action]) fails GaveUp | Abort {
+  claim if (old self).writes.is_valid() { @keeps_reads_of_alternatives() }
+
+  _ = @maybe(inner => inner.perform_alternative(actions))
+}
+
+fn Tx.read_in_or_else(edit self, first: [Action], second: [Action]) fails GaveUp | Abort {
+  claim if (old self).writes.is_valid() { @keeps_reads_of_alternatives() }
+
+  @or_else(inner => inner.perform_alternative(first), inner => inner.perform_alternative(second))
+}
+
+// This gives the claims a call to name, apart from any that are nested in the actions.
+fn Tx.perform_alternative(edit self, actions: [Action]) fails GaveUp | Abort {
+  claim @continues(old self)
+
+  @perform(actions)
+}
+
+spec fn Tx.keeps_reads_of_alternatives(self) -> Bool {
+  (every Tx.perform_alternative(ended, _) returned _ { @keeps_reads_of(ended) })
+    and every Tx.perform_alternative(ended, _) failed { @keeps_reads_of(ended) }
 }
 
 // Returns whether the attempt may be committed.
