@@ -106,7 +106,7 @@ The proofs cover the parts below, each on its own, and only calls that return. T
 
 **A block**
 - A read returns what the transaction last wrote to the cell, or else the cell's value in a snapshot. All of an attempt's reads fit one snapshot, whatever other cores do between its steps. That includes scans, `read_ahead`, `follow`, and attempts that are discarded.
-- An alternative that retries or fails leaves the writes exactly as they were, however deeply it's nested, and its reads stay in the log. The exception is an attempt that has met a conflict, which is final. A new attempt starts with no reads or writes.
+- An alternative that retries or fails leaves the writes exactly as they were, however deeply it's nested, and its reads stay in the log. One that succeeds keeps its reads and its writes. The exception is an attempt that has met a conflict, which is final. A new attempt starts with no reads or writes.
 
 Those are proved for any list of calls to a `Tx`, which stands in for your block. The snapshot proof assumes what engine/witness.stet says of the memory. Most of that repeats the stripe's claims, and is copied by hand. The rest is that a commit takes effect at one moment, while it holds its locks. The next part supports that, but no proof joins the two.
 
@@ -120,7 +120,7 @@ A read or a commit that always reported a conflict would satisfy these claims, s
 **These are only tested:**
 - The session's loop: that only a block that ran to its end is committed, just once and with no other writes, and that conflicts lead to a turn.
 - That a turn shuts other commits out, and always ends. That a sleeper watches every cell that it read.
-- That an alternative which succeeds keeps its writes, and that `Cells.of` and `Cells.filled` give each cell its first value.
+- That `Cells.of` and `Cells.filled` give each cell its first value.
 - That a stopped commit is finished or undone, and that nothing deadlocks.
 - The queue and the set.
 

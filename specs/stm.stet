@@ -115,16 +115,19 @@ fn Tx.falls_back(edit self, first: [Action]) -> Bool fails GaveUp | Abort {
   )
 }
 
-// `continues` is only about the reads from before a call. These claims are about those that an
-// alternative makes, which stay in the log and in the snapshot however it ends.
-fn Tx.read_in_maybe(edit self, actions: [Action]) fails GaveUp | Abort {
+// `continues` is only about what came before a call. These claims are about what an alternative
+// does. Its reads stay in the log and in the snapshot however it ends, and its writes stay if it
+// succeeds.
+fn Tx.end_in_maybe(edit self, actions: [Action]) -> Bool fails GaveUp | Abort {
   claim if (old self).writes.is_valid() { @keeps_reads_of_alternatives() }
+  claim if succeeds and result { @has_writes_of_last_alternative() }
 
-  _ = @maybe(inner => inner.perform_alternative(actions))
+  @maybe(inner => inner.perform_alternative(actions)) is not none
 }
 
-fn Tx.read_in_or_else(edit self, first: [Action], second: [Action]) fails GaveUp | Abort {
+fn Tx.end_in_or_else(edit self, first: [Action], second: [Action]) fails GaveUp | Abort {
   claim if (old self).writes.is_valid() { @keeps_reads_of_alternatives() }
+  claim if succeeds { @has_writes_of_last_alternative() }
 
   @or_else(inner => inner.perform_alternative(first), inner => inner.perform_alternative(second))
 }
@@ -139,6 +142,10 @@ fn Tx.perform_alternative(edit self, actions: [Action]) fails GaveUp | Abort {
 spec fn Tx.keeps_reads_of_alternatives(self) -> Bool {
   (every Tx.perform_alternative(ended, _) returned _ { @keeps_reads_of(ended) })
     and every Tx.perform_alternative(ended, _) failed { @keeps_reads_of(ended) }
+}
+
+spec fn Tx.has_writes_of_last_alternative(self) -> Bool {
+  last Tx.perform_alternative(ended, _) returned _ and @writes.entries() == ended.writes.entries()
 }
 
 // Returns whether the attempt may be committed.
