@@ -64,7 +64,8 @@ internal data Batch { sample: Sample, first: Address, size: Size, newest: Stamp 
 
 // Every step reads the first few fields, so they're seldom written, and stay in each core's cache.
 // The padding keeps those that are written often out of their cache lines.
-pub port type Stripe {
+pub unique port type Stripe {
+  // This tells one memory's cells from another's, so no copy of the stripe may have it too.
   memory: tasks.Notify,
 
   // Each change gets a stamp above this. Most get the next number, and leave the version as it is.
