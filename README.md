@@ -57,9 +57,10 @@ Two example structures come with it, and each of their operations takes `edit tx
 - `import scope/stm/sorted_set` has a `SortedSet`, with `has`, `insert`, `remove`, `first_from`, `keys` and `take_first`, which retries while it's empty.
 
 ## Things to know
-- **A block may run more than once.** The compiler stops it from waiting, changing a variable that it captures, or calling `atomically`. It doesn't stop it from printing or calling a shared port, and those aren't undone.
+- **A block may run more than once.** The compiler stops it from waiting, changing a variable that it captures, or calling `atomically`. It doesn't stop it from printing or calling a shared port, and those aren't undone. A discarded attempt's result is dropped, which runs any `cleanup` that it has, so build such a value after the block.
 - **After 16 conflicts,** or the number that its session was given, a transaction gets an exclusive turn. Other commits wait until its block ends, and reads go on.
 - **To limit a wait,** use `tasks.limit_waits(2s, () => stm.atomically(…))`. If its task is canceled or runs out of time, `atomically` fails with a `tasks.CancelReason` and writes nothing.
+- **Leave a limit on memory some room.** If a task is stopped as it commits, and the runtime has no room to run its cleanup, cells stay locked for good. NOTES.md says how much it takes.
 - **Cells last as long as their memory.** Make them outside blocks, or each attempt makes more. Using a cell or a session with another memory panics.
 
 ## How it works
@@ -119,8 +120,8 @@ A read or a commit that always reported a conflict would satisfy these claims, s
 
 **These are only tested:**
 - The session's loop: that only a block that ran to its end is committed, just once and with no other writes, and that conflicts lead to a turn.
-- That a turn shuts other commits out, and always ends. That a sleeper watches every cell that it read.
-- That `Cells.of` and `Cells.filled` give each cell its first value.
+- That a turn shuts other commits out, always ends, and then lets them in. That a sleeper watches every cell that it read.
+- That `row.at` picks the right one of its row's addresses, and that `Cells.of` and `Cells.filled` give each cell its first value.
 - That a stopped commit is finished or undone, and that nothing deadlocks.
 - The queue and the set.
 
@@ -129,6 +130,7 @@ A read or a commit that always reported a conflict would satisfy these claims, s
 - Conflicts, wake-ups, turns and cancels are each staged by hand, and the first three are simulated as well. In generated lines of turns and commits, a commit waits only during the turns that were asked for before it.
 - A limit on memory stops five kinds of commit at each of their steps, and again during the cleanup. It also stops a turn and a sleeper.
 - The queue and the set are compared with plain lists, and combined on simulated cores.
+- test/copied_memory.sh checks that the compiler refuses to copy a memory.
 - test/stress.stet uses real threads, with a transaction over 1,000,000 cells among small ones, 10,000 sleepers, and tasks that a limit on CPU time or memory stops as they commit.
 
 Positions in a row, the memory of a cell or a followed row, and that an exclusive turn meets no conflict are checked at run time.
