@@ -2,9 +2,6 @@
 
 ## Open questions
 - Must a memory survive a stopped commit whose cleanup can't run? Today it doesn't, which breaks rules 2 and 6 (see the line on limits, below). The cure would be for a turn to finish or undo the commits that it finds. A commit would then have to record its decision and later erase it, so a transfer would take four steps in place of three.
-- Does "cannot starve" cover sleepers? Today it's only about conflicts, so a task that gives a token back and takes it again at once can keep a sleeper from ever getting it. The alternative is to give a turn to a block that has woken in vain a set number of times, and hold other commits back for it.
-- The spec's "set number of conflicts" has no value. It's 16, unless a `Session` is given another.
-- The spec doesn't say how cells are freed. They last as long as their memory does, so the example queue and sorted set each have a capacity, which their user chooses. Should a huge one be free? Today unused room costs a little (see the line on zeros, below). The alternative is a sparse index of groups, which every read would pay for.
 
 ## Rules that must always hold
 1. My block never sees a mixture of old and new values, even on an attempt that's discarded.
@@ -17,7 +14,7 @@
 ## Other rules
 - Writing the value that a cell already has isn't a change. It wakes nobody, and doesn't make another transaction's read stale.
 - A block that retries without having read a cell sleeps until its task is canceled. Reading back its own write doesn't count.
-- All the sleepers on a cell wake when it changes, in no set order. Rule 5 is about conflicts, so a sleeper can keep finding that another took the item first.
+- All the sleepers on a cell wake when it changes, in no set order.
 - A transaction's count of conflicts carries over its sleeps. A retry during an exclusive turn ends the turn, and starts the count again.
 - Turns are given in the order that they were asked for. Under overload, a task that's close to its deadline may be passed over.
 - The commits that a turn held up all go on when it ends, in no set order. One may meet another turn that was asked for before it, but a later one waits for it.
@@ -28,7 +25,7 @@
 - A session tests for a cancel or a deadline before every transaction, but may run up to 16 small ones before it lets its core's other tasks run. `stm.atomically` lets them before each one.
 - A session that retries often may spin for up to about 130 µs before it sleeps, so that it wakes to a batch of work. It may pause as long after a conflict.
 - A scan, `read_ahead` or `follow` may fetch a cell just before the block reads it. A change between the two is treated as one that came after the read.
-- Cells that hold 0 may take no memory until they're first written, apart from 24 bytes for each group of them. So an empty queue or set costs about 1 to 1.5 GB for each billion of its capacity. Making more than 2^36 groups in one memory ends the process.
+- Cells that hold 0 may take no memory until they're first written, apart from 24 bytes for each group of them.
 - A sorted set's keys share a cell with their 63 neighbors. So a change to one can conflict with, or wake, a transaction that only looked at another.
 - A transaction records every read, even of the same cell, at 16 bytes each, or fewer in a scan. A session keeps the buffers of its largest transaction until it's dropped.
 - Inserting a new key into a full sorted set fails with `Full`, and doesn't sleep.

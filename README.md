@@ -59,9 +59,11 @@ Two example structures come with it, and each of their operations takes `edit tx
 ## Things to know
 - **A block may run more than once.** The compiler stops it from waiting, changing a variable that it captures, or calling `atomically`. It doesn't stop it from printing or calling a shared port, and those aren't undone. A discarded attempt's result is dropped, which runs any `cleanup` that it has, so build such a value after the block.
 - **After 16 conflicts,** or the number that its session was given, a transaction gets an exclusive turn. Other commits wait until its block ends, and reads go on.
+- **A sleeper can keep losing an item to other tasks.** Only conflicts earn a turn. If another task always takes the item first, the sleeper just goes back to sleep.
 - **To limit a wait,** use `tasks.limit_waits(2s, () => stm.atomically(…))`. If its task is canceled or runs out of time, `atomically` fails with a `tasks.CancelReason` and writes nothing.
 - **Leave a limit on memory some room.** If a task is stopped as it commits, and the runtime has no room to run its cleanup, cells stay locked for good. NOTES.md says how much it takes.
 - **Cells last as long as their memory.** Make them outside blocks, or each attempt makes more. Using a cell or a session with another memory panics.
+- **Unused capacity isn't free.** Once cells that were made after it are written, an empty queue costs about 1.5 GB for each billion of its capacity, and an empty set 1.1 GB. A memory has room for 2^36 groups of cells in all, and making more ends the process. One queue of 1.1 trillion does that, or one set of 1.5 trillion, though most machines would run out of memory long before.
 
 ## How it works
 Cells are dealt out to 64 stripes, in groups of 16, and each cell has a word with its version stamp and a lock bit. A commit locks the cells that it wrote, checks the stamps of those that it read, and publishes. It never waits for a cell's lock. One stripe's cells can usually be checked and written in a single step, with no locks, so a commit takes one step in one stripe and three in two.
