@@ -11,11 +11,12 @@ const memory_limit = 1 << 20
 
 shared port Steps = StepCount { is_stop }
 
-type StepCount { stops: List<Int>, count: Int = -1 }
+// Each step from `no_room_from` on is a stop too, so no cleanup gets anywhere.
+type StepCount { stops: List<Int> = [], no_room_from: Int = Int.max_value(), count: Int = -1 }
 
 fn StepCount.is_stop(edit self) -> Bool {
   @count += 1
-  @stops.has(@count)
+  @stops.has(@count) or @count >= @no_room_from
 }
 
 fn begin_step() {
@@ -101,16 +102,18 @@ type Ending = undone | finished | not_stopped
 // more.
 data Shape { written: Size, only_read: Size = 0, max_conflicts: Size = 16 }
 
-fn ending_of(shape: Shape, stops: [Int]) -> Ending {
-  with Memory = stm.new_memory(), Steps = StepCount { stops } {
-    row = Cells.grouped(shape.written + shape.only_read, 1)
-    was_stopped = with Memory = Greedy {} {
+fn Shape.new_row(self) -> Cells { Cells.grouped(@written + @only_read, 1) }
+
+// Runs the transaction as a unit of work of its own.
+fn Shape.is_stopped(self, row: Cells, take steps: StepCount) -> Bool {
+  with Steps = take steps {
+    with Memory = Greedy {} {
       tasks.isolated(limits: tasks.Limits { memory: memory_limit }, () => {
-        var session = Session.new(shape.max_conflicts)
+        var session = Session.new(@max_conflicts)
         session.atomically(
           tx => for i in 0..row.size {
             value = tx.read(row.at(i))
-            if i < shape.written { tx.write(row.at(i), value + 1) }
+            if i < @written { tx.write(row.at(i), value + 1) }
           }
         )
 
@@ -119,7 +122,13 @@ fn ending_of(shape: Shape, stops: [Int]) -> Ending {
         true
       }
     }
+  }
+}
 
+fn ending_of(shape: Shape, stops: [Int]) -> Ending {
+  with Memory = stm.new_memory() {
+    row = shape.new_row()
+    was_stopped = shape.is_stopped(row, StepCount { stops })
     expect_nothing_held()
     values = stm.atomically(tx => List.filled_by(shape.written, i => tx.read(row.at(i))))
     if values.all(value => value == 0) and was_stopped { return :undone }
@@ -199,4 +208,139 @@ test "a sleeper that runs out of memory stops watching its cells"
   watched = Memory.watch.calls.map(call => (call.args.alarm, call.args.reads))
   expect watched.size == row.size
   expect Memory.unwatch.calls.map(call => (call.args.alarm, call.args.reads)) == watched
+}
+
+// The tests below let no cleanup run, and only look at what other transactions find.
+
+const many_panics = 1000
+
+const shapes = [
+  Shape { written: 1 },
+  Shape { written: 2 },
+  Shape { written: 3 },
+  Shape { written: 1, only_read: 1 },
+  Shape { written: 2, only_read: 1 },
+  Shape { written: 17 },
+  Shape { written: 3, max_conflicts: 0 },
+]
+
+// This is at least as many steps as the transaction takes.
+fn Shape.max_steps(self) -> Int {
+  3 * @written + @only_read + if @max_conflicts == 0 { 2 * stripe_count } else { 0 }
+}
+
+// Reads the cells from the last to the first, since a commit goes the other way.
+fn Shape.common_value(self, edit tx: stm.Tx, row: Cells) -> Int {
+  value = tx.read(row.at(@written - 1))
+  for i in reverse 0..@written {
+    other = tx.read(row.at(i))
+    expect other == value
+  }
+
+  value
+}
+
+type Visit = read | update | overwrite | read_in_turn | turn_elsewhere
+
+test "whatever step a task is stopped at, the next transaction finishes and sees no part"
+    with Memory = stm.new_memory() {
+  set_time_limit(120s)
+  sim.allow_panics(many_panics)
+  shape = each(shapes)
+  (row, other) = (shape.new_row(), stm.Cell.new(0))
+  was_stopped = shape.is_stopped(row, StepCount { no_room_from: each(0..=shape.max_steps()) })
+
+  (visit, last) = (each(Visit.all), row.at(shape.written - 1))
+  var session = Session.new(if visit is :read_in_turn | :turn_elsewhere { 0 } else { 3 })
+  seen = tasks.limit_waits(1s, () => session.atomically(tx => {
+    value = if visit is :overwrite | :turn_elsewhere {
+      none
+    } else {
+      some(shape.common_value(edit tx, row))
+    }
+
+    if visit is :update | :overwrite { tx.write(last, 7) }
+    if visit is :turn_elsewhere { tx.write(other, 7) }
+    value
+  }))
+
+  expect session.counts.conflicts <= Int(visit == :overwrite)
+  var values = stm.atomically(tx => List.filled_by(shape.written, i => tx.read(row.at(i))))
+  if visit is :update | :overwrite { expect values.pop() == 7 }
+  if seen is some(value) { values.push(value) }
+  expect values.all(value => value == 1) or (was_stopped and values.all(value => value == 0))
+}
+
+test "whatever step a task is stopped at, its sleepers wake by themselves if it took effect"
+    with Memory = stm.new_memory() {
+  sim.allow_panics(many_panics)
+  shape = each(shapes)
+  (row, step) = (shape.new_row(), each(0..=shape.max_steps()))
+  cell = row.at(each(0, shape.written - 1))
+  var sleeper = Session.new()
+  (has_woken, _) = tasks.all(
+    () => tasks.limit_waits(1m, () => sleeper.atomically(tx => {
+      tx.retry_unless(tx.read(cell) == 1)
+      true
+    })) catch :timed_out {
+      false
+    },
+    () => {
+      _ = tasks.sleep(1s)
+      shape.is_stopped(row, StepCount { no_room_from: step })
+    },
+  )
+
+  expect sleeper.counts.retries == 1
+  expect tasks.limit_waits(1s, () => stm.atomically(tx => shape.common_value(edit tx, row)))
+    == Int(has_woken)
+}
+
+// Returns the value that the cells end up with, if a `reader` then comes by for each of
+// `reader_stops`, and is stopped at that step.
+fn value_after(shape: Shape, step: Int, reader: Shape, reader_stops: [Int]) -> Int {
+  with Memory = stm.new_memory() {
+    _ = Cells.grouped(stripe_count - 2, 1)  // So the row has both the last stripe and the first.
+    row = shape.new_row()
+    _ = shape.is_stopped(row, StepCount { no_room_from: step })
+    for stop in reader_stops { _ = reader.is_stopped(row, StepCount { no_room_from: stop }) }
+    tasks.limit_waits(1s, () => stm.atomically(tx => {
+      value = shape.common_value(edit tx, row)
+      for i in 0..row.size { tx.write(row.at(i), 7) }
+      value
+    }))
+  }
+}
+
+test "a stopped commit ends the same way if those who find it are stopped too" {
+  set_time_limit(120s)
+  sim.allow_panics(many_panics)
+  shape = Shape { written: 3 }
+  reader = Shape { written: 0, only_read: 3, max_conflicts: each(0, 16) }
+  step = each(0..=2 * shape.written)
+
+  // It may close every stripe, visit each to settle the commit, and open them again.
+  stop = each(0..=stripe_count + 3 + reader.max_steps())
+  expect value_after(shape, step, reader, [stop, stop + 1]) == value_after(shape, step, reader, [])
+}
+
+test "a stopped turn doesn't hold others up while the runtime looks for room"
+    with Memory = stm.new_memory() {
+  sim.allow_panics(many_panics)
+  shape = Shape { written: 2, max_conflicts: 0 }
+  (row, other, step) = (shape.new_row(), stm.Cell.new(0), each(0..=shape.max_steps()))
+  var session = Session.new(each(0, 16))
+
+  // Both wait for a first turn, so the session is next in line when the stop comes.
+  _ = tasks.all(
+    () => {
+      _ = tasks.sleep(2s)
+      expect tasks.limit_waits(2s, () => session.atomically(tx => tx.write(other, 1))) succeeds
+    },
+    () => turns.with_turn(() => _ = tasks.sleep(3s)),
+    () => {
+      _ = tasks.sleep(1s)
+      shape.is_stopped(row, StepCount { no_room_from: step })
+    },
+  )
 }
