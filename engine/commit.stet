@@ -25,12 +25,11 @@ unique type Decided { owner: tasks.Notify } cleanup publish_everywhere(owner)
 pub inline fn commit(caller: Caller, edit reads: ReadLog, writes: WriteLog) -> Answer {
   require not writes.is_empty()
 
-  // No write is seen until all of the others have their locks.
-  claim before Memory.commit(stripe, _, _, _) { has_locks_outside(stripe, writes.entries()) }
-  claim before Memory.commit_update(stripe, _, _) { has_locks_outside(stripe, writes.entries()) }
+  // No write is seen until all of them have their locks, unless one step makes them all.
+  claim before Memory.commit(stripe, _, _, _) { are_all_in(stripe, writes.entries()) }
+  claim before Memory.commit_update(stripe, _, _) { are_all_in(stripe, writes.entries()) }
   claim before Undecided.settle(_, answer, _, _) {
-    answer != :accepted
-      or every write in writes.entries() { has_lock_for(write) or has_stored(write) }
+    answer != :accepted or every write in writes.entries() { has_lock_for(write) }
   }
 
   claim before Memory.are_current(_, _) {
@@ -93,48 +92,37 @@ inline fn commit_two_updates(
   second: Update,
 ) -> Answer {
   undecided = Undecided { owner: tasks.Notify.new() }
-  stripe = stripe_of(first.address)
-  var answer = Memory.lock_update(stripe, caller, undecided.owner, first)
-  if answer == :accepted { answer = commit_update(caller, edit reads, second) }
-  undecided.settle(answer, [stripe], edit reads)
+  stripes: [Int; 2] = [stripe_of(first.address), stripe_of(second.address)]
+  var answer = Memory.lock_update(stripes[0], caller, undecided.owner, first)
+  if answer == :accepted {
+    answer = Memory.lock_update(stripes[1], caller, undecided.owner, second)
+  }
+
+  if answer != :accepted { return undecided.settle(answer, stripes[..1], edit reads) }
+  undecided.settle(answer, stripes, edit reads)
 }
 
 fn commit_any(caller: Caller, edit reads: ReadLog, writes: WriteLog) -> Answer {
   if not reads.list_all() { return :conflict }
   entries = writes.entries()
-  last = stripe_of(entries[entries.size - 1].address)
-  if entries.all(write => stripe_of(write.address) == last)
-      and reads.entries().all(entry => stripe_of(entry.address) == last) {
-    return commit_in(last, caller, edit reads, entries)
+  stripe = stripe_of(entries[0].address)
+
+  // A single step can check and write one stripe's cells, so they need no locks.
+  if entries.all(write => stripe_of(write.address) == stripe)
+      and reads.entries().all(entry => stripe_of(entry.address) == stripe) {
+    (answer, version) = Memory.commit(stripe, caller, reads.entries(), entries)
+    reads.learn(stripe, version)
+    return answer
   }
 
   if entries.size > max_small_log or reads.entries().size > max_small_log {
     return commit_large(caller, edit reads, writes)
   }
 
-  commit_small(last, caller, edit reads, entries)
+  commit_small(caller, edit reads, entries)
 }
 
-// Checks and writes one stripe's cells in a single step.
-inline fn commit_in(
-  stripe: StripeNumber,
-  caller: Caller,
-  edit reads: ReadLog,
-  writes: [Write],
-) -> Answer {
-  (answer, version) = Memory.commit(stripe, caller, reads.entries(), writes)
-  reads.learn(stripe, version)
-  answer
-}
-
-// Once the other stripes' cells are locked, one step in the `last` stripe can usually decide the
-// commit, and its cells need no locks.
-fn commit_small(
-  last: StripeNumber,
-  caller: Caller,
-  edit reads: ReadLog,
-  writes: [Write],
-) -> Answer {
+fn commit_small(caller: Caller, edit reads: ReadLog, writes: [Write]) -> Answer {
   claim if succeeds { has_all_or_none(result, writes) }
   claim reads.is_after(old reads) and reads.entries() == (old reads).entries()
   claim if result == :accepted {
@@ -149,7 +137,7 @@ fn commit_small(
     invariant locked_count <= max_small_log
       and has_locks_only_in(locked[..locked_count], undecided.owner)
     invariant every earlier in writes[..done] {
-      stripe_of(earlier.address) == last or locked[..locked_count].has(stripe_of(earlier.address))
+      locked[..locked_count].has(stripe_of(earlier.address))
     }
 
     invariant every other in writes {
@@ -161,7 +149,7 @@ fn commit_small(
     }
 
     stripe = stripe_of(write.address)
-    if stripe == last or locked[..locked_count].has(stripe) { continue }
+    if locked[..locked_count].has(stripe) { continue }
     answer = Memory.lock(stripe, caller, undecided.owner, reads.entries(), writes)
     if answer != :accepted {
       return undecided.settle(answer, locked[..locked_count], edit reads)
@@ -171,36 +159,26 @@ fn commit_small(
     locked_count += 1
   }
 
-  if reads.entries().all(entry => is_covered(entry, last, writes)) {
-    answer = commit_in(last, caller, edit reads, writes)
-    return undecided.settle(answer, locked[..locked_count], edit reads)
-  }
-
   // The other reads are checked after all the locks are held. Otherwise two transactions could each
   // read a cell that the other writes, and both commit.
-  var answer = Memory.lock(last, caller, undecided.owner, reads.entries(), writes)
-  if answer == :accepted {
-    locked[locked_count] = last
-    locked_count += 1
-    var others = [Read { address: 0, stamp: 0 }; max_small_log], other_count = 0
-    for done, entry in reads.entries() {
-      invariant every earlier in reads.entries()[..done] {
-        is_covered(earlier, last, writes) or others[..other_count].has(earlier)
-      }
-
-      others[other_count] = entry
-      other_count += Int(not is_covered(entry, last, writes))
+  last = locked[locked_count - 1]
+  var others = [Read { address: 0, stamp: 0 }; max_small_log], other_count = 0
+  for done, entry in reads.entries() {
+    invariant every earlier in reads.entries()[..done] {
+      is_covered(earlier, last, writes) or others[..other_count].has(earlier)
     }
 
-    if not are_current(others[..other_count]) { answer = :conflict }
+    others[other_count] = entry
+    other_count += Int(not is_covered(entry, last, writes))
   }
 
+  answer: Answer = if are_current(others[..other_count]) { :accepted } else { :conflict }
   undecided.settle(answer, locked[..locked_count], edit reads)
 }
 
 // Returns whether the read is known to hold as the last stripe's step is made, since that step
 // checks it or its cell is locked.
-inline fn is_covered(entry: Read, last: StripeNumber, writes: [Write]) -> Bool {
+inline fn is_covered(entry: Read, last: Int, writes: [Write]) -> Bool {
   stripe_of(entry.address) == last or writes.any(write => write.address == entry.address)
 }
 

@@ -62,7 +62,7 @@ test "another commit can't write a locked cell, or rely on one, and keeps no loc
   expect all_unlocked_at(0, memory) and not [0, 1, 2].any(stripe => Memory.has_locks(stripe))
 }
 
-test "a transfer between two stripes commits in three steps" {
+test "a transfer between two stripes commits in four steps" {
   (memory, _) = cells.reserve(12, 2)
   var writes = WriteLog.new(), reads = ReadLog.new()
   for address in addresses[..2] {
@@ -70,7 +70,7 @@ test "a transfer between two stripes commits in three steps" {
   }
 
   expect commit(Caller { memory, has_turn: false }, edit reads, writes) == :accepted
-  expect Memory.lock_update.calls.size == 1 and Memory.commit_update.calls.size == 1
-  expect Memory.publish.calls.size == 1
+  expect Memory.lock_update.calls.size == 2 and Memory.publish.calls.size == 2
+  expect Memory.commit_update never called
   expect Memory.are_current never called
 }

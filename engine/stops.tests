@@ -150,8 +150,8 @@ fn expect_nothing_held() {
 // Each case has the number of steps up to the one that decides the commit, and the number after it.
 const commits = [
   (Shape { written: 1 }, 1, 0),
-  (Shape { written: 2 }, 2, 1),
-  (Shape { written: 3 }, 3, 2),
+  (Shape { written: 2 }, 2, 2),
+  (Shape { written: 3 }, 3, 3),
   (Shape { written: 2, only_read: 1 }, 3, 2),
   (Shape { written: 17 }, 34, 17),
 ]
@@ -185,8 +185,8 @@ test "a commit's cleanup reaches every stripe" {
 test "a turn ends if its task runs out of memory" {
   sim.allow_panics(1)
 
-  // It closes the stripes, commits in three steps, and opens them.
-  step = each(0, 1, 63, 64, 65, 66, 67, 68, 130)
+  // It closes the stripes, commits in four steps, and opens them.
+  step = each(0, 1, 63, 64, 65, 66, 67, 68, 69, 130, 131)
   expect ending_of(Shape { written: 2, max_conflicts: 0 }, [step])
     == if step < stripe_count + 2 { :undone } else { :finished }
 }

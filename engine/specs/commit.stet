@@ -81,8 +81,8 @@ spec fn has_checked_alone(entry: Read) -> Bool {
   }
 }
 
-spec fn has_locks_outside(last: Int, writes: [Write]) -> Bool {
-  every write in writes { stripe_of(write.address) == last or has_lock_for(write) }
+spec fn are_all_in(stripe: Int, writes: [Write]) -> Bool {
+  every write in writes { stripe_of(write.address) == stripe }
 }
 
 spec fn has_unlocked(stripe: Int, owner: tasks.Notify) -> Bool {
