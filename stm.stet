@@ -10,6 +10,7 @@ import ./engine/cells
 import ./engine/commit
 import ./engine/layout { Address, Row, max_group_bits, usual_group_bits }
 import ./engine/reads { ReadLog }
+import ./engine/recovery
 import ./engine/sleep
 import ./engine/stripe { Answer, Caller }
 import ./engine/turns
@@ -333,6 +334,9 @@ fn Session.wait_to_try_again(edit self, conflicts: Size) -> Size fails tasks.Can
   if is_conflict {
     @backoff.pause_after_conflict(@tx.reads.size())
     @counts.conflicts += 1
+
+    // A read settles a stopped commit that's in its way, but a cell may be written without one.
+    recovery.settle_for_writes(@tx.writes.entries())
   } else {
     @counts.retries += 1
     if @tx.reads.list_all() { @wait_for_change() }

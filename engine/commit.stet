@@ -2,24 +2,18 @@
 // and then publishes the writes. It never waits for a cell's lock, so commits can't deadlock.
 //
 // Each step in a stripe costs more than all the work around it, so a commit takes as few as it can.
+// Their order lets another task settle a commit that's stopped between two, as recovery.stet says.
 
 part specs/commit
 
-import tasks
 import ../stm { Memory }
-import ./layout { StripeNumber, first_stretch, stripe_count, stripe_of }
+import ./layout { first_stretch, stripe_of }
 import ./reads { ReadLog }
-import ./stripe { Answer, Caller, Read, Update, Write, as_locked, lock_bit }
+import ./stripe { Answer, Caller, Owner, Read, Update, Write, as_locked, lock_bit }
 import ./writes { WriteLog }
 
 // Logs up to this size are passed whole to each stripe, which picks out its own entries.
 const max_small_log = 16
-
-// A limit on time or memory can stop a task between any two steps. A commit holds the first of
-// these until it's sure to succeed, and then the second. So no cell stays locked, and no
-// transaction is left half done.
-unique type Undecided { owner: tasks.Notify } cleanup release_everywhere(owner)
-unique type Decided { owner: tasks.Notify } cleanup publish_everywhere(owner)
 
 // Makes all of the writes if the answer is `:accepted`, and otherwise none of them.
 pub inline fn commit(caller: Caller, edit reads: ReadLog, writes: WriteLog) -> Answer {
@@ -28,8 +22,8 @@ pub inline fn commit(caller: Caller, edit reads: ReadLog, writes: WriteLog) -> A
   // No write is seen until all of them have their locks, unless one step makes them all.
   claim before Memory.commit(stripe, _, _, _) { are_all_in(stripe, writes.entries()) }
   claim before Memory.commit_update(stripe, _, _) { are_all_in(stripe, writes.entries()) }
-  claim before Undecided.settle(_, answer, _, _) {
-    answer != :accepted or every write in writes.entries() { has_lock_for(write) }
+  claim before Memory.publish(_, _) {
+    every write in writes.entries() { has_lock_for(write) }
   }
 
   claim before Memory.are_current(_, _) {
@@ -91,15 +85,13 @@ inline fn commit_two_updates(
   first: Update,
   second: Update,
 ) -> Answer {
-  undecided = Undecided { owner: tasks.Notify.new() }
-  stripes: [Int; 2] = [stripe_of(first.address), stripe_of(second.address)]
-  var answer = Memory.lock_update(stripes[0], caller, undecided.owner, first)
-  if answer == :accepted {
-    answer = Memory.lock_update(stripes[1], caller, undecided.owner, second)
-  }
-
-  if answer != :accepted { return undecided.settle(answer, stripes[..1], edit reads) }
-  undecided.settle(answer, stripes, edit reads)
+  (owner, other) = (Owner.new(stripe_of(first.address)), stripe_of(second.address))
+  var answer = Memory.lock_update(owner.home, caller, owner, first)
+  if answer != :accepted { return answer }
+  answer = Memory.lock_update(other, caller, owner, second)
+  if answer != :accepted { return give_up(answer, owner, [owner.home]) }
+  publish(owner, [owner.home, other], edit reads)
+  :accepted
 }
 
 fn commit_any(caller: Caller, edit reads: ReadLog, writes: WriteLog) -> Answer {
@@ -131,11 +123,10 @@ fn commit_small(caller: Caller, edit reads: ReadLog, writes: [Write]) -> Answer 
 
   claim after Memory.lock(stripe, _, owner, _, _) returned :accepted { has_unlocked(stripe, owner) }
 
-  undecided = Undecided { owner: tasks.Notify.new() }
+  owner = Owner.new(stripe_of(writes[0].address))
   var locked = [0; max_small_log], locked_count = 0
   for done, write in writes {
-    invariant locked_count <= max_small_log
-      and has_locks_only_in(locked[..locked_count], undecided.owner)
+    invariant locked_count <= max_small_log and has_locks_only_in(locked[..locked_count], owner)
     invariant every earlier in writes[..done] {
       locked[..locked_count].has(stripe_of(earlier.address))
     }
@@ -150,11 +141,8 @@ fn commit_small(caller: Caller, edit reads: ReadLog, writes: [Write]) -> Answer 
 
     stripe = stripe_of(write.address)
     if locked[..locked_count].has(stripe) { continue }
-    answer = Memory.lock(stripe, caller, undecided.owner, reads.entries(), writes)
-    if answer != :accepted {
-      return undecided.settle(answer, locked[..locked_count], edit reads)
-    }
-
+    answer = Memory.lock(stripe, caller, owner, reads.entries(), writes)
+    if answer != :accepted { return give_up(answer, owner, locked[..locked_count]) }
     locked[locked_count] = stripe
     locked_count += 1
   }
@@ -172,8 +160,12 @@ fn commit_small(caller: Caller, edit reads: ReadLog, writes: [Write]) -> Answer 
     other_count += Int(not is_covered(entry, last, writes))
   }
 
-  answer: Answer = if are_current(others[..other_count]) { :accepted } else { :conflict }
-  undecided.settle(answer, locked[..locked_count], edit reads)
+  if not are_current(others[..other_count]) {
+    return give_up(:conflict, owner, locked[..locked_count])
+  }
+
+  publish(owner, locked[..locked_count], edit reads)
+  :accepted
 }
 
 // Returns whether the read is known to hold as the last stripe's step is made, since that step
@@ -197,67 +189,55 @@ fn commit_large(caller: Caller, edit reads: ReadLog, writes: WriteLog) -> Answer
     if writes.get(entry.address) is none { entry } else { as_locked(entry) }
   })
 
-  undecided = Undecided { owner: tasks.Notify.new() }
+  owner = Owner.new(stripe_of(sorted[0].address))
   var locked = List<Int>(), start = 0
   while start < sorted.size {
-    invariant 0 <= start <= sorted.size and has_locks_only_in(locked, undecided.owner)
+    invariant 0 <= start <= sorted.size and has_locks_only_in(locked, owner)
     invariant every write in sorted[..start] { has_lock_for(write) }
 
     stretch = first_stretch(sorted[start..], write => write.address)
     stripe = stripe_of(stretch[0].address)
-    answer = Memory.lock(stripe, caller, undecided.owner, [], stretch)
-    if answer != :accepted { return undecided.settle(answer, locked, edit reads) }
+    answer = Memory.lock(stripe, caller, owner, [], stretch)
+    if answer != :accepted { return give_up(answer, owner, locked) }
     locked.push(stripe)
     start += stretch.size
   }
 
-  if not are_current(expected) { return undecided.settle(:conflict, locked, edit reads) }
-  _ = undecided.settle(:accepted, locked, edit reads)
+  if not are_current(expected) { return give_up(:conflict, owner, locked) }
+  publish(owner, locked, edit reads)
 
   // The next long transaction would otherwise check all of its reads at each of these cells.
   for stripe in locked { reads.learn(stripe, Memory.advance(stripe)) }
   :accepted
 }
 
-// Publishes the cells that are locked in `stripes` if the answer is `:accepted`, and otherwise
-// releases them. Returns the answer.
-//
-// If a step has just made some of the writes, call this next. A task that passes a limit runs on
-// until its next step, so it can't be stopped before it holds `decided`.
-inline fn Undecided.settle(
-  take self,
-  answer: Answer,
-  stripes: [Int],
-  edit reads: ReadLog,
-) -> Answer {
-  claim result == answer and reads.is_after(old reads) and reads.entries() == (old reads).entries()
-  claim every stripe in stripes { has_unlocked(stripe, @owner) }
+// Publishes in the order that `stripes` were locked in, so the step at home decides the commit.
+inline fn publish(owner: Owner, stripes: [Int], edit reads: ReadLog) {
+  claim reads.is_after(old reads) and reads.entries() == (old reads).entries()
+  claim every stripe in stripes { has_unlocked(stripe, owner) }
 
-  if answer != :accepted {
-    for done, stripe in stripes {
-      invariant every earlier in stripes[..done] { Memory.release(earlier, @owner) called }
-
-      Memory.release(stripe, @owner)
-    }
-
-    @cancel_cleanup()
-    return answer
-  }
-
-  decided = Decided { owner: @owner }
-  @cancel_cleanup()
   for done, stripe in stripes {
-    invariant every earlier in stripes[..done] { Memory.publish(earlier, decided.owner) called }
+    invariant every earlier in stripes[..done] { Memory.publish(earlier, owner) called }
 
-    reads.learn(stripe, Memory.publish(stripe, decided.owner))
+    reads.learn(stripe, Memory.publish(stripe, owner))
+  }
+}
+
+// Releases in the opposite order, so the step at home comes last. Returns the refusal.
+inline fn give_up(refusal: Answer, owner: Owner, stripes: [Int]) -> Answer {
+  claim result == refusal and every stripe in stripes { has_unlocked(stripe, owner) }
+
+  for left, stripe in reverse stripes {
+    invariant every later in stripes[left..] { Memory.release(later, owner) called }
+
+    Memory.release(stripe, owner)
   }
 
-  decided.cancel_cleanup()
-  answer
+  refusal
 }
 
 // Returns whether all of the cells are unlocked, and unchanged since they were read.
-fn are_current(reads: [Read]) -> Bool {
+pub fn are_current(reads: [Read]) -> Bool {
   claim if result {
     every entry in reads { has_checked_alone(entry) }
   }
@@ -270,12 +250,4 @@ fn are_current(reads: [Read]) -> Bool {
   }
 
   true
-}
-
-fn release_everywhere(owner: tasks.Notify) {
-  for stripe in 0..stripe_count { Memory.release(stripe, owner) }
-}
-
-fn publish_everywhere(owner: tasks.Notify) {
-  for stripe in 0..stripe_count { _ = Memory.publish(stripe, owner) }
 }

@@ -1,6 +1,8 @@
+import tasks
 import ../stm
 import ./cells
 import ./layout { max_group_size }
+import ./recovery
 import ./stripe { is_locked }
 
 with Memory = stm.new_memory()
@@ -9,7 +11,7 @@ with Memory = stm.new_memory()
 const addresses: List<Size> = [0, max_group_size, 2 * max_group_size]
 
 // Does what a commit of 1 to each of the addresses would, as far as the first `count` locks.
-fn lock_first(count: Size, memory: tasks.Notify, owner: tasks.Notify) {
+fn lock_first(count: Size, memory: tasks.Notify, owner: Owner) {
   caller = Caller { memory, has_turn: false }
   writes = addresses.map(address => Write { address, value: 1 })
   for stripe in 0..count {
@@ -26,19 +28,27 @@ fn all_unlocked_at(value: Int, memory: tasks.Notify) -> Bool {
 
 test "a commit that's stopped while it locks or releases is undone" {
   (memory, _) = cells.reserve(12, 2)
-  undecided = Undecided { owner: tasks.Notify.new() }
-  lock_first(each(0, 1, 2, 3), memory, undecided.owner)
-  for stripe in 0..each(0, 1, 2, 3) { Memory.release(stripe, undecided.owner) }
-  _ = take undecided
+  (locked, kept) = (each(0, 1, 2, 3), each(0, 1, 2, 3))
+  tasks.isolated(() => {
+    owner = Owner.new(0)
+    lock_first(locked, memory, owner)
+    for stripe in reverse kept..3 { Memory.release(stripe, owner) }
+  })
+
+  for stripe in reverse 0..3 { recovery.settle_in(stripe) }
   expect all_unlocked_at(0, memory)
 }
 
 test "a commit that's stopped while it publishes is finished" {
   (memory, _) = cells.reserve(12, 2)
-  decided = Decided { owner: tasks.Notify.new() }
-  lock_first(3, memory, decided.owner)
-  for stripe in 0..each(0, 1, 2, 3) { _ = Memory.publish(stripe, decided.owner) }
-  _ = take decided
+  published = each(1, 2, 3)
+  tasks.isolated(() => {
+    owner = Owner.new(0)
+    lock_first(3, memory, owner)
+    for stripe in 0..published { _ = Memory.publish(stripe, owner) }
+  })
+
+  for stripe in reverse 0..3 { recovery.settle_in(stripe) }
   expect all_unlocked_at(1, memory)
 }
 
@@ -53,7 +63,7 @@ test "another commit can't write a locked cell, or rely on one, and keeps no loc
     expect reads.read(memory, addresses[1]) == 0
   }
 
-  owner = tasks.Notify.new()
+  owner = Owner.new(1)
   caller = Caller { memory, has_turn: false }
   expect Memory.lock(1, caller, owner, [], [Write { address: addresses[1], value: 1 }]) == :accepted
   expect commit(caller, edit reads, writes) == :conflict

@@ -10,6 +10,7 @@ part specs/reads
 
 import tasks
 import ./layout { Address, Row, StripeNumber, all_stretches, stripe_count, stripe_of }
+import ./recovery
 import ./small_list { SmallList }
 import ./stripe { Read, Sample, Slot, blank, is_locked, lock_bit, without_lock }
 import ./witness { State, Witness }
@@ -19,7 +20,7 @@ import ./witness { State, Witness }
 const few_reads = 2
 
 // How many times to look again at a locked cell. A commit is over in a few looks, unless its thread
-// has lost the processor.
+// has lost the processor or its task was stopped.
 const max_looks = 32
 
 // An attempt that has made this many reads and is going through neighboring cells is taken for a
@@ -350,7 +351,8 @@ inline fn ReadLog.once_unlocked(
   }
 
   if not is_locked(first.stamp) { return first }
-  for _ in 0..max_looks {
+  for look in 1..=max_looks {
+    if look == max_looks { recovery.settle_in(stripe_of(address)) }
     sample = @witness.sample(memory, address)
     if not is_locked(sample.stamp) { return sample }
   }

@@ -1,6 +1,6 @@
 import ../stm { Memory }
 import ./cells
-import ./stripe { Caller, Write }
+import ./stripe { Caller, Owner, Write }
 
 with Memory = stm.new_memory()
 
@@ -20,7 +20,8 @@ test "a scan doesn't see half of a commit that has locked one of its cells" {
 
   (scanned, other) = (row.address_at(each(0, 20)), row.address_at(63))
   (caller, writes) = (Caller { memory, has_turn: false }, [Write { address: scanned, value: 1 }])
-  expect Memory.lock(stripe_of(scanned), caller, tasks.Notify.new(), [], writes) == :accepted
+  owner = Owner.new(stripe_of(scanned))
+  expect Memory.lock(owner.home, caller, owner, [], writes) == :accepted
   change(memory, other, 1)
   expect log.read(memory, other) is none
 }

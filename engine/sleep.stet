@@ -2,7 +2,9 @@
 
 import tasks
 import ../stm { Memory }
+import ./commit
 import ./layout { StripeNumber, all_stretches }
+import ./recovery
 import ./stripe { Read }
 
 // The cells know of the sleeper for as long as this lasts, even if its task is stopped.
@@ -12,8 +14,17 @@ pub fn until_changed(reads: [Read]) fails tasks.CancelReason {
   watch = Watch { alarm: tasks.Notify.new(), reads }
   each_stretch(reads, (stripe, stretch) => Memory.watch(stripe, watch.alarm, stretch))
 
-  // This tests first, which catches a change that came before its cell was watched.
-  if not watch.alarm.wait_until(() => has_any_changed(reads)) { fail cancel_reason() }
+  loop {
+    // This tests first, which catches a change or a lock that came before its cell was watched.
+    _ = watch.alarm.wait_until(() => not commit.are_current(reads))
+    if has_any_changed(reads) { break }
+    if tasks.is_canceled() { fail cancel_reason() }
+
+    // A cell is locked, and its commit may have been stopped.
+    recovery.settle_for_reads(reads)
+    _ = watch.alarm.wait_until(recovery.recheck_time, () => has_any_changed(reads))
+  }
+
   _ = take watch
 }
 

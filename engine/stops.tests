@@ -4,7 +4,7 @@ import sim
 import tasks
 import ../stm { Cells, Memory, Session }
 import ./layout { stripe_count }
-import ./stripe { Answer, Caller, Read, Update, Write }
+import ./stripe { Answer, Caller, Owner, Read, Update, Write }
 import ./turns
 
 const memory_limit = 1 << 20
@@ -31,7 +31,7 @@ Greedy is Memory {
     self,
     stripe: Int,
     caller: Caller,
-    owner: tasks.Notify,
+    owner: Owner,
     reads: [Read],
     writes: [Write],
   ) -> Answer {
@@ -39,7 +39,7 @@ Greedy is Memory {
     Memory.lock(stripe, caller, owner, reads, writes)
   }
 
-  fn lock_update(self, stripe: Int, caller: Caller, owner: tasks.Notify, update: Update) -> Answer {
+  fn lock_update(self, stripe: Int, caller: Caller, owner: Owner, update: Update) -> Answer {
     begin_step()
     Memory.lock_update(stripe, caller, owner, update)
   }
@@ -59,12 +59,12 @@ Greedy is Memory {
     Memory.are_current(stripe, reads)
   }
 
-  fn publish(self, stripe: Int, owner: tasks.Notify) -> Size {
+  fn publish(self, stripe: Int, owner: Owner) -> Size {
     begin_step()
     Memory.publish(stripe, owner)
   }
 
-  fn release(self, stripe: Int, owner: tasks.Notify) {
+  fn release(self, stripe: Int, owner: Owner) {
     begin_step()
     Memory.release(stripe, owner)
   }
@@ -91,6 +91,8 @@ Greedy is Memory {
     copy_stamps,
     advance,
     has_locks,
+    has_locks_of,
+    stopped_owner,
     watch,
     unwatch,
     handle_line
@@ -125,12 +127,12 @@ fn Shape.is_stopped(self, row: Cells, take steps: StepCount) -> Bool {
   }
 }
 
-fn ending_of(shape: Shape, stops: [Int]) -> Ending {
+fn ending_of(shape: Shape, step: Int) -> Ending {
   with Memory = stm.new_memory() {
     row = shape.new_row()
-    was_stopped = shape.is_stopped(row, StepCount { stops })
-    expect_nothing_held()
+    was_stopped = shape.is_stopped(row, StepCount { stops: [step] })
     values = stm.atomically(tx => List.filled_by(shape.written, i => tx.read(row.at(i))))
+    expect_nothing_held()
     if values.all(value => value == 0) and was_stopped { return :undone }
     expect values.all(value => value == 1)
     if was_stopped { :finished } else { :not_stopped }
@@ -150,18 +152,15 @@ fn expect_nothing_held() {
 // Each case has the number of steps up to the one that decides the commit, and the number after it.
 const commits = [
   (Shape { written: 1 }, 1, 0),
-  (Shape { written: 2 }, 2, 2),
-  (Shape { written: 3 }, 3, 3),
-  (Shape { written: 2, only_read: 1 }, 3, 2),
-  (Shape { written: 17 }, 34, 17),
+  (Shape { written: 2 }, 3, 1),
+  (Shape { written: 3 }, 4, 2),
+  (Shape { written: 2, only_read: 1 }, 4, 1),
+  (Shape { written: 17 }, 35, 16),
 ]
 
 test "a commit that runs out of memory is undone until it's decided, and then finished" {
   (shape, deciding, publishing) = each(commits)
   step = each(0..=deciding + publishing)
-
-  // The second stop comes in the cleanup of the first.
-  stops: List<Int> = if each(false, true) { [step, step + 2] } else { [step] }
   expected: Ending = if step < deciding {
     :undone
   } else if step < deciding + publishing {
@@ -170,16 +169,16 @@ test "a commit that runs out of memory is undone until it's decided, and then fi
     :not_stopped
   }
 
-  if expected != :not_stopped { sim.allow_panics(stops.size) }
-  expect ending_of(shape, stops) == expected
+  if expected != :not_stopped { sim.allow_panics(1) }
+  expect ending_of(shape, step) == expected
 }
 
-test "a commit's cleanup reaches every stripe" {
+test "a stopped commit is settled in every stripe" {
   sim.allow_panics(1)
 
   // It locks in every stripe, checks its reads in every stripe, and then publishes.
-  (step, expected) = each((stripe_count, Ending.undone), (2 * stripe_count, Ending.finished))
-  expect ending_of(Shape { written: stripe_count }, [step]) == expected
+  (step, expected) = each((stripe_count, Ending.undone), (2 * stripe_count + 1, Ending.finished))
+  expect ending_of(Shape { written: stripe_count }, step) == expected
 }
 
 test "a turn ends if its task runs out of memory" {
@@ -187,8 +186,8 @@ test "a turn ends if its task runs out of memory" {
 
   // It closes the stripes, commits in four steps, and opens them.
   step = each(0, 1, 63, 64, 65, 66, 67, 68, 69, 130, 131)
-  expect ending_of(Shape { written: 2, max_conflicts: 0 }, [step])
-    == if step < stripe_count + 2 { :undone } else { :finished }
+  expect ending_of(Shape { written: 2, max_conflicts: 0 }, step)
+    == if step < stripe_count + 3 { :undone } else { :finished }
 }
 
 test "a sleeper that runs out of memory stops watching its cells"

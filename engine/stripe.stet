@@ -8,7 +8,9 @@ part specs/stripe
 
 import semaphore
 import tasks
-import ./layout { Address, group_of, max_group_size, offset_of, stripe_count, stripe_of }
+import ./layout {
+  Address, StripeNumber, group_of, max_group_size, offset_of, stripe_count, stripe_of,
+}
 import ./small_list { SmallList }
 
 // A cell's versioned lock. It rises with each change to the cell, and is 0 if there hasn't been
@@ -33,8 +35,16 @@ internal const blank = Slot { value: 0, stamp: 0 }
 // with another stripe's cells.
 const slots_per_line = 4
 
+// A commit that takes locks, the unit of work that's making it, and the stripe of its first lock.
+// That's all that recovery.stet needs to settle it.
+pub data Owner { id: tasks.Notify, unit: tasks.UnitId, home: Int }
+
+internal inline fn Owner.new(home: StripeNumber) -> Owner uses tasks {
+  Owner { id: tasks.Notify.new(), unit: tasks.current_unit(), home }
+}
+
 // The value that a locked cell will get if its owner's commit goes ahead.
-type Staged { owner: tasks.Notify, address: Address, value: Int }
+type Staged { owner: Owner, address: Address, value: Int }
 
 internal data Read { address: Address, stamp: Stamp }
 internal data Write { address: Address, value: Int }
@@ -119,7 +129,7 @@ internal fn new(memory: tasks.Notify) -> Stripe {
 
   Stripe {
     memory,
-    staged: SmallList.new(Staged { owner: memory, address: 0, value: 0 }),
+    staged: SmallList.new(Staged { owner: Owner.new(0), address: 0, value: 0 }),
     line: semaphore.Semaphore.new(1),
   }
 }
@@ -289,10 +299,10 @@ internal fn Stripe.lock(
   edit self,
   stripe: Int,
   caller: Caller,
-  owner: tasks.Notify,
+  owner: Owner,
   reads: [Read],
   writes: [Write],
-) -> Answer {
+) -> Answer uses tasks {
   claim (result == :accepted) == (old self).should_accept(stripe, caller, reads, writes)
   claim result == :accepted or identical(self, old self)
   claim every address: Address { @published(address) == (old self).published(address) }
@@ -340,9 +350,9 @@ internal inline fn Stripe.lock_update(
   edit self,
   _stripe: Int,
   caller: Caller,
-  owner: tasks.Notify,
+  owner: Owner,
   update: Update,
-) -> Answer {
+) -> Answer uses tasks {
   claim (result == :accepted) == (old self).should_accept_update(caller, update)
   claim result == :accepted or identical(self, old self)
   claim every address: Address { @published(address) == (old self).published(address) }
@@ -366,8 +376,24 @@ internal fn Stripe.has_locks(self, _stripe: Int) -> Bool {
   @staged.size > 0
 }
 
+internal fn Stripe.has_locks_of(self, _stripe: Int, owner: Owner) -> Bool {
+  @staged.items().any(staged => staged.owner == owner)
+}
+
+// Returns the owner of a lock here whose work has ended, and so will take no more steps.
+internal fn Stripe.stopped_owner(self, _stripe: Int) -> Owner? uses tasks {
+  var running: Owner? = none
+  for staged in @staged.items() {
+    if running == staged.owner { continue }
+    if staged.owner.unit.has_ended() { return staged.owner }
+    running = staged.owner
+  }
+
+  none
+}
+
 // Gives the owner's cells their new values, and unlocks them. Returns the stripe's version.
-internal inline fn Stripe.publish(edit self, _stripe: Int, owner: tasks.Notify) -> Size uses tasks {
+internal inline fn Stripe.publish(edit self, _stripe: Int, owner: Owner) -> Size uses tasks {
   claim if (old self).knows_its_locks(_stripe) { @has_woken(old self, _stripe) }
   claim if @closer is some(closer) { is_woken(closer) }
   claim @has_unlocked(old self, _stripe, owner, should_store: true)
@@ -386,14 +412,15 @@ internal inline fn Stripe.publish(edit self, _stripe: Int, owner: tasks.Notify) 
 }
 
 // Unlocks the owner's cells, and leaves them as they were.
-internal fn Stripe.release(edit self, _stripe: Int, owner: tasks.Notify) uses tasks {
+internal fn Stripe.release(edit self, _stripe: Int, owner: Owner) uses tasks {
   claim if @closer is some(closer) { is_woken(closer) }
   claim @has_unlocked(old self, _stripe, owner, should_store: false)
 
   @unlock(owner, should_store: false)
 }
 
-// Has `alarm` woken at the next change to any of the cells.
+// Has `alarm` woken at the next change to any of the cells, and whenever one is locked for a
+// change.
 internal fn Stripe.watch(edit self, _stripe: Int, alarm: tasks.Notify, reads: [Read]) {
   claim every entry in reads { @is_watched(entry.address, alarm) }
 
@@ -504,12 +531,13 @@ inline fn Stripe.refusal(self, caller: Caller) -> Answer? {
   none
 }
 
-inline fn Stripe.stage(edit self, owner: tasks.Notify, address: Address, value: Int) {
+inline fn Stripe.stage(edit self, owner: Owner, address: Address, value: Int) {
   @stored(address).stamp += lock_bit
   @staged.push(Staged { owner, address, value })
+  if not @alarms.is_empty() and @slot(address).value != value { @warn_sleepers(address) }
 }
 
-fn Stripe.unlock(edit self, owner: tasks.Notify, should_store: Bool) {
+fn Stripe.unlock(edit self, owner: Owner, should_store: Bool) {
   claim @keeps_or_wakes(old self)
   claim every stripe: Int {
     if (old self).knows_its_locks(stripe) { @has_woken(old self, stripe) }
@@ -571,6 +599,12 @@ inline fn Stripe.store_one(edit self, address: Address, value: Int) {
 // A busy cell is likely to be read again soon, which is cheaper if the version covers its stamp.
 inline fn Stripe.end_stores(edit self, is_busy: Bool) {
   if is_busy { @version += 2 }
+}
+
+// If the commit that has locked a cell is stopped, there may be only its sleepers to finish it.
+fn Stripe.warn_sleepers(self, address: Address) {
+  alarms = @alarms.get(address) else return
+  for alarm in alarms { wake(alarm) }
 }
 
 fn Stripe.wake_sleepers(edit self, address: Address) {

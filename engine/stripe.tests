@@ -21,7 +21,7 @@ test "to a sleeper, a locked cell changes only when it's published" {
   memory = tasks.Notify.new()
   var stripe = new(memory)
   stripe.fill(0, 0, [0])
-  (owner, reads) = (tasks.Notify.new(), [Read { address: 0, stamp: 0 }])
+  (owner, reads) = (Owner.new(0), [Read { address: 0, stamp: 0 }])
   write = Write { address: 0, value: 1 }
   expect stripe.lock(0, Caller { memory, has_turn: false }, owner, [], [write]) == :accepted
   expect not stripe.has_any_changed(0, reads)
@@ -50,8 +50,9 @@ test "each change gets a stamp above its cell's last one and every earlier versi
     match step {
       :commit(_) => expect stripe.commit(0, caller, [], writes).0 == :accepted
       :lock_and_publish(_) => {
-        expect stripe.lock(0, caller, memory, [], writes) == :accepted
-        _ = stripe.publish(0, memory)
+        owner = Owner.new(0)
+        expect stripe.lock(0, caller, owner, [], writes) == :accepted
+        _ = stripe.publish(0, owner)
       }
       :advance => {
         covered = stripe.advance(0)
@@ -76,7 +77,7 @@ test "the short steps for one update do what the general ones do" (value: Int) {
   rival = [Write { address, value: 5 }]
   match each(0..4) {
     0 => _ = general.commit(0, Caller { memory, has_turn: false }, [], rival)
-    1 => _ = general.lock(0, Caller { memory, has_turn: false }, tasks.Notify.new(), [], rival)
+    1 => _ = general.lock(0, Caller { memory, has_turn: false }, Owner.new(0), [], rival)
     2 => _ = general.close(0, memory)
     else => {}
   }
@@ -88,11 +89,12 @@ test "the short steps for one update do what the general ones do" (value: Int) {
   if each(false, true) {
     expect short.commit_update(0, caller, update) == general.commit(0, caller, reads, writes)
   } else {
-    expect short.lock_update(0, caller, memory, update)
-      == general.lock(0, caller, memory, reads, writes)
+    owner = Owner.new(0)
+    expect short.lock_update(0, caller, owner, update)
+      == general.lock(0, caller, owner, reads, writes)
     expect short.groups == general.groups
-    _ = short.publish(0, memory)
-    general.unlock(memory, should_store: true)
+    _ = short.publish(0, owner)
+    general.unlock(owner, should_store: true)
   }
 
   expect short.groups == general.groups and short.version == general.version

@@ -5,6 +5,7 @@ import semaphore
 import tasks
 import ../stm { Memory }
 import ./layout { stripe_count }
+import ./recovery
 import ./sleep
 import ./stripe { Answer }
 
@@ -63,10 +64,14 @@ fn close_stripes() fails tasks.CancelReason {
     if Memory.close(stripe, unlocked) { busy_stripes.push(stripe) }
   }
 
-  if not unlocked.wait_until(() => not busy_stripes.any(stripe => Memory.has_locks(stripe))) {
-    fail sleep.cancel_reason()
+  loop {
+    for stripe in busy_stripes { recovery.settle_in(stripe) }
+    if unlocked.wait_until(recovery.recheck_time, () => are_unlocked(busy_stripes)) { return }
+    if tasks.is_canceled() { fail sleep.cancel_reason() }
   }
 }
+
+fn are_unlocked(stripes: [Int]) -> Bool { not stripes.any(stripe => Memory.has_locks(stripe)) }
 
 fn open_stripes() {
   for stripe in 0..stripe_count { Memory.open(stripe) }

@@ -1,11 +1,11 @@
 import sim
 import ../stm { Cells, Session }
-import ./stripe { Caller, Write }
+import ./stripe { Caller, Owner, Write }
 
 with Memory = stm.new_memory()
 
 // Locks a cell in each of the stripes, as a commit that's under way would have.
-fn lock_in(stripes: [Int], owner: tasks.Notify) {
+fn lock_in(stripes: [Int], owner: Owner) {
   caller = Caller { memory: Memory.reserve(0, 0).0, has_turn: false }
   for stripe in stripes {
     write = Write { address: stripe * layout.max_group_size, value: 1 }
@@ -39,7 +39,7 @@ test "during a turn, no other commit locks or writes a cell" {
 }
 
 test "a turn begins once the last of the commits under way has ended" {
-  (stripes, owner) = ([0, 7, stripe_count - 1], tasks.Notify.new())
+  (stripes, owner) = ([0, 7, stripe_count - 1], Owner.new(0))
   (first, should_publish) = (each(0..3), each(false, true))
   lock_in(stripes, owner)
   _ = tasks.all(
@@ -53,7 +53,7 @@ test "a turn begins once the last of the commits under way has ended" {
 }
 
 test "a task that gives up waiting for a commit has no turn, and opens the stripes again" {
-  owner = tasks.Notify.new()
+  owner = Owner.new(7)
   lock_in([7], owner)
   expect tasks.limit_waits(
     1s,

@@ -85,12 +85,12 @@ spec fn are_all_in(stripe: Int, writes: [Write]) -> Bool {
   every write in writes { stripe_of(write.address) == stripe }
 }
 
-spec fn has_unlocked(stripe: Int, owner: tasks.Notify) -> Bool {
+spec fn has_unlocked(stripe: Int, owner: Owner) -> Bool {
   Memory.publish(stripe, owner) called or Memory.release(stripe, owner) called
 }
 
 // The locks that were given so far are the owner's, in those stripes.
-spec fn has_locks_only_in(stripes: [Int], only_owner: tasks.Notify) -> Bool {
+spec fn has_locks_only_in(stripes: [Int], only_owner: Owner) -> Bool {
   every Memory.lock(stripe, _, owner, _, _) returned answer {
     answer != :accepted or (owner == only_owner and stripes.has(stripe))
   }

@@ -121,7 +121,7 @@ spec fn Stripe.has_locked(
   self,
   earlier: Stripe,
   stripe: Int,
-  owner: tasks.Notify,
+  owner: Owner,
   writes: [Write],
 ) -> Bool {
   @staged.items()
@@ -140,7 +140,7 @@ spec fn Stripe.has_unlocked(
   self,
   earlier: Stripe,
   stripe: Int,
-  owner: tasks.Notify,
+  owner: Owner,
   should_store: Bool,
 ) -> Bool {
   before = earlier.staged.items()
@@ -169,7 +169,7 @@ spec fn Stripe.has_unlocked_from(
   earlier: Stripe,
   position: Int,
   stripe: Int,
-  owner: tasks.Notify,
+  owner: Owner,
   should_store: Bool,
 ) -> Bool {
   before = earlier.staged.items()
