@@ -11,12 +11,12 @@ const memory_limit = 1 << 20
 
 shared port Steps = StepCount { is_stop }
 
-// Each step from `no_room_from` on is a stop too, so no cleanup gets anywhere.
-type StepCount { stops: List<Int> = [], no_room_from: Int = Int.max_value(), count: Int = -1 }
+// Each step from `first_stop` on is a stop, so no cleanup gets anywhere either.
+type StepCount { first_stop: Int, count: Int = -1 }
 
 fn StepCount.is_stop(edit self) -> Bool {
   @count += 1
-  @stops.has(@count) or @count >= @no_room_from
+  @count >= @first_stop
 }
 
 fn begin_step() {
@@ -107,8 +107,8 @@ data Shape { written: Size, only_read: Size = 0, max_conflicts: Size = 16 }
 fn Shape.new_row(self) -> Cells { Cells.grouped(@written + @only_read, 1) }
 
 // Runs the transaction as a unit of work of its own.
-fn Shape.is_stopped(self, row: Cells, take steps: StepCount) -> Bool {
-  with Steps = take steps {
+fn Shape.is_stopped_at(self, row: Cells, step: Int) -> Bool {
+  with Steps = StepCount { first_stop: step } {
     with Memory = Greedy {} {
       tasks.isolated(limits: tasks.Limits { memory: memory_limit }, () => {
         var session = Session.new(@max_conflicts)
@@ -130,13 +130,20 @@ fn Shape.is_stopped(self, row: Cells, take steps: StepCount) -> Bool {
 fn ending_of(shape: Shape, step: Int) -> Ending {
   with Memory = stm.new_memory() {
     row = shape.new_row()
-    was_stopped = shape.is_stopped(row, StepCount { stops: [step] })
+    was_stopped = shape.is_stopped_at(row, step)
     values = stm.atomically(tx => List.filled_by(shape.written, i => tx.read(row.at(i))))
+    if shape.max_conflicts == 0 { commit_in_every_stripe() }
     expect_nothing_held()
     if values.all(value => value == 0) and was_stopped { return :undone }
     expect values.all(value => value == 1)
     if was_stopped { :finished } else { :not_stopped }
   }
+}
+
+// This meets any stripe that a stopped turn left closed.
+fn commit_in_every_stripe() {
+  row = Cells.grouped(stripe_count, 1)
+  tasks.limit_waits(1s, () => stm.atomically(tx => for i in 0..row.size { tx.write(row.at(i), 1) }))
 }
 
 // No cell is locked, no stripe is closed, and the next in line gets its turn.
@@ -191,7 +198,7 @@ test "a turn ends if its task runs out of memory" {
 }
 
 test "a sleeper that runs out of memory stops watching its cells"
-    with Memory = stm.new_memory(), Steps = StepCount { stops: [0] } {
+    with Memory = stm.new_memory(), Steps = StepCount { first_stop: 0 } {
   sim.allow_panics(1)
   row = Cells.grouped(3, 1)
   with Memory = Greedy {} {
@@ -209,9 +216,7 @@ test "a sleeper that runs out of memory stops watching its cells"
   expect Memory.unwatch.calls.map(call => (call.args.alarm, call.args.reads)) == watched
 }
 
-// The tests below let no cleanup run, and only look at what other transactions find.
-
-const many_panics = 1000
+// The tests below only look at what other transactions find.
 
 const shapes = [
   Shape { written: 1 },
@@ -244,10 +249,10 @@ type Visit = read | update | overwrite | read_in_turn | turn_elsewhere
 test "whatever step a task is stopped at, the next transaction finishes and sees no part"
     with Memory = stm.new_memory() {
   set_time_limit(120s)
-  sim.allow_panics(many_panics)
+  sim.allow_panics(1)
   shape = each(shapes)
   (row, other) = (shape.new_row(), stm.Cell.new(0))
-  was_stopped = shape.is_stopped(row, StepCount { no_room_from: each(0..=shape.max_steps()) })
+  was_stopped = shape.is_stopped_at(row, each(0..=shape.max_steps()))
 
   (visit, last) = (each(Visit.all), row.at(shape.written - 1))
   var session = Session.new(if visit is :read_in_turn | :turn_elsewhere { 0 } else { 3 })
@@ -272,7 +277,7 @@ test "whatever step a task is stopped at, the next transaction finishes and sees
 
 test "whatever step a task is stopped at, its sleepers wake by themselves if it took effect"
     with Memory = stm.new_memory() {
-  sim.allow_panics(many_panics)
+  sim.allow_panics(1)
   shape = each(shapes)
   (row, step) = (shape.new_row(), each(0..=shape.max_steps()))
   cell = row.at(each(0, shape.written - 1))
@@ -286,7 +291,7 @@ test "whatever step a task is stopped at, its sleepers wake by themselves if it 
     },
     () => {
       _ = tasks.sleep(1s)
-      shape.is_stopped(row, StepCount { no_room_from: step })
+      shape.is_stopped_at(row, step)
     },
   )
 
@@ -301,8 +306,8 @@ fn value_after(shape: Shape, step: Int, reader: Shape, reader_stops: [Int]) -> I
   with Memory = stm.new_memory() {
     _ = Cells.grouped(stripe_count - 2, 1)  // So the row has both the last stripe and the first.
     row = shape.new_row()
-    _ = shape.is_stopped(row, StepCount { no_room_from: step })
-    for stop in reader_stops { _ = reader.is_stopped(row, StepCount { no_room_from: stop }) }
+    _ = shape.is_stopped_at(row, step)
+    for stop in reader_stops { _ = reader.is_stopped_at(row, stop) }
     tasks.limit_waits(1s, () => stm.atomically(tx => {
       value = shape.common_value(edit tx, row)
       for i in 0..row.size { tx.write(row.at(i), 7) }
@@ -313,7 +318,7 @@ fn value_after(shape: Shape, step: Int, reader: Shape, reader_stops: [Int]) -> I
 
 test "a stopped commit ends the same way if those who find it are stopped too" {
   set_time_limit(120s)
-  sim.allow_panics(many_panics)
+  sim.allow_panics(4)
   shape = Shape { written: 3 }
   reader = Shape { written: 0, only_read: 3, max_conflicts: each(0, 16) }
   step = each(0..=2 * shape.written)
@@ -325,7 +330,7 @@ test "a stopped commit ends the same way if those who find it are stopped too" {
 
 test "a stopped turn doesn't hold others up while the runtime looks for room"
     with Memory = stm.new_memory() {
-  sim.allow_panics(many_panics)
+  sim.allow_panics(1)
   shape = Shape { written: 2, max_conflicts: 0 }
   (row, other, step) = (shape.new_row(), stm.Cell.new(0), each(0..=shape.max_steps()))
   var session = Session.new(each(0, 16))
@@ -339,7 +344,7 @@ test "a stopped turn doesn't hold others up while the runtime looks for room"
     () => turns.with_turn(() => _ = tasks.sleep(3s)),
     () => {
       _ = tasks.sleep(1s)
-      shape.is_stopped(row, StepCount { no_room_from: step })
+      shape.is_stopped_at(row, step)
     },
   )
 }

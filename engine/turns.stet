@@ -9,18 +9,23 @@ import ./recovery
 import ./sleep
 import ./stripe { Answer }
 
-// The stripes stay closed for as long as this lasts, even if its task panics or is stopped.
-unique type Closure {} cleanup open_stripes()
-
 // Calls `work` once the earlier turns and the commits under way have ended. No cell changes
 // meanwhile, except by `work`.
+//
+// If the task panics or is stopped, the next in line opens the stripes. Don't do that in a cleanup:
+// the whole line would wait for it, which takes 5 s if there's no room to run it.
 pub fn with_turn<R: Owned, E>(work: fn() -> R fails E | tasks.CancelReason) -> R
     fails E | tasks.CancelReason {
   between_turns(() => {
-    closure = Closure {}
-    close_stripes()
-    value = work()
-    _ = take closure
+    value = {
+      close_stripes()
+      work()
+    } catch problem {
+      open_stripes()
+      fail problem
+    }
+
+    open_stripes()
     value
   })
 }
@@ -46,7 +51,7 @@ pub fn once_open(memory: tasks.Notify, commit: nonblocking fn() -> Answer) -> An
 // open could be shut out again by each following turn.
 fn hold_back_later_turns() {
   between_turns(() => {
-    open_stripes()  // They're open already, unless a stopped turn's cleanup hasn't run.
+    open_stripes()  // They're open already, unless the last turn was stopped.
     _ = tasks.sleep(forever)
   }) catch tasks.CancelReason(_) {}
 }
