@@ -43,7 +43,7 @@ pub inline fn SmallList.push(edit self, item: T) {
 pub inline fn SmallList.swap_remove(edit self, position: Size) {
   claim identical(@items(), (old self).items().swap_removed(position))
 
-  @set(position, @items()[@size - 1])
+  if position != @size - 1 { @set(position, @items()[@size - 1]) }
   @truncate(@size - 1)
 }
 
@@ -73,7 +73,7 @@ fn SmallList.push_to_many(edit self, item: T) {
 fn SmallList.truncate_many(edit self, size: Size) {
   proved require size <= @size
 
-  @few.copy_from(@many[..inline_size])
+  if size <= inline_size { @few.copy_from(@many[..inline_size]) }
   @many.truncate(size)
   @size = size
 }

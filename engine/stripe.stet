@@ -89,7 +89,7 @@ pub unique port type Stripe {
   // For each cell that sleeping transactions have read, the keys that wake them.
   alarms: Map<Address, Set<tasks.Notify>> = Map(),
   _padding: [Int; 8] = [0; 8],
-  staged: SmallList<Staged, 4>,
+  staged: SmallList<Staged, 16>,
 
   // The whole memory has one of each of these, which the first stripe keeps.
   next_address: Address = 0,
