@@ -88,6 +88,10 @@ pub unique port type Stripe {
 
   // For each cell that sleeping transactions have read, the keys that wake them.
   alarms: Map<Address, Set<tasks.Notify>> = Map(),
+
+  // If a commit is stopped, there may be only the sleepers on its cells to finish it. So until it
+  // unlocks a cell, the end of its work wakes them.
+  end_wakes: List<(Owner, tasks.EndWake)> = [],
   _padding: [Int; 8] = [0; 8],
   staged: SmallList<Staged, 16>,
 
@@ -399,7 +403,10 @@ internal inline fn Stripe.publish(edit self, _stripe: Int, owner: Owner) -> Size
   claim @has_unlocked(old self, _stripe, owner, should_store: true)
   claim result == @version
 
-  if @staged.size == 1 and @staged.items()[0].owner == owner and @closer is none {
+  if @staged.size == 1
+      and @staged.items()[0].owner == owner
+      and @closer is none
+      and @end_wakes.is_empty() {
     staged = @staged.items()[0]
     @staged.clear()
     @stored(staged.address).stamp -= lock_bit
@@ -419,8 +426,7 @@ internal fn Stripe.release(edit self, _stripe: Int, owner: Owner) uses tasks {
   @unlock(owner, should_store: false)
 }
 
-// Has `alarm` woken at the next change to any of the cells, and whenever one is locked for a
-// change.
+// Has `alarm` woken at the next change to any of the cells.
 internal fn Stripe.watch(edit self, _stripe: Int, alarm: tasks.Notify, reads: [Read]) {
   claim every entry in reads { @is_watched(entry.address, alarm) }
 
@@ -534,7 +540,7 @@ inline fn Stripe.refusal(self, caller: Caller) -> Answer? {
 inline fn Stripe.stage(edit self, owner: Owner, address: Address, value: Int) {
   @stored(address).stamp += lock_bit
   @staged.push(Staged { owner, address, value })
-  if not @alarms.is_empty() and @slot(address).value != value { @warn_sleepers(address) }
+  if not @alarms.is_empty() and @slot(address).value != value { @add_end_wakes(owner, address) }
 }
 
 fn Stripe.unlock(edit self, owner: Owner, should_store: Bool) {
@@ -576,6 +582,7 @@ fn Stripe.unlock(edit self, owner: Owner, should_store: Bool) {
   }
 
   @end_stores(is_busy)
+  if not @end_wakes.is_empty() { @cancel_end_wakes(owner) }
   if @closer is some(closer) { wake(closer) }
 }
 
@@ -601,10 +608,17 @@ inline fn Stripe.end_stores(edit self, is_busy: Bool) {
   if is_busy { @version += 2 }
 }
 
-// If the commit that has locked a cell is stopped, there may be only its sleepers to finish it.
-fn Stripe.warn_sleepers(self, address: Address) {
+fn Stripe.add_end_wakes(edit self, owner: Owner, address: Address) {
   alarms = @alarms.get(address) else return
-  for alarm in alarms { wake(alarm) }
+  for alarm in alarms { @end_wakes.push((owner, alarm.wake_one_at_end())) }
+}
+
+fn Stripe.cancel_end_wakes(edit self, owner: Owner) {
+  for (asker, end_wake) in @end_wakes {
+    if asker == owner { end_wake.cancel() }
+  }
+
+  @end_wakes.retain(((asker, _)) => asker != owner)
 }
 
 fn Stripe.wake_sleepers(edit self, address: Address) {

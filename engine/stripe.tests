@@ -100,3 +100,21 @@ test "the short steps for one update do what the general ones do" (value: Int) {
   expect short.groups == general.groups and short.version == general.version
   expect short.staged.items() == general.staged.items()
 }
+
+test "a stripe keeps nothing of a commit once its cells are unlocked" {
+  memory = tasks.Notify.new()
+  caller = Caller { memory, has_turn: false }
+  var stripe = new(memory)
+  owners = [Owner.new(0), Owner.new(0)]
+  for address, owner in owners {
+    stripe.watch(0, tasks.Notify.new(), [Read { address, stamp: 0 }])
+    expect stripe.lock(0, caller, owner, [], [Write { address, value: 1 }]) == :accepted
+  }
+
+  for done, owner in owners {
+    expect stripe.end_wakes.map(entry => entry.0) == owners[done..]
+    if each(false, true) { _ = stripe.publish(0, owner) } else { stripe.release(0, owner) }
+  }
+
+  expect stripe.staged.size == 0 and stripe.end_wakes.is_empty()
+}
