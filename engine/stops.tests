@@ -1,5 +1,6 @@
 // Stops a transaction by a real limit on memory, at each of its steps in turn.
 
+import cores
 import sim
 import tasks
 import ../stm { Cells, Memory, Session }
@@ -101,8 +102,8 @@ Greedy is Memory {
 type Ending = undone | finished | not_stopped
 
 // A transaction that adds 1 to a cell in each of `written` stripes, and reads one in `only_read`
-// more.
-data Shape { written: Size, only_read: Size = 0, max_conflicts: Size = 16 }
+// more. A blind one reads nothing, and writes 1.
+data Shape { written: Size, only_read: Size = 0, is_blind: Bool = false, max_conflicts: Size = 16 }
 
 fn Shape.new_row(self) -> Cells { Cells.grouped(@written + @only_read, 1) }
 
@@ -114,7 +115,7 @@ fn Shape.is_stopped_at(self, row: Cells, step: Int) -> Bool {
         var session = Session.new(@max_conflicts)
         session.atomically(
           tx => for i in 0..row.size {
-            value = tx.read(row.at(i))
+            value = if @is_blind { 0 } else { tx.read(row.at(i)) }
             if i < @written { tx.write(row.at(i), value + 1) }
           }
         )
@@ -347,4 +348,55 @@ test "a stopped turn doesn't hold others up while the runtime looks for room"
       shape.is_stopped_at(row, step)
     },
   )
+}
+
+test "a refused commit writes nothing, whatever step it's stopped at"
+    with Memory = stm.new_memory() {
+  sim.allow_panics(1)
+  shape = Shape { written: each(2, 3, 17), is_blind: true, max_conflicts: 1000 }
+  row = shape.new_row()
+  rival = Owner.new(shape.written - 1)
+  caller = Caller { memory: Memory.reserve(0, 0).0, has_turn: false }
+  write = Write { address: rival.home * layout.max_group_size, value: 5 }
+  expect Memory.lock(rival.home, caller, rival, [], [write]) == :accepted
+  expect shape.is_stopped_at(row, each(0..=shape.max_steps()))
+
+  Memory.release(rival.home, rival)
+  expect stm.atomically(tx => shape.common_value(edit tx, row)) == 0
+}
+
+test "cores that meet stopped commits agree on them, and lose no update"
+    with Memory = stm.new_memory() {
+  set_time_limit(120s)
+  sim.allow_panics(2)
+  shape = Shape { written: each(2, 3) }
+  (row, stops) = (shape.new_row(), [each(1..2 * shape.written), each(1, 4)])
+  simulate(only: [], () => cores.each(4, core => {
+    if core < 2 {
+      _ = shape.is_stopped_at(row, stops[core])
+      return
+    }
+
+    var session = Session.new(if core == 2 { 1 } else { 16 })
+    session.atomically(tx => {
+      value = shape.common_value(edit tx, row)
+      for i in reverse 0..row.size { tx.write(row.at(i), value + 10) }
+    })
+  }))
+
+  expect stm.atomically(tx => shape.common_value(edit tx, row)) is 20..=22
+}
+
+test "a sleeper on another core wakes, whenever it meets the commit that's stopped"
+    with Memory = stm.new_memory() {
+  sim.allow_panics(1)
+  shape = Shape { written: 2 }
+  row = shape.new_row()
+  simulate(only: [], () => cores.each(3, core => {
+    if core == 0 {
+      expect shape.is_stopped_at(row, 3)
+    } else {
+      tasks.limit_waits(1m, () => stm.atomically(tx => tx.retry_unless(tx.read(row.at(1)) == 1)))
+    }
+  }))
 }
