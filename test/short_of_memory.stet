@@ -128,6 +128,24 @@ fn work_with_enough_room_commits() {
   check(add_with_room(64 * kb, cells) and value_of(cells) == 1, "a commit takes effect")
 }
 
+// Most of these meet the locks, the turn or the place in line of work that was stopped too.
+fn any_room_is_safe() {
+  cells = new_cells()
+  rooms = List.filled_by(256, i => 128 * i)
+  finished = cores.map([0, 1, 2, default_max_conflicts], max_conflicts => {
+    var count = 0
+    for i, room in rooms {
+      count += Int(add_with_room(room, cells, max_conflicts))
+      if i % 8 == 0 { _ = stm.atomically(tx => common_value(edit tx, cells)) }
+    }
+
+    count
+  })
+
+  check(0 < finished.sum() <= value_of(cells) < 4 * rooms.size, "a commit takes effect")
+  check_can_be_written(cells)
+}
+
 fn main() {
   :whole(_) = tasks.within(5m, () => {
     for room in [10, 9, 12] {
@@ -142,5 +160,6 @@ fn main() {
     with stm.Memory = stm.new_memory() { a_sleeper_wakes_if_the_writes_took_effect(10 * kb) }
     with stm.Memory = stm.new_memory() { two_are_stopped_at_once() }
     with stm.Memory = stm.new_memory() { work_with_enough_room_commits() }
+    with stm.Memory = stm.new_memory() { any_room_is_safe() }
   }) else panic("a transaction never woke")
 }
