@@ -30,6 +30,12 @@ pub inline fn commit(caller: Caller, edit reads: ReadLog, writes: WriteLog) -> A
     every write in writes.entries() { has_lock_for(write) }
   }
 
+  // Whichever step it's stopped at, its locks say whether it has begun to publish.
+  claim before Memory.lock(stripe, _, owner, _, _) { may_lock(stripe, owner) }
+  claim before Memory.lock_update(stripe, _, owner, _) { may_lock(stripe, owner) }
+  claim before Memory.publish(stripe, owner) { may_publish(stripe, owner) }
+  claim before Memory.release(stripe, owner) { may_release(stripe, owner) }
+
   // It makes all of the writes or none, and keeps no lock.
   claim if succeeds { has_all_or_none(result, writes.entries()) }
   claim after Memory.lock(stripe, _, owner, _, _) returned :accepted { has_unlocked(stripe, owner) }
@@ -139,6 +145,15 @@ fn commit_small(caller: Caller, edit reads: ReadLog, writes: [Write]) -> Answer 
       if locked[..locked_count].has(stripe_of(entry.address)) { has_checked_in_lock(entry) }
     }
 
+    invariant done == 0 or locked_count > 0
+    invariant locked_count == 0 or (locked[0] == owner.home and has_locked_at_home(owner))
+    invariant every i in 1..locked_count { locked[i] != owner.home }
+    invariant every entry in reads.entries() {
+      if locked_count > 0 and stripe_of(entry.address) == locked[locked_count - 1] {
+        has_checked_in_last_lock(entry)
+      }
+    }
+
     stripe = stripe_of(write.address)
     if locked[..locked_count].has(stripe) { continue }
     answer = Memory.lock(stripe, caller, owner, reads.entries(), writes)
@@ -194,6 +209,11 @@ fn commit_large(caller: Caller, edit reads: ReadLog, writes: WriteLog) -> Answer
   while start < sorted.size {
     invariant 0 <= start <= sorted.size and has_locks_only_in(locked, owner)
     invariant every write in sorted[..start] { has_lock_for(write) }
+    invariant (start == 0) == locked.is_empty()
+    invariant start == 0 or (locked[0] == owner.home and has_locked_at_home(owner))
+    invariant start == 0
+      or every i in start..sorted.size { stripe_of(sorted[i].address) > owner.home }
+    invariant every i in 1..locked.size { locked[i] != owner.home }
 
     stretch = first_stretch(sorted[start..], write => write.address)
     stripe = stripe_of(stretch[0].address)

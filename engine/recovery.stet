@@ -18,6 +18,12 @@ pub const recheck_time = 10ms
 
 // Settles each stopped commit that has a lock in the stripe. One that's only slow is left alone.
 pub fn settle_in(stripe: Int) {
+  claim before settle(owner) {
+    any Memory.stopped_owner(_) returned found { found == owner }
+  }
+
+  claim last Memory.stopped_owner(stripe) returned none
+
   while Memory.stopped_owner(stripe) is some(owner) { settle(owner) }
 }
 
@@ -35,12 +41,31 @@ fn settle_among<T: Any>(items: [T], address_of: fn(T) -> Address) {
 }
 
 fn settle(owner: Owner) {
+  claim before Memory.publish(_, given) {
+    given == owner and Memory.has_locks_of(owner.home, owner) returned false
+  }
+
+  claim before Memory.release(stripe, given) {
+    given == owner
+      and Memory.has_locks_of(owner.home, owner) returned true
+      and (stripe != owner.home or every other in 0..stripe_count {
+        other == owner.home or Memory.release(other, owner) called
+      })
+  }
+
+  claim (every stripe in 0..stripe_count { Memory.publish(stripe, owner) called })
+    or every stripe in 0..stripe_count { Memory.release(stripe, owner) called }
+
   if not Memory.has_locks_of(owner.home, owner) {
     for stripe in 0..stripe_count { _ = Memory.publish(stripe, owner) }
     return
   }
 
   for stripe in 0..stripe_count {
+    invariant every other in 0..stripe {
+      other == owner.home or Memory.release(other, owner) called
+    }
+
     if stripe != owner.home { Memory.release(stripe, owner) }
   }
 

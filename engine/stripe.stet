@@ -381,15 +381,26 @@ internal fn Stripe.has_locks(self, _stripe: Int) -> Bool {
 }
 
 internal fn Stripe.has_locks_of(self, _stripe: Int, owner: Owner) -> Bool {
+  claim result == any staged in @staged.items() { staged.owner == owner }
+
   @staged.items().any(staged => staged.owner == owner)
 }
 
 // Returns the owner of a lock here whose work has ended, and so will take no more steps.
 internal fn Stripe.stopped_owner(self, _stripe: Int) -> Owner? uses tasks {
+  claim if result is some(owner) {
+    @has_locks_of(_stripe, owner) and has_ended(owner) returned true
+  } else {
+    every staged in @staged.items() { has_ended(staged.owner) returned false }
+  }
+
   var running: Owner? = none
-  for staged in @staged.items() {
+  for done, staged in @staged.items() {
+    invariant if running is some(owner) { has_ended(owner) returned false }
+    invariant every earlier in @staged.items()[..done] { has_ended(earlier.owner) returned false }
+
     if running == staged.owner { continue }
-    if staged.owner.unit.has_ended() { return staged.owner }
+    if has_ended(staged.owner) { return staged.owner }
     running = staged.owner
   }
 
@@ -636,5 +647,7 @@ fn Stripe.wake_sleepers(edit self, address: Address) {
   for alarm in alarms { wake(alarm) }
 }
 
-// A claim can't name `wake_all` itself.
+// A claim can't name `wake_all` or `has_ended` itself.
 inline fn wake(key: tasks.Notify) { key.wake_all() }
+
+inline fn has_ended(owner: Owner) -> Bool { owner.unit.has_ended() }

@@ -96,6 +96,35 @@ spec fn has_locks_only_in(stripes: [Int], only_owner: Owner) -> Bool {
   }
 }
 
+spec fn has_locked_at_home(owner: Owner) -> Bool {
+  Memory.lock(owner.home, _, owner, _, _) returned :accepted
+    or Memory.lock_update(owner.home, _, owner, _) returned :accepted
+}
+
+// The home stripe is the first to be locked in and published in, and the last to be released in.
+spec fn may_lock(stripe: Int, owner: Owner) -> Bool {
+  (stripe == owner.home or has_locked_at_home(owner))
+    and not Memory.publish called
+    and not Memory.release called
+}
+
+spec fn may_publish(stripe: Int, owner: Owner) -> Bool {
+  (stripe == owner.home or Memory.publish(owner.home, owner) called) and not Memory.release called
+}
+
+spec fn may_release(stripe: Int, owner: Owner) -> Bool {
+  (stripe != owner.home or has_released_all_but_home()) and not Memory.publish called
+}
+
+spec fn has_released_all_but_home() -> Bool {
+  (every Memory.lock(stripe, _, owner, _, _) returned answer {
+    answer != :accepted or stripe == owner.home or Memory.release(stripe, owner) called
+  })
+    and every Memory.lock_update(stripe, _, owner, _) returned answer {
+      answer != :accepted or stripe == owner.home or Memory.release(stripe, owner) called
+    }
+}
+
 spec fn has_seen_version(stripe: Int, version: Int) -> Bool {
   (any Memory.commit(asked, _, _, _) returned reply { asked == stripe and reply.1 == version })
     or (any Memory.commit_update(asked, _, _) returned reply {
