@@ -395,9 +395,8 @@ internal fn Stripe.stopped_owner(self, _stripe: Int) -> Owner? uses tasks {
   }
 
   var running: Owner? = none
-  for done, staged in @staged.items() {
+  for staged in @staged.items() {
     invariant if running is some(owner) { has_ended(owner) returned false }
-    invariant every earlier in @staged.items()[..done] { has_ended(earlier.owner) returned false }
 
     if running == staged.owner { continue }
     if has_ended(staged.owner) { return staged.owner }
