@@ -146,6 +146,20 @@ fn any_room_is_safe() {
   check_can_be_written(cells)
 }
 
+// Whatever work is stopped first, a transaction that had enough room before still has.
+fn the_next_needs_no_more_room() {
+  cells = new_cells()
+  last = cells.last_items(1)
+  var least = 0
+  while not add_with_room(least, last) { least += 256 }
+  for max_conflicts in [0, default_max_conflicts] {
+    for room in 0..20 * kb by 256 {
+      _ = add_with_room(room, cells, max_conflicts)
+      check(add_with_room(least + 2 * kb, last), "a stopped task holds nobody up")
+    }
+  }
+}
+
 fn main() {
   :whole(_) = tasks.within(5m, () => {
     for room in [10, 9, 12] {
@@ -161,5 +175,6 @@ fn main() {
     with stm.Memory = stm.new_memory() { two_are_stopped_at_once() }
     with stm.Memory = stm.new_memory() { work_with_enough_room_commits() }
     with stm.Memory = stm.new_memory() { any_room_is_safe() }
+    with stm.Memory = stm.new_memory() { the_next_needs_no_more_room() }
   }) else panic("a transaction never woke")
 }
