@@ -364,10 +364,16 @@ fn Session.attempt_in_turn<R: Owned, E>(edit self, block: fn(edit Tx) -> R fails
 
 // Returns whether the attempt was committed.
 fn Session.commit_between_turns(edit self) -> Bool fails tasks.CancelReason {
-  turns.once_open(@written_memory(), () => @commit(has_turn: false)) == :accepted
+  turns.once_open(@written_memory(), () => @commit_once(has_turn: false)) == :accepted
 }
 
-fn Session.commit(edit self, has_turn: Bool) -> Answer {
+// This gets past a stopped turn without waiting, since a wait takes memory that it may not have.
+inline fn Session.commit(edit self, has_turn: Bool) -> Answer {
+  answer = @commit_once(has_turn)
+  if answer == :closed and turns.open_if_stopped() { @commit_once(has_turn) } else { answer }
+}
+
+fn Session.commit_once(edit self, has_turn: Bool) -> Answer {
   caller = Caller { memory: @written_memory(), has_turn }
   answer = commit.commit(caller, edit @tx.reads, @tx.writes)
   if answer == :wrong_memory { panic("the cell is from another memory") }

@@ -210,11 +210,6 @@ test "a turn ends however its block does" {
     })
   }) catch _ {}
 
-  // After a panic, it's the next commit that opens the stripes.
-  if should_panic {
-    tasks.limit_waits(1s, () => atomically(tx => add(edit tx, cell, 0)))
-  }
-
   interfere([(cell, value_of(cell) + 1)])
   var session = Session.new(0)
   session.atomically(tx => add(edit tx, cell, 1))

@@ -80,6 +80,11 @@ Greedy is Memory {
     Memory.open(stripe)
   }
 
+  fn open_if_stopped(self, stripe: Int) -> Bool {
+    begin_step()
+    Memory.open_if_stopped(stripe)
+  }
+
   fn has_any_changed(self, stripe: Int, reads: [Read]) -> Bool {
     begin_step()
     Memory.has_any_changed(stripe, reads)
@@ -348,6 +353,18 @@ test "a stopped turn doesn't hold others up while the runtime looks for room"
       shape.is_stopped_at(row, step)
     },
   )
+}
+
+test "a stopped turn's stripes open, even if the first to find them is stopped too"
+    with Memory = stm.new_memory() {
+  sim.allow_panics(2)
+  (turn, finder) = (Shape { written: 2, max_conflicts: 0 }, Shape { written: 2 })
+  row = turn.new_row()
+  _ = turn.is_stopped_at(row, each(0..=turn.max_steps()))
+  _ = finder.is_stopped_at(row, each(1, 2, 3, 30, 64, 65, 66))
+  commit_in_every_stripe()
+  expect stm.atomically(tx => turn.common_value(edit tx, row)) is 0..=2
+  expect_nothing_held()
 }
 
 test "a refused commit writes nothing, whatever step it's stopped at"

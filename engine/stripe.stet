@@ -46,6 +46,9 @@ internal inline fn Owner.new(home: StripeNumber) -> Owner uses tasks {
 // The value that a locked cell will get if its owner's commit goes ahead.
 type Staged { owner: Owner, address: Address, value: Int }
 
+// The work that has an exclusive turn, and a key that's woken for it at each unlocking.
+type Closer { unit: tasks.UnitId, key: tasks.Notify }
+
 internal data Read { address: Address, stamp: Stamp }
 internal data Write { address: Address, value: Int }
 
@@ -83,8 +86,8 @@ pub unique port type Stripe {
   version: Size = 1,
   groups: List<List<Slot>> = [],
 
-  // This is set while the stripe is closed for an exclusive turn, and is woken at each unlocking.
-  closer: tasks.Notify? = none,
+  // This is set while the stripe is closed for an exclusive turn.
+  closer: Closer? = none,
 
   // For each cell that sleeping transactions have read, the keys that wake them.
   alarms: Map<Address, Set<tasks.Notify>> = Map(),
@@ -116,7 +119,7 @@ pub unique port type Stripe {
     every address: Address { @published(address) == (old self).published(address) }
   }
   claim every pub method except [lock, lock_update, publish, release] { @has_same_locks(old self) }
-  claim every pub method except [close, open] { @closer == old @closer }
+  claim every pub method except [close, open, open_if_stopped] { @closer == old @closer }
   // The two that lock keep this for the stripe that they're told is theirs.
   claim every pub method except [lock, lock_update] {
     every stripe: Int {
@@ -389,17 +392,17 @@ internal fn Stripe.has_locks_of(self, _stripe: Int, owner: Owner) -> Bool {
 // Returns the owner of a lock here whose work has ended, and so will take no more steps.
 internal fn Stripe.stopped_owner(self, _stripe: Int) -> Owner? uses tasks {
   claim if result is some(owner) {
-    @has_locks_of(_stripe, owner) and has_ended(owner) returned true
+    @has_locks_of(_stripe, owner) and has_ended(owner.unit) returned true
   } else {
-    every staged in @staged.items() { has_ended(staged.owner) returned false }
+    every staged in @staged.items() { has_ended(staged.owner.unit) returned false }
   }
 
   var running: Owner? = none
   for staged in @staged.items() {
-    invariant if running is some(owner) { has_ended(owner) returned false }
+    invariant if running is some(owner) { has_ended(owner.unit) returned false }
 
     if running == staged.owner { continue }
-    if has_ended(staged.owner) { return staged.owner }
+    if has_ended(staged.owner.unit) { return staged.owner }
     running = staged.owner
   }
 
@@ -409,7 +412,7 @@ internal fn Stripe.stopped_owner(self, _stripe: Int) -> Owner? uses tasks {
 // Gives the owner's cells their new values, and unlocks them. Returns the stripe's version.
 internal inline fn Stripe.publish(edit self, _stripe: Int, owner: Owner) -> Size uses tasks {
   claim if (old self).knows_its_locks(_stripe) { @has_woken(old self, _stripe) }
-  claim if @closer is some(closer) { is_woken(closer) }
+  claim if @closer is some(closer) { is_woken(closer.key) }
   claim @has_unlocked(old self, _stripe, owner, should_store: true)
   claim result == @version
 
@@ -430,7 +433,7 @@ internal inline fn Stripe.publish(edit self, _stripe: Int, owner: Owner) -> Size
 
 // Unlocks the owner's cells, and leaves them as they were.
 internal fn Stripe.release(edit self, _stripe: Int, owner: Owner) uses tasks {
-  claim if @closer is some(closer) { is_woken(closer) }
+  claim if @closer is some(closer) { is_woken(closer.key) }
   claim @has_unlocked(old self, _stripe, owner, should_store: false)
 
   @unlock(owner, should_store: false)
@@ -466,10 +469,10 @@ internal fn Stripe.has_any_changed(self, _stripe: Int, reads: [Read]) -> Bool {
 }
 
 // Closes the stripe to all commits but the turn's. Returns whether it still has locked cells.
-internal fn Stripe.close(edit self, stripe: Int, closer: tasks.Notify) -> Bool {
-  claim @closer == closer and result == @has_locks(stripe)
+internal fn Stripe.close(edit self, stripe: Int, key: tasks.Notify) -> Bool uses tasks {
+  claim @closer?.key == key and result == @has_locks(stripe)
 
-  @closer = closer
+  @closer = Closer { unit: tasks.current_unit(), key }
   @has_locks(stripe)
 }
 
@@ -481,6 +484,15 @@ internal fn Stripe.open(edit self, stripe: Int) uses tasks {
 
   @closer = none
   if stripe == stripe_count - 1 { wake(@memory) }
+}
+
+// Opens the stripe if the work that closed it has ended. Returns whether it's open.
+internal fn Stripe.open_if_stopped(edit self, stripe: Int) -> Bool uses tasks {
+  claim result == (@closer is none) and (result or @closer == old @closer)
+  claim if old @closer is some(closer) { has_ended(closer.unit) returned result }
+
+  if @closer is some(closer) and has_ended(closer.unit) { @open(stripe) }
+  @closer is none
 }
 
 internal fn Stripe.handle_line(
@@ -563,7 +575,7 @@ fn Stripe.unlock(edit self, owner: Owner, should_store: Bool) {
     should_store or @published(address) == (old self).published(address)
   }
 
-  claim if @closer is some(closer) { is_woken(closer) }
+  claim if @closer is some(closer) { is_woken(closer.key) }
   claim every stripe: Int { @has_unlocked(old self, stripe, owner, should_store) }
   claim if (old self).has_no_stamp_ahead() { @has_no_stamp_ahead() and @follows(old self) }
 
@@ -593,7 +605,7 @@ fn Stripe.unlock(edit self, owner: Owner, should_store: Bool) {
 
   @end_stores(is_busy)
   if not @end_wakes.is_empty() { @cancel_end_wakes(owner) }
-  if @closer is some(closer) { wake(closer) }
+  if @closer is some(closer) { wake(closer.key) }
 }
 
 // Storing the value that a cell already has isn't a change, so it causes no conflicts.
@@ -649,4 +661,4 @@ fn Stripe.wake_sleepers(edit self, address: Address) {
 // A claim can't name `wake_all` or `has_ended` itself.
 inline fn wake(key: tasks.Notify) { key.wake_all() }
 
-inline fn has_ended(owner: Owner) -> Bool { owner.unit.has_ended() }
+inline fn has_ended(unit: tasks.UnitId) -> Bool { unit.has_ended() }

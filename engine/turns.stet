@@ -12,8 +12,8 @@ import ./stripe { Answer }
 // Calls `work` once the earlier turns and the commits under way have ended. No cell changes
 // meanwhile, except by `work`.
 //
-// If the task panics or is stopped, the next in line opens the stripes. Don't do that in a cleanup:
-// the whole line would wait for it, which takes 5 s if there's no room to run it.
+// If the task panics or is stopped, the next to come by opens the stripes. Don't do that in a
+// cleanup: the whole line would wait for it, which takes 5 s if there's no room to run it.
 pub fn with_turn<R: Owned, E>(work: fn() -> R fails E | tasks.CancelReason) -> R
     fails E | tasks.CancelReason {
   between_turns(() => {
@@ -80,4 +80,13 @@ fn are_unlocked(stripes: [Int]) -> Bool { not stripes.any(stripe => Memory.has_l
 
 fn open_stripes() {
   for stripe in 0..stripe_count { Memory.open(stripe) }
+}
+
+// Opens the stripes that a stopped turn left closed. Returns false if it meets a running turn.
+pub fn open_if_stopped() -> Bool {
+  for stripe in 0..stripe_count {
+    if not Memory.open_if_stopped(stripe) { return false }
+  }
+
+  true
 }

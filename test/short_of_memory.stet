@@ -146,18 +146,29 @@ fn any_room_is_safe() {
   check_can_be_written(cells)
 }
 
-// Whatever work is stopped first, a transaction that had enough room before still has.
-fn the_next_needs_no_more_room() {
-  cells = new_cells()
-  last = cells.last_items(1)
-  var least = 0
-  while not add_with_room(least, last) { least += 256 }
+// Returns whether a transaction on two cells commits in `room`, after each of many stopped ones.
+fn is_enough_after_stops(room: Size, cells: [Cell], should_tidy: Bool) -> Bool {
   for max_conflicts in [0, default_max_conflicts] {
-    for room in 0..20 * kb by 256 {
-      _ = add_with_room(room, cells, max_conflicts)
-      check(add_with_room(least + 2 * kb, last), "a stopped task holds nobody up")
+    for stopped_room in 0..20 * kb by 256 {
+      _ = add_with_room(stopped_room, cells, max_conflicts)
+      if should_tidy { check_can_be_written(cells) }
+      if not add_with_room(room, cells.last_items(2)) { return false }
     }
   }
+
+  true
+}
+
+// The runtime itself charges a task a few KB more after any stop. So what a transaction needs is
+// measured after the same stops, once another has cleared away what they left.
+fn the_next_needs_no_more_room() {
+  cells = new_cells()
+  var least = 0
+  while not is_enough_after_stops(least, cells, should_tidy: true) { least += 256 }
+  check(
+    is_enough_after_stops(least + 2 * kb, cells, should_tidy: false),
+    "a stopped task holds nobody up",
+  )
 }
 
 fn main() {
