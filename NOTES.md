@@ -1,7 +1,7 @@
 # Notes
 
 ## Open questions
-- Must a memory survive a stopped commit whose cleanup can't run? Today it doesn't, which breaks rules 2 and 6 (see the line on limits, below). The cure would be for a turn to finish or undo the commits that it finds. A commit would then have to record its decision and later erase it, so a transfer would take four steps in place of three.
+None.
 
 ## Rules that must always hold
 1. My block never sees a mixture of old and new values, even on an attempt that's discarded.
@@ -10,6 +10,8 @@
 4. A block that sleeps wakes when any cell that it read changes, even one that only an abandoned alternative read. No wake-up is lost.
 5. My transaction can't starve: after the set number of conflicts it gets an exclusive turn, in which it can't conflict.
 6. Transactions never deadlock over locks, whatever order they use cells in, and an exclusive turn always ends with its block.
+7. A stopped task's transaction happens entirely or not at all, and nobody ever sees a part of it, whether or not its cleanups run.
+8. No stopped task, however little memory it had left, keeps other tasks' transactions from finishing or their sleepers from waking.
 
 ## Other rules
 - Writing the value that a cell already has isn't a change. It wakes nobody, and doesn't make another transaction's read stale.
@@ -21,7 +23,8 @@
 - A task that computes for long without waiting holds up its core's other tasks. If one of those has the turn, other cores' commits wait too. If one is waiting for a turn, or for one to end, so do later turns.
 - An attempt whose block catches `Abort` is still discarded.
 - A block that catches its own failure keeps the writes that came before it, unless they were made inside `or_else` or `maybe`.
-- If a limit on time or memory stops a task as it commits, the commit is either finished or undone. That takes room for the runtime to run a cleanup: a memory limit of at least 8 KB, and about 16 KB to spare under any limit further out, such as that of a request which calls `tasks.isolated`. With less, cells may stay locked for good. A transaction that uses one then asks for a turn that never begins, and holds up every other commit until it's canceled.
+- A turn or a sleeper that's waiting for a commit to end may take 10 ms to notice that it was stopped.
+- A stopped commit may cost a conflict to a transaction that writes one of its cells without reading it.
 - A session tests for a cancel or a deadline before every transaction, but may run up to 16 small ones before it lets its core's other tasks run. `stm.atomically` lets them before each one.
 - A session that retries often may spin for up to about 130 µs before it sleeps, so that it wakes to a batch of work. It may pause as long after a conflict.
 - A scan, `read_ahead` or `follow` may fetch a cell just before the block reads it. A change between the two is treated as one that came after the read.

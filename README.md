@@ -61,12 +61,15 @@ Two example structures come with it, and each of their operations takes `edit tx
 - **After 16 conflicts,** or the number that its session was given, a transaction gets an exclusive turn. Other commits wait until its block ends, and reads go on.
 - **A sleeper can keep losing an item to other tasks.** Only conflicts earn a turn. If another task always takes the item first, the sleeper just goes back to sleep.
 - **To limit a wait,** use `tasks.limit_waits(2s, () => stm.atomically(…))`. If its task is canceled or runs out of time, `atomically` fails with a `tasks.CancelReason` and writes nothing.
-- **Leave a limit on memory some room.** If a task is stopped as it commits, and the runtime has no room to run its cleanup, cells stay locked for good. NOTES.md says how much it takes.
+- **A limit may stop a task at any step.** Its transaction is then wholly done or wholly undone, even if none of its cleanups can run, and other tasks' transactions and sleepers carry on by themselves. The stop doesn't say which it was, so if you need to know, have the block write a cell that does.
+- **A cleanup that has no room to run still has a cost,** since the runtime tries it for 5 s before it gives up. If the stopped work made the value after it asked for an exclusive turn or began to wait for one to end, later turns wait that long, and so may the commits that were already waiting. A sleeper has a cleanup too. If that's dropped, each cell that it read keeps a small entry until it next changes.
 - **Cells last as long as their memory.** Make them outside blocks, or each attempt makes more. Using a cell or a session with another memory panics.
 - **Unused capacity isn't free.** Once cells that were made after it are written, an empty queue costs about 1.5 GB for each billion of its capacity, and an empty set 1.1 GB. A memory has room for 2^36 groups of cells in all, and making more ends the process. One queue of 1.1 trillion does that, or one set of 1.5 trillion, though most machines would run out of memory long before.
 
 ## How it works
-Cells are dealt out to 64 stripes, in groups of 16, and each cell has a word with its version stamp and a lock bit. A commit locks the cells that it wrote, checks the stamps of those that it read, and publishes. It never waits for a cell's lock. One stripe's cells can usually be checked and written in a single step, with no locks, so a commit takes one step in one stripe and three in two.
+Cells are dealt out to 64 stripes, in groups of 16, and each cell has a word with its version stamp and a lock bit. A commit locks the cells that it wrote, checks the stamps of those that it read, and publishes. It never waits for a cell's lock. Cells that are all in one stripe are checked and written in a single step, with no locks, so a commit takes one step in one stripe and four in two.
+
+Each lock names the work that took it. Whoever meets a lock whose work has ended finishes that commit if it had begun to publish, and otherwise undoes it. engine/recovery.stet says how the locks alone tell which, so nothing is kept of a commit that's over. In the same way, the next to come by opens the stripes that a stopped turn had closed.
 
 There's no global clock. A session remembers a version of each stripe, and a read checks the earlier reads only if its cell is newer than that. engine/reads.stet says why that's enough.
 
@@ -76,23 +79,23 @@ These times are from a noisy virtual machine with four cores, where they vary by
 
 | Transaction | 1 core | 4 cores |
 |-|-:|-:|
-| Read a shared cell | 20 ns | 12 ns |
-| Add to a core's own cell | 40 ns | 30 ns |
-| The same, without a session | 65 ns | 40 ns |
-| Add to a shared cell | 50 ns | 120 ns |
-| Transfer between two of 1,024 cells | 110 ns | 190 ns |
-| Push to a shared queue, then pop (two transactions) | 150 ns | 330 ns |
-| Look up one of 100,000 close keys | 55 ns | 25 ns |
-| Insert or remove one of them | 290 ns | 400 ns |
-| Add to 1,000,000 cells | 0.2 s | 0.3 s |
+| Read a shared cell | 9 ns | 6 ns |
+| Add to a core's own cell | 20 ns | 14 ns |
+| The same, without a session | 35 ns | 18 ns |
+| Add to a shared cell | 20 ns | 75 ns |
+| Transfer between two of 1,024 cells | 70 ns | 200 ns |
+| Push to a shared queue, then pop (two transactions) | 100 ns | 240 ns |
+| Look up one of 100,000 close keys | 30 ns | 10 ns |
+| Insert or remove one of them | 130 ns | 320 ns |
+| Add to 1,000,000 cells | 0.15 s | 0.15 s |
 
-The second is from bench/load.stet, which peaks at under 5 MB.
+The second is from bench/load.stet, which peaks at about 5 MB.
 
 | Work | 1 core | 4 cores |
 |-|-:|-:|
-| 20,000,000 small transactions on 10,000 accounts | 2.2 s | 2.7 s |
-| 2,000,000 operations on a set of 100,000 close keys | 0.2 s | 0.2 s |
-| 1,000,000 jobs through three queues | | 1 s |
+| 20,000,000 small transactions on 10,000 accounts | 1.4 s | 2.8 s |
+| 2,000,000 operations on a set of 100,000 close keys | 0.12 s | 0.17 s |
+| 1,000,000 jobs through three queues | | 0.55 s |
 
 So more cores speed up reading, and work on separate cells, but not tiny transactions that write shared data. Stet skips its locks while there's only one core, which flatters the first column. A key with no close neighbors needs a node of its own, so inserting or removing it takes about 3 µs.
 
@@ -105,6 +108,7 @@ The proofs cover the parts below, each on its own, and only calls that return. T
 - Locking locks just the cells to be written, and changes no value. Publishing gives an owner's cells their new values, and releasing leaves them as they were. Both unlock them, and leave other owners' locks alone.
 - Every change gives its cell a stamp above both its last one and the stripe's earlier version. Only a new cell's first value has none.
 - A change wakes every sleeper that's watching the cell, and none is forgotten until it's woken or leaves. Unlocking wakes a turn that's waiting. These proofs stop at the one-line function that calls the runtime's wake.
+- A stripe reports a lock as a stopped commit's, or opens after a stopped turn, exactly when the runtime says that the work has ended. These too stop at a one-line function.
 - No two addresses have the same place in the stripes. A row's cells have different addresses, within groups that are given out only once.
 
 **A block**
@@ -114,9 +118,13 @@ The proofs cover the parts below, each on its own, and only calls that return. T
 Those are proved for any list of calls to a `Tx`, which stands in for your block. The snapshot proof assumes what engine/witness.stet says of the memory. Most of that repeats the stripe's claims, and is copied by hand. The rest is that a commit takes effect at one moment, while it holds its locks. The next part supports that, but no proof joins the two.
 
 **A commit that isn't stopped**
-- It stores or publishes nothing until all of its other writes have their locks.
+- It publishes nothing until all of its writes have their locks, and stores without locks only if they're all in one stripe.
 - If it's accepted, each write went to its cell's stripe, and each read was checked against its stamp in the snapshot, either as its cell was locked or once the locks were held. If it's refused, it has stored and published nothing.
 - It publishes or releases every lock that it took.
+
+**A commit, wherever it's stopped**
+- One stripe is its home. It locks there before anywhere else, publishes there first, and releases there last. It never both publishes and releases, and takes no lock after either.
+- Another task settles it only if a stripe has reported it as stopped. That task publishes in every stripe if it finds no lock at home, and otherwise releases in every stripe, with the home last.
 
 A read or a commit that always reported a conflict would satisfy these claims, so it's only tested that they succeed when they should.
 
@@ -124,13 +132,14 @@ A read or a commit that always reported a conflict would satisfy these claims, s
 - The session's loop: that only a block that ran to its end is committed, just once and with no other writes, and that conflicts lead to a turn.
 - That a turn shuts other commits out, always ends, and then lets them in. That a sleeper watches every cell that it read.
 - That `row.at` picks the right one of its row's addresses, and that `Cells.of` and `Cells.filled` give each cell its first value.
-- That a stopped commit is finished or undone, and that nothing deadlocks.
+- That those orders add up to a stopped commit that's wholly done or undone. That readers, writers, turns and sleepers all notice one, and that nothing deadlocks.
 - The queue and the set.
 
 **The tests**
 - Generated transactions, with scans, nested alternatives and failures, are compared with a plain version. They run in turn, and on simulated cores in many orders, where what an observer sees on every attempt has to fit one serial order too.
 - Conflicts, wake-ups, turns and cancels are each staged by hand, and the first three are simulated as well. In generated lines of turns and commits, a commit waits only during the turns that were asked for before it.
-- A limit on memory stops five kinds of commit at each of their steps, and again during the cleanup. It also stops a turn and a sleeper.
+- A limit on memory stops each kind of commit, and a turn, at each of their steps. Readers, writers, turns and sleepers then meet what's left, also on simulated cores, and some are stopped too. Others meet a commit that's only slow. A limit stops a sleeper as well.
+- test/short_of_memory.stet runs transactions under a real limit that's all but full, with anything from nothing to 32 KB left.
 - The queue and the set are compared with plain lists, and combined on simulated cores.
 - test/copied_memory.sh checks that the compiler refuses to copy a memory.
 - test/stress.stet uses real threads, with a transaction over 1,000,000 cells among small ones, 10,000 sleepers, and tasks that a limit on CPU time or memory stops as they commit.
