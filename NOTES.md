@@ -4,14 +4,17 @@
 None.
 
 ## Rules that must always hold
-1. My block never sees a mixture of old and new values, even on an attempt that's discarded.
+1. My block never sees a mixture of old and new values, even on an attempt that's discarded. That includes which records are alive.
 2. My writes take effect all together or not at all, exactly once, as if the transactions had run one at a time. No update is lost.
 3. An alternative that's abandoned leaves no writes behind, and nor does a block that fails, panics or is canceled.
-4. A block that sleeps wakes when any cell that it read changes, even one that only an abandoned alternative read. No wake-up is lost.
+4. A block that sleeps wakes when any cell that it read changes, even one that only an abandoned alternative read, or when a record that it looked up or read is freed. No wake-up is lost.
 5. My transaction can't starve: after the set number of conflicts it gets an exclusive turn, in which it can't conflict.
 6. Transactions never deadlock over locks, whatever order they use cells in, and an exclusive turn always ends with its block.
 7. A stopped task's transaction happens entirely or not at all, and nobody ever sees a part of it, whether or not its cleanups run.
 8. No stopped task, however little memory it had left, keeps other tasks' transactions from finishing or their sleepers from waking.
+9. Records are made and freed with their transaction's writes, or not at all.
+10. A number or a cell that I kept from a freed record never reads or changes another record.
+11. A program that frees what it makes doesn't keep growing.
 
 ## Other rules
 - Writing the value that a cell already has isn't a change. It wakes nobody, and doesn't make another transaction's read stale.
@@ -32,3 +35,6 @@ None.
 - A sorted set's keys share a cell with their 63 neighbors. So a change to one can conflict with, or wake, a transaction that only looked at another.
 - A transaction records every read, even of the same cell, at 16 bytes each, or fewer in a scan. A session keeps the buffers of its largest transaction until it's dropped.
 - Inserting a new key into a full sorted set fails with `Full`, and doesn't sleep.
+- Writing a record's cell also reads that the record is alive. So freeing it conflicts with that transaction, or wakes it.
+- A write to a record that's gone may not panic until its block ends. It does so even if the block fails or retries, or the write was abandoned.
+- A lookup that gets none wakes its sleeper if that number's record is committed later. If the number is given out and discarded instead, that may cost the lookup's transaction one conflict.
