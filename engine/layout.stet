@@ -1,5 +1,9 @@
 // Says where each cell is kept. A row of cells is cut into groups, which are numbered in the order
 // that they're made and dealt out to the stripes. An address is a group's number and an offset.
+//
+// Records have the addresses above those of all the rows, and no address is used twice. A record
+// begins with a header, which is a cell that holds the record's size while it's alive, and
+// otherwise 0. The header's address is the record's number.
 
 pub const stripe_count = 64
 
@@ -9,7 +13,17 @@ pub const max_group_bits = 20
 pub const usual_group_bits = 4
 pub const max_group_size = 1 << max_group_bits
 
-pub type Address = Size
+pub const max_record_size = 1 << 16
+
+// A record of class n takes 2^n addresses, and each class has a range of addresses to itself. So a
+// cell's address is enough to find its header.
+pub const max_class = 17
+const class_range = 1 << 58
+pub const max_address = (max_class + 1) * class_range - 1
+
+pub type Address = Int where 0 <= it <= max_address
+pub type RecordSize = Int where 1 <= it <= max_record_size
+pub type Class = Int where 0 <= it <= max_class
 pub type GroupBits = Int where 0 <= it <= max_group_bits
 pub type StripeNumber = Int where 0 <= it < stripe_count
 
@@ -46,6 +60,39 @@ pub proof fn cells_never_share_a_place(a: Address, b: Address) {
   claim if a != b {
     stripe_of(a) != stripe_of(b) or group_of(a) != group_of(b) or offset_of(a) != offset_of(b)
   }
+}
+
+pub inline fn is_in_record(address: Address) -> Bool { address >= class_range }
+
+pub fn class_for(size: RecordSize) -> Class { u64(size).bit_width() }
+
+pub fn class_of(address: Address) -> Class { address / class_range }
+
+// Returns the cell's position among the addresses that its stripe has for its class.
+fn place_in_class(address: Address) -> Size {
+  group_of(address % class_range) * max_group_size + offset_of(address)
+}
+
+// Returns how many records of the same class the stripe made before this cell's.
+pub fn serial_of(address: Address) -> Size { place_in_class(address) >> class_of(address) }
+
+pub fn header_at(stripe: StripeNumber, class: Class, serial: Size) -> Address {
+  require serial < (class_range / stripe_count) >> class
+
+  place = serial << class
+  group = place / max_group_size * stripe_count + stripe
+  class * class_range + group * max_group_size + place % max_group_size
+}
+
+// Returns the cell's position in its record, where the header is at 0.
+pub fn position_in_record(address: Address) -> Size { address & ((1 << class_of(address)) - 1) }
+
+pub fn header_of(address: Address) -> Address { address - position_in_record(address) }
+
+// Returns none if no record could ever have the number.
+pub fn header_for(number: Int) -> Address? {
+  address = try Address.of(number)
+  if is_in_record(address) and position_in_record(address) == 0 { address } else { none }
 }
 
 // Calls `visit` with each stretch of neighboring items that are in one stripe, until it returns

@@ -9,7 +9,7 @@
 part specs/reads
 
 import tasks
-import ./layout { Address, Row, StripeNumber, all_stretches, stripe_count, stripe_of }
+import ./layout { Address, Row, StripeNumber, all_stretches, max_address, stripe_count, stripe_of }
 import ./recovery
 import ./small_list { SmallList }
 import ./stripe { Read, Sample, Slot, blank, is_locked, lock_bit, without_lock }

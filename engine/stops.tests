@@ -92,6 +92,8 @@ Greedy is Memory {
 
   forward reserve,
     fill,
+    add_record,
+    remove_if_dead,
     sample,
     sample_ahead,
     copy_stamps,

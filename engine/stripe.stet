@@ -9,8 +9,10 @@ part specs/stripe
 import semaphore
 import tasks
 import ./layout {
-  Address, StripeNumber, group_of, max_group_size, offset_of, stripe_count, stripe_of,
+  StripeNumber, group_of, is_in_record, max_group_size, offset_of, position_in_record, stripe_count,
+  stripe_of,
 }
+import ./record_table { RecordTable }
 import ./small_list { SmallList }
 
 // A cell's versioned lock. It rises with each change to the cell, and is 0 if there hasn't been
@@ -20,7 +22,10 @@ internal type Stamp = Int where it >= 0
 
 internal const lock_bit = 1 << 62
 
-internal type UnlockedStamp = Int where 0 <= it < lock_bit
+// A removed record's cells have this stamp for good. It too is higher than any version.
+internal const gone_stamp = 1 << 57
+
+internal type WritableStamp = Int where 0 <= it < gone_stamp
 
 internal fn is_locked(stamp: Stamp) -> Bool { stamp >= lock_bit }
 
@@ -30,6 +35,8 @@ internal data Slot { value: Int, stamp: Stamp }
 
 // A cell that isn't stored yet is in this state.
 internal const blank = Slot { value: 0, stamp: 0 }
+
+internal const gone = Slot { value: 0, stamp: gone_stamp }
 
 // A group doubles as it grows, and starts with a whole cache line, so that it doesn't share one
 // with another stripe's cells.
@@ -52,15 +59,17 @@ type Closer { unit: tasks.UnitId, key: tasks.Notify }
 internal data Read { address: Address, stamp: Stamp }
 internal data Write { address: Address, value: Int }
 
-// A write to a cell that was read, with the stamp that it must still have. A locked cell is never
-// read.
-internal data Update { address: Address, stamp: UnlockedStamp, value: Int }
+// A write to a cell that was read, with the stamp that it must still have. A cell that's locked or
+// gone is never read.
+internal data Update { address: Address, stamp: WritableStamp, value: Int }
 
 // Returns what the read should find once its own transaction has locked the cell.
 internal fn as_locked(entry: Read) -> Read { Read { ..entry, stamp: entry.stamp + lock_bit } }
 
 // A step's parameters need public types too.
+pub type Address = layout.Address
 pub type Row = layout.Row
+pub type RecordSize = layout.RecordSize
 pub type GroupBits = layout.GroupBits
 
 pub type Answer = accepted | conflict | closed | wrong_memory
@@ -97,9 +106,10 @@ pub unique port type Stripe {
   end_wakes: List<(Owner, tasks.EndWake)> = [],
   _padding: [Int; 8] = [0; 8],
   staged: SmallList<Staged, 16>,
+  records: RecordTable = RecordTable.new(),
 
   // The whole memory has one of each of these, which the first stripe keeps.
-  next_address: Address = 0,
+  next_address: Size = 0,
   line: semaphore.Semaphore,
 }
   // No address is given out twice.
@@ -178,6 +188,21 @@ internal fn Stripe.fill(edit self, _stripe: Int, first: Address, values: [Int]) 
   }
 }
 
+// Makes room for a record, and returns its header. It isn't alive until a commit writes that.
+internal fn Stripe.add_record(edit self, stripe: Int, size: RecordSize) -> Address {
+  @records.add(stripe, size)
+}
+
+// Removes the record unless it's alive. Returns false if that has to be left for later, because a
+// commit has some of it locked.
+internal fn Stripe.remove_if_dead(edit self, _stripe: Int, header: Address) -> Bool {
+  slots = @records.slots_around(header)
+  if slots.is_empty() or (slots[0].value != 0 and not is_locked(slots[0].stamp)) { return true }
+  if slots.any(slot => is_locked(slot.stamp)) { return false }
+  @records.remove(header)
+  true
+}
+
 // Returns none if the cell belongs to another memory.
 internal inline fn Stripe.sample(
   self,
@@ -195,7 +220,7 @@ internal inline fn Stripe.sample(
 
 // Samples a cell, and copies neighboring cells to `ahead`. They start after that cell, or if
 // there's a `linked` row, at the position in it that the cell holds. It leaves out any in other
-// stripes.
+// stripes or records.
 internal inline fn Stripe.sample_ahead(
   self,
   stripe: Int,
@@ -223,13 +248,9 @@ internal inline fn Stripe.sample_ahead(
   sample = try @sample(stripe, memory, address)
   var first = address + 1
   if linked is some(row) and 0 <= sample.value < row.size { first = row.address_at(sample.value) }
-  size = if stripe_of(first) == stripe {
-    min(ahead.size, max_group_size - offset_of(first))
-  } else {
-    0
-  }
-
   stored = @stored_from(first)
+  neighbors = if is_in_record(first) { stored.size } else { max_group_size - offset_of(first) }
+  size = if stripe_of(first) == stripe { min(ahead.size, neighbors) } else { 0 }
   var newest = sample.stamp
   for i, edit slot in ahead[..size] {
     slot = stored.get(i) else blank
@@ -506,12 +527,21 @@ internal fn Stripe.handle_line(
 inline fn Stripe.slot(self, address: Address) -> Slot {
   claim result == @cell(address)
 
-  group = @groups.get(group_of(address)) else return blank
+  group = @groups.get(group_of(address)) else return @ungrouped_slot(address)
   group.get(offset_of(address)) else blank
 }
 
-// Returns the slots of a cell and the rest of its group, as far as they're stored.
+inline fn Stripe.ungrouped_slot(self, address: Address) -> Slot {
+  if is_in_record(address) { @records.slot(address) } else { blank }
+}
+
+// Returns the slots of a cell and the rest of its group or record, as far as they're stored.
 inline fn Stripe.stored_from(self, address: Address) -> [Slot] {
+  if is_in_record(address) {
+    slots = @records.slots_around(address)
+    return slots[min(position_in_record(address), slots.size)..]
+  }
+
   group = @groups.get(group_of(address)) else return []
   group[min(offset_of(address), group.size)..]
 }
@@ -519,7 +549,11 @@ inline fn Stripe.stored_from(self, address: Address) -> [Slot] {
 // Returns the cell's slot, and first makes room for it if it has none.
 inline fn Stripe.stored(edit self, address: Address) -> edit Slot {
   (group, offset) = (group_of(address), offset_of(address))
-  if group >= @groups.size or offset >= @groups[group].size { @make_room(group, offset) }
+  if group >= @groups.size or offset >= @groups[group].size {
+    if is_in_record(address) { return @records.stored(address) }
+    @make_room(group, offset)
+  }
+
   @groups[group][offset]
 }
 
@@ -544,8 +578,9 @@ inline fn Stripe.answer_to(
     }
   }
 
+  // A cell can't be written if it's gone, or if it's locked, which gives it a higher stamp still.
   for write in writes {
-    if stripe_of(write.address) == stripe and is_locked(@slot(write.address).stamp) {
+    if stripe_of(write.address) == stripe and @slot(write.address).stamp >= gone_stamp {
       return :conflict
     }
   }

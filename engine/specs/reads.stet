@@ -106,8 +106,6 @@ spec fn Span.is_from(self, state: State) -> Bool {
     }
 }
 
-const max_address = 1 << 56
-
 spec fn ReadLog.has_ahead_from(self, state: State) -> Bool {
   @ahead_size <= @ahead.size and every address: Address {
     i = address - @ahead_first

@@ -6,6 +6,7 @@ part of stripe
 // claims say what happens at every address, so they'd be false if two addresses shared a place.
 spec fn Stripe.cell(self, address: Address) -> Slot {
   (group, offset) = (group_of(address), offset_of(address))
+  if is_in_record(address) { return @records.slot(address) }
   if group < @groups.size and offset < @groups[group].size { @groups[group][offset] } else { blank }
 }
 
@@ -26,7 +27,7 @@ spec fn Stripe.should_accept(
       if stripe_of(entry.address) == stripe { @cell(entry.address).stamp == entry.stamp }
     })
     and (every write in writes {
-      if stripe_of(write.address) == stripe { @cell(write.address).stamp < lock_bit }
+      if stripe_of(write.address) == stripe { @cell(write.address).stamp < gone_stamp }
     })
 }
 
