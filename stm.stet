@@ -8,8 +8,11 @@ import tasks
 import ./engine/backoff { Backoff }
 import ./engine/cells
 import ./engine/commit
-import ./engine/layout { Address, Row, max_group_bits, usual_group_bits }
+import ./engine/layout {
+  Address, Row, header_for, header_of, is_in_record, max_group_bits, usual_group_bits,
+}
 import ./engine/reads { ReadLog }
+import ./engine/records { RecordLog }
 import ./engine/recovery
 import ./engine/sleep
 import ./engine/stripe { Answer, Caller }
@@ -24,7 +27,7 @@ pub locked port Memory = stripe.Stripe
 pub fn new_memory() -> List<stripe.Stripe> uses tasks { cells.new_stripes() }
 
 // Refers to one Int in a memory. Its copies refer to the same one, which lasts as long as the
-// memory does.
+// memory does, or if it's a record's, until that's freed.
 pub type Cell { memory: tasks.Notify, address: Address }
 
 pub fn Cell.new(value: Int) -> Cell uses Memory { Cells.of([value]).at(0) }
@@ -70,6 +73,26 @@ pub fn Cells.at(self, position: Int) -> Cell {
   Cell { memory: @memory, address: @row.address_at(position) }
 }
 
+// Refers to a row of cells that a block has made, and that a block can free. To link records
+// together, store their numbers. A number is positive, and never comes to mean another record.
+pub type Record { pub readonly number: Int, pub readonly size: Size, memory: tasks.Notify }
+
+pub const max_record_size = layout.max_record_size
+
+pub fn Record.at(self, position: Int) -> Cell { @cells().at(position) }
+
+// Returns the record's cells, for code that takes any row.
+pub fn Record.cells(self) -> Cells {
+  row = Row { first: @number + 1, group_bits: max_group_bits, size: @size }
+  Cells { memory: @memory, row, size: @size }
+}
+
+fn Record.header(self) -> Cell { Cell { memory: @memory, address: @number } }
+
+fn Cell.header(self) -> Cell { Cell { ..self, address: header_of(@address) } }
+
+fn panic_as_gone() -> never { panic("the record has been freed, or was never committed") }
+
 // Ends an attempt early, so that its block can be run again. Let it pass: an attempt is discarded
 // even if the block catches this.
 pub type Abort {}
@@ -81,6 +104,7 @@ pub unique type Tx {
   status: Status = :running,
   reads: ReadLog = ReadLog.new(),
   writes: WriteLog = WriteLog.new(),
+  records: RecordLog = RecordLog.new(),
 }
 
 type Status = running | conflicted | retrying
@@ -93,7 +117,10 @@ pub fn Tx.read(edit self, cell: Cell) -> Int fails Abort uses Memory {
 
   if @status != :running { fail Abort {} }
   @check_memory(cell)
-  if @writes.may_have(cell.address) or not @reads.is_simple() { return @read_slowly(cell) }
+  if @writes.may_have(cell.address) or not @reads.is_simple() or is_in_record(cell.address) {
+    return @read_slowly(cell)
+  }
+
   @reads.read_alone(cell.memory, cell.address) else @conflict()
 }
 
@@ -128,6 +155,7 @@ fn Tx.read_slowly(edit self, cell: Cell) -> Int fails Abort {
 inline fn Tx.own_write(edit self, cell: Cell) -> Int? fails Abort {
   if @status != :running { fail Abort {} }
   @check_memory(cell)
+  if is_in_record(cell.address) { @check_alive(cell.header()) }
   @writes.get(cell.address)
 }
 
@@ -151,7 +179,76 @@ pub inline fn Tx.write(edit self, cell: Cell, value: Int) {
   }
 
   @check_memory(cell)
+  if is_in_record(cell.address) { @check_alive_later(header_of(cell.address)) }
   @writes.put(cell.address, value)
+}
+
+// Makes a record with a cell for each of the values. Others can use it only once the transaction
+// has committed.
+pub fn Tx.make(edit self, values: [Int]) -> Record uses Memory {
+  require 1 <= values.size <= max_record_size
+
+  memory = @find_memory()
+  header = @records.add(values.size, @writes)
+  @writes.put(header, values.size)
+  for i, value in values { @writes.put(header + 1 + i, value) }
+
+  Record { number: header, size: values.size, memory }
+}
+
+// Returns the living record that has the number, if there is one. This counts as a read.
+pub fn Tx.look_up(edit self, number: Int) -> Record? fails Abort uses Memory {
+  if @status != :running { fail Abort {} }
+  header = Cell { memory: @find_memory(), address: try header_for(number) }
+  size = @writes.get(header.address) else @committed_size(header)
+  if size == 0 { none } else { Record { number, size, memory: header.memory } }
+}
+
+// Frees the record, but not those that it links to. Using its cells or freeing it again panics.
+pub fn Tx.free(edit self, record: Record) fails Abort uses Memory {
+  if @status != :running { fail Abort {} }
+  header = record.header()
+  @check_memory(header)
+  @check_alive(header)
+  @records.note_freeing(header.address, @writes)
+  @writes.put(header.address, 0)
+}
+
+// Returns the record's size in the snapshot, which is 0 unless it's alive there.
+fn Tx.committed_size(edit self, header: Cell) -> Int fails Abort {
+  size = @reads.read_alone(header.memory, header.address) else @conflict()
+  if size != 0 { @records.last_alive = header.address }
+  size
+}
+
+fn Tx.check_alive(edit self, header: Cell) fails Abort {
+  if not @has_made(header.address) { @check_committed(header) }
+}
+
+fn Tx.check_committed(edit self, header: Cell) fails Abort {
+  if header.address != @records.last_alive and @committed_size(header) == 0 { panic_as_gone() }
+}
+
+// Callers rely on `write` not to fail or use the memory, so it can't read the header itself.
+fn Tx.check_alive_later(edit self, header: Address) {
+  if @status != :conflicted and not @has_made(header) { @records.check_later(header) }
+}
+
+// Returns whether this attempt made the record, and panics if it has freed it.
+fn Tx.has_made(self, header: Address) -> Bool {
+  size = @writes.get(header) else return false
+  if size == 0 { panic_as_gone() }
+  true
+}
+
+// Panics if the block wrote to a record that isn't alive. Returns false if it meets a conflict.
+fn Tx.check_written_records(edit self) -> Bool {
+  while @status != :conflicted and @records.unchecked.pop() is some(address) {
+    @check_committed(Cell { memory: @written_memory(), address }) catch Abort {} {}
+  }
+
+  @records.unchecked.clear()
+  @status != :conflicted
 }
 
 // Gives up this attempt and discards its writes. The transaction sleeps until a cell that it has
@@ -211,13 +308,27 @@ inline fn Tx.check_memory(edit self, cell: Cell) {
   @memory = cell.memory
 }
 
+fn Tx.find_memory(edit self) -> tasks.Notify {
+  memory = @memory else cells.memory_id()
+  @memory = memory
+  memory
+}
+
+inline fn Tx.written_memory(self) -> tasks.Notify { @memory else panic("a write sets the memory") }
+
 // Runs the block once from the start. Returns none if that attempt can't be committed.
 inline fn Tx.attempt<R: Owned, E>(edit self, block: fn(edit Tx) -> R fails E | Abort) -> R?
     fails E {
   @status = :running
   @reads.clear()
   @writes.clear()
-  @run(block)
+  @records.last_alive = 0
+  outcome = @run(block) catch problem {
+    if not @check_written_records() { return none }
+    fail problem
+  }
+
+  if @records.unchecked.is_empty() or @check_written_records() { outcome } else { none }
 }
 
 // Returns the block's result, or none if it met a conflict or retried. `status` says which.
@@ -320,16 +431,23 @@ fn Session.attempt<R: Owned, E>(
 ) -> R? fails E {
   @backoff.count_attempt()
   @until_yield -= 1
-  value = try @tx.attempt(block)
+  outcome = @tx.attempt(block) catch problem {
+    @tx.records.let_go()
+    fail problem
+  }
+
+  value = try take outcome
 
   // What was read was all true at one moment, so with no writes there's nothing left to check.
   answer = if @tx.writes.is_empty() { Answer.accepted } else { @commit(has_turn) }
   @is_shut_out = answer == :closed
+  if not @is_shut_out { @tx.records.let_go() }
   if answer == :conflict { none } else { some(value) }
 }
 
 // Sleeps after a retry, or pauses after a conflict. Returns the new number of conflicts.
 fn Session.wait_to_try_again(edit self, conflicts: Size) -> Size fails tasks.CancelReason {
+  @tx.records.let_go()
   is_conflict = @tx.status != :retrying
   if is_conflict {
     @backoff.pause_after_conflict(@tx.reads.size())
@@ -364,7 +482,13 @@ fn Session.attempt_in_turn<R: Owned, E>(edit self, block: fn(edit Tx) -> R fails
 
 // Returns whether the attempt was committed.
 fn Session.commit_between_turns(edit self) -> Bool fails tasks.CancelReason {
-  turns.once_open(@written_memory(), () => @commit_once(has_turn: false)) == :accepted
+  answer = turns.once_open(@tx.written_memory(), () => @commit_once(has_turn: false)) catch reason {
+    @tx.records.let_go()
+    fail reason
+  }
+
+  @tx.records.let_go()
+  answer == :accepted
 }
 
 // This gets past a stopped turn without waiting, since a wait takes memory that it may not have.
@@ -374,12 +498,8 @@ inline fn Session.commit(edit self, has_turn: Bool) -> Answer {
 }
 
 fn Session.commit_once(edit self, has_turn: Bool) -> Answer {
-  caller = Caller { memory: @written_memory(), has_turn }
+  caller = Caller { memory: @tx.written_memory(), has_turn }
   answer = commit.commit(caller, edit @tx.reads, @tx.writes)
   if answer == :wrong_memory { panic("the cell is from another memory") }
   answer
-}
-
-inline fn Session.written_memory(self) -> tasks.Notify {
-  @tx.memory else panic("a write sets the memory")
 }

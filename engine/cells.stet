@@ -10,6 +10,8 @@ pub fn new_stripes() -> List<Stripe> {
   List.filled_by(stripe_count, _ => stripe.new(memory))
 }
 
+pub fn memory_id() -> tasks.Notify { Memory.id(0) }
+
 // Makes a row of cells that hold 0, and returns it with the memory's id. They take no room until
 // they're changed.
 pub fn reserve(size: Size, group_bits: GroupBits) -> (tasks.Notify, Row) {

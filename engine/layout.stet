@@ -15,6 +15,9 @@ pub const max_group_size = 1 << max_group_bits
 
 pub const max_record_size = 1 << 16
 
+// Records are dealt out to the stripes too, this many at a time.
+pub const records_per_deal = 16
+
 // A record of class n takes 2^n addresses, and each class has a range of addresses to itself. So a
 // cell's address is enough to find its header.
 pub const max_class = 17

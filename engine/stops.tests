@@ -92,6 +92,8 @@ Greedy is Memory {
 
   forward reserve,
     fill,
+    id,
+    deal,
     add_record,
     remove_if_dead,
     sample,

@@ -9,8 +9,8 @@ part specs/stripe
 import semaphore
 import tasks
 import ./layout {
-  StripeNumber, group_of, is_in_record, max_group_size, offset_of, position_in_record, stripe_count,
-  stripe_of,
+  StripeNumber, group_of, is_in_record, max_group_size, offset_of, position_in_record,
+  records_per_deal, stripe_count, stripe_of,
 }
 import ./record_table { RecordTable }
 import ./small_list { SmallList }
@@ -110,6 +110,7 @@ pub unique port type Stripe {
 
   // The whole memory has one of each of these, which the first stripe keeps.
   next_address: Size = 0,
+  dealt_count: Size = 0,
   line: semaphore.Semaphore,
 }
   // No address is given out twice.
@@ -186,6 +187,14 @@ internal fn Stripe.fill(edit self, _stripe: Int, first: Address, values: [Int]) 
 
     @stored(first + offset).value = value
   }
+}
+
+internal fn Stripe.id(self, _stripe: Int) -> tasks.Notify { @memory }
+
+// Returns the stripe in which to make the next `count` records.
+internal fn Stripe.deal(edit self, _stripe: Int, count: Size) -> Int {
+  @dealt_count = (@dealt_count + count) % (stripe_count * records_per_deal)
+  @dealt_count / records_per_deal
 }
 
 // Makes room for a record, and returns its header. It isn't alive until a commit writes that.

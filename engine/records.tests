@@ -1,0 +1,206 @@
+import cores
+import sim
+import tasks
+import ../stm { Cell, Record, Session, Tx, atomically, max_record_size }
+
+with Memory = stm.new_memory()
+
+data Refused { record: Record }
+
+fn make(values: [Int]) -> Record { atomically(tx => tx.make(values)) }
+
+fn values_in(edit tx: Tx, number: Int) -> List<Int>? {
+  record = try tx.look_up(number)
+  List.filled_by(record.size, i => tx.read(record.at(i)))
+}
+
+fn values_of(number: Int) -> List<Int>? { atomically(tx => values_in(edit tx, number)) }
+
+fn never_committed() -> Record {
+  atomically(tx => fail Refused { record: tx.make([1]) }) catch Refused { record } { record }
+}
+
+test "a record is made, found by its number and freed" {
+  link = Cell.new(0)
+  var session = Session.new(each(0, 16))
+  session.atomically(tx => {
+    record = tx.make([5, 6, 7])
+    tx.write(record.at(1), tx.read(record.at(1)) + 10)
+    tx.write(link, record.number)
+  })
+
+  session.atomically(tx => {
+    number = tx.read(link)
+    expect number > 0 and values_in(edit tx, number) == [5, 16, 7]
+    tx.free(tx.look_up(number) else panic("it's alive"))
+    expect [number, 0, -1].all(other => tx.look_up(other) is none)
+  })
+
+  expect atomically(tx => tx.look_up(tx.read(link))) is none
+}
+
+test "a record has from 1 to 65,536 cells" {
+  values = List.filled_by(each(0, 1, 15, 16, 65_536, 65_537), i => i - 3)
+  if 1 <= values.size <= 65_536 {
+    expect values_of(make(values).number) == values
+  } else {
+    sim.allow_panics(1)
+    expect tasks.isolated(() => make(values)) fails tasks.StopReport { .. }
+  }
+}
+
+test "no other integer finds a record" (number: Int) {
+  record = make([3, 3, 3])
+  expect number == record.number or values_of(number) is none
+  for gap in 1..=8 {
+    expect values_of(record.number + gap) is none and values_of(record.number - gap) is none
+  }
+}
+
+test "an abandoned alternative and a block that fails have made and freed nothing" {
+  (link, kept) = (Cell.new(0), make([5]))
+  expect 5 == atomically(
+    tx => tx.or_else(
+      first => {
+        first.write(link, first.make([1]).number)
+        first.free(kept)
+        first.retry()
+      },
+      second => second.read(kept.at(0)),
+    )
+  )
+
+  expect values_of(kept.number) == [5] and atomically(tx => tx.read(link)) == 0
+  lost = never_committed()
+  expect values_of(lost.number) is none
+  for _ in 0..1100 { _ = make([1]) }
+  expect values_of(lost.number) is none
+}
+
+type Death = freed | freed_by_block | made_and_freed | never_committed | abandoned
+
+type Misuse =
+  | read
+  | read_ahead
+  | follow
+  | write
+  | write_and_read
+  | write_and_retry
+  | write_and_fail
+  | abandoned_write
+  | free
+
+fn misuse(edit tx: Tx, record: Record, kind: Misuse) {
+  cell = record.at(0)
+  if kind is :write | :write_and_read | :write_and_retry | :write_and_fail { tx.write(cell, 4) }
+  match kind {
+    :read | :write_and_read => _ = tx.read(cell)
+    :read_ahead => _ = tx.read_ahead(cell, 1)
+    :follow => _ = tx.follow(cell, record.cells(), 1)
+    :write => {}
+    :write_and_retry => tx.retry()
+    :write_and_fail => fail Refused { record }
+    :abandoned_write => _ = tx.maybe(inner => {
+      inner.write(cell, 4)
+      inner.retry_unless(false)
+    })
+    :free => tx.free(record)
+  }
+}
+
+test "any use of a record that's gone panics, and writes nothing" {
+  (marker, living, freed, lost) = (Cell.new(0), make([1]), make([1]), never_committed())
+  atomically(tx => tx.free(freed))
+  (death, kind, max_conflicts) = (each(Death.all), each(Misuse.all), each(0, 16))
+  sim.allow_panics(1)
+  expect tasks.isolated(() => {
+    var session = Session.new(max_conflicts)
+    session.atomically(tx => {
+      tx.write(marker, 1)
+      record = match death {
+        :freed => freed
+        :freed_by_block => living
+        :made_and_freed => tx.make([1])
+        :never_committed => lost
+        :abandoned => tx.or_else(
+          first => fail Refused { record: first.make([1]) },
+          _ => living,
+        ) catch Refused { record } {
+          record
+        }
+      }
+
+      if death is :freed_by_block | :made_and_freed { tx.free(record) }
+      misuse(edit tx, record, kind)
+    })
+  }) fails tasks.StopReport { .. }
+
+  expect atomically(tx => tx.read(marker)) == 0 and values_of(living.number) == [1]
+}
+
+test "a session that has seen a record alive doesn't take that for granted later" {
+  record = make([1])
+  kind = each(Misuse.read, Misuse.write)
+  sim.allow_panics(1)
+  expect tasks.isolated(() => {
+    var session = Session.new()
+    session.atomically(tx => tx.free(record))
+    session.atomically(tx => misuse(edit tx, record, kind))
+  }) fails tasks.StopReport { .. }
+}
+
+test "a record can be written with no read, and then freed in the same block" {
+  (kept, freed) = (make([1, 2]), make([3]))
+  atomically(tx => {
+    tx.write(kept.at(1), 8)
+    tx.write(freed.at(0), 9)
+    tx.free(freed)
+    tx.free(tx.make([4]))
+  })
+
+  expect values_of(kept.number) == [1, 8] and values_of(freed.number) is none
+}
+
+test "a record from another memory is refused" {
+  stranger = with Memory = stm.new_memory() { make([1]) }
+  own = make([2])
+  kind = each(Misuse.read, Misuse.write, Misuse.free)
+  sim.allow_panics(1)
+  expect tasks.isolated(
+    () => atomically(tx => misuse(edit tx, stranger, kind))
+  ) fails tasks.StopReport { .. }
+  expect own.number == stranger.number and values_of(own.number) == [2]
+}
+
+test "freeing a record wakes a sleeper that looked it up" {
+  record = make([0])
+  (should_read, delay) = (each(false, true), each(0s, 1s))
+  simulate(only: [], () => cores.each(2, core => {
+    if core == 1 {
+      _ = tasks.sleep(delay)
+      return atomically(tx => tx.free(record))
+    }
+
+    expect -1 == atomically(tx => {
+      found = tx.look_up(record.number) else return -1
+      tx.retry_unless(should_read and tx.read(found.at(0)) != 0)
+      0
+    })
+  }))
+}
+
+test "freeing a record wakes a sleeper that only read a cell, which then panics" {
+  record = make([0, 0])
+  sim.allow_panics(1)
+  _ = tasks.all(
+    () => {
+      expect tasks.isolated(
+        () => atomically(tx => tx.retry_unless(tx.read(record.at(1)) != 0))
+      ) fails tasks.StopReport { .. }
+    },
+    () => {
+      _ = tasks.sleep(1s)
+      atomically(tx => tx.free(record))
+    },
+  )
+}
