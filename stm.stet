@@ -11,7 +11,7 @@ import ./engine/commit
 import ./engine/layout {
   Address, Row, header_for, header_of, is_in_record, max_group_bits, usual_group_bits,
 }
-import ./engine/reads { ReadLog }
+import ./engine/reads { Lookups, ReadLog }
 import ./engine/records { RecordLog }
 import ./engine/recovery
 import ./engine/sleep
@@ -105,6 +105,7 @@ pub unique type Tx {
   reads: ReadLog = ReadLog.new(),
   writes: WriteLog = WriteLog.new(),
   records: RecordLog = RecordLog.new(),
+  lookups: Lookups = Lookups {},
 }
 
 type Status = running | conflicted | retrying
@@ -216,7 +217,7 @@ pub fn Tx.free(edit self, record: Record) fails Abort uses Memory {
 
 // Returns the record's size in the snapshot, which is 0 unless it's alive there.
 fn Tx.committed_size(edit self, header: Cell) -> Int fails Abort {
-  size = @reads.read_alone(header.memory, header.address) else @conflict()
+  size = @reads.read_header(header.memory, header.address, edit @lookups) else @conflict()
   if size != 0 { @records.last_alive = header.address }
   size
 }
@@ -431,6 +432,7 @@ fn Session.attempt<R: Owned, E>(
 ) -> R? fails E {
   @backoff.count_attempt()
   @until_yield -= 1
+  @tx.lookups.restart(has_turn)
   outcome = @tx.attempt(block) catch problem {
     @tx.records.let_go()
     fail problem
@@ -466,7 +468,9 @@ fn Session.wait_to_try_again(edit self, conflicts: Size) -> Size fails tasks.Can
 
 fn Session.wait_for_change(edit self) fails tasks.CancelReason {
   reads = @tx.reads.entries()
-  if not @backoff.linger(() => sleep.has_any_changed(reads)) { sleep.until_changed(reads) }
+  if @backoff.linger(() => sleep.has_any_changed(reads)) { return }
+  if @tx.lookups.awaited.is_empty() { return sleep.until_changed(reads) }
+  sleep.until_changed(reads + @tx.lookups.awaited)
 }
 
 // Commits the block in an exclusive turn and returns its result, or returns none if it retries.

@@ -595,3 +595,134 @@ test "a session notices its deadline before every transaction" {
 
   expect value_of(cell) == 1
 }
+
+fn make_record(values: [Int]) -> Record { atomically(tx => tx.make(values)) }
+
+// Runs one attempt at once, as another core might in the middle of a block.
+fn meanwhile(block: fn(edit Tx) fails Abort) {
+  var other = Session.new()
+  _ = other.attempt(block, has_turn: false)
+  other.tx.records.let_go()
+}
+
+test "a link that was read never leads to none or a panic" with Attempts = AttemptCount {} {
+  first = make_record([1, 1])
+  link = Cell.new(first.number)
+  (moment, should_read) = (each(0..4), each(false, true))
+  var session = Session.new()
+  session.atomically(tx => {
+    is_first = Attempts.next() == 1
+    var record = first
+    number = tx.read(link)
+    for step in 0..4 {
+      if is_first and step == moment {
+        meanwhile(other => {
+          other.write(link, other.make([2, 2]).number)
+          other.free(first)
+        })
+      }
+
+      match step {
+        0 => record = tx.look_up(number) else panic("a link leads to a record")
+        1 if should_read => {
+          value = tx.read_ahead(record.at(0), 1)
+          expect value == if is_first { 1 } else { 2 }
+        }
+        2 => tx.write(record.at(1), 7)
+        else => {}
+      }
+    }
+  })
+
+  expect session.counts.conflicts == 1
+  last = atomically(tx => tx.look_up(tx.read(link))) else panic("it's alive")
+  expect values_of(last.cells()) == [2, 7]
+}
+
+test "a write with no read runs again if its record was unlinked and freed meanwhile" {
+  record = make_record([1])
+  link = Cell.new(record.number)
+  should_fail = each(false, true)
+  var session = Session.new()
+  session.atomically(tx => if tx.read(link) == record.number {
+    tx.write(record.at(0), 2)
+    meanwhile(other => {
+      other.write(link, 0)
+      other.free(record)
+    })
+
+    if should_fail { fail Refused {} }
+  })
+
+  expect session.counts.conflicts == 1
+}
+
+test "other transactions' own records cause no conflict, even with a lookup that got none" {
+  (own, freed) = (make_record([1]), make_record([1]))
+  atomically(tx => tx.free(freed))
+  var session = Session.new()
+  session.atomically(tx => {
+    _ = tx.look_up(freed.number)
+    tx.free(own)
+    _ = tx.make([2])
+    for _ in 0..2 * lap { meanwhile(other => other.free(other.make([3]))) }
+    _ = tx.look_up(freed.number)
+  })
+
+  expect session.counts == Counts {}
+}
+
+// Returns a record whose transaction has yet to commit.
+fn begin_making() -> Record {
+  var tx = Tx {}
+  tx.make([0])
+}
+
+fn Tx.finish_making(edit self, record: Record) {
+  @check_memory(record.header())
+  @writes.put(record.number, record.size)
+}
+
+test "a lookup that got none conflicts if the record is committed, even if it's then freed"
+    with Attempts = AttemptCount {} {
+  (record, other) = (begin_making(), Cell.new(0))
+  should_free = each(false, true)
+  var session = Session.new()
+  session.atomically(tx => {
+    _ = tx.look_up(record.number)
+    if Attempts.next() == 1 {
+      meanwhile(rival => {
+        rival.finish_making(record)
+        rival.write(other, 1)
+      })
+
+      if should_free { meanwhile(rival => rival.free(record)) }
+    }
+
+    _ = tx.read(other)
+  })
+
+  expect session.counts.conflicts == 1
+}
+
+test "a sleeper whose lookup got none wakes when the record is committed" {
+  var sleeper = Session.new(each(0, default_max_conflicts))
+  record = begin_making()
+  _ = tasks.all(
+    () => sleeper.atomically(tx => tx.retry_unless(tx.look_up(record.number) is not none)),
+    () => {
+      _ = tasks.sleep(1s)
+      atomically(tx => tx.finish_making(record))
+    },
+  )
+
+  expect sleeper.counts.retries == 1
+}
+
+test "looking up many freed records checks the earlier reads only a few times" {
+  records = atomically(tx => List.filled_by(2000, i => tx.make([i])))
+  atomically(tx => for i in 0..records.size by 2 { tx.free(records[i]) })
+  before = Memory.are_current.calls.size
+  expect atomically(tx => records.count(record => tx.look_up(record.number) is none)) == 1000
+  expect Memory.are_current.calls.size - before < 100
+}

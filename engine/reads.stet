@@ -12,7 +12,7 @@ import tasks
 import ./layout { Address, Row, StripeNumber, all_stretches, max_address, stripe_count, stripe_of }
 import ./recovery
 import ./small_list { SmallList }
-import ./stripe { Read, Sample, Slot, blank, is_locked, lock_bit, without_lock }
+import ./stripe { Read, Sample, Slot, blank, gone_stamp, is_locked, lock_bit, without_lock }
 import ./witness { State, Witness }
 
 // A stamp can stay above its stripe's version for as long as nobody writes there. If that makes an
@@ -28,9 +28,30 @@ const max_looks = 32
 const many_reads = 8
 const max_ahead = 15
 
+// A removed record doesn't say when it was freed, so looking it up checks the earlier reads
+// whenever its stripe's version has moved. On a busy memory, a long attempt could do that at every
+// lookup. It takes this many such checks for a conflict instead, which leads to a turn.
+const max_long_checks = 8
+const long_check_size = 1024
+
 // The neighboring cells that a scan read from one fetch. Stamps only rise, so the cells are all
 // unchanged as long as their stamps have the same sum.
 type Span { first: Address, size: Size = 0, stamp_sum: Int = 0 }
+
+// What an attempt needs for reading headers.
+pub data Lookups {
+  has_turn: Bool = false,
+  long_checks: Size = 0,
+
+  // The headers that a turn found blank, which it only needs if it sleeps. They can't be in the
+  // log, because a turn doesn't stop others from discarding those records.
+  awaited: List<Read> = [],
+}
+
+pub inline fn Lookups.restart(edit self, has_turn: Bool) {
+  (@has_turn, @long_checks) = (has_turn, 0)
+  @awaited.clear()
+}
 
 pub type ReadLog {
   log: SmallList<Read, many_reads>,
@@ -105,6 +126,34 @@ pub fn ReadLog.read_ahead(
   @witness.move_snapshot_if(proof_only(@log.size == 0))
   (@ahead_first, @ahead_size) = (batch.first, batch.size)
   @record(address, batch.sample.stamp, batch.sample.value)
+}
+
+// Returns what a record's header holds in the snapshot, or none if that's lost to a conflict.
+//
+// A record that has died stays dead, so that needs no entry. Don't give it one: removing the record
+// changes the header's stamp, which would look like a conflict.
+pub fn ReadLog.read_header(
+  edit self,
+  memory: tasks.Notify,
+  header: Address,
+  edit lookups: Lookups,
+) -> Int? {
+  var sample = @witness.sample(memory, header)
+  if lookups.has_turn and sample.value == 0 {
+    if sample.stamp == 0 { lookups.awaited.push(Read { address: header, stamp: 0 }) }
+    return 0
+  }
+
+  is_gone = sample.stamp == gone_stamp
+  if not @is_in_snapshot(header, if is_gone { sample.version } else { sample.stamp }) {
+    lookups.long_checks += Int(is_gone and @log.size >= long_check_size)
+    if lookups.long_checks > max_long_checks { return none }
+    sample = try @catch_up(memory, header, sample)
+  }
+
+  @witness.move_snapshot_if(proof_only(@log.size == 0))
+  if sample.value == 0 and sample.stamp > 0 { return 0 }
+  @record(header, sample.stamp, sample.value)
 }
 
 // Gives every read its own entry. It returns false if it finds that a cell has changed, and the
@@ -227,14 +276,24 @@ inline fn ReadLog.is_in_snapshot(self, address: Address, stamp: Int) -> Bool {
   stamp <= (@known_versions.get(stripe_of(address)) else 0)
 }
 
-// The new snapshot is the moment of the last sample. Versions have to be learned before that, and
-// the earlier reads checked after it.
 fn ReadLog.read_newer(edit self, memory: tasks.Notify, address: Address, first: Sample) -> Int? {
   claim @is_after(old self)
   claim if (old self).present().shows_sample(address, first) {
     @has_answered(old self, address, result)
   }
 
+  sample = try @catch_up(memory, address, first)
+  @record(address, sample.stamp, sample.value)
+}
+
+// The new snapshot is the moment of the last sample, which this returns. Versions have to be
+// learned before that, and the earlier reads checked after it.
+inline fn ReadLog.catch_up(
+  edit self,
+  memory: tasks.Notify,
+  address: Address,
+  first: Sample,
+) -> Sample? {
   var sample = first
   if @has_checked_too_much() {
     @learn_all_versions()
@@ -246,7 +305,7 @@ fn ReadLog.read_newer(edit self, memory: tasks.Notify, address: Address, first: 
 
   sample = try @once_unlocked(memory, address, sample)
   if not @move_snapshot(address, sample.version) { return none }
-  @record(address, sample.stamp, sample.value)
+  sample
 }
 
 // Returns whether the reads so far still hold, after a sample that found the stripe at `version`.

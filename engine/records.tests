@@ -204,3 +204,64 @@ test "freeing a record wakes a sleeper that only read a cell, which then panics"
     },
   )
 }
+
+test "a turn doesn't conflict if a record that it didn't find is discarded meanwhile" {
+  (header, out) = (Memory.add_record(0, 1), Cell.new(0))
+  var session = Session.new(0)
+  session.atomically(tx => {
+    tx.write(out, Int(tx.look_up(header) is none))
+    _ = Memory.remove_if_dead(0, header)
+  })
+
+  expect atomically(tx => tx.read(out)) == 1
+}
+
+test "a long block gets a turn, if each of its lookups would check all of its reads" {
+  (freed, row) = (make([1]), stm.Cells.grouped(each(10, 1024), 1))
+  atomically(tx => tx.free(freed))
+  var session = Session.new(1)
+  session.atomically(tx => {
+    for i in 0..row.size { _ = tx.read(row.at(i)) }
+    for _ in 0..100 {
+      _ = Memory.advance(stripe_of(freed.number))
+      _ = tx.look_up(freed.number)
+    }
+  })
+
+  expect session.counts.exclusive_turns == Int(row.size == 1024)
+  expect Memory.are_current.calls.size <= 10_000
+}
+
+test "of the cores that race to free a record, just one does" {
+  numbers = [make([1]).number, make([0, 0]).number]
+  max_conflicts = each(0, 1, 16)
+  counts = simulate(only: [], () => cores.map([0, 1, 2], _ => {
+    var session = Session.new(max_conflicts)
+    numbers.count(number => session.atomically(tx => {
+      tx.free(tx.look_up(number) else return false)
+      true
+    }))
+  }))
+
+  expect counts.sum() == numbers.size
+}
+
+test "readers always find a whole record, while other cores keep replacing it" {
+  link = Cell.new(make([0, 100]).number)
+  max_conflicts = each(0, 1, 16)
+  simulate(only: [], () => cores.each(4, core => {
+    var session = Session.new(if core < 2 { max_conflicts } else { 16 })
+    for _ in 0..2 {
+      session.atomically(tx => {
+        record = tx.look_up(tx.read(link)) else panic("a link leads to a record")
+        (first, second) = (tx.read(record.at(0)), tx.read(record.at(1)))
+        expect first + second == 100
+        if core >= 2 { return }
+        tx.write(link, tx.make([first + 1, second - 1]).number)
+        tx.free(record)
+      })
+    }
+  }))
+
+  expect atomically(tx => values_in(edit tx, tx.read(link))) == [4, 96]
+}

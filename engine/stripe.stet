@@ -91,7 +91,7 @@ pub unique port type Stripe {
   memory: tasks.Notify,
 
   // Each change gets a stamp above this. Most get the next number, and leave the version as it is.
-  // It moves up only when a cell changes for a second time, or a reader asks.
+  // It moves up only when a cell changes for a second time, a reader asks, or a record is removed.
   version: Size = 1,
   groups: List<List<Slot>> = [],
 
@@ -209,6 +209,7 @@ internal fn Stripe.remove_if_dead(edit self, _stripe: Int, header: Address) -> B
   if slots.is_empty() or (slots[0].value != 0 and not is_locked(slots[0].stamp)) { return true }
   if slots.any(slot => is_locked(slot.stamp)) { return false }
   @records.remove(header)
+  @version += 1
   true
 }
 
