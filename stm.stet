@@ -186,7 +186,7 @@ pub inline fn Tx.write(edit self, cell: Cell, value: Int) {
 
 // Makes a record with a cell for each of the values. Others can use it only once the transaction
 // has committed.
-pub fn Tx.make(edit self, values: [Int]) -> Record uses Memory {
+pub fn Tx.make(edit self, values: [Int]) -> Record uses Memory, tasks {
   require 1 <= values.size <= max_record_size
 
   memory = @find_memory()
@@ -206,7 +206,7 @@ pub fn Tx.look_up(edit self, number: Int) -> Record? fails Abort uses Memory {
 }
 
 // Frees the record, but not those that it links to. Using its cells or freeing it again panics.
-pub fn Tx.free(edit self, record: Record) fails Abort uses Memory {
+pub fn Tx.free(edit self, record: Record) fails Abort uses Memory, tasks {
   if @status != :running { fail Abort {} }
   header = record.header()
   @check_memory(header)

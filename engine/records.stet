@@ -4,13 +4,17 @@
 // Whoever uses one of its cells reads the header too. So the rules for cells cover records, and all
 // that's left to do here is to get their room, and give it back.
 
+import tasks
 import ../stm { Memory }
-import ./layout { Address, RecordSize, StripeNumber, records_per_deal, stripe_of }
+import ./layout { Address, RecordSize, StripeNumber, records_per_deal, stripe_count, stripe_of }
+import ./recovery
 import ./writes { WriteLog }
+
+type Held { header: Address, key: tasks.Notify }
 
 pub type RecordLog {
   // The headers that the attempt has written, in the order of their entries in its write log.
-  held: List<Address> = [],
+  held: List<Held> = [],
 
   // The header of the last record that the attempt found alive in its snapshot.
   pub last_alive: Address = 0,
@@ -28,8 +32,10 @@ pub inline fn RecordLog.new() -> RecordLog { RecordLog {} }
 // Makes room for a record, and returns the header that the attempt has to write next.
 pub fn RecordLog.add(edit self, size: RecordSize, writes: WriteLog) -> Address {
   @let_go_of_undone(writes)
-  header = Memory.add_record(@next_stripe(), size)
-  @held.push(header)
+  key = tasks.Notify.new()
+  (header, is_sweep_due) = Memory.add_record(@next_stripe(), key, size)
+  if is_sweep_due { sweep_from(stripe_of(header)) }
+  @held.push(Held { header, key })
   header
 }
 
@@ -37,7 +43,9 @@ pub fn RecordLog.add(edit self, size: RecordSize, writes: WriteLog) -> Address {
 pub fn RecordLog.note_freeing(edit self, header: Address, writes: WriteLog) {
   if writes.get(header) is not none { return }
   @let_go_of_undone(writes)
-  @held.push(header)
+  key = tasks.Notify.new()
+  if Memory.hold(stripe_of(header), key, header) { sweep_from(stripe_of(header)) }
+  @held.push(Held { header, key })
 }
 
 pub fn RecordLog.check_later(edit self, header: Address) {
@@ -52,11 +60,11 @@ pub inline fn RecordLog.let_go(edit self) {
 
 // One block may abandon any number of alternatives, so their records don't wait for it to end.
 fn RecordLog.let_go_of_undone(edit self, writes: WriteLog) {
-  while @held.last() is some(header) and writes.get(header) is none { @let_go_of_last() }
+  while @held.last() is some(held) and writes.get(held.header) is none { @let_go_of_last() }
 }
 
 fn RecordLog.let_go_of_last(edit self) {
-  if @held.pop() is some(header) { _ = Memory.remove_if_dead(stripe_of(header), header) }
+  if @held.pop() is some(held) { Memory.let_go(stripe_of(held.header), held.key) }
 }
 
 // Most sessions last for one transaction, so the first deal is of a single record.
@@ -70,4 +78,14 @@ fn RecordLog.next_stripe(edit self) -> StripeNumber {
   stripe = Memory.deal(0, count)
   (@stripe, @left_in_deal) = (some(stripe), count - 1)
   stripe
+}
+
+// Removes the dead records that others have left, in every stripe. It begins where one was found,
+// in case this task is about to be stopped too.
+fn sweep_from(first: StripeNumber) {
+  for i in 0..stripe_count {
+    stripe = (first + i) % stripe_count
+    recovery.settle_in(stripe)
+    Memory.sweep(stripe)
+  }
 }

@@ -1,7 +1,9 @@
 import cores
 import sim
 import tasks
-import ../stm { Cell, Record, Session, Tx, atomically, max_record_size }
+import ../stm { Cell, Record, Session, Tx, atomically }
+import ./stripe { Caller, Owner, Write, gone_stamp }
+import ./turns
 
 with Memory = stm.new_memory()
 
@@ -206,11 +208,12 @@ test "freeing a record wakes a sleeper that only read a cell, which then panics"
 }
 
 test "a turn doesn't conflict if a record that it didn't find is discarded meanwhile" {
-  (header, out) = (Memory.add_record(0, 1), Cell.new(0))
+  key = tasks.Notify.new()
+  (header, out) = (Memory.add_record(0, key, 1).0, Cell.new(0))
   var session = Session.new(0)
   session.atomically(tx => {
     tx.write(out, Int(tx.look_up(header) is none))
-    _ = Memory.remove_if_dead(0, header)
+    Memory.let_go(0, key)
   })
 
   expect atomically(tx => tx.read(out)) == 1
@@ -264,4 +267,75 @@ test "readers always find a whole record, while other cores keep replacing it" {
   }))
 
   expect atomically(tx => values_in(edit tx, tx.read(link))) == [4, 96]
+}
+
+fn is_removed(header: Address) -> Bool {
+  Memory.sample(stripe_of(header), Memory.id(0), header)?.stamp == gone_stamp
+}
+
+fn stored_count() -> Int {
+  Memory.add_record.calls.count(call => call.result is some((header, _)) and not is_removed(header))
+}
+
+test "a discarded record's room is given back, however its attempt ends" {
+  var session = Session.new(each(0, 16))
+  ending = each(0..3)
+  tasks.limit_waits(1s, () => session.atomically(tx => {
+    record = tx.make([1])
+    match ending {
+      0 => tx.free(record)
+      1 => fail Refused { record }
+      else => tx.retry_unless(tx.read(record.at(0)) == 0)
+    }
+  })) catch _ {}
+
+  expect Memory.add_record.calls.size == 1 and stored_count() == 0
+}
+
+test "a block doesn't pile up the records of its abandoned alternatives" {
+  atomically(
+    tx => for _ in 0..10 {
+      _ = tx.maybe(inner => inner.retry_unless(inner.make([1]).size == 0))
+      expect stored_count() <= 1
+    }
+  )
+
+  expect stored_count() == 0
+}
+
+test "a commit that waits for a turn to end keeps its record, unless it's canceled" {
+  limit = each(1s, 1m)
+  (_, made) = tasks.all(
+    () => turns.with_turn(() => _ = tasks.sleep(10s)),
+    () => {
+      _ = tasks.sleep(1s)
+      tasks.limit_waits(limit, () => some(make([5]))) catch :timed_out { none }
+    },
+  )
+
+  expect stored_count() == Int(limit == 1m)
+  if made is some(record) { expect values_of(record.number) == [5] }
+}
+
+test "a record that's freed while a commit has its cell locked is removed by a later sweep" {
+  record = make([1])
+  owner = Owner.new(stripe_of(record.number))
+  (caller, write) = (
+    Caller { memory: Memory.id(0), has_turn: false },
+    Write { address: record.number + 1, value: 2 },
+  )
+  expect Memory.lock(owner.home, caller, owner, [], [write]) == :accepted
+  atomically(tx => tx.free(record))
+  expect values_of(record.number) is none and not is_removed(record.number)
+
+  _ = Memory.publish(owner.home, owner)
+  expect values_of(make([9]).number) == [9] and is_removed(record.number)
+}
+
+test "the records of blocks that panic are removed by those that come after" {
+  sim.allow_panics(100)
+  for _ in 0..100 {
+    expect tasks.isolated(() => atomically(tx => tx.make([1]).at(1))) fails tasks.StopReport { .. }
+    expect stored_count() <= 2
+  }
 }

@@ -5,7 +5,7 @@ import sim
 import tasks
 import ../stm { Cells, Memory, Session }
 import ./layout { stripe_count }
-import ./stripe { Answer, Caller, Owner, Read, Update, Write }
+import ./stripe { Address, Answer, Caller, Owner, Read, RecordSize, Update, Write, gone_stamp }
 import ./turns
 
 const memory_limit = 1 << 20
@@ -90,12 +90,30 @@ Greedy is Memory {
     Memory.has_any_changed(stripe, reads)
   }
 
+  fn add_record(self, stripe: Int, key: tasks.Notify, size: RecordSize) -> (Address, Bool) {
+    begin_step()
+    Memory.add_record(stripe, key, size)
+  }
+
+  fn hold(self, stripe: Int, key: tasks.Notify, header: Address) -> Bool {
+    begin_step()
+    Memory.hold(stripe, key, header)
+  }
+
+  fn let_go(self, stripe: Int, key: tasks.Notify) {
+    begin_step()
+    Memory.let_go(stripe, key)
+  }
+
+  fn sweep(self, stripe: Int) {
+    begin_step()
+    Memory.sweep(stripe)
+  }
+
   forward reserve,
     fill,
     id,
     deal,
-    add_record,
-    remove_if_dead,
     sample,
     sample_ahead,
     copy_stamps,
@@ -420,4 +438,101 @@ test "a sleeper on another core wakes, whenever it meets the commit that's stopp
       tasks.limit_waits(1m, () => stm.atomically(tx => tx.retry_unless(tx.read(row.at(1)) == 1)))
     }
   }))
+}
+
+// Replaces the record that `link` has the number of with one that holds 1 more.
+fn replace_record(edit tx: stm.Tx, link: stm.Cell) {
+  record = tx.look_up(tx.read(link)) else panic("a link leads to a record")
+  tx.write(link, tx.make([tx.read(record.at(0)) + 1]).number)
+  tx.write(record.at(0), -1)
+  tx.free(record)
+}
+
+fn is_replacing_stopped_at(link: stm.Cell, step: Int, max_conflicts: Size) -> Bool {
+  with Steps = StepCount { first_stop: step } {
+    with Memory = Greedy {} {
+      tasks.isolated(limits: tasks.Limits { memory: memory_limit }, () => {
+        var session = Session.new(max_conflicts)
+        session.atomically(tx => replace_record(edit tx, link))
+        false
+      }) catch tasks.StopReport { reason: :memory, .. } {
+        true
+      }
+    }
+  }
+}
+
+// Returns a record that holds 0 and a link to it, in two stripes that the next record won't be in.
+fn linked_record() -> (stm.Record, stm.Cell) {
+  _ = Memory.deal(0, layout.records_per_deal)
+  record = stm.atomically(tx => tx.make([0]))
+  _ = Memory.deal(0, layout.records_per_deal)
+  (record, stm.Cell.new(record.number))
+}
+
+// Returns the numbers of the records that take room.
+fn stored_records() -> List<Int> {
+  numbers: List<Int> = Memory.add_record.calls.filter_map(call => call.result.map(reply => reply.0))
+  Set.of(numbers).keys().filter(number => {
+    Memory.sample(layout.stripe_of(number), Memory.id(0), number)?.stamp != gone_stamp
+  })
+}
+
+test "a stopped task's records are made and freed with its other writes, or not at all"
+    with Memory = stm.new_memory() {
+  set_time_limit(120s)
+  sim.allow_panics(2)
+  (first, link) = linked_record()
+  max_conflicts = each(0, 16)
+  step = each(0..=12) + if max_conflicts == 0 { stripe_count } else { 0 }
+  was_stopped = is_replacing_stopped_at(link, step, max_conflicts)
+
+  // Making a record in each stripe is enough to clear up after it, without meeting its locks.
+  should_sweep = each(false, true)
+  for _ in 0..if should_sweep { stripe_count } else { 0 } {
+    _ = Memory.deal(0, layout.records_per_deal - 1)
+    stm.atomically(tx => tx.free(tx.make([7])))
+  }
+
+  stored = stored_records()
+  (number, value, is_first_alive) = stm.atomically(tx => {
+    record = tx.look_up(tx.read(link)) else panic("a link leads to a record")
+    (record.number, tx.read(record.at(0)), tx.look_up(first.number) is not none)
+  })
+
+  expect value == Int(not is_first_alive) and (was_stopped or value == 1)
+  expect stm.atomically(tx => stored.filter(other => tx.look_up(other) is not none)) == [number]
+  if should_sweep { expect stored == [number] }
+}
+
+test "tasks that keep being stopped leave only a few records behind"
+    with Memory = stm.new_memory() {
+  sim.allow_panics(300)
+  (_, link) = linked_record()
+  step = each(1..=10)
+  for _ in 0..300 { _ = is_replacing_stopped_at(link, step, 16) }
+
+  // They're stopped in their sweeps too, so the last to use a stripe may leave a record there.
+  expect stored_records().size <= 300 / layout.records_per_deal + 4
+}
+
+test "a sleeper wakes by itself if a stopped task has freed its record"
+    with Memory = stm.new_memory() {
+  sim.allow_panics(1)
+  (first, link) = linked_record()
+  step = each(0..=12)
+  (has_woken, _) = tasks.all(
+    () => tasks.limit_waits(1m, () => stm.atomically(tx => {
+      tx.retry_unless(tx.look_up(first.number) is none)
+      true
+    })) catch :timed_out {
+      false
+    },
+    () => {
+      _ = tasks.sleep(1s)
+      is_replacing_stopped_at(link, step, 16)
+    },
+  )
+
+  expect has_woken == (stm.atomically(tx => tx.read(link)) != first.number)
 }

@@ -8,6 +8,7 @@ part specs/stripe
 
 import semaphore
 import tasks
+import ./holds { Holds }
 import ./layout {
   StripeNumber, group_of, is_in_record, max_group_size, offset_of, position_in_record,
   records_per_deal, stripe_count, stripe_of,
@@ -107,6 +108,7 @@ pub unique port type Stripe {
   _padding: [Int; 8] = [0; 8],
   staged: SmallList<Staged, 16>,
   records: RecordTable = RecordTable.new(),
+  holds: Holds = Holds.new(),
 
   // The whole memory has one of each of these, which the first stripe keeps.
   next_address: Size = 0,
@@ -197,20 +199,35 @@ internal fn Stripe.deal(edit self, _stripe: Int, count: Size) -> Int {
   @dealt_count / records_per_deal
 }
 
-// Makes room for a record, and returns its header. It isn't alive until a commit writes that.
-internal fn Stripe.add_record(edit self, stripe: Int, size: RecordSize) -> Address {
-  @records.add(stripe, size)
+// Makes room for a record, which isn't alive until a commit writes its header. Returns the header,
+// along with what `hold` does.
+internal fn Stripe.add_record(
+  edit self,
+  stripe: Int,
+  key: tasks.Notify,
+  size: RecordSize,
+) -> (Address, Bool) uses tasks {
+  header = @records.add(stripe, size)
+  (header, @hold(stripe, key, header))
 }
 
-// Removes the record unless it's alive. Returns false if that has to be left for later, because a
-// commit has some of it locked.
-internal fn Stripe.remove_if_dead(edit self, _stripe: Int, header: Address) -> Bool {
-  slots = @records.slots_around(header)
-  if slots.is_empty() or (slots[0].value != 0 and not is_locked(slots[0].stamp)) { return true }
-  if slots.any(slot => is_locked(slot.stamp)) { return false }
-  @records.remove(header)
-  @version += 1
-  true
+// Notes that the caller may leave the record dead. If it comes across an abandoned hold, it sweeps
+// this stripe and returns true.
+internal fn Stripe.hold(edit self, stripe: Int, key: tasks.Notify, header: Address) -> Bool
+    uses tasks {
+  is_sweep_due = @holds.add(key, header)
+  if is_sweep_due { @sweep(stripe) }
+  is_sweep_due
+}
+
+// Ends a hold, and removes its record if that's dead.
+internal fn Stripe.let_go(edit self, _stripe: Int, key: tasks.Notify) {
+  if @remove_if_dead(@holds.header_of(key)) { @holds.remove(key) } else { @holds.abandon(key) }
+}
+
+// Ends the holds that nobody else will.
+internal fn Stripe.sweep(edit self, stripe: Int) uses tasks {
+  for key in @holds.abandoned_keys() { @let_go(stripe, key) }
 }
 
 // Returns none if the cell belongs to another memory.
@@ -572,6 +589,17 @@ fn Stripe.make_room(edit self, group: Size, offset: Size) {
 
   @groups.grow_to(group + 1, [])
   @groups[group].grow_to(max(1 << u64(offset).bit_width(), slots_per_line), blank)
+}
+
+// Removes the record unless it's alive. Returns false if that has to be left for later, because a
+// commit has some of it locked.
+fn Stripe.remove_if_dead(edit self, header: Address) -> Bool {
+  slots = @records.slots_around(header)
+  if slots.is_empty() or (slots[0].value != 0 and not is_locked(slots[0].stamp)) { return true }
+  if slots.any(slot => is_locked(slot.stamp)) { return false }
+  @records.remove(header)
+  @version += 1
+  true
 }
 
 inline fn Stripe.answer_to(

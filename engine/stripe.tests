@@ -123,17 +123,17 @@ test "a record is removed only if it's dead and unlocked, and then can't be writ
   memory = tasks.Notify.new()
   caller = Caller { memory, has_turn: false }
   var stripe = new(memory)
-  header = stripe.add_record(0, 2)
+  header = stripe.records.add(0, 2)
   expect stripe.commit(0, caller, [], [Write { address: header, value: 2 }]).0 == :accepted
-  expect stripe.remove_if_dead(0, header) and stripe.slot(header).value == 2
+  expect stripe.remove_if_dead(header) and stripe.slot(header).value == 2
 
   (owner, writes) = (Owner.new(0), [Write { address: header + 2, value: 7 }])
   expect stripe.lock(0, caller, owner, [], writes) == :accepted
   expect stripe.commit(0, caller, [], [Write { address: header, value: 0 }]).0 == :accepted
-  expect not stripe.remove_if_dead(0, header)
+  expect not stripe.remove_if_dead(header)
 
   _ = stripe.publish(0, owner)
-  expect stripe.remove_if_dead(0, header) and stripe.slot(header + 2) == gone
+  expect stripe.remove_if_dead(header) and stripe.slot(header + 2) == gone
   expect stripe.commit(0, caller, [], writes).0 == :conflict
-  expect stripe.add_record(0, 2) > header + 2
+  expect stripe.records.add(0, 2) > header + 2
 }
