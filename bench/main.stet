@@ -5,6 +5,7 @@ import cores
 import random
 import stm { Cell, Cells, Session, Tx }
 import stm/bounded_queue { Queue }
+import stm/linked_queue { LinkedQueue }
 import stm/sorted_set { SortedSet }
 
 const core_counts = [1, 2, 4]
@@ -92,6 +93,24 @@ fn measure_structures() {
   })
 }
 
+fn measure_records() {
+  measure("make a record of 4 cells, then free it", large / 2, (edit session, edit _, _) => {
+    record = session.atomically(tx => tx.make([1, 2, 3, 4]))
+    session.atomically(tx => tx.free(record))
+  })
+
+  measure("  without a session", large / 2, (edit _, edit _, _) => {
+    record = stm.atomically(tx => tx.make([1, 2, 3, 4]))
+    stm.atomically(tx => tx.free(record))
+  })
+
+  queue = stm.atomically(tx => LinkedQueue.new(edit tx))
+  measure("push to a shared linked queue, then pop", large / 5, (edit session, edit _, core) => {
+    session.atomically(tx => queue.push(edit tx, core))
+    _ = session.atomically(tx => queue.pop(edit tx))
+  })
+}
+
 fn measure_large_transactions() {
   row = Cells.filled(large, 0)
   measure("read 1,000,000 cells", 5, (edit session, edit _, _) => {
@@ -109,5 +128,6 @@ fn main() {
     measure_small_transactions()
     measure_structures()
     measure_large_transactions()
+    measure_records()
   }
 }
