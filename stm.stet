@@ -4,6 +4,7 @@ pub module
 
 part specs/stm
 
+import hint
 import tasks
 import ./engine/backoff { Backoff }
 import ./engine/cells
@@ -102,10 +103,12 @@ pub type Abort {}
 pub unique type Tx {
   memory: tasks.Notify? = none,  // It's the memory of the first cell that was used.
   status: Status = :running,
+  has_turn: Bool = false,
   reads: ReadLog = ReadLog.new(),
   writes: WriteLog = WriteLog.new(),
-  records: RecordLog = RecordLog.new(),
-  lookups: Lookups = Lookups {},
+
+  // This is only made when it's first needed, so that other transactions don't pay for it.
+  record_log: Box<RecordLog>? = none,
 }
 
 type Status = running | conflicted | retrying
@@ -149,6 +152,7 @@ pub fn Tx.follow(edit self, link: Cell, targets: Cells, count: Size) -> Int fail
 }
 
 fn Tx.read_slowly(edit self, cell: Cell) -> Int fails Abort {
+  hint.no_inline()
   @own_write(cell) else @reads.read(cell.memory, cell.address) else @conflict()
 }
 
@@ -156,7 +160,7 @@ fn Tx.read_slowly(edit self, cell: Cell) -> Int fails Abort {
 inline fn Tx.own_write(edit self, cell: Cell) -> Int? fails Abort {
   if @status != :running { fail Abort {} }
   @check_memory(cell)
-  if is_in_record(cell.address) { @check_alive(cell.header()) }
+  if is_in_record(cell.address) { @check_alive(cell) }
   @writes.get(cell.address)
 }
 
@@ -180,7 +184,7 @@ pub inline fn Tx.write(edit self, cell: Cell, value: Int) {
   }
 
   @check_memory(cell)
-  if is_in_record(cell.address) { @check_alive_later(header_of(cell.address)) }
+  if is_in_record(cell.address) { @check_alive_later(cell.address) }
   @writes.put(cell.address, value)
 }
 
@@ -190,7 +194,7 @@ pub fn Tx.make(edit self, values: [Int]) -> Record uses Memory, tasks {
   require 1 <= values.size <= max_record_size
 
   memory = @find_memory()
-  header = @records.add(values.size, @writes)
+  header = records_in(edit @record_log).add(values.size, @writes)
   @writes.put(header, values.size)
   for i, value in values { @writes.put(header + 1 + i, value) }
 
@@ -211,28 +215,41 @@ pub fn Tx.free(edit self, record: Record) fails Abort uses Memory, tasks {
   header = record.header()
   @check_memory(header)
   @check_alive(header)
-  @records.note_freeing(header.address, @writes)
+  records_in(edit @record_log).note_freeing(header.address, @writes)
   @writes.put(header.address, 0)
 }
 
 // Returns the record's size in the snapshot, which is 0 unless it's alive there.
 fn Tx.committed_size(edit self, header: Cell) -> Int fails Abort {
-  size = @reads.read_header(header.memory, header.address, edit @lookups) else @conflict()
-  if size != 0 { @records.last_alive = header.address }
+  size = @reads.read_header(
+    header.memory,
+    header.address,
+    @has_turn,
+    edit records_in(edit @record_log).lookups,
+  ) else @conflict()
+  if size != 0 { records_in(edit @record_log).last_alive = header.address }
   size
 }
 
-fn Tx.check_alive(edit self, header: Cell) fails Abort {
+fn Tx.check_alive(edit self, cell: Cell) fails Abort {
+  hint.no_inline()
+  header = cell.header()
   if not @has_made(header.address) { @check_committed(header) }
 }
 
 fn Tx.check_committed(edit self, header: Cell) fails Abort {
-  if header.address != @records.last_alive and @committed_size(header) == 0 { panic_as_gone() }
+  if header.address != records_in(edit @record_log).last_alive and @committed_size(header) == 0 {
+    panic_as_gone()
+  }
 }
 
 // Callers rely on `write` not to fail or use the memory, so it can't read the header itself.
-fn Tx.check_alive_later(edit self, header: Address) {
-  if @status != :conflicted and not @has_made(header) { @records.check_later(header) }
+fn Tx.check_alive_later(edit self, address: Address) {
+  hint.no_inline()
+  header = header_of(address)
+  if @status != :conflicted and not @has_made(header) {
+    records_in(edit @record_log).check_later(header)
+  }
 }
 
 // Returns whether this attempt made the record, and panics if it has freed it.
@@ -244,11 +261,10 @@ fn Tx.has_made(self, header: Address) -> Bool {
 
 // Panics if the block wrote to a record that isn't alive. Returns false if it meets a conflict.
 fn Tx.check_written_records(edit self) -> Bool {
-  while @status != :conflicted and @records.unchecked.pop() is some(address) {
+  while @status != :conflicted and records_in(edit @record_log).unchecked.pop() is some(address) {
     @check_committed(Cell { memory: @written_memory(), address }) catch Abort {} {}
   }
 
-  @records.unchecked.clear()
   @status != :conflicted
 }
 
@@ -303,6 +319,23 @@ pub fn Tx.maybe<R: Owned, E>(
   outcome
 }
 
+inline fn records_in(edit record_log: Box<RecordLog>?) -> edit RecordLog {
+  if record_log is none { record_log = Box.of(RecordLog.new()) }
+  edit log = record_log else panic("it was just made")
+  log.value
+}
+
+fn Tx.end_attempt(edit self) {
+  if edit @record_log is some(log) { log.end_attempt() }
+}
+
+// Ends an attempt whose block has failed. Returns false if it turns out to have had a conflict.
+fn Tx.end_in_failure(edit self) -> Bool {
+  is_current = @check_written_records()
+  @end_attempt()
+  is_current
+}
+
 inline fn Tx.check_memory(edit self, cell: Cell) {
   if @memory == cell.memory { return }
   if @memory is not none { panic("the cell is from another memory") }
@@ -323,13 +356,7 @@ inline fn Tx.attempt<R: Owned, E>(edit self, block: fn(edit Tx) -> R fails E | A
   @status = :running
   @reads.clear()
   @writes.clear()
-  @records.last_alive = 0
-  outcome = @run(block) catch problem {
-    if not @check_written_records() { return none }
-    fail problem
-  }
-
-  if @records.unchecked.is_empty() or @check_written_records() { outcome } else { none }
+  @run(block)
 }
 
 // Returns the block's result, or none if it met a conflict or retried. `status` says which.
@@ -425,31 +452,41 @@ fn Session.yield(edit self) fails tasks.CancelReason {
 
 // Runs the block once and tries to commit it. Returns its result if that worked, or if the commit
 // has only been shut out by another's turn.
-fn Session.attempt<R: Owned, E>(
+inline fn Session.attempt<R: Owned, E>(
   edit self,
   block: fn(edit Tx) -> R fails E | Abort,
   has_turn: Bool,
 ) -> R? fails E {
   @backoff.count_attempt()
   @until_yield -= 1
-  @tx.lookups.restart(has_turn)
+  @tx.has_turn = has_turn
   outcome = @tx.attempt(block) catch problem {
-    @tx.records.let_go()
+    if @tx.record_log is not none and not @tx.end_in_failure() { return none }
     fail problem
   }
 
-  value = try take outcome
+  if @tx.record_log is not none {
+    return if @commit_with_records() { outcome } else { none }
+  }
 
-  // What was read was all true at one moment, so with no writes there's nothing left to check.
-  answer = if @tx.writes.is_empty() { Answer.accepted } else { @commit(has_turn) }
-  @is_shut_out = answer == :closed
-  if not @is_shut_out { @tx.records.let_go() }
-  if answer == :conflict { none } else { some(value) }
+  value = try take outcome
+  if @try_to_commit() { some(value) } else { none }
+}
+
+fn Session.commit_with_records(edit self) -> Bool {
+  hint.no_inline()
+  if not @tx.check_written_records() or @tx.status != :running or not @try_to_commit() {
+    return false
+  }
+
+  if not @is_shut_out { @tx.end_attempt() }
+  true
 }
 
 // Sleeps after a retry, or pauses after a conflict. Returns the new number of conflicts.
 fn Session.wait_to_try_again(edit self, conflicts: Size) -> Size fails tasks.CancelReason {
-  @tx.records.let_go()
+  lookups = @tx.record_log?.lookups else Lookups {}
+  @tx.end_attempt()
   is_conflict = @tx.status != :retrying
   if is_conflict {
     @backoff.pause_after_conflict(@tx.reads.size())
@@ -459,18 +496,18 @@ fn Session.wait_to_try_again(edit self, conflicts: Size) -> Size fails tasks.Can
     recovery.settle_for_writes(@tx.writes.entries())
   } else {
     @counts.retries += 1
-    if @tx.reads.list_all() { @wait_for_change() }
+    if @tx.reads.list_all() { @wait_for_change(lookups) }
   }
 
   @yield()
   conflicts + Int(is_conflict)
 }
 
-fn Session.wait_for_change(edit self) fails tasks.CancelReason {
+fn Session.wait_for_change(edit self, lookups: Lookups) fails tasks.CancelReason {
   reads = @tx.reads.entries()
   if @backoff.linger(() => sleep.has_any_changed(reads)) { return }
-  if @tx.lookups.awaited.is_empty() { return sleep.until_changed(reads) }
-  sleep.until_changed(reads + @tx.lookups.awaited)
+  if lookups.awaited.is_empty() { return sleep.until_changed(reads) }
+  sleep.until_changed(reads + lookups.awaited)
 }
 
 // Commits the block in an exclusive turn and returns its result, or returns none if it retries.
@@ -487,12 +524,20 @@ fn Session.attempt_in_turn<R: Owned, E>(edit self, block: fn(edit Tx) -> R fails
 // Returns whether the attempt was committed.
 fn Session.commit_between_turns(edit self) -> Bool fails tasks.CancelReason {
   answer = turns.once_open(@tx.written_memory(), () => @commit_once(has_turn: false)) catch reason {
-    @tx.records.let_go()
+    @tx.end_attempt()
     fail reason
   }
 
-  @tx.records.let_go()
+  @tx.end_attempt()
   answer == :accepted
+}
+
+// Returns false if the commit meets a conflict.
+inline fn Session.try_to_commit(edit self) -> Bool {
+  // What was read was all true at one moment, so with no writes there's nothing left to check.
+  answer = if @tx.writes.is_empty() { Answer.accepted } else { @commit(@tx.has_turn) }
+  @is_shut_out = answer == :closed
+  answer != :conflict
 }
 
 // This gets past a stopped turn without waiting, since a wait takes memory that it may not have.

@@ -602,7 +602,7 @@ fn make_record(values: [Int]) -> Record { atomically(tx => tx.make(values)) }
 fn meanwhile(block: fn(edit Tx) fails Abort) {
   var other = Session.new()
   _ = other.attempt(block, has_turn: false)
-  other.tx.records.let_go()
+  other.tx.end_attempt()
 }
 
 test "a link that was read never leads to none or a panic" with Attempts = AttemptCount {} {
@@ -725,4 +725,17 @@ test "looking up many freed records checks the earlier reads only a few times" {
   before = Memory.are_current.calls.size
   expect atomically(tx => records.count(record => tx.look_up(record.number) is none)) == 1000
   expect Memory.are_current.calls.size - before < 100
+}
+
+// Programs that list their ports or their failures rely on this compiling.
+fn write_in_alternative(edit tx: Tx, cell: Cell) fails Abort | Refused uses nothing {
+  _ = tx.maybe(inner => write_one(edit inner, cell))
+}
+
+fn write_one(edit tx: Tx, cell: Cell) fails Refused uses nothing { tx.write(cell, 1) }
+
+test "a write can't fail with Abort, and neither it nor an alternative uses a port" {
+  cell = make_record([0]).at(0)
+  atomically(tx => write_in_alternative(edit tx, cell))
+  expect value_of(cell) == 1
 }

@@ -40,17 +40,11 @@ type Span { first: Address, size: Size = 0, stamp_sum: Int = 0 }
 
 // What an attempt needs for reading headers.
 pub data Lookups {
-  has_turn: Bool = false,
   long_checks: Size = 0,
 
   // The headers that a turn found blank, which it only needs if it sleeps. They can't be in the
   // log, because a turn doesn't stop others from discarding those records.
   awaited: List<Read> = [],
-}
-
-pub inline fn Lookups.restart(edit self, has_turn: Bool) {
-  (@has_turn, @long_checks) = (has_turn, 0)
-  @awaited.clear()
 }
 
 pub type ReadLog {
@@ -136,10 +130,11 @@ pub fn ReadLog.read_header(
   edit self,
   memory: tasks.Notify,
   header: Address,
+  has_turn: Bool,
   edit lookups: Lookups,
 ) -> Int? {
   var sample = @witness.sample(memory, header)
-  if lookups.has_turn and sample.value == 0 {
+  if has_turn and sample.value == 0 {
     if sample.stamp == 0 { lookups.awaited.push(Read { address: header, stamp: 0 }) }
     return 0
   }

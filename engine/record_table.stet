@@ -1,6 +1,7 @@
 // Keeps the slots of one stripe's records. Nothing is left of a record once it's removed: it's
 // known to be gone because its address was given out, and isn't in the table.
 
+import hint
 import ./layout {
   Address, RecordSize, StripeNumber, class_for, class_of, header_at, max_class, position_in_record,
   serial_of,
@@ -31,6 +32,7 @@ pub fn RecordTable.remove(edit self, header: Address) {
 }
 
 pub fn RecordTable.slot(self, address: Address) -> Slot {
+  hint.no_inline()
   if @slots.get(key_of(address)) is some(slots) {
     return slots.get(position_in_record(address)) else blank
   }
@@ -38,14 +40,16 @@ pub fn RecordTable.slot(self, address: Address) -> Slot {
   if serial_of(address) < @counts[class_of(address)] { gone } else { blank }
 }
 
-// Returns all the slots of a cell's record, or none of them if it isn't in the table.
-pub fn RecordTable.slots_around(self, address: Address) -> [Slot] {
+// Returns the slots of a cell and the rest of its record, or none if that isn't in the table.
+pub fn RecordTable.slots_from(self, address: Address) -> [Slot] {
+  hint.no_inline()
   slots = @slots.get(key_of(address)) else return []
-  slots
+  slots[min(position_in_record(address), slots.size)..]
 }
 
 // The cell's record has to be in the table.
 pub fn RecordTable.stored(self, address: Address) -> edit Slot {
+  hint.no_inline()
   @slots[key_of(address)][position_in_record(address)]
 }
 

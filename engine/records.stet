@@ -7,6 +7,7 @@
 import tasks
 import ../stm { Memory }
 import ./layout { Address, RecordSize, StripeNumber, records_per_deal, stripe_count, stripe_of }
+import ./reads { Lookups }
 import ./recovery
 import ./writes { WriteLog }
 
@@ -22,12 +23,14 @@ pub type RecordLog {
   // The headers of records that it wrote to, which it has yet to read.
   pub unchecked: List<Address> = [],
 
+  pub lookups: Lookups = Lookups {},
+
   // Where the session makes its next records, and how many more it makes there.
   stripe: StripeNumber? = none,
   left_in_deal: Size = 0,
 }
 
-pub inline fn RecordLog.new() -> RecordLog { RecordLog {} }
+pub fn RecordLog.new() -> RecordLog { RecordLog {} }
 
 // Makes room for a record, and returns the header that the attempt has to write next.
 pub fn RecordLog.add(edit self, size: RecordSize, writes: WriteLog) -> Address {
@@ -54,8 +57,10 @@ pub fn RecordLog.check_later(edit self, header: Address) {
 
 // Gives back the room of the records that the attempt has left dead. Call it once the attempt has
 // been committed or discarded.
-pub inline fn RecordLog.let_go(edit self) {
+pub fn RecordLog.end_attempt(edit self) {
   while not @held.is_empty() { @let_go_of_last() }
+  @unchecked.clear()
+  (@last_alive, @lookups) = (0, Lookups {})
 }
 
 // One block may abandon any number of alternatives, so their records don't wait for it to end.

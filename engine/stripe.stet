@@ -6,6 +6,7 @@ pub module
 
 part specs/stripe
 
+import hint
 import semaphore
 import tasks
 import ./holds { Holds }
@@ -275,8 +276,7 @@ internal inline fn Stripe.sample_ahead(
   sample = try @sample(stripe, memory, address)
   var first = address + 1
   if linked is some(row) and 0 <= sample.value < row.size { first = row.address_at(sample.value) }
-  stored = @stored_from(first)
-  neighbors = if is_in_record(first) { stored.size } else { max_group_size - offset_of(first) }
+  (stored, neighbors) = @stored_from(first)
   size = if stripe_of(first) == stripe { min(ahead.size, neighbors) } else { 0 }
   var newest = sample.stamp
   for i, edit slot in ahead[..size] {
@@ -464,8 +464,10 @@ internal inline fn Stripe.publish(edit self, _stripe: Int, owner: Owner) -> Size
   claim @has_unlocked(old self, _stripe, owner, should_store: true)
   claim result == @version
 
+  // Leaving records to `unlock` keeps their code out of this short way.
   if @staged.size == 1
       and @staged.items()[0].owner == owner
+      and not is_in_record(@staged.items()[0].address)
       and @closer is none
       and @end_wakes.is_empty() {
     staged = @staged.items()[0]
@@ -559,24 +561,30 @@ inline fn Stripe.slot(self, address: Address) -> Slot {
 }
 
 inline fn Stripe.ungrouped_slot(self, address: Address) -> Slot {
-  if is_in_record(address) { @records.slot(address) } else { blank }
+  if not is_in_record(address) { return blank }
+  hint.cold_path()
+  @records.slot(address)
 }
 
-// Returns the slots of a cell and the rest of its group or record, as far as they're stored.
-inline fn Stripe.stored_from(self, address: Address) -> [Slot] {
-  if is_in_record(address) {
-    slots = @records.slots_around(address)
-    return slots[min(position_in_record(address), slots.size)..]
+// Returns the slots of a cell and the rest of its group or record, as far as they're stored, and
+// how many there could be.
+inline fn Stripe.stored_from(self, address: Address) -> ([Slot], Size) {
+  offset = offset_of(address)
+  if @groups.get(group_of(address)) is some(group) {
+    return (group[min(offset, group.size)..], max_group_size - offset)
   }
 
-  group = @groups.get(group_of(address)) else return []
-  group[min(offset_of(address), group.size)..]
+  if not is_in_record(address) { return ([], max_group_size - offset) }
+  hint.cold_path()
+  slots = @records.slots_from(address)
+  (slots, slots.size)
 }
 
 // Returns the cell's slot, and first makes room for it if it has none.
 inline fn Stripe.stored(edit self, address: Address) -> edit Slot {
   (group, offset) = (group_of(address), offset_of(address))
   if group >= @groups.size or offset >= @groups[group].size {
+    hint.cold_path()
     if is_in_record(address) { return @records.stored(address) }
     @make_room(group, offset)
   }
@@ -594,7 +602,7 @@ fn Stripe.make_room(edit self, group: Size, offset: Size) {
 // Removes the record unless it's alive. Returns false if that has to be left for later, because a
 // commit has some of it locked.
 fn Stripe.remove_if_dead(edit self, header: Address) -> Bool {
-  slots = @records.slots_around(header)
+  slots = @records.slots_from(header)
   if slots.is_empty() or (slots[0].value != 0 and not is_locked(slots[0].stamp)) { return true }
   if slots.any(slot => is_locked(slot.stamp)) { return false }
   @records.remove(header)
