@@ -192,17 +192,31 @@ pub inline fn Tx.write(edit self, cell: Cell, value: Int) {
 // has committed.
 pub fn Tx.make(edit self, values: [Int]) -> Record uses Memory, tasks {
   require 1 <= values.size <= max_record_size
+  claim @continues(old self) and result.size == values.size
+  claim if (old self).writes.is_valid() {
+    @has_written(old self, result.number, values.size, values)
+  }
 
   memory = @find_memory()
   header = records_in(edit @record_log).add(values.size, @writes)
   @writes.put(header, values.size)
-  for i, value in values { @writes.put(header + 1 + i, value) }
+  for i, value in values {
+    invariant @continues(old self)
+    invariant if (old self).writes.is_valid() {
+      @has_written(old self, header, values.size, values[..i])
+    }
+
+    @writes.put(header + 1 + i, value)
+  }
 
   Record { number: header, size: values.size, memory }
 }
 
 // Returns the living record that has the number, if there is one. This counts as a read.
 pub fn Tx.look_up(edit self, number: Int) -> Record? fails Abort uses Memory {
+  claim @continues(old self) and @writes.entries() == (old self).writes.entries()
+  claim if succeeds { @has_looked_up(old self, number, result) }
+
   if @status != :running { fail Abort {} }
   header = Cell { memory: @find_memory(), address: try header_for(number) }
   size = @writes.get(header.address) else @committed_size(header)
@@ -211,6 +225,18 @@ pub fn Tx.look_up(edit self, number: Int) -> Record? fails Abort uses Memory {
 
 // Frees the record, but not those that it links to. Using its cells or freeing it again panics.
 pub fn Tx.free(edit self, record: Record) fails Abort uses Memory, tasks {
+  claim @continues(old self)
+  claim if succeeds and (old self).writes.is_valid() {
+    every address: Address {
+      value_in(@writes.entries(), address)
+        == if address == record.number {
+          some(0)
+        } else {
+          value_in((old self).writes.entries(), address)
+        }
+    }
+  }
+
   if @status != :running { fail Abort {} }
   header = record.header()
   @check_memory(header)
@@ -238,6 +264,9 @@ fn Tx.check_alive(edit self, cell: Cell) fails Abort {
 }
 
 fn Tx.check_committed(edit self, header: Cell) fails Abort {
+  claim @keeps_reads_of(old self)
+  claim if succeeds { @status == old @status }
+
   if header.address != records_in(edit @record_log).last_alive and @committed_size(header) == 0 {
     panic_as_gone()
   }
@@ -261,6 +290,8 @@ fn Tx.has_made(self, header: Address) -> Bool {
 
 // Panics if the block wrote to a record that isn't alive. Returns false if it meets a conflict.
 fn Tx.check_written_records(edit self) -> Bool {
+  claim @continues(old self) and @writes.entries() == (old self).writes.entries()
+
   while @status != :conflicted and records_in(edit @record_log).unchecked.pop() is some(address) {
     @check_committed(Cell { memory: @written_memory(), address }) catch Abort {} {}
   }

@@ -22,6 +22,7 @@ pub const records_per_deal = 16
 // cell's address is enough to find its header.
 pub const max_class = 17
 const class_range = 1 << 58
+pub const first_record_address = class_range
 pub const max_address = (max_class + 1) * class_range - 1
 
 pub type Address = Int where 0 <= it <= max_address
@@ -65,7 +66,7 @@ pub proof fn cells_never_share_a_place(a: Address, b: Address) {
   }
 }
 
-pub inline fn is_in_record(address: Address) -> Bool { address >= class_range }
+pub inline fn is_in_record(address: Address) -> Bool { address >= first_record_address }
 
 pub fn class_for(size: RecordSize) -> Class { u64(size).bit_width() }
 
@@ -79,8 +80,17 @@ fn place_in_class(address: Address) -> Size {
 // Returns how many records of the same class the stripe made before this cell's.
 pub fn serial_of(address: Address) -> Size { place_in_class(address) >> class_of(address) }
 
+// Returns how many records of the class a stripe has addresses for.
+fn serial_count(class: Class) -> Size { (class_range / stripe_count) >> class }
+
 pub fn header_at(stripe: StripeNumber, class: Class, serial: Size) -> Address {
-  require serial < (class_range / stripe_count) >> class
+  require serial < serial_count(class)
+  claim stripe_of(result) == stripe
+      and class_of(result) == class
+      and serial_of(result) == serial
+      and position_in_record(result) == 0 by {
+    cases class
+  }
 
   place = serial << class
   group = place / max_group_size * stripe_count + stripe
@@ -88,9 +98,46 @@ pub fn header_at(stripe: StripeNumber, class: Class, serial: Size) -> Address {
 }
 
 // Returns the cell's position in its record, where the header is at 0.
-pub fn position_in_record(address: Address) -> Size { address & ((1 << class_of(address)) - 1) }
+pub fn position_in_record(address: Address) -> Size {
+  claim place_in_class(address) == (serial_of(address) << class_of(address)) + result by {
+    cases class_of(address)
+  }
+
+  address & ((1 << class_of(address)) - 1)
+}
 
 pub fn header_of(address: Address) -> Address { address - position_in_record(address) }
+
+pub proof fn neighbors_share_a_record(a: Address, b: Address) {
+  claim if 0 <= b - a < (1 << class_of(a)) - position_in_record(a) {
+    stripe_of(b) == stripe_of(a)
+      and class_of(b) == class_of(a)
+      and serial_of(b) == serial_of(a)
+      and position_in_record(b) == position_in_record(a) + b - a
+  } by {
+    cases class_of(a)
+  }
+}
+
+pub proof fn a_record_has_addresses_of_its_own(
+  stripe: StripeNumber,
+  size: RecordSize,
+  serial: Size,
+  position: Size,
+) {
+  claim if position <= size and serial < serial_count(class_for(size)) {
+    header = header_at(stripe, class_for(size), serial)
+    address = header + position
+    header_for(header) == header
+      and header_of(address) == header
+      and stripe_of(address) == stripe
+      and class_of(address) == class_for(size)
+      and serial_of(address) == serial
+  } by {
+    header = header_at(stripe, class_for(size), serial)
+    neighbors_share_a_record(header, header + position)
+  }
+}
 
 // Returns none if no record could ever have the number.
 pub fn header_for(number: Int) -> Address? {

@@ -1,7 +1,7 @@
 test "each cell of a record leads back to its header, up to the last record that has an address" {
   (size, stripe) = (each(1, 2, 3, 4, 1000, 65_535, 65_536), each(0, 1, stripe_count - 1))
   class = class_for(size)
-  serial = each(0, 1, max_group_size >> class, ((class_range / stripe_count) >> class) - 1)
+  serial = each(0, 1, max_group_size >> class, serial_count(class) - 1)
   header = header_at(stripe, class, serial)
   expect header_for(header) == header
   for address in [header + 1, header + size] {

@@ -133,6 +133,16 @@ pub fn ReadLog.read_header(
   has_turn: Bool,
   edit lookups: Lookups,
 ) -> Int? {
+  claim @is_after(old self)
+  claim if @is_true() and (old self).has_snapshot() and result is some(size) {
+    @keeps_reads_of(old self)
+      and if size == 0 {
+        has_turn or @lacks_record(header)
+      } else {
+        @has_added(old self, header, size)
+      }
+  }
+
   var sample = @witness.sample(memory, header)
   if has_turn and sample.value == 0 {
     if sample.stamp == 0 { lookups.awaited.push(Read { address: header, stamp: 0 }) }
@@ -144,9 +154,16 @@ pub fn ReadLog.read_header(
     lookups.long_checks += Int(is_gone and @log.size >= long_check_size)
     if lookups.long_checks > max_long_checks { return none }
     sample = try @catch_up(memory, header, sample)
+  } else {
+    @witness.move_snapshot_if(proof_only(@log.size == 0))
   }
 
-  @witness.move_snapshot_if(proof_only(@log.size == 0))
+  prove if @is_true() and (old self).has_snapshot() {
+    @keeps_reads_of(old self)
+      and is_from(Read { address: header, stamp: sample.stamp }, @snapshot())
+      and @snapshot().cell(header).value == sample.value
+  }
+
   if sample.value == 0 and sample.stamp > 0 { return 0 }
   @record(header, sample.stamp, sample.value)
 }
@@ -289,6 +306,18 @@ inline fn ReadLog.catch_up(
   address: Address,
   first: Sample,
 ) -> Sample? {
+  claim @is_after(old self)
+  claim if result is some(sample)
+      and @is_true()
+      and (old self).has_snapshot()
+      and (old self).present().shows_sample(address, first) {
+    @keeps_reads_of(old self)
+      and @has_versions_from(@snapshot())
+      and @present().follows(@snapshot())
+      and @snapshot().shows_sample(address, sample)
+      and sample.stamp < lock_bit
+  }
+
   var sample = first
   if @has_checked_too_much() {
     @learn_all_versions()

@@ -3,8 +3,8 @@
 
 import hint
 import ./layout {
-  Address, RecordSize, StripeNumber, class_for, class_of, header_at, max_class, position_in_record,
-  serial_of,
+  Address, RecordSize, StripeNumber, class_for, class_of, group_of, offset_of,
+  neighbors_share_a_record, header_at, max_class, position_in_record, serial_of, stripe_of,
 }
 import ./stripe { Slot, blank, gone }
 
@@ -15,11 +15,50 @@ pub type RecordTable {
   // How many records of each class have been added.
   counts: [Size; max_class + 1] = [0; max_class + 1],
 }
+  claim every key, _ in @slots {
+    key >= 0 and key / (max_class + 1) < @counts[key % (max_class + 1)]
+  }
+  claim every key, slots in @slots { slots.size <= 1 << (key % (max_class + 1)) }
+
+// Returns the state of a record's cell.
+pub spec fn RecordTable.cell(self, address: Address) -> Slot {
+  opaque
+
+  claim if @is_gone(address) { result == gone }
+
+  slots = @slots.get(key_of(address)) else return if @has_given_out(address) { gone } else { blank }
+  slots.get(position_in_record(address)) else blank
+}
+
+pub spec fn RecordTable.has_given_out(self, address: Address) -> Bool {
+  opaque
+  serial_of(address) < @counts[class_of(address)]
+}
+
+pub spec fn RecordTable.is_gone(self, address: Address) -> Bool {
+  opaque
+  @has_given_out(address) and not @slots.has(key_of(address))
+}
+
+// Returns whether the cell's record is in the table, with something in its header.
+pub spec fn RecordTable.is_alive(self, address: Address) -> Bool {
+  @slots.get(key_of(address)) is some(slots) and slots.first() is some(header) and header.value != 0
+}
 
 pub fn RecordTable.new() -> RecordTable { RecordTable {} }
 
 // Adds a record whose cells and header are all blank, and returns the header's address.
 pub fn RecordTable.add(edit self, stripe: StripeNumber, size: RecordSize) -> Address {
+  claim not (old self).has_given_out(result)
+    and @has_given_out(result)
+    and stripe_of(result) == stripe
+  claim every address: Address {
+    @cell(address) == (old self).cell(address)
+      and @is_gone(address) == (old self).is_gone(address)
+      and @is_alive(address) == (old self).is_alive(address)
+      and (@has_given_out(address) or not (old self).has_given_out(address))
+  }
+
   class = class_for(size)
   serial = @counts[class]
   @counts[class] += 1
@@ -32,6 +71,8 @@ pub fn RecordTable.remove(edit self, header: Address) {
 }
 
 pub fn RecordTable.slot(self, address: Address) -> Slot {
+  claim result == @cell(address)
+
   hint.no_inline()
   if @slots.get(key_of(address)) is some(slots) {
     return slots.get(position_in_record(address)) else blank
@@ -42,15 +83,39 @@ pub fn RecordTable.slot(self, address: Address) -> Slot {
 
 // Returns the slots of a cell and the rest of its record, or none if that isn't in the table.
 pub fn RecordTable.slots_from(self, address: Address) -> [Slot] {
+  claim every other: Address {
+    i = other - address
+    if 0 <= i < result.size {
+      stripe_of(other) == stripe_of(address) and result[i] == @cell(other)
+    }
+  } by {
+    neighbors_share_a_record(address, other)
+  }
+
   hint.no_inline()
   slots = @slots.get(key_of(address)) else return []
   slots[min(position_in_record(address), slots.size)..]
 }
 
 // The cell's record has to be in the table.
-pub fn RecordTable.stored(self, address: Address) -> edit Slot {
+pub fn RecordTable.set(edit self, address: Address, slot: Slot) {
+  claim @cell(address) == slot and not @is_gone(address)
+  claim every other: Address {
+    @is_gone(other) == (old self).is_gone(other)
+      and @has_given_out(other) == (old self).has_given_out(other)
+      and if has_same_place(other, address) {
+        @cell(other) == slot and (old self).cell(other) == (old self).cell(address)
+      } else {
+        @cell(other) == (old self).cell(other)
+      }
+  }
+
   hint.no_inline()
-  @slots[key_of(address)][position_in_record(address)]
+  @slots[key_of(address)][position_in_record(address)] = slot
+}
+
+spec fn has_same_place(a: Address, b: Address) -> Bool {
+  group_of(a) == group_of(b) and offset_of(a) == offset_of(b)
 }
 
 fn key_for(class: Int, serial: Size) -> Int { serial * (max_class + 1) + class }

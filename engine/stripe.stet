@@ -11,8 +11,8 @@ import semaphore
 import tasks
 import ./holds { Holds }
 import ./layout {
-  StripeNumber, group_of, is_in_record, max_group_size, offset_of, position_in_record,
-  records_per_deal, stripe_count, stripe_of,
+  StripeNumber, first_record_address, group_of, header_for, is_in_record, max_group_size, offset_of,
+  position_in_record, records_per_deal, stripe_count, stripe_of,
 }
 import ./record_table { RecordTable }
 import ./small_list { SmallList }
@@ -116,7 +116,14 @@ pub unique port type Stripe {
   dealt_count: Size = 0,
   line: semaphore.Semaphore,
 }
+  // No group is stored for a record's addresses.
+  claim @groups.size <= first_record_address / (max_group_size * stripe_count)
   // No address is given out twice.
+  claim every pub method {
+    every address: Address {
+      if (old @records).has_given_out(address) { @records.has_given_out(address) }
+    }
+  }
   claim every pub method {
     @memory == old @memory and @next_address >= old @next_address
   }
@@ -128,8 +135,27 @@ pub unique port type Stripe {
   claim every pub method except [fill] {
     if (old self).has_no_stamp_ahead() { @follows(old self) }
   }
+  // A record that's gone stays so, and none goes without the version moving.
+  claim every pub method {
+    every address: Address {
+      if (old self).is_gone(address) {
+        @is_gone(address)
+      } else {
+        not @is_gone(address) or @version > old @version
+      }
+    }
+  }
   // No other step changes a cell, locks or unlocks one, or closes or opens the stripe.
-  claim every pub method except [fill, commit, commit_update, publish] {
+  claim every pub method except [
+    fill,
+    commit,
+    commit_update,
+    publish,
+    add_record,
+    hold,
+    let_go,
+    sweep,
+  ] {
     every address: Address { @published(address) == (old self).published(address) }
   }
   claim every pub method except [lock, lock_update, publish, release] { @has_same_locks(old self) }
@@ -188,7 +214,7 @@ internal fn Stripe.fill(edit self, _stripe: Int, first: Address, values: [Int]) 
       }
     }
 
-    @stored(first + offset).value = value
+    @change(first + offset, slot => slot.value = value)
   }
 }
 
@@ -208,6 +234,9 @@ internal fn Stripe.add_record(
   key: tasks.Notify,
   size: RecordSize,
 ) -> (Address, Bool) uses tasks {
+  claim not (old @records).has_given_out(result.0) and @records.has_given_out(result.0)
+  claim stripe_of(result.0) == stripe and @has_only_removed_dead(old self)
+
   header = @records.add(stripe, size)
   (header, @hold(stripe, key, header))
 }
@@ -216,6 +245,8 @@ internal fn Stripe.add_record(
 // this stripe and returns true.
 internal fn Stripe.hold(edit self, stripe: Int, key: tasks.Notify, header: Address) -> Bool
     uses tasks {
+  claim @has_only_removed_dead(old self)
+
   is_sweep_due = @holds.add(key, header)
   if is_sweep_due { @sweep(stripe) }
   is_sweep_due
@@ -223,12 +254,20 @@ internal fn Stripe.hold(edit self, stripe: Int, key: tasks.Notify, header: Addre
 
 // Ends a hold, and removes its record if that's dead.
 internal fn Stripe.let_go(edit self, _stripe: Int, key: tasks.Notify) {
+  claim @has_only_removed_dead(old self)
+
   if @remove_if_dead(@holds.header_of(key)) { @holds.remove(key) } else { @holds.abandon(key) }
 }
 
 // Ends the holds that nobody else will.
 internal fn Stripe.sweep(edit self, stripe: Int) uses tasks {
-  for key in @holds.abandoned_keys() { @let_go(stripe, key) }
+  claim @has_only_removed_dead(old self)
+
+  for key in @holds.abandoned_keys() {
+    invariant @has_only_removed_dead(old self)
+
+    @let_go(stripe, key)
+  }
 }
 
 // Returns none if the cell belongs to another memory.
@@ -299,7 +338,7 @@ internal fn Stripe.advance(edit self, _stripe: Int) -> Size {
   claim result == @version
   claim every address: Address { @cell(address) == (old self).cell(address) }
   claim if (old self).has_no_stamp_ahead() {
-    every address: Address { @published(address).stamp <= result }
+    every address: Address { @published(address).stamp <= result or @is_gone(address) }
   }
 
   @version += 1
@@ -472,7 +511,7 @@ internal inline fn Stripe.publish(edit self, _stripe: Int, owner: Owner) -> Size
       and @end_wakes.is_empty() {
     staged = @staged.items()[0]
     @staged.clear()
-    @stored(staged.address).stamp -= lock_bit
+    @change(staged.address, slot => slot.stamp -= lock_bit)
     @store_one(staged.address, staged.value)
   } else {
     @unlock(owner, should_store: true)
@@ -580,19 +619,25 @@ inline fn Stripe.stored_from(self, address: Address) -> ([Slot], Size) {
   (slots, slots.size)
 }
 
-// Returns the cell's slot, and first makes room for it if it has none.
-inline fn Stripe.stored(edit self, address: Address) -> edit Slot {
+// Edits the cell's slot, and first makes room for it if it has none.
+inline fn Stripe.change(edit self, address: Address, apply: fn(edit Slot)) {
   (group, offset) = (group_of(address), offset_of(address))
   if group >= @groups.size or offset >= @groups[group].size {
     hint.cold_path()
-    if is_in_record(address) { return @records.stored(address) }
+    if is_in_record(address) {
+      var slot = @records.slot(address)
+      apply(edit slot)
+      return @records.set(address, slot)
+    }
+
     @make_room(group, offset)
   }
 
-  @groups[group][offset]
+  apply(edit @groups[group][offset])
 }
 
 fn Stripe.make_room(edit self, group: Size, offset: Size) {
+  proved require group < group_of(first_record_address)
   claim every address: Address { @cell(address) == (old self).cell(address) }
 
   @groups.grow_to(group + 1, [])
@@ -602,6 +647,10 @@ fn Stripe.make_room(edit self, group: Size, offset: Size) {
 // Removes the record unless it's alive. Returns false if that has to be left for later, because a
 // commit has some of it locked.
 fn Stripe.remove_if_dead(edit self, header: Address) -> Bool {
+  require header_for(header) == header
+  claim @has_only_removed_dead(old self)
+  claim if not result { identical(self, old self) }
+
   slots = @records.slots_from(header)
   if slots.is_empty() or (slots[0].value != 0 and not is_locked(slots[0].stamp)) { return true }
   if slots.any(slot => is_locked(slot.stamp)) { return false }
@@ -641,7 +690,7 @@ inline fn Stripe.refusal(self, caller: Caller) -> Answer? {
 }
 
 inline fn Stripe.stage(edit self, owner: Owner, address: Address, value: Int) {
-  @stored(address).stamp += lock_bit
+  @change(address, slot => slot.stamp += lock_bit)
   @staged.push(Staged { owner, address, value })
   if not @alarms.is_empty() and @slot(address).value != value { @add_end_wakes(owner, address) }
 }
@@ -680,7 +729,7 @@ fn Stripe.unlock(edit self, owner: Owner, should_store: Bool) {
     staged = @staged.items()[position]
     if staged.owner != owner { continue }
     @staged.swap_remove(position)
-    @stored(staged.address).stamp -= lock_bit
+    @change(staged.address, slot => slot.stamp -= lock_bit)
     if should_store { @store(staged.address, staged.value, edit is_busy) }
   }
 
@@ -696,7 +745,8 @@ inline fn Stripe.store(edit self, address: Address, value: Int, edit is_busy: Bo
   if slot.value == value { return }
   is_recent = slot.stamp >= @version
   is_busy |= is_recent
-  @stored(address) = Slot { value, stamp: @version + 1 + Int(is_recent) }
+  stamp = @version + 1 + Int(is_recent)
+  @change(address, stored => stored = Slot { value, stamp })
   if not @alarms.is_empty() { @wake_sleepers(address) }
 }
 

@@ -12,7 +12,7 @@
 import tasks
 import ../stm { Memory }
 import ./layout { Address, Row, StripeNumber, stripe_of }
-import ./stripe { Batch, Read, Sample, Slot, blank, lock_bit }
+import ./stripe { Batch, Read, Sample, Slot, blank, gone_stamp, lock_bit }
 
 // The whole memory at one moment. A cell that's made later counts as having had its first value all
 // along.
@@ -42,7 +42,14 @@ pub spec fn State.follows(self, earlier: State) -> Bool {
     version = earlier.version(stripe_of(address))
     @cell(address).follows(earlier.cell(address), version)
       and @committed_cell(address).follows(earlier.committed_cell(address), version)
+      and (@version(stripe_of(address)) > version or not @has_removed(address, earlier))
   }
+}
+
+spec fn State.has_removed(self, address: Address, earlier: State) -> Bool {
+  @cell(address).stamp == gone_stamp
+    and not (earlier.cell(address) == @cell(address)
+      and earlier.committed_cell(address) == @committed_cell(address))
 }
 
 pub spec fn State.shows_stamp(self, address: Int, stamp: Int) -> Bool {

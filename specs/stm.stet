@@ -41,11 +41,41 @@ spec fn Tx.has_read(self, earlier: Tx, cell: Cell, value: Int) -> Bool {
     }
 }
 
+// The record is what the header holds, by the same rule. A turn takes a header that holds 0 as it
+// finds it, since nobody else can commit.
+spec fn Tx.has_looked_up(self, earlier: Tx, number: Int, found: Record?) -> Bool {
+  header = header_for(number) else return found is none
+  size = found?.size else 0
+  (found is none or (found?.number == number and size > 0))
+    and if @reads.is_true() and earlier.is_valid() {
+      if value_in(earlier.writes.entries(), header) is some(own) {
+        size == own
+      } else if found is none {
+        @has_turn or @reads.lacks_record(header)
+      } else {
+        @reads.has_added(earlier.reads, header, size)
+      }
+    }
+}
+
+// The writes give a record's header its size, and its first cells those values. No other has
+// changed.
+spec fn Tx.has_written(self, earlier: Tx, header: Int, size: Int, values: [Int]) -> Bool {
+  value_in(@writes.entries(), header) == size and every address: Address {
+    address == header
+      or value_in(@writes.entries(), address)
+        == (values.get(address - header - 1) else value_in(earlier.writes.entries(), address))
+  }
+}
+
 type Action =
   | read(Cell)
   | read_ahead(Cell, Size)
   | follow(Cell, Cells, Size)
   | write(Cell, Int)
+  | make(List<Int>)
+  | look_up(Int)
+  | free(Record)
   | retry
   | retry_unless(Bool)
   | give_up
@@ -68,6 +98,9 @@ fn Tx.perform(edit self, actions: [Action]) fails GaveUp | Abort {
       :read_ahead(cell, count) => _ = @read_ahead(cell, count)
       :follow(link, targets, count) => _ = @follow(link, targets, count)
       :write(cell, value) => @write(cell, value)
+      :make(values) => _ = @make(values)
+      :look_up(number) => _ = @look_up(number)
+      :free(record) => @free(record)
       :retry => @retry()
       :retry_unless(condition) => @retry_unless(condition)
       :give_up => fail GaveUp {}

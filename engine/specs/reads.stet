@@ -23,6 +23,10 @@ pub spec fn ReadLog.has_added(self, earlier: ReadLog, address: Address, value: I
     and value == @snapshot().committed_cell(address).value
 }
 
+pub spec fn ReadLog.lacks_record(self, header: Address) -> Bool {
+  @snapshot().committed_cell(header).value == 0
+}
+
 pub spec fn ReadLog.keeps_reads_of(self, earlier: ReadLog) -> Bool {
   @has_snapshot() and @log.size >= earlier.log.size and every address: Address {
     if earlier.has_read(address) {

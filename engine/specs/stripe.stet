@@ -6,7 +6,7 @@ part of stripe
 // claims say what happens at every address, so they'd be false if two addresses shared a place.
 spec fn Stripe.cell(self, address: Address) -> Slot {
   (group, offset) = (group_of(address), offset_of(address))
-  if is_in_record(address) { return @records.slot(address) }
+  if is_in_record(address) { return @records.cell(address) }
   if group < @groups.size and offset < @groups[group].size { @groups[group][offset] } else { blank }
 }
 
@@ -80,17 +80,40 @@ spec fn Stripe.follows(self, earlier: Stripe) -> Bool {
   }
 }
 
+spec fn Stripe.is_gone(self, address: Address) -> Bool {
+  is_in_record(address) and @records.is_gone(address)
+}
+
+// The only cells to have changed are those of dead records, which were unlocked and are now gone.
+spec fn Stripe.has_only_removed_dead(self, earlier: Stripe) -> Bool {
+  @version >= earlier.version and every address: Address {
+    if @is_gone(address) and not earlier.is_gone(address) {
+      not earlier.records.is_alive(address)
+        and earlier.cell(address).stamp < lock_bit
+        and @version > earlier.version
+    } else {
+      @cell(address) == earlier.cell(address)
+        and @is_gone(address) == earlier.is_gone(address)
+        and (not is_in_record(address)
+          or @records.is_alive(address) == earlier.records.is_alive(address))
+    }
+  }
+}
+
 // A change can get the number after the version, but no higher one.
 spec fn Stripe.has_no_stamp_ahead(self) -> Bool {
-  every address: Address { @published(address).stamp <= @version + 1 }
+  every address: Address {
+    @published(address).stamp <= @version + 1 or @is_gone(address)
+  }
 }
 
 // This holds between a step's stores, until `end_stores` moves the version.
 spec fn Stripe.is_storing(self, earlier: Stripe, is_busy: Bool) -> Bool {
   @version == earlier.version
     and if earlier.has_no_stamp_ahead() {
-      @follows(earlier)
-        and every address: Address { @published(address).stamp <= @version + 1 + Int(is_busy) }
+      @follows(earlier) and every address: Address {
+        @published(address).stamp <= @version + 1 + Int(is_busy) or @is_gone(address)
+      }
     }
 }
 
