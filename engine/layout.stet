@@ -86,11 +86,9 @@ fn serial_count(class: Class) -> Size { (class_range / stripe_count) >> class }
 pub fn header_at(stripe: StripeNumber, class: Class, serial: Size) -> Address {
   require serial < serial_count(class)
   claim stripe_of(result) == stripe
-      and class_of(result) == class
-      and serial_of(result) == serial
-      and position_in_record(result) == 0 by {
-    cases class
-  }
+    and class_of(result) == class
+    and serial_of(result) == serial
+    and position_in_record(result) == 0
 
   place = serial << class
   group = place / max_group_size * stripe_count + stripe
@@ -99,9 +97,7 @@ pub fn header_at(stripe: StripeNumber, class: Class, serial: Size) -> Address {
 
 // Returns the cell's position in its record, where the header is at 0.
 pub fn position_in_record(address: Address) -> Size {
-  claim place_in_class(address) == (serial_of(address) << class_of(address)) + result by {
-    cases class_of(address)
-  }
+  claim place_in_class(address) == (serial_of(address) << class_of(address)) + result
 
   address & ((1 << class_of(address)) - 1)
 }

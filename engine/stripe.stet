@@ -263,11 +263,7 @@ internal fn Stripe.let_go(edit self, _stripe: Int, key: tasks.Notify) {
 internal fn Stripe.sweep(edit self, stripe: Int) uses tasks {
   claim @has_only_removed_dead(old self)
 
-  for key in @holds.abandoned_keys() {
-    invariant @has_only_removed_dead(old self)
-
-    @let_go(stripe, key)
-  }
+  for key in @holds.abandoned_keys() { @let_go(stripe, key) }
 }
 
 // Returns none if the cell belongs to another memory.
