@@ -1,10 +1,12 @@
 // Keeps the slots of one stripe's records. Nothing is left of a record once it's removed: it's
 // known to be gone because its address was given out, and isn't in the table.
 
+part specs/record_table
+
 import hint
 import ./layout {
-  Address, RecordSize, StripeNumber, class_for, class_of, group_of, offset_of,
-  neighbors_share_a_record, header_at, max_class, position_in_record, serial_of, stripe_of,
+  Address, RecordSize, StripeNumber, class_for, class_of, group_of, header_at, max_class,
+  neighbors_share_a_record, offset_of, position_in_record, serial_of, stripe_of,
 }
 import ./stripe { Slot, blank, gone }
 
@@ -19,31 +21,6 @@ pub type RecordTable {
     key >= 0 and key / (max_class + 1) < @counts[key % (max_class + 1)]
   }
   claim every key, slots in @slots { slots.size <= 1 << (key % (max_class + 1)) }
-
-// Returns the state of a record's cell.
-pub spec fn RecordTable.cell(self, address: Address) -> Slot {
-  opaque
-
-  claim if @is_gone(address) { result == gone }
-
-  slots = @slots.get(key_of(address)) else return if @has_given_out(address) { gone } else { blank }
-  slots.get(position_in_record(address)) else blank
-}
-
-pub spec fn RecordTable.has_given_out(self, address: Address) -> Bool {
-  opaque
-  serial_of(address) < @counts[class_of(address)]
-}
-
-pub spec fn RecordTable.is_gone(self, address: Address) -> Bool {
-  opaque
-  @has_given_out(address) and not @slots.has(key_of(address))
-}
-
-// Returns whether the cell's record is in the table, with something in its header.
-pub spec fn RecordTable.is_alive(self, address: Address) -> Bool {
-  @slots.get(key_of(address)) is some(slots) and slots.first() is some(header) and header.value != 0
-}
 
 pub fn RecordTable.new() -> RecordTable { RecordTable {} }
 
@@ -112,10 +89,6 @@ pub fn RecordTable.set(edit self, address: Address, slot: Slot) {
 
   hint.no_inline()
   @slots[key_of(address)][position_in_record(address)] = slot
-}
-
-spec fn has_same_place(a: Address, b: Address) -> Bool {
-  group_of(a) == group_of(b) and offset_of(a) == offset_of(b)
 }
 
 fn key_for(class: Int, serial: Size) -> Int { serial * (max_class + 1) + class }

@@ -1,0 +1,32 @@
+// What the claims of a `RecordTable` mean.
+
+part of record_table
+
+// Returns the state of a record's cell.
+pub spec fn RecordTable.cell(self, address: Address) -> Slot {
+  opaque
+
+  claim if @is_gone(address) { result == gone }
+
+  slots = @slots.get(key_of(address)) else return if @has_given_out(address) { gone } else { blank }
+  slots.get(position_in_record(address)) else blank
+}
+
+pub spec fn RecordTable.has_given_out(self, address: Address) -> Bool {
+  opaque
+  serial_of(address) < @counts[class_of(address)]
+}
+
+pub spec fn RecordTable.is_gone(self, address: Address) -> Bool {
+  opaque
+  @has_given_out(address) and not @slots.has(key_of(address))
+}
+
+// Returns whether the cell's record is in the table, with something in its header.
+pub spec fn RecordTable.is_alive(self, address: Address) -> Bool {
+  @slots.get(key_of(address)) is some(slots) and slots.first() is some(header) and header.value != 0
+}
+
+spec fn has_same_place(a: Address, b: Address) -> Bool {
+  group_of(a) == group_of(b) and offset_of(a) == offset_of(b)
+}
