@@ -39,6 +39,36 @@ fn main() {
 
 demo/main.stet moves jobs from two queues into a sorted set. Build it with `stet build demo/main.stet -o tmp/demo`, and run tmp/demo.
 
+## Records
+A block can make and free a *record*, which is a row of 1 to 65,536 cells. Both are writes, so they happen only if the transaction commits. Each record has a positive number that never comes to mean another, so store that to link to it.
+
+```stet
+import scope/stm
+
+// A stack with no capacity. `top` holds the number of its first record, or 0.
+fn push(edit tx: stm.Tx, top: stm.Cell, item: Int) {
+  tx.write(top, tx.make([item, tx.read(top)]).number)
+}
+
+fn pop(edit tx: stm.Tx, top: stm.Cell) -> Int {
+  node = tx.look_up(tx.read(top)) else tx.retry()
+  item = tx.read(node.at(0))
+  tx.write(top, tx.read(node.at(1)))
+  tx.free(node)
+  item
+}
+
+fn main() {
+  with stm.Memory = stm.new_memory() {
+    top = stm.Cell.new(0)
+    stm.atomically(tx => for item in [1, 2] { push(edit tx, top, item) })
+    Console.print("{stm.atomically(tx => pop(edit tx, top))}")  // 2
+  }
+}
+```
+
+Making a record of four cells in one transaction and freeing it in the next takes about 500 ns. While it's alive it takes about 145 bytes: 16 for each cell, and some 80 more.
+
 ## Calls
 | Call | What it does |
 |-|-|
@@ -51,10 +81,14 @@ demo/main.stet moves jobs from two queues into a sorted set. Build it with `stet
 | `tx.retry()`, `tx.retry_unless(condition)` | Discard the attempt, sleep until a cell that it read changes, and run again. |
 | `tx.or_else(first, second)` | Runs `first`, or if that retries, `second`. If both retry, so does this. |
 | `tx.maybe(alternative)` | Returns the alternative's result, or none if it retries. |
+| `tx.make(values)` | Makes a `Record` with those first values, and panics unless there are 1 to 65,536. It has a `number` and a `size`. `record.at(i)` is one cell, and `record.cells()` is the whole row. |
+| `tx.look_up(number)` | Returns the living record that has the number, or none. It takes any Int, and counts as a read. |
+| `tx.free(record)` | Frees it, but not the records that it links to. That wakes the sleepers that looked it up or used its cells. |
 
-Two example structures come with it, and each of their operations takes `edit tx`:
+Three example structures come with it, and each of their operations takes `edit tx`:
 - `import scope/stm/bounded_queue` has a `Queue`, with `push`, `pop` and `size`. The first two retry while it's full or empty.
 - `import scope/stm/sorted_set` has a `SortedSet`, with `has`, `insert`, `remove`, `first_from`, `keys` and `take_first`, which retries while it's empty.
+- `import scope/stm/linked_queue` has a `LinkedQueue`, which has no capacity. A block makes one with `LinkedQueue.new`, and it has `push`, `pop`, which retries while it's empty, `size` and `free`. `LinkedQueue.look_up` finds one by its `number`, so a request can carry its own reply queue. **Given the number of a record that isn't a queue, it returns none,** as it does for a freed queue, and changes nothing. It tells by a tag in the first cell, which only a deliberate forgery would match.
 
 ## Things to know
 - **A block may run more than once.** The compiler stops it from waiting, changing a variable that it captures, or calling `atomically`. It doesn't stop it from printing or calling a shared port, and those aren't undone. A discarded attempt's result is dropped, which runs any `cleanup` that it has, so build such a value after the block.
@@ -63,7 +97,10 @@ Two example structures come with it, and each of their operations takes `edit tx
 - **To limit a wait,** use `tasks.limit_waits(2s, () => stm.atomically(…))`. If its task is canceled or runs out of time, `atomically` fails with a `tasks.CancelReason` and writes nothing.
 - **A limit may stop a task at any step.** Its transaction is then wholly done or wholly undone, even if none of its cleanups can run, and other tasks' transactions and sleepers carry on by themselves. The stop doesn't say which it was, so if you need to know, have the block write a cell that does.
 - **A cleanup that has no room to run still has a cost,** since the runtime tries it for 5 s before it gives up. If the stopped work made the value after it asked for an exclusive turn or began to wait for one to end, later turns wait that long, and so may the commits that were already waiting. A sleeper has a cleanup too. If that's dropped, each cell that it read keeps a small entry until it next changes.
-- **Cells last as long as their memory.** Make them outside blocks, or each attempt makes more. Using a cell or a session with another memory panics.
+- **Cells that aren't in a record last as long as their memory.** Make them outside blocks, or each attempt makes more. Using a cell, a record or a session with another memory panics. A number is only an Int, and there it may find some other record.
+- **Using a record that's been freed, or was never committed, panics.** That goes for reading, writing and freeing, and the transaction writes nothing. So if another task may free a record or a queue, look it up in each block. A sleeper that only kept its cell panics when it wakes.
+- **A freed record's room comes back when its transaction ends,** even if the same block made it. What a stopped task left comes back as others make and free records. The room serves any size, though a few survivors among many freed records can keep some of it for their own size. A limit on a task's memory counts its transaction's logs, but not the records.
+- **Record numbers are large,** from 2^58 up, so don't add them up or pass them through a float. They can't run out until some 2^57 cells have been made in records.
 - **Unused capacity isn't free.** Once cells that were made after it are written, an empty queue costs about 1.5 GB for each billion of its capacity, and an empty set 1.1 GB. A memory has room for 2^36 groups of cells in all, and making more ends the process. One queue of 1.1 trillion does that, or one set of 1.5 trillion, though most machines would run out of memory long before.
 
 ## How it works
@@ -73,7 +110,9 @@ Each lock names the work that took it. Whoever meets a lock whose work has ended
 
 There's no global clock. A session remembers a version of each stripe, and a read checks the earlier reads only if its cell is newer than that. engine/reads.stet says why that's enough.
 
-The queue keeps its cells in one group. The set keeps 64 neighboring keys in each node, finds a node by hashing, and links the nodes in order.
+A record has a hidden header cell, which holds its size while it's alive. Making and freeing write the header, and a lookup or any use of its cells reads it, so commits, turns and sleepers treat records as they do any cells. No address is used twice, and a stripe keeps its records in a hash table, so nothing is left of a dead one. An attempt takes a hold on each record that it makes or frees, by which others can remove it if the task is stopped.
+
+The bounded queue keeps its cells in one group. The set keeps 64 neighboring keys in each node, finds a node by hashing, and links the nodes in order.
 
 These times are from a noisy virtual machine with four cores, where they vary by a third. The first table is from bench/main.stet, and each figure is the elapsed time divided by the transactions on all cores.
 
@@ -88,6 +127,9 @@ These times are from a noisy virtual machine with four cores, where they vary by
 | Look up one of 100,000 close keys | 30 ns | 10 ns |
 | Insert or remove one of them | 130 ns | 320 ns |
 | Add to 1,000,000 cells | 0.15 s | 0.15 s |
+| Make a record of four cells, then free it (two transactions) | 500 ns | 260 ns |
+| The same, without a session | 600 ns | 1,100 ns |
+| Push to a shared linked queue, then pop (two transactions) | 1,100 ns | 2,400 ns |
 
 The second is from bench/load.stet, which peaks at about 5 MB.
 
@@ -103,17 +145,19 @@ So more cores speed up reading, and work on separate cells, but not tiny transac
 The proofs cover the parts below, each on its own, and only calls that return. The claims are beside the code, and their terms are in specs/ and engine/specs/. That the parts add up to transactions that run as if one at a time is only tested.
 
 **One step in one stripe**
-- A stripe accepts its part of a commit, or locks cells for one, exactly when its cells to write are unlocked, the reads that it's given of its cells are unchanged, the memory is the right one, and it isn't closed for someone else's turn. A refusal changes nothing.
+- A stripe accepts its part of a commit, or locks cells for one, exactly when its cells to write are unlocked and not in a removed record, the reads that it's given of its cells are unchanged, the memory is the right one, and it isn't closed for someone else's turn. A refusal changes nothing.
 - A step that reads returns what the cells hold. A step that writes stores the values that it's given, one for each cell, and leaves the stripe's other addresses alone. Writing the value that a cell already has changes nothing.
 - Locking locks just the cells to be written, and changes no value. Publishing gives an owner's cells their new values, and releasing leaves them as they were. Both unlock them, and leave other owners' locks alone.
 - Every change gives its cell a stamp above both its last one and the stripe's earlier version. Only a new cell's first value has none.
-- A change wakes every sleeper that's watching the cell, and none is forgotten until it's woken or leaves. Unlocking wakes a turn that's waiting. These proofs stop at the one-line function that calls the runtime's wake.
+- A commit's change wakes every sleeper that's watching the cell, and none is forgotten until it's woken or leaves. Unlocking wakes a turn that's waiting. These proofs stop at the one-line function that calls the runtime's wake.
 - A stripe reports a lock as a stopped commit's, or opens after a stopped turn, exactly when the runtime says that the work has ended. These too stop at a one-line function.
 - No two addresses have the same place in the stripes. A row's cells have different addresses, within groups that are given out only once.
+- A record's number is given out only once, and each of its cells leads back to its own header. A record is removed only while its header holds 0 and none of it is locked. That changes no other cell, and it stays removed.
 
 **A block**
 - A read returns what the transaction last wrote to the cell, or else the cell's value in a snapshot. All of an attempt's reads fit one snapshot, whatever other cores do between its steps. That includes scans, `read_ahead`, `follow`, and attempts that are discarded.
 - An alternative that retries or fails leaves the writes exactly as they were, however deeply it's nested, and its reads stay in the log. One that succeeds keeps its reads and its writes. The exception is an attempt that has met a conflict, which is final. A new attempt starts with no reads or writes.
+- Making and freeing a record write to its own addresses, and to no others, so an alternative undoes them with its other writes. A lookup returns what the record's header holds in the transaction's own writes, or else in the snapshot. That leaves out a lookup that gets none in an exclusive turn.
 
 Those are proved for any list of calls to a `Tx`, which stands in for your block. The snapshot proof assumes what engine/witness.stet says of the memory. Most of that repeats the stripe's claims, and is copied by hand. The rest is that a commit takes effect at one moment, while it holds its locks. The next part supports that, but no proof joins the two.
 
@@ -133,15 +177,19 @@ A read or a commit that always reported a conflict would satisfy these claims, s
 - That a turn shuts other commits out, always ends, and then lets them in. That a sleeper watches every cell that it read.
 - That `row.at` picks the right one of its row's addresses, and that `Cells.of` and `Cells.filled` give each cell its first value.
 - That those orders add up to a stopped commit that's wholly done or undone. That readers, writers, turns and sleepers all notice one, and that nothing deadlocks.
-- The queue and the set.
+- That using a record that's gone panics, that a freed record never comes back to life, and that a lookup which got none stays true for the rest of its attempt.
+- That freeing a record wakes its sleepers, and that a dead record's room is given back.
+- The two queues and the set.
 
 **The tests**
-- Generated transactions, with scans, nested alternatives and failures, are compared with a plain version. They run in turn, and on simulated cores in many orders, where what an observer sees on every attempt has to fit one serial order too.
+- Generated transactions, with scans, records, nested alternatives and failures, are compared with a plain version. They run in turn, and on simulated cores in many orders, where what an observer sees on every attempt has to fit one serial order too.
 - Conflicts, wake-ups, turns and cancels are each staged by hand, and the first three are simulated as well. In generated lines of turns and commits, a commit waits only during the turns that were asked for before it.
 - A limit on memory stops each kind of commit, and a turn, at each of their steps. Readers, writers, turns and sleepers then meet what's left, also on simulated cores, and some are stopped too. Others meet a commit that's only slow. A limit stops a sleeper as well.
 - test/short_of_memory.stet runs transactions under a real limit that's all but full, with anything from nothing to 32 KB left.
-- The queue and the set are compared with plain lists, and combined on simulated cores.
+- Every misuse of a record is tried after each way that it can die, and a transaction that makes and frees records is stopped at each step.
+- test/many_records.stet runs records at full size on real threads. test/record_memory.stet checks the process's peak memory as they're freed, abandoned, or left by stopped tasks.
+- The queues and the set are compared with plain lists, and combined on simulated cores.
 - test/copied_memory.sh checks that the compiler refuses to copy a memory.
 - test/stress.stet uses real threads, with a transaction over 1,000,000 cells among small ones, 10,000 sleepers, and tasks that a limit on CPU time or memory stops as they commit.
 
-Positions in a row, the memory of a cell or a followed row, and that an exclusive turn meets no conflict are checked at run time.
+Positions in a row, a record's size, that a record is alive, the memory of a cell or a followed row, and that an exclusive turn meets no conflict are checked at run time.
