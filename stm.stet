@@ -4,7 +4,6 @@ pub module
 
 part specs/stm
 
-import hint
 import tasks
 import ./engine/backoff { Backoff }
 import ./engine/cells
@@ -152,7 +151,6 @@ pub fn Tx.follow(edit self, link: Cell, targets: Cells, count: Size) -> Int fail
 }
 
 fn Tx.read_slowly(edit self, cell: Cell) -> Int fails Abort {
-  hint.no_inline()
   @own_write(cell) else @reads.read(cell.memory, cell.address) else @conflict()
 }
 
@@ -258,7 +256,6 @@ fn Tx.committed_size(edit self, header: Cell) -> Int fails Abort {
 }
 
 fn Tx.check_alive(edit self, cell: Cell) fails Abort {
-  hint.no_inline()
   header = cell.header()
   if not @has_made(header.address) { @check_committed(header) }
 }
@@ -274,7 +271,6 @@ fn Tx.check_committed(edit self, header: Cell) fails Abort {
 
 // Callers rely on `write` not to fail or use the memory, so it can't read the header itself.
 fn Tx.check_alive_later(edit self, address: Address) {
-  hint.no_inline()
   header = header_of(address)
   if @status != :conflicted and not @has_made(header) {
     records_in(edit @record_log).check_later(header)
@@ -483,7 +479,7 @@ fn Session.yield(edit self) fails tasks.CancelReason {
 
 // Runs the block once and tries to commit it. Returns its result if that worked, or if the commit
 // has only been shut out by another's turn.
-inline fn Session.attempt<R: Owned, E>(
+fn Session.attempt<R: Owned, E>(
   edit self,
   block: fn(edit Tx) -> R fails E | Abort,
   has_turn: Bool,
@@ -496,16 +492,16 @@ inline fn Session.attempt<R: Owned, E>(
     fail problem
   }
 
-  if @tx.record_log is not none {
-    return if @commit_with_records() { outcome } else { none }
+  is_done = if @tx.record_log is none {
+    outcome is not none and @try_to_commit()
+  } else {
+    @commit_with_records()
   }
 
-  value = try take outcome
-  if @try_to_commit() { some(value) } else { none }
+  if is_done { outcome } else { none }
 }
 
 fn Session.commit_with_records(edit self) -> Bool {
-  hint.no_inline()
   if not @tx.check_written_records() or @tx.status != :running or not @try_to_commit() {
     return false
   }
@@ -571,10 +567,14 @@ inline fn Session.try_to_commit(edit self) -> Bool {
   answer != :conflict
 }
 
-// This gets past a stopped turn without waiting, since a wait takes memory that it may not have.
 inline fn Session.commit(edit self, has_turn: Bool) -> Answer {
   answer = @commit_once(has_turn)
-  if answer == :closed and turns.open_if_stopped() { @commit_once(has_turn) } else { answer }
+  if answer == :closed { @commit_if_turn_stopped(has_turn) } else { answer }
+}
+
+// This gets past a stopped turn without waiting, since a wait takes memory that it may not have.
+fn Session.commit_if_turn_stopped(edit self, has_turn: Bool) -> Answer {
+  if turns.open_if_stopped() { @commit_once(has_turn) } else { :closed }
 }
 
 fn Session.commit_once(edit self, has_turn: Bool) -> Answer {

@@ -3,7 +3,6 @@
 
 part specs/record_table
 
-import hint
 import ./layout {
   Address, RecordSize, StripeNumber, class_for, class_of, group_of, header_at, max_class,
   neighbors_share_a_record, offset_of, position_in_record, serial_of, stripe_of,
@@ -50,7 +49,6 @@ pub fn RecordTable.remove(edit self, header: Address) {
 pub fn RecordTable.slot(self, address: Address) -> Slot {
   claim result == @cell(address)
 
-  hint.no_inline()
   if @slots.get(key_of(address)) is some(slots) {
     return slots.get(position_in_record(address)) else blank
   }
@@ -69,7 +67,6 @@ pub fn RecordTable.slots_from(self, address: Address) -> [Slot] {
     neighbors_share_a_record(address, other)
   }
 
-  hint.no_inline()
   slots = @slots.get(key_of(address)) else return []
   slots[min(position_in_record(address), slots.size)..]
 }
@@ -87,7 +84,6 @@ pub fn RecordTable.set(edit self, address: Address, slot: Slot) {
       }
   }
 
-  hint.no_inline()
   @slots[key_of(address)][position_in_record(address)] = slot
 }
 

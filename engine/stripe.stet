@@ -6,7 +6,6 @@ pub module
 
 part specs/stripe
 
-import hint
 import semaphore
 import tasks
 import ./holds { Holds }
@@ -597,7 +596,6 @@ inline fn Stripe.slot(self, address: Address) -> Slot {
 
 inline fn Stripe.ungrouped_slot(self, address: Address) -> Slot {
   if not is_in_record(address) { return blank }
-  hint.cold_path()
   @records.slot(address)
 }
 
@@ -610,7 +608,6 @@ inline fn Stripe.stored_from(self, address: Address) -> ([Slot], Size) {
   }
 
   if not is_in_record(address) { return ([], max_group_size - offset) }
-  hint.cold_path()
   slots = @records.slots_from(address)
   (slots, slots.size)
 }
@@ -619,7 +616,6 @@ inline fn Stripe.stored_from(self, address: Address) -> ([Slot], Size) {
 inline fn Stripe.change(edit self, address: Address, apply: fn(edit Slot)) {
   (group, offset) = (group_of(address), offset_of(address))
   if group >= @groups.size or offset >= @groups[group].size {
-    hint.cold_path()
     if is_in_record(address) {
       var slot = @records.slot(address)
       apply(edit slot)
@@ -630,6 +626,16 @@ inline fn Stripe.change(edit self, address: Address, apply: fn(edit Slot)) {
   }
 
   apply(edit @groups[group][offset])
+}
+
+inline fn Stripe.set(edit self, address: Address, slot: Slot) {
+  (group, offset) = (group_of(address), offset_of(address))
+  if group >= @groups.size or offset >= @groups[group].size { return @set_slowly(address, slot) }
+  @groups[group][offset] = slot
+}
+
+fn Stripe.set_slowly(edit self, address: Address, slot: Slot) {
+  @change(address, stored => stored = slot)
 }
 
 fn Stripe.make_room(edit self, group: Size, offset: Size) {
@@ -741,8 +747,7 @@ inline fn Stripe.store(edit self, address: Address, value: Int, edit is_busy: Bo
   if slot.value == value { return }
   is_recent = slot.stamp >= @version
   is_busy |= is_recent
-  stamp = @version + 1 + Int(is_recent)
-  @change(address, stored => stored = Slot { value, stamp })
+  @set(address, Slot { value, stamp: @version + 1 + Int(is_recent) })
   if not @alarms.is_empty() { @wake_sleepers(address) }
 }
 
