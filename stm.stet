@@ -151,7 +151,8 @@ pub fn Tx.follow(edit self, link: Cell, targets: Cells, count: Size) -> Int fail
 }
 
 fn Tx.read_slowly(edit self, cell: Cell) -> Int fails Abort {
-  @own_write(cell) else @reads.read(cell.memory, cell.address) else @conflict()
+  if is_in_record(cell.address) { @check_alive(cell) }
+  @writes.get(cell.address) else @reads.read(cell.memory, cell.address) else @conflict()
 }
 
 // Begins a read, and returns what this transaction last wrote to the cell, if anything.

@@ -615,27 +615,16 @@ inline fn Stripe.stored_from(self, address: Address) -> ([Slot], Size) {
 // Edits the cell's slot, and first makes room for it if it has none.
 inline fn Stripe.change(edit self, address: Address, apply: fn(edit Slot)) {
   (group, offset) = (group_of(address), offset_of(address))
-  if group >= @groups.size or offset >= @groups[group].size {
-    if is_in_record(address) {
-      var slot = @records.slot(address)
-      apply(edit slot)
-      return @records.set(address, slot)
-    }
-
+  if group < @groups.size and offset < @groups[group].size {
+    apply(edit @groups[group][offset])
+  } else if is_in_record(address) {
+    var slot = @records.slot(address)
+    apply(edit slot)
+    @records.set(address, slot)
+  } else {
     @make_room(group, offset)
+    apply(edit @groups[group][offset])
   }
-
-  apply(edit @groups[group][offset])
-}
-
-inline fn Stripe.set(edit self, address: Address, slot: Slot) {
-  (group, offset) = (group_of(address), offset_of(address))
-  if group >= @groups.size or offset >= @groups[group].size { return @set_slowly(address, slot) }
-  @groups[group][offset] = slot
-}
-
-fn Stripe.set_slowly(edit self, address: Address, slot: Slot) {
-  @change(address, stored => stored = slot)
 }
 
 fn Stripe.make_room(edit self, group: Size, offset: Size) {
@@ -747,7 +736,8 @@ inline fn Stripe.store(edit self, address: Address, value: Int, edit is_busy: Bo
   if slot.value == value { return }
   is_recent = slot.stamp >= @version
   is_busy |= is_recent
-  @set(address, Slot { value, stamp: @version + 1 + Int(is_recent) })
+  stamp = @version + 1 + Int(is_recent)
+  @change(address, stored => stored = Slot { value, stamp })
   if not @alarms.is_empty() { @wake_sleepers(address) }
 }
 
