@@ -4,10 +4,10 @@
 None.
 
 ## Rules that must always hold
-1. My block never sees a mixture of old and new values, even on an attempt that's discarded. That includes which records are alive.
+1. My block never sees a mixture of old and new values, even on an attempt that's discarded. That includes which records are alive, and how many.
 2. My writes take effect all together or not at all, exactly once, as if the transactions had run one at a time. No update is lost.
 3. An alternative that's abandoned leaves no writes behind, and nor does a block that fails, panics or is canceled.
-4. A block that sleeps wakes when any cell that it read changes, even one that only an abandoned alternative read, or when a record that it looked up or read is freed. No wake-up is lost.
+4. A block that sleeps wakes when any cell that it read changes, even one that only an abandoned alternative read, when a record that it looked up or read is freed, or when a count of records that it asked for changes. No wake-up is lost.
 5. My transaction can't starve: after the set number of conflicts it gets an exclusive turn, in which it can't conflict.
 6. Transactions never deadlock over locks, whatever order they use cells in, and an exclusive turn always ends with its block.
 7. A stopped task's transaction happens entirely or not at all, and nobody ever sees a part of it, whether or not its cleanups run.
@@ -15,10 +15,12 @@ None.
 9. Records are made and freed with their transaction's writes, or not at all.
 10. A number or a cell that I kept from a freed record never reads or changes another record.
 11. A program that frees what it makes doesn't keep growing.
+12. Once I've freed all that I made, the count of records is 0.
+13. Programs that never ask for the count still compile, and give the same answers.
 
 ## Other rules
 - Writing the value that a cell already has isn't a change. It wakes nobody, and doesn't make another transaction's read stale.
-- A block that retries without having read a cell sleeps until its task is canceled. Reading back its own write doesn't count.
+- A block that retries without having read a cell or asked for the count of records sleeps until its task is canceled. Reading back its own write doesn't count.
 - All the sleepers on a cell wake when it changes, in no set order.
 - A transaction's count of conflicts carries over its sleeps. A retry during an exclusive turn ends the turn, and starts the count again.
 - Turns are given in the order that they were asked for. Under overload, a task that's close to its deadline may be passed over.
@@ -40,3 +42,5 @@ None.
 - A lookup that gets none wakes its sleeper if that number's record is committed later. If the number is given out and discarded instead, that may cost the lookup's transaction one conflict.
 - A block that has made over a thousand reads, and keeps looking up freed records while the memory is busy, may count as having a conflict though nothing that it read has changed. That earns it a turn, where checking all its reads at each lookup could take minutes.
 - Freeing a linked queue frees its own records. A record whose number is one of its items stays.
+- Asking for the count of records is a read of it. So a limit that blocks check before they make a record holds exactly, on any number of cores.
+- Any commit that makes or frees a record may conflict with a block that asked, or wake it, even if it frees as many as it makes. Only the block that asked is run again.
