@@ -4,6 +4,8 @@
 // Records have the addresses above those of all the rows, and no address is used twice. A record
 // begins with a header, which is a cell that holds the record's size while it's alive, and
 // otherwise 0. The header's address is the record's number.
+//
+// Between the rows and the records, each stripe has one address for its count of living records.
 
 pub const stripe_count = 64
 
@@ -24,6 +26,8 @@ pub const max_class = 17
 const class_range = 1 << 58
 pub const first_record_address = class_range
 pub const max_address = (max_class + 1) * class_range - 1
+
+pub const first_count_address = first_record_address - stripe_count * max_group_size
 
 pub type Address = Int where 0 <= it <= max_address
 pub type RecordSize = Int where 1 <= it <= max_record_size
@@ -67,6 +71,16 @@ pub proof fn cells_never_share_a_place(a: Address, b: Address) {
 }
 
 pub inline fn is_in_record(address: Address) -> Bool { address >= first_record_address }
+
+pub fn is_header(address: Address) -> Bool {
+  is_in_record(address) and position_in_record(address) == 0
+}
+
+pub fn count_address(stripe: StripeNumber) -> Address {
+  first_count_address + stripe * max_group_size
+}
+
+pub fn is_count(address: Address) -> Bool { address == count_address(stripe_of(address)) }
 
 pub fn class_for(size: RecordSize) -> Class { u64(size).bit_width() }
 
@@ -138,7 +152,7 @@ pub proof fn a_record_has_addresses_of_its_own(
 // Returns none if no record could ever have the number.
 pub fn header_for(number: Int) -> Address? {
   address = try Address.of(number)
-  if is_in_record(address) and position_in_record(address) == 0 { address } else { none }
+  if is_header(address) { address } else { none }
 }
 
 // Calls `visit` with each stretch of neighboring items that are in one stripe, until it returns

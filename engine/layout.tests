@@ -12,3 +12,10 @@ test "each cell of a record leads back to its header, up to the last record that
 
 expect header_for(each(Int.min_value(), -1, 0, 1, 1 << 56, max_address + 1, Int.max_value()))
   is none
+
+test "each stripe's count has an address there, which no row or record can have" {
+  stripe = each(0..stripe_count)
+  address = count_address(stripe)
+  expect stripe_of(address) == stripe and is_count(address) and not is_count(address + 1)
+  expect Size.of(address) is none and header_for(address) is none
+}

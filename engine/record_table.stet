@@ -15,6 +15,10 @@ pub type RecordTable {
 
   // How many records of each class have been added.
   counts: [Size; max_class + 1] = [0; max_class + 1],
+
+  // How many records have something in their header, and how often that number has changed.
+  pub readonly alive_count: Size = 0,
+  pub readonly count_changes: Size = 0,
 }
   claim every key, _ in @slots {
     key >= 0 and key / (max_class + 1) < @counts[key % (max_class + 1)]
@@ -84,7 +88,12 @@ pub fn RecordTable.set(edit self, address: Address, slot: Slot) {
       }
   }
 
-  @slots[key_of(address)][position_in_record(address)] = slot
+  position = position_in_record(address)
+  earlier = replace(edit @slots[key_of(address)][position], slot)
+  if position == 0 and (earlier.value == 0) != (slot.value == 0) {
+    @alive_count += if slot.value == 0 { -1 } else { 1 }
+    @count_changes += 1
+  }
 }
 
 fn key_for(class: Int, serial: Size) -> Int { serial * (max_class + 1) + class }

@@ -10,8 +10,8 @@ import semaphore
 import tasks
 import ./holds { Holds }
 import ./layout {
-  StripeNumber, first_record_address, group_of, header_for, is_in_record, max_group_size, offset_of,
-  position_in_record, records_per_deal, stripe_count, stripe_of,
+  StripeNumber, first_count_address, group_of, header_for, is_count, is_header, is_in_record,
+  max_group_size, offset_of, position_in_record, records_per_deal, stripe_count, stripe_of,
 }
 import ./record_table { RecordTable }
 import ./small_list { SmallList }
@@ -25,6 +25,10 @@ internal const lock_bit = 1 << 62
 
 // A removed record's cells have this stamp for good. It too is higher than any version.
 internal const gone_stamp = 1 << 57
+
+// A stripe's count of living records is read as a cell is. Its stamps start higher still, so no
+// commit can write to it, and changing it needn't move the version.
+const first_count_stamp = gone_stamp + 1
 
 internal type WritableStamp = Int where 0 <= it < gone_stamp
 
@@ -115,8 +119,8 @@ pub unique port type Stripe {
   dealt_count: Size = 0,
   line: semaphore.Semaphore,
 }
-  // No group is stored for a record's addresses.
-  claim @groups.size <= first_record_address / (max_group_size * stripe_count)
+  // No group is stored for a count's or a record's addresses.
+  claim @groups.size <= first_count_address / (max_group_size * stripe_count)
   // No address is given out twice.
   claim every pub method {
     every address: Address {
@@ -595,9 +599,21 @@ inline fn Stripe.slot(self, address: Address) -> Slot {
 }
 
 inline fn Stripe.ungrouped_slot(self, address: Address) -> Slot {
-  if not is_in_record(address) { return blank }
+  if not is_in_record(address) {
+    return if is_count(address) { @count_slot() } else { blank }
+  }
+
   @records.slot(address)
 }
+
+// The count is locked while any header is. No commit takes that lock for itself, so those that make
+// or free different records don't conflict.
+fn Stripe.count_slot(self) -> Slot {
+  is_changing = @staged.items().any(staged => is_header(staged.address))
+  Slot { value: @records.alive_count, stamp: @count_stamp() + Int(is_changing) * lock_bit }
+}
+
+fn Stripe.count_stamp(self) -> Stamp { first_count_stamp + @records.count_changes }
 
 // Returns the slots of a cell and the rest of its group or record, as far as they're stored, and
 // how many there could be.
@@ -607,6 +623,7 @@ inline fn Stripe.stored_from(self, address: Address) -> ([Slot], Size) {
     return (group[min(offset, group.size)..], max_group_size - offset)
   }
 
+  if is_count(address) { return ([], 0) }
   if not is_in_record(address) { return ([], max_group_size - offset) }
   slots = @records.slots_from(address)
   (slots, slots.size)
@@ -628,7 +645,7 @@ inline fn Stripe.change(edit self, address: Address, apply: fn(edit Slot)) {
 }
 
 fn Stripe.make_room(edit self, group: Size, offset: Size) {
-  proved require group < group_of(first_record_address)
+  require group < group_of(first_count_address)
   claim every address: Address { @cell(address) == (old self).cell(address) }
 
   @groups.grow_to(group + 1, [])

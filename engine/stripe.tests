@@ -137,3 +137,38 @@ test "a record is removed only if it's dead and unlocked, and then can't be writ
   expect stripe.commit(0, caller, [], writes).0 == :conflict
   expect stripe.records.add(0, 2) > header + 2
 }
+
+fn Stripe.count(self) -> Slot { @slot(layout.count_address(0)) }
+
+test "the count follows the headers, and is locked until the last of them is unlocked" {
+  memory = tasks.Notify.new()
+  caller = Caller { memory, has_turn: false }
+  var stripe = new(memory)
+  headers = List.filled_by(3, _ => stripe.records.add(0, 1))
+  (owners, start) = ([Owner.new(0), Owner.new(0)], stripe.count())
+  expect stripe.lock(0, caller, Owner.new(0), [], [Write { address: headers[0] + 1, value: 1 }])
+    == :accepted
+  expect start.value == 0 and not is_locked(start.stamp) and stripe.count() == start
+
+  for i, owner in owners {
+    expect stripe.lock(0, caller, owner, [], [Write { address: headers[i], value: 1 }]) == :accepted
+  }
+
+  expect stripe.commit(0, caller, [], [Write { address: headers[2], value: 1 }]).0 == :accepted
+  _ = stripe.publish(0, owners[0])
+  expect is_locked(stripe.count().stamp)
+  stripe.release(0, owners[1])
+  expect stripe.count().value == 2 and not is_locked(stripe.count().stamp)
+
+  // It gets a new stamp even if it goes back to an old value.
+  frees = headers.map(address => Write { address, value: 0 })
+  expect stripe.commit(0, caller, [], frees).0 == :accepted
+  expect stripe.count().value == 0 and stripe.count().stamp > start.stamp
+}
+
+test "no commit can write to the count" {
+  memory = tasks.Notify.new()
+  var stripe = new(memory)
+  write = Write { address: layout.count_address(0), value: 1 }
+  expect stripe.commit(0, Caller { memory, has_turn: false }, [], [write]).0 == :conflict
+}
