@@ -26,7 +26,7 @@ pub inline fn commit(caller: Caller, edit reads: ReadLog, writes: WriteLog) -> A
     every write in writes.entries() { has_lock_for(write) }
   }
 
-  claim before Memory.are_current(_, _) {
+  claim before Memory.are_current(_, _, _) {
     every write in writes.entries() { has_lock_for(write) }
   }
 
@@ -175,7 +175,7 @@ fn commit_small(caller: Caller, edit reads: ReadLog, writes: [Write]) -> Answer 
     other_count += Int(not is_covered(entry, last, writes))
   }
 
-  if not are_current(others[..other_count]) {
+  if not are_current(others[..other_count], owner) {
     return give_up(:conflict, owner, locked[..locked_count])
   }
 
@@ -223,7 +223,7 @@ fn commit_large(caller: Caller, edit reads: ReadLog, writes: WriteLog) -> Answer
     start += stretch.size
   }
 
-  if not are_current(expected) { return give_up(:conflict, owner, locked) }
+  if not are_current(expected, owner) { return give_up(:conflict, owner, locked) }
   publish(owner, locked, edit reads)
 
   // The next long transaction would otherwise check all of its reads at each of these cells.
@@ -256,8 +256,9 @@ inline fn give_up(refusal: Answer, owner: Owner, stripes: [Int]) -> Answer {
   refusal
 }
 
-// Returns whether all of the cells are unlocked, and unchanged since they were read.
-pub fn are_current(reads: [Read]) -> Bool {
+// Returns whether all of the cells are unlocked, and unchanged since they were read. A count
+// may be locked by `owner` alone.
+pub fn are_current(reads: [Read], owner: Owner? = none) -> Bool {
   claim if result {
     every entry in reads { has_checked_alone(entry) }
   }
@@ -265,7 +266,7 @@ pub fn are_current(reads: [Read]) -> Bool {
   var start = 0
   while start < reads.size {
     stretch = first_stretch(reads[start..], entry => entry.address)
-    if not Memory.are_current(stripe_of(stretch[0].address), stretch) { return false }
+    if not Memory.are_current(stripe_of(stretch[0].address), stretch, owner) { return false }
     start += stretch.size
   }
 

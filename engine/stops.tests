@@ -55,9 +55,9 @@ Greedy is Memory {
     Memory.commit_update(stripe, caller, update)
   }
 
-  fn are_current(self, stripe: Int, reads: [Read]) -> Bool {
+  fn are_current(self, stripe: Int, reads: [Read], owner: Owner?) -> Bool {
     begin_step()
-    Memory.are_current(stripe, reads)
+    Memory.are_current(stripe, reads, owner)
   }
 
   fn publish(self, stripe: Int, owner: Owner) -> Size {

@@ -344,11 +344,12 @@ internal fn Stripe.advance(edit self, _stripe: Int) -> Size {
   @version
 }
 
-// Returns whether all of the cells are unlocked, and unchanged since they were read.
-internal fn Stripe.are_current(self, _stripe: Int, reads: [Read]) -> Bool {
+// Returns whether all of the cells are unlocked, and unchanged since they were read. A commit names
+// itself as `owner`, so that the headers that it has locked don't spoil its own read of the count.
+internal fn Stripe.are_current(self, _stripe: Int, reads: [Read], owner: Owner?) -> Bool {
   claim result == every entry in reads { @cell(entry.address).stamp == entry.stamp }
 
-  reads.all(entry => @slot(entry.address).stamp == entry.stamp)
+  reads.all(entry => @slot(entry.address).stamp == entry.stamp or @is_count_current(entry, owner))
 }
 
 // Checks the reads and makes the writes that are in this stripe, all at once, which takes no locks
@@ -609,11 +610,17 @@ inline fn Stripe.ungrouped_slot(self, address: Address) -> Slot {
 // The count is locked while any header is. No commit takes that lock for itself, so those that make
 // or free different records don't conflict.
 fn Stripe.count_slot(self) -> Slot {
-  is_changing = @staged.items().any(staged => is_header(staged.address))
-  Slot { value: @records.alive_count, stamp: @count_stamp() + Int(is_changing) * lock_bit }
+  Slot { value: @records.alive_count, stamp: @count_stamp(ignored: none) }
 }
 
-fn Stripe.count_stamp(self) -> Stamp { first_count_stamp + @records.count_changes }
+fn Stripe.count_stamp(self, ignored: Owner?) -> Stamp {
+  is_changing = @staged.items().any(staged => is_header(staged.address) and staged.owner != ignored)
+  first_count_stamp + @records.count_changes + if is_changing { lock_bit } else { 0 }
+}
+
+fn Stripe.is_count_current(self, entry: Read, owner: Owner?) -> Bool {
+  is_count(entry.address) and @count_stamp(ignored: owner) == entry.stamp
+}
 
 // Returns the slots of a cell and the rest of its group or record, as far as they're stored, and
 // how many there could be.

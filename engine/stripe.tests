@@ -172,3 +172,20 @@ test "no commit can write to the count" {
   write = Write { address: layout.count_address(0), value: 1 }
   expect stripe.commit(0, Caller { memory, has_turn: false }, [], [write]).0 == :conflict
 }
+
+test "a commit's read of the count is spoiled by others' headers, but not by its own" {
+  memory = tasks.Notify.new()
+  caller = Caller { memory, has_turn: false }
+  var stripe = new(memory)
+  makes = List.filled_by(2, _ => [Write { address: stripe.records.add(0, 1), value: 1 }])
+  (owner, rival) = (Owner.new(0), Owner.new(0))
+  reads = [Read { address: layout.count_address(0), stamp: stripe.count().stamp }]
+  expect stripe.lock(0, caller, owner, reads, makes[0]) == :accepted
+  expect stripe.are_current(0, reads, owner) and not stripe.are_current(0, reads, none)
+
+  expect stripe.lock(0, caller, rival, [], makes[1]) == :accepted
+  expect not stripe.are_current(0, reads, owner)
+  is_published = each(false, true)
+  if is_published { _ = stripe.publish(0, rival) } else { stripe.release(0, rival) }
+  expect stripe.are_current(0, reads, owner) == not is_published
+}

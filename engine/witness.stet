@@ -160,7 +160,7 @@ pub inline fn Witness.copy_stamps(edit self, first: Address, edit stamps: [Int])
 }
 
 pub inline fn Witness.are_current(edit self, stripe: StripeNumber, reads: [Read]) -> Bool {
-  answer = Memory.are_current(stripe, reads)
+  answer = Memory.are_current(stripe, reads, none)
   @timeline = proof_only(
     @timeline.after_step(
       not answer or every entry in reads {

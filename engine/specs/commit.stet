@@ -76,7 +76,7 @@ spec fn has_checked_in_last_lock(entry: Read) -> Bool {
 }
 
 spec fn has_checked_alone(entry: Read) -> Bool {
-  any Memory.are_current(stripe, given) returned true {
+  any Memory.are_current(stripe, given, _) returned true {
     stripe == stripe_of(entry.address) and given.has(entry)
   }
 }
