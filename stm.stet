@@ -106,6 +106,11 @@ pub unique type Tx {
   reads: ReadLog = ReadLog.new(),
   writes: WriteLog = WriteLog.new(),
 
+  // How many records are alive in the snapshot, once the attempt has asked, and how many more its
+  // writes have made than freed.
+  committed_count: Int? = none,
+  count_change: Int = 0,
+
   // This is only made when it's first needed, so that other transactions don't pay for it.
   record_log: Box<RecordLog>? = none,
 }
@@ -199,6 +204,7 @@ pub fn Tx.make(edit self, values: [Int]) -> Record uses Memory, tasks {
   memory = @find_memory()
   header = records_in(edit @record_log).add(values.size, @writes)
   @writes.put(header, values.size)
+  @count_change += 1
   for i, value in values {
     invariant @continues(old self)
     invariant if (old self).writes.is_valid() {
@@ -242,6 +248,16 @@ pub fn Tx.free(edit self, record: Record) fails Abort uses Memory, tasks {
   @check_alive(header)
   records_in(edit @record_log).note_freeing(header.address, @writes)
   @writes.put(header.address, 0)
+  @count_change -= 1
+}
+
+// Returns how many records are alive in the memory, after what this transaction has made and freed
+// so far. This counts as a read, which any other transaction's make or free changes.
+pub fn Tx.record_count(edit self) -> Int fails Abort uses Memory {
+  if @status != :running { fail Abort {} }
+  committed = @committed_count else @reads.read_counts(@find_memory()) else @conflict()
+  @committed_count = committed
+  committed + @count_change
 }
 
 // Returns the record's size in the snapshot, which is 0 unless it's alive there.
@@ -327,9 +343,10 @@ pub fn Tx.maybe<R: Owned, E>(
   alternative: concurrent nonblocking fn(edit Tx) -> R fails E | Abort,
 ) -> R? fails E | Abort {
   if @status != :running { fail Abort {} }
-  mark = @writes.begin()
+  (mark, count_change) = (@writes.begin(), @count_change)
   outcome = @run(alternative) catch problem {
     @writes.undo(mark)
+    @count_change = count_change
     fail problem
   }
 
@@ -340,6 +357,7 @@ pub fn Tx.maybe<R: Owned, E>(
     // Its reads stay in the log, since the choice to abandon it depends on them.
     :retrying => {
       @writes.undo(mark)
+      @count_change = count_change
       @status = :running
     }
   }
@@ -384,6 +402,7 @@ inline fn Tx.attempt<R: Owned, E>(edit self, block: fn(edit Tx) -> R fails E | A
   @status = :running
   @reads.clear()
   @writes.clear()
+  (@committed_count, @count_change) = (none, 0)
   @run(block)
 }
 

@@ -727,6 +727,50 @@ test "looking up many freed records checks the earlier reads only a few times" {
   expect Memory.are_current.calls.size - before < 100
 }
 
+test "the count is never mixed with older or newer cells" with Attempts = AttemptCount {} {
+  (tally, should_ask_first) = (Cell.new(0), each(false, true))
+  var session = Session.new()
+  session.atomically(tx => {
+    first = if should_ask_first { tx.record_count() } else { tx.read(tally) }
+    if Attempts.next() == 1 { meanwhile(other => other.write(tally, other.make([1]).size)) }
+    second = if should_ask_first { tx.read(tally) } else { tx.record_count() }
+    expect first == second
+  })
+
+  expect session.counts.conflicts == 1
+}
+
+test "only a make or a free conflicts with a block that asked" with Attempts = AttemptCount {} {
+  (record, cell, out) = (make_record([1]), Cell.new(0), Cell.new(0))
+  change = each(-1, 0, 1)
+  var session = Session.new()
+  session.atomically(tx => {
+    tx.write(out, tx.record_count())
+    if Attempts.next() > 1 { return }
+    meanwhile(other => {
+      other.write(cell, 5)
+      other.write(record.at(0), 0)
+      if change == -1 { other.free(record) }
+      if change == 1 { _ = other.make([1]) }
+    })
+  })
+
+  expect value_of(out) == 1 + change and session.counts.conflicts == change.abs()
+}
+
+test "a block that asks and makes gets its turn, if others keep making records" {
+  var session = Session.new(3)
+  seen = session.atomically(tx => {
+    _ = tx.make([1])
+    count = tx.record_count()
+    meanwhile(other => _ = other.make([2]))
+    count
+  })
+
+  expect session.counts == Counts { conflicts: 3, exclusive_turns: 1 }
+  expect seen == 4 and atomically(tx => tx.record_count()) == 4
+}
+
 // Programs that list their ports or their failures rely on this compiling.
 fn write_in_alternative(edit tx: Tx, cell: Cell) fails Abort | Refused uses nothing {
   _ = tx.maybe(inner => write_one(edit inner, cell))

@@ -9,7 +9,9 @@
 part specs/reads
 
 import tasks
-import ./layout { Address, Row, StripeNumber, all_stretches, max_address, stripe_count, stripe_of }
+import ./layout {
+  Address, Row, StripeNumber, all_stretches, count_address, max_address, stripe_count, stripe_of,
+}
 import ./recovery
 import ./small_list { SmallList }
 import ./stripe { Read, Sample, Slot, blank, gone_stamp, is_locked, lock_bit, without_lock }
@@ -166,6 +168,26 @@ pub fn ReadLog.read_header(
 
   if sample.value == 0 and sample.stamp > 0 { return 0 }
   @record(header, sample.stamp, sample.value)
+}
+
+// Returns how many records are alive in the snapshot, or none if that's lost to a conflict.
+//
+// A count's stamp doesn't say when it changed, so the snapshot has to move. Reading all the counts
+// before checking any lets it move just once.
+pub fn ReadLog.read_counts(edit self, memory: tasks.Notify) -> Int? {
+  var counts = [Read { address: 0, stamp: 0 }; stripe_count], total = 0, version = 0
+  for stripe in 0..stripe_count {
+    address = count_address(stripe)
+    sample = try @once_unlocked(memory, address, @witness.sample(memory, address))
+    counts[stripe] = Read { address, stamp: sample.stamp }
+    total += sample.value
+    version = sample.version
+  }
+
+  if not @move_snapshot(count_address(stripe_count - 1), version) { return none }
+  if not are_current(counts, edit @witness) { return none }
+  for entry in counts { @log.push(entry) }
+  total
 }
 
 // Gives every read its own entry. It returns false if it finds that a cell has changed, and the

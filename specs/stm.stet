@@ -76,6 +76,7 @@ type Action =
   | make(List<Int>)
   | look_up(Int)
   | free(Record)
+  | record_count
   | retry
   | retry_unless(Bool)
   | give_up
@@ -101,6 +102,7 @@ fn Tx.perform(edit self, actions: [Action]) fails GaveUp | Abort {
       :make(values) => _ = @make(values)
       :look_up(number) => _ = @look_up(number)
       :free(record) => @free(record)
+      :record_count => _ = @record_count()
       :retry => @retry()
       :retry_unless(condition) => @retry_unless(condition)
       :give_up => fail GaveUp {}

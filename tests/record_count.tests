@@ -1,0 +1,120 @@
+// Asks how many records are alive, as a user would.
+
+import cores
+import stm { Cell, Cells, Record, Session, Tx, atomically }
+import stm/bounded_queue { Queue }
+import stm/linked_queue { LinkedQueue }
+import stm/sorted_set { SortedSet }
+
+with stm.Memory = stm.new_memory()
+
+data Refused {}
+
+fn count() -> Int { atomically(tx => tx.record_count()) }
+
+fn make() -> Record { atomically(tx => tx.make([1])) }
+
+test "cells that were made outside blocks don't count" {
+  expect count() == 0
+  (cell, row, queue, set) = (Cell.new(0), Cells.filled(1000, 1), Queue.new(4), SortedSet.new(4))
+  atomically(tx => {
+    tx.write(cell, 5)
+    tx.write(row.at(0), 5)
+    queue.push(edit tx, 1)
+    _ = set.insert(edit tx, 1)
+  })
+
+  expect count() == 0
+}
+
+test "each record counts as one, as soon as its block makes it and until it's freed" {
+  var session = Session.new(each(0, 16))
+  (first, third) = session.atomically(tx => {
+    expect tx.record_count() == 0
+    records = [1, 4, 65_536].map(size => tx.make(List.filled(size, 7)))
+    expect tx.record_count() == 3
+    tx.free(records[1])
+    expect tx.record_count() == 2
+    (records[0], records[2])
+  })
+
+  expect 2 == session.atomically(tx => {
+    tx.write(first.at(0), 0)
+    tx.record_count()
+  })
+
+  expect 0 == session.atomically(tx => {
+    tx.free(first)
+    tx.free(third)
+    tx.record_count()
+  })
+
+  expect count() == 0 and session.counts.conflicts == 0
+}
+
+test "a linked queue counts as one record, and one more for each item" {
+  queue = atomically(tx => LinkedQueue.new(edit tx))
+  expect count() == 1
+  atomically(tx => for item in 0..3 { queue.push(edit tx, item) })
+  expect count() == 4
+  _ = atomically(tx => queue.pop(edit tx))
+  expect count() == 3
+  atomically(tx => queue.free(edit tx))
+  expect count() == 0
+}
+
+test "each memory has its own count" {
+  for _ in 0..5 { _ = make() }
+  with stm.Memory = stm.new_memory() {
+    expect count() == 0
+    _ = make()
+    expect count() == 1
+  }
+
+  expect count() == 5
+}
+
+fn make_two_and_free(edit tx: Tx, record: Record) {
+  for _ in 0..2 { _ = tx.make([1]) }
+  tx.free(record)
+  expect tx.record_count() == 2
+}
+
+test "an abandoned alternative and a block that fails leave the count as it was" {
+  (kept, should_fail) = (make(), each(false, true))
+  var session = Session.new()
+  expect session.atomically(tx => {
+    _ = tx.maybe(inner => {
+      make_two_and_free(edit inner, kept)
+      if should_fail { fail Refused {} }
+      inner.retry_unless(false)
+    }) catch Refused {} {}
+
+    expect tx.record_count() == 1
+    make_two_and_free(edit tx, kept)
+    fail Refused {}
+  }) fails Refused {}
+
+  expect session.atomically(tx => tx.record_count()) == 1
+}
+
+test "asking takes the same steps however many records are alive, and none the second time" {
+  for _ in 0..each(0, 10, 200) { _ = make() }
+  (samples, checks) = (stm.Memory.sample.calls.size, stm.Memory.are_current.calls.size)
+  atomically(tx => for _ in 0..3 { _ = tx.record_count() })
+  expect stm.Memory.sample.calls.size == samples + 64
+  expect stm.Memory.are_current.calls.size == checks + 64 and stm.Memory.advance never called
+}
+
+test "cores that check the count before they make a record never pass their limit" {
+  (max_conflicts, limit) = (each(0, 1, 16), each(1, 2))
+  made = simulate(only: [], () => cores.map([0, 1, 2], _ => {
+    var session = Session.new(max_conflicts)
+    session.atomically(tx => {
+      if tx.record_count() >= limit { return 0 }
+      tx.make([1]).size
+    })
+  }))
+
+  expect made.sum() == limit and count() == limit
+}
