@@ -536,3 +536,64 @@ test "a sleeper wakes by itself if a stopped task has freed its record"
 
   expect has_woken == (stm.atomically(tx => tx.read(link)) != first.number)
 }
+
+// Frees the records and writes 1 to a cell, in whose stripe the commit is decided.
+fn is_freeing_stopped_at(records: [stm.Record], marker: stm.Cell, step: Int) -> Bool {
+  with Steps = StepCount { first_stop: step } {
+    with Memory = Greedy {} {
+      tasks.isolated(limits: tasks.Limits { memory: memory_limit }, () => stm.atomically(tx => {
+        tx.write(marker, tx.read(marker) + 1)
+        for record in records { tx.free(record) }
+        false
+      })) catch tasks.StopReport { reason: :memory, .. } {
+        true
+      }
+    }
+  }
+}
+
+// Returns records that each have a stripe to themselves, other than the first.
+fn spread_records(count: Size) -> List<stm.Record> {
+  List.filled_by(count, _ => {
+    _ = Memory.deal(0, layout.records_per_deal)
+    stm.atomically(tx => tx.make([0]))
+  })
+}
+
+test "the count has all of a stopped task's frees, or none" with Memory = stm.new_memory() {
+  sim.allow_panics(1)
+  (marker, records) = (stm.Cell.new(0), spread_records(each(1, 2)))
+  was_stopped = is_freeing_stopped_at(records, marker, each(0..=12))
+  var session = Session.new(each(0, 16))
+  (count, mark) = session.atomically(tx => (tx.record_count(), tx.read(marker)))
+  expect (count, mark) == (0, 1) or (was_stopped and (count, mark) == (records.size, 0))
+  expect session.counts.conflicts == 0
+}
+
+test "the count leaves out what a stopped task made and never committed"
+    with Memory = stm.new_memory() {
+  sim.allow_panics(1)
+  (_, link) = linked_record()
+  _ = is_replacing_stopped_at(link, each(0..=12), 16)
+  expect stm.atomically(tx => tx.record_count()) == 1
+}
+
+test "a sleeper wakes by itself if a stopped task has changed the count"
+    with Memory = stm.new_memory() {
+  sim.allow_panics(1)
+  (marker, records, step) = (stm.Cell.new(0), spread_records(each(1, 2)), each(0..=12))
+  (has_woken, _) = tasks.all(
+    () => tasks.limit_waits(1m, () => stm.atomically(tx => {
+      tx.retry_unless(tx.record_count() == 0)
+      true
+    })) catch :timed_out {
+      false
+    },
+    () => {
+      _ = tasks.sleep(1s)
+      is_freeing_stopped_at(records, marker, step)
+    },
+  )
+
+  expect has_woken == (stm.atomically(tx => tx.read(marker)) == 1)
+}

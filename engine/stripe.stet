@@ -10,8 +10,9 @@ import semaphore
 import tasks
 import ./holds { Holds }
 import ./layout {
-  StripeNumber, first_count_address, group_of, header_for, is_count, is_header, is_in_record,
-  max_group_size, offset_of, position_in_record, records_per_deal, stripe_count, stripe_of,
+  StripeNumber, count_address, first_count_address, group_of, header_for, is_count, is_header,
+  is_in_record, max_group_size, offset_of, position_in_record, records_per_deal, stripe_count,
+  stripe_of,
 }
 import ./record_table { RecordTable }
 import ./small_list { SmallList }
@@ -411,6 +412,7 @@ internal fn Stripe.lock(
     if stripe_of(write.address) == stripe { @stage(owner, write.address, write.value) }
   }
 
+  if not @alarms.is_empty() { @add_count_end_wakes(stripe, owner) }
   :accepted
 }
 
@@ -457,6 +459,7 @@ internal inline fn Stripe.lock_update(
   if @refusal(caller) is some(answer) { return answer }
   if @slot(update.address).stamp != update.stamp { return :conflict }
   @stage(owner, update.address, update.value)
+  if not @alarms.is_empty() { @add_count_end_wakes(stripe_of(update.address), owner) }
   :accepted
 }
 
@@ -762,7 +765,10 @@ inline fn Stripe.store(edit self, address: Address, value: Int, edit is_busy: Bo
   is_busy |= is_recent
   stamp = @version + 1 + Int(is_recent)
   @change(address, stored => stored = Slot { value, stamp })
-  if not @alarms.is_empty() { @wake_sleepers(address) }
+  if not @alarms.is_empty() {
+    @wake_sleepers(address)
+    if is_header(address) { @wake_sleepers(count_address(stripe_of(address))) }
+  }
 }
 
 inline fn Stripe.store_one(edit self, address: Address, value: Int) {
@@ -779,6 +785,13 @@ inline fn Stripe.end_stores(edit self, is_busy: Bool) {
 fn Stripe.add_end_wakes(edit self, owner: Owner, address: Address) {
   alarms = @alarms.get(address) else return
   for alarm in alarms { @end_wakes.push((owner, alarm.wake_one_at_end())) }
+}
+
+// This is done once for each commit, however many headers it has locked.
+fn Stripe.add_count_end_wakes(edit self, stripe: StripeNumber, owner: Owner) {
+  if @staged.items().any(staged => is_header(staged.address) and staged.owner == owner) {
+    @add_end_wakes(owner, count_address(stripe))
+  }
 }
 
 fn Stripe.cancel_end_wakes(edit self, owner: Owner) {

@@ -2,6 +2,7 @@
 
 import cores
 import stm { Cell, Cells, Record, Session, Tx, atomically }
+import tasks
 import stm/bounded_queue { Queue }
 import stm/linked_queue { LinkedQueue }
 import stm/sorted_set { SortedSet }
@@ -117,4 +118,44 @@ test "cores that check the count before they make a record never pass their limi
   }))
 
   expect made.sum() == limit and count() == limit
+}
+
+test "a block that asked sleeps until a record is made or freed" {
+  (record, cell, change) = (make(), Cell.new(0), each(-1, 1))
+  var session = Session.new(each(0, 16))
+  _ = tasks.all(
+    () => session.atomically(tx => {
+      _ = tx.maybe(inner => inner.retry_unless(inner.record_count() < 0))
+      tx.retry_unless(tx.record_count() == 1 + change)
+    }),
+    () => {
+      _ = tasks.sleep(1s)
+      atomically(tx => {
+        tx.write(cell, 1)
+        tx.write(record.at(0), 0)
+        tx.free(tx.make([1]))
+      })
+
+      _ = tasks.sleep(1s)
+      atomically(tx => if change == 1 { _ = tx.make([1]) } else { tx.free(record) })
+    },
+  )
+
+  expect session.counts.retries == 1
+}
+
+test "work that's held back goes on as other cores free their records" {
+  max_conflicts = each(0, 1, 16)
+  simulate(only: [], () => cores.each(3, _ => {
+    var session = Session.new(max_conflicts)
+    record = session.atomically(tx => {
+      tx.retry_unless(tx.record_count() == 0)
+      tx.make([1])
+    })
+
+    expect count() == 1
+    session.atomically(tx => tx.free(record))
+  }))
+
+  expect count() == 0
 }
