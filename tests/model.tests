@@ -15,6 +15,9 @@ const link_positions = [24, 28]
 const missing = -1
 const first_values: List<Int> = [0, 0, 0, 0, 0, missing, missing]
 
+// An observer asks for the count of records by looking at this place.
+const count_place = first_values.size
+
 type Name = Int where 0 <= it < 5
 type Link = Int where 0 <= it < 2
 type Small = Int where 0 <= it < 4
@@ -29,6 +32,7 @@ type Step =
   | make(Link, Name)
   | free(Link)
   | look_up(Link)
+  | count
   | copy_to_record(Link, Name)
   | retry_if_odd(Name)
   | refuse_if_odd(Name)
@@ -39,6 +43,12 @@ type Step =
 type Outcome = saw(List<Int>) | retried | refused
 
 data Refused {}
+
+fn plain_count(values: [Int]) -> Int { values[positions.size..].count(value => value != missing) }
+
+fn plain_value_at(values: [Int], place: Size) -> Int {
+  if place == count_place { plain_count(values) } else { values[place] }
+}
 
 fn run_plain(edit values: List<Int>, steps: [Step]) -> Outcome {
   var draft = copy values, seen = List<Int>()
@@ -51,6 +61,7 @@ fn run_plain(edit values: List<Int>, steps: [Step]) -> Outcome {
       :make(link, from) => draft[positions.size + link] = draft[from]
       :free(link) => draft[positions.size + link] = missing
       :look_up(link) => seen.push(draft[positions.size + link])
+      :count => seen.push(plain_count(draft))
       :copy_to_record(link, from) => if draft[positions.size + link] != missing {
         draft[positions.size + link] = draft[from]
       }
@@ -96,6 +107,7 @@ fn run_steps(edit tx: Tx, row: Cells, steps: [Step]) -> List<Int> fails Refused 
       }
       :free(link) => if linked(edit tx, row, link) is some(record) { tx.free(record) }
       :look_up(link) => seen.push(value_at(edit tx, row, positions.size + link, link))
+      :count => seen.push(tx.record_count())
       :copy_to_record(link, from) => if linked(edit tx, row, link) is some(record) {
         tx.write(record.at(record.size - 1), tx.read(cell(row, from)))
       }
@@ -140,6 +152,7 @@ fn linked(edit tx: Tx, row: Cells, link: Link) -> stm.Record? fails stm.Abort {
 
 // Reads what the plain version has at `place`.
 fn value_at(edit tx: Tx, row: Cells, place: Size, ahead: Size) -> Int fails stm.Abort {
+  if place == count_place { return tx.record_count() }
   if place < positions.size {
     return if ahead == 0 {
       tx.read(cell(row, place))
@@ -162,7 +175,7 @@ test "transactions in turn agree with the plain version" (transactions: List<Lis
   var sessions = [Session.new(), Session.new(), Session.new(0)], model = copy first_values
   for i, steps in transactions {
     expect run_real(edit sessions[i % 3], row, steps) == run_plain(edit model, steps)
-    expect values_of(row) == model
+    expect values_of(row) == model and stm.atomically(tx => tx.record_count()) == plain_count(model)
   }
 }
 
@@ -191,7 +204,8 @@ data Finished { steps: List<Step>, outcome: Outcome }
 // Returns whether the cores' transactions can be put in one order, which keeps each core's own,
 // gives their outcomes and the last values, and passes through a state that fits each view.
 fn has_order(values: [Int], by_core: [List<Finished>], views: [View], last: [Int]) -> Bool {
-  unexplained = views.filter(view => view.any(((place, value)) => values[place] != value))
+  unexplained =
+    views.filter(view => view.any(((place, value)) => plain_value_at(values, place) != value))
   if by_core.all(left => left.is_empty()) { return values == last and unexplained.is_empty() }
 
   for core, left in by_core {
@@ -223,6 +237,7 @@ test "transactions on several cores agree with some order of the plain version" 
     var session = Session.new(max_conflicts)
     script = scripts.get(core) else {
       for ahead in 0..2 { observe(edit session, row, places, ahead) }
+      observe(edit session, row, [first_name, positions.size, count_place, positions.size + 1], 0)
       return List<Finished>()
     }
 
