@@ -111,6 +111,17 @@ fn measure_records() {
   })
 }
 
+fn measure_counting() {
+  measure("ask for the count of records", large / 10, (edit session, edit _, _) => {
+    _ = session.atomically(tx => tx.record_count())
+  })
+
+  measure("ask and make a record, then free it", large / 50, (edit session, edit _, _) => {
+    record = session.atomically(tx => tx.make([tx.record_count()]))
+    session.atomically(tx => tx.free(record))
+  })
+}
+
 fn measure_large_transactions() {
   row = Cells.filled(large, 0)
   measure("read 1,000,000 cells", 5, (edit session, edit _, _) => {
@@ -129,5 +140,6 @@ fn main() {
     measure_structures()
     measure_large_transactions()
     measure_records()
+    measure_counting()
   }
 }
