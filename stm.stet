@@ -11,7 +11,7 @@ import ./engine/commit
 import ./engine/layout {
   Address, Row, header_for, header_of, is_in_record, max_group_bits, usual_group_bits,
 }
-import ./engine/reads { Lookups, ReadLog }
+import ./engine/reads { Lookups, ReadLog, sum_of_counts }
 import ./engine/records { RecordLog }
 import ./engine/recovery
 import ./engine/sleep
@@ -114,6 +114,7 @@ pub unique type Tx {
   // This is only made when it's first needed, so that other transactions don't pay for it.
   record_log: Box<RecordLog>? = none,
 }
+  claim every pub method except [make, free, maybe, or_else] { @count_change == old @count_change }
 
 type Status = running | conflicted | retrying
 
@@ -197,6 +198,7 @@ pub inline fn Tx.write(edit self, cell: Cell, value: Int) {
 pub fn Tx.make(edit self, values: [Int]) -> Record uses Memory, tasks {
   require 1 <= values.size <= max_record_size
   claim @continues(old self) and result.size == values.size
+  claim @count_change == old @count_change + 1
   claim if (old self).writes.is_valid() {
     @has_written(old self, result.number, values.size, values)
   }
@@ -230,7 +232,7 @@ pub fn Tx.look_up(edit self, number: Int) -> Record? fails Abort uses Memory {
 
 // Frees the record, but not those that it links to. Using its cells or freeing it again panics.
 pub fn Tx.free(edit self, record: Record) fails Abort uses Memory, tasks {
-  claim @continues(old self)
+  claim @continues(old self) and @count_change == old @count_change - Int(succeeds)
   claim if succeeds and (old self).writes.is_valid() {
     every address: Address {
       value_in(@writes.entries(), address)
@@ -254,6 +256,12 @@ pub fn Tx.free(edit self, record: Record) fails Abort uses Memory, tasks {
 // Returns how many records are alive in the memory, after what this transaction has made and freed
 // so far. This counts as a read, which any other transaction's make or free changes.
 pub fn Tx.record_count(edit self) -> Int fails Abort uses Memory {
+  claim @continues(old self) and @writes.entries() == (old self).writes.entries()
+  claim if succeeds and @reads.is_true() and (old self).is_valid() {
+    @reads.has_counted(result - @count_change)
+      and result == sum_of_counts(@reads.snapshot(), layout.stripe_count) + @count_change
+  }
+
   if @status != :running { fail Abort {} }
   committed = @committed_count else @reads.read_counts(@find_memory()) else @conflict()
   @committed_count = committed

@@ -30,6 +30,9 @@ pub inline fn commit(caller: Caller, edit reads: ReadLog, writes: WriteLog) -> A
     every write in writes.entries() { has_lock_for(write) }
   }
 
+  // The only locks that a check overlooks are the commit's own.
+  claim before Memory.are_current(_, _, owner) { owner is some(own) and has_locked_at_home(own) }
+
   // Whichever step it's stopped at, its locks say whether it has begun to publish.
   claim before Memory.lock(stripe, _, owner, _, _) { may_lock(stripe, owner) }
   claim before Memory.lock_update(stripe, _, owner, _) { may_lock(stripe, owner) }

@@ -10,7 +10,8 @@ part specs/reads
 
 import tasks
 import ./layout {
-  Address, Row, StripeNumber, all_stretches, count_address, max_address, stripe_count, stripe_of,
+  Address, Row, StripeNumber, all_stretches, count_address, is_count, max_address, stripe_count,
+  stripe_of,
 }
 import ./recovery
 import ./small_list { SmallList }
@@ -175,18 +176,46 @@ pub fn ReadLog.read_header(
 // A count's stamp doesn't say when it changed, so the snapshot has to move. Reading all the counts
 // before checking any lets it move just once.
 pub fn ReadLog.read_counts(edit self, memory: tasks.Notify) -> Int? {
+  claim @is_after(old self)
+  claim if @is_true() and (old self).has_snapshot() and result is some(total) {
+    @keeps_reads_of(old self) and @has_counted(total)
+  }
+
   var counts = [Read { address: 0, stamp: 0 }; stripe_count], total = 0, version = 0
+  spec var moments = List<State>()
   for stripe in 0..stripe_count {
+    invariant @witness.is_after(old @witness) and moments.size == stripe
+    invariant if @is_true() {
+      are_counts_from(counts, moments, @present())
+        and add_up_to(moments, total)
+        and (stripe == 0 or version <= @present().version(stripe - 1))
+    }
+
     address = count_address(stripe)
     sample = try @once_unlocked(memory, address, @witness.sample(memory, address))
     counts[stripe] = Read { address, stamp: sample.stamp }
     total += sample.value
     version = sample.version
+    spec moments = moments + [@present()]
   }
 
   if not @move_snapshot(count_address(stripe_count - 1), version) { return none }
   if not are_current(counts, edit @witness) { return none }
-  for entry in counts { @log.push(entry) }
+  prove if @is_true() and (old self).has_snapshot() {
+    every stripe, moment in moments {
+      is_from(counts[stripe], @snapshot())
+        and @snapshot().committed_cell(count_address(stripe))
+          == moment.committed_cell(count_address(stripe))
+    }
+  }
+
+  spec earlier = @entries()
+  for done, entry in counts {
+    invariant @entries() == earlier + counts[..done]
+
+    @log.push(entry)
+  }
+
   total
 }
 

@@ -24,6 +24,7 @@ pub type RecordTable {
     key >= 0 and key / (max_class + 1) < @counts[key % (max_class + 1)]
   }
   claim every key, slots in @slots { slots.size <= 1 << (key % (max_class + 1)) }
+  claim @alive_count == @slots.values().count(slots => has_living_header(slots))
 
 pub fn RecordTable.new() -> RecordTable { RecordTable {} }
 
@@ -47,6 +48,8 @@ pub fn RecordTable.add(edit self, stripe: StripeNumber, size: RecordSize) -> Add
 }
 
 pub fn RecordTable.remove(edit self, header: Address) {
+  proved require not @is_alive(header)
+
   remove_and_shrink(edit @slots, key_of(header), edit @peak_size)
 }
 
@@ -87,6 +90,11 @@ pub fn RecordTable.set(edit self, address: Address, slot: Slot) {
         @cell(other) == (old self).cell(other)
       }
   }
+
+  claim @count_follows(old self)
+  claim (@count_changes == old @count_changes)
+    == (position_in_record(address) != 0
+      or ((old self).cell(address).value == 0) == (slot.value == 0))
 
   position = position_in_record(address)
   earlier = replace(edit @slots[key_of(address)][position], slot)

@@ -162,6 +162,11 @@ pub unique port type Stripe {
   ] {
     every address: Address { @published(address) == (old self).published(address) }
   }
+  // The count changes only as values are stored, and always gets a higher stamp.
+  claim every pub method { @records.count_follows(old @records) }
+  claim every pub method except [fill, commit, commit_update, publish] {
+    @records.count_changes == old @records.count_changes
+  }
   claim every pub method except [lock, lock_update, publish, release] { @has_same_locks(old self) }
   claim every pub method except [close, open, open_if_stopped] { @closer == old @closer }
   // The two that lock keep this for the stripe that they're told is theirs.
@@ -175,7 +180,7 @@ pub unique port type Stripe {
 
 internal fn new(memory: tasks.Notify) -> Stripe {
   claim every address: Address { result.cell(address) == blank }
-  claim result.has_no_stamp_ahead() and result.closer is none
+  claim result.has_no_stamp_ahead() and result.closer is none and result.records.alive_count == 0
   claim every stripe: Int { result.knows_its_locks(stripe) }
 
   Stripe {
@@ -307,7 +312,7 @@ internal inline fn Stripe.sample_ahead(
     every other: Address {
       i = other - batch.first
       if 0 <= i < batch.size {
-        stripe_of(other) == stripe and ahead[i] == @cell(other) and ahead[i].stamp <= batch.newest
+        stripe_of(other) == stripe and ahead[i] == @shown(other) and ahead[i].stamp <= batch.newest
       }
     }
   }
@@ -328,7 +333,7 @@ internal inline fn Stripe.sample_ahead(
 
 // Copies the stamps of neighboring cells.
 internal fn Stripe.copy_stamps(self, _stripe: Int, first: Address, edit stamps: [Int]) {
-  claim every i, stamp in stamps { stamp == @cell(first + i).stamp }
+  claim every i, stamp in stamps { stamp == @shown(first + i).stamp }
 
   for i, edit stamp in stamps { stamp = @slot(first + i).stamp }
 }
@@ -348,7 +353,10 @@ internal fn Stripe.advance(edit self, _stripe: Int) -> Size {
 // Returns whether all of the cells are unlocked, and unchanged since they were read. A commit names
 // itself as `owner`, so that the headers that it has locked don't spoil its own read of the count.
 internal fn Stripe.are_current(self, _stripe: Int, reads: [Read], owner: Owner?) -> Bool {
-  claim result == every entry in reads { @cell(entry.address).stamp == entry.stamp }
+  claim result == every entry in reads {
+    @shown(entry.address).stamp == entry.stamp
+      or @shown_to(owner, entry.address).stamp == entry.stamp
+  }
 
   reads.all(entry => @slot(entry.address).stamp == entry.stamp or @is_count_current(entry, owner))
 }
@@ -555,7 +563,7 @@ internal fn Stripe.unwatch(edit self, _stripe: Int, alarm: tasks.Notify, reads: 
 
 // A cell that's only locked hasn't changed yet, and may not.
 internal fn Stripe.has_any_changed(self, _stripe: Int, reads: [Read]) -> Bool {
-  claim result == any entry in reads { @cell(entry.address).stamp % lock_bit != entry.stamp }
+  claim result == any entry in reads { @shown(entry.address).stamp % lock_bit != entry.stamp }
 
   reads.any(entry => without_lock(@slot(entry.address).stamp) != entry.stamp)
 }
@@ -596,7 +604,7 @@ internal fn Stripe.handle_line(
 }
 
 inline fn Stripe.slot(self, address: Address) -> Slot {
-  claim result == @cell(address)
+  claim result == @shown(address)
 
   group = @groups.get(group_of(address)) else return @ungrouped_slot(address)
   group.get(offset_of(address)) else blank
@@ -714,7 +722,8 @@ inline fn Stripe.stage(edit self, owner: Owner, address: Address, value: Int) {
 }
 
 fn Stripe.unlock(edit self, owner: Owner, should_store: Bool) {
-  claim @keeps_or_wakes(old self)
+  claim @keeps_or_wakes(old self) and @records.count_follows(old @records)
+  claim should_store or @records.count_changes == old @records.count_changes
   claim every stripe: Int {
     if (old self).knows_its_locks(stripe) { @has_woken(old self, stripe) }
   }

@@ -15,7 +15,7 @@ import ./layout { Address, Row, StripeNumber, stripe_of }
 import ./stripe { Batch, Read, Sample, Slot, blank, gone_stamp, lock_bit }
 
 // The whole memory at one moment. A cell that's made later counts as having had its first value all
-// along.
+// along. A stripe's count of records is a cell here too, which is locked while any header there is.
 pub spec data State {
   versions: SpecMap<Int, Size> = SpecMap<Int, Size>(),
 

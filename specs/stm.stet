@@ -10,7 +10,12 @@ part of stm
 spec fn Tx.is_ready(self) -> Bool { @writes.is_valid() and @reads.has_real_versions() }
 
 spec fn Tx.is_valid(self) -> Bool {
-  @is_ready() and (@status == :conflicted or @reads.has_snapshot())
+  @is_ready() and (@status == :conflicted or (@reads.has_snapshot() and @has_true_count()))
+}
+
+// The count that an attempt keeps for asking again is still the snapshot's.
+spec fn Tx.has_true_count(self) -> Bool {
+  if @committed_count is some(count) { @reads.has_counted(count) }
 }
 
 // The earlier reads are kept, and the open alternatives can still be undone.
@@ -25,7 +30,7 @@ spec fn Tx.keeps_reads_of(self, earlier: Tx) -> Bool {
   @reads.is_after(earlier.reads)
     and (earlier.status != :conflicted or @status == :conflicted)
     and if @reads.is_true() and earlier.is_valid() {
-      @status == :conflicted or @reads.keeps_reads_of(earlier.reads)
+      @status == :conflicted or (@reads.keeps_reads_of(earlier.reads) and @has_true_count())
     }
 }
 
@@ -66,6 +71,10 @@ spec fn Tx.has_written(self, earlier: Tx, header: Int, size: Int, values: [Int])
       or value_in(@writes.entries(), address)
         == (values.get(address - header - 1) else value_in(earlier.writes.entries(), address))
   }
+}
+
+spec fn Tx.has_writes_of(self, other: Tx) -> Bool {
+  @writes.entries() == other.writes.entries() and @count_change == other.count_change
 }
 
 type Action =
@@ -119,7 +128,7 @@ fn Tx.perform_maybe(edit self, actions: [Action]) -> Bool fails GaveUp | Abort {
 
   // An alternative that retries or fails leaves no writes behind.
   claim if (old self).writes.is_valid() and @status != :conflicted and (fails or not result) {
-    @writes.entries() == (old self).writes.entries()
+    @has_writes_of(old self)
   }
 
   @maybe(inner => inner.perform(actions)) is not none
@@ -128,7 +137,7 @@ fn Tx.perform_maybe(edit self, actions: [Action]) -> Bool fails GaveUp | Abort {
 fn Tx.perform_or_else(edit self, first: [Action], second: [Action]) fails GaveUp | Abort {
   claim @continues(old self)
   claim if (old self).writes.is_valid() and @status != :conflicted and fails {
-    @writes.entries() == (old self).writes.entries()
+    @has_writes_of(old self)
   }
 
   @or_else(inner => inner.perform(first), inner => inner.perform(second))
@@ -137,9 +146,7 @@ fn Tx.perform_or_else(edit self, first: [Action], second: [Action]) fails GaveUp
 // Returns whether it came to the second alternative, which does nothing.
 fn Tx.falls_back(edit self, first: [Action]) -> Bool fails GaveUp | Abort {
   // The second alternative finds no writes from the first.
-  claim if (old self).writes.is_valid() and succeeds and result {
-    @writes.entries() == (old self).writes.entries()
-  }
+  claim if (old self).writes.is_valid() and succeeds and result { @has_writes_of(old self) }
 
   @or_else(
     inner => {
@@ -180,7 +187,7 @@ spec fn Tx.keeps_reads_of_alternatives(self) -> Bool {
 }
 
 spec fn Tx.has_writes_of_last_alternative(self) -> Bool {
-  last Tx.perform_alternative(ended, _) returned _ and @writes.entries() == ended.writes.entries()
+  last Tx.perform_alternative(ended, _) returned _ and @has_writes_of(ended)
 }
 
 // Returns whether the attempt may be committed.
@@ -189,7 +196,9 @@ fn Tx.attempt_actions(edit self, actions: [Action]) -> Bool fails GaveUp {
   claim if succeeds { result == (@status == :running) }
 
   // Nothing is left of an earlier attempt.
-  claim if actions.size == 0 { @writes.entries().size == 0 and @reads.size() == 0 }
+  claim if actions.size == 0 {
+    @writes.entries().size == 0 and @reads.size() == 0 and @count_change == 0
+  }
 
   @attempt(tx => tx.perform(actions)) is not none
 }

@@ -27,6 +27,49 @@ pub spec fn ReadLog.lacks_record(self, header: Address) -> Bool {
   @snapshot().committed_cell(header).value == 0
 }
 
+// Every stripe's count has been read, and they add up to `total`. That stays so wherever the
+// snapshot moves, as long as it keeps those reads.
+pub spec fn ReadLog.has_counted(self, total: Int) -> Bool {
+  (every address: Address {
+    if is_count(address) { @has_read(address) }
+  })
+    and every state: State {
+      if has_same_counts(state, @snapshot()) { sum_of_counts(state, stripe_count) == total }
+    }
+}
+
+spec fn has_same_counts(a: State, b: State) -> Bool {
+  every address: Address {
+    if is_count(address) { a.committed_cell(address) == b.committed_cell(address) }
+  }
+}
+
+// Adds up the counts of the first few stripes.
+pub spec fn sum_of_counts(state: State, stripes: Int) -> Int {
+  if not (0 < stripes <= stripe_count) { return 0 }
+  sum_of_counts(state, stripes - 1) + state.committed_cell(count_address(stripes - 1)).value
+}
+
+// Each of the first few stripes' counts was read at a moment of its own, before `present`.
+spec fn are_counts_from(counts: [Read], moments: [State], present: State) -> Bool {
+  moments.size <= min(counts.size, stripe_count) and every stripe, moment in moments {
+    counts[stripe].address == count_address(stripe)
+      and is_from(counts[stripe], moment)
+      and present.follows(moment)
+  }
+}
+
+// Those counts add up to `total`, in any state that has them all together.
+spec fn add_up_to(moments: [State], total: Int) -> Bool {
+  moments.size <= stripe_count and every state: State {
+    if (every stripe, moment in moments {
+      state.committed_cell(count_address(stripe)) == moment.committed_cell(count_address(stripe))
+    }) {
+      sum_of_counts(state, moments.size) == total
+    }
+  }
+}
+
 pub spec fn ReadLog.keeps_reads_of(self, earlier: ReadLog) -> Bool {
   @has_snapshot() and @log.size >= earlier.log.size and every address: Address {
     if earlier.has_read(address) {

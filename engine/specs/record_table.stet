@@ -24,7 +24,17 @@ pub spec fn RecordTable.is_gone(self, address: Address) -> Bool {
 
 // Returns whether the cell's record is in the table, with something in its header.
 pub spec fn RecordTable.is_alive(self, address: Address) -> Bool {
-  @slots.get(key_of(address)) is some(slots) and slots.first() is some(header) and header.value != 0
+  @slots.get(key_of(address)) is some(slots) and has_living_header(slots)
+}
+
+spec fn has_living_header(slots: [Slot]) -> Bool {
+  slots.first() is some(header) and header.value != 0
+}
+
+// The count hasn't changed, unless that has been noted.
+pub spec fn RecordTable.count_follows(self, earlier: RecordTable) -> Bool {
+  @count_changes > earlier.count_changes
+    or (@count_changes == earlier.count_changes and @alive_count == earlier.alive_count)
 }
 
 spec fn has_same_place(a: Address, b: Address) -> Bool {

@@ -10,8 +10,25 @@ spec fn Stripe.cell(self, address: Address) -> Slot {
   if group < @groups.size and offset < @groups[group].size { @groups[group][offset] } else { blank }
 }
 
+// Returns what a reader finds at an address, which is a cell or the stripe's count.
+spec fn Stripe.shown(self, address: Address) -> Slot { @shown_to(none, address) }
+
+spec fn Stripe.shown_to(self, owner: Owner?, address: Address) -> Slot {
+  if not is_count(address) { return @cell(address) }
+  stamp = first_count_stamp + @records.count_changes
+  Slot {
+    value: @records.alive_count,
+    stamp: if @has_header_locked_by_other(owner) { stamp + lock_bit } else { stamp },
+  }
+}
+
+spec fn Stripe.has_header_locked_by_other(self, owner: Owner?) -> Bool {
+  any staged in @staged.items() { is_header(staged.address) and staged.owner != owner }
+}
+
 spec fn Stripe.has_sample(self, address: Address, sample: Sample) -> Bool {
-  @cell(address) == Slot { value: sample.value, stamp: sample.stamp } and sample.version == @version
+  @shown(address) == Slot { value: sample.value, stamp: sample.stamp }
+    and sample.version == @version
 }
 
 spec fn Stripe.should_accept(
@@ -24,10 +41,10 @@ spec fn Stripe.should_accept(
   caller.memory == @memory
     and (@closer is none or caller.has_turn)
     and (every entry in reads {
-      if stripe_of(entry.address) == stripe { @cell(entry.address).stamp == entry.stamp }
+      if stripe_of(entry.address) == stripe { @shown(entry.address).stamp == entry.stamp }
     })
     and (every write in writes {
-      if stripe_of(write.address) == stripe { @cell(write.address).stamp < gone_stamp }
+      if stripe_of(write.address) == stripe { @shown(write.address).stamp < gone_stamp }
     })
 }
 
@@ -110,6 +127,7 @@ spec fn Stripe.has_no_stamp_ahead(self) -> Bool {
 // This holds between a step's stores, until `end_stores` moves the version.
 spec fn Stripe.is_storing(self, earlier: Stripe, is_busy: Bool) -> Bool {
   @version == earlier.version
+    and @records.count_follows(earlier.records)
     and if earlier.has_no_stamp_ahead() {
       @follows(earlier) and every address: Address {
         @published(address).stamp <= @version + 1 + Int(is_busy) or @is_gone(address)
@@ -239,13 +257,14 @@ spec fn Stripe.keeps_or_wakes(self, earlier: Stripe) -> Bool {
   }
 }
 
-// Every sleeper on a cell that has changed was woken.
+// Every sleeper on a cell or a count that has changed was woken.
 spec fn Stripe.has_woken(self, earlier: Stripe, stripe: Int) -> Bool {
   every address: Address {
     every alarm: tasks.Notify {
       if stripe_of(address) == stripe
           and earlier.is_watched(address, alarm)
-          and @published(address) != earlier.published(address) {
+          and (@published(address) != earlier.published(address)
+            or (is_count(address) and @records.count_changes != earlier.records.count_changes)) {
         is_woken(alarm)
       }
     }
