@@ -69,6 +69,28 @@ fn main() {
 
 Making a record of four cells in one transaction and freeing it in the next takes about 500 ns. While it's alive it takes about 145 bytes: 16 for each cell, and some 80 more.
 
+### Counting them
+`tx.record_count()` says how many records are alive in the memory, including what the block has made and freed so far. Each counts as one, whatever its size. Cells that were made outside blocks don't count, so nor do the bounded queue and the set. A linked queue counts as one, and one more for each item. This is a test for leaks:
+
+```stet
+import scope/stm
+import scope/stm/linked_queue { LinkedQueue }
+
+test "nothing is left" with stm.Memory = stm.new_memory() {
+  reply = stm.atomically(tx => LinkedQueue.new(edit tx))
+  stm.atomically(tx => reply.free(edit tx))  // The test fails without this.
+  expect stm.atomically(tx => tx.record_count()) == 0
+}
+```
+
+Asking is a read. So `tx.retry_unless(tx.record_count() < limit)` sleeps until there's room, and a block that then makes one record never takes the count above the limit.
+
+**What asking costs**
+- It takes 1 to 2 µs, however many records are alive, or about 4 µs once cores are running. Asking again in the same block is next to free.
+- A block that asks can conflict with any transaction that makes or frees a record, and it's the one that runs again. While other cores do that nonstop, it uses up its 16 conflicts and gets an exclusive turn, which takes 2 to 3 ms in all. Their commits wait only for the turn, which is about 30 µs for a block that just asks. A `Session.new(1)` gets there sooner, and holds them up more often.
+- Every make or free wakes all the blocks that asked and then slept, at about 15 µs each. So hold work back in the few tasks that accept it. Letting 1,000 sleeping tasks through four at a time takes 2 s.
+- Blocks that don't ask run up to 5% more instructions for it, and have no conflicts over it.
+
 ## Calls
 | Call | What it does |
 |-|-|
@@ -84,6 +106,7 @@ Making a record of four cells in one transaction and freeing it in the next take
 | `tx.make(values)` | Makes a `Record` with those first values, and panics unless there are 1 to 65,536. It has a `number` and a `size`. `record.at(i)` is one cell, and `record.cells()` is the whole row. |
 | `tx.look_up(number)` | Returns the living record that has the number, or none. It takes any Int, and counts as a read. |
 | `tx.free(record)` | Frees it, but not the records that it links to. That wakes the sleepers that looked it up or used its cells. |
+| `tx.record_count()` | Returns how many records are alive. It counts as a read, which any make or free changes. |
 
 Three example structures come with it, and each of their operations takes `edit tx`:
 - `import scope/stm/bounded_queue` has a `Queue`, with `push`, `pop` and `size`. The first two retry while it's full or empty.
@@ -112,6 +135,8 @@ There's no global clock. A session remembers a version of each stripe, and a rea
 
 A record has a hidden header cell, which holds its size while it's alive. Making and freeing write the header, and a lookup or any use of its cells reads it, so commits, turns and sleepers treat records as they do any cells. No address is used twice, and a stripe keeps its records in a hash table, so nothing is left of a dead one. An attempt takes a hold on each record that it makes or frees, by which others can remove it if the task is stopped.
 
+Each stripe counts its living records as it stores their headers, and asking reads all 64 counts as if they were cells. No commit locks a count for itself, so those that make and free records don't conflict over it. A reader finds it locked while any header in its stripe is.
+
 The bounded queue keeps its cells in one group. The set keeps 64 neighboring keys in each node, finds a node by hashing, and links the nodes in order.
 
 These times are from a noisy virtual machine with four cores, where they vary by a third. The first table is from bench/main.stet, and each figure is the elapsed time divided by the transactions on all cores.
@@ -130,6 +155,8 @@ These times are from a noisy virtual machine with four cores, where they vary by
 | Make a record of four cells, then free it (two transactions) | 500 ns | 260 ns |
 | The same, without a session | 600 ns | 1,100 ns |
 | Push to a shared linked queue, then pop (two transactions) | 1,100 ns | 2,400 ns |
+| Ask for the count of records | 1,000 ns | 1,100 ns |
+| Ask and make a record, then free it (two transactions) | 3,300 ns | 8,000 ns |
 
 The second is from bench/load.stet, which peaks at about 5 MB.
 
@@ -145,19 +172,21 @@ So more cores speed up reading, and work on separate cells, but not tiny transac
 The proofs cover the parts below, each on its own, and only calls that return. The claims are beside the code, and their terms are in specs/ and engine/specs/. That the parts add up to transactions that run as if one at a time is only tested.
 
 **One step in one stripe**
-- A stripe accepts its part of a commit, or locks cells for one, exactly when its cells to write are unlocked and not in a removed record, the reads that it's given of its cells are unchanged, the memory is the right one, and it isn't closed for someone else's turn. A refusal changes nothing.
-- A step that reads returns what the cells hold. A step that writes stores the values that it's given, one for each cell, and leaves the stripe's other addresses alone. Writing the value that a cell already has changes nothing.
+- A stripe accepts its part of a commit, or locks cells for one, exactly when its cells to write are unlocked and neither a count nor in a removed record, the reads that it's given of its cells are unchanged, the memory is the right one, and it isn't closed for someone else's turn. A refusal changes nothing.
+- A step that reads returns what the cells hold. A step that writes stores the values that it's given, one for each cell, and leaves the stripe's other cells alone. Writing the value that a cell already has changes nothing.
 - Locking locks just the cells to be written, and changes no value. Publishing gives an owner's cells their new values, and releasing leaves them as they were. Both unlock them, and leave other owners' locks alone.
 - Every change gives its cell a stamp above both its last one and the stripe's earlier version. Only a new cell's first value has none.
 - A commit's change wakes every sleeper that's watching the cell, and none is forgotten until it's woken or leaves. Unlocking wakes a turn that's waiting. These proofs stop at the one-line function that calls the runtime's wake.
 - A stripe reports a lock as a stopped commit's, or opens after a stopped turn, exactly when the runtime says that the work has ended. These too stop at a one-line function.
 - No two addresses have the same place in the stripes. A row's cells have different addresses, within groups that are given out only once.
 - A record's number is given out only once, and each of its cells leads back to its own header. A record is removed only while its header holds 0 and none of it is locked. That changes no other cell, and it stays removed.
+- A stripe's count is the number of its records whose headers don't hold 0. Every change to it raises its stamp, and a commit that changes it wakes the sleepers that watch it. Readers find it locked exactly while a header there is, except that a commit's check overlooks that commit's own locks.
 
 **A block**
 - A read returns what the transaction last wrote to the cell, or else the cell's value in a snapshot. All of an attempt's reads fit one snapshot, whatever other cores do between its steps. That includes scans, `read_ahead`, `follow`, and attempts that are discarded.
 - An alternative that retries or fails leaves the writes exactly as they were, however deeply it's nested, and its reads stay in the log. One that succeeds keeps its reads and its writes. The exception is an attempt that has met a conflict, which is final. A new attempt starts with no reads or writes.
 - Making and freeing a record write to its own addresses, and to no others, so an alternative undoes them with its other writes. A lookup returns what the record's header holds in the transaction's own writes, or else in the snapshot. That leaves out a lookup that gets none in an exclusive turn.
+- Asking for the count returns the sum of the stripes' counts in the same snapshot, plus the attempt's own tally, however often it asks. The tally starts at 0, rises by one with each make and falls by one with each free, and is put back when an alternative is abandoned.
 
 Those are proved for any list of calls to a `Tx`, which stands in for your block. The snapshot proof assumes what engine/witness.stet says of the memory. Most of that repeats the stripe's claims, and is copied by hand. The rest is that a commit takes effect at one moment, while it holds its locks. The next part supports that, but no proof joins the two.
 
@@ -179,15 +208,17 @@ A read or a commit that always reported a conflict would satisfy these claims, s
 - That those orders add up to a stopped commit that's wholly done or undone. That readers, writers, turns and sleepers all notice one, and that nothing deadlocks.
 - That using a record that's gone panics, that a freed record never comes back to life, and that a lookup which got none stays true for the rest of its attempt.
 - That freeing a record wakes its sleepers, and that a dead record's room is given back.
+- That a commit changes the count by its block's tally, so that it's 0 once everything is freed. That blocks which don't ask have no conflicts over it, and how long asking takes.
 - The two queues and the set.
 
 **The tests**
-- Generated transactions, with scans, records, nested alternatives and failures, are compared with a plain version. They run in turn, and on simulated cores in many orders, where what an observer sees on every attempt has to fit one serial order too.
+- Generated transactions, with scans, records, counts, nested alternatives and failures, are compared with a plain version. They run in turn, and on simulated cores in many orders, where what an observer sees on every attempt has to fit one serial order too.
 - Conflicts, wake-ups, turns and cancels are each staged by hand, and the first three are simulated as well. In generated lines of turns and commits, a commit waits only during the turns that were asked for before it.
 - A limit on memory stops each kind of commit, and a turn, at each of their steps. Readers, writers, turns and sleepers then meet what's left, also on simulated cores, and some are stopped too. Others meet a commit that's only slow. A limit stops a sleeper as well.
 - test/short_of_memory.stet runs transactions under a real limit that's all but full, with anything from nothing to 32 KB left.
 - Every misuse of a record is tried after each way that it can die, and a transaction that makes and frees records is stopped at each step.
 - test/many_records.stet runs records at full size on real threads. test/record_memory.stet checks the process's peak memory as they're freed, abandoned, or left by stopped tasks.
+- The count is asked for, and slept on, after a stop at each step of a commit. test/record_count.stet holds it to a limit on real threads, and times asking with a million records alive.
 - The queues and the set are compared with plain lists, and combined on simulated cores.
 - test/copied_memory.sh checks that the compiler refuses to copy a memory.
 - test/stress.stet uses real threads, with a transaction over 1,000,000 cells among small ones, 10,000 sleepers, and tasks that a limit on CPU time or memory stops as they commit.
