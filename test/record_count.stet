@@ -80,28 +80,29 @@ fn time_to_ask() -> Duration {
   Clock.monotonic() - start
 }
 
-// Returns the best of many times, which other work on the machine doesn't add to.
-fn best_time_to_ask(record_count: Int, good_enough: Duration) -> Duration {
-  with stm.Memory = stm.new_memory() {
-    for _ in 0..record_count { _ = atomically(tx => tx.make([1])) }
-    check(count() == record_count, "every record is counted")
-    var best = time_to_ask()
-    for _ in 0..100 {
-      if best > good_enough { best = min(best, time_to_ask()) }
-    }
-
-    best
-  }
+fn make_records(record_count: Int) {
+  for _ in 0..record_count { _ = atomically(tx => tx.make([1])) }
+  check(count() == record_count, "every record is counted")
 }
 
+// The machine's speed drifts, so each round times both memories, and the median round decides.
 fn asking_is_as_fast_with_a_million() {
-  allowed = best_time_to_ask(10, 0s) * 2
-  check(best_time_to_ask(1_000_000, allowed) <= allowed, "asking doesn't slow down")
+  make_records(1_000_000)
+  rounds = List.filled_by(21, _ => {
+    with_ten = with stm.Memory = stm.new_memory() {
+      make_records(10)
+      time_to_ask()
+    }
+
+    time_to_ask() <= with_ten * 2
+  })
+
+  check(rounds.count(is_fast => is_fast) > rounds.size / 2, "asking doesn't slow down")
 }
 
 fn main() {
   :whole(_) = tasks.within(5m, () => {
-    asking_is_as_fast_with_a_million()
+    with stm.Memory = stm.new_memory() { asking_is_as_fast_with_a_million() }
     for core_count in [4, 5] {
       with stm.Memory = stm.new_memory() { own_records_are_counted_with_no_conflict(core_count) }
     }
