@@ -172,7 +172,10 @@ So more cores speed up reading, and work on separate cells, but not tiny transac
 The proofs cover the parts below, each on its own, and only calls that return. The claims are beside the code, and their terms are in specs/ and engine/specs/. That the parts add up to transactions that run as if one at a time is only tested.
 
 **One step in one stripe**
-- A stripe accepts its part of a commit, or locks cells for one, exactly when its cells to write are unlocked and neither a count nor in a removed record, the reads that it's given of its cells are unchanged, the memory is the right one, and it isn't closed for someone else's turn. A refusal changes nothing.
+- A stripe accepts its part of a commit, or locks cells for one, exactly when all of these hold. A refusal changes nothing.
+  - The reads that it's asked to check are of cells that are unlocked and unchanged.
+  - No cell to be written is locked, is in a removed record, or is the stripe's count.
+  - The memory is the right one, and the stripe isn't closed for someone else's turn.
 - A step that reads returns what the cells hold. A step that writes stores the values that it's given, one for each cell, and leaves the stripe's other cells alone. Writing the value that a cell already has changes nothing.
 - Locking locks just the cells to be written, and changes no value. Publishing gives an owner's cells their new values, and releasing leaves them as they were. Both unlock them, and leave other owners' locks alone.
 - Every change gives its cell a stamp above both its last one and the stripe's earlier version. Only a new cell's first value has none.
@@ -180,13 +183,14 @@ The proofs cover the parts below, each on its own, and only calls that return. T
 - A stripe reports a lock as a stopped commit's, or opens after a stopped turn, exactly when the runtime says that the work has ended. These too stop at a one-line function.
 - No two addresses have the same place in the stripes. A row's cells have different addresses, within groups that are given out only once.
 - A record's number is given out only once, and each of its cells leads back to its own header. A record is removed only while its header holds 0 and none of it is locked. That changes no other cell, and it stays removed.
-- A stripe's count is the number of its records whose headers don't hold 0. Every change to it raises its stamp, and a commit that changes it wakes the sleepers that watch it. Readers find it locked exactly while a header there is, except that a commit's check overlooks that commit's own locks.
+- A stripe's count is the number of its living records, which are those whose headers don't hold 0. Every change to the count raises its stamp, and a commit that changes it wakes the sleepers that watch it.
+- A reader finds a stripe's count locked exactly while a header in that stripe is locked. When a commit checks its own read of the count, only other commits' locks matter.
 
 **A block**
 - A read returns what the transaction last wrote to the cell, or else the cell's value in a snapshot. All of an attempt's reads fit one snapshot, whatever other cores do between its steps. That includes scans, `read_ahead`, `follow`, and attempts that are discarded.
 - An alternative that retries or fails leaves the writes exactly as they were, however deeply it's nested, and its reads stay in the log. One that succeeds keeps its reads and its writes. The exception is an attempt that has met a conflict, which is final. A new attempt starts with no reads or writes.
-- Making and freeing a record write to its own addresses, and to no others, so an alternative undoes them with its other writes. A lookup returns what the record's header holds in the transaction's own writes, or else in the snapshot. That leaves out a lookup that gets none in an exclusive turn.
-- Asking for the count returns the sum of the stripes' counts in the same snapshot, plus the attempt's own tally, however often it asks. The tally starts at 0, rises by one with each make and falls by one with each free, and is put back when an alternative is abandoned.
+- Making and freeing a record write to its own addresses, and to no others, so an alternative undoes them with its other writes. A lookup returns what the record's header holds in the transaction's own writes, or else in the snapshot. That isn't proved of a lookup that gets none during an exclusive turn.
+- Asking for the count returns the sum of the stripes' counts in that same snapshot, plus one for each record that the attempt has made, less one for each that it has freed. What an abandoned alternative made or freed doesn't count.
 
 Those are proved for any list of calls to a `Tx`, which stands in for your block. The snapshot proof assumes what engine/witness.stet says of the memory. Most of that repeats the stripe's claims, and is copied by hand. The rest is that a commit takes effect at one moment, while it holds its locks. The next part supports that, but no proof joins the two.
 
@@ -208,7 +212,7 @@ A read or a commit that always reported a conflict would satisfy these claims, s
 - That those orders add up to a stopped commit that's wholly done or undone. That readers, writers, turns and sleepers all notice one, and that nothing deadlocks.
 - That using a record that's gone panics, that a freed record never comes back to life, and that a lookup which got none stays true for the rest of its attempt.
 - That freeing a record wakes its sleepers, and that a dead record's room is given back.
-- That a commit changes the count by its block's tally, so that it's 0 once everything is freed. That blocks which don't ask have no conflicts over it, and how long asking takes.
+- That a commit changes the count by just what its block made and freed, so that it's 0 once everything is freed. That a limit on the count holds across cores. That blocks which don't ask have no conflicts over it, and how long asking takes.
 - The two queues and the set.
 
 **The tests**
