@@ -1,6 +1,8 @@
 import cores
 import sim
 import tasks
+import ./bounded_queue { Queue }
+import ./linked_queue { LinkedQueue }
 
 // Each test gets a new memory.
 with Memory = new_memory()
@@ -782,4 +784,98 @@ test "a write can't fail with Abort, and neither it nor an alternative uses a po
   cell = make_record([0]).at(0)
   atomically(tx => write_in_alternative(edit tx, cell))
   expect value_of(cell) == 1
+}
+
+// The ways in which a block can go through all of a structure's items.
+type Chase = pop_linked | pop_bounded | pop_counted | scan | scan_ahead
+
+// Just one of these has items. In the row they're the cells that hold 1.
+data Chased { chase: Chase, linked: LinkedQueue, bounded: Queue, row: Cells, added: Cell }
+
+const max_chased = 12_000
+
+fn Chased.new(chase: Chase) -> Chased {
+  Chased {
+    chase,
+    linked: atomically(tx => LinkedQueue.new(edit tx)),
+    bounded: Queue.new(max_chased),
+    row: Cells.filled(max_chased, 0),
+    added: Cell.new(0),
+  }
+}
+
+fn Chased.add_item(self, edit tx: Tx) {
+  position = tx.read(@added)
+  if position + 1 == max_chased { panic("the block should have finished by now") }
+  tx.write(@added, position + 1)
+  match @chase {
+    :pop_linked | :pop_counted => @linked.push(edit tx, 1)
+    :pop_bounded => @bounded.push(edit tx, 1)
+    :scan | :scan_ahead => tx.write(@row.at(position), 1)
+  }
+}
+
+// Takes the items, and counts them. After each, another transaction tries to add `rate` more.
+fn Chased.go_through(self, edit tx: Tx, rate: Int) -> Int {
+  size = if @chase == :pop_counted { @linked.size(edit tx) } else { 0 }
+  var count = 0
+  while match @chase {
+    :pop_linked => tx.maybe(inner => @linked.pop(edit inner)) == 1
+    :pop_bounded => tx.maybe(inner => @bounded.pop(edit inner)) == 1
+    :pop_counted => count < size and @linked.pop(edit tx) == 1
+    :scan => tx.read(@row.at(count)) == 1
+    :scan_ahead => tx.read_ahead(@row.at(count), 3) == 1
+  } {
+    if @chase is :scan | :scan_ahead { tx.write(@row.at(count), 2) }
+    count += 1
+    meanwhile(other => for _ in 0..rate { @add_item(edit other) })
+  }
+
+  count
+}
+
+test "a block finishes with every item, though others add them as fast as it reads or faster" {
+  set_time_limit(120s)
+  (chased, backlog, rate) = (Chased.new(each(Chase.all)), each(1, 300), each(1, 2))
+  atomically(tx => for _ in 0..backlog { chased.add_item(edit tx) })
+  var session = Session.new(each(1, default_max_conflicts, 1_000_000))
+  expect session.atomically(tx => chased.go_through(edit tx, rate)) == value_of(chased.added)
+  expect session.counts.exclusive_turns <= 1
+}
+
+test "a block that others keep ahead of gives up at its deadline" {
+  chased = Chased.new(each(Chase.all))
+  atomically(tx => for _ in 0..300 { chased.add_item(edit tx) })
+  expect tasks.limit_waits(1s, () => atomically(tx => {
+    sim.block_core(2s)
+    chased.go_through(edit tx, 1)
+  })) fails :timed_out
+}
+
+test "a long block needs no turn for changes that are earlier, elsewhere or few" {
+  (row, other) = (Cells.grouped(3000, each(1, usual_group_size)), Cell.new(0))
+  var session = Session.new()
+  for value in 1..=2 {
+    atomically(tx => for i in 0..row.size { tx.write(row.at(i), value) })
+    session.atomically(
+      tx => for i in 0..row.size {
+        if i % 10 == 0 { interfere([(other, i)]) }
+        if i % 300 == 0 { interfere([(row.at(i + 100), 0)]) }
+        add(edit tx, row.at(i), 5)
+      }
+    )
+  }
+
+  expect session.counts == Counts {}
+}
+
+test "a long block that doesn't grow gets its turn after the set number of conflicts" {
+  row = Cells.filled(2000, 0)
+  var session = Session.new(5)
+  session.atomically(tx => {
+    for i in 0..row.size { add(edit tx, row.at(i), 1) }
+    interfere([(row.at(0), tx.read(row.at(0)))])
+  })
+
+  expect session.counts == Counts { conflicts: 5, exclusive_turns: 1 }
 }
