@@ -8,7 +8,7 @@ None.
 2. My writes take effect all together or not at all, exactly once, as if the transactions had run one at a time. No update is lost.
 3. An alternative that's abandoned leaves no writes behind, and nor does a block that fails, panics or is canceled.
 4. A block that sleeps wakes when any cell that it read changes, even one that only an abandoned alternative read, when a record that it looked up or read is freed, or when a count of records that it asked for changes. No wake-up is lost.
-5. My transaction can't starve: after the set number of conflicts it gets an exclusive turn, in which it can't conflict.
+5. My transaction can't starve: after the set number of conflicts it gets an exclusive turn, in which it can't conflict. It finishes even if other tasks never stop committing, and it loses and repeats none of their items.
 6. Transactions never deadlock over locks, whatever order they use cells in, and an exclusive turn always ends with its block.
 7. A stopped task's transaction happens entirely or not at all, and nobody ever sees a part of it, whether or not its cleanups run.
 8. No stopped task, however little memory it had left, keeps other tasks' transactions from finishing or their sleepers from waking.
@@ -23,6 +23,7 @@ None.
 - A block that retries without having read a cell or asked for the count of records sleeps until its task is canceled. Reading back its own write doesn't count.
 - All the sleepers on a cell wake when it changes, in no set order.
 - A transaction's count of conflicts carries over its sleeps. A retry during an exclusive turn ends the turn, and starts the count again.
+- A block that has read 16 cells that others changed while it ran may count a conflict at the next such cell, and gets its turn at its next conflict. So does one whose attempt conflicts at twice the length of its first long one, which is one of over a thousand reads and writes. That's so however many conflicts its session allows.
 - Turns are given in the order that they were asked for. Under overload, a task that's close to its deadline may be passed over.
 - The commits that a turn held up all go on when it ends, in no set order. One may meet another turn that was asked for before it, but a later one waits for it.
 - A task that computes for long without waiting holds up its core's other tasks. If one of those has the turn, other cores' commits wait too. If one is waiting for a turn, or for one to end, so do later turns.

@@ -115,10 +115,10 @@ Three example structures come with it, and each of their operations takes `edit 
 
 ## Things to know
 - **A block may run more than once.** The compiler stops it from waiting, changing a variable that it captures, or calling `atomically`. It doesn't stop it from printing or calling a shared port, and those aren't undone. A discarded attempt's result is dropped, which runs any `cleanup` that it has, so build such a value after the block.
-- **After 16 conflicts,** or the number that its session was given, a transaction gets an exclusive turn. Other commits wait until its block ends, and reads go on.
+- **After 16 conflicts,** or the number that its session was given, a transaction gets an exclusive turn. Other commits wait until its block ends, and reads go on. It gets its turn sooner if other commits keep giving it more to read, as when it drains a queue that another core is filling. Being long doesn't earn it one.
 - **A sleeper can keep losing an item to other tasks.** Only conflicts earn a turn. If another task always takes the item first, the sleeper just goes back to sleep.
-- **To limit a wait,** use `tasks.limit_waits(2s, () => stm.atomically(…))`. If its task is canceled or runs out of time, `atomically` fails with a `tasks.CancelReason` and writes nothing.
-- **A limit may stop a task at any step.** Its transaction is then wholly done or wholly undone, even if none of its cleanups can run, and other tasks' transactions and sleepers carry on by themselves. The stop doesn't say which it was, so if you need to know, have the block write a cell that does.
+- **To limit a wait,** use `tasks.limit_waits(2s, () => stm.atomically(…))`. If its task is canceled or runs out of time, `atomically` fails with a `tasks.CancelReason` and writes nothing. An attempt that's under way when the deadline passes may still commit.
+ may stop a task at any step.** Its transaction is then wholly done or wholly undone, even if none of its cleanups can run, and other tasks' transactions and sleepers carry on by themselves. The stop doesn't say which it was, so if you need to know, have the block write a cell that does.
 - **A cleanup that has no room to run still has a cost,** since the runtime tries it for 5 s before it gives up. If the stopped work made the value after it asked for an exclusive turn or began to wait for one to end, later turns wait that long, and so may the commits that were already waiting. A sleeper has a cleanup too. If that's dropped, each cell that it read keeps a small entry until it next changes.
 - **Cells that aren't in a record last as long as their memory.** Make them outside blocks, or each attempt makes more. Using a cell, a record or a session with another memory panics. A number is only an Int, and there it may find some other record.
 - **Using a record that's been freed, or was never committed, panics.** That goes for reading, writing and freeing, and the transaction writes nothing. So if another task may free a record or a queue, look it up in each block. A sleeper that only kept its cell panics when it wakes.
@@ -206,7 +206,7 @@ Those are proved for any list of calls to a `Tx`, which stands in for your block
 A read or a commit that always reported a conflict would satisfy these claims, so it's only tested that they succeed when they should.
 
 **These are only tested:**
-- The session's loop: that only a block that ran to its end is committed, just once and with no other writes, and that conflicts lead to a turn.
+- The session's loop: that only a block that ran to its end is committed, just once and with no other writes, and that conflicts lead to a turn. That a block finishes when other commits keep giving it more to read.
 - That a turn shuts other commits out, always ends, and then lets them in. That a sleeper watches every cell that it read.
 - That `row.at` picks the right one of its row's addresses, and that `Cells.of` and `Cells.filled` give each cell its first value.
 - That those orders add up to a stopped commit that's wholly done or undone. That readers, writers, turns and sleepers all notice one, and that nothing deadlocks.
@@ -224,6 +224,7 @@ A read or a commit that always reported a conflict would satisfy these claims, s
 - test/many_records.stet runs records at full size on real threads. test/record_memory.stet checks the process's peak memory as they're freed, abandoned, or left by stopped tasks.
 - The count is asked for, and slept on, after a stop at each step of a commit. test/record_count.stet holds it to a limit on real threads, and times asking with a million records alive.
 - The queues and the set are compared with plain lists, and combined on simulated cores.
+- Blocks go through queues and rows in several ways while a rival adds items faster. test/long_blocks.stet does that at full size on real threads.
 - test/copied_memory.sh checks that the compiler refuses to copy a memory.
 - test/stress.stet uses real threads, with a transaction over 1,000,000 cells among small ones, 10,000 sleepers, and tasks that a limit on CPU time or memory stops as they commit.
 

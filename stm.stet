@@ -11,6 +11,7 @@ import ./engine/commit
 import ./engine/layout {
   Address, Row, header_for, header_of, is_in_record, max_group_bits, usual_group_bits,
 }
+import ./engine/patience { Patience }
 import ./engine/reads { Lookups, ReadLog, sum_of_counts }
 import ./engine/records { RecordLog }
 import ./engine/recovery
@@ -433,7 +434,8 @@ inline fn Tx.run<R: Owned, E>(edit self, block: fn(edit Tx) -> R fails E | Abort
 //
 // The block runs again after each conflict, so it should have no effects but its writes. It can't
 // wait, change a variable that it captures, or start another transaction. After
-// `default_max_conflicts` conflicts it gets an exclusive turn, in which it can't have another.
+// `default_max_conflicts` conflicts it gets an exclusive turn, in which it can't have another. It
+// gets one sooner if other commits keep giving it more to read.
 //
 // This fails with a CancelReason, and writes nothing, if its task is canceled or reaches its
 // deadline first. To run a transaction after that, call this inside `as_cleanup`.
@@ -475,18 +477,18 @@ pub inline fn Session.atomically<R: Owned, E>(
   if @is_yield_due() or tasks.is_canceled() { @yield() }
 
   // A sleep doesn't reset this, or a block that sleeps between its conflicts could starve.
-  var conflicts = 0
+  var patience = Patience.new(@max_conflicts)
   loop {
-    if conflicts < @max_conflicts {
+    if not patience.is_spent() {
       if @attempt(block, has_turn: false) is some(value) {
         if not @is_shut_out or @commit_between_turns() { return value }
       }
     } else {
       if @attempt_in_turn(block) is some(value) { return value }
-      conflicts = 0
+      patience = Patience.new(@max_conflicts)
     }
 
-    conflicts = @wait_to_try_again(conflicts)
+    @wait_to_try_again(edit patience)
   }
 }
 
@@ -538,14 +540,14 @@ fn Session.commit_with_records(edit self) -> Bool {
   true
 }
 
-// Sleeps after a retry, or pauses after a conflict. Returns the new number of conflicts.
-fn Session.wait_to_try_again(edit self, conflicts: Size) -> Size fails tasks.CancelReason {
+// Sleeps after a retry, or pauses after a conflict.
+fn Session.wait_to_try_again(edit self, edit patience: Patience) fails tasks.CancelReason {
   lookups = @tx.record_log?.lookups else Lookups {}
   @tx.end_attempt()
-  is_conflict = @tx.status != :retrying
-  if is_conflict {
+  if @tx.status != :retrying {
     @backoff.pause_after_conflict(@tx.reads.size())
     @counts.conflicts += 1
+    patience.count_conflict(@tx.reads.size() + @tx.writes.size(), @tx.reads.is_outrun())
 
     // A read settles a stopped commit that's in its way, but a cell may be written without one.
     recovery.settle_for_writes(@tx.writes.entries())
@@ -555,7 +557,6 @@ fn Session.wait_to_try_again(edit self, conflicts: Size) -> Size fails tasks.Can
   }
 
   @yield()
-  conflicts + Int(is_conflict)
 }
 
 fn Session.wait_for_change(edit self, lookups: Lookups) fails tasks.CancelReason {

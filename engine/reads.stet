@@ -37,6 +37,11 @@ const max_ahead = 15
 const max_long_checks = 8
 const long_check_size = 1024
 
+// A read is fresh if its cell changed after the attempt began. Moving the snapshot for every one
+// would let other commits keep a block going forever, as by pushing to a queue that it's draining.
+// So an attempt that has made this many is outrun, and its next move is a conflict.
+const max_fresh_reads = 16
+
 // The neighboring cells that a scan read from one fetch. Stamps only rise, so the cells are all
 // unchanged as long as their stamps have the same sum.
 type Span { first: Address, size: Size = 0, stamp_sum: Int = 0 }
@@ -64,6 +69,9 @@ pub type ReadLog {
 
   // This has a version for each stripe, or is empty if they aren't worth remembering yet.
   known_versions: List<Size> = [],
+
+  // What those were when this attempt first learned them all, if it has.
+  first_versions: List<Size> = [],
 
   // The reads that this attempt has checked again since it last learned all the versions.
   check_count: Size = 0,
@@ -236,7 +244,17 @@ pub inline fn ReadLog.clear(edit self) {
   @log.clear()
   @spans.clear()
   @ahead_size = 0
+  @first_versions.clear()
   @check_count = 0
+}
+
+// This misses the fresh reads that came before the attempt first learned all the versions. It does
+// that within a few moves.
+pub fn ReadLog.is_outrun(self) -> Bool {
+  not @first_versions.is_empty()
+    and max_fresh_reads <= @entries().count(entry => {
+      entry.stamp > @first_versions[stripe_of(entry.address)] and not is_count(entry.address)
+    })
 }
 
 // Notes a version that the stripe has had. Call it only as the snapshot is moved, or once the
@@ -371,6 +389,7 @@ inline fn ReadLog.catch_up(
 
   var sample = first
   if @has_checked_too_much() {
+    if @is_outrun() { return none }
     @learn_all_versions()
     sample = @witness.sample(memory, address)
   } else if @log.size >= few_reads and sample.stamp > sample.version {
@@ -468,6 +487,7 @@ fn ReadLog.learn_all_versions(edit self) {
   @remember_versions()
   for stripe in 0..stripe_count { @known_versions[stripe] = @witness.advance(stripe) }
 
+  if @first_versions.is_empty() { @first_versions.extend(@known_versions) }
   @check_count = 0
 }
 
