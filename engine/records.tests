@@ -339,3 +339,28 @@ test "the records of blocks that panic are removed by those that come after" {
     expect stored_count() <= 2
   }
 }
+
+test "a block that looks up its own abandoned record retries once, and sleeps" {
+  (gate, max_conflicts) = (Cell.new(0), each(16, 0))
+  var session = Session.new(max_conflicts)
+  _ = tasks.all(
+    () => session.atomically(tx => {
+      expect Memory.add_record.calls.size < 2  // Time would stand still if the block spun.
+      _ = tx.maybe(inner => {
+        record = inner.make([1])
+        if inner.read(gate) == 0 { fail Refused { record } }
+      }) catch Refused { record } {
+        expect tx.look_up(record.number) is none
+      }
+
+      tx.retry_unless(tx.read(gate) == 1)
+    }),
+    () => {
+      _ = tasks.sleep(500ms)
+      atomically(tx => tx.write(gate, 1))
+    },
+  )
+
+  expect session.counts == stm.Counts { retries: 1, exclusive_turns: 2 * Int(max_conflicts == 0) }
+  expect atomically(tx => tx.record_count()) == 1
+}
