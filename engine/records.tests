@@ -364,3 +364,47 @@ test "a block that looks up its own abandoned record retries once, and sleeps" {
   expect session.counts == stm.Counts { retries: 1, exclusive_turns: 2 * Int(max_conflicts == 0) }
   expect atomically(tx => tx.record_count()) == 1
 }
+
+// These name the record that the block made so many before its last, even in an alternative.
+type Age = Int where 0 <= it < 3
+type Deed = make | look_up(Age) | free(Age) | count | abandon(List<Deed>)
+
+data Abandoned { numbers: List<Int> }
+
+// Returns the numbers, and then those of the records that it made.
+fn perform(edit tx: Tx, deeds: [Deed], earlier: [Int]) -> List<Int> fails stm.Abort {
+  var numbers = copy earlier
+  for deed in deeds {
+    match deed {
+      :make => numbers.push(tx.make([1]).number)
+      :look_up(age) => _ = tx.look_up(numbers[numbers.size - 1 - age])
+      :free(age) => if tx.look_up(numbers[numbers.size - 1 - age]) is some(record) {
+        tx.free(record)
+      }
+      :count => _ = tx.record_count()
+      :abandon(inner) => _ = tx.maybe(alternative => {
+        if not inner.is_empty() {
+          fail Abandoned { numbers: perform(edit alternative, inner, numbers) }
+        }
+      }) catch Abandoned(abandoned) {
+        numbers = abandoned.numbers
+      }
+    }
+  }
+
+  numbers
+}
+
+test "nothing that a block does with records wakes it or conflicts with it" (deeds: List<Deed>) {
+  numbers = [never_committed().number, make([1]).number, make([1]).number]
+  (max_conflicts, should_retry) = (each(16, 0), each(true, false))
+  var session = Session.new(max_conflicts)
+  tasks.limit_waits(1s, () => session.atomically(tx => {
+    sim.block_core(10ms)  // So a block that spins reaches its deadline.
+    _ = perform(edit tx, deeds, numbers)
+    tx.retry_unless(not should_retry)
+  })) catch :timed_out {}
+
+  expect session.counts
+    == stm.Counts { retries: Int(should_retry), exclusive_turns: Int(max_conflicts == 0) }
+}
