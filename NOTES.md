@@ -7,7 +7,7 @@ None.
 1. My block never sees a mixture of old and new values, even on an attempt that's discarded. That includes which records are alive, and how many.
 2. My writes take effect all together or not at all, exactly once, as if the transactions had run one at a time. No update is lost.
 3. An alternative that's abandoned leaves no writes behind, and nor does a block that fails, panics or is canceled.
-4. A block that sleeps wakes when any cell that it read changes, even one that only an abandoned alternative read, when a record that it looked up or read is freed, or when a count of records that it asked for changes. No wake-up is lost.
+4. A block that sleeps wakes when any cell that it read changes, even one that only an abandoned alternative read, when a record that it looked up or read is freed, or when a count of records that it asked for changes. No wake-up is lost, and it sleeps while nothing that it read changes.
 5. My transaction can't starve: after the set number of conflicts it gets an exclusive turn, in which it can't conflict. It finishes even if other tasks never stop committing, and it loses and repeats none of their items.
 6. Transactions never deadlock over locks, whatever order they use cells in, and an exclusive turn always ends with its block.
 7. A stopped task's transaction happens entirely or not at all, and nobody ever sees a part of it, whether or not its cleanups run.

@@ -271,6 +271,8 @@ pub fn Tx.record_count(edit self) -> Int fails Abort uses Memory {
 
 // Returns the record's size in the snapshot, which is 0 unless it's alive there.
 fn Tx.committed_size(edit self, header: Cell) -> Int fails Abort {
+  // An abandoned alternative's records have to go first, or removing one would change what's read.
+  records_in(edit @record_log).let_go_of_undone(@writes)
   size = @reads.read_header(
     header.memory,
     header.address,

@@ -64,7 +64,7 @@ pub fn RecordLog.end_attempt(edit self) {
 }
 
 // One block may abandon any number of alternatives, so their records don't wait for it to end.
-fn RecordLog.let_go_of_undone(edit self, writes: WriteLog) {
+pub fn RecordLog.let_go_of_undone(edit self, writes: WriteLog) {
   while @held.last() is some(held) and writes.get(held.header) is none { @let_go_of_last() }
 }
 
