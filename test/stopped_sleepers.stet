@@ -2,6 +2,7 @@
 
 import stm { Cells, Tx, atomically }
 import tasks
+import unix { Process }
 
 const kb = 1024
 
@@ -44,7 +45,45 @@ fn a_later_sleeper_wakes(row: Cells) {
   )
 }
 
+// The limits reach from too little to begin a block, up to enough to sleep.
+fn any_limit_is_prompt(row: Cells) {
+  var limit = kb
+  while callers_return_promptly(20, row, limit) > 0 { limit += max(limit / 16, 512) }
+}
+
+fn peak() -> Int {
+  :ok(_, _, bytes) = Process.resource_usage() else panic("the peak can't be read")
+  bytes
+}
+
+// A second task takes the work over its limit, once the first is asleep.
+fn stop_a_sleeper_on(row: Cells) {
+  _ = tasks.isolated(
+    limits: tasks.Limits { memory: 1024 * kb },
+    () => tasks.all(
+      () => atomically(tx => read_and_retry(edit tx, row)),
+      () => {
+        _ = tasks.sleep(1ms)
+        List.filled(2048 * kb, u8(1)).has(0)
+      },
+    ),
+  ) catch tasks.StopReport { reason: :memory, .. } {}
+}
+
+// Their entries would take over 100 MB.
+fn stopped_sleepers_leave_nothing() {
+  before = peak()
+  for _ in 0..200 { stop_a_sleeper_on(Cells.filled(5000, 0)) }
+  check(peak() - before < 10_000 * kb, "a stopped sleeper leaves nothing behind")
+}
+
 fn main() {
+  with stm.Memory = stm.new_memory() {
+    stopped_sleepers_leave_nothing()
+    for size in [0, 20, 200, 5000] { any_limit_is_prompt(Cells.filled(size, 1)) }
+    any_limit_is_prompt(Cells.grouped(5000, 5000))
+  }
+
   for limit in [14, 12, 16, 20] {
     with stm.Memory = stm.new_memory() {
       row = Cells.filled(200, 1)
