@@ -119,7 +119,9 @@ Three example structures come with it, and each of their operations takes `edit 
 - **A sleeper can keep losing an item to other tasks.** Only conflicts earn a turn. If another task always takes the item first, the sleeper just goes back to sleep.
 - **To limit a wait,** use `tasks.limit_waits(2s, () => stm.atomically(…))`. If its task is canceled or runs out of time, `atomically` fails with a `tasks.CancelReason` and writes nothing. An attempt that's under way when the deadline passes may still commit.
  may stop a task at any step.** Its transaction is then wholly done or wholly undone, even if none of its cleanups can run, and other tasks' transactions and sleepers carry on by themselves. The stop doesn't say which it was, so if you need to know, have the block write a cell that does.
-- **A cleanup that has no room to run still has a cost,** since the runtime tries it for 5 s before it gives up. If the stopped work made the value after it asked for an exclusive turn or began to wait for one to end, later turns wait that long, and so may the commits that were already waiting. A sleeper has a cleanup too. If that's dropped, each cell that it read keeps a small entry until it next changes.
+- **A cleanup that has no room to run still has a cost,** since the runtime tries it for 5 s before it gives up. If the stopped work made the value after it asked for an exclusive turn or began to wait for one to end, later turns wait that long, and so may the commits that were already waiting.
+- **A stopped sleeper's caller gets control back at once,** and the sleeper leaves nothing behind, however small its own limit on memory is. The exception is a limit that it shares with other work, which keeps all but some 12 KB of it. The runtime then can't start even an empty cleanup, and without one, every stopped sleeper would stay on its cells. In that case the caller waits for 5 s, or up to about 7 s when 200 are stopped together, and each cell that the sleeper read may keep a small entry until it next changes.
+- **A sleeper may take about 180 bytes for each cell that it read.**
 - **Cells that aren't in a record last as long as their memory.** Make them outside blocks, or each attempt makes more. Using a cell, a record or a session with another memory panics. A number is only an Int, and there it may find some other record.
 - **Using a record that's been freed, or was never committed, panics.** That goes for reading, writing and freeing, and the transaction writes nothing. So if another task may free a record or a queue, look it up in each block. A sleeper that only kept its cell panics when it wakes.
 - **A freed record's room comes back when its transaction ends,** even if the same block made it. What a stopped task left comes back as others make and free records. The room serves any size, though a few survivors among many freed records can keep some of it for their own size. A limit on a task's memory counts its transaction's logs, but not the records.
@@ -219,6 +221,7 @@ A read or a commit that always reported a conflict would satisfy these claims, s
 - Generated transactions, with scans, records, counts, nested alternatives and failures, are compared with a plain version. They run in turn, and on simulated cores in many orders, where what an observer sees on every attempt has to fit one serial order too.
 - Conflicts, wake-ups, turns and cancels are each staged by hand, and the first three are simulated as well. In generated lines of turns and commits, a commit waits only during the turns that were asked for before it.
 - A limit on memory stops each kind of commit, and a turn, at each of their steps. Readers, writers, turns and sleepers then meet what's left, also on simulated cores, and some are stopped too. Others meet a commit that's only slow. A limit stops a sleeper as well.
+- test/stopped_sleepers.stet stops crowds of sleepers at limits from 1 KB up, times their callers, and checks that nothing is left.
 - test/short_of_memory.stet runs transactions under a real limit that's all but full, with anything from nothing to 32 KB left.
 - Every misuse of a record is tried after each way that it can die, and a transaction that makes and frees records is stopped at each step.
 - test/many_records.stet runs records at full size on real threads. test/record_memory.stet checks the process's peak memory as they're freed, abandoned, or left by stopped tasks.

@@ -301,7 +301,7 @@ test "a sleeper gives up at its deadline, and writes nothing" {
   })) fails :timed_out
 
   expect value_of(marker) == 0
-  expect Memory.unwatch.calls.sum(call => call.args.reads.size) == Int(has_read)
+  expect Memory.unwatch.calls.size == Int(has_read)
 }
 
 test "catching a retry doesn't commit the attempt" {

@@ -3,15 +3,21 @@
 import tasks
 import ../stm { Memory }
 import ./commit
-import ./layout { StripeNumber, all_stretches }
+import ./layout { StripeNumber, all_stretches, stripe_of }
 import ./recovery
 import ./stripe { Read }
 
-// The cells know of the sleeper for as long as this lasts, even if its task is stopped.
-unique type Watch { alarm: tasks.Notify, reads: List<Read> } cleanup unwatch(alarm, reads)
+// The cells know of the sleeper for as long as this lasts, even if its task is stopped. `stripes`
+// has a bit for each stripe that they're in.
+//
+// Keep this small. After a stop, its fields are copied to a cleanup that runs under the same limit
+// on memory, and if that has no room, the stopped task's caller waits for 5 s or more.
+unique type Watch { alarm: tasks.Notify, stripes: u64 } cleanup unwatch(alarm, stripes)
 
 pub fn until_changed(reads: [Read]) fails tasks.CancelReason {
-  watch = Watch { alarm: tasks.Notify.new(), reads }
+  var stripes = u64(0)
+  for entry in reads { stripes |= u64(1) << stripe_of(entry.address) }
+  watch = Watch { alarm: tasks.Notify.new(), stripes }
   each_stretch(reads, (stripe, stretch) => Memory.watch(stripe, watch.alarm, stretch))
 
   loop {
@@ -41,8 +47,15 @@ pub fn has_any_changed(reads: [Read]) -> Bool {
   )
 }
 
-fn unwatch(alarm: tasks.Notify, reads: [Read]) {
-  each_stretch(reads, (stripe, stretch) => Memory.unwatch(stripe, alarm, stretch))
+// Work that's over its limit is stopped at its next change to the memory. So this asks first, and
+// needs no room at all if the sleeper had too little to begin watching.
+fn unwatch(alarm: tasks.Notify, stripes: u64) {
+  var left = stripes
+  while left != 0 {
+    stripe = left.trailing_zeros()
+    if Memory.has_sleeper(stripe, alarm) { Memory.unwatch(stripe, alarm) }
+    left &= left - 1
+  }
 }
 
 inline fn each_stretch(reads: [Read], visit: fn(StripeNumber, [Read])) {

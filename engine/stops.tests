@@ -122,6 +122,7 @@ Greedy is Memory {
     has_locks_of,
     stopped_owner,
     watch,
+    has_sleeper,
     unwatch,
     handle_line
 }
@@ -239,9 +240,9 @@ test "a sleeper that runs out of memory stops watching its cells"
     ) fails tasks.StopReport { reason: :memory, .. }
   }
 
-  watched = Memory.watch.calls.map(call => (call.args.alarm, call.args.reads))
+  watched = Memory.watch.calls.map(call => (call.args.alarm, call.args._stripe))
   expect watched.size == row.size
-  expect Memory.unwatch.calls.map(call => (call.args.alarm, call.args.reads)) == watched
+  expect Memory.unwatch.calls.map(call => (call.args.alarm, call.args._stripe)) == watched
 }
 
 // The tests below only look at what other transactions find.

@@ -8,6 +8,7 @@ part specs/stripe
 
 import semaphore
 import tasks
+import ./alarms { Alarms }
 import ./holds { Holds }
 import ./layout {
   StripeNumber, count_address, first_count_address, group_of, header_for, is_count, is_header,
@@ -105,7 +106,7 @@ pub unique port type Stripe {
   closer: Closer? = none,
 
   // For each cell that sleeping transactions have read, the keys that wake them.
-  alarms: Map<Address, Set<tasks.Notify>> = Map(),
+  alarms: Alarms = Alarms.new(),
 
   // If a commit is stopped, there may be only the sleepers on its cells to finish it. So until it
   // unlocks a cell, the end of its work wakes them.
@@ -543,22 +544,24 @@ internal fn Stripe.release(edit self, _stripe: Int, owner: Owner) uses tasks {
 internal fn Stripe.watch(edit self, _stripe: Int, alarm: tasks.Notify, reads: [Read]) {
   claim every entry in reads { @is_watched(entry.address, alarm) }
 
-  for entry in reads { @alarms.get_or_insert(entry.address, Set()).add(alarm) }
+  for entry in reads { @alarms.add(entry.address, alarm) }
 }
 
-internal fn Stripe.unwatch(edit self, _stripe: Int, alarm: tasks.Notify, reads: [Read]) {
-  claim every entry in reads { not @is_watched(entry.address, alarm) }
+internal fn Stripe.has_sleeper(self, _stripe: Int, alarm: tasks.Notify) -> Bool {
+  claim result or every address: Address { not @is_watched(address, alarm) }
+
+  @alarms.knows(alarm)
+}
+
+internal fn Stripe.unwatch(edit self, _stripe: Int, alarm: tasks.Notify) {
+  claim every address: Address { not @is_watched(address, alarm) }
   claim every address: Address {
     every other: tasks.Notify {
       other == alarm or @is_watched(address, other) == (old self).is_watched(address, other)
     }
   }
 
-  for entry in reads {
-    edit alarms = @alarms.get(entry.address) else continue
-    alarms.swap_remove(alarm)
-    if alarms.is_empty() { @alarms.swap_remove(entry.address) }
-  }
+  @alarms.remove(alarm)
 }
 
 // A cell that's only locked hasn't changed yet, and may not.
@@ -792,7 +795,7 @@ inline fn Stripe.end_stores(edit self, is_busy: Bool) {
 }
 
 fn Stripe.add_end_wakes(edit self, owner: Owner, address: Address) {
-  alarms = @alarms.get(address) else return
+  alarms = @alarms.on(address) else return
   for alarm in alarms { @end_wakes.push((owner, alarm.wake_one_at_end())) }
 }
 
@@ -811,6 +814,7 @@ fn Stripe.cancel_end_wakes(edit self, owner: Owner) {
   @end_wakes.retain(((asker, _)) => asker != owner)
 }
 
+// One change is all that a sleeper waits for, so it's taken off its other cells here too.
 fn Stripe.wake_sleepers(edit self, address: Address) {
   claim every alarm: tasks.Notify {
     if (old self).is_watched(address, alarm) { is_woken(alarm) }
@@ -818,12 +822,16 @@ fn Stripe.wake_sleepers(edit self, address: Address) {
 
   claim every other: Address {
     every alarm: tasks.Notify {
-      other == address or @is_watched(other, alarm) == (old self).is_watched(other, alarm)
+      @is_watched(other, alarm)
+        == ((old self).is_watched(other, alarm) and not (old self).is_watched(address, alarm))
     }
   }
 
-  alarms = @alarms.swap_remove(address) else return
-  for alarm in alarms { wake(alarm) }
+  alarms = @alarms.on(address) else return
+  for alarm in alarms.keys() {
+    wake(alarm)
+    @alarms.remove(alarm)
+  }
 }
 
 // A claim can't name `wake_all` or `has_ended` itself.

@@ -9,12 +9,12 @@ test "a stripe forgets its sleepers once they're woken or have left" {
 
   caller = Caller { memory, has_turn: false }
   expect stripe.commit(0, caller, [], [Write { address: 0, value: 1 }]).0 == :accepted
-  expect stripe.alarms.keys() == [1]
+  expect stripe.alarms.on(0) is none and not stripe.has_sleeper(0, ann)
 
-  stripe.unwatch(0, ann, [first, second, first])
-  expect stripe.alarms[1].keys() == [bo]
-  stripe.unwatch(0, bo, [second])
-  expect stripe.alarms.is_empty()
+  stripe.unwatch(0, ann)
+  expect stripe.alarms.on(1) == Set.of([bo])
+  stripe.unwatch(0, bo)
+  expect stripe.alarms.is_empty() and not stripe.has_sleeper(0, bo)
 }
 
 test "to a sleeper, a locked cell changes only when it's published" {

@@ -244,7 +244,7 @@ spec fn Stripe.has_settled(self, earlier: Stripe, staged: Staged, should_store: 
 }
 
 spec fn Stripe.is_watched(self, address: Address, alarm: tasks.Notify) -> Bool {
-  @alarms.get(address) is some(alarms) and alarms.has(alarm)
+  @alarms.has(address, alarm)
 }
 
 spec fn is_woken(alarm: tasks.Notify) -> Bool { wake(alarm) called }
