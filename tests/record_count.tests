@@ -1,6 +1,7 @@
 // Asks how many records are alive, as a user would.
 
 import cores
+import sim
 import stm { Cell, Cells, Record, Session, Tx, atomically }
 import tasks
 import stm/bounded_queue { Queue }
@@ -158,4 +159,101 @@ test "work that's held back goes on as other cores free their records" {
   }))
 
   expect count() == 0
+}
+
+// Makes a record or frees it again after each `gap`, until `length` has passed.
+fn churn(length: Duration, gap: Duration) {
+  for _ in 0..length / (gap * 2) {
+    _ = tasks.sleep(gap)
+    record = make()
+    _ = tasks.sleep(gap)
+    atomically(tx => tx.free(record))
+  }
+}
+
+fn wait_for_none(edit session: Session) {
+  session.atomically(tx => tx.retry_unless(tx.record_count() == 0))
+}
+
+test "a held-back block runs seldom, however often the count changes" {
+  set_time_limit(120s)
+  sim.set_max_delay(0ms)
+  (last, gap) = (make(), each(500us, 3ms))
+  var session = Session.new(each(0, 16))
+  _ = tasks.all(
+    () => wait_for_none(edit session),
+    () => {
+      churn(2s, gap)
+      atomically(tx => tx.free(last))
+    },
+  )
+
+  expect session.counts.retries <= 200
+}
+
+test "a held-back block is late by at most a tenth of its wait, and 100 ms" {
+  set_time_limit(120s)
+  sim.set_max_delay(0ms)
+  (gap, changes) = (each(30us, 1ms, 20ms, 1m), each(0, 2, 4, 30, 100))
+  var session = Session.new()
+
+  // Its next transaction starts afresh.
+  for length in [gap * changes, gap * 2] {
+    (last, start) = (make(), Clock.monotonic())
+    (woke_at, freed_at) = tasks.all(
+      () => {
+        wait_for_none(edit session)
+        Clock.monotonic()
+      },
+      () => {
+        churn(length, gap)
+        _ = tasks.sleep(1us)
+        atomically(tx => tx.free(last))
+        Clock.monotonic()
+      },
+    )
+
+    expect woke_at - freed_at <= min((freed_at - start) / 10, 100ms)
+  }
+}
+
+test "a held-back block sleeps once the count stops changing, and gives up on time" {
+  sim.set_max_delay(0ms)
+  _ = make()
+  (limit, should_cancel) = (each(801ms, 1s, 1601ms, 1h), each(false, true))
+  var session = Session.new()
+  start = Clock.monotonic()
+  _ = tasks.all(
+    () => {
+      if should_cancel {
+        expect tasks.cancel_when(
+          () => wait_for_none(edit session),
+          () => _ = tasks.sleep(limit),
+        ) fails :by_sibling
+      } else {
+        expect tasks.limit_waits(limit, () => wait_for_none(edit session)) fails :timed_out
+      }
+
+      expect Clock.monotonic() - start == limit
+    },
+    () => churn(1600ms, 400ms),
+  )
+
+  expect session.counts.retries <= 1 + min(limit, 1600ms) / 400ms
+}
+
+test "a sleeper that didn't ask is never late, however often it wakes in vain" {
+  sim.set_max_delay(0ms)
+  cell = Cell.new(0)
+  var session = Session.new()
+  wait_for_none(edit session)
+  _ = tasks.all(
+    () => session.atomically(tx => tx.retry_unless(tx.read(cell) == 100)),
+    () => for value in 1..=100 {
+      _ = tasks.sleep(1ms)
+      atomically(tx => tx.write(cell, value))
+    },
+  )
+
+  expect session.counts.retries == 100
 }
