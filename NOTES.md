@@ -17,6 +17,7 @@ None.
 11. A program that frees what it makes doesn't keep growing.
 12. Once I've freed all that I made, the count of records is 0.
 13. Programs that never ask for the count still compile, and give the same answers.
+14. A limit that blocks check on the count before they make a record holds exactly, on any number of cores.
 
 ## Other rules
 - Writing the value that a cell already has isn't a change. It wakes nobody, and doesn't make another transaction's read stale.
@@ -43,5 +44,4 @@ None.
 - A lookup that gets none wakes its sleeper if that number's record is committed later. If the number is given out and discarded instead, that may cost the lookup's transaction one conflict.
 - A block that has made over a thousand reads, and keeps looking up freed records while the memory is busy, may count as having a conflict though nothing that it read has changed. That earns it a turn, where checking all its reads at each lookup could take minutes.
 - Freeing a linked queue frees its own records. A record whose number is one of its items stays.
-- Asking for the count of records is a read of it. So a limit that blocks check before they make a record holds exactly, on any number of cores.
 - Any commit that makes or frees a record may conflict with a block that asked, or wake it, even if it frees as many as it makes. Only the block that asked is run again.

@@ -83,12 +83,13 @@ test "nothing is left" with stm.Memory = stm.new_memory() {
 }
 ```
 
-Asking is a read. So `tx.retry_unless(tx.record_count() < limit)` sleeps until there's room, and a block that then makes one record never takes the count above the limit.
+Asking is a read. So `tx.retry_unless(tx.record_count() < limit)` sleeps until there's room, and a block that then makes one record never takes the count above the limit. A task that's held back may keep losing the room to others, for good, like any sleeper.
 
 **What asking costs**
 - It takes 1 to 2 µs, however many records are alive, or about 4 µs once cores are running. Asking again in the same block is next to free.
 - A block that asks can conflict with any transaction that makes or frees a record, and it's the one that runs again. While other cores do that nonstop, it uses up its 16 conflicts and gets an exclusive turn, which takes 2 to 3 ms in all. Their commits wait only for the turn, which is about 30 µs for a block that just asks. A `Session.new(1)` gets there sooner, and holds them up more often.
-- Every make or free wakes all the blocks that asked and then slept, at about 15 µs each. So hold work back in the few tasks that accept it. Letting 1,000 sleeping tasks through four at a time takes 2 s.
+- A make or free wakes the blocks that asked and then slept, at about 20 µs each. One that has been waking in vain rests between its attempts, so it may notice a change late, even to a cell: by a tenth of the time that it has waited, and at most 100 ms. A cancel or a deadline still ends it at once.
+- Letting 4,000 sleeping tasks through four at a time takes about 1 s. A held-back task on each core costs cores that make and free records nonstop under a tenth of their speed.
 - Blocks that don't ask run up to 5% more instructions for it, and have no conflicts over it.
 
 ## Calls
@@ -214,7 +215,7 @@ A read or a commit that always reported a conflict would satisfy these claims, s
 - That those orders add up to a stopped commit that's wholly done or undone. That readers, writers, turns and sleepers all notice one, and that nothing deadlocks.
 - That using a record that's gone panics, that a freed record never comes back to life, and that a lookup which got none stays true for the rest of its attempt.
 - That freeing a record wakes its sleepers, and that a dead record's room is given back.
-- That a commit changes the count by just what its block made and freed, so that it's 0 once everything is freed. That a limit on the count holds across cores. That blocks which don't ask have no conflicts over it, and how long asking takes.
+- That a commit changes the count by just what its block made and freed, so that it's 0 once everything is freed. That a limit on the count holds across cores. That blocks which don't ask have no conflicts over it, how long asking takes, and how late a held-back block may be.
 - The two queues and the set.
 
 **The tests**
@@ -226,6 +227,7 @@ A read or a commit that always reported a conflict would satisfy these claims, s
 - Every misuse of a record is tried after each way that it can die, and a transaction that makes and frees records is stopped at each step.
 - test/many_records.stet runs records at full size on real threads. test/record_memory.stet checks the process's peak memory as they're freed, abandoned, or left by stopped tasks.
 - The count is asked for, and slept on, after a stop at each step of a commit. test/record_count.stet holds it to a limit on real threads, and times asking with a million records alive.
+- Held-back blocks are timed in simulation, as the count changes at many rates. slow/held_back.stet times a crowd of them, and the workers beside a few, on real threads. It takes a minute and needs four idle cores, so build and run it by hand.
 - The queues and the set are compared with plain lists, and combined on simulated cores.
 - Blocks go through queues and rows in several ways while a rival adds items faster. test/long_blocks.stet does that at full size on real threads.
 - test/copied_memory.sh checks that the compiler refuses to copy a memory.

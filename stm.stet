@@ -480,6 +480,7 @@ pub inline fn Session.atomically<R: Owned, E>(
 
   // A sleep doesn't reset this, or a block that sleeps between its conflicts could starve.
   var patience = Patience.new(@max_conflicts)
+  var held_back = 0s
   loop {
     if not patience.is_spent() {
       if @attempt(block, has_turn: false) is some(value) {
@@ -490,7 +491,7 @@ pub inline fn Session.atomically<R: Owned, E>(
       patience = Patience.new(@max_conflicts)
     }
 
-    @wait_to_try_again(edit patience)
+    @wait_to_try_again(edit patience, edit held_back)
   }
 }
 
@@ -542,8 +543,10 @@ fn Session.commit_with_records(edit self) -> Bool {
   true
 }
 
-// Sleeps after a retry, or pauses after a conflict.
-fn Session.wait_to_try_again(edit self, edit patience: Patience) fails tasks.CancelReason {
+// Sleeps after a retry, or pauses after a conflict. `held_back` is how long the transaction has
+// slept after asking for the count of records.
+fn Session.wait_to_try_again(edit self, edit patience: Patience, edit held_back: Duration)
+    fails tasks.CancelReason {
   lookups = @tx.record_log?.lookups else Lookups {}
   @tx.end_attempt()
   if @tx.status != :retrying {
@@ -555,17 +558,19 @@ fn Session.wait_to_try_again(edit self, edit patience: Patience) fails tasks.Can
     recovery.settle_for_writes(@tx.writes.entries())
   } else {
     @counts.retries += 1
-    if @tx.reads.list_all() { @wait_for_change(lookups) }
+    if @tx.reads.list_all() { @wait_for_change(lookups, edit held_back) }
   }
 
   @yield()
 }
 
-fn Session.wait_for_change(edit self, lookups: Lookups) fails tasks.CancelReason {
+fn Session.wait_for_change(edit self, lookups: Lookups, edit held_back: Duration)
+    fails tasks.CancelReason {
   reads = @tx.reads.entries()
-  if @backoff.linger(() => sleep.has_any_changed(reads)) { return }
-  if lookups.awaited.is_empty() { return sleep.until_changed(reads) }
-  sleep.until_changed(reads + lookups.awaited)
+  if held_back == 0s and @backoff.linger(() => sleep.has_any_changed(reads)) { return }
+  watched = if lookups.awaited.is_empty() { reads } else { (reads + lookups.awaited)[..] }
+  if @tx.committed_count is none { return sleep.until_changed(watched) }
+  sleep.rest_until_changed(watched, edit held_back)
 }
 
 // Commits the block in an exclusive turn and returns its result, or returns none if it retries.

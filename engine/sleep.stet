@@ -1,5 +1,6 @@
 // Puts a task to sleep until a cell that it read has changed. Its core runs other tasks meanwhile.
 
+import random
 import tasks
 import ../stm { Memory }
 import ./commit
@@ -14,24 +15,68 @@ import ./stripe { Read }
 // on memory, and if that has no room, the stopped task's caller waits for 5 s or more.
 unique type Watch { alarm: tasks.Notify, stripes: u64 } cleanup unwatch(alarm, stripes)
 
-pub fn until_changed(reads: [Read]) fails tasks.CancelReason {
+fn Watch.new(reads: [Read]) -> Watch {
   var stripes = u64(0)
   for entry in reads { stripes |= u64(1) << stripe_of(entry.address) }
   watch = Watch { alarm: tasks.Notify.new(), stripes }
   each_stretch(reads, (stripe, stretch) => Memory.watch(stripe, watch.alarm, stretch))
+  watch
+}
 
+fn Watch.wait(self, reads: [Read]) fails tasks.CancelReason {
   loop {
     // This tests first, which catches a change or a lock that came before its cell was watched.
-    _ = watch.alarm.wait_until(() => not commit.are_current(reads))
+    _ = @alarm.wait_until(() => not commit.are_current(reads))
     if has_any_changed(reads) { break }
     if tasks.is_canceled() { fail cancel_reason() }
 
     // A cell is locked, and its commit may have been stopped.
     recovery.settle_for_reads(reads)
-    _ = watch.alarm.wait_until(recovery.recheck_time, () => has_any_changed(reads))
+    _ = @alarm.wait_until(recovery.recheck_time, () => has_any_changed(reads))
+  }
+}
+
+pub fn until_changed(reads: [Read]) fails tasks.CancelReason { Watch.new(reads).wait(reads) }
+
+// A block that asked for the count of records may notice a change late, by a tenth of the time that
+// it has waited. Only this much of the wait counts.
+const max_counted_wait = 1s
+
+// A shorter sleep would overrun by more than its length.
+const min_rest = 200us
+
+// Works as `until_changed` does, for a block that asked for the count and has already `waited` in
+// vain. Every make or free would wake it, so it first rests without watching. Adds to `waited`.
+pub fn rest_until_changed(reads: [Read], edit waited: Duration) fails tasks.CancelReason {
+  rest = rest_after(waited)
+  if rest >= min_rest {
+    waited += time_waits(() => _ = tasks.sleep(rest))
+    if tasks.is_canceled() { fail cancel_reason() }
+    if has_any_changed(reads) { return }
   }
 
-  _ = take watch
+  watch = Watch.new(reads)
+  waited += time_waits(() => watch.wait(reads) catch tasks.CancelReason(_) {})
+  watch.wait(reads)
+}
+
+// It varies, or a crowd would all come back at once and leave the room unused in between. It leaves
+// some of the lateness for the sleep to overrun, and for the block to run.
+fn rest_after(waited: Duration) -> Duration {
+  claim if waited >= 0s { 0s <= result <= min(waited / 10, 100ms) / 2 }
+
+  var rng = random.new(waited.micros())
+  min(waited, max_counted_wait) / (20 + rng.below(12))
+}
+
+// Returns how long `wait` took, and ends its waits after `max_counted_wait`. It goes by a deadline,
+// since callers only let this package use `tasks`.
+fn time_waits(wait: fn()) -> Duration {
+  tasks.limit_waits(max_counted_wait, () => {
+    before = tasks.deadline_left()
+    wait()
+    before - tasks.deadline_left()
+  })
 }
 
 // Says why a task may no longer wait.
