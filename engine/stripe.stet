@@ -828,7 +828,16 @@ fn Stripe.wake_sleepers(edit self, address: Address) {
   }
 
   alarms = @alarms.on(address) else return
-  for alarm in alarms.keys() {
+  woken = alarms.keys()
+  for done, alarm in woken {
+    invariant every earlier in woken[..done] { is_woken(earlier) }
+    invariant every other: Address {
+      every key: tasks.Notify {
+        @is_watched(other, key)
+          == ((old self).is_watched(other, key) and not woken[..done].has(key))
+      }
+    }
+
     wake(alarm)
     @alarms.remove(alarm)
   }
