@@ -42,6 +42,6 @@ None.
 - Writing a record's cell also reads that the record is alive. So freeing it conflicts with that transaction, or wakes it.
 - A write to a record that's gone may not panic until its block ends. It does so even if the block fails or retries, or the write was abandoned.
 - A lookup that gets none wakes its sleeper if that number's record is committed later. If the number is given out and discarded instead, that may cost the lookup's transaction one conflict.
-- A block that has made over a thousand reads, and keeps looking up freed records while the memory is busy, may count as having a conflict though nothing that it read has changed. That earns it a turn, where checking all its reads at each lookup could take minutes.
+- A block that has made over a thousand reads, and keeps looking up freed records while the memory is busy, or those of alternatives that it has just abandoned, may count as having a conflict though nothing that it read has changed. That earns it a turn, where checking all its reads at each lookup could take minutes.
 - Freeing a linked queue frees its own records. A record whose number is one of its items stays.
 - Any commit that makes or frees a record may conflict with a block that asked, or wake it, even if it frees as many as it makes. Only the block that asked is run again.

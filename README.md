@@ -210,7 +210,7 @@ A read or a commit that always reported a conflict would satisfy these claims, s
 
 **These are only tested:**
 - The session's loop: that only a block that ran to its end is committed, just once and with no other writes, and that conflicts lead to a turn. That a block finishes when other commits keep giving it more to read.
-- That a turn shuts other commits out, always ends, and then lets them in. That a sleeper watches every cell that it read, and doesn't wake itself.
+- That a turn shuts other commits out, always ends, and then lets them in. That a sleeper watches every cell that it read, doesn't wake itself, and leaves nothing behind if it's stopped.
 - That `row.at` picks the right one of its row's addresses, and that `Cells.of` and `Cells.filled` give each cell its first value.
 - That those orders add up to a stopped commit that's wholly done or undone. That readers, writers, turns and sleepers all notice one, and that nothing deadlocks.
 - That using a record that's gone panics, that a freed record never comes back to life, and that a lookup which got none stays true for the rest of its attempt.

@@ -1,4 +1,5 @@
 # Reviews
+The bugs below have since been fixed, and README.md has the answers to the questions.
 
 ## 2027-01-08, after the count of records was added
 I found one small bug, and no wrong answer or lost write. Times are from a noisy machine with four cores.

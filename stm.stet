@@ -567,6 +567,8 @@ fn Session.wait_to_try_again(edit self, edit patience: Patience, edit held_back:
 fn Session.wait_for_change(edit self, lookups: Lookups, edit held_back: Duration)
     fails tasks.CancelReason {
   reads = @tx.reads.entries()
+
+  // A block that has been held back rests instead of lingering.
   if held_back == 0s and @backoff.linger(() => sleep.has_any_changed(reads)) { return }
   watched = if lookups.awaited.is_empty() { reads } else { (reads + lookups.awaited)[..] }
   if @tx.committed_count is none { return sleep.until_changed(watched) }
