@@ -26,6 +26,20 @@ test "a queue agrees with a plain list" (steps: List<Step>) {
   }
 }
 
+test "one block can go round a full queue, reusing the room that it makes" {
+  queue = Queue.new(2)
+  stm.atomically(tx => for item in [1, 2] { queue.push(edit tx, item) })
+  popped = stm.atomically(tx => [3, 4, 5].map(item => {
+    first = queue.pop(edit tx)
+    queue.push(edit tx, item)
+    first
+  }))
+
+  expect popped == [1, 2, 3]
+  expect stm.atomically(tx => [queue.size(edit tx), queue.pop(edit tx), queue.pop(edit tx)])
+    == [2, 4, 5]
+}
+
 test "items pass through two small queues once each, and in order" {
   (first, second) = (Queue.new(1), Queue.new(2))
   received = simulate(only: [], () => cores.map([0, 1, 2, 3], core => {

@@ -1,5 +1,6 @@
 import cores
 import random
+import tasks
 import ./stm
 
 with Memory = stm.new_memory()
@@ -74,6 +75,38 @@ test "a set takes as many keys as its capacity, and no more" {
     SortedSet.new(capacity),
     List.filled_by(capacity + 1, i => Step.insert(i * spacing)),
   )
+}
+
+test "an abandoned insert gives its room back" {
+  set = SortedSet.new(1)
+  expect stm.atomically(
+    tx => tx.or_else(
+      first => {
+        _ = set.insert(edit first, 5)
+        first.retry()
+      },
+      second => set.insert(edit second, 900),
+    )
+  )
+
+  expect stm.atomically(tx => set.keys(edit tx)) == [900]
+}
+
+test "a key that comes and goes in one block doesn't wake `take_first`" {
+  set = SortedSet.new(4)
+  var session = stm.Session.new()
+  (taken, _) = tasks.all(
+    () => session.atomically(tx => set.take_first(edit tx)),
+    () => {
+      _ = tasks.sleep(100ms)
+      expect stm.atomically(tx => set.insert(edit tx, 3) and set.remove(edit tx, 3))
+      _ = tasks.sleep(100ms)
+      expect stm.atomically(tx => set.insert(edit tx, 70) and set.insert(edit tx, -4))
+    },
+  )
+
+  expect taken == -4 and session.counts.retries == 1
+  expect stm.atomically(tx => set.keys(edit tx)) == [70]
 }
 
 fn depth_below(set: SortedSet, edit tx: Tx, link: Cell) -> Int fails Abort {

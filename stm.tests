@@ -143,6 +143,41 @@ test "a cell from another memory is refused" {
   expect value_of(own) == 2
 }
 
+test "a session can't be used with a second memory" {
+  misuse = each(0..3)
+  sim.allow_panics(1)
+  expect tasks.isolated(() => {
+    var session = Session.new()
+    with Memory = new_memory() {
+      cell = Cell.new(1)
+      expect session.atomically(tx => tx.read(cell)) == 1
+    }
+
+    with Memory = new_memory() {
+      own = Cell.new(2)
+      session.atomically(tx => match misuse {
+        0 => tx.write(own, 3)
+        1 => _ = tx.record_count()
+        else => _ = tx.make([3])
+      })
+    }
+  }) fails tasks.StopReport { .. }
+}
+
+test "a position outside a row panics, and its block writes nothing" {
+  (size, position) = each((3, -1), (3, 3), (0, 0), (3, 2))
+  (row, marker) = (Cells.filled(size, 7), Cell.new(0))
+  if position != 2 { sim.allow_panics(1) }
+  seen = tasks.isolated(() => atomically(tx => {
+    tx.write(marker, 1)
+    some(tx.read(row.at(position)))
+  })) catch tasks.StopReport { .. } {
+    none
+  }
+
+  expect (seen, value_of(marker)) == if position == 2 { (some(7), 1) } else { (none, 0) }
+}
+
 test "cores lose no transfer, and every attempt sees the right total" {
   row = Cells.filled(3 * usual_group_size, 10)
   accounts = [0, 1, usual_group_size, 2 * usual_group_size].map(i => row.at(i))
@@ -390,6 +425,24 @@ test "an alternative that fails leaves no writes, even if its failure is caught"
   })
 
   expect values_of(row) == [1, 0]
+}
+
+fn write_make_and_fail(edit tx: Tx, cell: Cell) {
+  tx.write(cell, 2)
+  _ = tx.make([1])
+  fail Refused {}
+}
+
+test "a caught failure keeps its writes and records, unless they were an alternative's" {
+  (cell, is_alternative) = (Cell.new(1), each(false, true))
+  atomically(tx => if is_alternative {
+    _ = tx.maybe(inner => write_make_and_fail(edit inner, cell)) catch Refused {} {}
+  } else {
+    write_make_and_fail(edit tx, cell) catch Refused {} {}
+  })
+
+  expect atomically(tx => (tx.read(cell), tx.record_count()))
+    == if is_alternative { (1, 0) } else { (2, 1) }
 }
 
 test "a fallback isn't committed once the first choice is ready" with Attempts = AttemptCount {} {

@@ -217,6 +217,32 @@ test "a held-back block is late by at most a tenth of its wait, and 100 ms" {
   }
 }
 
+test "a held-back block also wakes for a cell that its other alternative read" {
+  set_time_limit(120s)
+  sim.set_max_delay(0ms)
+  _ = make()
+  cell = Cell.new(0)
+  ((chosen, woke_at), written_at) = tasks.all(
+    () => {
+      alternative = atomically(
+        tx => tx.or_else(
+          first => if first.record_count() == 0 { 1 } else { first.retry() },
+          second => if second.read(cell) == 1 { 2 } else { second.retry() },
+        )
+      )
+
+      (alternative, Clock.monotonic())
+    },
+    () => {
+      churn(2s, 1ms)
+      atomically(tx => tx.write(cell, 1))
+      Clock.monotonic()
+    },
+  )
+
+  expect chosen == 2 and woke_at - written_at <= 100ms and count() == 1
+}
+
 test "a held-back block sleeps once the count stops changing, and gives up on time" {
   sim.set_max_delay(0ms)
   _ = make()
