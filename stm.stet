@@ -2,7 +2,7 @@
 
 pub module
 
-part specs/stm
+part engine/attempts, specs/stm
 
 import tasks
 import ./engine/backoff { Backoff }
@@ -12,7 +12,7 @@ import ./engine/layout {
   Address, Row, header_for, header_of, is_in_record, max_group_bits, usual_group_bits,
 }
 import ./engine/patience { Patience }
-import ./engine/reads { Lookups, ReadLog, sum_of_counts }
+import ./engine/reads { ReadLog, sum_of_counts }
 import ./engine/records { RecordLog }
 import ./engine/recovery
 import ./engine/sleep
@@ -273,12 +273,7 @@ pub fn Tx.record_count(edit self) -> Int fails Abort uses Memory {
 fn Tx.committed_size(edit self, header: Cell) -> Int fails Abort {
   // An abandoned alternative's records have to go first, or removing one would change what's read.
   records_in(edit @record_log).let_go_of_undone(@writes)
-  size = @reads.read_header(
-    header.memory,
-    header.address,
-    @has_turn,
-    edit records_in(edit @record_log).lookups,
-  ) else @conflict()
+  size = @reads.read_header(header.memory, header.address, @has_turn) else @conflict()
   if size != 0 { records_in(edit @record_log).last_alive = header.address }
   size
 }
@@ -382,15 +377,8 @@ inline fn records_in(edit record_log: Box<RecordLog>?) -> edit RecordLog {
   log.value
 }
 
-fn Tx.end_attempt(edit self) {
+inline fn Tx.end_attempt(edit self) {
   if edit @record_log is some(log) { log.end_attempt() }
-}
-
-// Ends an attempt whose block has failed. Returns false if it turns out to have had a conflict.
-fn Tx.end_in_failure(edit self) -> Bool {
-  is_current = @check_written_records()
-  @end_attempt()
-  is_current
 }
 
 inline fn Tx.check_memory(edit self, cell: Cell) {
@@ -406,16 +394,6 @@ fn Tx.find_memory(edit self) -> tasks.Notify {
 }
 
 inline fn Tx.written_memory(self) -> tasks.Notify { @memory else panic("a write sets the memory") }
-
-// Runs the block once from the start. Returns none if that attempt can't be committed.
-inline fn Tx.attempt<R: Owned, E>(edit self, block: fn(edit Tx) -> R fails E | Abort) -> R?
-    fails E {
-  @status = :running
-  @reads.clear()
-  @writes.clear()
-  (@committed_count, @count_change) = (none, 0)
-  @run(block)
-}
 
 // Returns the block's result, or none if it met a conflict or retried. `status` says which.
 inline fn Tx.run<R: Owned, E>(edit self, block: fn(edit Tx) -> R fails E | Abort) -> R? fails E {
@@ -454,7 +432,6 @@ pub const default_max_conflicts = 16
 pub unique type Session {
   max_conflicts: Size,
   until_yield: Int = 0,
-  is_shut_out: Bool = false,  // The last attempt's commit met another transaction's turn.
   tx: Tx = Tx {},
   backoff: Backoff = Backoff.new(),
   pub readonly counts: Counts = Counts {},
@@ -483,9 +460,7 @@ pub inline fn Session.atomically<R: Owned, E>(
   var held_back = 0s
   loop {
     if not patience.is_spent() {
-      if @attempt(block, has_turn: false) is some(value) {
-        if not @is_shut_out or @commit_between_turns() { return value }
-      }
+      if @attempt(block, has_turn: false) is some(value) { return value }
     } else {
       if @attempt_in_turn(block) is some(value) { return value }
       patience = Patience.new(@max_conflicts)
@@ -493,131 +468,4 @@ pub inline fn Session.atomically<R: Owned, E>(
 
     @wait_to_try_again(edit patience, edit held_back)
   }
-}
-
-// Offering the core reads the clock, which costs a third as much as a small transaction. So it's
-// done after at most this many, and sooner if the last one was larger.
-const max_between_yields = 16
-
-inline fn Session.is_yield_due(self) -> Bool {
-  @until_yield <= @tx.reads.size() + @tx.writes.size()
-}
-
-// Lets the core's other tasks run if this one has had its share. Otherwise a loop of transactions
-// would never get a cancel, and would hold up a task that may be next in line for a turn.
-fn Session.yield(edit self) fails tasks.CancelReason {
-  if not tasks.may_wait() { fail sleep.cancel_reason() }
-  @until_yield = max_between_yields
-}
-
-// Runs the block once and tries to commit it. Returns its result if that worked, or if the commit
-// has only been shut out by another's turn.
-fn Session.attempt<R: Owned, E>(
-  edit self,
-  block: fn(edit Tx) -> R fails E | Abort,
-  has_turn: Bool,
-) -> R? fails E {
-  @backoff.count_attempt()
-  @until_yield -= 1
-  @tx.has_turn = has_turn
-  outcome = @tx.attempt(block) catch problem {
-    if @tx.record_log is not none and not @tx.end_in_failure() { return none }
-    fail problem
-  }
-
-  is_done = if @tx.record_log is none {
-    outcome is not none and @try_to_commit()
-  } else {
-    @commit_with_records()
-  }
-
-  if is_done { outcome } else { none }
-}
-
-fn Session.commit_with_records(edit self) -> Bool {
-  if not @tx.check_written_records() or @tx.status != :running or not @try_to_commit() {
-    return false
-  }
-
-  if not @is_shut_out { @tx.end_attempt() }
-  true
-}
-
-// Sleeps after a retry, or pauses after a conflict. `held_back` is how long the transaction has
-// slept after asking for the count of records.
-fn Session.wait_to_try_again(edit self, edit patience: Patience, edit held_back: Duration)
-    fails tasks.CancelReason {
-  lookups = @tx.record_log?.lookups else Lookups {}
-  @tx.end_attempt()
-  if @tx.status != :retrying {
-    @backoff.pause_after_conflict(@tx.reads.size())
-    @counts.conflicts += 1
-    patience.count_conflict(@tx.reads.size() + @tx.writes.size(), @tx.reads.is_outrun())
-
-    // A read settles a stopped commit that's in its way, but a cell may be written without one.
-    recovery.settle_for_writes(@tx.writes.entries())
-  } else {
-    @counts.retries += 1
-    if @tx.reads.list_all() { @wait_for_change(lookups, edit held_back) }
-  }
-
-  @yield()
-}
-
-fn Session.wait_for_change(edit self, lookups: Lookups, edit held_back: Duration)
-    fails tasks.CancelReason {
-  reads = @tx.reads.entries()
-
-  // A block that has been held back rests instead of lingering.
-  if held_back == 0s and @backoff.linger(() => sleep.has_any_changed(reads)) { return }
-  watched = if lookups.awaited.is_empty() { reads } else { (reads + lookups.awaited)[..] }
-  if @tx.committed_count is none { return sleep.until_changed(watched) }
-  sleep.rest_until_changed(watched, edit held_back)
-}
-
-// Commits the block in an exclusive turn and returns its result, or returns none if it retries.
-fn Session.attempt_in_turn<R: Owned, E>(edit self, block: fn(edit Tx) -> R fails E | Abort) -> R?
-    fails E | tasks.CancelReason {
-  turns.with_turn(() => {
-    @counts.exclusive_turns += 1
-    if @attempt(block, has_turn: true) is some(value) and not @is_shut_out { return some(value) }
-    if @tx.status != :retrying { panic("nothing can conflict with an exclusive turn") }
-    none
-  })
-}
-
-// Returns whether the attempt was committed.
-fn Session.commit_between_turns(edit self) -> Bool fails tasks.CancelReason {
-  answer = turns.once_open(@tx.written_memory(), () => @commit_once(has_turn: false)) catch reason {
-    @tx.end_attempt()
-    fail reason
-  }
-
-  @tx.end_attempt()
-  answer == :accepted
-}
-
-// Returns false if the commit meets a conflict.
-inline fn Session.try_to_commit(edit self) -> Bool {
-  // What was read was all true at one moment, so with no writes there's nothing left to check.
-  answer = if @tx.writes.is_empty() { Answer.accepted } else { @commit(@tx.has_turn) }
-  @is_shut_out = answer == :closed
-  answer != :conflict
-}
-
-inline fn Session.commit(edit self, has_turn: Bool) -> Answer {
-  answer = @commit_once(has_turn)
-  if answer == :closed { @commit_if_turn_stopped(has_turn) } else { answer }
-}
-
-// This gets past a stopped turn without waiting, since a wait takes memory that it may not have.
-fn Session.commit_if_turn_stopped(edit self, has_turn: Bool) -> Answer {
-  if turns.open_if_stopped() { @commit_once(has_turn) } else { :closed }
-}
-
-fn Session.commit_once(edit self, has_turn: Bool) -> Answer {
-  caller = Caller { memory: @tx.written_memory(), has_turn }
-  answer = commit.commit(caller, edit @tx.reads, @tx.writes)
-  if answer == :wrong_memory { panic("the cell is from another memory") }
-  answer
 }

@@ -22,7 +22,7 @@ fn add(edit tx: Tx, cell: Cell, amount: Int) { tx.write(cell, tx.read(cell) + am
 fn interfere(updates: [(Cell, Int)]) {
   var other = Session.new()
   for (cell, value) in updates { other.tx.write(cell, value) }
-  _ = other.commit(has_turn: false)
+  if other.tx.commit_now() == :closed and turns.open_if_stopped() { _ = other.tx.commit_now() }
 }
 
 // Lets a block tell which attempt it's on.
@@ -656,7 +656,7 @@ fn make_record(values: [Int]) -> Record { atomically(tx => tx.make(values)) }
 // Runs one attempt at once, as another core might in the middle of a block.
 fn meanwhile(block: fn(edit Tx) fails Abort) {
   var other = Session.new()
-  _ = other.attempt(block, has_turn: false)
+  _ = other.tx.run_and_commit(block, has_turn: false)
   other.tx.end_attempt()
 }
 

@@ -46,15 +46,6 @@ const max_fresh_reads = 16
 // unchanged as long as their stamps have the same sum.
 type Span { first: Address, size: Size = 0, stamp_sum: Int = 0 }
 
-// What an attempt needs for reading headers.
-pub data Lookups {
-  long_checks: Size = 0,
-
-  // The headers that a turn found blank, which it only needs if it sleeps. They can't be in the
-  // log, because a turn doesn't stop others from discarding those records.
-  awaited: List<Read> = [],
-}
-
 pub type ReadLog {
   log: SmallList<Read, many_reads>,
 
@@ -75,6 +66,13 @@ pub type ReadLog {
 
   // The reads that this attempt has checked again since it last learned all the versions.
   check_count: Size = 0,
+
+  // How often looking up a removed record has made this attempt check a long log.
+  long_checks: Size = 0,
+
+  // The headers that a turn found blank, which it only needs if it sleeps. They can't be in the
+  // log, because a turn doesn't stop others from discarding those records.
+  pub readonly awaited_headers: List<Read> = [],
   witness: Witness = Witness.new(),
 }
 
@@ -142,7 +140,6 @@ pub fn ReadLog.read_header(
   memory: tasks.Notify,
   header: Address,
   has_turn: Bool,
-  edit lookups: Lookups,
 ) -> Int? {
   claim @is_after(old self)
   claim if @is_true() and (old self).has_snapshot() and result is some(size) {
@@ -156,14 +153,14 @@ pub fn ReadLog.read_header(
 
   var sample = @witness.sample(memory, header)
   if has_turn and sample.value == 0 {
-    if sample.stamp == 0 { lookups.awaited.push(Read { address: header, stamp: 0 }) }
+    if sample.stamp == 0 { @awaited_headers.push(Read { address: header, stamp: 0 }) }
     return 0
   }
 
   is_gone = sample.stamp == gone_stamp
   if not @is_in_snapshot(header, if is_gone { sample.version } else { sample.stamp }) {
-    lookups.long_checks += Int(is_gone and @log.size >= long_check_size)
-    if lookups.long_checks > max_long_checks { return none }
+    @long_checks += Int(is_gone and @log.size >= long_check_size)
+    if @long_checks > max_long_checks { return none }
     sample = try @catch_up(memory, header, sample)
   } else {
     @witness.move_snapshot_if(proof_only(@log.size == 0))
@@ -245,7 +242,8 @@ pub inline fn ReadLog.clear(edit self) {
   @spans.clear()
   @ahead_size = 0
   @first_versions.clear()
-  @check_count = 0
+  (@check_count, @long_checks) = (0, 0)
+  @awaited_headers.clear()
 }
 
 // This misses the fresh reads that came before the attempt first learned all the versions. It does

@@ -7,7 +7,6 @@
 import tasks
 import ../stm { Memory }
 import ./layout { Address, RecordSize, StripeNumber, records_per_deal, stripe_count, stripe_of }
-import ./reads { Lookups }
 import ./recovery
 import ./writes { WriteLog }
 
@@ -22,8 +21,6 @@ pub type RecordLog {
 
   // The headers of records that it wrote to, which it has yet to read.
   pub unchecked: List<Address> = [],
-
-  pub lookups: Lookups = Lookups {},
 
   // Where the session makes its next records, and how many more it makes there.
   stripe: StripeNumber? = none,
@@ -60,7 +57,7 @@ pub fn RecordLog.check_later(edit self, header: Address) {
 pub fn RecordLog.end_attempt(edit self) {
   while not @held.is_empty() { @let_go_of_last() }
   @unchecked.clear()
-  (@last_alive, @lookups) = (0, Lookups {})
+  @last_alive = 0
 }
 
 // One block may abandon any number of alternatives, so their records don't wait for it to end.

@@ -200,5 +200,5 @@ fn Tx.attempt_actions(edit self, actions: [Action]) -> Bool fails GaveUp {
     @writes.entries().size == 0 and @reads.size() == 0 and @count_change == 0
   }
 
-  @attempt(tx => tx.perform(actions)) is not none
+  @run_from_start(tx => tx.perform(actions)) is not none
 }

@@ -1,0 +1,141 @@
+// The steps of `Session.atomically`'s loop: making one attempt, and waiting to make the next.
+
+part of stm
+
+// What came of running a block and trying to commit it. One that's shut out met another
+// transaction's turn, and may still be committed when that ends.
+type Outcome<R: Owned> = committed(R) | shut_out(R) | discarded
+
+// Runs the block once. Returns its result if that was committed, or none if the block has to run
+// again. However an attempt ends, this is where it gives its records back.
+inline fn Session.attempt<R: Owned, E>(
+  edit self,
+  block: fn(edit Tx) -> R fails E | Abort,
+  has_turn: Bool,
+) -> R? fails E | tasks.CancelReason {
+  @backoff.count_attempt()
+  @until_yield -= 1
+  committed = {
+    match @tx.run_and_commit(block, has_turn) {
+      :committed(value) => some(value)
+      :shut_out(value) => if @tx.commit_after_turn() == :accepted { some(value) } else { none }
+      :discarded => none
+    }
+  } catch problem {
+    @tx.end_attempt()
+    fail problem
+  }
+
+  @tx.end_attempt()
+  committed
+}
+
+// Makes an attempt in an exclusive turn, so it only returns none if the block retries.
+fn Session.attempt_in_turn<R: Owned, E>(edit self, block: fn(edit Tx) -> R fails E | Abort) -> R?
+    fails E | tasks.CancelReason {
+  turns.with_turn(() => {
+    @counts.exclusive_turns += 1
+    if @attempt(block, has_turn: true) is some(value) { return some(value) }
+    if @tx.status != :retrying { panic("nothing can conflict with an exclusive turn") }
+    none
+  })
+}
+
+// This is all that most attempts need, and it never waits.
+fn Tx.run_and_commit<R: Owned, E>(
+  edit self,
+  block: fn(edit Tx) -> R fails E | Abort,
+  has_turn: Bool,
+) -> Outcome<R> fails E {
+  @has_turn = has_turn
+  value = @run_and_check(block) else return :discarded
+
+  // What was read was all true at one moment, so with no writes there's nothing left to check.
+  if @writes.is_empty() { return :committed(value) }
+  match @commit_now() {
+    :accepted => :committed(value)
+    :closed => :shut_out(value)
+    else => :discarded
+  }
+}
+
+// Returns the block's result if it may be committed. A write to a record that's gone panics even if
+// the block fails or retries, and a failure doesn't count if looking for one meets a conflict.
+inline fn Tx.run_and_check<R: Owned, E>(edit self, block: fn(edit Tx) -> R fails E | Abort) -> R?
+    fails E {
+  outcome = @run_from_start(block) catch problem {
+    if @record_log is none or @check_written_records() { fail problem }
+    return none
+  }
+
+  if @record_log is none or @check_written_records() { outcome } else { none }
+}
+
+inline fn Tx.run_from_start<R: Owned, E>(edit self, block: fn(edit Tx) -> R fails E | Abort) -> R?
+    fails E {
+  @status = :running
+  @reads.clear()
+  @writes.clear()
+  (@committed_count, @count_change) = (none, 0)
+  @run(block)
+}
+
+// Commits an attempt that was shut out, once the turn has ended. It may still meet a conflict.
+fn Tx.commit_after_turn(edit self) -> Answer fails tasks.CancelReason {
+  // This gets past a stopped turn without waiting, since a wait takes memory that it may not have.
+  answer = if turns.open_if_stopped() { @commit_now() } else { :closed }
+  if answer != :closed { return answer }
+  turns.once_open(@written_memory(), () => @commit_now())
+}
+
+fn Tx.commit_now(edit self) -> Answer {
+  caller = Caller { memory: @written_memory(), has_turn: @has_turn }
+  answer = commit.commit(caller, edit @reads, @writes)
+  if answer == :wrong_memory { panic("the cell is from another memory") }
+  answer
+}
+
+// Sleeps after a retry, or pauses after a conflict. `held_back` is how long the transaction has
+// slept after asking for the count of records.
+fn Session.wait_to_try_again(edit self, edit patience: Patience, edit held_back: Duration)
+    fails tasks.CancelReason {
+  if @tx.status != :retrying {
+    @backoff.pause_after_conflict(@tx.reads.size())
+    @counts.conflicts += 1
+    patience.count_conflict(@tx.reads.size() + @tx.writes.size(), @tx.reads.is_outrun())
+
+    // A read settles a stopped commit that's in its way, but a cell may be written without one.
+    recovery.settle_for_writes(@tx.writes.entries())
+  } else {
+    @counts.retries += 1
+    if @tx.reads.list_all() { @wait_for_change(edit held_back) }
+  }
+
+  @yield()
+}
+
+fn Session.wait_for_change(edit self, edit held_back: Duration) fails tasks.CancelReason {
+  reads = @tx.reads.entries()
+
+  // A block that has been held back rests instead of lingering.
+  if held_back == 0s and @backoff.linger(() => sleep.has_any_changed(reads)) { return }
+  awaited = @tx.reads.awaited_headers
+  watched = if awaited.is_empty() { reads } else { (reads + awaited)[..] }
+  if @tx.committed_count is none { return sleep.until_changed(watched) }
+  sleep.rest_until_changed(watched, edit held_back)
+}
+
+// Offering the core reads the clock, which costs a third as much as a small transaction. So it's
+// done after at most this many, and sooner if the last one was larger.
+const max_between_yields = 16
+
+inline fn Session.is_yield_due(self) -> Bool {
+  @until_yield <= @tx.reads.size() + @tx.writes.size()
+}
+
+// Lets the core's other tasks run if this one has had its share. Otherwise a loop of transactions
+// would never get a cancel, and would hold up a task that may be next in line for a turn.
+fn Session.yield(edit self) fails tasks.CancelReason {
+  if not tasks.may_wait() { fail sleep.cancel_reason() }
+  @until_yield = max_between_yields
+}
