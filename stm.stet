@@ -8,9 +8,7 @@ import tasks
 import ./engine/backoff { Backoff }
 import ./engine/cells
 import ./engine/commit
-import ./engine/layout {
-  Address, Row, header_for, header_of, is_in_record, max_group_bits, usual_group_bits,
-}
+import ./engine/layout { Address, Row, header_for, is_in_record, max_group_bits, usual_group_bits }
 import ./engine/patience { Patience }
 import ./engine/reads { ReadLog, sum_of_counts }
 import ./engine/records { RecordLog }
@@ -90,10 +88,6 @@ pub fn Record.cells(self) -> Cells {
 
 fn Record.header(self) -> Cell { Cell { memory: @memory, address: @number } }
 
-fn Cell.header(self) -> Cell { Cell { ..self, address: header_of(@address) } }
-
-fn panic_as_gone() -> never { panic("the record has been freed, or was never committed") }
-
 // Ends an attempt early, so that its block can be run again. Let it pass: an attempt is discarded
 // even if the block catches this.
 pub type Abort {}
@@ -106,14 +100,12 @@ pub unique type Tx {
   has_turn: Bool = false,
   reads: ReadLog = ReadLog.new(),
   writes: WriteLog = WriteLog.new(),
+  records: RecordLog = RecordLog.new(),
 
   // How many records are alive in the snapshot, once the attempt has asked, and how many more its
   // writes have made than freed.
   committed_count: Int? = none,
   count_change: Int = 0,
-
-  // This is only made when it's first needed, so that other transactions don't pay for it.
-  record_log: Box<RecordLog>? = none,
 }
   claim every pub method except [make, free, maybe, or_else] { @count_change == old @count_change }
 
@@ -190,7 +182,12 @@ pub inline fn Tx.write(edit self, cell: Cell, value: Int) {
   }
 
   @check_memory(cell)
-  if is_in_record(cell.address) { @check_alive_later(cell.address) }
+
+  // Callers rely on this not to fail or use the memory, so the record is checked as the block ends.
+  if is_in_record(cell.address) and @status != :conflicted {
+    @records.note_write(cell.address, @writes)
+  }
+
   @writes.put(cell.address, value)
 }
 
@@ -205,7 +202,7 @@ pub fn Tx.make(edit self, values: [Int]) -> Record uses Memory, tasks {
   }
 
   memory = @find_memory()
-  header = records_in(edit @record_log).add(values.size, @writes)
+  header = @records.add(values.size, @writes)
   @writes.put(header, values.size)
   @count_change += 1
   for i, value in values {
@@ -226,9 +223,11 @@ pub fn Tx.look_up(edit self, number: Int) -> Record? fails Abort uses Memory {
   claim if succeeds { @has_looked_up(old self, number, result) }
 
   if @status != :running { fail Abort {} }
-  header = Cell { memory: @find_memory(), address: try header_for(number) }
-  size = @writes.get(header.address) else @committed_size(header)
-  if size == 0 { none } else { Record { number, size, memory: header.memory } }
+  (memory, header) = (@find_memory(), try header_for(number))
+  size = @writes.get(header)
+    else @records.read_size(memory, header, @has_turn, edit @reads, @writes)
+    else @conflict()
+  if size == 0 { none } else { Record { number, size, memory } }
 }
 
 // Frees the record, but not those that it links to. Using its cells or freeing it again panics.
@@ -249,7 +248,7 @@ pub fn Tx.free(edit self, record: Record) fails Abort uses Memory, tasks {
   header = record.header()
   @check_memory(header)
   @check_alive(header)
-  records_in(edit @record_log).note_freeing(header.address, @writes)
+  @records.note_freeing(header.address, @writes)
   @writes.put(header.address, 0)
   @count_change -= 1
 }
@@ -267,55 +266,6 @@ pub fn Tx.record_count(edit self) -> Int fails Abort uses Memory {
   committed = @committed_count else @reads.read_counts(@find_memory()) else @conflict()
   @committed_count = committed
   committed + @count_change
-}
-
-// Returns the record's size in the snapshot, which is 0 unless it's alive there.
-fn Tx.committed_size(edit self, header: Cell) -> Int fails Abort {
-  // An abandoned alternative's records have to go first, or removing one would change what's read.
-  records_in(edit @record_log).let_go_of_undone(@writes)
-  size = @reads.read_header(header.memory, header.address, @has_turn) else @conflict()
-  if size != 0 { records_in(edit @record_log).last_alive = header.address }
-  size
-}
-
-fn Tx.check_alive(edit self, cell: Cell) fails Abort {
-  header = cell.header()
-  if not @has_made(header.address) { @check_committed(header) }
-}
-
-fn Tx.check_committed(edit self, header: Cell) fails Abort {
-  claim @keeps_reads_of(old self)
-  claim if succeeds { @status == old @status }
-
-  if header.address != records_in(edit @record_log).last_alive and @committed_size(header) == 0 {
-    panic_as_gone()
-  }
-}
-
-// Callers rely on `write` not to fail or use the memory, so it can't read the header itself.
-fn Tx.check_alive_later(edit self, address: Address) {
-  header = header_of(address)
-  if @status != :conflicted and not @has_made(header) {
-    records_in(edit @record_log).check_later(header)
-  }
-}
-
-// Returns whether this attempt made the record, and panics if it has freed it.
-fn Tx.has_made(self, header: Address) -> Bool {
-  size = @writes.get(header) else return false
-  if size == 0 { panic_as_gone() }
-  true
-}
-
-// Panics if the block wrote to a record that isn't alive. Returns false if it meets a conflict.
-fn Tx.check_written_records(edit self) -> Bool {
-  claim @continues(old self) and @writes.entries() == (old self).writes.entries()
-
-  while @status != :conflicted and records_in(edit @record_log).unchecked.pop() is some(address) {
-    @check_committed(Cell { memory: @written_memory(), address }) catch Abort {} {}
-  }
-
-  @status != :conflicted
 }
 
 // Gives up this attempt and discards its writes. The transaction sleeps until a cell that it has
@@ -371,14 +321,11 @@ pub fn Tx.maybe<R: Owned, E>(
   outcome
 }
 
-inline fn records_in(edit record_log: Box<RecordLog>?) -> edit RecordLog {
-  if record_log is none { record_log = Box.of(RecordLog.new()) }
-  edit log = record_log else panic("it was just made")
-  log.value
-}
-
-inline fn Tx.end_attempt(edit self) {
-  if edit @record_log is some(log) { log.end_attempt() }
+// Panics unless the cell's record is alive.
+inline fn Tx.check_alive(edit self, cell: Cell) fails Abort {
+  if not @records.check_alive(cell.memory, cell.address, @has_turn, edit @reads, @writes) {
+    @conflict()
+  }
 }
 
 inline fn Tx.check_memory(edit self, cell: Cell) {

@@ -657,7 +657,7 @@ fn make_record(values: [Int]) -> Record { atomically(tx => tx.make(values)) }
 fn meanwhile(block: fn(edit Tx) fails Abort) {
   var other = Session.new()
   _ = other.tx.run_and_commit(block, has_turn: false)
-  other.tx.end_attempt()
+  other.tx.records.end_attempt()
 }
 
 test "a link that was read never leads to none or a panic" with Attempts = AttemptCount {} {

@@ -22,11 +22,11 @@ inline fn Session.attempt<R: Owned, E>(
       :discarded => none
     }
   } catch problem {
-    @tx.end_attempt()
+    @tx.records.end_attempt()
     fail problem
   }
 
-  @tx.end_attempt()
+  @tx.records.end_attempt()
   committed
 }
 
@@ -64,11 +64,25 @@ fn Tx.run_and_commit<R: Owned, E>(
 inline fn Tx.run_and_check<R: Owned, E>(edit self, block: fn(edit Tx) -> R fails E | Abort) -> R?
     fails E {
   outcome = @run_from_start(block) catch problem {
-    if @record_log is none or @check_written_records() { fail problem }
+    if @check_noted_writes() { fail problem }
     return none
   }
 
-  if @record_log is none or @check_written_records() { outcome } else { none }
+  if @check_noted_writes() { outcome } else { none }
+}
+
+// Panics if the block wrote to a record that's gone. Returns false if a conflict keeps it from
+// finding out.
+inline fn Tx.check_noted_writes(edit self) -> Bool {
+  claim @continues(old self) and @writes.entries() == (old self).writes.entries()
+
+  if not @records.has_noted_writes() { return true }
+  if @status != :conflicted
+      and not @records.check_noted_writes(@written_memory(), @has_turn, edit @reads, @writes) {
+    @status = :conflicted
+  }
+
+  @status != :conflicted
 }
 
 inline fn Tx.run_from_start<R: Owned, E>(edit self, block: fn(edit Tx) -> R fails E | Abort) -> R?

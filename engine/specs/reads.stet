@@ -94,6 +94,12 @@ pub spec fn ReadLog.has_answered(self, earlier: ReadLog, address: Address, answe
     }
 }
 
+// The call kept the earlier reads, if it met no conflict.
+pub spec fn ReadLog.continues(self, earlier: ReadLog, is_current: Bool) -> Bool {
+  @is_after(earlier)
+    and if is_current and @is_true() and earlier.has_snapshot() { @keeps_reads_of(earlier) }
+}
+
 // Time has passed since `earlier`, if anything.
 pub spec fn ReadLog.is_after(self, earlier: ReadLog) -> Bool {
   if @is_true() {
