@@ -16,7 +16,7 @@ import ./engine/recovery
 import ./engine/sleep
 import ./engine/stripe { Answer, Caller }
 import ./engine/turns
-import ./engine/writes { WriteLog, value_in }
+import ./engine/writes { Mark, WriteLog, value_in }
 
 // Holds the cells. Provide it around all the code that shares them, and around any call that starts
 // cores, as in `with stm.Memory = stm.new_memory() { … }`.
@@ -299,26 +299,32 @@ pub fn Tx.maybe<R: Owned, E>(
   alternative: concurrent nonblocking fn(edit Tx) -> R fails E | Abort,
 ) -> R? fails E | Abort {
   if @status != :running { fail Abort {} }
-  (mark, count_change) = (@writes.begin(), @count_change)
+  start = Savepoint { mark: @writes.begin(), count_change: @count_change }
   outcome = @run(alternative) catch problem {
-    @writes.undo(mark)
-    @count_change = count_change
+    @roll_back(start)
     fail problem
   }
 
   match @status {
-    :running => @writes.keep(mark)
+    :running => @writes.keep(start.mark)
     :conflicted => fail Abort {}
 
     // Its reads stay in the log, since the choice to abandon it depends on them.
     :retrying => {
-      @writes.undo(mark)
-      @count_change = count_change
+      @roll_back(start)
       @status = :running
     }
   }
 
   outcome
+}
+
+// All that has to be put back if an alternative is abandoned.
+type Savepoint { mark: Mark, count_change: Int }
+
+inline fn Tx.roll_back(edit self, start: Savepoint) {
+  @writes.undo(start.mark)
+  @count_change = start.count_change
 }
 
 // Panics unless the cell's record is alive.
