@@ -13,6 +13,7 @@ import ./engine/patience { Patience }
 import ./engine/reads { ReadLog, sum_of_counts }
 import ./engine/records { RecordLog }
 import ./engine/recovery
+import ./engine/retries { Waiter }
 import ./engine/sleep
 import ./engine/stripe { Answer, Caller }
 import ./engine/turns
@@ -410,7 +411,7 @@ pub inline fn Session.atomically<R: Owned, E>(
 
   // A sleep doesn't reset this, or a block that sleeps between its conflicts could starve.
   var patience = Patience.new(@max_conflicts)
-  var held_back = 0s
+  var waiter = Waiter.new()
   loop {
     if not patience.is_spent() {
       if @attempt(block, has_turn: false) is some(value) { return value }
@@ -419,6 +420,6 @@ pub inline fn Session.atomically<R: Owned, E>(
       patience = Patience.new(@max_conflicts)
     }
 
-    @wait_to_try_again(edit patience, edit held_back)
+    @wait_to_try_again(edit patience, edit waiter)
   }
 }

@@ -109,34 +109,26 @@ fn Tx.commit_now(edit self) -> Answer {
   answer
 }
 
-// Sleeps after a retry, or pauses after a conflict. `held_back` is how long the transaction has
-// slept after asking for the count of records.
-fn Session.wait_to_try_again(edit self, edit patience: Patience, edit held_back: Duration)
+// Waits for a change after a retry, or pauses after a conflict.
+fn Session.wait_to_try_again(edit self, edit patience: Patience, edit waiter: Waiter)
     fails tasks.CancelReason {
-  if @tx.status != :retrying {
+  if @tx.status == :retrying {
+    @counts.retries += 1
+    waiter.wait_for_change(
+      edit @tx.reads,
+      has_asked_for_count: @tx.committed_count is not none,
+      edit @backoff,
+    )
+  } else {
     @backoff.pause_after_conflict(@tx.reads.size())
     @counts.conflicts += 1
     patience.count_conflict(@tx.reads.size() + @tx.writes.size(), @tx.reads.is_outrun())
 
     // A read settles a stopped commit that's in its way, but a cell may be written without one.
     recovery.settle_for_writes(@tx.writes.entries())
-  } else {
-    @counts.retries += 1
-    if @tx.reads.list_all() { @wait_for_change(edit held_back) }
   }
 
   @yield()
-}
-
-fn Session.wait_for_change(edit self, edit held_back: Duration) fails tasks.CancelReason {
-  reads = @tx.reads.entries()
-
-  // A block that has been held back rests instead of lingering.
-  if held_back == 0s and @backoff.linger(() => sleep.has_any_changed(reads)) { return }
-  awaited = @tx.reads.awaited_headers
-  watched = if awaited.is_empty() { reads } else { (reads + awaited)[..] }
-  if @tx.committed_count is none { return sleep.until_changed(watched) }
-  sleep.rest_until_changed(watched, edit held_back)
 }
 
 // Offering the core reads the clock, which costs a third as much as a small transaction. So it's

@@ -1,6 +1,5 @@
 // Puts a task to sleep until a cell that it read has changed. Its core runs other tasks meanwhile.
 
-import random
 import tasks
 import ../stm { Memory }
 import ./commit
@@ -38,41 +37,30 @@ fn Watch.wait(self, reads: [Read]) fails tasks.CancelReason {
 
 pub fn until_changed(reads: [Read]) fails tasks.CancelReason { Watch.new(reads).wait(reads) }
 
-// A block that asked for the count of records may notice a change late, by a tenth of the time that
-// it has waited. Only this much of the wait counts.
-const max_counted_wait = 1s
-
-// A shorter sleep would overrun by more than its length.
-const min_rest = 200us
-
-// Works as `until_changed` does, for a block that asked for the count and has already `waited` in
-// vain. Every make or free would wake it, so it first rests without watching. Adds to `waited`.
-pub fn rest_until_changed(reads: [Read], edit waited: Duration) fails tasks.CancelReason {
-  rest = rest_after(waited)
-  if rest >= min_rest {
-    waited += time_waits(() => _ = tasks.sleep(rest))
-    if tasks.is_canceled() { fail cancel_reason() }
-    if has_any_changed(reads) { return }
-  }
-
+// Works as `until_changed` does, and returns how long it slept, counting no more than `max_time`.
+pub fn time_until_changed(reads: [Read], max_time: Duration) -> Duration fails tasks.CancelReason {
   watch = Watch.new(reads)
-  waited += time_waits(() => watch.wait(reads) catch tasks.CancelReason(_) {})
+
+  // The timed wait is canceled after `max_time`, which mustn't end the transaction. So the second
+  // wait decides. It returns at once after a change, fails if the task itself is canceled, and
+  // otherwise sleeps on.
+  time = time_waits(max_time, () => watch.wait(reads) catch tasks.CancelReason(_) {})
   watch.wait(reads)
+  time
 }
 
-// It varies, or a crowd would all come back at once and leave the room unused in between. It leaves
-// some of the lateness for the sleep to overrun, and for the block to run.
-fn rest_after(waited: Duration) -> Duration {
-  claim if waited >= 0s { 0s <= result <= min(waited / 10, 100ms) / 2 }
-
-  var rng = random.new(waited.micros())
-  min(waited, max_counted_wait) / (20 + rng.below(12))
+// Sleeps for `length` without watching any cell, and returns how long that really took, counting no
+// more than `max_time`.
+pub fn time_rest(length: Duration, max_time: Duration) -> Duration fails tasks.CancelReason {
+  time = time_waits(max_time, () => _ = tasks.sleep(length))
+  if tasks.is_canceled() { fail cancel_reason() }
+  time
 }
 
-// Returns how long `wait` took, and ends its waits after `max_counted_wait`. It goes by a deadline,
-// since callers only let this package use `tasks`.
-fn time_waits(wait: fn()) -> Duration {
-  tasks.limit_waits(max_counted_wait, () => {
+// Returns how long `wait` took, and ends its waits after `max_time`. It goes by a deadline and not
+// the clock, since callers only let this package use `tasks`.
+fn time_waits(max_time: Duration, wait: fn()) -> Duration {
+  tasks.limit_waits(max_time, () => {
     before = tasks.deadline_left()
     wait()
     before - tasks.deadline_left()
