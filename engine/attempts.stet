@@ -122,7 +122,7 @@ fn Session.wait_to_try_again(edit self, edit patience: Patience, edit waiter: Wa
   } else {
     @backoff.pause_after_conflict(@tx.reads.size())
     @counts.conflicts += 1
-    patience.count_conflict(@tx.reads.size() + @tx.writes.size(), @tx.reads.is_outrun())
+    patience.count_conflict(@tx.reads.size() + @tx.writes.size(), @tx.reads.fresh_count())
 
     // A read settles a stopped commit that's in its way, but a cell may be written without one.
     recovery.settle_for_writes(@tx.writes.entries())

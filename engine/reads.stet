@@ -13,6 +13,7 @@ import ./layout {
   Address, Row, StripeNumber, all_stretches, count_address, is_count, max_address, stripe_count,
   stripe_of,
 }
+import ./patience
 import ./recovery
 import ./small_list { SmallList }
 import ./stripe { Read, Sample, Slot, blank, gone_stamp, is_locked, lock_bit, without_lock }
@@ -30,17 +31,6 @@ const max_looks = 32
 // scan, and fetches up to `max_ahead` more with each step.
 const many_reads = 8
 const max_ahead = 15
-
-// A removed record doesn't say when it was freed, so looking it up checks the earlier reads
-// whenever its stripe's version has moved. On a busy memory, a long attempt could do that at every
-// lookup. It takes this many such checks for a conflict instead, which leads to a turn.
-const max_long_checks = 8
-const long_check_size = 1024
-
-// A read is fresh if its cell changed after the attempt began. Moving the snapshot for every one
-// would let other commits keep a block going forever, as by pushing to a queue that it's draining.
-// So an attempt that has made this many is outrun, and its next move is a conflict.
-const max_fresh_reads = 16
 
 // The neighboring cells that a scan read from one fetch. Stamps only rise, so the cells are all
 // unchanged as long as their stamps have the same sum.
@@ -159,8 +149,8 @@ pub fn ReadLog.read_header(
 
   is_gone = sample.stamp == gone_stamp
   if not @is_in_snapshot(header, if is_gone { sample.version } else { sample.stamp }) {
-    @long_checks += Int(is_gone and @log.size >= long_check_size)
-    if @long_checks > max_long_checks { return none }
+    @long_checks += Int(is_gone and patience.is_long(@log.size))
+    if patience.are_too_many_checks(@long_checks) { return none }
     sample = try @catch_up(memory, header, sample)
   } else {
     @witness.move_snapshot_if(proof_only(@log.size == 0))
@@ -246,13 +236,13 @@ pub inline fn ReadLog.clear(edit self) {
   @awaited_headers.clear()
 }
 
-// This misses the fresh reads that came before the attempt first learned all the versions. It does
-// that within a few moves.
-pub fn ReadLog.is_outrun(self) -> Bool {
-  not @first_versions.is_empty()
-    and max_fresh_reads <= @entries().count(entry => {
-      entry.stamp > @first_versions[stripe_of(entry.address)] and not is_count(entry.address)
-    })
+// Counts the reads of cells that changed after the attempt began. It misses those that changed
+// before the attempt first learned all the versions, which it does within a few moves.
+pub fn ReadLog.fresh_count(self) -> Size {
+  if @first_versions.is_empty() { return 0 }
+  @entries().count(entry => {
+    entry.stamp > @first_versions[stripe_of(entry.address)] and not is_count(entry.address)
+  })
 }
 
 // Notes a version that the stripe has had. Call it only as the snapshot is moved, or once the
@@ -387,7 +377,7 @@ inline fn ReadLog.catch_up(
 
   var sample = first
   if @has_checked_too_much() {
-    if @is_outrun() { return none }
+    if patience.is_outrun(@fresh_count()) { return none }
     @learn_all_versions()
     sample = @witness.sample(memory, address)
   } else if @log.size >= few_reads and sample.stamp > sample.version {
