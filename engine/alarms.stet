@@ -3,16 +3,17 @@
 
 import tasks
 import ./layout { Address }
-import ./record_table { remove_and_shrink }
+import ./shrinking_map { ShrinkingMap }
 
 pub type Alarms {
   by_cell: Map<Address, Set<tasks.Notify>> = Map(),
-  cells_of: Map<tasks.Notify, List<Address>> = Map(),
-  peak_sleepers: Size = 0,
+  cells_of: ShrinkingMap<tasks.Notify, List<Address>> = ShrinkingMap.new(),
 }
   claim every address: Address {
     every alarm: tasks.Notify {
-      if @has(address, alarm) { @cells_of.get(alarm) is some(cells) and cells.has(address) }
+      if @has(address, alarm) {
+        @cells_of.entries.get(alarm) is some(cells) and cells.has(address)
+      }
     }
   }
 
@@ -24,7 +25,7 @@ pub fn Alarms.new() -> Alarms { Alarms {} }
 
 pub inline fn Alarms.is_empty(self) -> Bool { @by_cell.is_empty() }
 
-pub fn Alarms.knows(self, alarm: tasks.Notify) -> Bool { @cells_of.has(alarm) }
+pub fn Alarms.knows(self, alarm: tasks.Notify) -> Bool { @cells_of.entries.has(alarm) }
 
 pub inline fn Alarms.on(self, address: Address) -> read Set<tasks.Notify>? { @by_cell.get(address) }
 
@@ -36,7 +37,7 @@ pub fn Alarms.add(edit self, address: Address, alarm: tasks.Notify) {
   }
 
   if @by_cell.get_or_insert(address, Set()).add(alarm) {
-    @cells_of.get_or_insert(alarm, []).push(address)
+    @cells_of.entries.get_or_insert(alarm, []).push(address)
   }
 }
 
@@ -48,7 +49,7 @@ pub fn Alarms.remove(edit self, alarm: tasks.Notify) {
     }
   }
 
-  cells = @cells_of.get(alarm) else return
+  cells = @cells_of.entries.get(alarm) else return
   for done, address in cells {
     invariant every cell: Address {
       every other: tasks.Notify {
@@ -62,5 +63,5 @@ pub fn Alarms.remove(edit self, alarm: tasks.Notify) {
     if alarms.is_empty() { @by_cell.swap_remove(address) }
   }
 
-  remove_and_shrink(edit @cells_of, alarm, edit @peak_sleepers)
+  @cells_of.remove(alarm)
 }

@@ -3,14 +3,13 @@
 
 import tasks
 import ./layout { Address }
-import ./record_table { remove_and_shrink }
+import ./shrinking_map { ShrinkingMap }
 
 // `unit` is none if the holder found the record locked, and left it to others.
 type Hold { header: Address, unit: tasks.UnitId? }
 
 pub type Holds {
-  by_key: Map<tasks.Notify, Hold> = Map(),
-  peak_size: Size = 0,
+  by_key: ShrinkingMap<tasks.Notify, Hold> = ShrinkingMap.new(),
   last_probed: Size = 0,
 }
 
@@ -20,27 +19,30 @@ pub fn Holds.new() -> Holds { Holds {} }
 // abandoned.
 pub fn Holds.add(edit self, key: tasks.Notify, header: Address) -> Bool uses tasks {
   has_found = @probe()
-  @by_key[key] = Hold { header, unit: tasks.current_unit() }
+  @by_key.entries[key] = Hold { header, unit: tasks.current_unit() }
   has_found
 }
 
-pub fn Holds.header_of(self, key: tasks.Notify) -> Address { @by_key[key].header }
+pub fn Holds.header_of(self, key: tasks.Notify) -> Address { @by_key.entries[key].header }
 
-pub fn Holds.remove(edit self, key: tasks.Notify) {
-  remove_and_shrink(edit @by_key, key, edit @peak_size)
-}
+pub fn Holds.remove(edit self, key: tasks.Notify) { @by_key.remove(key) }
 
-pub fn Holds.abandon(edit self, key: tasks.Notify) { @by_key[key].unit = none }
+pub fn Holds.abandon(edit self, key: tasks.Notify) { @by_key.entries[key].unit = none }
 
 pub fn Holds.abandoned_keys(self) -> List<tasks.Notify> uses tasks {
-  @by_key.filter_map((key, hold) => if hold.is_abandoned() { some(key) } else { none })
+  @by_key.entries.filter_map((key, hold) => if hold.is_abandoned() { some(key) } else { none })
 }
 
 // This goes backward, or it would only follow a transaction that keeps adding holds of its own.
 fn Holds.probe(edit self) -> Bool {
-  if @by_key.is_empty() { return false }
-  @last_probed = if 0 < @last_probed <= @by_key.size { @last_probed - 1 } else { @by_key.size - 1 }
-  @by_key.value_at(@last_probed).is_abandoned()
+  if @by_key.entries.is_empty() { return false }
+  @last_probed = if 0 < @last_probed <= @by_key.entries.size {
+    @last_probed - 1
+  } else {
+    @by_key.entries.size - 1
+  }
+
+  @by_key.entries.value_at(@last_probed).is_abandoned()
 }
 
 fn Hold.is_abandoned(self) -> Bool {

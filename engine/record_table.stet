@@ -7,11 +7,11 @@ import ./layout {
   Address, RecordSize, StripeNumber, class_for, class_of, group_of, header_at, max_class,
   neighbors_share_a_record, offset_of, position_in_record, serial_of, stripe_of,
 }
+import ./shrinking_map { ShrinkingMap }
 import ./stripe { Slot, blank, gone }
 
 pub type RecordTable {
-  slots: Map<Int, List<Slot>> = Map(),
-  peak_size: Size = 0,
+  slots: ShrinkingMap<Int, List<Slot>> = ShrinkingMap.new(),
 
   // How many records of each class have been added.
   counts: [Size; max_class + 1] = [0; max_class + 1],
@@ -20,11 +20,11 @@ pub type RecordTable {
   pub readonly alive_count: Size = 0,
   pub readonly count_changes: Size = 0,
 }
-  claim every key, _ in @slots {
+  claim every key, _ in @slots.entries {
     key >= 0 and key / (max_class + 1) < @counts[key % (max_class + 1)]
   }
-  claim every key, slots in @slots { slots.size <= 1 << (key % (max_class + 1)) }
-  claim @alive_count == @slots.values().count(slots => has_living_header(slots))
+  claim every key, slots in @slots.entries { slots.size <= 1 << (key % (max_class + 1)) }
+  claim @alive_count == @slots.entries.values().count(slots => has_living_header(slots))
 
 pub fn RecordTable.new() -> RecordTable { RecordTable {} }
 
@@ -43,20 +43,20 @@ pub fn RecordTable.add(edit self, stripe: StripeNumber, size: RecordSize) -> Add
   class = class_for(size)
   serial = @counts[class]
   @counts[class] += 1
-  @slots[key_for(class, serial)] = List.filled(size + 1, blank)
+  @slots.entries[key_for(class, serial)] = List.filled(size + 1, blank)
   header_at(stripe, class, serial)
 }
 
 pub fn RecordTable.remove(edit self, header: Address) {
   proved require not @is_alive(header)
 
-  remove_and_shrink(edit @slots, key_of(header), edit @peak_size)
+  @slots.remove(key_of(header))
 }
 
 pub fn RecordTable.slot(self, address: Address) -> Slot {
   claim result == @cell(address)
 
-  if @slots.get(key_of(address)) is some(slots) {
+  if @slots.entries.get(key_of(address)) is some(slots) {
     return slots.get(position_in_record(address)) else blank
   }
 
@@ -74,7 +74,7 @@ pub fn RecordTable.slots_from(self, address: Address) -> [Slot] {
     neighbors_share_a_record(address, other)
   }
 
-  slots = @slots.get(key_of(address)) else return []
+  slots = @slots.entries.get(key_of(address)) else return []
   slots[min(position_in_record(address), slots.size)..]
 }
 
@@ -97,7 +97,7 @@ pub fn RecordTable.set(edit self, address: Address, slot: Slot) {
       or ((old self).cell(address).value == 0) == (slot.value == 0))
 
   position = position_in_record(address)
-  earlier = replace(edit @slots[key_of(address)][position], slot)
+  earlier = replace(edit @slots.entries[key_of(address)][position], slot)
   if position == 0 and (earlier.value == 0) != (slot.value == 0) {
     @alive_count += if slot.value == 0 { -1 } else { 1 }
     @count_changes += 1
@@ -107,15 +107,3 @@ pub fn RecordTable.set(edit self, address: Address, slot: Slot) {
 fn key_for(class: Int, serial: Size) -> Int { serial * (max_class + 1) + class }
 
 fn key_of(address: Address) -> Int { key_for(class_of(address), serial_of(address)) }
-
-const min_shrunk_size = 64
-
-// A map would otherwise keep the room for the most entries that it ever had.
-pub fn remove_and_shrink<K: Key, V>(edit map: Map<K, V>, key: K, edit peak_size: Size) {
-  peak_size = max(peak_size, map.size)
-  _ = map.swap_remove(key)
-  if peak_size > min_shrunk_size and map.size < peak_size / 4 {
-    map.shrink_to_fit()
-    peak_size = map.size
-  }
-}

@@ -8,7 +8,8 @@ pub spec fn RecordTable.cell(self, address: Address) -> Slot {
 
   claim if @is_gone(address) { result == gone }
 
-  slots = @slots.get(key_of(address)) else return if @has_given_out(address) { gone } else { blank }
+  slots = @slots.entries.get(key_of(address))
+    else return if @has_given_out(address) { gone } else { blank }
   slots.get(position_in_record(address)) else blank
 }
 
@@ -19,12 +20,12 @@ pub spec fn RecordTable.has_given_out(self, address: Address) -> Bool {
 
 pub spec fn RecordTable.is_gone(self, address: Address) -> Bool {
   opaque
-  @has_given_out(address) and not @slots.has(key_of(address))
+  @has_given_out(address) and not @slots.entries.has(key_of(address))
 }
 
 // Returns whether the cell's record is in the table, with something in its header.
 pub spec fn RecordTable.is_alive(self, address: Address) -> Bool {
-  @slots.get(key_of(address)) is some(slots) and has_living_header(slots)
+  @slots.entries.get(key_of(address)) is some(slots) and has_living_header(slots)
 }
 
 spec fn has_living_header(slots: [Slot]) -> Bool {
