@@ -8,12 +8,11 @@ part specs/stripe
 
 import semaphore
 import tasks
-import ./alarms { Alarms }
+import ./alarms { Alarms, is_woken, wake }
 import ./holds { Holds }
 import ./layout {
-  StripeNumber, count_address, first_count_address, group_of, header_for, is_count, is_header,
-  is_in_record, max_group_size, offset_of, position_in_record, records_per_deal, stripe_count,
-  stripe_of,
+  StripeNumber, first_count_address, group_of, header_for, is_count, is_header, is_in_record,
+  max_group_size, offset_of, position_in_record, records_per_deal, stripe_count, stripe_of,
 }
 import ./record_table { RecordTable }
 import ./small_list { SmallList }
@@ -105,12 +104,8 @@ pub unique port type Stripe {
   // This is set while the stripe is closed for an exclusive turn.
   closer: Closer? = none,
 
-  // For each cell that sleeping transactions have read, the keys that wake them.
+  // These are told of each lock, change and unlock, so that they can wake the sleepers.
   alarms: Alarms = Alarms.new(),
-
-  // If a commit is stopped, there may be only the sleepers on its cells to finish it. So until it
-  // unlocks a cell, the end of its work wakes them.
-  end_wakes: List<(Owner, tasks.EndWake)> = [],
   _padding: [Int; 8] = [0; 8],
   staged: SmallList<Staged, 16>,
   records: RecordTable = RecordTable.new(),
@@ -421,7 +416,6 @@ internal fn Stripe.lock(
     if stripe_of(write.address) == stripe { @stage(owner, write.address, write.value) }
   }
 
-  if not @alarms.is_empty() { @add_count_end_wakes(stripe, owner) }
   :accepted
 }
 
@@ -468,7 +462,6 @@ internal inline fn Stripe.lock_update(
   if @refusal(caller) is some(answer) { return answer }
   if @slot(update.address).stamp != update.stamp { return :conflict }
   @stage(owner, update.address, update.value)
-  if not @alarms.is_empty() { @add_count_end_wakes(stripe_of(update.address), owner) }
   :accepted
 }
 
@@ -520,7 +513,7 @@ internal inline fn Stripe.publish(edit self, _stripe: Int, owner: Owner) -> Size
       and @staged.items()[0].owner == owner
       and not is_in_record(@staged.items()[0].address)
       and @closer is none
-      and @end_wakes.is_empty() {
+      and @alarms.end_wakes.is_empty() {
     staged = @staged.items()[0]
     @staged.clear()
     @change(staged.address, slot => slot.stamp -= lock_bit)
@@ -719,9 +712,14 @@ inline fn Stripe.refusal(self, caller: Caller) -> Answer? {
 }
 
 inline fn Stripe.stage(edit self, owner: Owner, address: Address, value: Int) {
-  @change(address, slot => slot.stamp += lock_bit)
+  var will_change = false
+  @change(address, slot => {
+    slot.stamp += lock_bit
+    will_change = slot.value != value
+  })
+
   @staged.push(Staged { owner, address, value })
-  if not @alarms.is_empty() and @slot(address).value != value { @add_end_wakes(owner, address) }
+  if will_change { @alarms.note_coming_change(owner, address) }
 }
 
 fn Stripe.unlock(edit self, owner: Owner, should_store: Bool) {
@@ -764,7 +762,7 @@ fn Stripe.unlock(edit self, owner: Owner, should_store: Bool) {
   }
 
   @end_stores(is_busy)
-  if not @end_wakes.is_empty() { @cancel_end_wakes(owner) }
+  @alarms.note_unlock(owner)
   if @closer is some(closer) { wake(closer.key) }
 }
 
@@ -777,10 +775,7 @@ inline fn Stripe.store(edit self, address: Address, value: Int, edit is_busy: Bo
   is_busy |= is_recent
   stamp = @version + 1 + Int(is_recent)
   @change(address, stored => stored = Slot { value, stamp })
-  if not @alarms.is_empty() {
-    @wake_sleepers(address)
-    if is_header(address) { @wake_sleepers(count_address(stripe_of(address))) }
-  }
+  @alarms.note_change(address)
 }
 
 inline fn Stripe.store_one(edit self, address: Address, value: Int) {
@@ -794,56 +789,5 @@ inline fn Stripe.end_stores(edit self, is_busy: Bool) {
   if is_busy { @version += 2 }
 }
 
-fn Stripe.add_end_wakes(edit self, owner: Owner, address: Address) {
-  alarms = @alarms.on(address) else return
-  for alarm in alarms { @end_wakes.push((owner, alarm.wake_one_at_end())) }
-}
-
-// This is done once for each commit, however many headers it has locked.
-fn Stripe.add_count_end_wakes(edit self, stripe: StripeNumber, owner: Owner) {
-  if @staged.items().any(staged => is_header(staged.address) and staged.owner == owner) {
-    @add_end_wakes(owner, count_address(stripe))
-  }
-}
-
-fn Stripe.cancel_end_wakes(edit self, owner: Owner) {
-  for (asker, end_wake) in @end_wakes {
-    if asker == owner { end_wake.cancel() }
-  }
-
-  @end_wakes.retain(((asker, _)) => asker != owner)
-}
-
-// One change is all that a sleeper waits for, so it's taken off its other cells here too.
-fn Stripe.wake_sleepers(edit self, address: Address) {
-  claim every alarm: tasks.Notify {
-    if (old self).is_watched(address, alarm) { is_woken(alarm) }
-  }
-
-  claim every other: Address {
-    every alarm: tasks.Notify {
-      @is_watched(other, alarm)
-        == ((old self).is_watched(other, alarm) and not (old self).is_watched(address, alarm))
-    }
-  }
-
-  alarms = @alarms.on(address) else return
-  woken = alarms.keys()
-  for done, alarm in woken {
-    invariant every earlier in woken[..done] { is_woken(earlier) }
-    invariant every other: Address {
-      every key: tasks.Notify {
-        @is_watched(other, key)
-          == ((old self).is_watched(other, key) and not woken[..done].has(key))
-      }
-    }
-
-    wake(alarm)
-    @alarms.remove(alarm)
-  }
-}
-
-// A claim can't name `wake_all` or `has_ended` itself.
-inline fn wake(key: tasks.Notify) { key.wake_all() }
-
+// A claim can't name the runtime's `has_ended` itself.
 inline fn has_ended(unit: tasks.UnitId) -> Bool { unit.has_ended() }

@@ -112,11 +112,11 @@ test "a stripe keeps nothing of a commit once its cells are unlocked" {
   }
 
   for done, owner in owners {
-    expect stripe.end_wakes.map(entry => entry.0) == owners[done..]
+    expect stripe.alarms.end_wakes.map(entry => entry.0) == owners[done..]
     if each(false, true) { _ = stripe.publish(0, owner) } else { stripe.release(0, owner) }
   }
 
-  expect stripe.staged.size == 0 and stripe.end_wakes.is_empty()
+  expect stripe.staged.size == 0 and stripe.alarms.end_wakes.is_empty()
 }
 
 test "a record is removed only if it's dead and unlocked, and then can't be written" {

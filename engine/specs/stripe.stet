@@ -247,8 +247,6 @@ spec fn Stripe.is_watched(self, address: Address, alarm: tasks.Notify) -> Bool {
   @alarms.has(address, alarm)
 }
 
-spec fn is_woken(alarm: tasks.Notify) -> Bool { wake(alarm) called }
-
 spec fn Stripe.keeps_or_wakes(self, earlier: Stripe) -> Bool {
   every address: Address {
     every alarm: tasks.Notify {
