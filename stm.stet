@@ -96,7 +96,9 @@ pub type Abort {}
 // One attempt at a transaction. An operation that takes `edit tx: Tx` can be combined with any
 // other into a larger transaction.
 pub unique type Tx {
-  memory: tasks.Notify? = none,  // It's the memory of the first cell that was used.
+  // The first call that uses a cell, a record or the count sets this. It's kept for the rest of the
+  // session, whose remembered versions would be wrong for any other memory.
+  memory: tasks.Notify? = none,
   status: Status = :running,
   has_turn: Bool = false,
   reads: ReadLog = ReadLog.new(),
@@ -106,9 +108,11 @@ pub unique type Tx {
   // How many records are alive in the snapshot, once the attempt has asked, and how many more its
   // writes have made than freed.
   committed_count: Int? = none,
-  count_change: Int = 0,
+  net_records_made: Int = 0,
 }
-  claim every pub method except [make, free, maybe, or_else] { @count_change == old @count_change }
+  claim every pub method except [make, free, maybe, or_else] {
+    @net_records_made == old @net_records_made
+  }
 
 type Status = running | conflicted | retrying
 
@@ -197,7 +201,7 @@ pub inline fn Tx.write(edit self, cell: Cell, value: Int) {
 pub fn Tx.make(edit self, values: [Int]) -> Record uses Memory, tasks {
   require 1 <= values.size <= max_record_size
   claim @continues(old self) and result.size == values.size
-  claim @count_change == old @count_change + 1
+  claim @net_records_made == old @net_records_made + 1
   claim if (old self).writes.is_valid() {
     @has_written(old self, result.number, values.size, values)
   }
@@ -205,7 +209,7 @@ pub fn Tx.make(edit self, values: [Int]) -> Record uses Memory, tasks {
   memory = @find_memory()
   header = @records.add(values.size, @writes)
   @writes.put(header, values.size)
-  @count_change += 1
+  @net_records_made += 1
   for i, value in values {
     invariant @continues(old self)
     invariant if (old self).writes.is_valid() {
@@ -233,7 +237,7 @@ pub fn Tx.look_up(edit self, number: Int) -> Record? fails Abort uses Memory {
 
 // Frees the record, but not those that it links to. Using its cells or freeing it again panics.
 pub fn Tx.free(edit self, record: Record) fails Abort uses Memory, tasks {
-  claim @continues(old self) and @count_change == old @count_change - Int(succeeds)
+  claim @continues(old self) and @net_records_made == old @net_records_made - Int(succeeds)
   claim if succeeds and (old self).writes.is_valid() {
     every address: Address {
       value_in(@writes.entries(), address)
@@ -251,7 +255,7 @@ pub fn Tx.free(edit self, record: Record) fails Abort uses Memory, tasks {
   @check_alive(header)
   @records.note_freeing(header.address, @writes)
   @writes.put(header.address, 0)
-  @count_change -= 1
+  @net_records_made -= 1
 }
 
 // Returns how many records are alive in the memory, after what this transaction has made and freed
@@ -259,14 +263,14 @@ pub fn Tx.free(edit self, record: Record) fails Abort uses Memory, tasks {
 pub fn Tx.record_count(edit self) -> Int fails Abort uses Memory {
   claim @continues(old self) and @writes.entries() == (old self).writes.entries()
   claim if succeeds and @reads.is_true() and (old self).is_valid() {
-    @reads.has_counted(result - @count_change)
-      and result == sum_of_counts(@reads.snapshot(), layout.stripe_count) + @count_change
+    @reads.has_counted(result - @net_records_made)
+      and result == sum_of_counts(@reads.snapshot(), layout.stripe_count) + @net_records_made
   }
 
   if @status != :running { fail Abort {} }
   committed = @committed_count else @reads.read_counts(@find_memory()) else @conflict()
   @committed_count = committed
-  committed + @count_change
+  committed + @net_records_made
 }
 
 // Gives up this attempt and discards its writes. The transaction sleeps until a cell that it has
@@ -300,7 +304,7 @@ pub fn Tx.maybe<R: Owned, E>(
   alternative: concurrent nonblocking fn(edit Tx) -> R fails E | Abort,
 ) -> R? fails E | Abort {
   if @status != :running { fail Abort {} }
-  start = Savepoint { mark: @writes.begin(), count_change: @count_change }
+  start = Savepoint { mark: @writes.begin(), net_records_made: @net_records_made }
   outcome = @run(alternative) catch problem {
     @roll_back(start)
     fail problem
@@ -321,11 +325,11 @@ pub fn Tx.maybe<R: Owned, E>(
 }
 
 // All that has to be put back if an alternative is abandoned.
-type Savepoint { mark: Mark, count_change: Int }
+type Savepoint { mark: Mark, net_records_made: Int }
 
 inline fn Tx.roll_back(edit self, start: Savepoint) {
   @writes.undo(start.mark)
-  @count_change = start.count_change
+  @net_records_made = start.net_records_made
 }
 
 // Panics unless the cell's record is alive.

@@ -90,7 +90,7 @@ inline fn Tx.run_from_start<R: Owned, E>(edit self, block: fn(edit Tx) -> R fail
   @status = :running
   @reads.clear()
   @writes.clear()
-  (@committed_count, @count_change) = (none, 0)
+  (@committed_count, @net_records_made) = (none, 0)
   @run(block)
 }
 

@@ -13,15 +13,17 @@ import ./stripe { Slot, blank, gone }
 pub type RecordTable {
   slots: ShrinkingMap<Int, List<Slot>> = ShrinkingMap.new(),
 
-  // How many records of each class have been added.
-  counts: [Size; max_class + 1] = [0; max_class + 1],
+  // The serial that the next record of each class will get.
+  next_serials: [Size; max_class + 1] = [0; max_class + 1],
 
-  // How many records have something in their header, and how often that number has changed.
+  // How many records have something in their header.
   pub readonly alive_count: Size = 0,
-  pub readonly count_changes: Size = 0,
+
+  // This only rises, so the stripe makes the count's stamp from it.
+  pub readonly times_count_changed: Size = 0,
 }
   claim every key, _ in @slots.entries {
-    key >= 0 and key / (max_class + 1) < @counts[key % (max_class + 1)]
+    key >= 0 and key / (max_class + 1) < @next_serials[key % (max_class + 1)]
   }
   claim every key, slots in @slots.entries { slots.size <= 1 << (key % (max_class + 1)) }
   claim @alive_count == @slots.entries.values().count(slots => has_living_header(slots))
@@ -41,8 +43,8 @@ pub fn RecordTable.add(edit self, stripe: StripeNumber, size: RecordSize) -> Add
   }
 
   class = class_for(size)
-  serial = @counts[class]
-  @counts[class] += 1
+  serial = @next_serials[class]
+  @next_serials[class] += 1
   @slots.entries[key_for(class, serial)] = List.filled(size + 1, blank)
   header_at(stripe, class, serial)
 }
@@ -60,7 +62,7 @@ pub fn RecordTable.slot(self, address: Address) -> Slot {
     return slots.get(position_in_record(address)) else blank
   }
 
-  if serial_of(address) < @counts[class_of(address)] { gone } else { blank }
+  if serial_of(address) < @next_serials[class_of(address)] { gone } else { blank }
 }
 
 // Returns the slots of a cell and the rest of its record, or none if that isn't in the table.
@@ -92,7 +94,7 @@ pub fn RecordTable.set(edit self, address: Address, slot: Slot) {
   }
 
   claim @count_follows(old self)
-  claim (@count_changes == old @count_changes)
+  claim (@times_count_changed == old @times_count_changed)
     == (position_in_record(address) != 0
       or ((old self).cell(address).value == 0) == (slot.value == 0))
 
@@ -100,7 +102,7 @@ pub fn RecordTable.set(edit self, address: Address, slot: Slot) {
   earlier = replace(edit @slots.entries[key_of(address)][position], slot)
   if position == 0 and (earlier.value == 0) != (slot.value == 0) {
     @alive_count += if slot.value == 0 { -1 } else { 1 }
-    @count_changes += 1
+    @times_count_changed += 1
   }
 }
 

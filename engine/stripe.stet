@@ -161,7 +161,7 @@ pub unique port type Stripe {
   // The count changes only as values are stored, and always gets a higher stamp.
   claim every pub method { @records.count_follows(old @records) }
   claim every pub method except [fill, commit, commit_update, publish] {
-    @records.count_changes == old @records.count_changes
+    @records.times_count_changed == old @records.times_count_changed
   }
   claim every pub method except [lock, lock_update, publish, release] { @has_same_locks(old self) }
   claim every pub method except [close, open, open_if_stopped] { @closer == old @closer }
@@ -622,7 +622,7 @@ fn Stripe.count_slot(self) -> Slot {
 
 fn Stripe.count_stamp(self, ignored: Owner?) -> Stamp {
   is_changing = @staged.items().any(staged => is_header(staged.address) and staged.owner != ignored)
-  first_count_stamp + @records.count_changes + if is_changing { lock_bit } else { 0 }
+  first_count_stamp + @records.times_count_changed + if is_changing { lock_bit } else { 0 }
 }
 
 fn Stripe.is_count_current(self, entry: Read, owner: Owner?) -> Bool {
@@ -724,7 +724,7 @@ inline fn Stripe.stage(edit self, owner: Owner, address: Address, value: Int) {
 
 fn Stripe.unlock(edit self, owner: Owner, should_store: Bool) {
   claim @keeps_or_wakes(old self) and @records.count_follows(old @records)
-  claim should_store or @records.count_changes == old @records.count_changes
+  claim should_store or @records.times_count_changed == old @records.times_count_changed
   claim every stripe: Int {
     if (old self).knows_its_locks(stripe) { @has_woken(old self, stripe) }
   }

@@ -175,7 +175,7 @@ test "a cleanup's commit goes on when the turn ends" {
   expect stm.atomically(tx => tx.read(cell)) == 1
 }
 
-test "a cleanup can commit before that of a turn which was stopped along with it" {
+test "a cleanup's commit gets past a turn that was stopped along with it" {
   sim.allow_panics(1)
   cell = stm.Cell.new(0)
   expect tasks.isolated(

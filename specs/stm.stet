@@ -74,7 +74,7 @@ spec fn Tx.has_written(self, earlier: Tx, header: Int, size: Int, values: [Int])
 }
 
 spec fn Tx.has_writes_of(self, other: Tx) -> Bool {
-  @writes.entries() == other.writes.entries() and @count_change == other.count_change
+  @writes.entries() == other.writes.entries() and @net_records_made == other.net_records_made
 }
 
 type Action =
@@ -197,7 +197,7 @@ fn Tx.attempt_actions(edit self, actions: [Action]) -> Bool fails GaveUp {
 
   // Nothing is left of an earlier attempt.
   claim if actions.size == 0 {
-    @writes.entries().size == 0 and @reads.size() == 0 and @count_change == 0
+    @writes.entries().size == 0 and @reads.size() == 0 and @net_records_made == 0
   }
 
   @run_from_start(tx => tx.perform(actions)) is not none

@@ -15,7 +15,7 @@ pub spec fn RecordTable.cell(self, address: Address) -> Slot {
 
 pub spec fn RecordTable.has_given_out(self, address: Address) -> Bool {
   opaque
-  serial_of(address) < @counts[class_of(address)]
+  serial_of(address) < @next_serials[class_of(address)]
 }
 
 pub spec fn RecordTable.is_gone(self, address: Address) -> Bool {
@@ -34,8 +34,8 @@ spec fn has_living_header(slots: [Slot]) -> Bool {
 
 // The count hasn't changed, unless that has been noted.
 pub spec fn RecordTable.count_follows(self, earlier: RecordTable) -> Bool {
-  @count_changes > earlier.count_changes
-    or (@count_changes == earlier.count_changes and @alive_count == earlier.alive_count)
+  @times_count_changed > earlier.times_count_changed
+    or (@times_count_changed == earlier.times_count_changed and @alive_count == earlier.alive_count)
 }
 
 spec fn has_same_place(a: Address, b: Address) -> Bool {

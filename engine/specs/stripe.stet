@@ -15,7 +15,7 @@ spec fn Stripe.shown(self, address: Address) -> Slot { @shown_to(none, address) 
 
 spec fn Stripe.shown_to(self, owner: Owner?, address: Address) -> Slot {
   if not is_count(address) { return @cell(address) }
-  stamp = first_count_stamp + @records.count_changes
+  stamp = first_count_stamp + @records.times_count_changed
   Slot {
     value: @records.alive_count,
     stamp: if @has_header_locked_by_other(owner) { stamp + lock_bit } else { stamp },
@@ -262,7 +262,8 @@ spec fn Stripe.has_woken(self, earlier: Stripe, stripe: Int) -> Bool {
       if stripe_of(address) == stripe
           and earlier.is_watched(address, alarm)
           and (@published(address) != earlier.published(address)
-            or (is_count(address) and @records.count_changes != earlier.records.count_changes)) {
+            or (is_count(address)
+              and @records.times_count_changed != earlier.records.times_count_changed)) {
         is_woken(alarm)
       }
     }
