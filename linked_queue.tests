@@ -2,22 +2,15 @@ import cores
 import sim
 import ./bounded_queue
 import ./stm { Session, atomically }
+import ./test/common { linked_queue_of }
 
 with Memory = stm.new_memory()
-
-fn queue_of(items: [Int]) -> LinkedQueue {
-  atomically(tx => {
-    queue = LinkedQueue.new(edit tx)
-    for item in items { queue.push(edit tx, item) }
-    queue
-  })
-}
 
 type Step = push(Int) | pop
 
 test "a queue agrees with a plain list" (transactions: List<List<Step>>) {
   var model: List<Int> = [Int.min_value(), 0]
-  queue = queue_of(model)
+  queue = linked_queue_of(model)
   for steps in transactions {
     var expected = List<Int?>()
     for step in steps {
@@ -45,7 +38,7 @@ test "a queue agrees with a plain list" (transactions: List<List<Step>>) {
 }
 
 test "an abandoned pop leaves its item" {
-  (queue, full) = (queue_of([1, 2]), bounded_queue.Queue.new(1))
+  (queue, full) = (linked_queue_of([1, 2]), bounded_queue.Queue.new(1))
   atomically(tx => full.push(edit tx, 0))
   expect atomically(tx => tx.maybe(inner => full.push(edit inner, queue.pop(edit inner)))) is none
   expect atomically(tx => [queue.size(edit tx), queue.pop(edit tx), queue.pop(edit tx)])
@@ -53,7 +46,7 @@ test "an abandoned pop leaves its item" {
 }
 
 test "only a queue's own number finds a queue" {
-  queue = queue_of([1])
+  queue = linked_queue_of([1])
   atomically(tx => {
     copied = tx.make(Field.all.map(field => tx.read(queue.cell(field))))
     for number in [0, copied.number, tx.make([0]).number, tx.read(queue.cell(:head))] {
@@ -66,7 +59,7 @@ test "only a queue's own number finds a queue" {
 
 test "freeing a queue frees its items' records, but not those that the items name" {
   named = atomically(tx => tx.make([1]))
-  queue = queue_of([named.number, 2, 3])
+  queue = linked_queue_of([named.number, 2, 3])
   atomically(tx => queue.free(edit tx))
   numbers = Memory.add_record.calls.filter_map(call => call.result.map(reply => reply.0))
   expect numbers.size == 5
@@ -74,7 +67,7 @@ test "freeing a queue frees its items' records, but not those that the items nam
 }
 
 test "using a queue that's been freed panics" {
-  queue = queue_of([1])
+  queue = linked_queue_of([1])
   atomically(tx => queue.free(edit tx))
   misuse = each(0..4)
   sim.allow_panics(1)
@@ -87,7 +80,7 @@ test "using a queue that's been freed panics" {
 }
 
 test "a sleeper wakes for an item, or when its queue is freed" {
-  queue = queue_of([])
+  queue = linked_queue_of([])
   should_free = each(false, true)
   (item, _) = tasks.all(
     () => atomically(tx => {
@@ -104,7 +97,7 @@ test "a sleeper wakes for an item, or when its queue is freed" {
 }
 
 test "each request carries its own reply queue" {
-  requests = queue_of([])
+  requests = linked_queue_of([])
   max_conflicts = each(1, 16)
   replies = simulate(only: [], () => cores.map([0, 1, 2, 3], core => {
     var session = Session.new(max_conflicts)
@@ -117,7 +110,7 @@ test "each request carries its own reply queue" {
       return 0
     }
 
-    reply = queue_of([])
+    reply = linked_queue_of([])
     session.atomically(tx => requests.push(edit tx, reply.number))
     session.atomically(tx => {
       answer = reply.pop(edit tx)

@@ -3,6 +3,7 @@ import sim
 import tasks
 import ./bounded_queue { Queue }
 import ./linked_queue { LinkedQueue }
+import ./test/common { add, total }
 
 // Each test gets a new memory.
 with Memory = new_memory()
@@ -14,8 +15,6 @@ fn values_of(row: Cells) -> List<Int> {
 }
 
 fn value_of(cell: Cell) -> Int { atomically(tx => tx.read(cell)) }
-
-fn add(edit tx: Tx, cell: Cell, amount: Int) { tx.write(cell, tx.read(cell) + amount) }
 
 // Commits writes at once, as another core might in the middle of a block. Like that core's, they
 // don't take effect during an exclusive turn.
@@ -577,10 +576,6 @@ test "a session that has slept often, and so lingers, still wakes for each chang
   expect session.counts == Counts { retries: 30 }
 }
 
-fn sum_of(edit tx: Tx, row: Cells) -> Int {
-  List.filled_by(row.size, i => tx.read(row.at(i))).sum()
-}
-
 // These are in the part of a scan that's logged in full, and in those that are kept in short.
 const scanned_positions = [0, 8, 9, 16, 31, 39]
 
@@ -589,7 +584,7 @@ test "a change to any scanned cell is a conflict" with Attempts = AttemptCount {
   position = each(scanned_positions)
   should_read_on = each(false, true)
   atomically(tx => {
-    sum = sum_of(edit tx, row)
+    sum = total(edit tx, row)
     if Attempts.next() == 1 { interfere([(row.at(position), 1), (other, 1)]) }
     seen = if should_read_on { tx.read(other) } else { sum }
     expect seen == sum
@@ -606,7 +601,7 @@ test "a change to any scanned cell wakes a sleeper" with Attempts = AttemptCount
   var session = Session.new()
   _ = tasks.all(
     () => session.atomically(tx => {
-      sum = sum_of(edit tx, row)
+      sum = total(edit tx, row)
       if Attempts.next() == 1 and is_before_sleep { interfere([(cell, 1)]) }
       tx.retry_unless(sum == 1)
     }),
@@ -622,7 +617,7 @@ test "a change to any scanned cell wakes a sleeper" with Attempts = AttemptCount
 test "a scan that only reads logs a few bytes for each cell" {
   row = Cells.filled(1600, 3)
   var session = Session.new()
-  expect session.atomically(tx => sum_of(edit tx, row)) == 4800
+  expect session.atomically(tx => total(edit tx, row)) == 4800
   expect session.tx.reads.size() <= 110
 }
 

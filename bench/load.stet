@@ -6,6 +6,7 @@ import random
 import stm { Cell, Cells, Session, Tx }
 import stm/bounded_queue { Queue }
 import stm/sorted_set { SortedSet }
+import ../test/common { add, check, total }
 
 const bank_transactions = 20_000_000
 const account_count = 10_000
@@ -18,18 +19,6 @@ const key_count = 200_000
 
 const job_count = 1_000_000
 const queue_capacity = 1024
-
-fn check(condition: Bool, rule: Str) {
-  if not condition { panic("broken: {rule}") }
-}
-
-fn add(edit tx: Tx, cell: Cell, amount: Int) { tx.write(cell, tx.read(cell) + amount) }
-
-fn total(edit tx: Tx, accounts: Cells) -> Int {
-  var sum = 0
-  for i in 0..accounts.size { sum += tx.read(accounts.at(i)) }
-  sum
-}
 
 type Order = compare(Cell, Cell) | deposit(Cell) | transfer(Cell, Cell)
 

@@ -7,6 +7,7 @@ import stm { Cell, Cells, Session, Tx }
 import stm/bounded_queue { Queue }
 import stm/linked_queue { LinkedQueue }
 import stm/sorted_set { SortedSet }
+import ../test/common { add }
 
 const core_counts = [1, 2, 4]
 const large = 1_000_000
@@ -31,8 +32,6 @@ fn measure<E: Copy>(
 
   Console.print(line)
 }
-
-fn add(edit tx: Tx, cell: Cell, amount: Int) { tx.write(cell, tx.read(cell) + amount) }
 
 fn transfer(edit session: Session, from: Cell, to: Cell) {
   session.atomically(tx => {

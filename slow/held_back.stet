@@ -4,12 +4,9 @@
 import cores
 import stm { Cell, Session, atomically }
 import tasks
+import ../test/common { check }
 
 const runs = 3
-
-fn check(condition: Bool, rule: Str) {
-  if not condition { panic("broken: {rule}") }
-}
 
 fn pass_by_count() {
   record = atomically(tx => {

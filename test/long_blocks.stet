@@ -5,25 +5,18 @@ import stm { Abort, Cell, Cells, Counts, Session, Tx, atomically }
 import tasks
 import stm/bounded_queue { Queue }
 import stm/linked_queue { LinkedQueue }
+import ./common { check, linked_queue_of }
 
 const time_limit = 2s
-
-fn check(condition: Bool, rule: Str) {
-  if not condition { panic("broken: {rule}") }
-}
 
 fn check_time(start: MonotonicTime) {
   check(Clock.monotonic() - start <= time_limit, "a block finishes while others keep committing")
 }
 
-fn linked_queue_of(size: Int) -> LinkedQueue {
-  queue = atomically(tx => LinkedQueue.new(edit tx))
-  for item in 0..size { atomically(tx => queue.push(edit tx, item)) }
-  queue
-}
+fn items_below(size: Int) -> List<Int> { List.filled_by(size, item => item) }
 
 fn a_queue_is_freed_while_it_grows(size: Int, pause: Duration) {
-  (queue, start) = (linked_queue_of(size), Clock.monotonic())
+  (queue, start) = (linked_queue_of(items_below(size)), Clock.monotonic())
   cores.each(2, core => {
     if core == 1 {
       _ = tasks.sleep(5ms)
@@ -67,7 +60,7 @@ fn a_queue_is_drained_while_it_grows(
       return taken
     }
 
-    var pushed: List<Int> = List.filled_by(size, item => item)
+    var pushed = items_below(size)
     while atomically(tx => tx.read(should_stop)) == 0 {
       check_time(start)
       atomically(tx => push(edit tx, pushed.size))
@@ -109,7 +102,7 @@ fn main() {
   }
 
   with stm.Memory = stm.new_memory() {
-    queue = linked_queue_of(100_000)
+    queue = linked_queue_of(items_below(100_000))
     a_queue_is_drained_while_it_grows(
       100_000,
       (tx, item) => queue.push(edit tx, item),

@@ -5,10 +5,7 @@ import stm { Cell, Record, Session, Tx, atomically, default_max_conflicts }
 import tasks
 import stm/bounded_queue { Queue }
 import stm/linked_queue { LinkedQueue }
-
-fn check(condition: Bool, rule: Str) {
-  if not condition { panic("broken: {rule}") }
-}
+import ./common { check }
 
 fn a_kept_cell_never_reaches_another_record() {
   (marker, freed) = (Cell.new(0), atomically(tx => tx.make([1])))

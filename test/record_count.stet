@@ -4,10 +4,7 @@ import cores
 import stm { Cell, Session, atomically, default_max_conflicts }
 import tasks
 import stm/linked_queue { LinkedQueue }
-
-fn check(condition: Bool, rule: Str) {
-  if not condition { panic("broken: {rule}") }
-}
+import ./common { check }
 
 fn count() -> Int { atomically(tx => tx.record_count()) }
 

@@ -4,25 +4,16 @@
 import cores
 import stm { Cell, Session, Tx, atomically, max_record_size }
 import tasks
-import unix { Process }
-import stm/linked_queue { LinkedQueue }
+import ./common { check, kb, linked_queue_of, peak }
 
-const kb = 1024
 const mb = 1024 * kb
-
-fn peak() -> Int {
-  :ok(_, _, bytes) = Process.resource_usage() else panic("the peak can't be read")
-  bytes
-}
 
 fn check_growth<E>(name: Str, allowed: Int, work: fn() fails E) fails E {
   before = peak()
   work()
   growth = peak() - before
   Console.print("{name}: {growth / kb} KB above {before / kb} KB")
-  if growth > allowed {
-    panic("broken: a program that frees what it makes doesn't keep growing")
-  }
+  check(growth <= allowed, "a program that frees what it makes doesn't keep growing")
 }
 
 fn check_is_steady<E>(name: Str, count: Int, step: fn() fails E) fails E {
@@ -32,14 +23,6 @@ fn check_is_steady<E>(name: Str, count: Int, step: fn() fails E) fails E {
 
 fn make_and_abandon(edit tx: Tx) {
   _ = tx.maybe(inner => inner.retry_unless(inner.make([1, 2, 3, 4]).size == 0))
-}
-
-fn queue_of(size: Int) -> LinkedQueue {
-  atomically(tx => {
-    queue = LinkedQueue.new(edit tx)
-    for item in 0..size { queue.push(edit tx, item) }
-    queue
-  })
 }
 
 fn small_records_leave_nothing() {
@@ -53,20 +36,20 @@ fn small_records_leave_nothing() {
     atomically(tx => for _ in 0..500_000 { make_and_abandon(edit tx) })
   })
 
-  long = queue_of(100)
+  long = linked_queue_of(List.filled_by(100, item => item))
   check_is_steady("pushed and popped", 500_000, () => {
     atomically(tx => long.push(edit tx, 1))
     _ = atomically(tx => long.pop(edit tx))
   })
 
   check_is_steady("whole queues", 500_000, () => {
-    short = queue_of(3)
+    short = linked_queue_of([0, 1, 2])
     atomically(tx => short.free(edit tx))
   })
 }
 
 fn one_core_frees_what_another_makes() {
-  queue = queue_of(0)
+  queue = linked_queue_of([])
   check_is_steady(
     "passed between cores",
     100,

@@ -4,13 +4,9 @@
 import cores
 import stm { Cell, Cells, Session, Tx, default_max_conflicts }
 import tasks
+import ./common { check, kb }
 
-const kb = 1024
 const memory_limit = 1024 * kb
-
-fn check(condition: Bool, rule: Str) {
-  if not condition { panic("broken: {rule}") }
-}
 
 // Returns every 16th cell of a new row, which is one in each stripe.
 fn new_cells() -> List<Cell> {

@@ -2,13 +2,7 @@
 
 import stm { Cells, Tx, atomically }
 import tasks
-import unix { Process }
-
-const kb = 1024
-
-fn check(condition: Bool, rule: Str) {
-  if not condition { panic("broken: {rule}") }
-}
+import ./common { check, kb, peak }
 
 fn read_and_retry(edit tx: Tx, row: Cells) {
   for i in 0..row.size { _ = tx.read(row.at(i)) }
@@ -49,11 +43,6 @@ fn a_later_sleeper_wakes(row: Cells) {
 fn any_limit_is_prompt(row: Cells) {
   var limit = kb
   while callers_return_promptly(20, row, limit) > 0 { limit += max(limit / 16, 512) }
-}
-
-fn peak() -> Int {
-  :ok(_, _, bytes) = Process.resource_usage() else panic("the peak can't be read")
-  bytes
 }
 
 // A second task takes the work over its limit, once the first is asleep.

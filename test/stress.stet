@@ -6,20 +6,9 @@ import stm { Cell, Cells, Session, Tx }
 import tasks
 import stm/bounded_queue { Queue }
 import stm/sorted_set { SortedSet }
+import ./common { add, check, total }
 
 const threads = 8
-
-fn check(condition: Bool, rule: Str) {
-  if not condition { panic("broken: {rule}") }
-}
-
-fn add(edit tx: Tx, cell: Cell, amount: Int) { tx.write(cell, tx.read(cell) + amount) }
-
-fn total(edit tx: Tx, row: Cells) -> Int {
-  var sum = 0
-  for i in 0..row.size { sum += tx.read(row.at(i)) }
-  sum
-}
 
 // Moves 1 from one random cell to another.
 fn transfer(edit session: Session, edit rng: random.Rng, accounts: Cells) {
