@@ -3,7 +3,7 @@ import sim
 import tasks
 import ./bounded_queue { Queue }
 import ./linked_queue { LinkedQueue }
-import ./test/common { add, total }
+import ./test/common { add, total, write_all }
 
 // Each test gets a new memory.
 with Memory = new_memory()
@@ -16,12 +16,15 @@ fn values_of(row: Cells) -> List<Int> {
 
 fn value_of(cell: Cell) -> Int { atomically(tx => tx.read(cell)) }
 
-// Commits writes at once, as another core might in the middle of a block. Like that core's, they
-// don't take effect during an exclusive turn.
-fn interfere(updates: [(Cell, Int)]) {
+// Makes one attempt at once, as another core might in the middle of a block. Like that core's, it
+// takes no effect during an exclusive turn. It's here because it needs a session's private steps.
+pub fn meanwhile(block: fn(edit Tx) fails Abort) {
   var other = Session.new()
-  for (cell, value) in updates { other.tx.write(cell, value) }
-  if other.tx.commit_now() == :closed and turns.open_if_stopped() { _ = other.tx.commit_now() }
+  if other.tx.run_and_commit(block, has_turn: false) is :shut_out(_) and turns.open_if_stopped() {
+    _ = other.tx.commit_now()
+  }
+
+  other.tx.records.end_attempt()
 }
 
 // Lets a block tell which attempt it's on.
@@ -73,7 +76,7 @@ test "a change between two reads is never seen by halves" with Attempts = Attemp
   seen = session.atomically(tx => {
     first = tx.read(a)
     for i in 0..other_reads { _ = tx.read(row.at(500 + i)) }
-    if Attempts.next() == 1 { interfere([(a, 1), (b, 1)]) }
+    if Attempts.next() == 1 { meanwhile(rival => write_all(edit rival, [a, b], 1)) }
     second = tx.read(b)
     expect first == second
     second
@@ -87,7 +90,11 @@ test "a change to a cell that wasn't read yet is no conflict" {
   var session = Session.new()
   session.atomically(tx => {
     add(edit tx, a, 1)
-    interfere([(a, 0), (b, 5)])  // This leaves `a` as it is.
+    meanwhile(rival => {
+      rival.write(a, 0)  // This leaves it as it is.
+      rival.write(b, 5)
+    })
+
     add(edit tx, b, 1)
   })
 
@@ -99,7 +106,7 @@ test "a write that depends on a stale read is redone" with Attempts = AttemptCou
   (source, target) = (row.at(0), row.at(each(0, 1, usual_group_size, lap)))
   atomically(tx => {
     tx.write(target, tx.read(source) + 1)
-    if Attempts.next() == 1 { interfere([(source, 10)]) }
+    if Attempts.next() == 1 { meanwhile(rival => rival.write(source, 10)) }
   })
 
   expect value_of(target) == 11
@@ -110,7 +117,7 @@ test "catching an Abort doesn't save the attempt" with Attempts = AttemptCount {
   should_fail = each(false, true)
   atomically(tx => {
     _ = tx.read(a)
-    if Attempts.next() == 1 { interfere([(a, 1), (b, 1)]) }
+    if Attempts.next() == 1 { meanwhile(rival => write_all(edit rival, [a, b], 1)) }
     value = tx.read(b) catch _ { -1 }
     if value == -1 and should_fail { fail Refused {} }
     tx.write(out, value)
@@ -215,7 +222,7 @@ test "a transaction that always conflicts gets its turn after the set number" {
   var session = Session.new(max_conflicts)
   session.atomically(tx => {
     value = tx.read(cell)
-    interfere([(cell, value + 1)])
+    meanwhile(rival => rival.write(cell, value + 1))
     tx.write(out, value)
   })
 
@@ -228,7 +235,7 @@ test "without a session, the turn comes after 16 conflicts" with Attempts = Atte
   expect 17 == atomically(tx => {
     add(edit tx, cell, 1000)
     attempt = Attempts.next()
-    interfere([(cell, attempt)])
+    meanwhile(rival => rival.write(cell, attempt))
     attempt
   })
 }
@@ -246,7 +253,7 @@ test "a turn ends however its block does" {
     })
   }) catch _ {}
 
-  interfere([(cell, value_of(cell) + 1)])
+  meanwhile(rival => add(edit rival, cell, 1))
   var session = Session.new(0)
   session.atomically(tx => add(edit tx, cell, 1))
   expect value_of(cell) == 2
@@ -318,7 +325,7 @@ test "a change just before the sleep isn't missed" {
   tokens = Cell.new(0)
   atomically(tx => {
     if tx.read(tokens) == 0 {
-      interfere([(tokens, 1)])
+      meanwhile(rival => rival.write(tokens, 1))
       tx.retry()
     }
   })
@@ -354,7 +361,7 @@ test "conflicts count toward a turn across retries" with Attempts = AttemptCount
   session.atomically(tx => {
     add(edit tx, cell, 1000)
     attempt = Attempts.next()
-    interfere([(cell, attempt)])
+    meanwhile(rival => rival.write(cell, attempt))
     tx.retry_unless(attempt != 2)
   })
 
@@ -448,7 +455,7 @@ test "a fallback isn't committed once the first choice is ready" with Attempts =
   (marker, tokens) = (Cell.new(0), Cell.new(0))
   atomically(tx => {
     if tx.maybe(first => take_one(edit first, tokens)) is none { tx.write(marker, 1) }
-    if Attempts.next() == 1 { interfere([(tokens, 1)]) }
+    if Attempts.next() == 1 { meanwhile(rival => rival.write(tokens, 1)) }
   })
 
   expect value_of(marker) == 0 and value_of(tokens) == 0
@@ -460,7 +467,7 @@ test "a conflict in an alternative isn't taken for a retry" with Attempts = Atte
     tx => tx.or_else(
       first => {
         value = first.read(a)
-        if Attempts.next() == 1 { interfere([(a, 1), (b, 1)]) }
+        if Attempts.next() == 1 { meanwhile(rival => write_all(edit rival, [a, b], 1)) }
         value + first.read(b)
       },
       _ => panic("the first alternative never retries"),
@@ -486,7 +493,11 @@ test "a turn that ends in a retry starts the count again" with Attempts = Attemp
     () => session.atomically(tx => {
       value = tx.read(cell)
       tx.write(cell, 100)
-      if Attempts.next() == 1 { interfere([(cell, 1)]) } else { tx.retry_unless(value == 2) }
+      if Attempts.next() == 1 {
+        meanwhile(rival => rival.write(cell, 1))
+      } else {
+        tx.retry_unless(value == 2)
+      }
     }),
     () => {
       _ = tasks.sleep(1s)
@@ -503,7 +514,7 @@ test "nothing revives an attempt whose conflict was caught" with Attempts = Atte
   session.atomically(tx => {
     _ = tx.read(a)
     if Attempts.next() > 1 { return }
-    interfere([(a, 1), (b, 1)])
+    meanwhile(rival => write_all(edit rival, [a, b], 1))
     expect tx.read(b) fails Abort {}
     expect tx.read(b) fails Abort {}
     tx.write(b, 2)
@@ -522,7 +533,10 @@ test "cells that were fetched ahead are never mixed with newer ones"
   var session = Session.new()
   session.atomically(tx => {
     _ = if should_follow { tx.follow(row.at(0), row, 2) } else { tx.read_ahead(row.at(0), 1) }
-    if Attempts.next() == 1 { interfere([(row.at(1), 1), (other, 1)]) }
+    if Attempts.next() == 1 {
+      meanwhile(rival => write_all(edit rival, [row.at(1), other], 1))
+    }
+
     expect tx.read(other) == 1 and tx.read(row.at(1)) == 1
   })
 
@@ -534,7 +548,10 @@ test "cells that are fetched ahead are never newer than the snapshot"
   (row, other) = (Cells.filled(2, 0), Cell.new(0))
   atomically(tx => {
     before = tx.read(other)
-    if Attempts.next() == 1 { interfere([(row.at(1), 1), (other, 1)]) }
+    if Attempts.next() == 1 {
+      meanwhile(rival => write_all(edit rival, [row.at(1), other], 1))
+    }
+
     _ = tx.read_ahead(row.at(0), 1)
     expect tx.read(row.at(1)) == before
   })
@@ -545,7 +562,7 @@ test "a cell that was only fetched ahead causes no conflict" {
   var session = Session.new()
   session.atomically(tx => {
     tx.write(row.at(0), tx.read_ahead(row.at(0), 1) + 1)
-    interfere([(row.at(1), 5)])
+    meanwhile(rival => rival.write(row.at(1), 5))
   })
 
   expect session.counts.conflicts == 0 and values_of(row) == [1, 5]
@@ -585,7 +602,10 @@ test "a change to any scanned cell is a conflict" with Attempts = AttemptCount {
   should_read_on = each(false, true)
   atomically(tx => {
     sum = total(edit tx, row)
-    if Attempts.next() == 1 { interfere([(row.at(position), 1), (other, 1)]) }
+    if Attempts.next() == 1 {
+      meanwhile(rival => write_all(edit rival, [row.at(position), other], 1))
+    }
+
     seen = if should_read_on { tx.read(other) } else { sum }
     expect seen == sum
     tx.write(out, sum)
@@ -602,7 +622,7 @@ test "a change to any scanned cell wakes a sleeper" with Attempts = AttemptCount
   _ = tasks.all(
     () => session.atomically(tx => {
       sum = total(edit tx, row)
-      if Attempts.next() == 1 and is_before_sleep { interfere([(cell, 1)]) }
+      if Attempts.next() == 1 and is_before_sleep { meanwhile(rival => rival.write(cell, 1)) }
       tx.retry_unless(sum == 1)
     }),
     () => if not is_before_sleep {
@@ -647,13 +667,6 @@ test "a session notices its deadline before every transaction" {
 }
 
 fn make_record(values: [Int]) -> Record { atomically(tx => tx.make(values)) }
-
-// Runs one attempt at once, as another core might in the middle of a block.
-fn meanwhile(block: fn(edit Tx) fails Abort) {
-  var other = Session.new()
-  _ = other.tx.run_and_commit(block, has_turn: false)
-  other.tx.records.end_attempt()
-}
 
 test "a link that was read never leads to none or a panic" with Attempts = AttemptCount {} {
   first = make_record([1, 1])
@@ -907,8 +920,8 @@ test "a long block needs no turn for changes that are earlier, elsewhere or few"
     atomically(tx => for i in 0..row.size { tx.write(row.at(i), value) })
     session.atomically(
       tx => for i in 0..row.size {
-        if i % 10 == 0 { interfere([(other, i)]) }
-        if i % 300 == 0 { interfere([(row.at(i + 100), 0)]) }
+        if i % 10 == 0 { meanwhile(rival => rival.write(other, i)) }
+        if i % 300 == 0 { meanwhile(rival => rival.write(row.at(i + 100), 0)) }
         add(edit tx, row.at(i), 5)
       }
     )
@@ -922,7 +935,7 @@ test "a long block that doesn't grow gets its turn after the set number of confl
   var session = Session.new(5)
   session.atomically(tx => {
     for i in 0..row.size { add(edit tx, row.at(i), 1) }
-    interfere([(row.at(0), tx.read(row.at(0)))])
+    meanwhile(rival => add(edit rival, row.at(0), 1))
   })
 
   expect session.counts == Counts { conflicts: 5, exclusive_turns: 1 }

@@ -18,6 +18,10 @@ pub fn peak() -> Int {
 
 pub fn add(edit tx: Tx, cell: Cell, amount: Int) { tx.write(cell, tx.read(cell) + amount) }
 
+pub fn write_all(edit tx: Tx, cells: [Cell], value: Int) {
+  for cell in cells { tx.write(cell, value) }
+}
+
 pub fn total(edit tx: Tx, row: Cells) -> Int {
   var sum = 0
   for i in 0..row.size { sum += tx.read(row.at(i)) }

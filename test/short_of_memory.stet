@@ -4,7 +4,7 @@
 import cores
 import stm { Cell, Cells, Session, Tx, default_max_conflicts }
 import tasks
-import ./common { check, kb }
+import ./common { check, kb, write_all }
 
 const memory_limit = 1024 * kb
 
@@ -21,10 +21,6 @@ fn common_value(edit tx: Tx, cells: [Cell]) -> Int {
   }
 
   value
-}
-
-fn write_all(edit tx: Tx, cells: [Cell], value: Int) {
-  for cell in cells { tx.write(cell, value) }
 }
 
 fn promptly<R: Owned, E>(work: fn() -> R fails E) -> R {
