@@ -2,7 +2,8 @@ import cores
 import sim
 import tasks
 import ../stm { Cell, Record, Session, Tx, atomically }
-import ./stripe { Caller, Owner, Write, gone_stamp }
+import ./helpers { own_caller, stored_records }
+import ./stripe { Owner, Write }
 import ./turns
 
 with Memory = stm.new_memory()
@@ -269,14 +270,6 @@ test "readers always find a whole record, while other cores keep replacing it" {
   expect atomically(tx => values_in(edit tx, tx.read(link))) == [4, 96]
 }
 
-fn is_removed(header: Address) -> Bool {
-  Memory.sample(stripe_of(header), Memory.id(0), header)?.stamp == gone_stamp
-}
-
-fn stored_count() -> Int {
-  Memory.add_record.calls.count(call => call.result is some((header, _)) and not is_removed(header))
-}
-
 test "a discarded record's room is given back, however its attempt ends" {
   var session = Session.new(each(0, 16))
   ending = each(0..3)
@@ -289,18 +282,18 @@ test "a discarded record's room is given back, however its attempt ends" {
     }
   })) catch _ {}
 
-  expect Memory.add_record.calls.size == 1 and stored_count() == 0
+  expect Memory.add_record.calls.size == 1 and stored_records().size == 0
 }
 
 test "a block doesn't pile up the records of its abandoned alternatives" {
   atomically(
     tx => for _ in 0..10 {
       _ = tx.maybe(inner => inner.retry_unless(inner.make([1]).size == 0))
-      expect stored_count() <= 1
+      expect stored_records().size <= 1
     }
   )
 
-  expect stored_count() == 0
+  expect stored_records().size == 0
 }
 
 test "a commit that waits for a turn to end keeps its record, unless it's canceled" {
@@ -313,30 +306,27 @@ test "a commit that waits for a turn to end keeps its record, unless it's cancel
     },
   )
 
-  expect stored_count() == Int(limit == 1m)
+  expect stored_records().size == Int(limit == 1m)
   if made is some(record) { expect values_of(record.number) == [5] }
 }
 
 test "a record that's freed while a commit has its cell locked is removed by a later sweep" {
   record = make([1])
   owner = Owner.new(stripe_of(record.number))
-  (caller, write) = (
-    Caller { memory: Memory.id(0), has_turn: false },
-    Write { address: record.number + 1, value: 2 },
-  )
-  expect Memory.lock(owner.home, caller, owner, [], [write]) == :accepted
+  write = Write { address: record.number + 1, value: 2 }
+  expect Memory.lock(owner.home, own_caller(), owner, [], [write]) == :accepted
   atomically(tx => tx.free(record))
-  expect values_of(record.number) is none and not is_removed(record.number)
+  expect values_of(record.number) is none and stored_records().has(record.number)
 
   _ = Memory.publish(owner.home, owner)
-  expect values_of(make([9]).number) == [9] and is_removed(record.number)
+  expect values_of(make([9]).number) == [9] and not stored_records().has(record.number)
 }
 
 test "the records of blocks that panic are removed by those that come after" {
   sim.allow_panics(100)
   for _ in 0..100 {
     expect tasks.isolated(() => atomically(tx => tx.make([1]).at(1))) fails tasks.StopReport { .. }
-    expect stored_count() <= 2
+    expect stored_records().size <= 2
   }
 }
 

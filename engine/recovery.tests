@@ -3,6 +3,7 @@
 import sim
 import tasks
 import ../stm { Cells, Session }
+import ./helpers { own_caller }
 import ./layout { max_group_size }
 import ./sleep
 import ./stripe { Caller }
@@ -14,7 +15,7 @@ const pause = 3s
 // Writes 1 to the memory's first three groups, in six steps. After `early_steps` of them it pauses,
 // and may then panic.
 fn commit_slowly(early_steps: Int, should_panic: Bool) {
-  caller = Caller { memory: Memory.reserve(0, 0).0, has_turn: true }
+  caller = own_caller(has_turn: true)
   owner = Owner.new(0)
   writes = List.filled_by(3, stripe => Write { address: stripe * max_group_size, value: 1 })
   for step in 0..6 {
@@ -91,7 +92,8 @@ test "a task that goes to sleep on a locked cell wakes if the commit is stopped 
 }
 
 test "a stopped commit is found among the locks of running ones" {
-  caller = Caller { memory: Memory.reserve(0, 1).0, has_turn: false }
+  _ = Cells.filled(3, 0)
+  caller = own_caller()
   stopped = [each(false, true), each(false, true), each(false, true)]
   owners = List.filled_by(3, address => {
     if stopped[address] {

@@ -4,8 +4,9 @@ import cores
 import sim
 import tasks
 import ../stm { Cells, Memory, Session }
+import ./helpers { own_caller, stored_records }
 import ./layout { stripe_count }
-import ./stripe { Address, Answer, Caller, Owner, Read, RecordSize, Update, Write, gone_stamp }
+import ./stripe { Address, Answer, Caller, Owner, Read, RecordSize, Update, Write }
 import ./turns
 
 const memory_limit = 1 << 20
@@ -135,19 +136,51 @@ data Shape { written: Size, only_read: Size = 0, is_blind: Bool = false, max_con
 
 fn Shape.new_row(self) -> Cells { Cells.grouped(@written + @only_read, 1) }
 
+fn Shape.add_to(self, edit tx: stm.Tx, row: Cells) {
+  for i in 0..row.size {
+    value = if @is_blind { 0 } else { tx.read(row.at(i)) }
+    if i < @written { tx.write(row.at(i), value + 1) }
+  }
+}
+
+// Replaces the record that `link` has the number of with one that holds 1 more.
+fn replace_record(edit tx: stm.Tx, link: stm.Cell) {
+  record = tx.look_up(tx.read(link)) else panic("a link leads to a record")
+  tx.write(link, tx.make([tx.read(record.at(0)) + 1]).number)
+  tx.write(record.at(0), -1)
+  tx.free(record)
+}
+
+// Frees the records and adds 1 to a cell, in whose stripe the commit is decided.
+fn free_and_mark(edit tx: stm.Tx, records: [stm.Record], marker: stm.Cell) {
+  tx.write(marker, tx.read(marker) + 1)
+  for record in records { tx.free(record) }
+}
+
+// A transaction to be stopped. It can't be a closure, which would use its own test's memory and not
+// `Greedy`. A `replace` has its link, and its session's `max_conflicts`.
+type Work = add(Shape, Cells) | replace(stm.Cell, Size) | free(List<stm.Record>, stm.Cell)
+
+fn Work.run(self) {
+  match self {
+    :add(shape, row) => {
+      var session = Session.new(shape.max_conflicts)
+      session.atomically(tx => shape.add_to(edit tx, row))
+    }
+    :replace(link, max_conflicts) => {
+      var session = Session.new(max_conflicts)
+      session.atomically(tx => replace_record(edit tx, link))
+    }
+    :free(records, marker) => stm.atomically(tx => free_and_mark(edit tx, records, marker))
+  }
+}
+
 // Runs the transaction as a unit of work of its own.
-fn Shape.is_stopped_at(self, row: Cells, step: Int) -> Bool {
+fn is_stopped_at(step: Int, work: Work) -> Bool {
   with Steps = StepCount { first_stop: step } {
     with Memory = Greedy {} {
       tasks.isolated(limits: tasks.Limits { memory: memory_limit }, () => {
-        var session = Session.new(@max_conflicts)
-        session.atomically(
-          tx => for i in 0..row.size {
-            value = if @is_blind { 0 } else { tx.read(row.at(i)) }
-            if i < @written { tx.write(row.at(i), value + 1) }
-          }
-        )
-
+        work.run()
         false
       }) catch tasks.StopReport { reason: :memory, .. } {
         true
@@ -159,7 +192,7 @@ fn Shape.is_stopped_at(self, row: Cells, step: Int) -> Bool {
 fn ending_of(shape: Shape, step: Int) -> Ending {
   with Memory = stm.new_memory() {
     row = shape.new_row()
-    was_stopped = shape.is_stopped_at(row, step)
+    was_stopped = is_stopped_at(step, :add(shape, row))
     values = stm.atomically(tx => List.filled_by(shape.written, i => tx.read(row.at(i))))
     if shape.max_conflicts == 0 { commit_in_every_stripe() }
     expect_nothing_held()
@@ -177,7 +210,7 @@ fn commit_in_every_stripe() {
 
 // No cell is locked, no stripe is closed, and the next in line gets its turn.
 fn expect_nothing_held() {
-  caller = Caller { memory: Memory.reserve(0, 0).0, has_turn: false }
+  caller = own_caller()
   for stripe in 0..stripe_count {
     expect not Memory.has_locks(stripe) and Memory.commit(stripe, caller, [], []).0 == :accepted
   }
@@ -281,7 +314,7 @@ test "whatever step a task is stopped at, the next transaction finishes and sees
   sim.allow_panics(1)
   shape = each(shapes)
   (row, other) = (shape.new_row(), stm.Cell.new(0))
-  was_stopped = shape.is_stopped_at(row, each(0..=shape.max_steps()))
+  was_stopped = is_stopped_at(each(0..=shape.max_steps()), :add(shape, row))
 
   (visit, last) = (each(Visit.all), row.at(shape.written - 1))
   var session = Session.new(if visit is :read_in_turn | :turn_elsewhere { 0 } else { 3 })
@@ -320,7 +353,7 @@ test "whatever step a task is stopped at, its sleepers wake by themselves if it 
     },
     () => {
       _ = tasks.sleep(1s)
-      shape.is_stopped_at(row, step)
+      is_stopped_at(step, :add(shape, row))
     },
   )
 
@@ -335,8 +368,8 @@ fn value_after(shape: Shape, step: Int, reader: Shape, reader_stops: [Int]) -> I
   with Memory = stm.new_memory() {
     _ = Cells.grouped(stripe_count - 2, 1)  // So the row has both the last stripe and the first.
     row = shape.new_row()
-    _ = shape.is_stopped_at(row, step)
-    for stop in reader_stops { _ = reader.is_stopped_at(row, stop) }
+    _ = is_stopped_at(step, :add(shape, row))
+    for stop in reader_stops { _ = is_stopped_at(stop, :add(reader, row)) }
     tasks.limit_waits(1s, () => stm.atomically(tx => {
       value = shape.common_value(edit tx, row)
       for i in 0..row.size { tx.write(row.at(i), 7) }
@@ -373,7 +406,7 @@ test "a stopped turn doesn't hold others up while the runtime looks for room"
     () => turns.with_turn(() => _ = tasks.sleep(3s)),
     () => {
       _ = tasks.sleep(1s)
-      shape.is_stopped_at(row, step)
+      is_stopped_at(step, :add(shape, row))
     },
   )
 }
@@ -383,8 +416,8 @@ test "a stopped turn's stripes open, even if the first to find them is stopped t
   sim.allow_panics(2)
   (turn, finder) = (Shape { written: 2, max_conflicts: 0 }, Shape { written: 2 })
   row = turn.new_row()
-  _ = turn.is_stopped_at(row, each(0..=turn.max_steps()))
-  _ = finder.is_stopped_at(row, each(1, 2, 3, 30, 64, 65, 66))
+  _ = is_stopped_at(each(0..=turn.max_steps()), :add(turn, row))
+  _ = is_stopped_at(each(1, 2, 3, 30, 64, 65, 66), :add(finder, row))
   commit_in_every_stripe()
   expect stm.atomically(tx => turn.common_value(edit tx, row)) is 0..=2
   expect_nothing_held()
@@ -396,10 +429,10 @@ test "a refused commit writes nothing, whatever step it's stopped at"
   shape = Shape { written: each(2, 3, 17), is_blind: true, max_conflicts: 1000 }
   row = shape.new_row()
   rival = Owner.new(shape.written - 1)
-  caller = Caller { memory: Memory.reserve(0, 0).0, has_turn: false }
+  caller = own_caller()
   write = Write { address: rival.home * layout.max_group_size, value: 5 }
   expect Memory.lock(rival.home, caller, rival, [], [write]) == :accepted
-  expect shape.is_stopped_at(row, each(0..=shape.max_steps()))
+  expect is_stopped_at(each(0..=shape.max_steps()), :add(shape, row))
 
   Memory.release(rival.home, rival)
   expect stm.atomically(tx => shape.common_value(edit tx, row)) == 0
@@ -413,7 +446,7 @@ test "cores that meet stopped commits agree on them, and lose no update"
   (row, stops) = (shape.new_row(), [each(1..2 * shape.written), each(1, 4)])
   simulate(only: [], () => cores.each(4, core => {
     if core < 2 {
-      _ = shape.is_stopped_at(row, stops[core])
+      _ = is_stopped_at(stops[core], :add(shape, row))
       return
     }
 
@@ -434,33 +467,11 @@ test "a sleeper on another core wakes, whenever it meets the commit that's stopp
   row = shape.new_row()
   simulate(only: [], () => cores.each(3, core => {
     if core == 0 {
-      expect shape.is_stopped_at(row, 3)
+      expect is_stopped_at(3, :add(shape, row))
     } else {
       tasks.limit_waits(1m, () => stm.atomically(tx => tx.retry_unless(tx.read(row.at(1)) == 1)))
     }
   }))
-}
-
-// Replaces the record that `link` has the number of with one that holds 1 more.
-fn replace_record(edit tx: stm.Tx, link: stm.Cell) {
-  record = tx.look_up(tx.read(link)) else panic("a link leads to a record")
-  tx.write(link, tx.make([tx.read(record.at(0)) + 1]).number)
-  tx.write(record.at(0), -1)
-  tx.free(record)
-}
-
-fn is_replacing_stopped_at(link: stm.Cell, step: Int, max_conflicts: Size) -> Bool {
-  with Steps = StepCount { first_stop: step } {
-    with Memory = Greedy {} {
-      tasks.isolated(limits: tasks.Limits { memory: memory_limit }, () => {
-        var session = Session.new(max_conflicts)
-        session.atomically(tx => replace_record(edit tx, link))
-        false
-      }) catch tasks.StopReport { reason: :memory, .. } {
-        true
-      }
-    }
-  }
 }
 
 // Returns a record that holds 0 and a link to it, in two stripes that the next record won't be in.
@@ -471,14 +482,6 @@ fn linked_record() -> (stm.Record, stm.Cell) {
   (record, stm.Cell.new(record.number))
 }
 
-// Returns the numbers of the records that take room.
-fn stored_records() -> List<Int> {
-  numbers: List<Int> = Memory.add_record.calls.filter_map(call => call.result.map(reply => reply.0))
-  Set.of(numbers).keys().filter(number => {
-    Memory.sample(layout.stripe_of(number), Memory.id(0), number)?.stamp != gone_stamp
-  })
-}
-
 test "a stopped task's records are made and freed with its other writes, or not at all"
     with Memory = stm.new_memory() {
   set_time_limit(120s)
@@ -486,7 +489,7 @@ test "a stopped task's records are made and freed with its other writes, or not 
   (first, link) = linked_record()
   max_conflicts = each(0, 16)
   step = each(0..=12) + if max_conflicts == 0 { stripe_count } else { 0 }
-  was_stopped = is_replacing_stopped_at(link, step, max_conflicts)
+  was_stopped = is_stopped_at(step, :replace(link, max_conflicts))
 
   // Making a record in each stripe is enough to clear up after it, without meeting its locks.
   should_sweep = each(false, true)
@@ -511,7 +514,7 @@ test "tasks that keep being stopped leave only a few records behind"
   sim.allow_panics(300)
   (_, link) = linked_record()
   step = each(1..=10)
-  for _ in 0..300 { _ = is_replacing_stopped_at(link, step, 16) }
+  for _ in 0..300 { _ = is_stopped_at(step, :replace(link, 16)) }
 
   // They're stopped in their sweeps too, so the last to use a stripe may leave a record there.
   expect stored_records().size <= 300 / layout.records_per_deal + 4
@@ -531,26 +534,11 @@ test "a sleeper wakes by itself if a stopped task has freed its record"
     },
     () => {
       _ = tasks.sleep(1s)
-      is_replacing_stopped_at(link, step, 16)
+      is_stopped_at(step, :replace(link, 16))
     },
   )
 
   expect has_woken == (stm.atomically(tx => tx.read(link)) != first.number)
-}
-
-// Frees the records and writes 1 to a cell, in whose stripe the commit is decided.
-fn is_freeing_stopped_at(records: [stm.Record], marker: stm.Cell, step: Int) -> Bool {
-  with Steps = StepCount { first_stop: step } {
-    with Memory = Greedy {} {
-      tasks.isolated(limits: tasks.Limits { memory: memory_limit }, () => stm.atomically(tx => {
-        tx.write(marker, tx.read(marker) + 1)
-        for record in records { tx.free(record) }
-        false
-      })) catch tasks.StopReport { reason: :memory, .. } {
-        true
-      }
-    }
-  }
 }
 
 // Returns records that each have a stripe to themselves, other than the first.
@@ -564,7 +552,7 @@ fn spread_records(count: Size) -> List<stm.Record> {
 test "the count has all of a stopped task's frees, or none" with Memory = stm.new_memory() {
   sim.allow_panics(1)
   (marker, records) = (stm.Cell.new(0), spread_records(each(1, 2)))
-  was_stopped = is_freeing_stopped_at(records, marker, each(0..=12))
+  was_stopped = is_stopped_at(each(0..=12), :free(records, marker))
   var session = Session.new(each(0, 16))
   (count, mark) = session.atomically(tx => (tx.record_count(), tx.read(marker)))
   expect (count, mark) == (0, 1) or (was_stopped and (count, mark) == (records.size, 0))
@@ -575,7 +563,7 @@ test "the count leaves out what a stopped task made and never committed"
     with Memory = stm.new_memory() {
   sim.allow_panics(1)
   (_, link) = linked_record()
-  _ = is_replacing_stopped_at(link, each(0..=12), 16)
+  _ = is_stopped_at(each(0..=12), :replace(link, 16))
   expect stm.atomically(tx => tx.record_count()) == 1
 }
 
@@ -592,7 +580,7 @@ test "a sleeper wakes by itself if a stopped task has changed the count"
     },
     () => {
       _ = tasks.sleep(1s)
-      is_freeing_stopped_at(records, marker, step)
+      is_stopped_at(step, :free(records, marker))
     },
   )
 

@@ -1,12 +1,13 @@
 import sim
 import ../stm { Cells, Session }
-import ./stripe { Caller, Owner, Write }
+import ./helpers { own_caller }
+import ./stripe { Owner, Write }
 
 with Memory = stm.new_memory()
 
 // Locks a cell in each of the stripes, as a commit that's under way would have.
 fn lock_in(stripes: [Int], owner: Owner) {
-  caller = Caller { memory: Memory.reserve(0, 0).0, has_turn: false }
+  caller = own_caller()
   for stripe in stripes {
     write = Write { address: stripe * layout.max_group_size, value: 1 }
     expect Memory.lock(stripe, caller, owner, [], [write]) == :accepted
