@@ -8,7 +8,7 @@ import tasks
 import ./engine/backoff { Backoff }
 import ./engine/cells
 import ./engine/commit
-import ./engine/layout { Address, Row, header_for, is_in_record, max_group_bits, usual_group_bits }
+import ./engine/layout { Address, Row, header_for, is_in_record, max_group_bits, usual_group_size }
 import ./engine/patience { Patience }
 import ./engine/reads { ReadLog, sum_of_counts }
 import ./engine/records { RecordLog }
@@ -34,8 +34,6 @@ pub fn Cell.new(value: Int) -> Cell uses Memory { Cells.of([value]).at(0) }
 
 // Refers to a row of cells. To link cells together, store their positions in the row.
 pub type Cells { memory: tasks.Notify, row: Row, pub readonly size: Size }
-
-const usual_group_size = 1 << usual_group_bits
 
 // Makes a cell for each of the values.
 pub fn Cells.of(values: [Int]) -> Cells uses Memory {

@@ -4,17 +4,12 @@ import tasks
 import ./bounded_queue { Queue }
 import ./linked_queue { LinkedQueue }
 import ./test/common { add, total, write_all }
+import ./tests/fixtures {
+  AttemptCount, Attempts, Refused, gaps, lap, make_record, take_one, value_of, values_of,
+}
 
 // Each test gets a new memory.
 with Memory = new_memory()
-
-data Refused {}
-
-fn values_of(row: Cells) -> List<Int> {
-  atomically(tx => List.filled_by(row.size, i => tx.read(row.at(i))))
-}
-
-fn value_of(cell: Cell) -> Int { atomically(tx => tx.read(cell)) }
 
 // Makes one attempt at once, as another core might in the middle of a block. Like that core's, it
 // takes no effect during an exclusive turn. It's here because it needs a session's private steps.
@@ -27,19 +22,16 @@ pub fn meanwhile(block: fn(edit Tx) fails Abort) {
   other.tx.records.end_attempt()
 }
 
-// Lets a block tell which attempt it's on.
-shared port Attempts = AttemptCount { next }
-
-type AttemptCount { count: Int = 0 }
-
-fn AttemptCount.next(edit self) -> Int {
-  @count += 1
-  @count
+// Returns a record whose transaction has yet to commit.
+pub fn begin_making() -> Record {
+  var tx = Tx {}
+  tx.make([0])
 }
 
-// The distances between two cells that put them in one group, in two stripes, and in one stripe.
-const lap = usual_group_size * layout.stripe_count
-const gaps = [1, usual_group_size, lap]
+pub fn finish_making(edit tx: Tx, record: Record) {
+  tx.check_memory(record.header())
+  tx.writes.put(record.number, record.size)
+}
 
 test "a transaction reads its own writes, and commits them" (first: Int, second: Int) {
   row = Cells.filled(lap + 1, 7)
@@ -294,11 +286,6 @@ test "turns and ordinary commits on several cores lose no update" {
   }))
 
   expect value_of(a) == 6 and value_of(b) == 6
-}
-
-fn take_one(edit tx: Tx, tokens: Cell) {
-  tx.retry_unless(tx.read(tokens) > 0)
-  add(edit tx, tokens, -1)
 }
 
 test "a retry sleeps until a cell that it read has a new value" {
@@ -664,174 +651,6 @@ test "a session notices its deadline before every transaction" {
   })
 
   expect value_of(cell) == 1
-}
-
-fn make_record(values: [Int]) -> Record { atomically(tx => tx.make(values)) }
-
-test "a link that was read never leads to none or a panic" with Attempts = AttemptCount {} {
-  first = make_record([1, 1])
-  link = Cell.new(first.number)
-  (moment, should_read) = (each(0..4), each(false, true))
-  var session = Session.new()
-  session.atomically(tx => {
-    is_first = Attempts.next() == 1
-    var record = first
-    number = tx.read(link)
-    for step in 0..4 {
-      if is_first and step == moment {
-        meanwhile(other => {
-          other.write(link, other.make([2, 2]).number)
-          other.free(first)
-        })
-      }
-
-      match step {
-        0 => record = tx.look_up(number) else panic("a link leads to a record")
-        1 if should_read => {
-          value = tx.read_ahead(record.at(0), 1)
-          expect value == if is_first { 1 } else { 2 }
-        }
-        2 => tx.write(record.at(1), 7)
-        else => {}
-      }
-    }
-  })
-
-  expect session.counts.conflicts == 1
-  last = atomically(tx => tx.look_up(tx.read(link))) else panic("it's alive")
-  expect values_of(last.cells()) == [2, 7]
-}
-
-test "a write with no read runs again if its record was unlinked and freed meanwhile" {
-  record = make_record([1])
-  link = Cell.new(record.number)
-  should_fail = each(false, true)
-  var session = Session.new()
-  session.atomically(tx => if tx.read(link) == record.number {
-    tx.write(record.at(0), 2)
-    meanwhile(other => {
-      other.write(link, 0)
-      other.free(record)
-    })
-
-    if should_fail { fail Refused {} }
-  })
-
-  expect session.counts.conflicts == 1
-}
-
-test "other transactions' own records cause no conflict, even with a lookup that got none" {
-  (own, freed) = (make_record([1]), make_record([1]))
-  atomically(tx => tx.free(freed))
-  var session = Session.new()
-  session.atomically(tx => {
-    _ = tx.look_up(freed.number)
-    tx.free(own)
-    _ = tx.make([2])
-    for _ in 0..2 * lap { meanwhile(other => other.free(other.make([3]))) }
-    _ = tx.look_up(freed.number)
-  })
-
-  expect session.counts == Counts {}
-}
-
-// Returns a record whose transaction has yet to commit.
-fn begin_making() -> Record {
-  var tx = Tx {}
-  tx.make([0])
-}
-
-fn Tx.finish_making(edit self, record: Record) {
-  @check_memory(record.header())
-  @writes.put(record.number, record.size)
-}
-
-test "a lookup that got none conflicts if the record is committed, even if it's then freed"
-    with Attempts = AttemptCount {} {
-  (record, other) = (begin_making(), Cell.new(0))
-  should_free = each(false, true)
-  var session = Session.new()
-  session.atomically(tx => {
-    _ = tx.look_up(record.number)
-    if Attempts.next() == 1 {
-      meanwhile(rival => {
-        rival.finish_making(record)
-        rival.write(other, 1)
-      })
-
-      if should_free { meanwhile(rival => rival.free(record)) }
-    }
-
-    _ = tx.read(other)
-  })
-
-  expect session.counts.conflicts == 1
-}
-
-test "a sleeper whose lookup got none wakes when the record is committed" {
-  var sleeper = Session.new(each(0, default_max_conflicts))
-  record = begin_making()
-  _ = tasks.all(
-    () => sleeper.atomically(tx => tx.retry_unless(tx.look_up(record.number) is not none)),
-    () => {
-      _ = tasks.sleep(1s)
-      atomically(tx => tx.finish_making(record))
-    },
-  )
-
-  expect sleeper.counts.retries == 1
-}
-
-test "looking up many freed records checks the earlier reads only a few times" {
-  records = atomically(tx => List.filled_by(2000, i => tx.make([i])))
-  atomically(tx => for i in 0..records.size by 2 { tx.free(records[i]) })
-  before = Memory.are_current.calls.size
-  expect atomically(tx => records.count(record => tx.look_up(record.number) is none)) == 1000
-  expect Memory.are_current.calls.size - before < 100
-}
-
-test "the count is never mixed with older or newer cells" with Attempts = AttemptCount {} {
-  (tally, should_ask_first) = (Cell.new(0), each(false, true))
-  var session = Session.new()
-  session.atomically(tx => {
-    first = if should_ask_first { tx.record_count() } else { tx.read(tally) }
-    if Attempts.next() == 1 { meanwhile(other => other.write(tally, other.make([1]).size)) }
-    second = if should_ask_first { tx.read(tally) } else { tx.record_count() }
-    expect first == second
-  })
-
-  expect session.counts.conflicts == 1
-}
-
-test "only a make or a free conflicts with a block that asked" with Attempts = AttemptCount {} {
-  (record, cell, out) = (make_record([1]), Cell.new(0), Cell.new(0))
-  change = each(-1, 0, 1)
-  var session = Session.new()
-  session.atomically(tx => {
-    tx.write(out, tx.record_count())
-    if Attempts.next() > 1 { return }
-    meanwhile(other => {
-      other.write(cell, 5)
-      other.write(record.at(0), 0)
-      if change == -1 { other.free(record) }
-      if change == 1 { _ = other.make([1]) }
-    })
-  })
-
-  expect value_of(out) == 1 + change and session.counts.conflicts == change.abs()
-}
-
-test "a block that asks and makes gets its turn, if others keep making records" {
-  var session = Session.new(3)
-  seen = session.atomically(tx => {
-    _ = tx.make([1])
-    count = tx.record_count()
-    meanwhile(other => _ = other.make([2]))
-    count
-  })
-
-  expect session.counts == Counts { conflicts: 3, exclusive_turns: 1 }
-  expect seen == 4 and atomically(tx => tx.record_count()) == 4
 }
 
 // Programs that list their ports or their failures rely on this compiling.

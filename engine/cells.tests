@@ -1,12 +1,9 @@
 import cores
 import ../stm { Cells }
+import ../tests/fixtures { values_of }
 import ./layout { max_group_size }
 
 with Memory = stm.new_memory()
-
-fn values_of(row: Cells) -> List<Int> {
-  stm.atomically(tx => List.filled_by(row.size, i => tx.read(row.at(i))))
-}
 
 test "new cells hold their first values" (lists: List<List<Int>>) {
   rows = lists.map(values => Cells.of(values))

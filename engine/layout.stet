@@ -12,8 +12,8 @@ pub const stripe_count = 64
 // A group has at most 2^20 cells. In an ordinary row it has 16, which is few enough that cores
 // seldom meet in one, and enough that a few neighboring cells usually share a stripe.
 pub const max_group_bits = 20
-pub const usual_group_bits = 4
 pub const max_group_size = 1 << max_group_bits
+pub const usual_group_size = 16
 
 pub const max_record_size = 1 << 16
 

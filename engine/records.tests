@@ -1,7 +1,11 @@
 import cores
 import sim
 import tasks
-import ../stm { Cell, Record, Session, Tx, atomically }
+import ../stm {
+  Cell, Counts, Record, Session, Tx, atomically, begin_making, default_max_conflicts, finish_making,
+  meanwhile,
+}
+import ../tests/fixtures { AttemptCount, Attempts, lap, make_record, values_of }
 import ./helpers { own_caller, stored_records }
 import ./stripe { Owner, Write }
 import ./turns
@@ -10,14 +14,12 @@ with Memory = stm.new_memory()
 
 data Refused { record: Record }
 
-fn make(values: [Int]) -> Record { atomically(tx => tx.make(values)) }
-
 fn values_in(edit tx: Tx, number: Int) -> List<Int>? {
   record = try tx.look_up(number)
   List.filled_by(record.size, i => tx.read(record.at(i)))
 }
 
-fn values_of(number: Int) -> List<Int>? { atomically(tx => values_in(edit tx, number)) }
+fn record_values(number: Int) -> List<Int>? { atomically(tx => values_in(edit tx, number)) }
 
 fn never_committed() -> Record {
   atomically(tx => fail Refused { record: tx.make([1]) }) catch Refused { record } { record }
@@ -45,23 +47,23 @@ test "a record is made, found by its number and freed" {
 test "a record has from 1 to 65,536 cells" {
   values = List.filled_by(each(0, 1, 15, 16, 65_536, 65_537), i => i - 3)
   if 1 <= values.size <= 65_536 {
-    expect values_of(make(values).number) == values
+    expect record_values(make_record(values).number) == values
   } else {
     sim.allow_panics(1)
-    expect tasks.isolated(() => make(values)) fails tasks.StopReport { .. }
+    expect tasks.isolated(() => make_record(values)) fails tasks.StopReport { .. }
   }
 }
 
 test "no other integer finds a record" (number: Int) {
-  record = make([3, 3, 3])
-  expect number == record.number or values_of(number) is none
+  record = make_record([3, 3, 3])
+  expect number == record.number or record_values(number) is none
   for gap in 1..=8 {
-    expect values_of(record.number + gap) is none and values_of(record.number - gap) is none
+    expect record_values(record.number + gap) is none and record_values(record.number - gap) is none
   }
 }
 
 test "an abandoned alternative and a block that fails have made and freed nothing" {
-  (link, kept) = (Cell.new(0), make([5]))
+  (link, kept) = (Cell.new(0), make_record([5]))
   expect 5 == atomically(
     tx => tx.or_else(
       first => {
@@ -73,11 +75,11 @@ test "an abandoned alternative and a block that fails have made and freed nothin
     )
   )
 
-  expect values_of(kept.number) == [5] and atomically(tx => tx.read(link)) == 0
+  expect record_values(kept.number) == [5] and atomically(tx => tx.read(link)) == 0
   lost = never_committed()
-  expect values_of(lost.number) is none
-  for _ in 0..1100 { _ = make([1]) }
-  expect values_of(lost.number) is none
+  expect record_values(lost.number) is none
+  for _ in 0..1100 { _ = make_record([1]) }
+  expect record_values(lost.number) is none
 }
 
 type Death = freed | freed_by_block | made_and_freed | never_committed | abandoned
@@ -112,7 +114,8 @@ fn misuse(edit tx: Tx, record: Record, kind: Misuse) {
 }
 
 test "any use of a record that's gone panics, and writes nothing" {
-  (marker, living, freed, lost) = (Cell.new(0), make([1]), make([1]), never_committed())
+  (marker, living, freed, lost) =
+    (Cell.new(0), make_record([1]), make_record([1]), never_committed())
   atomically(tx => tx.free(freed))
   (death, kind, max_conflicts) = (each(Death.all), each(Misuse.all), each(0, 16))
   sim.allow_panics(1)
@@ -138,11 +141,11 @@ test "any use of a record that's gone panics, and writes nothing" {
     })
   }) fails tasks.StopReport { .. }
 
-  expect atomically(tx => tx.read(marker)) == 0 and values_of(living.number) == [1]
+  expect atomically(tx => tx.read(marker)) == 0 and record_values(living.number) == [1]
 }
 
 test "a session that has seen a record alive doesn't take that for granted later" {
-  record = make([1])
+  record = make_record([1])
   kind = each(Misuse.read, Misuse.write)
   sim.allow_panics(1)
   expect tasks.isolated(() => {
@@ -153,7 +156,7 @@ test "a session that has seen a record alive doesn't take that for granted later
 }
 
 test "a record can be written with no read, and then freed in the same block" {
-  (kept, freed) = (make([1, 2]), make([3]))
+  (kept, freed) = (make_record([1, 2]), make_record([3]))
   atomically(tx => {
     tx.write(kept.at(1), 8)
     tx.write(freed.at(0), 9)
@@ -161,22 +164,22 @@ test "a record can be written with no read, and then freed in the same block" {
     tx.free(tx.make([4]))
   })
 
-  expect values_of(kept.number) == [1, 8] and values_of(freed.number) is none
+  expect record_values(kept.number) == [1, 8] and record_values(freed.number) is none
 }
 
 test "a record from another memory is refused" {
-  stranger = with Memory = stm.new_memory() { make([1]) }
-  own = make([2])
+  stranger = with Memory = stm.new_memory() { make_record([1]) }
+  own = make_record([2])
   kind = each(Misuse.read, Misuse.write, Misuse.free)
   sim.allow_panics(1)
   expect tasks.isolated(
     () => atomically(tx => misuse(edit tx, stranger, kind))
   ) fails tasks.StopReport { .. }
-  expect own.number == stranger.number and values_of(own.number) == [2]
+  expect own.number == stranger.number and record_values(own.number) == [2]
 }
 
 test "freeing a record wakes a sleeper that looked it up" {
-  record = make([0])
+  record = make_record([0])
   (should_read, delay) = (each(false, true), each(0s, 1s))
   simulate(only: [], () => cores.each(2, core => {
     if core == 1 {
@@ -193,7 +196,7 @@ test "freeing a record wakes a sleeper that looked it up" {
 }
 
 test "freeing a record wakes a sleeper that only read a cell, which then panics" {
-  record = make([0, 0])
+  record = make_record([0, 0])
   sim.allow_panics(1)
   _ = tasks.all(
     () => {
@@ -221,7 +224,7 @@ test "a turn doesn't conflict if a record that it didn't find is discarded meanw
 }
 
 test "a long block gets a turn, if each of its lookups would check all of its reads" {
-  (freed, row) = (make([1]), stm.Cells.grouped(each(10, 1024), 1))
+  (freed, row) = (make_record([1]), stm.Cells.grouped(each(10, 1024), 1))
   atomically(tx => tx.free(freed))
   var session = Session.new(1)
   session.atomically(tx => {
@@ -237,7 +240,7 @@ test "a long block gets a turn, if each of its lookups would check all of its re
 }
 
 test "of the cores that race to free a record, just one does" {
-  numbers = [make([1]).number, make([0, 0]).number]
+  numbers = [make_record([1]).number, make_record([0, 0]).number]
   max_conflicts = each(0, 1, 16)
   counts = simulate(only: [], () => cores.map([0, 1, 2], _ => {
     var session = Session.new(max_conflicts)
@@ -251,7 +254,7 @@ test "of the cores that race to free a record, just one does" {
 }
 
 test "readers always find a whole record, while other cores keep replacing it" {
-  link = Cell.new(make([0, 100]).number)
+  link = Cell.new(make_record([0, 100]).number)
   max_conflicts = each(0, 1, 16)
   simulate(only: [], () => cores.each(4, core => {
     var session = Session.new(if core < 2 { max_conflicts } else { 16 })
@@ -302,24 +305,24 @@ test "a commit that waits for a turn to end keeps its record, unless it's cancel
     () => turns.with_turn(() => _ = tasks.sleep(10s)),
     () => {
       _ = tasks.sleep(1s)
-      tasks.limit_waits(limit, () => some(make([5]))) catch :timed_out { none }
+      tasks.limit_waits(limit, () => some(make_record([5]))) catch :timed_out { none }
     },
   )
 
   expect stored_records().size == Int(limit == 1m)
-  if made is some(record) { expect values_of(record.number) == [5] }
+  if made is some(record) { expect record_values(record.number) == [5] }
 }
 
 test "a record that's freed while a commit has its cell locked is removed by a later sweep" {
-  record = make([1])
+  record = make_record([1])
   owner = Owner.new(stripe_of(record.number))
   write = Write { address: record.number + 1, value: 2 }
   expect Memory.lock(owner.home, own_caller(), owner, [], [write]) == :accepted
   atomically(tx => tx.free(record))
-  expect values_of(record.number) is none and stored_records().has(record.number)
+  expect record_values(record.number) is none and stored_records().has(record.number)
 
   _ = Memory.publish(owner.home, owner)
-  expect values_of(make([9]).number) == [9] and not stored_records().has(record.number)
+  expect record_values(make_record([9]).number) == [9] and not stored_records().has(record.number)
 }
 
 test "the records of blocks that panic are removed by those that come after" {
@@ -386,7 +389,7 @@ fn perform(edit tx: Tx, deeds: [Deed], earlier: [Int]) -> List<Int> fails stm.Ab
 }
 
 test "nothing that a block does with records wakes it or conflicts with it" (deeds: List<Deed>) {
-  numbers = [never_committed().number, make([1]).number, make([1]).number]
+  numbers = [never_committed().number, make_record([1]).number, make_record([1]).number]
   (max_conflicts, should_retry) = (each(16, 0), each(true, false))
   var session = Session.new(max_conflicts)
   tasks.limit_waits(1s, () => session.atomically(tx => {
@@ -397,4 +400,115 @@ test "nothing that a block does with records wakes it or conflicts with it" (dee
 
   expect session.counts
     == stm.Counts { retries: Int(should_retry), exclusive_turns: Int(max_conflicts == 0) }
+}
+
+test "a link that was read never leads to none or a panic" with Attempts = AttemptCount {} {
+  first = make_record([1, 1])
+  link = Cell.new(first.number)
+  (moment, should_read) = (each(0..4), each(false, true))
+  var session = Session.new()
+  session.atomically(tx => {
+    is_first = Attempts.next() == 1
+    var record = first
+    number = tx.read(link)
+    for step in 0..4 {
+      if is_first and step == moment {
+        meanwhile(other => {
+          other.write(link, other.make([2, 2]).number)
+          other.free(first)
+        })
+      }
+
+      match step {
+        0 => record = tx.look_up(number) else panic("a link leads to a record")
+        1 if should_read => {
+          value = tx.read_ahead(record.at(0), 1)
+          expect value == if is_first { 1 } else { 2 }
+        }
+        2 => tx.write(record.at(1), 7)
+        else => {}
+      }
+    }
+  })
+
+  expect session.counts.conflicts == 1
+  last = atomically(tx => tx.look_up(tx.read(link))) else panic("it's alive")
+  expect values_of(last.cells()) == [2, 7]
+}
+
+test "a write with no read runs again if its record was unlinked and freed meanwhile" {
+  record = make_record([1])
+  link = Cell.new(record.number)
+  should_fail = each(false, true)
+  var session = Session.new()
+  session.atomically(tx => if tx.read(link) == record.number {
+    tx.write(record.at(0), 2)
+    meanwhile(other => {
+      other.write(link, 0)
+      other.free(record)
+    })
+
+    if should_fail { fail Refused { record } }
+  })
+
+  expect session.counts.conflicts == 1
+}
+
+test "other transactions' own records cause no conflict, even with a lookup that got none" {
+  (own, freed) = (make_record([1]), make_record([1]))
+  atomically(tx => tx.free(freed))
+  var session = Session.new()
+  session.atomically(tx => {
+    _ = tx.look_up(freed.number)
+    tx.free(own)
+    _ = tx.make([2])
+    for _ in 0..2 * lap { meanwhile(other => other.free(other.make([3]))) }
+    _ = tx.look_up(freed.number)
+  })
+
+  expect session.counts == Counts {}
+}
+
+test "a lookup that got none conflicts if the record is committed, even if it's then freed"
+    with Attempts = AttemptCount {} {
+  (record, other) = (begin_making(), Cell.new(0))
+  should_free = each(false, true)
+  var session = Session.new()
+  session.atomically(tx => {
+    _ = tx.look_up(record.number)
+    if Attempts.next() == 1 {
+      meanwhile(rival => {
+        finish_making(edit rival, record)
+        rival.write(other, 1)
+      })
+
+      if should_free { meanwhile(rival => rival.free(record)) }
+    }
+
+    _ = tx.read(other)
+  })
+
+  expect session.counts.conflicts == 1
+}
+
+test "a sleeper whose lookup got none wakes when the record is committed" {
+  var sleeper = Session.new(each(0, default_max_conflicts))
+  record = begin_making()
+  _ = tasks.all(
+    () => sleeper.atomically(tx => tx.retry_unless(tx.look_up(record.number) is not none)),
+    () => {
+      _ = tasks.sleep(1s)
+      atomically(tx => finish_making(edit tx, record))
+    },
+  )
+
+  expect sleeper.counts.retries == 1
+}
+
+test "looking up many freed records checks the earlier reads only a few times" {
+  records = atomically(tx => List.filled_by(2000, i => tx.make([i])))
+  atomically(tx => for i in 0..records.size by 2 { tx.free(records[i]) })
+  before = Memory.are_current.calls.size
+  expect atomically(tx => records.count(record => tx.look_up(record.number) is none)) == 1000
+  expect Memory.are_current.calls.size - before < 100
 }

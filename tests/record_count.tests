@@ -1,20 +1,17 @@
-// Asks how many records are alive, as a user would.
+// Asks how many records are alive, and waits for that to change.
 
 import cores
 import sim
-import stm { Cell, Cells, Record, Session, Tx, atomically }
 import tasks
-import stm/bounded_queue { Queue }
-import stm/linked_queue { LinkedQueue }
-import stm/sorted_set { SortedSet }
+import ../bounded_queue { Queue }
+import ../linked_queue { LinkedQueue }
+import ../sorted_set { SortedSet }
+import ../stm { Cell, Cells, Counts, Record, Session, Tx, atomically, meanwhile }
+import ./fixtures { AttemptCount, Attempts, Refused, make_record, value_of }
 
 with stm.Memory = stm.new_memory()
 
-data Refused {}
-
 fn count() -> Int { atomically(tx => tx.record_count()) }
-
-fn make() -> Record { atomically(tx => tx.make([1])) }
 
 test "cells that were made outside blocks don't count" {
   expect count() == 0
@@ -66,10 +63,10 @@ test "a linked queue counts as one record, and one more for each item" {
 }
 
 test "each memory has its own count" {
-  for _ in 0..5 { _ = make() }
+  for _ in 0..5 { _ = make_record([1]) }
   with stm.Memory = stm.new_memory() {
     expect count() == 0
-    _ = make()
+    _ = make_record([1])
     expect count() == 1
   }
 
@@ -83,7 +80,7 @@ fn make_two_and_free(edit tx: Tx, record: Record) {
 }
 
 test "an abandoned alternative and a block that fails leave the count as it was" {
-  (kept, should_fail) = (make(), each(false, true))
+  (kept, should_fail) = (make_record([1]), each(false, true))
   var session = Session.new()
   expect session.atomically(tx => {
     _ = tx.maybe(inner => {
@@ -101,7 +98,7 @@ test "an abandoned alternative and a block that fails leave the count as it was"
 }
 
 test "asking takes the same steps however many records are alive, and none the second time" {
-  for _ in 0..each(0, 10, 200) { _ = make() }
+  for _ in 0..each(0, 10, 200) { _ = make_record([1]) }
   (samples, checks) = (stm.Memory.sample.calls.size, stm.Memory.are_current.calls.size)
   atomically(tx => for _ in 0..3 { _ = tx.record_count() })
   expect stm.Memory.sample.calls.size == samples + 64
@@ -122,7 +119,7 @@ test "cores that check the count before they make a record never pass their limi
 }
 
 test "a block that asked sleeps until a record is made or freed" {
-  (record, cell, change) = (make(), Cell.new(0), each(-1, 1))
+  (record, cell, change) = (make_record([1]), Cell.new(0), each(-1, 1))
   var session = Session.new(each(0, 16))
   _ = tasks.all(
     () => session.atomically(tx => {
@@ -165,7 +162,7 @@ test "work that's held back goes on as other cores free their records" {
 fn churn(length: Duration, gap: Duration) {
   for _ in 0..length / (gap * 2) {
     _ = tasks.sleep(gap)
-    record = make()
+    record = make_record([1])
     _ = tasks.sleep(gap)
     atomically(tx => tx.free(record))
   }
@@ -178,7 +175,7 @@ fn wait_for_none(edit session: Session) {
 test "a held-back block runs seldom, however often the count changes" {
   set_time_limit(120s)
   sim.set_max_delay(0ms)
-  (last, gap) = (make(), each(500us, 3ms))
+  (last, gap) = (make_record([1]), each(500us, 3ms))
   var session = Session.new(each(0, 16))
   _ = tasks.all(
     () => wait_for_none(edit session),
@@ -199,7 +196,7 @@ test "a held-back block is late by at most a tenth of its wait, and 100 ms" {
 
   // Its next transaction starts afresh.
   for length in [gap * changes, gap * 2] {
-    (last, start) = (make(), Clock.monotonic())
+    (last, start) = (make_record([1]), Clock.monotonic())
     (woke_at, freed_at) = tasks.all(
       () => {
         wait_for_none(edit session)
@@ -220,7 +217,7 @@ test "a held-back block is late by at most a tenth of its wait, and 100 ms" {
 test "a held-back block also wakes for a cell that its other alternative read" {
   set_time_limit(120s)
   sim.set_max_delay(0ms)
-  _ = make()
+  _ = make_record([1])
   cell = Cell.new(0)
   ((chosen, woke_at), written_at) = tasks.all(
     () => {
@@ -245,7 +242,7 @@ test "a held-back block also wakes for a cell that its other alternative read" {
 
 test "a held-back block sleeps once the count stops changing, and gives up on time" {
   sim.set_max_delay(0ms)
-  _ = make()
+  _ = make_record([1])
   (limit, should_cancel) = (each(801ms, 1s, 1601ms, 1h), each(false, true))
   var session = Session.new()
   start = Clock.monotonic()
@@ -282,4 +279,48 @@ test "a sleeper that didn't ask is never late, however often it wakes in vain" {
   )
 
   expect session.counts.retries == 100
+}
+
+test "the count is never mixed with older or newer cells" with Attempts = AttemptCount {} {
+  (tally, should_ask_first) = (Cell.new(0), each(false, true))
+  var session = Session.new()
+  session.atomically(tx => {
+    first = if should_ask_first { tx.record_count() } else { tx.read(tally) }
+    if Attempts.next() == 1 { meanwhile(other => other.write(tally, other.make([1]).size)) }
+    second = if should_ask_first { tx.read(tally) } else { tx.record_count() }
+    expect first == second
+  })
+
+  expect session.counts.conflicts == 1
+}
+
+test "only a make or a free conflicts with a block that asked" with Attempts = AttemptCount {} {
+  (record, cell, out) = (make_record([1]), Cell.new(0), Cell.new(0))
+  change = each(-1, 0, 1)
+  var session = Session.new()
+  session.atomically(tx => {
+    tx.write(out, tx.record_count())
+    if Attempts.next() > 1 { return }
+    meanwhile(other => {
+      other.write(cell, 5)
+      other.write(record.at(0), 0)
+      if change == -1 { other.free(record) }
+      if change == 1 { _ = other.make([1]) }
+    })
+  })
+
+  expect value_of(out) == 1 + change and session.counts.conflicts == change.abs()
+}
+
+test "a block that asks and makes gets its turn, if others keep making records" {
+  var session = Session.new(3)
+  seen = session.atomically(tx => {
+    _ = tx.make([1])
+    count = tx.record_count()
+    meanwhile(other => _ = other.make([2]))
+    count
+  })
+
+  expect session.counts == Counts { conflicts: 3, exclusive_turns: 1 }
+  expect seen == 4 and count() == 4
 }
