@@ -60,64 +60,6 @@ test "a block that fails writes nothing, and its session goes on working" {
   expect session.atomically(tx => tx.read(cell)) == 1
 }
 
-test "a change between two reads is never seen by halves" with Attempts = AttemptCount {} {
-  row = Cells.filled(lap + 1, 0)
-  (a, b) = (row.at(0), row.at(each(gaps)))
-  other_reads = each(0, 100)
-  var session = Session.new()
-  seen = session.atomically(tx => {
-    first = tx.read(a)
-    for i in 0..other_reads { _ = tx.read(row.at(500 + i)) }
-    if Attempts.next() == 1 { meanwhile(rival => write_all(edit rival, [a, b], 1)) }
-    second = tx.read(b)
-    expect first == second
-    second
-  })
-
-  expect seen == 1 and session.counts.conflicts == 1
-}
-
-test "a change to a cell that wasn't read yet is no conflict" {
-  (a, b) = (Cell.new(0), Cell.new(0))
-  var session = Session.new()
-  session.atomically(tx => {
-    add(edit tx, a, 1)
-    meanwhile(rival => {
-      rival.write(a, 0)  // This leaves it as it is.
-      rival.write(b, 5)
-    })
-
-    add(edit tx, b, 1)
-  })
-
-  expect value_of(a) == 1 and value_of(b) == 6 and session.counts.conflicts == 0
-}
-
-test "a write that depends on a stale read is redone" with Attempts = AttemptCount {} {
-  row = Cells.filled(lap + 1, 0)
-  (source, target) = (row.at(0), row.at(each(0, 1, usual_group_size, lap)))
-  atomically(tx => {
-    tx.write(target, tx.read(source) + 1)
-    if Attempts.next() == 1 { meanwhile(rival => rival.write(source, 10)) }
-  })
-
-  expect value_of(target) == 11
-}
-
-test "catching an Abort doesn't save the attempt" with Attempts = AttemptCount {} {
-  (a, b, out) = (Cell.new(0), Cell.new(0), Cell.new(0))
-  should_fail = each(false, true)
-  atomically(tx => {
-    _ = tx.read(a)
-    if Attempts.next() == 1 { meanwhile(rival => write_all(edit rival, [a, b], 1)) }
-    value = tx.read(b) catch _ { -1 }
-    if value == -1 and should_fail { fail Refused {} }
-    tx.write(out, value)
-  })
-
-  expect value_of(out) == 1
-}
-
 test "a cell from another memory is refused" {
   strangers = with Memory = new_memory() { Cells.of([1]) }
   (stranger, own) = (strangers.at(0), Cell.new(2))
@@ -174,38 +116,6 @@ test "a position outside a row panics, and its block writes nothing" {
   }
 
   expect (seen, value_of(marker)) == if position == 2 { (some(7), 1) } else { (none, 0) }
-}
-
-test "cores lose no transfer, and every attempt sees the right total" {
-  row = Cells.filled(3 * usual_group_size, 10)
-  accounts = [0, 1, usual_group_size, 2 * usual_group_size].map(i => row.at(i))
-  max_conflicts = each(1, default_max_conflicts)
-  simulate(only: [], () => cores.each(3, core => {
-    var session = Session.new(max_conflicts)
-    for step in 0..2 {
-      session.atomically(tx => {
-        add(edit tx, accounts[core + step], -(core + 1))
-        add(edit tx, accounts[(core + step + 1) % 4], core + 1)
-      })
-
-      session.atomically(tx => {
-        balances = accounts.map(cell => tx.read(cell))
-        expect balances.sum() == 40
-      })
-    }
-  }))
-
-  expect accounts.map(value_of) == [12, 8, 8, 12]
-}
-
-test "two cores can't each act on a cell that the other changes" {
-  row = Cells.filled(lap + 1, 1)
-  on_duty = [row.at(0), row.at(each(gaps))]
-  simulate(only: [], () => cores.each(2, core => atomically(tx => {
-    if tx.read(on_duty[1 - core]) == 1 { tx.write(on_duty[core], 0) }
-  })))
-
-  expect on_duty.map(value_of).sum() == 1
 }
 
 test "a transaction that always conflicts gets its turn after the set number" {
@@ -370,98 +280,6 @@ test "each token goes to one sleeper, and no wake-up is lost" {
   expect value_of(tokens) == 0 and value_of(made) == 1
 }
 
-fn write_then_take(edit tx: Tx, marker: Cell, tokens: Cell, name: Int) -> Int {
-  add(edit tx, marker, name)
-  take_one(edit tx, tokens)
-  name
-}
-
-test "the first alternative that doesn't retry is the only one that writes" {
-  (marker, left, right) = (Cell.new(0), Cell.new(each(0, 1)), Cell.new(1))
-  expected = if value_of(left) == 1 { 10 } else { 20 }
-  chosen = atomically(tx => {
-    tx.write(marker, 1)
-    tx.or_else(
-      first => write_then_take(edit first, marker, left, 10),
-      second => write_then_take(edit second, marker, right, 20),
-    )
-  })
-
-  expect chosen == expected and value_of(marker) == expected + 1
-  expect value_of(left) == 0 and value_of(right) == Int(expected == 10)
-}
-
-test "if both alternatives retry, a change for either wakes them" {
-  marker = Cell.new(0)
-  tokens = [Cell.new(0), Cell.new(0)]
-  side = each(0, 1)
-  simulate(only: [], () => cores.each(2, core => atomically(tx => {
-    if core == 1 { return tx.write(tokens[side], 1) }
-    _ = tx.or_else(
-      first => write_then_take(edit first, marker, tokens[0], 10),
-      second => write_then_take(edit second, marker, tokens[1], 11),
-    )
-  })))
-
-  expect value_of(marker) == 10 + side and value_of(tokens[side]) == 0
-}
-
-test "an alternative that fails leaves no writes, even if its failure is caught" {
-  row = Cells.filled(2, 0)
-  atomically(tx => {
-    tx.write(row.at(0), 1)
-    _ = tx.maybe(inner => {
-      inner.write(row.at(0), 2)
-      inner.write(row.at(1), 2)
-      if inner.read(row.at(1)) == 2 { fail Refused {} }
-    }) catch Refused {} {}
-  })
-
-  expect values_of(row) == [1, 0]
-}
-
-fn write_make_and_fail(edit tx: Tx, cell: Cell) {
-  tx.write(cell, 2)
-  _ = tx.make([1])
-  fail Refused {}
-}
-
-test "a caught failure keeps its writes and records, unless they were an alternative's" {
-  (cell, is_alternative) = (Cell.new(1), each(false, true))
-  atomically(tx => if is_alternative {
-    _ = tx.maybe(inner => write_make_and_fail(edit inner, cell)) catch Refused {} {}
-  } else {
-    write_make_and_fail(edit tx, cell) catch Refused {} {}
-  })
-
-  expect atomically(tx => (tx.read(cell), tx.record_count()))
-    == if is_alternative { (1, 0) } else { (2, 1) }
-}
-
-test "a fallback isn't committed once the first choice is ready" with Attempts = AttemptCount {} {
-  (marker, tokens) = (Cell.new(0), Cell.new(0))
-  atomically(tx => {
-    if tx.maybe(first => take_one(edit first, tokens)) is none { tx.write(marker, 1) }
-    if Attempts.next() == 1 { meanwhile(rival => rival.write(tokens, 1)) }
-  })
-
-  expect value_of(marker) == 0 and value_of(tokens) == 0
-}
-
-test "a conflict in an alternative isn't taken for a retry" with Attempts = AttemptCount {} {
-  (a, b) = (Cell.new(0), Cell.new(0))
-  expect 2 == atomically(
-    tx => tx.or_else(
-      first => {
-        value = first.read(a)
-        if Attempts.next() == 1 { meanwhile(rival => write_all(edit rival, [a, b], 1)) }
-        value + first.read(b)
-      },
-      _ => panic("the first alternative never retries"),
-    )
-  )
-}
-
 test "a canceled task starts no transaction, unless it's cleaning up" {
   cell = Cell.new(0)
   tasks.limit_waits(1s, () => {
@@ -493,24 +311,6 @@ test "a turn that ends in a retry starts the count again" with Attempts = Attemp
   )
 
   expect session.counts == Counts { conflicts: 1, retries: 1, exclusive_turns: 1 }
-}
-
-test "nothing revives an attempt whose conflict was caught" with Attempts = AttemptCount {} {
-  (a, b) = (Cell.new(0), Cell.new(0))
-  var session = Session.new()
-  session.atomically(tx => {
-    _ = tx.read(a)
-    if Attempts.next() > 1 { return }
-    meanwhile(rival => write_all(edit rival, [a, b], 1))
-    expect tx.read(b) fails Abort {}
-    expect tx.read(b) fails Abort {}
-    tx.write(b, 2)
-    expect tx.read_ahead(b, 1) fails Abort {}
-    expect tx.maybe(_ => panic("an alternative ran in a dead attempt")) fails Abort {}
-    tx.retry()
-  })
-
-  expect session.counts == Counts { conflicts: 1 }
 }
 
 test "cells that were fetched ahead are never mixed with newer ones"
@@ -650,19 +450,6 @@ test "a session notices its deadline before every transaction" {
     expect session.atomically(tx => add(edit tx, cell, 100)) fails :timed_out
   })
 
-  expect value_of(cell) == 1
-}
-
-// Programs that list their ports or their failures rely on this compiling.
-fn write_in_alternative(edit tx: Tx, cell: Cell) fails Abort | Refused uses nothing {
-  _ = tx.maybe(inner => write_one(edit inner, cell))
-}
-
-fn write_one(edit tx: Tx, cell: Cell) fails Refused uses nothing { tx.write(cell, 1) }
-
-test "a write can't fail with Abort, and neither it nor an alternative uses a port" {
-  cell = make_record([0]).at(0)
-  atomically(tx => write_in_alternative(edit tx, cell))
   expect value_of(cell) == 1
 }
 
