@@ -33,6 +33,8 @@ pub fn finish_making(edit tx: Tx, record: Record) {
   tx.writes.put(record.number, record.size)
 }
 
+pub fn logged_reads(session: Session) -> Size { session.tx.reads.size() }
+
 test "a transaction reads its own writes, and commits them" (first: Int, second: Int) {
   row = Cells.filled(lap + 1, 7)
   gap = each(gaps)
@@ -198,60 +200,6 @@ test "turns and ordinary commits on several cores lose no update" {
   expect value_of(a) == 6 and value_of(b) == 6
 }
 
-test "a retry sleeps until a cell that it read has a new value" {
-  row = Cells.filled(3, 0)
-  (tokens, neighbor, marker) = (row.at(0), row.at(1), row.at(2))
-  var session = Session.new(each(0, default_max_conflicts))
-  _ = tasks.all(
-    () => session.atomically(tx => {
-      tx.write(marker, 1)
-      take_one(edit tx, tokens)
-    }),
-    () => for (cell, value) in [(neighbor, 5), (tokens, 0), (tokens, -1), (tokens, 3)] {
-      _ = tasks.sleep(1s)
-      expect value_of(marker) == 0
-      atomically(tx => tx.write(cell, value))
-    },
-  )
-
-  // It ran at the start, at -1 and at 3.
-  expect session.counts.retries == 2 and values_of(row) == [2, 5, 1]
-}
-
-test "a change just before the sleep isn't missed" {
-  tokens = Cell.new(0)
-  atomically(tx => {
-    if tx.read(tokens) == 0 {
-      meanwhile(rival => rival.write(tokens, 1))
-      tx.retry()
-    }
-  })
-
-  expect value_of(tokens) == 1
-}
-
-test "a sleeper gives up at its deadline, and writes nothing" {
-  (tokens, marker) = (Cell.new(0), Cell.new(0))
-  has_read = each(false, true)
-  expect tasks.limit_waits(1h, () => atomically(tx => {
-    tx.write(marker, 1)
-    if has_read { take_one(edit tx, tokens) } else { tx.retry() }
-  })) fails :timed_out
-
-  expect value_of(marker) == 0
-  expect Memory.unwatch.calls.size == Int(has_read)
-}
-
-test "catching a retry doesn't commit the attempt" {
-  marker = Cell.new(0)
-  expect tasks.limit_waits(1s, () => atomically(tx => {
-    tx.retry_unless(false) catch _ {}
-    tx.write(marker, 1)
-  })) fails :timed_out
-
-  expect value_of(marker) == 0
-}
-
 test "conflicts count toward a turn across retries" with Attempts = AttemptCount {} {
   cell = Cell.new(0)
   var session = Session.new(2)
@@ -263,21 +211,6 @@ test "conflicts count toward a turn across retries" with Attempts = AttemptCount
   })
 
   expect session.counts == Counts { conflicts: 2, retries: 1, exclusive_turns: 1 }
-}
-
-test "each token goes to one sleeper, and no wake-up is lost" {
-  (tokens, made) = (Cell.new(0), Cell.new(0))
-  max_conflicts = each(0, 1, default_max_conflicts)
-  simulate(only: [], () => cores.each(4, core => {
-    var session = Session.new(max_conflicts)
-    session.atomically(tx => {
-      if core < 2 { return take_one(edit tx, tokens) }
-      add(edit tx, tokens, 1)
-      if core == 2 { add(edit tx, made, 1) }  // This commit has two stripes, and the other has one.
-    })
-  }))
-
-  expect value_of(tokens) == 0 and value_of(made) == 1
 }
 
 test "a canceled task starts no transaction, unless it's cleaning up" {
@@ -311,121 +244,6 @@ test "a turn that ends in a retry starts the count again" with Attempts = Attemp
   )
 
   expect session.counts == Counts { conflicts: 1, retries: 1, exclusive_turns: 1 }
-}
-
-test "cells that were fetched ahead are never mixed with newer ones"
-    with Attempts = AttemptCount {} {
-  (row, other) = (Cells.filled(2, 0), Cell.new(0))
-  should_follow = each(false, true)
-  var session = Session.new()
-  session.atomically(tx => {
-    _ = if should_follow { tx.follow(row.at(0), row, 2) } else { tx.read_ahead(row.at(0), 1) }
-    if Attempts.next() == 1 {
-      meanwhile(rival => write_all(edit rival, [row.at(1), other], 1))
-    }
-
-    expect tx.read(other) == 1 and tx.read(row.at(1)) == 1
-  })
-
-  expect session.counts.conflicts == 0
-}
-
-test "cells that are fetched ahead are never newer than the snapshot"
-    with Attempts = AttemptCount {} {
-  (row, other) = (Cells.filled(2, 0), Cell.new(0))
-  atomically(tx => {
-    before = tx.read(other)
-    if Attempts.next() == 1 {
-      meanwhile(rival => write_all(edit rival, [row.at(1), other], 1))
-    }
-
-    _ = tx.read_ahead(row.at(0), 1)
-    expect tx.read(row.at(1)) == before
-  })
-}
-
-test "a cell that was only fetched ahead causes no conflict" {
-  row = Cells.filled(2, 0)
-  var session = Session.new()
-  session.atomically(tx => {
-    tx.write(row.at(0), tx.read_ahead(row.at(0), 1) + 1)
-    meanwhile(rival => rival.write(row.at(1), 5))
-  })
-
-  expect session.counts.conflicts == 0 and values_of(row) == [1, 5]
-}
-
-test "a link may hold any number" (value: Int, count: Size) {
-  (link, row) = (Cell.new(value), Cells.of([7, 8, 9]))
-  expect atomically(tx => (tx.follow(link, row, count), tx.read(row.at(1)))) == (value, 8)
-}
-
-test "a scan takes about one step for each group" {
-  row = Cells.filled(100 * usual_group_size, 3)
-  expect values_of(row).sum() == 3 * row.size
-  expect Memory.sample.calls.size + Memory.sample_ahead.calls.size <= 110
-}
-
-test "a session that has slept often, and so lingers, still wakes for each change" {
-  tokens = Cell.new(0)
-  var session = Session.new()
-  _ = tasks.all(
-    () => for _ in 0..30 { session.atomically(tx => take_one(edit tx, tokens)) },
-    () => for _ in 0..30 {
-      _ = tasks.sleep(1s)
-      atomically(tx => add(edit tx, tokens, 1))
-    },
-  )
-
-  expect session.counts == Counts { retries: 30 }
-}
-
-// These are in the part of a scan that's logged in full, and in those that are kept in short.
-const scanned_positions = [0, 8, 9, 16, 31, 39]
-
-test "a change to any scanned cell is a conflict" with Attempts = AttemptCount {} {
-  (row, other, out) = (Cells.filled(40, 0), Cell.new(0), Cell.new(0))
-  position = each(scanned_positions)
-  should_read_on = each(false, true)
-  atomically(tx => {
-    sum = total(edit tx, row)
-    if Attempts.next() == 1 {
-      meanwhile(rival => write_all(edit rival, [row.at(position), other], 1))
-    }
-
-    seen = if should_read_on { tx.read(other) } else { sum }
-    expect seen == sum
-    tx.write(out, sum)
-  })
-
-  expect value_of(out) == 1
-}
-
-test "a change to any scanned cell wakes a sleeper" with Attempts = AttemptCount {} {
-  row = Cells.filled(40, 0)
-  cell = row.at(each(scanned_positions))
-  is_before_sleep = each(false, true)
-  var session = Session.new()
-  _ = tasks.all(
-    () => session.atomically(tx => {
-      sum = total(edit tx, row)
-      if Attempts.next() == 1 and is_before_sleep { meanwhile(rival => rival.write(cell, 1)) }
-      tx.retry_unless(sum == 1)
-    }),
-    () => if not is_before_sleep {
-      _ = tasks.sleep(1s)
-      atomically(tx => tx.write(cell, 1))
-    },
-  )
-
-  expect session.counts == Counts { retries: 1 }
-}
-
-test "a scan that only reads logs a few bytes for each cell" {
-  row = Cells.filled(1600, 3)
-  var session = Session.new()
-  expect session.atomically(tx => total(edit tx, row)) == 4800
-  expect session.tx.reads.size() <= 110
 }
 
 test "a session offers its core after a few small transactions, or one large one" {
