@@ -1,5 +1,8 @@
+import cores
 import sim
-import ../stm { Cells, Session }
+import ../stm { Cells, Counts, Session, meanwhile }
+import ../test/common { add }
+import ../tests/fixtures { Refused, value_of }
 import ./helpers { own_caller }
 import ./stripe { Owner, Write }
 
@@ -197,4 +200,63 @@ test "a commit gets past a turn that never opened the stripes" {
   cell = stm.Cell.new(0)
   close_stripes()
   expect tasks.limit_waits(1s, () => mark(cell)) succeeds
+}
+
+test "a turn ends however its block does" {
+  cell = stm.Cell.new(0)
+  should_panic = each(false, true)
+  if should_panic { sim.allow_panics(1) }
+  tasks.isolated(() => {
+    var session = Session.new(0)
+    session.atomically(tx => {
+      tx.write(cell, 100)
+      if should_panic { panic("the block has a bug") }
+      fail Refused {}
+    })
+  }) catch _ {}
+
+  meanwhile(rival => add(edit rival, cell, 1))
+  var session = Session.new(0)
+  session.atomically(tx => add(edit tx, cell, 1))
+  expect value_of(cell) == 2
+}
+
+test "a commit that meets a turn waits for it, or gives up at its deadline" {
+  cell = stm.Cell.new(0)
+  _ = tasks.all(
+    () => with_turn(() => {
+      _ = tasks.sleep(10s)
+      expect value_of(cell) == 0
+    }),
+    () => {
+      _ = tasks.sleep(1s)
+      expect tasks.limit_waits(
+        1s,
+        () => stm.atomically(tx => add(edit tx, cell, 100)),
+      ) fails :timed_out
+      var session = Session.new()
+      session.atomically(tx => add(edit tx, cell, 1))
+      expect session.counts == Counts {}
+    },
+  )
+
+  expect value_of(cell) == 1
+}
+
+test "turns and ordinary commits on several cores lose no update" {
+  (a, b) = (stm.Cell.new(0), stm.Cell.new(0))
+  simulate(only: [], () => cores.each(3, max_conflicts => {
+    var session = Session.new(max_conflicts)
+    for _ in 0..2 {
+      conflicts_before = session.counts.conflicts
+      session.atomically(tx => {
+        add(edit tx, a, 1)
+        add(edit tx, b, 1)
+      })
+
+      expect session.counts.conflicts - conflicts_before <= max_conflicts
+    }
+  }))
+
+  expect value_of(a) == 6 and value_of(b) == 6
 }
