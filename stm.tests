@@ -13,7 +13,7 @@ with Memory = new_memory()
 // takes no effect during an exclusive turn.
 pub fn meanwhile(block: fn(edit Tx) fails Abort) {
   var other = Session.new()
-  if other.tx.run_and_commit(block, has_turn: false) is :shut_out(_) and turns.open_if_stopped() {
+  if other.tx.run_and_commit(block) is :shut_out(_) and turns.open_if_stopped() {
     _ = other.tx.commit_now()
   }
 

@@ -76,8 +76,8 @@ pub fn Alarms.remove(edit self, alarm: tasks.Notify) {
 }
 
 // Every commit calls these three, and most stripes have no sleepers, so only a test is inlined.
-pub inline fn Alarms.note_coming_change(edit self, owner: Owner, address: Address) {
-  if not @is_empty() { @add_end_wakes(owner, address) }
+pub inline fn Alarms.note_lock(edit self, owner: Owner, address: Address, will_change: Bool) {
+  if not @is_empty() and will_change { @add_end_wakes(owner, address) }
 }
 
 pub inline fn Alarms.note_change(edit self, address: Address) {

@@ -4,7 +4,7 @@ part of stm
 
 // What came of running a block and trying to commit it. One that's shut out met another
 // transaction's turn, and may still be committed when that ends.
-type Outcome<R: Owned> = committed(R) | shut_out(R) | discarded
+type Outcome<R: Owned> = committed(R) | discarded | shut_out(R)
 
 // Runs the block once. Returns its result if that was committed, or none if the block has to run
 // again. However an attempt ends, this is where it gives its records back.
@@ -15,8 +15,9 @@ inline fn Session.attempt<R: Owned, E>(
 ) -> R? fails E | tasks.CancelReason {
   @backoff.count_attempt()
   @until_yield -= 1
+  @tx.has_turn = has_turn
   committed = {
-    match @tx.run_and_commit(block, has_turn) {
+    match @tx.run_and_commit(block) {
       :committed(value) => some(value)
       :shut_out(value) => if @tx.commit_after_turn() == :accepted { some(value) } else { none }
       :discarded => none
@@ -41,18 +42,15 @@ fn Session.attempt_in_turn<R: Owned, E>(edit self, block: fn(edit Tx) -> R fails
   })
 }
 
-// This is all that most attempts need, and it never waits.
-fn Tx.run_and_commit<R: Owned, E>(
-  edit self,
-  block: fn(edit Tx) -> R fails E | Abort,
-  has_turn: Bool,
-) -> Outcome<R> fails E {
-  @has_turn = has_turn
+// This is all that most attempts need. It never waits, and isn't forced inline, because a long
+// block runs more instructions inside a function that may wait.
+fn Tx.run_and_commit<R: Owned, E>(edit self, block: fn(edit Tx) -> R fails E | Abort) -> Outcome<R>
+    fails E {
   value = @run_and_check(block) else return :discarded
 
   // What was read was all true at one moment, so with no writes there's nothing left to check.
-  if @writes.is_empty() { return :committed(value) }
-  match @commit_now() {
+  answer = if @writes.is_empty() { Answer.accepted } else { @commit_now() }
+  match answer {
     :accepted => :committed(value)
     :closed => :shut_out(value)
     else => :discarded
@@ -64,19 +62,18 @@ fn Tx.run_and_commit<R: Owned, E>(
 inline fn Tx.run_and_check<R: Owned, E>(edit self, block: fn(edit Tx) -> R fails E | Abort) -> R?
     fails E {
   outcome = @run_from_start(block) catch problem {
-    if @check_noted_writes() { fail problem }
+    if @records.is_unused() or @check_noted_writes() { fail problem }
     return none
   }
 
-  if @check_noted_writes() { outcome } else { none }
+  if @records.is_unused() or @check_noted_writes() { outcome } else { none }
 }
 
 // Panics if the block wrote to a record that's gone. Returns false if a conflict keeps it from
 // finding out.
-inline fn Tx.check_noted_writes(edit self) -> Bool {
+fn Tx.check_noted_writes(edit self) -> Bool {
   claim @continues(old self) and @writes.entries() == (old self).writes.entries()
 
-  if not @records.has_noted_writes() { return true }
   if @status != :conflicted
       and not @records.check_noted_writes(@written_memory(), @has_turn, edit @reads, @writes) {
     @status = :conflicted

@@ -35,6 +35,9 @@ type Held { header: Address, key: tasks.Notify }
 
 pub inline fn RecordLog.new() -> RecordLog { RecordLog {} }
 
+// Returns whether the session has yet to use any record.
+pub inline fn RecordLog.is_unused(self) -> Bool { @state is none }
+
 // Makes room for a record, and returns the header that the attempt has to write next.
 pub fn RecordLog.add(edit self, size: RecordSize, writes: WriteLog) -> Address {
   edit state = @state_or_new()
@@ -104,10 +107,6 @@ pub fn RecordLog.note_write(edit self, address: Address, writes: WriteLog) {
   if header != state.last_alive and state.unchecked.last() != header {
     state.unchecked.push(header)
   }
-}
-
-pub inline fn RecordLog.has_noted_writes(self) -> Bool {
-  @state is some(state) and not state.unchecked.is_empty()
 }
 
 // Finishes those checks, and answers as `check_alive` does. It goes by the snapshot alone, since

@@ -719,7 +719,7 @@ inline fn Stripe.stage(edit self, owner: Owner, address: Address, value: Int) {
   })
 
   @staged.push(Staged { owner, address, value })
-  if will_change { @alarms.note_coming_change(owner, address) }
+  @alarms.note_lock(owner, address, will_change)
 }
 
 fn Stripe.unlock(edit self, owner: Owner, should_store: Bool) {
