@@ -42,8 +42,8 @@ fn Session.attempt_in_turn<R: Owned, E>(edit self, block: fn(edit Tx) -> R fails
   })
 }
 
-// This is all that most attempts need. It never waits, and isn't forced inline, because a long
-// block runs more instructions inside a function that may wait.
+// This is all that most attempts need, and it never waits. Don't force it inline: long blocks then
+// run more instructions.
 fn Tx.run_and_commit<R: Owned, E>(edit self, block: fn(edit Tx) -> R fails E | Abort) -> Outcome<R>
     fails E {
   value = @run_and_check(block) else return :discarded
