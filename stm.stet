@@ -416,7 +416,9 @@ pub inline fn Session.atomically<R: Owned, E>(
   var waiter = Waiter.new()
   loop {
     if not patience.is_spent() {
-      if @attempt(block, has_turn: false) is some(value) { return value }
+      if @attempt(block, has_turn: false, tx => tx.commit_after_turn()) is some(value) {
+        return value
+      }
     } else {
       if @attempt_in_turn(block) is some(value) { return value }
       patience = Patience.new(@max_conflicts)

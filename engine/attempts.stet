@@ -8,10 +8,13 @@ type Outcome<R: Owned> = committed(R) | discarded | shut_out(R)
 
 // Runs the block once. Returns its result if that was committed, or none if the block has to run
 // again. However an attempt ends, this is where it gives its records back.
+//
+// Only `if_shut_out` may wait. It's passed in so that a turn needs no memory for that wait.
 inline fn Session.attempt<R: Owned, E>(
   edit self,
   block: fn(edit Tx) -> R fails E | Abort,
   has_turn: Bool,
+  if_shut_out: fn(edit Tx) -> Answer fails tasks.CancelReason,
 ) -> R? fails E | tasks.CancelReason {
   @backoff.count_attempt()
   @until_yield -= 1
@@ -19,7 +22,7 @@ inline fn Session.attempt<R: Owned, E>(
   committed = {
     match @tx.run_and_commit(block) {
       :committed(value) => some(value)
-      :shut_out(value) => if @tx.commit_after_turn() == :accepted { some(value) } else { none }
+      :shut_out(value) => if if_shut_out(edit @tx) == :accepted { some(value) } else { none }
       :discarded => none
     }
   } catch problem {
@@ -36,7 +39,7 @@ fn Session.attempt_in_turn<R: Owned, E>(edit self, block: fn(edit Tx) -> R fails
     fails E | tasks.CancelReason {
   turns.with_turn(() => {
     @counts.exclusive_turns += 1
-    if @attempt(block, has_turn: true) is some(value) { return some(value) }
+    if @attempt(block, has_turn: true, _ => :conflict) is some(value) { return some(value) }
     if @tx.status != :retrying { panic("nothing can conflict with an exclusive turn") }
     none
   })
