@@ -411,19 +411,8 @@ pub inline fn Session.atomically<R: Owned, E>(
 ) -> R fails E | tasks.CancelReason uses Memory, tasks {
   if @is_yield_due() or tasks.is_canceled() { @yield() }
 
-  // A sleep doesn't reset this, or a block that sleeps between its conflicts could starve.
-  var patience = Patience.new(@max_conflicts)
-  var waiter = Waiter.new()
-  loop {
-    if not patience.is_spent() {
-      if @attempt(block, has_turn: false, tx => tx.commit_after_turn()) is some(value) {
-        return value
-      }
-    } else {
-      if @attempt_in_turn(block) is some(value) { return value }
-      patience = Patience.new(@max_conflicts)
-    }
-
-    @wait_to_try_again(edit patience, edit waiter)
-  }
+  // Keep the loop of attempts out of here. Inside a caller's own loop, it can stop the compiler
+  // from inlining the caller's other calls, which costs a small transaction a tenth more.
+  if @next_attempt(block, Patience.new(@max_conflicts)) is some(value) { return value }
+  @keep_trying(block)
 }

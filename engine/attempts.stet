@@ -1,10 +1,36 @@
-// The steps of `Session.atomically`'s loop: making one attempt, and waiting to make the next.
+// The steps of `Session.atomically`: making one attempt, and waiting to make the next.
+//
+// A first attempt is inlined in the user's code, so what's `inline` here affects how that's
+// compiled too. Check any change with bench/compare.sh.
 
 part of stm
 
 // What came of running a block and trying to commit it. One that's shut out met another
 // transaction's turn, and may still be committed when that ends.
 type Outcome<R: Owned> = committed(R) | discarded | shut_out(R)
+
+// Makes all the attempts after the first.
+fn Session.keep_trying<R: Owned, E>(edit self, block: fn(edit Tx) -> R fails E | Abort) -> R
+    fails E | tasks.CancelReason {
+  // A sleep doesn't reset this, or a block that sleeps between its conflicts could starve.
+  var patience = Patience.new(@max_conflicts)
+  var waiter = Waiter.new()
+  loop {
+    @wait_to_try_again(edit patience, edit waiter)
+    if @next_attempt(block, patience) is some(value) { return value }
+    if patience.is_spent() { patience = Patience.new(@max_conflicts) }
+  }
+}
+
+// Makes an attempt, in an exclusive turn if one is due.
+inline fn Session.next_attempt<R: Owned, E>(
+  edit self,
+  block: fn(edit Tx) -> R fails E | Abort,
+  patience: Patience,
+) -> R? fails E | tasks.CancelReason {
+  if patience.is_spent() { return @attempt_in_turn(block) }
+  @attempt(block, has_turn: false, tx => tx.commit_after_turn())
+}
 
 // Runs the block once. Returns its result if that was committed, or none if the block has to run
 // again. However an attempt ends, this is where it gives its records back.
@@ -45,10 +71,11 @@ fn Session.attempt_in_turn<R: Owned, E>(edit self, block: fn(edit Tx) -> R fails
   })
 }
 
-// This is all that most attempts need, and it never waits. Don't force it inline: long blocks then
-// run more instructions.
-fn Tx.run_and_commit<R: Owned, E>(edit self, block: fn(edit Tx) -> R fails E | Abort) -> Outcome<R>
-    fails E {
+// This is all that most attempts need, and it never waits.
+inline fn Tx.run_and_commit<R: Owned, E>(
+  edit self,
+  block: fn(edit Tx) -> R fails E | Abort,
+) -> Outcome<R> fails E {
   value = @run_and_check(block) else return :discarded
 
   // What was read was all true at one moment, so with no writes there's nothing left to check.
@@ -91,7 +118,13 @@ inline fn Tx.run_from_start<R: Owned, E>(edit self, block: fn(edit Tx) -> R fail
   @reads.clear()
   @writes.clear()
   (@committed_count, @net_records_made) = (none, 0)
-  @run(block)
+  @run(tx => tx.call(block))
+}
+
+// This is the one step around a block that isn't forced inline. It lets the compiler give a long
+// block a function of its own, where it runs fewer instructions than in one that may wait.
+fn Tx.call<R: Owned, E>(edit self, block: fn(edit Tx) -> R fails E | Abort) -> R fails E | Abort {
+  block(edit self)
 }
 
 // Commits an attempt that was shut out, once the turn has ended. It may still meet a conflict.
@@ -110,7 +143,9 @@ fn Tx.commit_now(edit self) -> Answer {
 }
 
 // Waits for a change after a retry, or pauses after a conflict.
-fn Session.wait_to_try_again(edit self, edit patience: Patience, edit waiter: Waiter)
+//
+// This is inline, and the pause isn't, so that a sleeper needs no memory for either one's frame.
+inline fn Session.wait_to_try_again(edit self, edit patience: Patience, edit waiter: Waiter)
     fails tasks.CancelReason {
   if @tx.status == :retrying {
     @counts.retries += 1
@@ -120,15 +155,19 @@ fn Session.wait_to_try_again(edit self, edit patience: Patience, edit waiter: Wa
       edit @backoff,
     )
   } else {
-    @backoff.pause_after_conflict(@tx.reads.size())
-    @counts.conflicts += 1
-    patience.count_conflict(@tx.reads.size() + @tx.writes.size(), @tx.reads.fresh_count())
-
-    // A read settles a stopped commit that's in its way, but a cell may be written without one.
-    recovery.settle_for_writes(@tx.writes.entries())
+    @handle_conflict(edit patience)
   }
 
   @yield()
+}
+
+fn Session.handle_conflict(edit self, edit patience: Patience) {
+  @backoff.pause_after_conflict(@tx.reads.size())
+  @counts.conflicts += 1
+  patience.count_conflict(@tx.reads.size() + @tx.writes.size(), @tx.reads.fresh_count())
+
+  // A read settles a stopped commit that's in its way, but a cell may be written without one.
+  recovery.settle_for_writes(@tx.writes.entries())
 }
 
 // Offering the core reads the clock, which costs a third as much as a small transaction. So it's
