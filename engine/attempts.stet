@@ -92,11 +92,11 @@ inline fn Tx.run_and_commit<R: Owned, E>(
 inline fn Tx.run_and_check<R: Owned, E>(edit self, block: fn(edit Tx) -> R fails E | Abort) -> R?
     fails E {
   outcome = @run_from_start(block) catch problem {
-    if @records.is_unused() or @check_noted_writes() { fail problem }
+    if @records.is_checked() or @check_noted_writes() { fail problem }
     return none
   }
 
-  if @records.is_unused() or @check_noted_writes() { outcome } else { none }
+  if @records.is_checked() or @check_noted_writes() { outcome } else { none }
 }
 
 // Panics if the block wrote to a record that's gone. Returns false if a conflict keeps it from

@@ -35,9 +35,6 @@ type Held { header: Address, key: tasks.Notify }
 
 pub inline fn RecordLog.new() -> RecordLog { RecordLog {} }
 
-// Returns whether the session has yet to use any record.
-pub inline fn RecordLog.is_unused(self) -> Bool { @state is none }
-
 // Makes room for a record, and returns the header that the attempt has to write next.
 pub fn RecordLog.add(edit self, size: RecordSize, writes: WriteLog) -> Address {
   edit state = @state_or_new()
@@ -126,6 +123,12 @@ pub fn RecordLog.check_noted_writes(
   }
 
   true
+}
+
+// Returns whether `check_noted_writes` would have nothing to do.
+pub inline fn RecordLog.is_checked(self) -> Bool {
+  state = @state else return true
+  state.unchecked.is_empty()
 }
 
 // Gives back the room of the records that the attempt has left dead. Call it once the attempt has
