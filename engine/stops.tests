@@ -6,7 +6,7 @@ import tasks
 import ../stm { Cells, Memory, Session }
 import ./helpers { own_caller, stored_records }
 import ./layout { stripe_count }
-import ./stripe { Address, Answer, Caller, Owner, Read, RecordSize, Update, Write }
+import ./stripe { Address, Answer, Caller, Closer, Owner, Read, RecordSize, Update, Write }
 import ./turns
 
 const memory_limit = 1 << 20
@@ -71,7 +71,7 @@ Greedy is Memory {
     Memory.release(stripe, owner)
   }
 
-  fn close(self, stripe: Int, closer: tasks.Notify) -> Bool {
+  fn close(self, stripe: Int, closer: Closer) -> Bool {
     begin_step()
     Memory.close(stripe, closer)
   }

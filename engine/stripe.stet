@@ -60,7 +60,11 @@ internal inline fn Owner.new(home: StripeNumber) -> Owner uses tasks {
 type Staged { owner: Owner, address: Address, value: Int }
 
 // The work that has an exclusive turn, and a key that's woken for it at each unlocking.
-type Closer { unit: tasks.UnitId, key: tasks.Notify }
+pub data Closer { unit: tasks.UnitId, key: tasks.Notify }
+
+internal fn Closer.new() -> Closer uses tasks {
+  Closer { unit: tasks.current_unit(), key: tasks.Notify.new() }
+}
 
 internal data Read { address: Address, stamp: Stamp }
 internal data Write { address: Address, value: Int }
@@ -565,10 +569,10 @@ internal fn Stripe.has_any_changed(self, _stripe: Int, reads: [Read]) -> Bool {
 }
 
 // Closes the stripe to all commits but the turn's. Returns whether it still has locked cells.
-internal fn Stripe.close(edit self, stripe: Int, key: tasks.Notify) -> Bool uses tasks {
-  claim @closer?.key == key and result == @has_locks(stripe)
+internal fn Stripe.close(edit self, stripe: Int, closer: Closer) -> Bool {
+  claim @closer == closer and result == @has_locks(stripe)
 
-  @closer = Closer { unit: tasks.current_unit(), key }
+  @closer = closer
   @has_locks(stripe)
 }
 

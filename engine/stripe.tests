@@ -78,7 +78,7 @@ test "the short steps for one update do what the general ones do" (value: Int) {
   match each(0..4) {
     0 => _ = general.commit(0, Caller { memory, has_turn: false }, [], rival)
     1 => _ = general.lock(0, Caller { memory, has_turn: false }, Owner.new(0), [], rival)
-    2 => _ = general.close(0, memory)
+    2 => _ = general.close(0, Closer.new())
     else => {}
   }
 

@@ -7,7 +7,7 @@ import ../stm { Memory }
 import ./layout { stripe_count }
 import ./recovery
 import ./sleep
-import ./stripe { Answer }
+import ./stripe { Answer, Closer }
 
 // Calls `work` once the earlier turns and the commits under way have ended. No cell changes
 // meanwhile, except by `work`.
@@ -63,15 +63,15 @@ pub fn between_turns<R: Owned, E>(work: fn() -> R fails E | tasks.CancelReason) 
 }
 
 fn close_stripes() fails tasks.CancelReason {
-  unlocked = tasks.Notify.new()
+  closer = Closer.new()
   var busy_stripes = List<Int>()
   for stripe in 0..stripe_count {
-    if Memory.close(stripe, unlocked) { busy_stripes.push(stripe) }
+    if Memory.close(stripe, closer) { busy_stripes.push(stripe) }
   }
 
   loop {
     for stripe in busy_stripes { recovery.settle_in(stripe) }
-    if unlocked.wait_until(recovery.recheck_time, () => are_unlocked(busy_stripes)) { return }
+    if closer.key.wait_until(recovery.recheck_time, () => are_unlocked(busy_stripes)) { return }
     if tasks.is_canceled() { fail sleep.cancel_reason() }
   }
 }
