@@ -195,7 +195,7 @@ pub fn ReadLog.read_counts(edit self, memory: tasks.Notify) -> Int? {
   }
 
   if not @move_snapshot(count_address(stripe_count - 1), version) { return none }
-  if not are_current(counts, edit @witness) { return none }
+  if not are_counts_current(counts, edit @witness) { return none }
   prove if @is_true() and (old self).has_snapshot() {
     every stripe, moment in moments {
       is_from(counts[stripe], @snapshot())
@@ -421,6 +421,18 @@ fn are_current(reads: [Read], edit witness: Witness) -> Bool {
     entry => entry.address,
     (stripe, stretch) => witness.are_current(stripe, stretch),
   )
+}
+
+// This is `are_current` for reads that are each in a different stripe, so it seeks no stretches.
+inline fn are_counts_current(counts: [Read], edit witness: Witness) -> Bool {
+  claim witness.is_after(old witness)
+  claim if result { has_confirmed(witness, old witness, counts) }
+
+  for i, entry in counts {
+    if not witness.are_current(stripe_of(entry.address), counts[i..i + 1]) { return false }
+  }
+
+  true
 }
 
 inline fn are_spans_current(spans: [Span], edit witness: Witness) -> Bool {
