@@ -43,6 +43,9 @@
 - A lookup that gets none wakes its sleeper if that number's record is committed later. If the number is given out and discarded instead, that may cost the lookup's transaction one conflict.
 - A commit that frees as many records as it makes may still conflict with a block that asked for the count, or wake it.
 
+### Speed
+- My bank, in bench/loops/bank.stet, runs at most 2% more instructions than it did at commit 2464297.
+
 ### Memory
 - Cells that hold 0 may take no memory until they're first written, apart from 24 bytes for each group of them.
 - A transaction records every read, even of the same cell, at 16 bytes each, or fewer in a scan. A session keeps the buffers of its largest transaction until it's dropped.

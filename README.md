@@ -177,6 +177,8 @@ The second is from bench/load.stet, which peaks at about 5 MB.
 
 So more cores speed up reading, and work on separate cells, but not tiny transactions that write shared data. Stet skips its locks while there's only one core, which flatters the first column. A key with no close neighbors needs a node of its own, so inserting or removing it takes about 3 µs.
 
+A hot loop with five or more calls of `atomically` written out in it may run a tenth more instructions, because the compiler stops inlining the loop's other calls.
+
 While it's alive, a record of four cells takes about 145 bytes, which is 16 for each cell and some 80 more.
 
 ### What asking for the count costs
@@ -187,4 +189,4 @@ While it's alive, a record of four cells takes about 145 bytes, which is 16 for 
 - Blocks that don't ask run up to 5% more instructions for it, and have no conflicts over it.
 
 ## Changing the package
-engine/README.md says how it works, and goes through the proofs one by one. tests/README.md says where the tests are and what they cover. NOTES.md has the rules that must always hold, and some finer points of behavior.
+engine/README.md says how it works and how to compare a change's speed, and goes through the proofs one by one. tests/README.md says where the tests are and what they cover. NOTES.md has the rules that must always hold, and some finer points of behavior.

@@ -29,6 +29,19 @@ stm.stet has the public calls. The rest is in this folder.
 | Containers | small_list.stet, shrinking_map.stet |
 | What the snapshot proof assumes | witness.stet |
 
+## Comparing a change's speed
+Timings are noisy, so go by counts of instructions. bench/compare.sh builds each loop as a user would, with an earlier commit and with your files, and counts both under valgrind.
+
+```sh
+bench/compare.sh HEAD                          # six banks and each kind of block, in a minute or so
+bench/compare.sh 2464297 bank bank+no_audit    # just these loops
+bench/compare.sh HEAD ../mine/src/main.stet:1  # a one-file program of yours, with its argument
+```
+
+Counts repeat to about half a percent, since some of the runtime's work goes by the clock. Valgrind runs one thread at a time, so for several cores, time bench/load.stet and bench/main.stet instead.
+
+Always compare several shapes of loop. A transaction's first attempt is inlined in its caller, where it can change which of the caller's own calls are inlined. So a change may cost one loop a tenth and the next nothing.
+
 ## The proofs, one by one
 The proofs cover the parts below, each on its own, and only calls that return. The claims are beside the code, and their terms are in specs/ and engine/specs/. That the parts add up to transactions that run as if one at a time is only tested.
 

@@ -144,7 +144,7 @@ fn Tx.commit_now(edit self) -> Answer {
 
 // Waits for a change after a retry, or pauses after a conflict.
 //
-// This is inline, and the pause isn't, so that a sleeper needs no memory for either one's frame.
+// This is inline, and `handle_conflict` isn't, so that a sleeper holds a frame for neither.
 inline fn Session.wait_to_try_again(edit self, edit patience: Patience, edit waiter: Waiter)
     fails tasks.CancelReason {
   if @tx.status == :retrying {

@@ -59,7 +59,8 @@ internal inline fn Owner.new(home: StripeNumber) -> Owner uses tasks {
 // The value that a locked cell will get if its owner's commit goes ahead.
 type Staged { owner: Owner, address: Address, value: Int }
 
-// The work that has an exclusive turn, and a key that's woken for it at each unlocking.
+// The work that has an exclusive turn, and a key that's woken for it at each unlocking. Making
+// this in each stripe would double the cost of a turn.
 pub data Closer { unit: tasks.UnitId, key: tasks.Notify }
 
 internal fn Closer.new() -> Closer uses tasks {

@@ -37,5 +37,6 @@ Look for a helper before you write one. test/common.stet has those that scripts 
 - Held-back blocks are timed in simulation, as the count changes at many rates. slow/held_back.stet times a crowd of them, and the workers beside a few, on real threads. It takes a minute and needs four idle cores, so build and run it by hand.
 - The queues and the set are compared with plain lists, and combined on simulated cores.
 - Blocks go through queues and rows in several ways while a rival adds items faster. test/long_blocks.stet does that at full size on real threads.
+- test/bank_speed.sh holds a user's bank to its counts of instructions, and test/loop_shapes.sh checks that one more transaction in a loop doesn't slow the rest of it. Both are skipped without valgrind.
 - test/copied_memory.sh checks that the compiler refuses to copy a memory.
 - test/stress.stet uses real threads, with a transaction over 1,000,000 cells among small ones, 10,000 sleepers, and tasks that a limit on CPU time or memory stops as they commit.
